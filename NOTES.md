@@ -1,0 +1,31 @@
+# Notes
+
+## Open questions
+The brief leaves these open. Each says what the app does today.
+
+1. **Which events are a sponsor's news?** Those dated from the day their sponsorship starts until it's ended. So is one from the 90 days before the start, if it was entered after they were signed up, since they chose the nest without knowing of it.
+2. **Does a loss at one nest hold the renewal of another?** Yes. Someone who sponsors several nests isn't asked about any of them while they have a loss to hear about.
+3. **What if a loss is entered after a request was opened?** The request stays open, and is shown as on hold until they're told.
+4. **May a renewal be recorded while a loss is untold?** Yes, and with no request too. The sponsor has already paid, and only asking is held. The loss stays at the top of the list.
+
+## Rules that always hold
+| | Field staff | Supporter staff | Admins |
+|-|-|-|-|
+| See nests and their events | yes | yes | yes |
+| Add and edit nests, and enter, correct and withdraw events | yes | no | yes |
+| See and change sponsors, what they've been told, and renewals | no | yes | yes |
+| Erase a sponsor | no | no | yes |
+| Invite people, give roles and disable accounts | no | no | yes |
+
+- Nobody gets in without an invitation. Sponsors have no accounts, and the app never writes to them.
+- Field staff never see sponsors' details, or even whether a nest is sponsored.
+- Marking a sponsor as told covers only the events that were shown and ticked, and only for that sponsor. A later entry stays untold, whatever its date.
+- Nobody is asked to renew while a loss at their nest is untold.
+- A sponsor's story is in the order that things happened.
+- Everyone who has a loss to hear about is listed above everyone who hasn't.
+- An event is never rewritten or deleted, so "told" always means the words that were shown. A wrong one is withdrawn, and whoever was told of it is owed a correction.
+- Changing, ending or removing a sponsorship never hides an untold loss that has come in since it was entered.
+- No event is dated in the future, and no two nests have the same code.
+
+## Other rules
+- A date counts as the future once it's later than today everywhere on Earth, since the colony and the office may be a day apart.
