@@ -1,0 +1,13 @@
+// Every nest in the colony.
+import ../../src/nests
+import ./layout { Shell }
+
+view ColonyScreen() at "/nests" in Shell {
+  live colony = await Server.nests.list()
+
+  <title>"Nests"</title>
+  <h1>"Nests"</h1>
+  <ul class="list">
+    for nest in @colony { <li>{nest.code}</li> }
+  </ul>
+}
