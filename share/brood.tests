@@ -1,0 +1,34 @@
+import time
+import ./events { Count, Kind }
+
+fn summary_after(steps: [(Kind, Count)]) -> Text {
+  date = time.date(Moment.epoch())
+  Brood.after(steps.map(((kind, count)) => Report { kind, date, count })).summary()
+}
+
+test "a nest is followed through its season" {
+  expect summary_after([]) == "Nothing seen yet"
+  expect summary_after([(:pair_back, 1), (:field_note, 1)]) == "Pair at the nest"
+  expect summary_after([(:eggs_laid, 1), (:eggs_laid, 1), (:adult_lost, 1)]) == "2 eggs"
+  expect summary_after([(:eggs_laid, 3), (:chicks_hatched, 2)]) == "2 chicks and 1 egg"
+  expect summary_after([(:chicks_hatched, 2), (:chicks_fledged, 1)]) == "1 chick"
+  expect summary_after([(:eggs_laid, 2), (:chicks_hatched, 1), (:chicks_fledged, 1)])
+    == "1 chick fledged"
+}
+
+test "a loss empties the nest only if nothing is left" {
+  expect summary_after([(:eggs_laid, 2), (:eggs_lost, 1)]) == "1 egg"
+  expect summary_after([(:chicks_hatched, 2), (:chicks_lost, 2)]) == "Empty after a loss"
+  expect summary_after([(:eggs_laid, 2), (:nest_lost, 1)]) == "Empty after a loss"
+}
+
+test "a second clutch starts afresh" {
+  expect summary_after([(:eggs_laid, 2), (:nest_lost, 1), (:eggs_laid, 1)]) == "1 egg"
+  expect summary_after([(:chicks_fledged, 2), (:eggs_laid, 1), (:eggs_lost, 1)])
+    == "Empty after a loss"
+}
+
+test "no count is negative, whatever visits were missed" (reports: List<Report>) {
+  brood = Brood.after(reports)
+  expect brood.eggs >= 0 and brood.chicks >= 0 and brood.fledged >= 0
+}
