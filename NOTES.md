@@ -29,3 +29,8 @@ The brief leaves these open. Each says what the app does today.
 
 ## Other rules
 - A date counts as the future once it's later than today everywhere on Earth, since the colony and the office may be a day apart.
+- A date before 1950 is refused as a slip.
+- A loss is eggs, chicks or an adult lost, or the whole nest. An entry counts from 1 to 4 eggs or chicks.
+- Events on the same day are put in a season's order, with losses last.
+- An entry that's identical to one in the nest's log is refused, and a field note needs some words.
+- Events needn't add up, since a visit can be missed. Chicks may hatch from eggs that nobody entered.

@@ -2,16 +2,16 @@
 import time
 
 // A kind that `is_counted` says how many eggs or chicks it's about.
-pub table Kind | label: Str | is_loss: Bool | is_counted: Bool {
-  pair_back | "Pair back for the season" | false | false
-  eggs_laid | "Eggs laid" | false | true
-  chicks_hatched | "Chicks hatched" | false | true
-  chicks_fledged | "Chicks fledged" | false | true
-  field_note | "Field note" | false | false
-  eggs_lost | "Eggs lost" | true | true
-  chicks_lost | "Chicks lost" | true | true
-  adult_lost | "Adult lost" | true | false
-  nest_lost | "Nest lost" | true | false
+pub table Kind   | label: Str                 | is_loss: Bool | is_counted: Bool {
+  pair_back      | "Pair back for the season" | false         | false
+  eggs_laid      | "Eggs laid"                | false         | true
+  chicks_hatched | "Chicks hatched"           | false         | true
+  chicks_fledged | "Chicks fledged"           | false         | true
+  field_note     | "Field note"               | false         | false
+  eggs_lost      | "Eggs lost"                | true          | true
+  chicks_lost    | "Chicks lost"              | true          | true
+  adult_lost     | "Adult lost"               | true          | false
+  nest_lost      | "Nest lost"                | true          | false
 }
 
 // Everything that holds a renewal goes by this column, so nothing else would notice a slip in it.
@@ -24,6 +24,9 @@ pub type Note = Text where it.char_count() <= 1_000, "Keep this to 1,000 charact
 
 // What someone found at a nest. Its `count` means nothing unless its kind is counted.
 pub data Report { kind: Kind, date: time.Date, count: Count = 1, note: Note = "" }
+
+// Within a day, reports follow the order of the kinds, so chicks hatch before they can be lost.
+pub fn Report.order(self) -> (time.Date, Int) { (@date, Int(@kind)) }
 
 pub fn Report.headline(self) -> Text {
   (eggs, chicks) = (@count.with_noun("egg", "eggs"), @count.with_noun("chick", "chicks"))

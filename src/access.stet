@@ -3,7 +3,8 @@
 import calls
 import server/backend { User }
 import ../share/roles { Role }
-import ./state { Nest, State }
+import ./log { Event, NestDetails }
+import ./state { State }
 
 pub type Action = read_log | write_log | manage_team
 
@@ -29,13 +30,27 @@ pub fn permit(user: User, action: Action) {
 
 // ## The nest log
 
-pub fn nest(db: State, user: User, id: Str, action: Action) -> Nest {
+pub fn nest(db: State, user: User, id: Str, action: Action) -> NestDetails {
   permit(user, action)
-  db.nests.get(id) else fail calls.not_found("There's no such nest.")
+  db.nests.get(id)?.details else fail calls.not_found("There's no such nest.")
 }
 
 // Every nest, with its id.
-pub fn nests(db: State, user: User) -> List<(Text, Nest)> {
+pub fn nests(db: State, user: User) -> List<(Text, NestDetails)> {
   permit(user, :read_log)
-  db.nests.all().to_list()
+  db.nests.all().map(row => (row.key(), row.value().details))
+}
+
+// A nest's events, with their ids, in the order that they happened.
+pub fn events_at(db: State, user: User, nest_id: Str) -> List<(Text, Event)> {
+  permit(user, :read_log)
+  db.events
+    .all_with_key(it => it.nest, nest_id)
+    .to_list()
+    .sorted_by(((_, event)) => event.report.order())
+}
+
+pub fn event_to_change(db: State, user: User, id: Str) -> Event {
+  permit(user, :write_log)
+  db.events.get(id) else fail calls.not_found("There's no such entry.")
 }

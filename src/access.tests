@@ -2,6 +2,7 @@ import server/access_test { Customer }
 import server/scenarios { anonymous }
 import server/two_worlds
 import ./account { signed_in }
+import ./fieldwork { new_event, new_nest }
 import ./main { play }
 import ./people { id_of, invited }
 
@@ -30,12 +31,12 @@ test "only admins can tell what a colleague's email address is" with scenarios {
 // Each lists what the role may use after `except`, so a route that's added later is refused too.
 const not_for_field_staff = """
   /_calls/* except /_calls/account/* /_calls/reset/* /_calls/sign_out /_calls/session
-  /_calls/nests/*
+  /_calls/nests/* /_calls/fieldwork/*
   """
 
 const not_for_supporter_staff = """
   /_calls/* except /_calls/account/* /_calls/reset/* /_calls/sign_out /_calls/session
-  /_calls/nests/list
+  /_calls/nests/*
   """
 
 // This is called twice on one server, with two names.
@@ -44,6 +45,8 @@ fn set_up_users(name: Str) -> Customer {
   (field, supporter) = (invited("field-{name}", :field), invited("office-{name}", :supporter))
   (signed_out, leaver) = (invited("old-{name}", :field), invited("left-{name}", :supporter))
   expect signed_out.post("/_calls/sign_out", "").status() == 204
+  nest_id = new_nest(field, name)
+  _ = new_event(field, nest_id, :eggs_laid, "2027-01-05")
   dismissal = admin.new_call(Server.people.set_disabled(id_of(admin, "left-{name}"), true))
   Customer {
     people: [copy supporter, copy field],

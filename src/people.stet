@@ -9,7 +9,8 @@ import server/password_reset
 import ../share/roles { Role }
 import ./account
 import ./account_mail
-import ./state { database, Name, State }
+import ./log { Name }
+import ./state { database, State }
 
 // If the role went to whoever joined first, a stranger could take over a new server. If no admin
 // can sign in, a new ADMIN_EMAIL adds another, who can then disable the old ones.

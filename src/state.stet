@@ -1,31 +1,17 @@
 // What the server saves, and the rules that every change has to follow.
-import unicode
 import server/members
 import server/saved_state
 import server/store
 import ../share/roles { Role }
 import ./access
-
-// A form shows the message that follows each `where`.
-pub type Name = Text
-  where not it.is_blank() and it.char_count() <= 100, "Enter a name of up to 100 characters."
-
-pub type NestCode = Text
-  where not it.is_blank() and it.char_count() <= 12, "Enter a code of up to 12 characters."
-
-// `pair` is what the team calls the penguins who nest there.
-pub data Nest { code: NestCode, area: Name, pair: Name? = none }
-
-pub data NestIndexes { code: store.Index<Text> }
-
-pub NestIndexes is store.Indexes<Text, Nest> {
-  fn add_keys(edit self, _id: Text, nest: Nest) { @code.add_unique(unicode.name_key(nest.code)) }
-}
+import ./dates
+import ./log { Event, EventIndexes, Name, Nest, NestIndexes, Stamp }
 
 pub type State {
   // By user id. Show these to others, and not email addresses.
   pub names: store.Table<Text, Name> = store.Table(),
-  pub nests: store.Table<Text, Nest, store.InMemory, NestIndexes> = store.Table(),  // by id
+  pub nests: store.Table<Text, Nest, store.InMemory, NestIndexes> = store.Table(),     // by id
+  pub events: store.Table<Text, Event, store.InMemory, EventIndexes> = store.Table(),  // by id
 }
 
 pub State is store.Tables
@@ -41,6 +27,8 @@ pub const store_options: saved_state.Options = saved_state.Options {
   },
 }
 
+pub fn stamp(tx: saved_state.Tx) -> Stamp { Stamp { user_id: tx.user_id, at: tx.now } }
+
 pub State is saved_state.Stored {
   keeps_members = true
   keeps_jobs = true
@@ -49,13 +37,30 @@ pub State is saved_state.Stored {
   // This runs after every change, whichever mutation made it. If a rule is broken, nothing is
   // saved.
   fn rules(before: State, after: State, edit tx: saved_state.Tx) {
-    State { names, nests } = after
+    State { names, nests, events } = after
 
     same_names = names.all_changes(before.names, (_, _, _) => false)
     tx.guard_rule("only an admin names people", same_names or access.may(tx.role, :manage_team))
 
     same_log = nests.all_changes(before.nests, (_, _, _) => false)
+      and events.all_changes(before.events, (_, _, _) => false)
     may_write_log = tx.user_id != "" and access.may(tx.role, :write_log)
     tx.guard_rule("only field staff and admins change the nest log", same_log or may_write_log)
+
+    only_withdrawn = events.all_changes(before.events, (_, old_event, new_event) => {
+      was = old_event else return true
+      was.withdrawal is none and new_event == Event { ..was, withdrawal: new_event?.withdrawal }
+    })
+
+    kept_events = tx.keeps_rule("an event is never rewritten or deleted", only_withdrawn)
+    proved require kept_events
+
+    have_come = events.all_new_values(
+      before.events,
+      event => event.report.date,
+      date => date <= dates.latest_on_earth(tx.now),
+    )
+    kept_dates = tx.keeps_rule("no event is dated in the future", have_come)
+    proved require kept_dates
   }
 }

@@ -1,16 +1,29 @@
 // These tests break each rule on purpose. The mutations never do, so nothing else would notice if
 // one were weakened or removed.
+import ../share/events { Kind }
+import ./fieldwork { day, found }
+import ./log { NestDetails, Withdrawal }
+
+fn stamped(date: Str) -> Stamp { Stamp { user_id: "someone", at: day(date).start_of_day() } }
+
+fn nest_called(code: Str) -> Nest { Nest { details: NestDetails { code, area: "Cove" } } }
+
+fn event_at(nest_id: Str, kind: Kind, date: Str) -> Event {
+  Event { nest_id, report: found(kind, date), entered: stamped(date) }
+}
 
 fn sample_state() -> State {
   var sample = State {}
-  sample.nests.insert("a1", Nest { code: "A1", area: "Cove" })
+  sample.nests.insert("a1", nest_called("A1"))
+  sample.events.insert("loss", event_at("a1", :nest_lost, "2027-02-01"))
   sample
 }
 
 // Returns the name of the rule that refuses this edit of the sample, if one does.
 fn broken_by(role: Role, user_id: Str = "someone", make_edit: fn(edit State)) -> Text? {
   before = sample_state()
-  var after = copy before, tx = saved_state.fake_tx(user_id, Moment.epoch(), role.rank)
+  var after = copy before
+  var tx = saved_state.fake_tx(user_id, day("2027-03-01").start_of_day(), role.rank)
   make_edit(edit after)
   saved_state.run_rules(before, after, edit tx)
   tx.broken_rule.map(rule => "{rule.text()}")
@@ -23,9 +36,29 @@ test "only an admin names people" {
 }
 
 test "only field staff and admins change the nest log" {
-  (nest, rule) =
-    (Nest { code: "B2", area: "Cove" }, "only field staff and admins change the nest log")
+  (nest, rule) = (nest_called("B2"), "only field staff and admins change the nest log")
   expect broken_by(each(Role.field, Role.admin), db => db.nests.put("b2", nest)) is none
   expect broken_by(:supporter, db => db.nests.put(each("a1", "b2"), nest)) == rule
   expect broken_by(:field, user_id: "", db => db.nests.put("b2", nest)) == rule
+}
+
+fn withdraw_loss(edit db: State) {
+  withdrawal = Withdrawal { id: "oops", reason: "Wrong nest", stamp: stamped("2027-03-01") }
+  _ = db.events.update("loss", event => { event.withdrawal = withdrawal })
+}
+
+test "an event can be withdrawn by field staff, but is never rewritten or deleted" {
+  rule = "an event is never rewritten or deleted"
+  expect broken_by(:field, withdraw_loss) is none
+  expect broken_by(:supporter, withdraw_loss) == "only field staff and admins change the nest log"
+  expect broken_by(:admin, db => db.events.remove("loss")) == rule
+  expect broken_by(:admin, db => db.events.put("loss", event_at("a1", :eggs_laid, "2027-02-01")))
+    == rule
+}
+
+test "no event is dated in the future" {
+  expect broken_by(:field, db => db.events.put("new", event_at("a1", :eggs_laid, "2027-03-01")))
+    is none
+  expect broken_by(:field, db => db.events.put("new", event_at("a1", :eggs_laid, "2027-03-02")))
+    == "no event is dated in the future"
 }

@@ -8,6 +8,6 @@ view ColonyScreen() at "/nests" in Shell {
   <title>"Nests"</title>
   <h1>"Nests"</h1>
   <ul class="list">
-    for nest in @colony { <li>{nest.code}</li> }
+    for listed in @colony { <li>{listed.nest.code}</li> }
   </ul>
 }

@@ -1,0 +1,100 @@
+// What field staff do to the nest log.
+import calls { Edit }
+import unicode
+import server/backend { Tx, User }
+import ../share/events { Report }
+import ./access
+import ./dates
+import ./log { Event, Nest, NestDetails, Reason, Withdrawal }
+import ./nests
+import ./state { stamp, State }
+
+export mutation add_nest(user: User, edit db: State, edit tx: Tx, nest: NestDetails) -> Text {
+  access.permit(user, :write_log)
+  id = tx.new_id()
+  check_code_is_free(db, id, nest.code)
+  db.nests.insert(id, Nest { details: nest })
+  id
+}
+
+export mutation edit_nest(
+  user: User,
+  edit db: State,
+  id: Text,
+  change: Edit<NestDetails>,
+) -> NestDetails {
+  nest = change.over(access.nest(db, user, id, :write_log))
+  check_code_is_free(db, id, nest.code)
+  db.nests.put(id, Nest { details: nest })
+  nest
+}
+
+fn check_code_is_free(db: State, nest_id: Str, code: Str) {
+  (other_id, other) = db.nests.find(it => it.code, unicode.name_key(code)) else return
+  if other_id != nest_id {
+    fail calls.invalid("There's already a nest {other.details.code}.", field: "code")
+  }
+}
+
+// Returns the new event's id.
+export mutation enter(
+  user: User,
+  edit db: State,
+  edit tx: Tx,
+  nest_id: Text,
+  report: Report,
+) -> Text {
+  add_event(user, edit db, edit tx, nest_id, report)
+}
+
+export mutation withdraw(user: User, edit db: State, edit tx: Tx, id: Text, reason: Reason) {
+  _ = withdraw_event(user, edit db, edit tx, id, reason)
+}
+
+// This is one change, so there's no moment at which a corrected loss is missing from the log, and a
+// renewal request could slip through.
+export mutation correct(
+  user: User,
+  edit db: State,
+  edit tx: Tx,
+  id: Text,
+  report: Report,
+  reason: Reason,
+) -> Text {
+  wrong = withdraw_event(user, edit db, edit tx, id, reason)
+  if tidied(report) == wrong.report { fail calls.invalid("That's what the entry already says.") }
+  add_event(user, edit db, edit tx, wrong.nest_id, report)
+}
+
+fn add_event(user: User, edit db: State, edit tx: Tx, nest_id: Str, typed: Report) -> Text {
+  _ = access.nest(db, user, nest_id, :write_log)
+  report = tidied(typed)
+  dates.check_has_come(report.date, tx.now, "date")
+  if report.kind is :field_note and report.note.is_blank() {
+    fail calls.invalid("Say what you saw.", field: "note")
+  }
+
+  if nests.standing_reports(access.events_at(db, user, nest_id)).has(report) {
+    fail calls.invalid("That's already in this nest's log.")
+  }
+
+  id = tx.new_id()
+  db.events.insert(id, Event { nest_id, report, entered: stamp(tx) })
+  id
+}
+
+fn withdraw_event(user: User, edit db: State, edit tx: Tx, id: Str, reason: Reason) -> Event {
+  var event = access.event_to_change(db, user, id)
+  if event.withdrawal is not none {
+    fail calls.invalid("Someone has already corrected or withdrawn that entry.")
+  }
+
+  event.withdrawal = Withdrawal { id: tx.new_id(), reason, stamp: stamp(tx) }
+  db.events.put(id, event)
+  event
+}
+
+// A form keeps the number that was typed for another kind, which mustn't tell two reports apart.
+fn tidied(report: Report) -> Report {
+  Report { ..report, count: if report.kind.is_counted { report.count } else { 1 } }
+}

@@ -1,0 +1,41 @@
+// The saved rows of the nest log, which the whole team can read.
+import unicode
+import server/store
+import ../share/events { Report }
+
+// A form shows the message that follows each `where`.
+pub type Name = Text
+  where not it.is_blank() and it.char_count() <= 100, "Enter a name of up to 100 characters."
+
+pub type NestCode = Text
+  where not it.is_blank() and it.char_count() <= 12, "Enter a code of up to 12 characters."
+
+pub type Reason = Text
+  where not it.is_blank() and it.char_count() <= 300, "Say what was wrong, in up to 300 characters."
+
+// `pair` is what the team calls the penguins who nest there.
+pub data NestDetails { code: NestCode, area: Name, pair: Name? = none }
+
+pub data Nest { details: NestDetails }
+
+pub data NestIndexes { code: store.Index<Text> }
+
+pub NestIndexes is store.Indexes<Text, Nest> {
+  fn add_keys(edit self, _id: Text, nest: Nest) {
+    @code.add_unique(unicode.name_key(nest.details.code))
+  }
+}
+
+// Who did something, and when.
+pub data Stamp { user_id: Text, at: Moment }
+
+// It has an id of its own, since it's news to any sponsor who was told of the event.
+pub data Withdrawal { id: Text, reason: Reason, stamp: Stamp }
+
+pub data Event { nest_id: Text, report: Report, entered: Stamp, withdrawal: Withdrawal? = none }
+
+pub data EventIndexes { nest: store.Index<Text> }
+
+pub EventIndexes is store.Indexes<Text, Event> {
+  fn add_keys(edit self, _id: Text, event: Event) { @nest.add(event.nest_id) }
+}
