@@ -25,6 +25,13 @@ main { overflow-wrap: anywhere }
 
 .with-aside { display: grid; grid-template-columns: minmax(0, 1fr) 22rem; gap: 1.5rem; align-items: start }
 .short-form { max-width: 26rem }
+.modal { width: 30rem }
+.modal > h2 { margin-bottom: 1rem }
+.filters > * { flex: 1 1 9rem; width: auto; max-width: 16rem }
+.stats dd { font-family: var(--font-heading) }
+
+/* A nest's code looks like the marker that's staked beside it. */
+.code { padding: .1em .4em; border-radius: 5px; background: #fbd999; color: #3d2a05; font: 650 .85em var(--font-sans); white-space: nowrap }
 
 /* Signing in */
 .welcome { display: grid; grid-template-columns: 1fr 1fr; min-height: 100dvh }

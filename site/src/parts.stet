@@ -1,5 +1,25 @@
 // Small pieces that several screens use.
+import widgets/dialog
 
 // An input and its label. If what's typed is refused, Stet puts the reason after the label, inside
 // the div.
 pub view Field(label: Str, ...input) {<div><label>{label} <input .../></label></div>}
+
+pub view Modal(title: Str, on.close, children: view()) {
+  <dialog.AlertDialog class="modal" aria-label={title} on.close={on.close()}>
+    <h2>{title}</h2>
+    children()
+  </dialog.AlertDialog>
+}
+
+pub view FormButtons(submit: Str, on.cancel) {
+  <footer>
+    <button type="button" on.click={on.cancel()}>"Cancel"</button>
+    <button class="primary">{submit}</button>
+  </footer>
+}
+
+// One figure in a `<dl class="stats">`.
+pub view Stat(label: Str, value: Int, ...div) {
+  <div ...><dt>{label}</dt><dd>{value.with_commas()}</dd></div>
+}

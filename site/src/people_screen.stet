@@ -67,7 +67,7 @@ view InvitationForm() {
       <legend>"Their role"</legend>
       for role in Role.all {
         <label>
-          <input type="radio" name="role" value={role.name} checked={role is :field}/>
+          <input type="radio" name="role" value={role.name} required/>
           <span>{role.title}<small>{role.duties}</small></span>
         </label>
       }
