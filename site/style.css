@@ -24,6 +24,7 @@ main { overflow-wrap: anywhere }
 .me small, .roles small { display: block; color: var(--muted-foreground) }
 
 .with-aside { display: grid; grid-template-columns: minmax(0, 1fr) 22rem; gap: 1.5rem; align-items: start }
+.side-by-side { display: grid; grid-template-columns: 1fr 1fr; gap: .75rem; align-items: start }
 .short-form { max-width: 26rem }
 .modal { width: 30rem }
 .modal > h2 { margin-bottom: 1rem }
@@ -32,6 +33,23 @@ main { overflow-wrap: anywhere }
 
 /* A nest's code looks like the marker that's staked beside it. */
 .code { padding: .1em .4em; border-radius: 5px; background: #fbd999; color: #3d2a05; font: 650 .85em var(--font-sans); white-space: nowrap }
+
+.portrait { flex: none; width: min(13rem, 30vw) }
+.nest-heading { align-items: center; gap: 1.25rem }
+.nest-heading hgroup { flex: 1 }
+
+/* A log, a story or a history, with a line that joins its marks */
+.timeline { --mark-size: 2.2rem; display: grid; margin: 0; padding: 0; list-style: none }
+.timeline > li { position: relative; display: flex; align-items: start; gap: .8rem; padding-block: .6rem }
+.timeline > li:not(:last-child)::before { content: ""; position: absolute; inset: 3rem auto -.4rem calc(var(--mark-size) / 2 - 1px); border-left: 2px solid var(--border) }
+.mark { flex: none; display: grid; place-items: center; width: var(--mark-size, 2.2rem); aspect-ratio: 1; border-radius: 50%; background: var(--selected); color: var(--primary-text) }
+.mark svg { width: 55%; height: auto }
+.mark.loss { background: var(--destructive-soft); color: var(--destructive) }
+.withdrawn .mark { background: var(--secondary); color: var(--muted-foreground) }
+.words { flex: 1; display: grid; gap: .15rem; min-width: 0; padding-top: .35rem; font-weight: 400 }
+.words :is(small, time, del) { color: var(--muted-foreground) }
+.words time { margin-inline-start: .3rem; font-size: .9em; white-space: nowrap }
+.note { white-space: pre-line }
 
 /* Signing in */
 .welcome { display: grid; grid-template-columns: 1fr 1fr; min-height: 100dvh }
@@ -47,6 +65,7 @@ main { overflow-wrap: anywhere }
 
 @media (width < 68rem) {
   .with-aside { grid-template-columns: minmax(0, 1fr) }
+  .first-when-narrow { order: -1 }
 }
 
 @media (width < 48rem) {

@@ -4,6 +4,7 @@ import site
 import ./layout { Layout, Welcome }
 import ./account_screen
 import ./colony_screen
+import ./nest_screen
 import ./people_screen
 import ./reset_screens
 import ./sign_in { SignInForm }

@@ -1,4 +1,6 @@
 // Small pieces that several screens use.
+import locale
+import time
 import widgets/dialog
 
 // An input and its label. If what's typed is refused, Stet puts the reason after the label, inside
@@ -23,3 +25,15 @@ pub view FormButtons(submit: Str, on.cancel) {
 pub view Stat(label: Str, value: Int, ...div) {
   <div ...><dt>{label}</dt><dd>{value.with_commas()}</dd></div>
 }
+
+// The reader's own date, which moves on in a tab that's left open overnight.
+pub var today = local_date()
+
+task follow_the_date {
+  loop {
+    await sleep(1m)
+    @today = local_date()
+  }
+}
+
+fn local_date() -> time.Date { locale.local_date(Clock.now()) else time.date(Clock.now()) }

@@ -1,0 +1,92 @@
+// The forms that enter, correct and withdraw an event.
+import editing { Draft }
+import widgets/toasts
+import ../../share/events { Kind, Report }
+import ../../src/fieldwork
+import ../../src/nests { LogEntry }
+import ./parts { Field, FormButtons, Modal }
+import ./reports { KindMark }
+
+pub view NewEventForm(nest_id: Str) {
+  var draft = Draft<Report>.blank().preset((edit new) => new.date.set(parts.today))
+
+  <form
+    class="card first-when-narrow"
+    edits={edit @draft}
+    key={nest_id}
+    on.submit={
+      _ = await Server.fieldwork.enter(nest_id, form)
+      form.reset()
+      toasts.show("Added to the log.", kind: :success)
+    }
+  >
+    <h2>"What did you find?"</h2>
+    <ReportFields report={edit @draft}/>
+    <button class="primary">"Add to the log"</button>
+  </form>
+}
+
+pub view CorrectionDialog(entry: LogEntry, on.close) {
+  var draft = Draft.of(entry.report)
+
+  <Modal title="Correct this entry" on.close={on.close()}>
+    <form
+      edits={edit @draft}
+      key={entry.id}
+      on.submit={
+        _ = await Server.fieldwork.correct(entry.id, form)
+        on.close()
+      }
+    >
+      <ReportFields report={edit @draft}/>
+      <Field label="What was wrong?" name="reason" required/>
+      <p class="muted">{what_follows}</p>
+      <FormButtons submit="Save correction" on.cancel={on.close()}/>
+    </form>
+  </Modal>
+}
+
+pub view WithdrawalDialog(entry: LogEntry, on.close) {
+  <Modal title="Withdraw “{entry.report.headline()}”?" on.close={on.close()}>
+    <form
+      on.submit={
+        await Server.fieldwork.withdraw(entry.id, form)
+        on.close()
+      }
+    >
+      <Field label="What was wrong?" name="reason" required/>
+      <p class="muted">{what_follows}</p>
+      <FormButtons submit="Withdraw entry" on.cancel={on.close()}/>
+    </form>
+  </Modal>
+}
+
+const what_follows = "The wrong entry stays in the log, struck out. Any sponsor who was told of it will be owed a correction, with your reason."
+
+view ReportFields(edit report: Draft<Report>) {
+  <fieldset class="kinds">
+    <legend class="sr-only">"What happened"</legend>
+    for kind in Kind.all {
+      <label>
+        <input type="radio" class="sr-only" value={kind.name} checked={edit @report.kind}/>
+        <KindMark kind={kind}/>
+        {kind.label}
+      </label>
+    }
+  </fieldset>
+  <div class="side-by-side">
+    <Field label="Date" type="date" value={edit @report.date} required/>
+    if @report.kind.value()?.is_counted == true {
+      <Field label="How many" type="number" min="1" max="4" value={edit @report.count} required/>
+    }
+  </div>
+  <div>
+    <label>
+      "Note"
+      <textarea
+        value={edit @report.note}
+        placeholder="A line or two that a sponsor would want to read"
+      ></textarea>
+    </label>
+  </div>
+}
