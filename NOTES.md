@@ -34,3 +34,5 @@ The brief leaves these open. Each says what the app does today.
 - Events on the same day are put in a season's order, with losses last.
 - An entry that's identical to one in the nest's log is refused, and a field note needs some words.
 - Events needn't add up, since a visit can be missed. Chicks may hatch from eggs that nobody entered.
+- A nest can have several sponsors, and a sponsor several nests. A sponsorship can't start in the future.
+- A sponsor with the same name and email address as another is refused as a duplicate.

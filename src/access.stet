@@ -2,23 +2,27 @@
 // test the user themselves.
 import calls
 import server/backend { User }
+import server/private_rows { Private }
 import ../share/roles { Role }
+import ./book { Contact, office, Sponsorship }
 import ./log { Event, NestDetails }
 import ./state { State }
 
-pub type Action = read_log | write_log | manage_team
+pub type Action = read_log | write_log | keep_book | manage_team
 
 // The first row that matches wins.
 table role_may(role: Role, action: Action) -> Bool {
-  :admin | _          => true
-  _      | :read_log  => true
-  :field | :write_log => true
-  _      | _          => false
+  :admin     | _          => true
+  _          | :read_log  => true
+  :field     | :write_log => true
+  :supporter | :keep_book => true
+  _          | _          => false
 }
 
 table refusal(action: Action) -> Str {
   :read_log    => "Only the team can read the nest log."
   :write_log   => "Only field staff can change the nest log."
+  :keep_book   => "Only supporter staff can see sponsors."
   :manage_team => "Only an admin can manage the team."
 }
 
@@ -53,4 +57,33 @@ pub fn events_at(db: State, user: User, nest_id: Str) -> List<(Text, Event)> {
 pub fn event_to_change(db: State, user: User, id: Str) -> Event {
   permit(user, :write_log)
   db.events.get(id) else fail calls.not_found("There's no such entry.")
+}
+
+// ## The sponsorship book
+// Each of these refuses field staff before it looks anything up, so they can't tell what exists.
+
+// The only way to look inside a private row.
+pub fn unlock<T: Copy + Owned>(user: User, stored: Private<T>) -> T {
+  claim if succeeds { user.role > Role.field.rank }
+
+  permit(user, :keep_book)
+  copy (stored.read(private_rows.read_as(office)) else panic("the office owns every private row"))
+}
+
+pub fn sponsor(db: State, user: User, id: Str) -> Contact {
+  permit(user, :keep_book)
+  stored = db.sponsors.get(id) else fail calls.not_found("That sponsor isn't in the book.")
+  unlock(user, stored).contact
+}
+
+// Every sponsor, with their id.
+pub fn sponsors(db: State, user: User) -> List<(Text, Contact)> {
+  permit(user, :keep_book)
+  db.sponsors.all().to_list().map(((id, stored)) => (id, unlock(user, stored).contact))
+}
+
+// A sponsor's sponsorships, each with its nest's id.
+pub fn sponsorships_of(db: State, user: User, sponsor_id: Str) -> List<(Text, Sponsorship)> {
+  permit(user, :keep_book)
+  db.sponsorships.all().under(sponsor_id).map(row => (row.key().1, row.value()))
 }

@@ -2,9 +2,11 @@ import server/access_test { Customer }
 import server/scenarios { anonymous }
 import server/two_worlds
 import ./account { signed_in }
-import ./fieldwork { new_event, new_nest }
+import ./book { Contact }
+import ./fieldwork { found, new_event, new_nest }
 import ./main { play }
 import ./people { id_of, invited }
+import ./sponsors { cast, Cast, new_sponsor, term }
 
 // The whole team works on one book, so every route is shared, and what matters is `refused`. The
 // test finds each export by itself.
@@ -28,6 +30,31 @@ test "only admins can tell what a colleague's email address is" with scenarios {
   })
 }
 
+test "nothing that field staff read or do shows that a nest has a sponsor" with scenarios {
+  set_time_limit(5m)
+  two_worlds.run(play, worlds => {
+    (fay, sam) = (invited("fay", :field), invited("sam", :supporter))
+    a1 = new_nest(fay, "A1")
+    loss = new_event(fay, a1, :nest_lost, "2027-02-01")
+    _ = worlds.secretly(
+      owner: sam,
+      outsiders: [fay, anonymous()],
+      () => sam.post_call(Server.sponsors.add(Contact { name: "Ada" }, a1, term())),
+    )
+    _ = fay.send(Server.fieldwork.correct(loss, found(:eggs_lost, "2027-02-01"), "One is left"))
+  })
+}
+
+test "someone who moves to the field loses sight of sponsors at once" with scenarios {
+  play(() => {
+    Cast { sam, ada, .. } = cast()
+    admin = signed_in("admin")
+    admin.send(Server.people.set_role(id_of(admin, "sam"), :field))
+    expect sam.send(Server.sponsors.contact_of(ada)) fails e
+      and e.message == "Only supporter staff can see sponsors."
+  })
+}
+
 // Each lists what the role may use after `except`, so a route that's added later is refused too.
 const not_for_field_staff = """
   /_calls/* except /_calls/account/* /_calls/reset/* /_calls/sign_out /_calls/session
@@ -36,7 +63,7 @@ const not_for_field_staff = """
 
 const not_for_supporter_staff = """
   /_calls/* except /_calls/account/* /_calls/reset/* /_calls/sign_out /_calls/session
-  /_calls/nests/*
+  /_calls/nests/* /_calls/sponsors/* /_calls/sponsorships/*
   """
 
 // This is called twice on one server, with two names.
@@ -47,6 +74,11 @@ fn set_up_users(name: Str) -> Customer {
   expect signed_out.post("/_calls/sign_out", "").status() == 204
   nest_id = new_nest(field, name)
   _ = new_event(field, nest_id, :eggs_laid, "2027-01-05")
+  note_id = new_event(field, nest_id, :field_note, "2027-01-06", note: "Preening")
+  _ = field.send(
+    Server.fieldwork.correct(note_id, found(:field_note, "2027-01-06", note: "Asleep"), "Typo")
+  )
+  _ = new_sponsor(supporter, name, nest_id)
   dismissal = admin.new_call(Server.people.set_disabled(id_of(admin, "left-{name}"), true))
   Customer {
     people: [copy supporter, copy field],

@@ -7,6 +7,8 @@ import ./fieldwork
 import ./nests
 import ./people
 import ./reset
+import ./sponsors
+import ./sponsorships
 import ./state { database }
 
 pub fn config() -> http.Config {
@@ -22,6 +24,8 @@ pub fn add(edit router: backend.Router) {
   nests.add_routes(edit router)
   people.add_routes(edit router)
   reset.add_routes(edit router)
+  sponsors.add_routes(edit router)
+  sponsorships.add_routes(edit router)
   backend.add_sign_out(edit router, database)
   router.background(() => account_mail.send_links(database))
 }

@@ -1,17 +1,22 @@
 // What the server saves, and the rules that every change has to follow.
 import server/members
+import server/private_rows { Private }
 import server/saved_state
 import server/store
 import ../share/roles { Role }
 import ./access
+import ./book { Record, Sponsor, Sponsorship }
 import ./dates
 import ./log { Event, EventIndexes, Name, Nest, NestIndexes, Stamp }
 
 pub type State {
   // By user id. Show these to others, and not email addresses.
   pub names: store.Table<Text, Name> = store.Table(),
-  pub nests: store.Table<Text, Nest, store.InMemory, NestIndexes> = store.Table(),     // by id
+  pub nests: store.Table<Text, Nest, store.InMemory, NestIndexes> = store.Table(),  // by id
   pub events: store.Table<Text, Event, store.InMemory, EventIndexes> = store.Table(),  // by id
+  pub sponsors: store.Table<Text, Private<Sponsor>> = store.Table(),  // by id
+  pub sponsorships: store.Table<(Text, Text), Sponsorship> = store.Table(),  // by sponsor and nest
+  pub history: store.Table<(Text, Text), Private<Record>> = store.Table(),  // by sponsor and id
 }
 
 pub State is store.Tables
@@ -37,7 +42,7 @@ pub State is saved_state.Stored {
   // This runs after every change, whichever mutation made it. If a rule is broken, nothing is
   // saved.
   fn rules(before: State, after: State, edit tx: saved_state.Tx) {
-    State { names, nests, events } = after
+    State { names, nests, events, sponsors, sponsorships, history } = after
 
     same_names = names.all_changes(before.names, (_, _, _) => false)
     tx.guard_rule("only an admin names people", same_names or access.may(tx.role, :manage_team))
@@ -46,6 +51,12 @@ pub State is saved_state.Stored {
       and events.all_changes(before.events, (_, _, _) => false)
     may_write_log = tx.user_id != "" and access.may(tx.role, :write_log)
     tx.guard_rule("only field staff and admins change the nest log", same_log or may_write_log)
+
+    same_book = sponsors.all_changes(before.sponsors, (_, _, _) => false)
+      and sponsorships.all_changes(before.sponsorships, (_, _, _) => false)
+      and history.all_changes(before.history, (_, _, _) => false)
+    may_keep_book = access.may(tx.role, :keep_book)
+    tx.guard_rule("only supporter staff and admins change the book", same_book or may_keep_book)
 
     only_withdrawn = events.all_changes(before.events, (_, old_event, new_event) => {
       was = old_event else return true

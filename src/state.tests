@@ -1,8 +1,10 @@
 // These tests break each rule on purpose. The mutations never do, so nothing else would notice if
 // one were weakened or removed.
 import ../share/events { Kind }
+import ./book { Contact, office }
 import ./fieldwork { day, found }
 import ./log { NestDetails, Withdrawal }
+import ./sponsors { term }
 
 fn stamped(date: Str) -> Stamp { Stamp { user_id: "someone", at: day(date).start_of_day() } }
 
@@ -12,10 +14,17 @@ fn event_at(nest_id: Str, kind: Kind, date: Str) -> Event {
   Event { nest_id, report: found(kind, date), entered: stamped(date) }
 }
 
+// Ada sponsors nest A1, and hasn't been told that it was lost.
 fn sample_state() -> State {
   var sample = State {}
   sample.nests.insert("a1", nest_called("A1"))
   sample.events.insert("loss", event_at("a1", :nest_lost, "2027-02-01"))
+  sample.sponsors.insert("ada", Private(office, Sponsor { contact: Contact { name: "Ada" } }))
+  sample.sponsorships.insert(("ada", "a1"), Sponsorship {
+    term: term(),
+    entered_at: stamped("2026-10-01").at,
+  })
+
   sample
 }
 
@@ -61,4 +70,11 @@ test "no event is dated in the future" {
     is none
   expect broken_by(:field, db => db.events.put("new", event_at("a1", :eggs_laid, "2027-03-02")))
     == "no event is dated in the future"
+}
+
+test "only supporter staff and admins change the book" {
+  renamed = Private(office, Sponsor { contact: Contact { name: "Ava" } })
+  expect broken_by(each(Role.supporter, Role.admin), db => db.sponsors.put("ada", renamed)) is none
+  expect broken_by(:field, db => db.sponsors.put("ada", renamed))
+    == "only supporter staff and admins change the book"
 }

@@ -1,0 +1,33 @@
+// The saved rows of the sponsorship book, which field staff never see.
+import email { Email }
+import time
+import ../share/events { Note }
+import ./log { Name, Stamp }
+
+pub data Contact { name: Name, email: Email? = none, address: Note = "", notes: Note = "" }
+
+pub data Sponsor { contact: Contact }
+
+pub data Term { starts: time.Date, paid_until: time.Date }
+
+// `asked` means that a renewal request is open, so a sponsorship can't have two.
+pub type Status = running | asked(since: Moment) | ended(at: Moment)
+
+// `revision` goes up with each change, so that a screen that's out of date can be noticed.
+pub data Sponsorship {
+  term: Term,
+  entered_at: Moment,
+  status: Status = :running,
+  revision: Int = 1,
+}
+
+// Something that was done to a sponsorship.
+pub type Step = started(term: Term)
+
+pub type Act = sponsorship(nest_id: Text, step: Step)
+
+// One line of a sponsor's history.
+pub data Record { act: Act, note: Note, stamp: Stamp }
+
+// The owner of every private row.
+pub const office = "office"

@@ -1,0 +1,73 @@
+import email { Email }
+import server/scenarios { TestClient }
+import ./fieldwork { day, new_nest }
+import ./main { play }
+import ./people { invited }
+
+with scenarios
+
+pub fn term(starts: Str = "2026-10-01", paid_until: Str = "2027-03-31") -> Term {
+  Term { starts: day(starts), paid_until: day(paid_until) }
+}
+
+pub fn new_sponsor(
+  staff: TestClient,
+  name: Str,
+  nest_id: Str,
+  starts: Str = "2026-10-01",
+  paid_until: Str = "2027-03-31",
+) -> Text {
+  staff.send(Server.sponsors.add(Contact { name }, nest_id, term(starts, paid_until)))
+}
+
+// Most scenes begin with Fay in the field, Sam in the office, and Ada sponsoring nest A1.
+pub data Cast { fay: TestClient, sam: TestClient, a1: Text, ada: Text }
+
+pub fn cast() -> Cast {
+  (fay, sam) = (invited("fay", :field), invited("sam", :supporter))
+  a1 = new_nest(fay, "A1")
+  ada = new_sponsor(sam, "Ada", a1)
+  Cast { fay, sam, a1, ada }
+}
+
+test "a sponsor can have several nests, but each only once" {
+  play(() => {
+    Cast { fay, sam, a1, ada } = cast()
+    sam.send(Server.sponsorships.add(ada, new_nest(fay, "B2"), term()))
+    expect sam.send(Server.sponsorships.add(ada, a1, term())) fails e
+      and e.message == "Nest A1 is already on Ada's page."
+    expect sam.send(Server.sponsorships.of_sponsor(ada)).map(it => "{it.nest.code}") == ["A1", "B2"]
+  })
+}
+
+test "a sponsorship needs a real nest and sensible dates" {
+  play(() => {
+    Cast { sam, a1, .. } = cast()
+    expect new_sponsor(sam, "Bo", "nowhere") fails e and e.message == "There's no such nest."
+    expect new_sponsor(sam, "Bo", a1, starts: "2027-03-05") fails e and e.field == "starts"
+    expect new_sponsor(sam, "Bo", a1, paid_until: "2026-10-01") fails e and e.field == "paid_until"
+  })
+}
+
+test "nobody is entered twice, but a family can share an address" {
+  play(() => {
+    Cast { sam, a1, .. } = cast()
+    bo = Contact { name: "Bo Lind", email: Email.read("lind@example.com") }
+    _ = sam.send(Server.sponsors.add(bo, a1, term()))
+    _ = sam.send(Server.sponsors.add(Contact { ..bo, name: "Cy Lind" }, a1, term()))
+    again = Contact { name: "bo lind ", email: Email.read("Lind@example.com") }
+    expect sam.send(Server.sponsors.add(again, a1, term())) fails e
+      and e.message.starts_with("Bo Lind is already in the book")
+  })
+}
+
+test "an edit of someone's details doesn't overwrite a newer one" {
+  play(() => {
+    Cast { sam, ada, .. } = cast()
+    was = Contact { name: "Ada" }
+    _ = sam.send(Server.sponsors.edit_contact(ada, Edit.of(was, Contact { name: "Ada Roy" })))
+    expect sam.send(Server.sponsors.edit_contact(ada, Edit.of(was, Contact {
+      name: "Ava",
+    }))) fails e and e.code == "changed_elsewhere"
+  })
+}
