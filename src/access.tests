@@ -63,7 +63,7 @@ const not_for_field_staff = """
 
 const not_for_supporter_staff = """
   /_calls/* except /_calls/account/* /_calls/reset/* /_calls/sign_out /_calls/session
-  /_calls/nests/* /_calls/sponsors/* /_calls/sponsorships/*
+  /_calls/nests/* /_calls/sponsors/* /_calls/sponsorships/* /_calls/letters/*
   """
 
 // This is called twice on one server, with two names.

@@ -2,6 +2,7 @@
 import email { Email }
 import time
 import ../share/events { Note }
+import ../share/news { Channel, News }
 import ./log { Name, Stamp }
 
 pub data Contact { name: Name, email: Email? = none, address: Note = "", notes: Note = "" }
@@ -24,7 +25,10 @@ pub data Sponsorship {
 // Something that was done to a sponsorship.
 pub type Step = started(term: Term)
 
-pub type Act = sponsorship(nest_id: Text, step: Step)
+// `covered` is the news as it was shown when it was ticked.
+pub data Letter { channel: Channel, covered: List<News> }
+
+pub type Act = letter(Letter) | sponsorship(nest_id: Text, step: Step)
 
 // One line of a sponsor's history.
 pub data Record { act: Act, note: Note, stamp: Stamp }

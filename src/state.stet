@@ -17,6 +17,9 @@ pub type State {
   pub sponsors: store.Table<Text, Private<Sponsor>> = store.Table(),  // by id
   pub sponsorships: store.Table<(Text, Text), Sponsorship> = store.Table(),  // by sponsor and nest
   pub history: store.Table<(Text, Text), Private<Record>> = store.Table(),  // by sponsor and id
+
+  // The id of the letter that told a sponsor of an event or a withdrawal, by those two ids.
+  pub told: store.Table<(Text, Text), Text> = store.Table(),
 }
 
 pub State is store.Tables
@@ -42,7 +45,7 @@ pub State is saved_state.Stored {
   // This runs after every change, whichever mutation made it. If a rule is broken, nothing is
   // saved.
   fn rules(before: State, after: State, edit tx: saved_state.Tx) {
-    State { names, nests, events, sponsors, sponsorships, history } = after
+    State { names, nests, events, sponsors, sponsorships, history, told } = after
 
     same_names = names.all_changes(before.names, (_, _, _) => false)
     tx.guard_rule("only an admin names people", same_names or access.may(tx.role, :manage_team))
@@ -55,6 +58,7 @@ pub State is saved_state.Stored {
     same_book = sponsors.all_changes(before.sponsors, (_, _, _) => false)
       and sponsorships.all_changes(before.sponsorships, (_, _, _) => false)
       and history.all_changes(before.history, (_, _, _) => false)
+      and told.all_changes(before.told, (_, _, _) => false)
     may_keep_book = access.may(tx.role, :keep_book)
     tx.guard_rule("only supporter staff and admins change the book", same_book or may_keep_book)
 

@@ -27,6 +27,7 @@ pub view NewEventForm(nest_id: Str) {
 }
 
 pub view CorrectionDialog(entry: LogEntry, on.close) {
+  // allow(unchecked-edit): An entry never changes, and the server refuses one that's been withdrawn.
   var draft = Draft.of(entry.report)
 
   <Modal title="Correct this entry" on.close={on.close()}>

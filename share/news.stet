@@ -1,0 +1,18 @@
+// What there is to tell a sponsor, and the ways of telling them.
+import ./events { Report }
+
+// With a `correction`, the news is that `report` was wrong, for that reason.
+pub data News { key id: Text, nest_code: Text, report: Report, correction: Text? = none }
+
+pub fn News.is_loss(self) -> Bool { @report.kind.is_loss and @correction is none }
+
+pub fn News.headline(self) -> Text {
+  if @correction is none { @report.headline() } else { "Correction to “{@report.headline()}”" }
+}
+
+pub table Channel | label: Str {
+  email           | "By email"
+  post            | "By post"
+  phone           | "By phone"
+  in_person       | "In person"
+}

@@ -1,0 +1,76 @@
+// Works out which events a sponsor hasn't been told of. The story, the list and the hold on
+// renewals all go by this.
+import time
+import ./book { Sponsorship }
+import ./dates
+import ./log { Event }
+import ./state { State }
+
+// An entry that's later than this is taken for old records being typed up.
+const late_entry_days = 90
+
+// Whether an event at the sponsorship's nest is news for its sponsor. One from shortly before the
+// start counts if it was entered after they signed up, since they chose the nest not knowing of it.
+pub fn covers(sponsorship: Sponsorship, event: Event) -> Bool {
+  // What happens while they're a sponsor always counts, however late it's entered, and even if
+  // their payment has run out.
+  claim if sponsorship.term.starts <= event.report.date and sponsorship.status is not :ended(_) {
+    result
+  }
+
+  (date, starts) = (event.report.date, sponsorship.term.starts)
+  if sponsorship.status is :ended(at) and date > dates.latest_on_earth(at) { return false }
+  if starts <= date { return true }
+  event.entered.at > sponsorship.entered_at and time.days_between(date, starts) <= late_entry_days
+}
+
+pub spec fn is_untold(db: State, sponsor_id: Text, event_id: Text) -> Bool {
+  db.events.row(event_id) is some(event)
+    and event.withdrawal is none
+    and db.sponsorships.row((sponsor_id, event.nest_id)) is some(sponsorship)
+    and covers(sponsorship, event)
+    and db.told.row((sponsor_id, event_id)) is none
+}
+
+// The ids of the untold events at all of a sponsor's nests.
+pub fn event_ids(db: State, sponsor_id: Text) -> List<Text> {
+  claim every id: Text { result.has(id) == is_untold(db, sponsor_id, id) }
+
+  keys = db.sponsorships.all().under(sponsor_id).keys()
+  var ids = List<Text>()
+  for done, key in keys {
+    invariant every id: Text {
+      ids.has(id)
+        == (is_untold(db, sponsor_id, id)
+          and db.events.row(id) is some(event)
+          and keys[..done].has((sponsor_id, event.nest_id)))
+    }
+
+    ids.append(event_ids_at(db, sponsor_id, key.1))
+  }
+
+  ids
+}
+
+pub fn event_ids_at(db: State, sponsor_id: Text, nest_id: Text) -> List<Text> {
+  claim every id: Text {
+    result.has(id) == (is_untold(db, sponsor_id, id) and db.events.row(id)?.nest_id == nest_id)
+  }
+
+  sponsorship = db.sponsorships.get((sponsor_id, nest_id)) else return []
+  db.events.all_with_key(it => it.nest, nest_id).keys().filter(id => {
+    not db.told.has((sponsor_id, id))
+      and db.events.get(id) is some(event)
+      and event.withdrawal is none
+      and covers(sponsorship, event)
+  })
+}
+
+pub fn has_loss(db: State, sponsor_id: Text) -> Bool {
+  claim result == (any id: Text {
+    is_untold(db, sponsor_id, id) and db.events.row(id) is some(event) and event.report.kind.is_loss
+  })
+
+  event_ids(db, sponsor_id)
+    .any(id => db.events.get(id) is some(event) and event.report.kind.is_loss)
+}
