@@ -36,3 +36,6 @@ The brief leaves these open. Each says what the app does today.
 - Events needn't add up, since a visit can be missed. Chicks may hatch from eggs that nobody entered.
 - A nest can have several sponsors, and a sponsor several nests. A sponsorship can't start in the future.
 - A sponsor with the same name and email address as another is refused as a duplicate.
+- A sponsorship is due for renewal from 60 days before it runs out, by the date in UTC, but a request can be opened sooner. One that has run out goes on gathering news until someone ends it.
+- A renewal records the new date and a note. The app keeps no amounts.
+- If someone else has just marked any of the same news as told, nothing is saved, and the second person is told why.

@@ -87,3 +87,9 @@ pub fn sponsorships_of(db: State, user: User, sponsor_id: Str) -> List<(Text, Sp
   permit(user, :keep_book)
   db.sponsorships.all().under(sponsor_id).map(row => (row.key().1, row.value()))
 }
+
+pub fn sponsorship(db: State, user: User, sponsor_id: Str, nest_id: Str) -> Sponsorship {
+  permit(user, :keep_book)
+  db.sponsorships.get((sponsor_id, nest_id))
+    else fail calls.not_found("That sponsorship isn't in the book.")
+}

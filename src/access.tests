@@ -1,12 +1,15 @@
+import calls { Seen }
 import server/access_test { Customer }
 import server/scenarios { anonymous }
 import server/two_worlds
 import ./account { signed_in }
 import ./book { Contact }
-import ./fieldwork { found, new_event, new_nest }
+import ./fieldwork { day, found, new_event, new_nest }
 import ./main { play }
 import ./people { id_of, invited }
+import ./renewals { seen_now }
 import ./sponsors { cast, Cast, new_sponsor, term }
+import ./sponsorships { Standing }
 
 // The whole team works on one book, so every route is shared, and what matters is `refused`. The
 // test finds each export by itself.
@@ -36,11 +39,18 @@ test "nothing that field staff read or do shows that a nest has a sponsor" with 
     (fay, sam) = (invited("fay", :field), invited("sam", :supporter))
     a1 = new_nest(fay, "A1")
     loss = new_event(fay, a1, :nest_lost, "2027-02-01")
-    _ = worlds.secretly(
-      owner: sam,
-      outsiders: [fay, anonymous()],
-      () => sam.post_call(Server.sponsors.add(Contact { name: "Ada" }, a1, term())),
-    )
+    adding = Server.sponsors.add(Contact { name: "Ada" }, a1, term())
+    added = worlds.secretly(owner: sam, outsiders: [fay, anonymous()], () => sam.post_call(adding))
+
+    // The test tries every route by itself, but can't make up arguments that suit these.
+    sponsor_id = adding.result_in(added.body) else panic("Ada was added")
+    guess =
+      Seen.of(Standing { sponsor_id, nest_id: a1, term: term(), status: :running, revision: 1 })
+    for outsider in [copy fay, anonymous()] {
+      _ = outsider.post_call(Server.renewals.cancel_request(guess))
+      _ = outsider.post_call(Server.renewals.record(guess, day("2028-03-31"), ""))
+    }
+
     _ = fay.send(Server.fieldwork.correct(loss, found(:eggs_lost, "2027-02-01"), "One is left"))
   })
 }
@@ -63,7 +73,7 @@ const not_for_field_staff = """
 
 const not_for_supporter_staff = """
   /_calls/* except /_calls/account/* /_calls/reset/* /_calls/sign_out /_calls/session
-  /_calls/nests/* /_calls/sponsors/* /_calls/sponsorships/* /_calls/letters/*
+  /_calls/nests/* /_calls/sponsors/* /_calls/sponsorships/* /_calls/letters/* /_calls/renewals/*
   """
 
 // This is called twice on one server, with two names.
@@ -79,6 +89,8 @@ fn set_up_users(name: Str) -> Customer {
     Server.fieldwork.correct(note_id, found(:field_note, "2027-01-06", note: "Asleep"), "Typo")
   )
   _ = new_sponsor(supporter, name, nest_id)
+  renewing = seen_now(supporter, new_sponsor(supporter, "loyal-{name}", nest_id))
+  supporter.send(Server.renewals.record(renewing, day("2028-03-31"), ""))
   dismissal = admin.new_call(Server.people.set_disabled(id_of(admin, "left-{name}"), true))
   Customer {
     people: [copy supporter, copy field],

@@ -23,7 +23,7 @@ pub data Sponsorship {
 }
 
 // Something that was done to a sponsorship.
-pub type Step = started(term: Term)
+pub type Step = started(term: Term) | asked | request_canceled | renewed(until: time.Date)
 
 // `covered` is the news as it was shown when it was ticked.
 pub data Letter { channel: Channel, covered: List<News> }

@@ -7,6 +7,7 @@ import ./fieldwork
 import ./letters
 import ./nests
 import ./people
+import ./renewals
 import ./reset
 import ./sponsors
 import ./sponsorships
@@ -25,6 +26,7 @@ pub fn add(edit router: backend.Router) {
   letters.add_routes(edit router)
   nests.add_routes(edit router)
   people.add_routes(edit router)
+  renewals.add_routes(edit router)
   reset.add_routes(edit router)
   sponsors.add_routes(edit router)
   sponsorships.add_routes(edit router)

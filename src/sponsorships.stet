@@ -1,14 +1,18 @@
 // Which nests each sponsor has, and for how long.
-import calls
-import server/backend { Tx, User }
+import calls { Seen }
+import time
+import server/backend { Now, Tx, User }
 import ../share/brood { Brood }
+import ../share/events { Note }
+import ../share/renewal_stage { notice_days, RenewalStage }
 import ./access
-import ./book { Sponsorship, Status, Term }
+import ./book { Sponsorship, Status, Step, Term }
 import ./dates
 import ./history
 import ./log { NestDetails }
 import ./nests
 import ./state { State }
+import ./untold
 
 // A sponsorship as a screen shows it. Each decision about one sends this back.
 pub data Standing { sponsor_id: Text, nest_id: Text, term: Term, status: Status, revision: Int }
@@ -17,14 +21,41 @@ pub fn Standing.new(sponsor_id: Str, nest_id: Str, saved: Sponsorship) -> Standi
   Standing { sponsor_id, nest_id, term: saved.term, status: saved.status, revision: saved.revision }
 }
 
-pub data SponsoredNest { standing: Standing, nest: NestDetails, brood: Brood }
+pub data SponsoredNest {
+  standing: Standing,
+  nest: NestDetails,
+  brood: Brood,
+  stage: RenewalStage,
+  may_ask: Bool,
+}
 
-export query of_sponsor(user: User, db: State, sponsor_id: Text) -> List<SponsoredNest> {
-  access.sponsorships_of(db, user, sponsor_id).map(((nest_id, saved)) => SponsoredNest {
+export query of_sponsor(user: User, db: State, now: Now, sponsor_id: Text) -> List<SponsoredNest> {
+  nests_of(db, user, now, sponsor_id)
+}
+
+pub fn nests_of(db: State, user: User, now: Moment, sponsor_id: Text) -> List<SponsoredNest> {
+  theirs = access.sponsorships_of(db, user, sponsor_id)
+  has_loss = untold.has_loss(db, sponsor_id)
+  theirs.map(((nest_id, saved)) => SponsoredNest {
     standing: Standing(sponsor_id, nest_id, saved),
     nest: access.nest(db, user, nest_id, :read_log),
     brood: Brood.after(nests.standing_reports(access.events_at(db, user, nest_id))),
+    stage: stage_for(saved.status, is_due(saved.term, now), has_loss),
+    may_ask: saved.status is :running and not has_loss,
   })
+}
+
+fn is_due(term: Term, now: Moment) -> Bool {
+  time.days_between(time.date(now), term.paid_until) <= notice_days
+}
+
+table stage_for(status: Status, is_due_now: Bool, has_loss: Bool) -> RenewalStage {
+  :ended(_) | _     | _     => :ended
+  :asked(_) | _     | true  => :asked_and_held
+  :asked(_) | _     | false => :asked
+  :running  | false | _     => :paid_up
+  :running  | true  | true  => :held
+  :running  | true  | false => :ready
 }
 
 export mutation add(
@@ -55,4 +86,30 @@ fn check_term(term: Term, now: Moment) {
   if term.paid_until <= term.starts {
     fail calls.invalid("Choose a date after the start.", field: "paid_until")
   }
+}
+
+// Returns the saved sponsorship, unless it has changed since the user saw it.
+pub fn as_seen(db: State, user: User, seen: Seen<Standing>) -> Sponsorship {
+  Standing { sponsor_id, nest_id, .. } = seen.value
+  saved = access.sponsorship(db, user, sponsor_id, nest_id)
+  seen.check_unchanged(Standing(sponsor_id, nest_id, saved))
+  saved
+}
+
+// Saves a change, with the line of history that says what it was.
+pub fn save(
+  edit db: State,
+  edit tx: Tx,
+  sponsor_id: Text,
+  nest_id: Text,
+  changed: Sponsorship,
+  step: Step,
+  note: Note = "",
+) {
+  db.sponsorships.put((sponsor_id, nest_id), Sponsorship {
+    ..changed,
+    revision: changed.revision + 1,
+  })
+
+  _ = history.add(edit db, edit tx, sponsor_id, :sponsorship(nest_id, step), note)
 }

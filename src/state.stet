@@ -8,6 +8,7 @@ import ./access
 import ./book { Record, Sponsor, Sponsorship }
 import ./dates
 import ./log { Event, EventIndexes, Name, Nest, NestIndexes, Stamp }
+import ./untold
 
 pub type State {
   // By user id. Show these to others, and not email addresses.
@@ -77,5 +78,13 @@ pub State is saved_state.Stored {
     )
     kept_dates = tx.keeps_rule("no event is dated in the future", have_come)
     proved require kept_dates
+
+    losses_come_first = sponsorships.all_changes(before.sponsorships, (key, was, now) => {
+      is_new_request = now?.status is some(:asked(_)) and now?.status != was?.status
+      not (is_new_request and untold.has_loss(after, key.0))
+    })
+
+    kept_hold = tx.keeps_rule("nobody is asked to renew while a loss is untold", losses_come_first)
+    proved require kept_hold
   }
 }

@@ -78,3 +78,20 @@ test "only supporter staff and admins change the book" {
   expect broken_by(:field, db => db.sponsors.put("ada", renamed))
     == "only supporter staff and admins change the book"
 }
+
+fn ask_ada(edit db: State) {
+  _ = db.sponsorships.update(("ada", "a1"), it => { it.status = :asked(stamped("2027-03-01").at) })
+}
+
+test "nobody is asked to renew while a loss is untold" {
+  expect broken_by(:admin, ask_ada) == "nobody is asked to renew while a loss is untold"
+  expect broken_by(:admin, db => {
+    db.told.put(("ada", "loss"), "letter")
+    ask_ada(edit db)
+  }) is none
+
+  expect broken_by(:admin, db => {
+    withdraw_loss(edit db)
+    ask_ada(edit db)
+  }) is none
+}

@@ -1,0 +1,133 @@
+import tasks
+import server/scenarios { TestClient }
+import ../share/renewal_stage { RenewalStage }
+import ./account { signed_in }
+import ./fieldwork { day, found, new_event, new_nest }
+import ./letters { tell, to_hear }
+import ./main { play }
+import ./people { invited }
+import ./sponsors { cast, Cast, new_sponsor, term }
+
+with scenarios
+
+fn first_nest(staff: TestClient, sponsor_id: Str) -> SponsoredNest {
+  copy staff.send(Server.sponsorships.of_sponsor(sponsor_id))[0]
+}
+
+// Their first sponsorship, as a fresh screen would show it.
+pub fn seen_now(staff: TestClient, sponsor_id: Str) -> Seen<Standing> {
+  Seen.of(first_nest(staff, sponsor_id).standing)
+}
+
+pub fn stage_of(staff: TestClient, sponsor_id: Str) -> RenewalStage {
+  first_nest(staff, sponsor_id).stage
+}
+
+pub fn ask(staff: TestClient, sponsor_id: Str) {
+  staff.send(Server.renewals.open_request(seen_now(staff, sponsor_id)))
+}
+
+const ada_is_held = "Ada hasn't been told of a loss. Tell them before you ask them to renew."
+
+test "a request is held until every loss is told, even for an admin" {
+  play(() => {
+    Cast { fay, sam, a1, ada } = cast()
+    _ = new_event(fay, a1, :eggs_laid, "2027-01-05", 2)
+    losses = [
+      new_event(fay, a1, :eggs_lost, "2027-01-09"),
+      new_event(fay, a1, :chicks_lost, "2027-02-20"),
+    ]
+    for loss in losses {
+      expect stage_of(sam, ada) is :held
+      expect ask(sam, ada) fails e and e.message == ada_is_held
+      expect ask(signed_in("admin"), ada) fails e and e.message == ada_is_held
+      tell(sam, ada, [loss])
+    }
+
+    // Good news that's untold holds nothing.
+    expect stage_of(sam, ada) is :ready
+    ask(sam, ada)
+    expect ask(sam, ada) fails e and e.message == "A renewal request is already open."
+  })
+}
+
+test "a loss at one of their nests holds the request for another, and nobody else's" {
+  play(() => {
+    Cast { fay, sam, a1, ada } = cast()
+    b2 = new_nest(fay, "B2")
+    sam.send(Server.sponsorships.add(ada, b2, term(paid_until: "2026-12-31")))
+    _ = new_event(fay, b2, :adult_lost, "2027-02-01")
+    expect ask(sam, ada) fails e and e.message == ada_is_held
+    ask(sam, new_sponsor(sam, "Bo", a1))
+  })
+}
+
+test "a loss puts an open request on hold, but a payment is still recorded" {
+  play(() => {
+    Cast { fay, sam, a1, ada } = cast()
+    ask(sam, ada)
+    _ = new_event(fay, a1, :nest_lost, "2027-02-01")
+    expect stage_of(sam, ada) is :asked_and_held
+    expect sam.send(Server.renewals.record(seen_now(sam, ada), day("2027-03-31"), "")) fails e
+      and e.field == "paid_until"
+    sam.send(Server.renewals.record(seen_now(sam, ada), day("2028-03-31"), ""))
+    expect stage_of(sam, ada) is :paid_up and to_hear(sam, ada) == ["Nest lost"]
+  })
+}
+
+test "a screen from before a request was opened and canceled can't open it again" {
+  play(() => {
+    Cast { sam, ada, .. } = cast()
+    stale = seen_now(sam, ada)
+    ask(sam, ada)
+    sam.send(Server.renewals.cancel_request(seen_now(sam, ada)))
+    expect sam.send(Server.renewals.open_request(stale)) fails e and e.code == "changed_elsewhere"
+  })
+}
+
+test "a request that races a loss is either refused or put on hold" {
+  play(() => {
+    Cast { fay, sam, a1, ada } = cast()
+    (asking, entering) = (
+      Server.renewals.open_request(seen_now(sam, ada)),
+      Server.fieldwork.enter(a1, found(:nest_lost, "2027-02-01")),
+    )
+    simulate(only: [], () => {
+      replies = tasks.map_index(2, i => if i == 0 {
+        sam.post_call(asking)
+      } else {
+        fay.post_call(entering)
+      })
+
+      expected: RenewalStage = if replies[0].contains(ada_is_held) {
+        :held
+      } else {
+        :asked_and_held
+      }
+
+      expect stage_of(sam, ada) == expected
+    })
+  })
+}
+
+test "of two people who record a renewal at once, only one succeeds" {
+  play(() => {
+    Cast { sam, ada, .. } = cast()
+    (seen, dates) = (seen_now(sam, ada), [day("2028-03-31"), day("2029-03-31")])
+    staff = [sam, invited("sue", :supporter)]
+    replies =
+      tasks.map_index(2, i => staff[i].post_call(Server.renewals.record(seen, dates[i], "")))
+    expect replies.count(reply => reply.contains("changed_elsewhere")) == 1
+  })
+}
+
+test "a sponsorship is due from 60 days before it runs out" {
+  play(() => {
+    Cast { sam, a1, .. } = cast()
+    _ = new_sponsor(sam, "In 61 days", a1, paid_until: "2027-05-01")
+    _ = new_sponsor(sam, "In 60 days", a1, paid_until: "2027-04-30")
+    _ = new_sponsor(sam, "Overdue", a1, paid_until: "2027-01-01")
+    expect sam.send(Server.renewals.due()).map(it => it.sponsor_name)
+      == ["Overdue", "Ada", "In 60 days"]
+  })
+}
