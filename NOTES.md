@@ -24,7 +24,7 @@ The brief leaves these open. Each says what the app does today.
 - A sponsor's story is in the order that things happened.
 - Everyone who has a loss to hear about is listed above everyone who hasn't.
 - An event is never rewritten or deleted, so "told" always means the words that were shown. A wrong one is withdrawn, and whoever was told of it is owed a correction.
-- Changing, ending or removing a sponsorship never hides an untold loss that has come in since it was entered.
+- Changing a sponsorship's dates or ending it never hides an untold loss. Only an admin can remove one that has an untold loss, as when the wrong nest was entered.
 - No event is dated in the future, and no two nests have the same code.
 
 ## Other rules
@@ -39,3 +39,5 @@ The brief leaves these open. Each says what the app does today.
 - A sponsorship is due for renewal from 60 days before it runs out, by the date in UTC, but a request can be opened sooner. One that has run out goes on gathering news until someone ends it.
 - A renewal records the new date and a note. The app keeps no amounts.
 - If someone else has just marked any of the same news as told, nothing is saved, and the second person is told why.
+- Someone whose sponsorship has ended is still owed its news up to that day. If it's resumed, they're owed what they missed too.
+- Undoing a letter makes its news untold again. The letter stays in their history, struck out.

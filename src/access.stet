@@ -4,11 +4,11 @@ import calls
 import server/backend { User }
 import server/private_rows { Private }
 import ../share/roles { Role }
-import ./book { Contact, office, Sponsorship }
+import ./book { Contact, office, Record, Sponsorship }
 import ./log { Event, NestDetails }
 import ./state { State }
 
-pub type Action = read_log | write_log | keep_book | manage_team
+pub type Action = read_log | write_log | keep_book | erase | manage_team
 
 // The first row that matches wins.
 table role_may(role: Role, action: Action) -> Bool {
@@ -23,6 +23,7 @@ table refusal(action: Action) -> Str {
   :read_log    => "Only the team can read the nest log."
   :write_log   => "Only field staff can change the nest log."
   :keep_book   => "Only supporter staff can see sponsors."
+  :erase       => "Only an admin can erase a sponsor."
   :manage_team => "Only an admin can manage the team."
 }
 
@@ -92,4 +93,18 @@ pub fn sponsorship(db: State, user: User, sponsor_id: Str, nest_id: Str) -> Spon
   permit(user, :keep_book)
   db.sponsorships.get((sponsor_id, nest_id))
     else fail calls.not_found("That sponsorship isn't in the book.")
+}
+
+// A sponsor's history, oldest first, with each record's id.
+pub fn history_of(db: State, user: User, sponsor_id: Str) -> List<(Text, Record)> {
+  permit(user, :keep_book)
+  db.history.all().under(sponsor_id).to_list().map(((key, stored)) => (key.1, unlock(user, stored)))
+}
+
+pub fn record(db: State, user: User, sponsor_id: Str, id: Str) -> Record {
+  permit(user, :keep_book)
+  unlock(
+    user,
+    db.history.get((sponsor_id, id)) else fail calls.not_found("That isn't in their history."),
+  )
 }

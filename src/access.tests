@@ -74,6 +74,8 @@ const not_for_field_staff = """
 const not_for_supporter_staff = """
   /_calls/* except /_calls/account/* /_calls/reset/* /_calls/sign_out /_calls/session
   /_calls/nests/* /_calls/sponsors/* /_calls/sponsorships/* /_calls/letters/* /_calls/renewals/*
+  /_calls/history/* /_calls/amendments/end /_calls/amendments/resume /_calls/amendments/remove
+  /_calls/amendments/correct_term
   """
 
 // This is called twice on one server, with two names.

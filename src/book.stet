@@ -23,10 +23,18 @@ pub data Sponsorship {
 }
 
 // Something that was done to a sponsorship.
-pub type Step = started(term: Term) | asked | request_canceled | renewed(until: time.Date)
+pub type Step =
+  | started(term: Term)
+  | asked
+  | request_canceled
+  | renewed(until: time.Date)
+  | ended
+  | resumed
+  | corrected(term: Term)
+  | removed
 
-// `covered` is the news as it was shown when it was ticked.
-pub data Letter { channel: Channel, covered: List<News> }
+// `covered` is the news as it was shown when it was ticked, and `undone_by` is a name.
+pub data Letter { channel: Channel, covered: List<News>, undone_by: Text? = none }
 
 pub type Act = letter(Letter) | sponsorship(nest_id: Text, step: Step)
 

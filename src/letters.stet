@@ -1,10 +1,12 @@
 // Recording what a sponsor has been told. The telling itself happens outside the app.
 import calls
 import server/backend { Tx, User }
+import server/private_rows { Private }
 import ../share/events { Note }
 import ../share/news { Channel, News }
 import ./access
-import ./book { Letter }
+import ./account
+import ./book { Letter, office }
 import ./history
 import ./state { State }
 import ./story
@@ -56,4 +58,16 @@ fn news_to_cover(db: State, user: User, sponsor_id: Text, ticked: [Text]) -> Lis
   covered = tellable.filter(item => wanted.has(item.id))
   if covered.size != wanted.size { fail calls.invalid("Some of that isn't news for {name}.") }
   covered
+}
+
+// For a letter that bounced, or a tick that was a slip. Its news becomes untold again, and it stays
+// in the history.
+export mutation undo(user: User, edit db: State, sponsor_id: Text, letter_id: Text) {
+  var record = access.record(db, user, sponsor_id, letter_id)
+  :letter(letter) = record.act else fail calls.invalid("Only a letter can be undone.")
+  if letter.undone_by is some(name) { fail calls.invalid("{name} has already undone that.") }
+
+  for item in letter.covered { db.told.remove((sponsor_id, item.id)) }
+  record.act = :letter(Letter { ..letter, undone_by: account.name_of(db, user.id) })
+  db.history.put((sponsor_id, letter_id), Private(office, record))
 }

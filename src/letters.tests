@@ -99,3 +99,19 @@ test "only those who were told of a wrong entry are owed a correction" {
     expect to_hear(sam, ada) == ["1 chick lost"]
   })
 }
+
+test "undoing a letter makes its news untold again, and can't undo a later one" {
+  play(() => {
+    Cast { fay, sam, a1, ada } = cast()
+    tell(sam, ada, [new_event(fay, a1, :eggs_laid, "2027-01-05")])
+    loss = new_event(fay, a1, :nest_lost, "2027-02-01")
+    tell(sam, ada, [loss])
+    undoing = Server.letters.undo(ada, sam.send(Server.history.of_sponsor(ada))[0].id)
+    sam.send(undoing)
+    expect to_hear(sam, ada) == ["Nest lost"]
+
+    tell(sam, ada, [loss])
+    expect sam.send(undoing) fails e and e.message == "sam has already undone that."
+    expect to_hear(sam, ada).is_empty()
+  })
+}

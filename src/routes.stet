@@ -3,7 +3,9 @@ import server/backend
 import server/http
 import ./account
 import ./account_mail
+import ./amendments
 import ./fieldwork
+import ./history
 import ./letters
 import ./nests
 import ./people
@@ -22,7 +24,9 @@ pub fn config() -> http.Config {
 // A file's add_routes serves its queries and mutations.
 pub fn add(edit router: backend.Router) {
   account.add_routes(edit router)
+  amendments.add_routes(edit router)
   fieldwork.add_routes(edit router)
+  history.add_routes(edit router)
   letters.add_routes(edit router)
   nests.add_routes(edit router)
   people.add_routes(edit router)

@@ -81,7 +81,7 @@ pub fn begin(user: User, edit db: State, edit tx: Tx, sponsor_id: Str, nest_id: 
   _ = history.add(edit db, edit tx, sponsor_id, :sponsorship(nest_id, :started(term)))
 }
 
-fn check_term(term: Term, now: Moment) {
+pub fn check_term(term: Term, now: Moment) {
   dates.check_has_come(term.starts, now, "starts")
   if term.paid_until <= term.starts {
     fail calls.invalid("Choose a date after the start.", field: "paid_until")
@@ -106,6 +106,12 @@ pub fn save(
   step: Step,
   note: Note = "",
 ) {
+  if untold.would_hide_loss(db, sponsor_id, nest_id, changed) {
+    fail calls.invalid(
+      "That would leave out a loss that they haven't been told of. Tell them first."
+    )
+  }
+
   db.sponsorships.put((sponsor_id, nest_id), Sponsorship {
     ..changed,
     revision: changed.revision + 1,

@@ -86,5 +86,25 @@ pub State is saved_state.Stored {
 
     kept_hold = tx.keeps_rule("nobody is asked to renew while a loss is untold", losses_come_first)
     proved require kept_hold
+
+    losses_stay = sponsorships.all_changes(before.sponsorships, (key, _, now) => {
+      now is none or not untold.would_hide_loss(before, key.0, key.1, now)
+    })
+
+    kept_losses = tx.keeps_rule("changing a sponsorship never hides an untold loss", losses_stay)
+    proved require kept_losses
+
+    none_removed = sponsorships.all_changes(before.sponsorships, (key, _, now) => {
+      now is not none or not untold.would_hide_loss(before, key.0, key.1, none)
+    })
+
+    may_erase = access.may(tx.role, :erase)
+    tx.guard_rule(
+      "only an admin removes a sponsorship with an untold loss",
+      none_removed or may_erase,
+    )
+
+    none_erased = sponsors.all_changes(before.sponsors, (_, _, now) => now is not none)
+    tx.guard_rule("only an admin erases a sponsor", none_erased or may_erase)
   }
 }

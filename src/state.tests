@@ -95,3 +95,18 @@ test "nobody is asked to renew while a loss is untold" {
     ask_ada(edit db)
   }) is none
 }
+
+test "changing a sponsorship never hides an untold loss" {
+  expect broken_by(:admin, db => {
+    _ = db.sponsorships.update(("ada", "a1"), it => {
+      it.status = :ended(stamped("2027-01-01").at)
+    })
+  }) == "changing a sponsorship never hides an untold loss"
+}
+
+test "only an admin erases a sponsor, or removes a sponsorship with an untold loss" {
+  expect broken_by(:admin, db => db.sponsorships.remove(("ada", "a1"))) is none
+  expect broken_by(:supporter, db => db.sponsorships.remove(("ada", "a1")))
+    == "only an admin removes a sponsorship with an untold loss"
+  expect broken_by(:supporter, db => db.sponsors.remove("ada")) == "only an admin erases a sponsor"
+}

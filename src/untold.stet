@@ -52,7 +52,7 @@ pub fn event_ids(db: State, sponsor_id: Text) -> List<Text> {
   ids
 }
 
-pub fn event_ids_at(db: State, sponsor_id: Text, nest_id: Text) -> List<Text> {
+fn event_ids_at(db: State, sponsor_id: Text, nest_id: Text) -> List<Text> {
   claim every id: Text {
     result.has(id) == (is_untold(db, sponsor_id, id) and db.events.row(id)?.nest_id == nest_id)
   }
@@ -66,11 +66,34 @@ pub fn event_ids_at(db: State, sponsor_id: Text, nest_id: Text) -> List<Text> {
   })
 }
 
+spec fn is_untold_loss(db: State, sponsor_id: Text, event_id: Text) -> Bool {
+  is_untold(db, sponsor_id, event_id)
+    and db.events.row(event_id) is some(event)
+    and event.report.kind.is_loss
+}
+
 pub fn has_loss(db: State, sponsor_id: Text) -> Bool {
-  claim result == (any id: Text {
-    is_untold(db, sponsor_id, id) and db.events.row(id) is some(event) and event.report.kind.is_loss
-  })
+  claim result == (any id: Text { is_untold_loss(db, sponsor_id, id) })
 
   event_ids(db, sponsor_id)
     .any(id => db.events.get(id) is some(event) and event.report.kind.is_loss)
+}
+
+// Whether an untold loss would stop being news if this sponsorship were changed, or with none,
+// removed.
+pub fn would_hide_loss(db: State, sponsor_id: Text, nest_id: Text, changed: Sponsorship?) -> Bool {
+  claim result == (any id: Text {
+    is_untold_loss(db, sponsor_id, id)
+      and db.events.row(id) is some(event)
+      and event.nest_id == nest_id
+      and leaves_out(changed, event)
+  })
+
+  event_ids_at(db, sponsor_id, nest_id).any(id => {
+    db.events.get(id) is some(event) and event.report.kind.is_loss and leaves_out(changed, event)
+  })
+}
+
+fn leaves_out(sponsorship: Sponsorship?, event: Event) -> Bool {
+  not (sponsorship is some(kept) and covers(kept, event))
 }

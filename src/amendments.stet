@@ -1,0 +1,71 @@
+// Ending a sponsorship, and putting right one that was entered wrongly. None of these is a way
+// around the hold on renewals.
+import calls { Edit, Seen }
+import server/backend { Tx, User }
+import ../share/events { Note }
+import ./access
+import ./book { Sponsorship, Term }
+import ./history
+import ./sponsorships { Standing }
+import ./state { State }
+import ./untold
+
+// What has already happened at the nest is still theirs to hear.
+export mutation end(user: User, edit db: State, edit tx: Tx, seen: Seen<Standing>, note: Note) {
+  Standing { sponsor_id, nest_id, .. } = seen.value
+  saved = sponsorships.as_seen(db, user, seen)
+  if saved.status is :ended(_) { fail calls.invalid("That sponsorship has already ended.") }
+
+  ended = Sponsorship { ..saved, status: :ended(tx.now) }
+  sponsorships.save(edit db, edit tx, sponsor_id, nest_id, ended, :ended, note)
+}
+
+export mutation resume(user: User, edit db: State, edit tx: Tx, seen: Seen<Standing>) {
+  Standing { sponsor_id, nest_id, .. } = seen.value
+  saved = sponsorships.as_seen(db, user, seen)
+  if saved.status is not :ended(_) { fail calls.invalid("That sponsorship hasn't ended.") }
+
+  running = Sponsorship { ..saved, status: :running }
+  sponsorships.save(edit db, edit tx, sponsor_id, nest_id, running, :resumed)
+}
+
+export mutation correct_term(
+  user: User,
+  edit db: State,
+  edit tx: Tx,
+  sponsor_id: Text,
+  nest_id: Text,
+  change: Edit<Term>,
+) -> Term {
+  saved = access.sponsorship(db, user, sponsor_id, nest_id)
+  term = change.over(saved.term)
+  if term == saved.term { return term }
+
+  sponsorships.check_term(term, tx.now)
+  corrected = Sponsorship { ..saved, term }
+  sponsorships.save(edit db, edit tx, sponsor_id, nest_id, corrected, :corrected(term))
+  term
+}
+
+// For a nest that was never theirs.
+export mutation remove(user: User, edit db: State, edit tx: Tx, seen: Seen<Standing>) {
+  Standing { sponsor_id, nest_id, .. } = seen.value
+  _ = sponsorships.as_seen(db, user, seen)
+  if untold.would_hide_loss(db, sponsor_id, nest_id, none) and not access.may(tx.role, :erase) {
+    fail calls.forbidden(
+      "They haven't been told of a loss at this nest, so only an admin can remove it."
+    )
+  }
+
+  db.sponsorships.remove((sponsor_id, nest_id))
+  _ = history.add(edit db, edit tx, sponsor_id, :sponsorship(nest_id, :removed))
+}
+
+// For someone who has asked to be forgotten.
+export mutation erase_sponsor(user: User, edit db: State, id: Text) {
+  access.permit(user, :erase)
+  db.sponsors.remove(id)
+  for key in db.sponsorships.all().under(id).keys() { db.sponsorships.remove(key) }
+  for key in db.history.all().under(id).keys() { db.history.remove(key) }
+  for key in db.told.all().under(id).keys() { db.told.remove(key) }
+}
