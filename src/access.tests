@@ -3,6 +3,7 @@ import server/access_test { Customer }
 import server/scenarios { anonymous }
 import server/two_worlds
 import ./account { signed_in }
+import ./amendments
 import ./book { Contact }
 import ./fieldwork { day, found, new_event, new_nest }
 import ./main { play }
@@ -47,6 +48,7 @@ test "nothing that field staff read or do shows that a nest has a sponsor" with 
     guess =
       Seen.of(Standing { sponsor_id, nest_id: a1, term: term(), status: :running, revision: 1 })
     for outsider in [copy fay, anonymous()] {
+      _ = outsider.post_call(Server.amendments.resume(guess))
       _ = outsider.post_call(Server.renewals.cancel_request(guess))
       _ = outsider.post_call(Server.renewals.record(guess, day("2028-03-31"), ""))
     }

@@ -65,7 +65,7 @@ export mutation remove(user: User, edit db: State, edit tx: Tx, seen: Seen<Stand
 export mutation erase_sponsor(user: User, edit db: State, id: Text) {
   access.permit(user, :erase)
   db.sponsors.remove(id)
-  for key in db.sponsorships.all().under(id).keys() { db.sponsorships.remove(key) }
-  for key in db.history.all().under(id).keys() { db.history.remove(key) }
-  for key in db.told.all().under(id).keys() { db.told.remove(key) }
+  _ = db.sponsorships.remove_range(:under(id))
+  _ = db.history.remove_range(:under(id))
+  _ = db.told.remove_range(:under(id))
 }
