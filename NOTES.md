@@ -40,4 +40,5 @@ The brief leaves these open. Each says what the app does today.
 - A renewal records the new date and a note. The app keeps no amounts.
 - If someone else has just marked any of the same news as told, nothing is saved, and the second person is told why.
 - Someone whose sponsorship has ended is still owed its news up to that day. If it's resumed, they're owed what they missed too.
+- Below those with a loss, the list has those who are owed a correction, and then the rest. Each group starts with the oldest news of its kind. A correction doesn't hold a renewal.
 - Undoing a letter makes its news untold again. The letter stays in their history, struck out.

@@ -16,3 +16,11 @@ pub table Channel | label: Str {
   phone           | "By phone"
   in_person       | "In person"
 }
+
+// How soon a sponsor should hear from the team, with the most urgent first.
+pub table Urgency | label: Str             | tone: Literal {
+  loss            | "A loss to hear about" | "danger"
+  correction      | "Owed a correction"    | "warning"
+  news            | "News to share"        | "primary"
+  up_to_date      | "Up to date"           | "success"
+}

@@ -17,6 +17,9 @@ main { overflow-wrap: anywhere }
 
 /* The frame */
 .shell > header { background: var(--deep-sea) }
+.shell > header nav a:is(:hover, [aria-current]) { background: #ffffff1a }
+.tally { margin-inline-start: auto; padding: 0 .5em; border-radius: 1em; background: #d6402f; color: #fff; font-size: .8rem; font-weight: 650 }
+.flow > section { border-top: 0; padding-top: 0 }
 .brand { font-family: var(--font-heading); font-size: 1.05rem; line-height: 1.15; white-space: normal }
 .brand img { width: 2.4rem; height: 2.4rem }
 .me { flex-wrap: nowrap; justify-content: space-between }
@@ -45,6 +48,7 @@ main { overflow-wrap: anywhere }
 .mark { flex: none; display: grid; place-items: center; width: var(--mark-size, 2.2rem); aspect-ratio: 1; border-radius: 50%; background: var(--selected); color: var(--primary-text) }
 .mark svg { width: 55%; height: auto }
 .mark.loss { background: var(--destructive-soft); color: var(--destructive) }
+.mark.correction { background: var(--warning-soft); color: var(--warning) }
 .withdrawn .mark { background: var(--secondary); color: var(--muted-foreground) }
 .words { flex: 1; display: grid; gap: .15rem; min-width: 0; padding-top: .35rem; font-weight: 400 }
 .words :is(small, time, del) { color: var(--muted-foreground) }

@@ -70,14 +70,14 @@ test "someone who moves to the field loses sight of sponsors at once" with scena
 // Each lists what the role may use after `except`, so a route that's added later is refused too.
 const not_for_field_staff = """
   /_calls/* except /_calls/account/* /_calls/reset/* /_calls/sign_out /_calls/session
-  /_calls/nests/* /_calls/fieldwork/*
+  /_calls/nests/* /_calls/fieldwork/* /_calls/overview/count_with_losses
   """
 
 const not_for_supporter_staff = """
   /_calls/* except /_calls/account/* /_calls/reset/* /_calls/sign_out /_calls/session
   /_calls/nests/* /_calls/sponsors/* /_calls/sponsorships/* /_calls/letters/* /_calls/renewals/*
   /_calls/history/* /_calls/amendments/end /_calls/amendments/resume /_calls/amendments/remove
-  /_calls/amendments/correct_term
+  /_calls/amendments/correct_term /_calls/overview/*
   """
 
 // This is called twice on one server, with two names.

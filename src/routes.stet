@@ -8,6 +8,7 @@ import ./fieldwork
 import ./history
 import ./letters
 import ./nests
+import ./overview
 import ./people
 import ./renewals
 import ./reset
@@ -29,6 +30,7 @@ pub fn add(edit router: backend.Router) {
   history.add_routes(edit router)
   letters.add_routes(edit router)
   nests.add_routes(edit router)
+  overview.add_routes(edit router)
   people.add_routes(edit router)
   renewals.add_routes(edit router)
   reset.add_routes(edit router)

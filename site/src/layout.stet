@@ -5,6 +5,7 @@ import router
 import widgets/dialog
 import widgets/toasts
 import ../../src/account
+import ../../src/overview
 import ./sign_in { SignInAgain }
 
 // Goes around every screen.
@@ -38,6 +39,7 @@ pub view Welcome(children: view()) {
 // Goes around the screens that need an account.
 pub view Shell(children: view()) in Layout {
   live me = await Server.account.me()
+  live losses = await Server.overview.count_with_losses()
 
   task live { await Server.follow_changes() }
 
@@ -45,6 +47,9 @@ pub view Shell(children: view()) in Layout {
     <header class="dark">
       <a class="brand" href="/"><img src="/penguin.svg" alt=""/>"News From Your Nest"</a>
       <nav>
+        if @me.allowed.has(:keep_book) {
+          <NavLink section="to-tell" icon={icons.mail} label="To tell" tally={@losses}/>
+        }
         <NavLink section="nests" icon={icons.egg} label="Nests"/>
         if @me.allowed.has(:manage_team) {
           <NavLink section="team" icon={icons.users} label="Team"/>
@@ -71,14 +76,21 @@ pub view Shell(children: view()) in Layout {
   <toasts.ToastList/>
 }
 
-view NavLink(section: Str, icon: icons.Drawing, label: Str) {
+view NavLink(section: Str, icon: icons.Drawing, label: Str, tally: Int = 0) {
   <a href="/{section}" aria-current={if router.segments().first() == section { "page" }}>
     <Icon name={icon}/>
     {label}
+    if tally > 0 {
+      <span class="tally" title="Sponsors with a loss to hear about">"{tally}"</span>
+    }
   </a>
 }
 
 // Sends each person to where their work starts.
 view Home() at "/" in Shell {
-  task go { router.replace("/nests") }
+  live me = await Server.account.me()
+
+  task go {
+    if @me.allowed.has(:keep_book) { router.replace("/to-tell") } else { router.replace("/nests") }
+  }
 }

@@ -2,6 +2,7 @@
 import icons { Icon }
 import locale
 import ../../share/events { Kind, Report }
+import ../../share/news { News }
 
 table icon_for(kind: Kind) -> icons.Drawing {
   :pair_back      => icons.heart
@@ -17,6 +18,14 @@ table icon_for(kind: Kind) -> icons.Drawing {
 
 pub view KindMark(kind: Kind) {
   <span class="mark" class.loss={kind.is_loss}><Icon name={icon_for(kind)}/></span>
+}
+
+pub view NewsMark(item: News) {
+  if item.correction is none {
+    <KindMark kind={item.report.kind}/>
+  } else {
+    <span class="mark correction"><Icon name={icons.pencil}/></span>
+  }
 }
 
 pub view ReportText(report: Report, is_withdrawn: Bool = false) {
