@@ -24,7 +24,7 @@ main { overflow-wrap: anywhere }
 .brand img { width: 2.4rem; height: 2.4rem }
 .me { flex-wrap: nowrap; justify-content: space-between }
 .me a { display: flex; align-items: center; gap: .6rem; color: inherit; text-decoration: none }
-.me small, .roles small { display: block; color: var(--muted-foreground) }
+.below, .me small, .roles small { display: block; color: var(--muted-foreground) }
 
 .with-aside { display: grid; grid-template-columns: minmax(0, 1fr) 22rem; gap: 1.5rem; align-items: start }
 .side-by-side { display: grid; grid-template-columns: 1fr 1fr; gap: .75rem; align-items: start }

@@ -8,6 +8,7 @@ import ./nest_screen
 import ./people_screen
 import ./reset_screens
 import ./sign_in { SignInForm }
+import ./sponsors_screen
 import ./to_tell_screen
 
 const config = site.Config {}

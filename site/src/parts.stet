@@ -37,3 +37,5 @@ task follow_the_date {
 }
 
 fn local_date() -> time.Date { locale.local_date(Clock.now()) else time.date(Clock.now()) }
+
+pub fn a_year_after(date: time.Date) -> time.Date { date.plus_months(12) else date }
