@@ -37,6 +37,8 @@ main { overflow-wrap: anywhere }
 /* A nest's code looks like the marker that's staked beside it. */
 .code { padding: .1em .4em; border-radius: 5px; background: #fbd999; color: #3d2a05; font: 650 .85em var(--font-sans); white-space: nowrap }
 
+.contact p { display: flex; gap: .6rem }
+.contact svg { flex: none; width: 1.05rem; height: 1.4rem; color: var(--muted-foreground) }
 .portrait { flex: none; width: min(13rem, 30vw) }
 .nest-heading { align-items: center; gap: 1.25rem }
 .nest-heading hgroup { flex: 1 }

@@ -8,6 +8,7 @@ import ./nest_screen
 import ./people_screen
 import ./reset_screens
 import ./sign_in { SignInForm }
+import ./sponsor_screen
 import ./sponsors_screen
 import ./to_tell_screen
 

@@ -28,8 +28,9 @@ pub view NewsMark(item: News) {
   }
 }
 
-pub view ReportText(report: Report, is_withdrawn: Bool = false) {
+pub view ReportText(report: Report, nest_code: Str = "", is_withdrawn: Bool = false) {
   <span class="headline">
+    if not nest_code.is_empty() { <span class="code">{nest_code}</span>" " }
     if is_withdrawn { <del>{report.headline()}</del> } else { <strong>{report.headline()}</strong> }
     " "
     <time datetime="{report.date}">{locale.date(report.date)}</time>

@@ -29,6 +29,25 @@ pub view NewSponsorDialog(on.close) {
   </Modal>
 }
 
+pub view ContactDialog(id: Str, contact: Contact, on.close) {
+  var draft = Draft.of(contact)
+
+  <Modal title="Edit details" on.close={on.close()}>
+    <form
+      data-never-store=""
+      edits={edit @draft}
+      key={id}
+      on.submit={
+        await Server.sponsors.edit_contact(id, form)
+        on.close()
+      }
+    >
+      <ContactFields contact={edit @draft}/>
+      <FormButtons submit="Save" on.cancel={on.close()}/>
+    </form>
+  </Modal>
+}
+
 view ContactFields(edit contact: Draft<Contact>) {
   <div class="side-by-side">
     <Field label="Name" value={edit @contact.name} autocomplete="off" required/>

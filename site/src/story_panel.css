@@ -1,0 +1,8 @@
+.story label { flex: 1; display: flex; align-items: start; gap: 1rem; margin: -.2rem 0 -.3rem -.4rem; padding: .2rem .7rem .5rem .6rem; border-radius: var(--radius); cursor: pointer }
+.story label:hover { background: var(--muted) }
+.story label:has(:checked) { background: var(--selected) }
+.story input { flex: none; width: 1.3rem; height: 1.3rem; margin-top: .45rem }
+.story .badge { justify-self: start }
+.draft { margin-block: .75rem; padding: 1.25rem 1.5rem; border-radius: var(--radius); background: var(--paper); font: 1rem/1.5 var(--font-heading); white-space: pre-line }
+footer { align-items: center }
+footer p { flex: 1 1 12rem; font-size: .9rem }

@@ -1,0 +1,140 @@
+// A sponsor's untold story, with a tick for each thing that they've now been told.
+import icons { Icon }
+import widgets/toasts
+import ../../share/news { Channel, News }
+import ../../src/letters { Story }
+import ./parts { Field }
+import ./reports { NewsMark, ReportText }
+import ./wording
+
+// The story follows the log while this is open, and someone may be away writing for an hour. So
+// whatever arrives meanwhile is marked as new, and can only be ticked by itself.
+pub view StoryPanel(sponsor_id: Str, name: Str, story: Story, writer: Str) {
+  var first_shown = Set.of(story.untold.map(item => item.id))
+  var ticks = Set<Text>()
+  live withdrawn = story.withdrawn.filter(item => @first_shown.has(item.id) or @ticks.has(item.id))
+  live shown = (story.untold + @withdrawn).sorted_by(item => item.report.order())
+  live ticked = @shown.map(item => item.id).filter(id => @ticks.has(id))
+  live familiar = story.untold.map(item => item.id).filter(id => @first_shown.has(id))
+
+  fn set_tick(id: Str, is_ticked: Bool) {
+    if is_ticked { _ = @ticks.add(id) } else { _ = @ticks.swap_remove(id) }
+  }
+
+  <section class="card stack" aria-label="Untold story">
+    <header class="row">
+      <h2>"Untold story"</h2>
+      if @familiar.size > 1 {
+        <button class="small end" on.click={for id in copy @familiar { set_tick(id, true) }}>
+          if @familiar.size == @shown.size {
+            "Tick all {@familiar.size}"
+          } else {
+            "Tick the {@familiar.size} from before"
+          }
+        </button>
+      }
+    </header>
+    if @shown.is_empty() {
+      <p class="empty">"{name} has heard everything so far."</p>
+    } else {
+      <form
+        data-never-store=""
+        on.submit={
+          await Server.letters.mark_told(sponsor_id, @ticked, form)
+          @ticks = Set()
+          form.reset()
+          toasts.show("Marked as told.", kind: :success)
+        }
+      >
+        <ol class="timeline story">
+          for item in @shown {
+            <NewsRow
+              item={item}
+              is_ticked={@ticks.has(item.id)}
+              is_new={not @first_shown.has(item.id)}
+              is_withdrawn={@withdrawn.has(item)}
+              on.tick={set_tick(item.id, value)}
+            />
+          }
+        </ol>
+        to_draft = story.untold.filter(item => @ticked.is_empty() or @ticks.has(item.id))
+        if not to_draft.is_empty() {
+          <DraftLetter text={wording.draft(name, to_draft, writer)}/>
+        }
+        <LetterFields/>
+        <footer>
+          <p class="muted">"Tick only what you've told {name}. The rest stays untold."</p>
+          <button class="primary" disabled={@ticked.is_empty()}>
+            "Mark {@ticked.size} of {@shown.size} as told"
+          </button>
+        </footer>
+      </form>
+    }
+  </section>
+}
+
+view NewsRow(item: News, is_ticked: Bool, is_new: Bool, is_withdrawn: Bool, on.tick: Bool) {
+  <li class.withdrawn={is_withdrawn}>
+    <NewsMark item={item}/>
+    <label>
+      <span class="words">
+        <ReportText
+          report={item.report}
+          nest_code={item.nest_code}
+          is_withdrawn={is_withdrawn or item.correction is not none}
+        />
+        if item.correction is some(reason) {
+          <span class="warning">"They were told this, but it was wrong: {reason}"</span>
+        }
+        if is_withdrawn {
+          <span class="warning">
+            "Just withdrawn. Tick it only if you've already told them, and a correction will follow."
+          </span>
+        } else if is_new {
+          <span class="badge warning">"New since you opened this page"</span>
+        }
+      </span>
+      <input
+        type="checkbox"
+        aria-label="Told: {item.headline()} at {item.nest_code}"
+        checked={is_ticked}
+        on.change={on.tick(checked)}
+      />
+    </label>
+  </li>
+}
+
+view DraftLetter(text: Str) {
+  action copy_draft() {
+    skip if running
+
+    if await Clipboard.write(text) {
+      toasts.show("Copied. Mark the news as told once you've sent it.")
+    } else {
+      toasts.show("This browser wouldn't copy it. Select the text instead.", kind: :error)
+    }
+  }
+
+  <details>
+    <summary>"A draft to start from"</summary>
+    <p class="draft">{text}</p>
+    <div class="row">
+      <button type="button" on.click={copy_draft()}>
+        <Icon name={icons.copy_icon}/>"Copy the draft"
+      </button>
+      <small class="muted">"It has what's ticked, or the whole story if nothing is."</small>
+    </div>
+  </details>
+}
+
+view LetterFields() {
+  <div class="side-by-side">
+    <label>
+      "How you told them"
+      <select name="channel">
+        for channel in Channel.all { <option value={channel.name}>{channel.label}</option> }
+      </select>
+    </label>
+    <Field label="Note (optional)" name="note" autocomplete="off"/>
+  </div>
+}
