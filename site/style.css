@@ -39,6 +39,8 @@ main { overflow-wrap: anywhere }
 
 .contact p { display: flex; gap: .6rem }
 .contact svg { flex: none; width: 1.05rem; height: 1.4rem; color: var(--muted-foreground) }
+.timing { font-size: .9rem }
+.timing:not(.danger) { color: var(--muted-foreground) }
 .portrait { flex: none; width: min(13rem, 30vw) }
 .nest-heading { align-items: center; gap: 1.25rem }
 .nest-heading hgroup { flex: 1 }

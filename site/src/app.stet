@@ -6,6 +6,7 @@ import ./account_screen
 import ./colony_screen
 import ./nest_screen
 import ./people_screen
+import ./renewals_screen
 import ./reset_screens
 import ./sign_in { SignInForm }
 import ./sponsor_screen
