@@ -6,6 +6,7 @@ import widgets/combobox
 import ../../src/book { Contact }
 import ../../src/nests { ListedNest }
 import ../../src/sponsors
+import ../../src/sponsorships
 import ./parts { a_year_after, Field, FormButtons, Modal }
 
 pub view NewSponsorDialog(on.close) {
@@ -44,6 +45,21 @@ pub view ContactDialog(id: Str, contact: Contact, on.close) {
     >
       <ContactFields contact={edit @draft}/>
       <FormButtons submit="Save" on.cancel={on.close()}/>
+    </form>
+  </Modal>
+}
+
+pub view AnotherNestDialog(sponsor_id: Str, on.close) {
+  <Modal title="Sponsor another nest" on.close={on.close()}>
+    <form
+      data-never-store=""
+      on.submit={
+        await Server.sponsorships.add(sponsor_id, form)
+        on.close()
+      }
+    >
+      <SponsorshipFields/>
+      <FormButtons submit="Add nest" on.cancel={on.close()}/>
     </form>
   </Modal>
 }

@@ -1,24 +1,37 @@
 // One sponsor: what they have yet to hear, their nests, and their history.
 import icons { Icon }
+import router
+import widgets/dialog
 import ../../src/account
+import ../../src/amendments
 import ../../src/book { Contact }
+import ../../src/history
 import ../../src/letters
 import ../../src/sponsors
+import ../../src/sponsorships
+import ./history_panel { HistoryPanel }
 import ./layout { Shell }
-import ./sponsor_forms { ContactDialog }
+import ./sponsor_forms { AnotherNestDialog, ContactDialog }
+import ./sponsorship_card { SponsorshipCard }
 import ./story_panel { StoryPanel }
 
 view SponsorScreen(id: Text) at "/sponsors/{id}" in Shell {
   live me = await Server.account.me()
   live contact = await Server.sponsors.contact_of(id)
   live story = await Server.letters.story_for(id)
+  live nests = await Server.sponsorships.of_sponsor(id)
+  live lines = await Server.history.of_sponsor(id)
   live losses = @story.untold.count(item => item.is_loss())
   var is_editing = false
+  var is_adding_nest = false
 
   // The title has no name, since it stays in the browser's history.
   <title>"Sponsor"</title>
   <header>
     <h1>{@contact.name}</h1>
+    if @me.allowed.has(:erase) {
+      <button class="ghost" on.click={erase(id, @contact.name)}>"Erase"</button>
+    }
     <button on.click={@is_editing = true}><Icon name={icons.pencil}/>"Edit details"</button>
   </header>
   if @losses > 0 {
@@ -29,13 +42,34 @@ view SponsorScreen(id: Text) at "/sponsors/{id}" in Shell {
   <div class="with-aside">
     <div class="stack">
       <StoryPanel sponsor_id={id} name={@contact.name} story={@story} writer={@me.name}/>
+      <HistoryPanel sponsor_id={id} lines={@lines}/>
     </div>
     <div class="stack">
       <ContactCard contact={@contact}/>
+      for sponsored in @nests key sponsored.standing.nest_id {
+        <SponsorshipCard name={@contact.name} sponsored={sponsored}/>
+      }
+      <button on.click={@is_adding_nest = true}>
+        <Icon name={icons.plus}/>"Sponsor another nest"
+      </button>
     </div>
   </div>
+  if @is_adding_nest {
+    <AnotherNestDialog sponsor_id={id} on.close={@is_adding_nest = false}/>
+  }
   if @is_editing {
     <ContactDialog id={id} contact={@contact} on.close={@is_editing = false}/>
+  }
+}
+
+// This is outside the screen, which goes as soon as its sponsor does.
+action erase(id: Text, name: Text) {
+  skip if running
+
+  detail = "Their details, sponsorships and history will be deleted. This can't be undone."
+  if await dialog.confirm("Erase {name}?", detail, accept: "Erase for good", is_destructive: true) {
+    await Server.amendments.erase_sponsor(id)
+    router.replace("/sponsors")
   }
 }
 
