@@ -19,17 +19,24 @@ main { overflow-wrap: anywhere }
 .shell > header { background: var(--deep-sea) }
 .shell > header nav a:is(:hover, [aria-current]) { background: #ffffff1a }
 .tally { margin-inline-start: auto; padding: 0 .5em; border-radius: 1em; background: #d6402f; color: #fff; font-size: .8rem; font-weight: 650 }
-.flow > section { border-top: 0; padding-top: 0 }
 .brand { font-family: var(--font-heading); font-size: 1.05rem; line-height: 1.15; white-space: normal }
 .brand img { width: 2.4rem; height: 2.4rem }
 .me { flex-wrap: nowrap; justify-content: space-between }
 .me a { display: flex; align-items: center; gap: .6rem; color: inherit; text-decoration: none }
 .below, .me small, .roles small { display: block; color: var(--muted-foreground) }
 
+/* Laying out a screen */
+.flow > section { border-top: 0; padding-top: 0 }
 .with-aside { display: grid; grid-template-columns: minmax(0, 1fr) 22rem; gap: 1.5rem; align-items: start }
 .side-by-side { display: grid; grid-template-columns: 1fr 1fr; gap: .75rem; align-items: start }
+.with-aside form, .alert { max-width: none }
+.picker { display: grid; gap: .35rem }
+.picker input { width: 100% }
+.team li { align-items: center; gap: .6rem }
+.team .you { width: 2.1rem; text-align: center }
 .short-form { max-width: 26rem }
 .modal { width: 30rem }
+.modal form { margin: 0 }
 .modal > h2 { margin-bottom: 1rem }
 .filters > * { flex: 1 1 9rem; width: auto; max-width: 16rem }
 .stats dd { font-family: var(--font-heading) }
@@ -39,9 +46,9 @@ main { overflow-wrap: anywhere }
 
 .contact p { display: flex; gap: .6rem }
 .contact svg { flex: none; width: 1.05rem; height: 1.4rem; color: var(--muted-foreground) }
-.timing { font-size: .9rem }
+.timing { margin: 0; font-size: .9rem }
 .timing:not(.danger) { color: var(--muted-foreground) }
-.portrait { flex: none; width: min(13rem, 30vw) }
+.portrait { flex: none; width: min(13rem, 24vw) }
 .nest-heading { align-items: center; gap: 1.25rem }
 .nest-heading hgroup { flex: 1 }
 
@@ -56,7 +63,8 @@ main { overflow-wrap: anywhere }
 .withdrawn .mark { background: var(--secondary); color: var(--muted-foreground) }
 .words { flex: 1; display: grid; gap: .15rem; min-width: 0; padding-top: .35rem; font-weight: 400 }
 .words :is(small, time, del) { color: var(--muted-foreground) }
-.words time { margin-inline-start: .3rem; font-size: .9em; white-space: nowrap }
+.headline > :is(strong, del) { margin-inline-end: .3rem }
+.words time { font-size: .9em; white-space: nowrap }
 .note { white-space: pre-line }
 
 /* Signing in */
@@ -77,6 +85,14 @@ main { overflow-wrap: anywhere }
 }
 
 @media (width < 48rem) {
+  h1 { font-size: 1.5rem }
+  .shell > header nav { background: var(--deep-sea) }
+  .shell > header nav a { position: relative }
+  .tally { position: absolute; top: .2rem; left: calc(50% + .4rem); font-size: .7rem }
+  .stats { grid-template-columns: repeat(4, 1fr); gap: .75rem }
+  .stats > div { display: grid; align-content: space-between }
+  .stats dt { font-size: .8rem }
+  .nest-heading { gap: .75rem }
   .welcome { grid-template: auto 1fr / 1fr }
   .welcome > main { align-self: start }
 }

@@ -39,7 +39,7 @@ view ColonyScreen(edit search: Text = "", edit stage: Stage? = none) at "/nests"
     <Stat label="Fledged" value={@colony.sum(it => it.brood.fledged)}/>
   </dl>
   <div class="row filters">
-    <input type="search" aria-label="Search" placeholder="Code, area or pair" value={edit @search}/>
+    <input type="search" aria-label="Search" placeholder="Find a nest" value={edit @search}/>
     <select aria-label="Stage" value={edit @stage}>
       <option value="">"Every stage"</option>
       for choice in Stage.all { <option value={choice.name}>{choice.label}</option> }

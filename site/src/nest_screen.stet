@@ -27,7 +27,9 @@ view NestScreen(id: Text) at "/nests/{id}" in Shell {
       <p>"{@page.nest.area} · {@page.brood.summary()}"</p>
     </hgroup>
     if @may_write {
-      <button on.click={@is_editing = true}><Icon name={icons.pencil}/>"Edit nest"</button>
+      <button aria-label="Edit nest" on.click={@is_editing = true}>
+        <Icon name={icons.pencil}/><span class="wide-only">"Edit nest"</span>
+      </button>
     }
   </header>
   <div class="with-aside">

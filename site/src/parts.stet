@@ -22,8 +22,8 @@ pub view FormButtons(submit: Str, on.cancel) {
 }
 
 // One figure in a `<dl class="stats">`.
-pub view Stat(label: Str, value: Int, ...div) {
-  <div ...><dt>{label}</dt><dd>{value.with_commas()}</dd></div>
+pub view Stat(label: Str, value: Int) {
+  <div><dt>{label}</dt><dd>{value.with_commas()}</dd></div>
 }
 
 // The reader's own date, which moves on in a tab that's left open overnight.

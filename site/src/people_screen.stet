@@ -14,7 +14,7 @@ view PeopleScreen() at "/team" in Shell {
   <title>"Team"</title>
   <header><hgroup><h1>"Team"</h1><p>"Who can sign in, and what they can see."</p></hgroup></header>
   <div class="with-aside">
-    <ul class="list card">
+    <ul class="list card team">
       for person in @everyone { <PersonRow person={person}/> }
     </ul>
     <InvitationForm/>
@@ -28,7 +28,11 @@ view PersonRow(person: Person) {
     if person.is_invited { <span class="badge warning">"Invited"</span> }
     if person.is_disabled { <span class="badge danger">"Disabled"</span> }
     <span class="badge">{person.role.title}</span>
-    if person.may_change { <PersonMenu person={person}/> }
+    if person.may_change {
+      <PersonMenu person={person}/>
+    } else {
+      <small class="you muted">"You"</small>
+    }
   </li>
 }
 

@@ -5,6 +5,6 @@ section { --gap: .6rem; padding-top: .75rem; border-top: 3px solid var(--lane) }
 #asked { --lane: var(--primary-text) }
 article { display: grid; gap: .2rem; padding: .9rem 1rem }
 article > div { margin-top: .5rem }
-h3 { font-size: 1.05rem }
+h3 { margin: 0; font-size: 1.05rem }
 h3 a { color: inherit; text-decoration: none }
 h3 a:hover { text-decoration: underline }

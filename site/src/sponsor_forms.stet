@@ -86,7 +86,7 @@ view SponsorshipFields() {
   live colony = Server.nests.list()
   live options = @colony.map(it => nest_options(it, @typed))
 
-  <div>
+  <div class="picker">
     <label for="nest">"Nest"</label>
     <combobox.SearchableSelect
       id="nest"

@@ -36,7 +36,7 @@ view SponsorScreen(id: Text) at "/sponsors/{id}" in Shell {
   </header>
   if @losses > 0 {
     <p class="alert danger">
-      "{@contact.name} has {@losses.with_noun("loss", "losses")} to hear about, and can't be asked to renew until they have."
+      "{@contact.name} has {@losses.with_noun("loss", "losses")} to hear about, and can't be asked to renew until they've been told."
     </p>
   }
   <div class="with-aside">
