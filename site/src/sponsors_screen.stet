@@ -26,13 +26,8 @@ fn SponsorRow.new(summary: Summary) -> SponsorRow {
   SponsorRow { id, name, email, nests: nest_codes.join(", "), urgency, untold, paid_until }
 }
 
-view SponsorsScreen(
-  edit search: Text = "",
-  edit filter: Text = "",
-  edit sort: Text = "",
-  edit page: Int = 1,
-  edit page_size: Int = 25,
-) at "/sponsors" in Shell {
+// The search isn't kept in the address, where it would leave a name in the browser's history.
+view SponsorsScreen() at "/sponsors" in Shell {
   live everyone = await Server.overview.everyone()
   live rows = @everyone.map(it => SponsorRow(it))
   live columns = [
@@ -45,22 +40,7 @@ view SponsorsScreen(
     column("untold", "Untold", searchable: false),
     column("paid_until", "Paid until", searchable: false),
   ]
-  live query = data_table.Query {
-    search: @search,
-    filter: @filter,
-    sort: @sort,
-    page: @page,
-    page_size: @page_size,
-  }
-
-  live table = data_table.table(
-    @rows,
-    row => row.id,
-    @columns,
-    @query,
-    default_sort: "name",
-    on.query: (@search, @filter, @sort, @page, @page_size) = value.parts(),
-  )
+  live table = data_table.table(@rows, row => row.id, @columns, default_sort: "name")
   var is_adding = false
 
   <title>"Sponsors"</title>

@@ -32,6 +32,6 @@ test "a sponsor is added after a slip in a date, and the table shows where each 
       "A1, B2", "A loss to hear about", "1", "Mar 15, 2027",
     ]
     tab.type("Search", "gulls")
-    expect tab.texts(css(".row-link")) == ["Abe"]
+    expect tab.texts(css(".row-link")) == ["Abe"] and tab.address() == "/sponsors"
   })
 }
