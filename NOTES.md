@@ -42,3 +42,5 @@ The brief leaves these open. Each says what the app does today.
 - Someone whose sponsorship has ended is still owed its news up to that day. If it's resumed, they're owed what they missed too.
 - Below those with a loss, the list has those who are owed a correction, and then the rest. Each group starts with the oldest news of its kind. A correction doesn't hold a renewal.
 - Undoing a letter makes its news untold again. The letter stays in their history, struck out.
+- An entry that was withdrawn after someone wrote about it can still be ticked, and a correction is then owed.
+- An entry that arrives while a story is open is marked as new, and the button that ticks all leaves it out.

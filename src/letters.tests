@@ -34,7 +34,9 @@ test "what happened before a sponsorship is only news if it was recent, and was 
     Cast { fay, sam, a1, .. } = cast()
     _ = new_event(fay, a1, :adult_lost, "2027-01-31")
     _ = new_event(fay, a1, :eggs_laid, "2027-02-01")
+    fay.send(Server.fieldwork.withdraw(new_event(fay, a1, :eggs_lost, "2027-01-30"), "Wrong nest"))
     bo = new_sponsor(sam, "Bo", a1, starts: "2027-02-01")
+    expect sam.send(Server.letters.story_for(bo)).withdrawn.is_empty()
     expect to_hear(sam, bo) == ["1 egg laid"]
 
     // These are 91 and 90 days before the start.

@@ -33,6 +33,9 @@ pub fn for_sponsor(db: State, user: User, sponsor_id: Text) -> List<News> {
 pub fn withdrawn(db: State, user: User, sponsor_id: Str) -> List<News> {
   events_at_their_nests(db, user, sponsor_id)
     .filter(((id, event)) => event.withdrawal is not none and not db.told.has((sponsor_id, id)))
+    .filter(
+      ((_, event)) => untold.covers(access.sponsorship(db, user, sponsor_id, event.nest_id), event)
+    )
     .map(((id, _)) => news_of(db, id))
 }
 

@@ -12,7 +12,10 @@ import ./wording
 pub view StoryPanel(sponsor_id: Str, name: Str, story: Story, writer: Str) {
   var first_shown = Set.of(story.untold.map(item => item.id))
   var ticks = Set<Text>()
-  live withdrawn = story.withdrawn.filter(item => @first_shown.has(item.id) or @ticks.has(item.id))
+  var shows_withdrawn = false
+  live withdrawn = story.withdrawn.filter(
+    item => @shows_withdrawn or @first_shown.has(item.id) or @ticks.has(item.id)
+  )
   live shown = (story.untold + @withdrawn).sorted_by(item => item.report.order())
   live ticked = @shown.map(item => item.id).filter(id => @ticks.has(id))
   live familiar = story.untold.map(item => item.id).filter(id => @first_shown.has(id))
@@ -70,6 +73,11 @@ pub view StoryPanel(sponsor_id: Str, name: Str, story: Story, writer: Str) {
         </footer>
       </form>
     }
+    if @withdrawn.size < story.withdrawn.size {
+      <button class="link small" on.click={@shows_withdrawn = true}>
+        "Wrote about something that has since been withdrawn?"
+      </button>
+    }
   </section>
 }
 
@@ -88,7 +96,7 @@ view NewsRow(item: News, is_ticked: Bool, is_new: Bool, is_withdrawn: Bool, on.t
         }
         if is_withdrawn {
           <span class="warning">
-            "Just withdrawn. Tick it only if you've already told them, and a correction will follow."
+            "Withdrawn. Tick it only if you've already told them, and a correction will follow."
           </span>
         } else if is_new {
           <span class="badge warning">"New since you opened this page"</span>

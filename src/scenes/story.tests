@@ -81,7 +81,14 @@ test "an entry that's withdrawn after the letter went can be ticked, and leads t
     wrong = new_event(fay, a1, :nest_lost, "2027-02-20")
     tab = sam.open_tab("/sponsors/{ada}")
     fay.send(Server.fieldwork.withdraw(wrong, "It was A2."))
-    expect becomes_true(15s, () => tab.has_text(css(".story"), "Just withdrawn."))
+    expect becomes_true(15s, () => tab.has_text(css(".story"), "Withdrawn."))
+    comes_back_later = each(false, true)
+    if comes_back_later {
+      tab.reload()
+      expect tab.is_visible("Ada has heard everything so far.")
+      tab.click("Wrote about something that has since been withdrawn?")
+    }
+
     tab.click("Told: Nest lost at A1")
     tab.click("Mark 1 of 1 as told")
     expect tab.is_visible("They were told this, but it was wrong: It was A2.")
