@@ -117,3 +117,13 @@ test "undoing a letter makes its news untold again, and can't undo a later one" 
     expect to_hear(sam, ada).is_empty()
   })
 }
+
+test "a corrected number is taken back before the right one is given" {
+  play(() => {
+    Cast { fay, sam, a1, ada } = cast()
+    wrong = new_event(fay, a1, :eggs_lost, "2027-02-01")
+    tell(sam, ada, [wrong])
+    _ = fay.send(Server.fieldwork.correct(wrong, found(:eggs_lost, "2027-02-01", 2), "It was both"))
+    expect to_hear(sam, ada) == ["Correction to “1 egg lost”", "2 eggs lost"]
+  })
+}

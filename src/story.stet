@@ -22,8 +22,10 @@ pub fn for_sponsor(db: State, user: User, sponsor_id: Text) -> List<News> {
   }
 
   access.permit(user, :keep_book)
-  var story = untold.event_ids(db, sponsor_id).map(id => news_of(db, id))
-  story.append(corrections(db, user, sponsor_id))
+
+  // The sort is stable, so a correction comes before the entry that replaces it on the same day.
+  var story = corrections(db, user, sponsor_id)
+  story.append(untold.event_ids(db, sponsor_id).map(id => news_of(db, id)))
   story.sort_by(item => item.report.order())
   story
 }
