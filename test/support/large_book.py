@@ -1,0 +1,102 @@
+"""Fills a real server with 300 nests, 3,000 events and 1,500 sponsors, and reads the lists back."""
+import contextlib
+import http.client
+import json
+import os
+import socket
+import subprocess
+import sys
+import tempfile
+import time
+import uuid
+from concurrent.futures import ThreadPoolExecutor
+
+ADMIN = {"email": "admin@example.com", "password": "a-long-password"}
+
+
+class Client:
+    def __init__(self, port):
+        self.port, self.cookie = port, ""
+
+    def call(self, export, **arguments):
+        headers = {
+            "content-type": "application/json",
+            "cookie": self.cookie,
+            "idempotency-key": uuid.uuid4().hex,
+            "origin": f"http://127.0.0.1:{self.port}",
+        }
+        connection = http.client.HTTPConnection("127.0.0.1", self.port, timeout=60)
+        with contextlib.closing(connection):
+            connection.request("POST", f"/_calls/{export}", json.dumps(arguments), headers)
+            reply = connection.getresponse()
+            body = reply.read()
+        assert reply.status < 300, (export, reply.status, body)
+        self.cookie = reply.getheader("set-cookie", self.cookie).split(";")[0]
+        return json.loads(body or "null")
+
+    def sign_in_once_listening(self):
+        for _ in range(300):
+            try:
+                return self.call("account/sign_in", **ADMIN)
+            except ConnectionRefusedError:
+                time.sleep(0.1)
+        sys.exit("The server didn't start.")
+
+
+@contextlib.contextmanager
+def server(data):
+    with socket.socket() as probe:
+        probe.bind(("127.0.0.1", 0))
+        port = probe.getsockname()[1]
+    settings = {
+        "PORT": str(port),
+        "DATA": data,
+        "ADMIN_EMAIL": ADMIN["email"],
+        "ADMIN_PASSWORD": ADMIN["password"],
+    }
+    process = subprocess.Popen([sys.argv[1]], env=os.environ | settings, stderr=subprocess.DEVNULL)
+    try:
+        client = Client(port)
+        client.sign_in_once_listening()
+        yield client
+    finally:
+        process.kill()
+        process.wait()
+
+
+def add_nest(admin, number):
+    """Adds a nest with ten events and five sponsors. Every tenth nest is lost."""
+    nest_id = admin.call("fieldwork/add_nest", nest={"code": f"N{number}", "area": "Cove"})
+    for day in range(10, 20):
+        kind = "nest_lost" if day == 19 and number % 10 == 0 else "field_note"
+        report = {"kind": kind, "date": f"2020-01-{day}", "note": "Seen on the morning round."}
+        admin.call("fieldwork/enter", nest_id=nest_id, report=report)
+    for place in range(5):
+        contact = {"name": f"Sponsor {number}.{place}", "email": f"s{number}.{place}@example.com"}
+        term = {"starts": "2020-01-01", "paid_until": "2021-01-01"}
+        admin.call("sponsors/add", contact=contact, nest_id=nest_id, term=term)
+
+
+def timed(admin, export):
+    start = time.monotonic()
+    result = admin.call(export)
+    print(f"{export}: {(time.monotonic() - start) * 1000:.0f} ms")
+    return result
+
+
+def check(admin):
+    everyone = timed(admin, "overview/everyone")
+    assert [sponsor["urgency"] for sponsor in everyone] == ["loss"] * 150 + ["news"] * 1350
+    assert all(sponsor["untold"] == 10 for sponsor in everyone)
+    assert timed(admin, "overview/count_with_losses") == 150
+    stages = [renewal["sponsored"]["stage"] for renewal in timed(admin, "renewals/due")]
+    assert sorted(stages) == ["held"] * 150 + ["ready"] * 1350
+    assert len(timed(admin, "nests/list")) == 300
+
+
+with tempfile.TemporaryDirectory() as folder:
+    with server(folder) as admin, ThreadPoolExecutor(8) as pool:
+        list(pool.map(lambda number: add_nest(admin, number), range(300)))
+        check(admin)
+    with server(folder) as admin:
+        check(admin)
