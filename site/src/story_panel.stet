@@ -40,6 +40,7 @@ pub view StoryPanel(sponsor_id: Str, name: Str, story: Story, writer: Str) {
     if @shown.is_empty() {
       <p class="empty">"{name} has heard everything so far."</p>
     } else {
+      // allow(unchecked-edit): This only adds a letter, and its ticks start empty.
       <form
         data-never-store=""
         on.submit={

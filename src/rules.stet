@@ -1,0 +1,53 @@
+// What each rule in `State.rules` tests. Each compares the state before a change with the state
+// after it.
+import ./dates
+import ./log { Event }
+import ./state { State }
+import ./untold
+
+pub fn log_is_unchanged(before: State, after: State) -> Bool {
+  after.nests.all_changes(before.nests, (_, _, _) => false)
+    and after.events.all_changes(before.events, (_, _, _) => false)
+}
+
+pub fn book_is_unchanged(before: State, after: State) -> Bool {
+  after.sponsors.all_changes(before.sponsors, (_, _, _) => false)
+    and after.sponsorships.all_changes(before.sponsorships, (_, _, _) => false)
+    and after.history.all_changes(before.history, (_, _, _) => false)
+    and after.told.all_changes(before.told, (_, _, _) => false)
+}
+
+// All that can happen to an event is to be withdrawn, once.
+pub fn events_are_kept(before: State, after: State) -> Bool {
+  after.events.all_changes(before.events, (_, old_event, new_event) => {
+    was = old_event else return true
+    was.withdrawal is none and new_event == Event { ..was, withdrawal: new_event?.withdrawal }
+  })
+}
+
+pub fn dates_have_come(before: State, after: State, now: Moment) -> Bool {
+  after.events.all_new_values(
+    before.events,
+    event => event.report.date,
+    date => date <= dates.latest_on_earth(now),
+  )
+}
+
+pub fn losses_come_before_requests(before: State, after: State) -> Bool {
+  after.sponsorships.all_changes(before.sponsorships, ((sponsor_id, _), was, now) => {
+    is_new_request = now?.status is some(:asked(_)) and now?.status != was?.status
+    not (is_new_request and untold.has_loss(after, sponsor_id))
+  })
+}
+
+pub fn no_change_hides_a_loss(before: State, after: State) -> Bool {
+  after.sponsorships.all_changes(before.sponsorships, ((sponsor_id, nest_id), _, now) => {
+    now is none or not untold.would_hide_loss(before, sponsor_id, nest_id, now)
+  })
+}
+
+pub fn no_removal_hides_a_loss(before: State, after: State) -> Bool {
+  after.sponsorships.all_changes(before.sponsorships, ((sponsor_id, nest_id), _, now) => {
+    now is not none or not untold.would_hide_loss(before, sponsor_id, nest_id, none)
+  })
+}
