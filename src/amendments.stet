@@ -63,6 +63,15 @@ export mutation remove(user: User, edit db: State, edit tx: Tx, seen: Seen<Stand
 
 // For someone who has asked to be forgotten.
 export mutation erase_sponsor(user: User, edit db: State, id: Text) {
+  claim if succeeds {
+    db.sponsors.row(id) is none
+      and (every other: Text {
+        db.sponsorships.row((id, other)) is none
+          and db.history.row((id, other)) is none
+          and db.told.row((id, other)) is none
+      })
+  }
+
   access.permit(user, :erase)
   db.sponsors.remove(id)
   _ = db.sponsorships.remove_range(:under(id))

@@ -27,6 +27,9 @@ test "a mistake in an entry is explained" {
   play(() => {
     fay = invited("fay", :field)
     tab = fay.open_tab("/nests/{new_nest(fay, "A1")}")
+    tab.click("Add to the log")
+    expect tab.is_visible("Nothing has been entered for this nest yet.")
+      and tab.count(css("[aria-invalid=true]")) > 0
     tab.click("Field note")
     tab.click("Add to the log")
     expect tab.is_visible("Say what you saw.")

@@ -1,7 +1,9 @@
 import test_tabs { css }
 import server/scenarios
+import ../amendments
 import ../fieldwork { new_event, new_nest }
 import ../main { play }
+import ../renewals { seen_now }
 import ../sponsors { cast, Cast, term }
 import ../sponsorships
 
@@ -33,5 +35,14 @@ test "a sponsor is added after a slip in a date, and the table shows where each 
     ]
     tab.type("Search", "gulls")
     expect tab.texts(css(".row-link")) == ["Abe"] and tab.address() == "/sponsors"
+  })
+}
+
+test "someone who has left stays in the table, with no nest and no date" {
+  play(() => {
+    Cast { sam, ada, .. } = cast()
+    sam.send(Server.amendments.end(seen_now(sam, ada), ""))
+    expect sam.open_tab("/sponsors").texts(css("tbody td:not(:first-child)"))
+      == ["", "Up to date", "0", "Ended"]
   })
 }

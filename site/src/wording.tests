@@ -1,0 +1,16 @@
+import ../../share/events { Kind }
+
+test "every kind of event is worded for a letter" {
+  date = time.date(Moment.epoch())
+  expect Kind.all.map(kind => clause(Report { kind, date, count: 3 }, "nest A1")) == [
+    "the pair came back to nest A1 for the season",
+    "three eggs were laid at nest A1",
+    "three chicks hatched at nest A1",
+    "three chicks fledged from nest A1",
+    "our team looked in on nest A1",
+    "three eggs were lost at nest A1",
+    "three chicks were lost at nest A1",
+    "one of the adults at nest A1 was lost",
+    "nest A1 was lost",
+  ]
+}
