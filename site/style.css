@@ -51,6 +51,7 @@ main { overflow-wrap: anywhere }
 .portrait { flex: none; width: min(13rem, 24vw) }
 .nest-heading { align-items: center; gap: 1.25rem }
 .nest-heading hgroup { flex: 1 }
+.nest-heading button { flex: none }
 
 /* A log, a story or a history, with a line that joins its marks */
 .timeline { --mark-size: 2.2rem; display: grid; margin: 0; padding: 0; list-style: none }
