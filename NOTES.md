@@ -39,7 +39,7 @@ The brief leaves these open. Each says what the app does today.
 - A sponsorship is due for renewal from 60 days before it runs out, by the date in UTC, but a request can be opened sooner. One that has run out goes on gathering news until someone ends it.
 - A renewal records the new date and a note. The app keeps no amounts.
 - If someone else has just marked any of the same news as told, nothing is saved, and the second person is told why.
-- Someone whose sponsorship has ended is still owed its news up to that day. If it's resumed, they're owed what they missed too.
+- Someone whose sponsorship has ended is still owed its news up to that day, by the latest date on Earth. If it's resumed, they're owed what they missed too.
 - Below those with a loss, the list has those who are owed a correction, and then the rest. Each group starts with the oldest news of its kind. A correction doesn't hold a renewal.
 - Undoing a letter makes its news untold again. The letter stays in their history, struck out.
 - An entry that was withdrawn after someone wrote about it can still be ticked, and a correction is then owed.
