@@ -23,7 +23,7 @@ The brief leaves these open. Each says what the app does today.
 - Nobody is asked to renew while a loss at their nest is untold.
 - A sponsor's story is in the order that things happened.
 - Everyone who has a loss to hear about is listed above everyone who hasn't.
-- An event is never rewritten or deleted, so "told" always means the words that were shown. A wrong one is withdrawn, and whoever was told of it is owed a correction.
+- An event is never rewritten or deleted, so "told" always means the words that were shown. A wrong one is withdrawn, and whoever was told of it is owed a correction, even if their sponsorship has since been ended, redated or removed.
 - Changing a sponsorship's dates or ending it never hides an untold loss. Only an admin can remove one that has an untold loss, as when the wrong nest was entered.
 - No event is dated in the future, and no two nests have the same code.
 

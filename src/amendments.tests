@@ -6,6 +6,7 @@ import ./main { play }
 import ./people { invited }
 import ./renewals { ask, seen_now, stage_of }
 import ./sponsors { cast, Cast, new_sponsor, term }
+import ./overview
 
 with scenarios
 
@@ -48,6 +49,23 @@ test "only an admin can remove a sponsorship that has an untold loss" {
     expect sam.send(removing) fails e and e.message.contains("only an admin")
     signed_in("admin").send(removing)
     expect to_hear(sam, ada).is_empty() and to_hear(sam, bo).is_empty()
+  })
+}
+
+test "a correction is still owed once the sponsorship has been removed" {
+  play(() => {
+    Cast { fay, sam, a1, ada } = cast()
+    laid = new_event(fay, a1, :eggs_laid, "2027-01-05")
+    loss = new_event(fay, a1, :nest_lost, "2027-02-01")
+    tell(sam, ada, [laid, loss])
+    fay.send(Server.fieldwork.withdraw(laid, "It was a stone"))
+    sam.send(Server.amendments.remove(seen_now(sam, ada)))
+    fay.send(Server.fieldwork.withdraw(loss, "Wrong nest"))
+    expect to_hear(sam, ada) == ["Correction to “1 egg laid”", "Correction to “Nest lost”"]
+    expect sam.send(Server.overview.everyone())[0].urgency is :correction
+
+    tell(sam, ada, sam.send(Server.letters.story_for(ada)).untold.map(item => item.id))
+    expect to_hear(sam, ada).is_empty()
   })
 }
 

@@ -24,7 +24,7 @@ pub fn for_sponsor(db: State, user: User, sponsor_id: Text) -> List<News> {
   access.permit(user, :keep_book)
 
   // The sort is stable, so a correction comes before the entry that replaces it on the same day.
-  var story = corrections(db, user, sponsor_id)
+  var story = corrections(db, sponsor_id)
   story.append(untold.event_ids(db, sponsor_id).map(id => news_of(db, id)))
   story.sort_by(item => item.report.order())
   story
@@ -41,10 +41,11 @@ pub fn withdrawn(db: State, user: User, sponsor_id: Str) -> List<News> {
     .map(((id, _)) => news_of(db, id))
 }
 
-fn corrections(db: State, user: User, sponsor_id: Str) -> List<News> {
-  events_at_their_nests(db, user, sponsor_id).filter_map(((id, event)) => {
-    withdrawal = try event.withdrawal
-    if not db.told.has((sponsor_id, id)) or db.told.has((sponsor_id, withdrawal.id)) { return none }
+// This goes by what they were told, since the nest may no longer be theirs.
+fn corrections(db: State, sponsor_id: Text) -> List<News> {
+  db.told.all().under(sponsor_id).keys().filter_map(((_, id)) => {
+    withdrawal = try db.events.get(id)?.withdrawal
+    if db.told.has((sponsor_id, withdrawal.id)) { return none }
     some(News { ..news_of(db, id), id: withdrawal.id, correction: withdrawal.reason })
   })
 }

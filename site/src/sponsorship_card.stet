@@ -43,7 +43,7 @@ view Amendments(name: Str, code: Str, standing: Standing) {
     skip if running
 
     detail =
-      "This is for a nest that was entered by mistake. None of its news will be owed to them."
+      "This is for a nest that was entered by mistake. They'll be owed none of its news, apart from corrections."
     if await dialog.confirm(
       "Remove nest {code} from {name}?",
       detail,
