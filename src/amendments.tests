@@ -25,6 +25,18 @@ test "someone who has left is owed the news up to then, and catches up if they c
   })
 }
 
+test "a sponsorship's last day is the latest date on Earth when it's ended" {
+  play(() => {
+    Cast { fay, sam, a1, ada } = cast()
+    wait(1h)  // It's now March 2 in Kiribati.
+    sam.send(Server.amendments.end(seen_now(sam, ada), ""))
+    wait(24h)
+    _ = new_event(fay, a1, :adult_lost, "2027-03-02")
+    _ = new_event(fay, a1, :nest_lost, "2027-03-03")
+    expect to_hear(sam, ada) == ["Adult lost"]
+  })
+}
+
 test "a start can't be moved past a loss that's untold" {
   play(() => {
     (fay, sam) = (invited("fay", :field), invited("sam", :supporter))

@@ -9,13 +9,33 @@ import ./state { State }
 // An entry that's later than this is taken for old records being typed up.
 const late_entry_days = 90
 
-// Whether an event at the sponsorship's nest is news for its sponsor. One from shortly before the
-// start counts if it was entered after they signed up, since they chose the nest not knowing of it.
+// Which events at a sponsorship's nest are news for its sponsor, as NOTES.md words it. The claims
+// go by this, so it shares no function or constant with `covers`.
+pub spec fn is_within(sponsorship: Sponsorship, event: Event) -> Bool {
+  (day, first_day) = (event.report.date.day_number(), sponsorship.term.starts.day_number())
+  was_entered_after_signing_up = event.entered.at > sponsorship.entered_at
+  has_begun = day >= first_day - (if was_entered_after_signing_up { 90 } else { 0 })
+  match sponsorship.status {
+    :running | :asked(_) => has_begun
+    :ended(at) => has_begun and dates.has_come_somewhere(event.report.date, at)
+  }
+}
+
+// An event from shortly before the start counts if it was entered after they signed up, since they
+// chose the nest not knowing of it.
 pub fn covers(sponsorship: Sponsorship, event: Event) -> Bool {
+  claim result == is_within(sponsorship, event)
+
   // What happens while they're a sponsor always counts, however late it's entered, and even if
   // their payment has run out.
   claim if sponsorship.term.starts <= event.report.date and sponsorship.status is not :ended(_) {
     result
+  }
+
+  // Nobody is sent old news that was already in the log when they chose the nest.
+  claim if event.report.date < sponsorship.term.starts
+      and event.entered.at <= sponsorship.entered_at {
+    not result
   }
 
   (date, starts) = (event.report.date, sponsorship.term.starts)
@@ -28,7 +48,7 @@ pub spec fn is_untold(db: State, sponsor_id: Text, event_id: Text) -> Bool {
   db.events.row(event_id) is some(event)
     and event.withdrawal is none
     and db.sponsorships.row((sponsor_id, event.nest_id)) is some(sponsorship)
-    and covers(sponsorship, event)
+    and is_within(sponsorship, event)
     and db.told.row((sponsor_id, event_id)) is none
 }
 
@@ -86,7 +106,7 @@ pub fn would_hide_loss(db: State, sponsor_id: Text, nest_id: Text, changed: Spon
     is_untold_loss(db, sponsor_id, id)
       and db.events.row(id) is some(event)
       and event.nest_id == nest_id
-      and leaves_out(changed, event)
+      and not (changed is some(kept) and is_within(kept, event))
   })
 
   event_ids_at(db, sponsor_id, nest_id).any(id => {

@@ -42,8 +42,7 @@ view Amendments(name: Str, code: Str, standing: Standing) {
   action remove() {
     skip if running
 
-    detail =
-      "This is for a nest that was entered by mistake. They'll be owed none of its news, apart from corrections."
+    detail = "This is for a nest that was entered by mistake. They'll be owed none of its news, apart from corrections."
     if await dialog.confirm(
       "Remove nest {code} from {name}?",
       detail,
