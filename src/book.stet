@@ -1,6 +1,7 @@
 // The saved rows of the sponsorship book, which field staff never see.
 import email { Email }
 import time
+import server/private_rows { Private }
 import ../share/events { Note }
 import ../share/news { Channel, News }
 import ./log { Name, Stamp }
@@ -43,3 +44,16 @@ pub data Record { act: Act, note: Note, stamp: Stamp }
 
 // The owner of every private row.
 pub const office = "office"
+
+pub spec fn letter_in(line: Private<Record>?) -> Letter? {
+  stored = try line
+  record = try stored.read(private_rows.read_as(office))
+  if record.act is :letter(letter) { letter } else { none }
+}
+
+// Whether a line of history is a letter that covered this news, and hasn't been undone.
+pub spec fn tells(line: Private<Record>?, id: Text) -> Bool {
+  letter_in(line) is some(letter)
+    and letter.undone_by is none
+    and letter.covered.any(item => item.id == id)
+}

@@ -6,7 +6,7 @@ import ../share/events { Note }
 import ../share/news { Channel, News }
 import ./access
 import ./account
-import ./book { Letter, office }
+import ./book { Letter, letter_in, office, tells }
 import ./history
 import ./state { State }
 import ./story
@@ -39,12 +39,32 @@ export mutation mark_told(
     every id in ticked { db.told.row((sponsor_id, id)) is not none }
   }
 
+  // One new letter accounts for all of it, and covers nothing else.
+  claim if succeeds {
+    db.told.row((sponsor_id, ticked[0])) is some(new_id)
+      and (old db).history.row((sponsor_id, new_id)) is none
+      and db.history.differs_only_at((old db).history, (sponsor_id, new_id))
+      and (every id: Text {
+        tells(db.history.row((sponsor_id, new_id)), id) == ticked.has(id)
+      })
+      and (every id in ticked {
+        (old db).told.row((sponsor_id, id)) is none and db.told.row((sponsor_id, id)) == new_id
+      })
+  }
+
   covered = news_to_cover(db, user, sponsor_id, ticked)
   letter_id = history.add(edit db, edit tx, sponsor_id, :letter(Letter { channel, covered }), note)
   for id in ticked { db.told.put((sponsor_id, id), letter_id) }
 }
 
 fn news_to_cover(db: State, user: User, sponsor_id: Text, ticked: [Text]) -> List<News> {
+  claim if succeeds {
+    (every item in result { ticked.has(item.id) })
+      and (every id in ticked {
+        db.told.row((sponsor_id, id)) is none and any item in result { item.id == id }
+      })
+  }
+
   name = access.sponsor(db, user, sponsor_id).name
   if ticked.is_empty() { fail calls.invalid("Tick what you told {name} about.") }
   if ticked.any(id => db.told.has((sponsor_id, id))) {
@@ -56,18 +76,52 @@ fn news_to_cover(db: State, user: User, sponsor_id: Text, ticked: [Text]) -> Lis
   wanted = Set.of(ticked)
   tellable = story.for_sponsor(db, user, sponsor_id) + story.withdrawn(db, user, sponsor_id)
   covered = tellable.filter(item => wanted.has(item.id))
-  if covered.size != wanted.size { fail calls.invalid("Some of that isn't news for {name}.") }
+  found = Set.of(covered.map(item => item.id))
+  if not ticked.all(id => found.has(id)) {
+    fail calls.invalid("Some of that isn't news for {name}.")
+  }
+
   covered
 }
 
 // For a letter that bounced, or a tick that was a slip. Its news becomes untold again, and it stays
 // in the history.
 export mutation undo(user: User, edit db: State, sponsor_id: Text, letter_id: Text) {
+  spec line = (old db).history.row((sponsor_id, letter_id))
+
+  // Just what that letter covered becomes untold, and just for that sponsor.
+  claim if succeeds {
+    every key: (Text, Text) {
+      db.told.row(key)
+        == if key.0 == sponsor_id and tells(line, key.1) { none } else { (old db).told.row(key) }
+    }
+  }
+
+  claim if succeeds {
+    db.history.differs_only_at((old db).history, (sponsor_id, letter_id))
+      and letter_in(db.history.row((sponsor_id, letter_id))) is some(kept)
+      and kept.undone_by is not none
+      and letter_in(line) == Letter { ..kept, undone_by: none }
+  }
+
   var record = access.record(db, user, sponsor_id, letter_id)
   :letter(letter) = record.act else fail calls.invalid("Only a letter can be undone.")
   if letter.undone_by is some(name) { fail calls.invalid("{name} has already undone that.") }
 
-  for item in letter.covered { db.told.remove((sponsor_id, item.id)) }
+  prove letter_in(line) == letter
+  for done, item in letter.covered {
+    invariant every key: (Text, Text) {
+      db.told.row(key)
+        == if key.0 == sponsor_id and letter.covered[..done].any(it => it.id == key.1) {
+          none
+        } else {
+          (old db).told.row(key)
+        }
+    }
+
+    db.told.remove((sponsor_id, item.id))
+  }
+
   record.act = :letter(Letter { ..letter, undone_by: account.name_of(db, user.id) })
   db.history.put((sponsor_id, letter_id), Private(office, record))
 }

@@ -5,7 +5,8 @@ import server/saved_state
 import server/store
 import ../share/roles { Role }
 import ./access
-import ./book { Record, Sponsor, Sponsorship }
+import ./invariants
+import ./book { office, Record, Sponsor, Sponsorship }
 import ./log { Event, EventIndexes, Name, Nest, NestIndexes, Stamp }
 import ./rules
 
@@ -68,6 +69,13 @@ pub State is saved_state.Stored {
       tx.keeps_rule("no event is dated in the future", rules.dates_have_come(before, after, tx.now))
     proved require kept_dates
 
+    // The hold trusts `told`. The invariants below check this of rows that another release saved.
+    if not tx.skips_proof {
+      proved require if invariants.told_matches_letters(before) {
+        invariants.told_matches_letters(after)
+      }
+    }
+
     tx.guard_rule(
       "only an admin names people",
       access.may(tx.role, :manage_team) or names.all_changes(before.names, (_, _, _) => false),
@@ -91,6 +99,22 @@ pub State is saved_state.Stored {
       "only an admin erases a sponsor",
       access.may(tx.role, :erase)
         or sponsors.all_changes(before.sponsors, (_, _, now) => now is not none),
+    )
+  }
+
+  // This runs after every change too, and on all the rows when a new release starts.
+  fn invariants(before: State, after: State, edit checks: saved_state.Checks) {
+    reader = private_rows.read_as(office)
+
+    kept_letters = checks.keeps_rule(
+      "nothing is told without a letter that covered it and wasn't undone",
+      invariants.told_rows_have_letters(before, after, reader),
+    )
+    proved require kept_letters
+
+    checks.guard_rule(
+      "what a letter covered stays told until it's undone",
+      invariants.letters_have_told_rows(before, after, reader),
     )
   }
 }

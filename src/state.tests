@@ -1,7 +1,8 @@
 // These tests break each rule on purpose. The mutations never do, so nothing else would notice if
 // one were weakened or removed.
 import ../share/events { Kind }
-import ./book { Contact, office }
+import ../share/news { News }
+import ./book { Contact, Letter }
 import ./fieldwork { day, found }
 import ./log { NestDetails, Withdrawal }
 import ./sponsors { term }
@@ -14,7 +15,25 @@ fn event_at(nest_id: Str, kind: Kind, date: Str) -> Event {
   Event { nest_id, report: found(kind, date), entered: stamped(date) }
 }
 
-// Ada sponsors nest A1, and hasn't been told that it was lost.
+fn news_of(db: State, id: Str) -> News {
+  News {
+    id,
+    nest_code: "A1",
+    report: db.events.get(id)?.report else panic("there's no such event"),
+  }
+}
+
+fn letter_about(item: News, undone_by: Text? = none) -> Private<Record> {
+  letter = Letter { channel: :email, covered: [item], undone_by }
+  Private(office, Record { act: :letter(letter), note: "", stamp: stamped("2027-03-01") })
+}
+
+fn tell_ada(edit db: State, letter_id: Str, item: News) {
+  db.history.put(("ada", letter_id), letter_about(item))
+  db.told.put(("ada", item.id), letter_id)
+}
+
+// Ada sponsors nest A1. She has been told of its egg, but not that it was lost.
 fn sample_state() -> State {
   var sample = State {}
   sample.nests.insert("a1", nest_called("A1"))
@@ -25,6 +44,8 @@ fn sample_state() -> State {
     entered_at: stamped("2026-10-01").at,
   })
 
+  sample.events.insert("egg", event_at("a1", :eggs_laid, "2027-01-05"))
+  tell_ada(edit sample, "first", news_of(sample, "egg"))
   sample
 }
 
@@ -86,7 +107,7 @@ fn ask_ada(edit db: State) {
 test "nobody is asked to renew while a loss is untold" {
   expect broken_by(:admin, ask_ada) == "nobody is asked to renew while a loss is untold"
   expect broken_by(:admin, db => {
-    db.told.put(("ada", "loss"), "letter")
+    tell_ada(edit db, "second", news_of(db, "loss"))
     ask_ada(edit db)
   }) is none
 
@@ -109,4 +130,29 @@ test "only an admin erases a sponsor, or removes a sponsorship with an untold lo
   expect broken_by(:supporter, db => db.sponsorships.remove(("ada", "a1")))
     == "only an admin removes a sponsorship with an untold loss"
   expect broken_by(:supporter, db => db.sponsors.remove("ada")) == "only an admin erases a sponsor"
+}
+
+test "nothing is told without a letter that covered it and wasn't undone" {
+  rule = "nothing is told without a letter that covered it and wasn't undone"
+  expect broken_by(:admin, db => db.told.put(("ada", "loss"), each("first", "no such letter")))
+    == rule
+  expect broken_by(:admin, db => db.told.put(("bo", "egg"), "first")) == rule
+  expect broken_by(:admin, strike_out_letter) == rule
+}
+
+fn strike_out_letter(edit db: State) {
+  db.history.put(("ada", "first"), letter_about(news_of(db, "egg"), undone_by: "Sam"))
+}
+
+test "what a letter covered stays told until it's undone" {
+  rule = "what a letter covered stays told until it's undone"
+  expect broken_by(:admin, db => db.told.remove(("ada", "egg"))) == rule
+  expect broken_by(
+    :admin,
+    db => db.history.put(("ada", "second"), letter_about(news_of(db, "loss"))),
+  ) == rule
+  expect broken_by(:supporter, db => {
+    strike_out_letter(edit db)
+    db.told.remove(("ada", "egg"))
+  }) is none
 }
