@@ -59,3 +59,25 @@ fn ids_told_by(line: Private<Record>?, reader: Reader) -> List<Text> {
   :letter(letter) = record.act else return []
   if letter.undone_by is none { letter.covered.map(item => item.id) } else { [] }
 }
+
+// No withdrawal has the id of an event or of another withdrawal. If one did, telling a sponsor of
+// one would mark both as told.
+pub spec fn news_ids_are_unique(db: State) -> Bool {
+  every id: Text {
+    if db.events.row(id)?.withdrawal is some(withdrawal) {
+      db.events.row(withdrawal.id) is none
+        and (every other: Text {
+          other == id or db.events.row(other)?.withdrawal?.id != withdrawal.id
+        })
+    }
+  }
+}
+
+pub fn withdrawals_have_own_ids(before: State, after: State) -> Bool {
+  after.events.all_changes(before.events, (id, _, now) => {
+    if after.events.count_by(it => it.withdrawal, id) > 0 { return false }
+    withdrawal = now?.withdrawal else return true
+    not after.events.has(withdrawal.id)
+      and after.events.count_by(it => it.withdrawal, withdrawal.id) == 1
+  })
+}

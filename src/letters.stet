@@ -14,6 +14,8 @@ import ./story
 pub data Story { untold: List<News>, withdrawn: List<News> }
 
 export query story_for(user: User, db: State, sponsor_id: Text) -> Story {
+  claim if succeeds { result.untold == story.for_sponsor(db, user, sponsor_id) }
+
   Story {
     untold: story.for_sponsor(db, user, sponsor_id),
     withdrawn: story.withdrawn(db, user, sponsor_id),

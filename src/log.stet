@@ -34,8 +34,11 @@ pub data Withdrawal { id: Text, reason: Reason, stamp: Stamp }
 
 pub data Event { nest_id: Text, report: Report, entered: Stamp, withdrawal: Withdrawal? = none }
 
-pub data EventIndexes { nest: store.Index<Text> }
+pub data EventIndexes { nest: store.Index<Text>, withdrawal: store.Index<Text> }
 
 pub EventIndexes is store.Indexes<Text, Event> {
-  fn add_keys(edit self, _id: Text, event: Event) { @nest.add(event.nest_id) }
+  fn add_keys(edit self, _id: Text, event: Event) {
+    @nest.add(event.nest_id)
+    if event.withdrawal is some(withdrawn) { @withdrawal.add(withdrawn.id) }
+  }
 }

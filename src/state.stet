@@ -116,5 +116,11 @@ pub State is saved_state.Stored {
       "what a letter covered stays told until it's undone",
       invariants.letters_have_told_rows(before, after, reader),
     )
+
+    // A proof doesn't know that `tx.new_id` never repeats itself.
+    checks.guard_rule(
+      "a withdrawal has an id of its own",
+      invariants.withdrawals_have_own_ids(before, after),
+    )
   }
 }

@@ -33,7 +33,8 @@ fn tell_ada(edit db: State, letter_id: Str, item: News) {
   db.told.put(("ada", item.id), letter_id)
 }
 
-// Ada sponsors nest A1. She has been told of its egg, but not that it was lost.
+// Ada sponsors nest A1. She has been told of its egg, but not that it was lost. An entry about
+// a chick has been withdrawn.
 fn sample_state() -> State {
   var sample = State {}
   sample.nests.insert("a1", nest_called("A1"))
@@ -45,6 +46,8 @@ fn sample_state() -> State {
   })
 
   sample.events.insert("egg", event_at("a1", :eggs_laid, "2027-01-05"))
+  sample.events.insert("chick", event_at("a1", :chicks_hatched, "2027-01-20"))
+  withdraw(edit sample, "chick", "not a chick")
   tell_ada(edit sample, "first", news_of(sample, "egg"))
   sample
 }
@@ -72,16 +75,19 @@ test "only field staff and admins change the nest log" {
   expect broken_by(:field, user_id: "", db => db.nests.put("b2", nest)) == rule
 }
 
-fn withdraw_loss(edit db: State) {
-  withdrawal = Withdrawal { id: "oops", reason: "Wrong nest", stamp: stamped("2027-03-01") }
-  _ = db.events.update("loss", event => { event.withdrawal = withdrawal })
+fn withdraw(edit db: State, event_id: Str, id: Str) {
+  withdrawal = Withdrawal { id, reason: "Wrong nest", stamp: stamped("2027-03-01") }
+  _ = db.events.update(event_id, event => { event.withdrawal = withdrawal })
 }
+
+fn withdraw_loss(edit db: State) { withdraw(edit db, "loss", "oops") }
 
 test "an event can be withdrawn by field staff, but is never rewritten or deleted" {
   rule = "an event is never rewritten or deleted"
   expect broken_by(:field, withdraw_loss) is none
   expect broken_by(:supporter, withdraw_loss) == "only field staff and admins change the nest log"
   expect broken_by(:admin, db => db.events.remove("loss")) == rule
+  expect broken_by(:admin, db => withdraw(edit db, "chick", "again")) == rule
   expect broken_by(:admin, db => db.events.put("loss", event_at("a1", :eggs_laid, "2027-02-01")))
     == rule
 }
@@ -155,4 +161,14 @@ test "what a letter covered stays told until it's undone" {
     strike_out_letter(edit db)
     db.told.remove(("ada", "egg"))
   }) is none
+}
+
+test "a withdrawal has an id of its own" {
+  rule = "a withdrawal has an id of its own"
+  expect broken_by(:field, db => withdraw(edit db, "egg", each("egg", "loss", "not a chick")))
+    == rule
+  expect broken_by(
+    :field,
+    db => db.events.put("not a chick", event_at("a1", :adult_lost, "2027-02-02")),
+  ) == rule
 }

@@ -1,31 +1,74 @@
 // Prepares what a sponsor has yet to hear.
 import server/backend { User }
 import ../share/news { News }
+import ../share/roles { Role }
 import ./access
+import ./invariants
 import ./log { Event }
 import ./state { State }
 import ./untold
 
+// What a sponsor has to hear about one event: the event itself, a correction to it, or nothing.
+pub spec fn owed_about(db: State, sponsor_id: Text, event_id: Text) -> News? {
+  item = try as_logged(db, event_id)
+  if untold.is_untold(db, sponsor_id, event_id) { return item }
+  withdrawal = try db.events.row(event_id)?.withdrawal
+  if not is_misinformed(db, sponsor_id, event_id) { return none }
+  News { ..item, id: withdrawal.id, correction: withdrawal.reason }
+}
+
+spec fn as_logged(db: State, id: Text) -> News? {
+  event = try db.events.row(id)
+  nest = try db.nests.row(event.nest_id)
+  News { id, nest_code: nest.details.code, report: event.report }
+}
+
+// They were told of an event, and haven't been told that it was withdrawn.
+spec fn is_misinformed(db: State, sponsor_id: Text, event_id: Text) -> Bool {
+  db.events.row(event_id)?.withdrawal is some(withdrawal)
+    and db.told.row((sponsor_id, event_id)) is not none
+    and db.told.row((sponsor_id, withdrawal.id)) is none
+}
+
 // Their untold events, and corrections to what they've been told, in the order that things
 // happened.
 pub fn for_sponsor(db: State, user: User, sponsor_id: Text) -> List<News> {
+  claim succeeds == (user.role > Role.field.rank)
   claim if succeeds {
     every i in 1..result.size { result[i - 1].report.date <= result[i].report.date }
   }
 
+  // Nothing that they're owed is left out, so whoever was told of a wrong entry has its correction.
   claim if succeeds {
     every id: Text {
-      if untold.is_untold(db, sponsor_id, id) {
-        any item in result { item.id == id }
+      if untold.is_untold(db, sponsor_id, id) or is_misinformed(db, sponsor_id, id) {
+        owed_about(db, sponsor_id, id) is some(item) and result.has(item)
       }
     }
   }
 
+  // Each item is one that they're owed, with that event's own nest, date and words.
+  claim if succeeds {
+    every item in result {
+      any id: Text { owed_about(db, sponsor_id, id) == item }
+    }
+  }
+
+  // Nobody is told anything twice.
+  claim if succeeds {
+    every item in result { db.told.row((sponsor_id, item.id)) is none }
+  }
+
+  claim if succeeds and invariants.news_ids_are_unique(db) { result.all_distinct(item => item.id) }
+
   access.permit(user, :keep_book)
 
   // The sort is stable, so a correction comes before the entry that replaces it on the same day.
-  var story = corrections(db, sponsor_id)
-  story.append(untold.event_ids(db, sponsor_id).map(id => news_of(db, id)))
+  ids = ids_to_correct(db, sponsor_id) + untold.event_ids(db, sponsor_id)
+  prove ids.all_distinct(id => id)
+  var story = ids.map(id => latest_on(db, id))
+  prove every i in 0..ids.size { owed_about(db, sponsor_id, ids[i]) == story[i] }
+  prove if invariants.news_ids_are_unique(db) { story.all_distinct(item => item.id) }
   story.sort_by(item => item.report.order())
   story
 }
@@ -42,12 +85,24 @@ pub fn withdrawn(db: State, user: User, sponsor_id: Str) -> List<News> {
 }
 
 // This goes by what they were told, since the nest may no longer be theirs.
-fn corrections(db: State, sponsor_id: Text) -> List<News> {
-  db.told.all().under(sponsor_id).keys().filter_map(((_, id)) => {
-    withdrawal = try db.events.get(id)?.withdrawal
-    if db.told.has((sponsor_id, withdrawal.id)) { return none }
-    some(News { ..news_of(db, id), id: withdrawal.id, correction: withdrawal.reason })
-  })
+fn ids_to_correct(db: State, sponsor_id: Text) -> List<Text> {
+  claim every id: Text { result.has(id) == is_misinformed(db, sponsor_id, id) }
+  claim result.all_distinct(id => id)
+
+  keys = db.told.all().under(sponsor_id).keys()
+  told = keys.map(key => key.1)
+  prove every id: Text { told.has(id) == keys.has((sponsor_id, id)) }
+  prove told.all_distinct(id => id)
+  told.filter(
+    id => db.events.get(id)?.withdrawal is some(it) and not db.told.has((sponsor_id, it.id))
+  )
+}
+
+// The event, or if it has been withdrawn, the correction to it.
+fn latest_on(db: State, id: Text) -> News {
+  item = news_of(db, id)
+  withdrawal = db.events.get(id)?.withdrawal else return item
+  News { ..item, id: withdrawal.id, correction: withdrawal.reason }
 }
 
 fn events_at_their_nests(db: State, user: User, sponsor_id: Str) -> List<(Text, Event)> {
@@ -55,7 +110,9 @@ fn events_at_their_nests(db: State, user: User, sponsor_id: Str) -> List<(Text, 
     .flat_map(((nest_id, _)) => access.events_at(db, user, nest_id))
 }
 
-fn news_of(db: State, id: Str) -> News {
+fn news_of(db: State, id: Text) -> News {
+  claim as_logged(db, id) == result
+
   event = db.events.get(id) else panic("an event is never deleted")
   nest = db.nests.get(event.nest_id) else panic("a nest is never deleted")
   News { id, nest_code: nest.details.code, report: event.report }

@@ -55,10 +55,12 @@ pub spec fn is_untold(db: State, sponsor_id: Text, event_id: Text) -> Bool {
 // The ids of the untold events at all of a sponsor's nests.
 pub fn event_ids(db: State, sponsor_id: Text) -> List<Text> {
   claim every id: Text { result.has(id) == is_untold(db, sponsor_id, id) }
+  claim result.all_distinct(id => id)
 
   keys = db.sponsorships.all().under(sponsor_id).keys()
   var ids = List<Text>()
   for done, key in keys {
+    invariant ids.all_distinct(id => id)
     invariant every id: Text {
       ids.has(id)
         == (is_untold(db, sponsor_id, id)
@@ -73,6 +75,7 @@ pub fn event_ids(db: State, sponsor_id: Text) -> List<Text> {
 }
 
 fn event_ids_at(db: State, sponsor_id: Text, nest_id: Text) -> List<Text> {
+  claim result.all_distinct(id => id)
   claim every id: Text {
     result.has(id) == (is_untold(db, sponsor_id, id) and db.events.row(id)?.nest_id == nest_id)
   }
