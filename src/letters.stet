@@ -4,12 +4,14 @@ import server/backend { Tx, User }
 import server/private_rows { Private }
 import ../share/events { Note }
 import ../share/news { Channel, News }
+import ../share/roles { Role }
 import ./access
 import ./account
 import ./book { Letter, letter_in, office, tells }
 import ./history
 import ./state { State }
 import ./story
+import ./untold
 
 pub data Story { untold: List<News>, withdrawn: List<News> }
 
@@ -54,9 +56,26 @@ export mutation mark_told(
       })
   }
 
+  // The letter holds only this sponsor's news, in the words that their page showed.
+  claim if succeeds {
+    db.told.row((sponsor_id, ticked[0])) is some(new_id)
+      and letter_in(db.history.row((sponsor_id, new_id))) is some(letter)
+      and (every item in letter.covered { story.can_be_ticked(old db, sponsor_id, item) })
+  }
+
+  // Untold events are never refused, so a hold can always be lifted.
+  claim if is_fair_letter(old db, user, sponsor_id, ticked) { succeeds }
+
   covered = news_to_cover(db, user, sponsor_id, ticked)
   letter_id = history.add(edit db, edit tx, sponsor_id, :letter(Letter { channel, covered }), note)
   for id in ticked { db.told.put((sponsor_id, id), letter_id) }
+}
+
+spec fn is_fair_letter(db: State, user: User, sponsor_id: Text, ticked: [Text]) -> Bool {
+  user.role > Role.field.rank
+    and db.sponsors.row(sponsor_id) is not none
+    and ticked.size > 0
+    and (every id in ticked { untold.is_untold(db, sponsor_id, id) })
 }
 
 fn news_to_cover(db: State, user: User, sponsor_id: Text, ticked: [Text]) -> List<News> {
@@ -66,6 +85,12 @@ fn news_to_cover(db: State, user: User, sponsor_id: Text, ticked: [Text]) -> Lis
         db.told.row((sponsor_id, id)) is none and any item in result { item.id == id }
       })
   }
+
+  claim if succeeds {
+    every item in result { story.can_be_ticked(db, sponsor_id, item) }
+  }
+
+  claim if is_fair_letter(db, user, sponsor_id, ticked) { succeeds }
 
   name = access.sponsor(db, user, sponsor_id).name
   if ticked.is_empty() { fail calls.invalid("Tick what you told {name} about.") }
@@ -90,6 +115,8 @@ fn news_to_cover(db: State, user: User, sponsor_id: Text, ticked: [Text]) -> Lis
 // in the history.
 export mutation undo(user: User, edit db: State, sponsor_id: Text, letter_id: Text) {
   spec line = (old db).history.row((sponsor_id, letter_id))
+  claim succeeds
+    == (user.role > Role.field.rank and letter_in(line) is some(sent) and sent.undone_by is none)
 
   // Just what that letter covered becomes untold, and just for that sponsor.
   claim if succeeds {
@@ -99,6 +126,7 @@ export mutation undo(user: User, edit db: State, sponsor_id: Text, letter_id: Te
     }
   }
 
+  // The letter is kept, struck out.
   claim if succeeds {
     db.history.differs_only_at((old db).history, (sponsor_id, letter_id))
       and letter_in(db.history.row((sponsor_id, letter_id))) is some(kept)

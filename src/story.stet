@@ -75,13 +75,34 @@ pub fn for_sponsor(db: State, user: User, sponsor_id: Text) -> List<News> {
 
 // Events that were withdrawn before they were marked as told. They're no longer news, but someone
 // may have written about one just before it was withdrawn.
-pub fn withdrawn(db: State, user: User, sponsor_id: Str) -> List<News> {
-  events_at_their_nests(db, user, sponsor_id)
-    .filter(((id, event)) => event.withdrawal is not none and not db.told.has((sponsor_id, id)))
-    .filter(
-      ((_, event)) => untold.covers(access.sponsorship(db, user, sponsor_id, event.nest_id), event)
-    )
-    .map(((id, _)) => news_of(db, id))
+pub fn withdrawn(db: State, user: User, sponsor_id: Text) -> List<News> {
+  claim succeeds == (user.role > Role.field.rank)
+  claim if succeeds {
+    every item in result { is_withdrawn_news(db, sponsor_id, item) }
+  }
+
+  ids_at_their_nests(db, user, sponsor_id)
+    .filter(id => {
+      db.events.get(id) is some(event)
+        and event.withdrawal is not none
+        and not db.told.has((sponsor_id, id))
+        and db.sponsorships.get((sponsor_id, event.nest_id)) is some(sponsorship)
+        and untold.covers(sponsorship, event)
+    })
+    .map(id => news_of(db, id))
+}
+
+spec fn is_withdrawn_news(db: State, sponsor_id: Text, item: News) -> Bool {
+  as_logged(db, item.id) == item
+    and db.events.row(item.id) is some(event)
+    and event.withdrawal is not none
+    and db.sponsorships.row((sponsor_id, event.nest_id)) is some(sponsorship)
+    and untold.is_within(sponsorship, event)
+}
+
+pub spec fn can_be_ticked(db: State, sponsor_id: Text, item: News) -> Bool {
+  is_withdrawn_news(db, sponsor_id, item)
+    or (any id: Text { owed_about(db, sponsor_id, id) == item })
 }
 
 // This goes by what they were told, since the nest may no longer be theirs.
@@ -105,9 +126,9 @@ fn latest_on(db: State, id: Text) -> News {
   News { ..item, id: withdrawal.id, correction: withdrawal.reason }
 }
 
-fn events_at_their_nests(db: State, user: User, sponsor_id: Str) -> List<(Text, Event)> {
+fn ids_at_their_nests(db: State, user: User, sponsor_id: Str) -> List<Text> {
   access.sponsorships_of(db, user, sponsor_id)
-    .flat_map(((nest_id, _)) => access.events_at(db, user, nest_id))
+    .flat_map(((nest_id, _)) => db.events.all_with_key(it => it.nest, nest_id).keys())
 }
 
 fn news_of(db: State, id: Text) -> News {
