@@ -45,9 +45,13 @@ pub data Record { act: Act, note: Note, stamp: Stamp }
 // The owner of every private row.
 pub const office = "office"
 
-pub spec fn letter_in(line: Private<Record>?) -> Letter? {
+pub spec fn record_in(line: Private<Record>?) -> Record? {
   stored = try line
-  record = try stored.read(private_rows.read_as(office))
+  stored.read(private_rows.read_as(office))
+}
+
+pub spec fn letter_in(line: Private<Record>?) -> Letter? {
+  record = try record_in(line)
   if record.act is :letter(letter) { letter } else { none }
 }
 

@@ -7,7 +7,7 @@ import ../share/news { Channel, News }
 import ../share/roles { Role }
 import ./access
 import ./account
-import ./book { Letter, letter_in, office, tells }
+import ./book { Letter, letter_in, office, Record, record_in, tells }
 import ./history
 import ./state { State }
 import ./story
@@ -129,9 +129,12 @@ export mutation undo(user: User, edit db: State, sponsor_id: Text, letter_id: Te
   // The letter is kept, struck out.
   claim if succeeds {
     db.history.differs_only_at((old db).history, (sponsor_id, letter_id))
-      and letter_in(db.history.row((sponsor_id, letter_id))) is some(kept)
-      and kept.undone_by is not none
-      and letter_in(line) == Letter { ..kept, undone_by: none }
+      and record_in(line) is some(was)
+      and was.act is :letter(sent)
+      and record_in(db.history.row((sponsor_id, letter_id))) == Record {
+        ..was,
+        act: :letter(Letter { ..sent, undone_by: account.name_of(db, user.id) }),
+      }
   }
 
   var record = access.record(db, user, sponsor_id, letter_id)

@@ -18,8 +18,12 @@ import ./routes
 import ./state { database }
 
 // Only access.unlock can look inside a sponsor's details or history, and it refuses field staff.
-// The invariants read letters too, but can't show them to anyone.
-claim never uses private_rows.read_as except [access.unlock, state.State.invariants]
+// The rules read the history too, but can't show it to anyone.
+claim never uses private_rows.read_as except [
+  access.unlock,
+  state.State.rules,
+  state.State.invariants,
+]
 
 fn main() {
   system.private_file_modes()  // so that this machine's other users can't read what it saves

@@ -1,5 +1,7 @@
 // What each rule in `State.rules` tests. Each compares the state before a change with the state
 // after it.
+import server/private_rows { Reader }
+import ./book { Letter, Record }
 import ./dates
 import ./log { Event }
 import ./state { State }
@@ -23,6 +25,26 @@ pub fn events_are_kept(before: State, after: State) -> Bool {
     was = old_event else return true
     was.withdrawal is none and new_event == Event { ..was, withdrawal: new_event?.withdrawal }
   })
+}
+
+// A story names each event's nest.
+pub fn nests_are_kept(before: State, after: State) -> Bool {
+  after.nests.all_changes(before.nests, (_, _, now) => now is not none)
+}
+
+// Otherwise a loss could be slipped into an old letter. All that can happen to a line is to be
+// undone, once, if it's a letter, or to be erased with its sponsor.
+pub fn history_is_kept(before: State, after: State, reader: Reader) -> Bool {
+  after.history.all_changes(before.history, ((sponsor_id, _), old_line, new_line) => {
+    was = old_line else return true
+    now = new_line else return not after.sponsors.has(sponsor_id)
+    was.read(reader) is some(sent) and now.read(reader) is some(kept) and is_undoing(sent, kept)
+  })
+}
+
+fn is_undoing(was: Record, now: Record) -> Bool {
+  :letter(letter) = now.act else return false
+  was == Record { ..now, act: :letter(Letter { ..letter, undone_by: none }) }
 }
 
 pub fn dates_have_come(before: State, after: State, now: Moment) -> Bool {

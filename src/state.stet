@@ -65,6 +65,15 @@ pub State is saved_state.Stored {
       tx.keeps_rule("an event is never rewritten or deleted", rules.events_are_kept(before, after))
     proved require kept_events
 
+    kept_nests = tx.keeps_rule("a nest is never deleted", rules.nests_are_kept(before, after))
+    proved require kept_nests
+
+    kept_history = tx.keeps_rule(
+      "a sponsor's history is never rewritten",
+      rules.history_is_kept(before, after, private_rows.read_as(office)),
+    )
+    proved require kept_history
+
     kept_dates =
       tx.keeps_rule("no event is dated in the future", rules.dates_have_come(before, after, tx.now))
     proved require kept_dates

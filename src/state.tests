@@ -49,6 +49,8 @@ fn sample_state() -> State {
   sample.events.insert("chick", event_at("a1", :chicks_hatched, "2027-01-20"))
   withdraw(edit sample, "chick", "not a chick")
   tell_ada(edit sample, "first", news_of(sample, "egg"))
+  bounced = letter_about(news_of(sample, "loss"), undone_by: "Sam")
+  sample.history.insert(("ada", "bounced"), bounced)
   sample
 }
 
@@ -92,6 +94,21 @@ test "an event can be withdrawn by field staff, but is never rewritten or delete
     == rule
 }
 
+test "a nest is never deleted" {
+  expect broken_by(:admin, db => db.nests.remove("a1")) == "a nest is never deleted"
+}
+
+test "a sponsor's history is never rewritten" {
+  rule = "a sponsor's history is never rewritten"
+  expect broken_by(:admin, db => {
+    db.told.remove(("ada", "egg"))
+    tell_ada(edit db, "first", news_of(db, "loss"))
+  }) == rule
+
+  expect broken_by(:admin, db => tell_ada(edit db, "bounced", news_of(db, "loss"))) == rule
+  expect broken_by(:admin, db => db.history.remove(("ada", "bounced"))) == rule
+}
+
 test "no event is dated in the future" {
   expect broken_by(:field, db => db.events.put("new", event_at("a1", :eggs_laid, "2027-03-01")))
     is none
@@ -100,10 +117,16 @@ test "no event is dated in the future" {
 }
 
 test "only supporter staff and admins change the book" {
+  rule = "only supporter staff and admins change the book"
   renamed = Private(office, Sponsor { contact: Contact { name: "Ava" } })
   expect broken_by(each(Role.supporter, Role.admin), db => db.sponsors.put("ada", renamed)) is none
-  expect broken_by(:field, db => db.sponsors.put("ada", renamed))
-    == "only supporter staff and admins change the book"
+  expect broken_by(:field, db => db.sponsors.put("ada", renamed)) == rule
+  expect broken_by(:field, db => db.sponsorships.remove(("ada", "a1"))) == rule
+  expect broken_by(:field, db => db.told.put(("ada", "loss"), "first")) == rule
+  expect broken_by(
+    :field,
+    db => db.history.put(("ada", "second"), letter_about(news_of(db, "loss"))),
+  ) == rule
 }
 
 fn ask_ada(edit db: State) {
