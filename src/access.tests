@@ -1,14 +1,16 @@
 import calls { Seen }
 import server/access_test { Customer }
-import server/scenarios { anonymous }
+import server/scenarios { TestClient, anonymous }
 import server/two_worlds
+import ../share/events { Kind }
 import ./account { signed_in }
 import ./amendments
 import ./book { Contact }
 import ./fieldwork { day, found, new_event, new_nest }
+import ./letters { tell, to_hear }
 import ./main { play }
 import ./people { id_of, invited }
-import ./renewals { seen_now }
+import ./renewals { ask, seen_now }
 import ./sponsors { cast, Cast, new_sponsor, term }
 import ./sponsorships { Standing }
 
@@ -43,18 +45,55 @@ test "nothing that field staff read or do shows that a nest has a sponsor" with 
     adding = Server.sponsors.add(Contact { name: "Ada" }, a1, term())
     added = worlds.secretly(owner: sam, outsiders: [fay, anonymous()], () => sam.post_call(adding))
 
-    // The test tries every route by itself, but can't make up arguments that suit these.
-    sponsor_id = adding.result_in(added.body) else panic("Ada was added")
-    guess =
-      Seen.of(Standing { sponsor_id, nest_id: a1, term: term(), status: :running, revision: 1 })
-    for outsider in [copy fay, anonymous()] {
-      _ = outsider.post_call(Server.amendments.resume(guess))
-      _ = outsider.post_call(Server.renewals.cancel_request(guess))
-      _ = outsider.post_call(Server.renewals.record(guess, day("2028-03-31"), ""))
-    }
-
+    ada = adding.result_in(added.body) else panic("Ada was added")
+    for outsider in [copy fay, anonymous()] { guess_at_sponsorship(outsider, ada, a1) }
     _ = fay.send(Server.fieldwork.correct(loss, found(:eggs_lost, "2027-02-01"), "One is left"))
   })
+}
+
+// Fay then touches each entry and each nest, since a warning such as "a sponsor was told of this"
+// would only show for some of them.
+test "field staff can't tell who was told, is owed a correction or was asked to renew"
+    with scenarios {
+  set_time_limit(5m)
+  two_worlds.run(play, worlds => {
+    (fay, sam) = (invited("fay", :field), invited("sam", :supporter))
+    (a1, b2) = (new_nest(fay, "A1"), new_nest(fay, "B2"))
+    told = [Kind.eggs_laid, :chicks_hatched, :eggs_lost, :chicks_lost, :adult_lost].map(
+      kind => new_event(fay, a1, kind, "2027-02-01")
+    )
+    for id in told[..2] { fay.send(Server.fieldwork.withdraw(id, "Wrong nest")) }
+
+    adding = Server.sponsors.add(Contact { name: "Ada" }, a1, term())
+    added = worlds.secretly(owner: sam, outsiders: [fay], () => {
+      reply = sam.post_call(adding)
+      ada = adding.result_in(reply.body) else panic("Ada was added")
+      tell(sam, ada, told)
+      tell(sam, ada, [sam.send(Server.letters.story_for(ada)).untold[0].id])
+      expect to_hear(sam, ada) == ["Correction to “1 chick hatched”"]
+      ask(sam, ada)
+      sam.send(Server.amendments.end(seen_now(sam, new_sponsor(sam, "Bo", b2)), ""))
+      reply
+    })
+
+    ada = adding.result_in(added.body) else panic("Ada was added")
+    guess_at_sponsorship(fay, ada, a1)
+    for id in told {
+      _ = fay.post_call(Server.letters.mark_told(ada, [id], :email, ""))
+    }
+
+    fay.send(Server.fieldwork.withdraw(told[2], "It was a stone"))
+    _ = fay.send(Server.fieldwork.correct(told[3], found(:chicks_lost, "2027-02-01", 2), "Both"))
+    for nest_id in [a1, b2] { _ = new_event(fay, nest_id, :nest_lost, "2027-02-02") }
+  })
+}
+
+// two_worlds tries every route by itself, but can't make up arguments that suit these.
+fn guess_at_sponsorship(outsider: TestClient, sponsor_id: Str, nest_id: Str) {
+  guess = Seen.of(Standing { sponsor_id, nest_id, term: term(), status: :running, revision: 1 })
+  _ = outsider.post_call(Server.amendments.resume(guess))
+  _ = outsider.post_call(Server.renewals.cancel_request(guess))
+  _ = outsider.post_call(Server.renewals.record(guess, day("2028-03-31"), ""))
 }
 
 test "someone who moves to the field loses sight of sponsors at once" with scenarios {
