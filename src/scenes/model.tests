@@ -1,81 +1,349 @@
 // Plays made-up runs of work against the real server, and against a plain model of the book.
-import server/scenarios
-import ../../share/events { Kind }
-import ../fieldwork { new_event, new_nest }
+import calls { Edit, Seen }
+import time
+import server/scenarios { TestClient, wait }
+import ../../share/events { Kind, Report }
+import ../account { signed_in }
+import ../amendments
+import ../book { Contact, Term }
+import ../fieldwork { new_nest }
 import ../history
 import ../letters { tell }
 import ../main { play }
 import ../overview
-import ../renewals { ask, seen_now }
-import ../sponsors { cast, Cast, new_sponsor }
+import ../people { invited }
+import ../renewals
+import ../sponsors
+import ../sponsorships { Standing }
+import ./plain_book { Entry, Letter, Nest, Pledge, Sponsor }
 
 with scenarios
 
-type Day = Int where 1 <= it <= 9
-type Pick = Int where 0 <= it <= 3
+type Who = ada | bo
+
+// These are on both sides of a sponsorship's start and end, and of the 90 days for a late entry.
+table Age      | days: Int {
+  today        | 0
+  yesterday    | 1
+  earlier      | 2
+  last_quarter | 91
+  long_ago     | 92
+}
+
+// Which entry or letter, counting back from the newest, and around again.
+type Pick = Int where 0 <= it <= 5
 
 type Work =
-  | enter(kind: Kind, day: Day)
-  | lose_another_nest
+  | enter(Nest, Kind, Age)
   | withdraw(Pick)
-  | tell_ada(Pick)
-  | undo_letter(Pick)
-  | tell_bo_everything
+  | correct(Pick, Kind, Age)
+  | tell_one(Who, Pick)
+  | tell_all(Who)
+  | undo(Who, Pick)
+  | sponsor(Who, Nest, Age)
+  | amend(Who, Nest, Amendment)
+  | renew(Who, Nest, Renewal)
+  | next_day
 
-// An entry at the nest that Ada and Bo share, and the letter that told Ada of it.
-data Entry { id: Text, kind: Kind, day: Day, is_withdrawn: Bool = false, letter_id: Text? = none }
+type Amendment = end | resume | redate(Age) | remove(by_admin: Bool)
+type Renewal = ask | cancel | pay
 
-// She's owed a true entry that she hasn't heard, or a correction to a false one that she has.
-fn Entry.is_owed(self) -> Bool { @is_withdrawn == (@letter_id is not none) }
+// The server's clients and ids, and the model of what it holds.
+data World {
+  fay: TestClient,
+  sam: TestClient,
+  admin: TestClient,
+  nest_ids: List<Text>,
+  sponsors: List<Sponsor> = [],
+  log: List<Entry> = [],
+  today: Int = 0,
+  step: Int = 0,
+}
 
-test "Ada's story, her place in the list and her hold all match the model" (run: List<Work>) {
+test "stories, the list and renewals all match the model" (run: List<Work>) {
   set_time_limit(5m)
+  play_both(run)
+}
+
+// A short run seldom gets as far as a correction that's told and then undone.
+test "they match over a long season too" (run: [Work; 60]) {
+  set_time_limit(5m)
+  play_both(run)
+}
+
+test "they match when a letter and its correction are undone in either order" {
+  play_both([
+    :enter(:a1, :nest_lost, :today),
+    :tell_all(:ada),
+    :withdraw(0),
+    :tell_all(:ada),
+    :undo(:ada, each(0, 1)),
+    :tell_one(:ada, 0),
+    :undo(:ada, 1),
+    :undo(:ada, 2),
+  ])
+}
+
+test "they match when a sponsorship changes under a letter and a correction" {
+  play_both([
+    :enter(:b2, :eggs_lost, :earlier),
+    :enter(:b2, :eggs_laid, :earlier),
+    :sponsor(:ada, :b2, :earlier),
+    :tell_all(:ada),
+    :renew(:ada, :a1, :ask),
+    :correct(0, :chicks_hatched, :earlier),
+    :amend(:ada, :b2, each(Amendment.end, :redate(:today), :remove(false))),
+    :undo(:ada, 0),
+    :sponsor(:ada, :b2, :earlier),
+    :amend(:ada, :b2, :resume),
+    :renew(:ada, :a1, :pay),
+    :tell_all(:ada),
+  ])
+}
+
+// Ada and Bo both begin with nest a1.
+fn play_both(run: [Work]) {
   play(() => {
-    people = cast()
-    (bo, b2) = (new_sponsor(people.sam, "Bo", people.a1), new_nest(people.fay, "B2"))
-    var entries = List<Entry>()
-    for number, work in run {
-      perform(work, "Visit {number}", people, bo, b2, edit entries)
-      compare(people, entries)
+    (fay, sam) = (invited("fay", :field), invited("sam", :supporter))
+    nest_ids = Nest.all.map(nest => new_nest(fay, nest.name))
+    var world = World { fay, sam, admin: signed_in("admin"), nest_ids }
+    for who in Who.all {
+      pledge = world.new_pledge(:yesterday)
+      adding = Server.sponsors.add(Contact { name: who.name }, world.nest_ids[0], term_of(pledge))
+      var sponsor = Sponsor { id: world.sam.send(adding) }
+      sponsor.pledges[:a1] = pledge
+      world.sponsors.push(sponsor)
+    }
+
+    for work in run {
+      wait(1s)
+      world.step += 1
+      world.perform(work)
+      for sponsor in world.sponsors {
+        world.compare_story(sponsor)
+        world.compare_renewals(sponsor)
+      }
+
+      world.compare_list()
     }
   })
 }
 
-fn perform(work: Work, note: Str, people: Cast, bo: Str, b2: Str, edit entries: List<Entry>) {
-  Cast { fay, sam, a1, ada } = people
+// ## Doing the work in both
+// Each step is sent even if the model refuses it, and the server has to agree.
+
+fn World.perform(edit self, work: Work) {
   match work {
-    :enter(kind, day) =>
-      entries.push(Entry { id: new_event(fay, a1, kind, "2027-02-0{day}", 1, note), kind, day })
-    :lose_another_nest => _ = new_event(fay, b2, :nest_lost, "2027-02-01", 1, note)
-    :withdraw(i) if i < entries.size and not entries[i].is_withdrawn => {
-      fay.send(Server.fieldwork.withdraw(entries[i].id, "Wrong"))
-      entries[i].is_withdrawn = true
+    :enter(nest, kind, age) => {
+      entry = @new_entry(nest, kind, age)
+      id = @fay.send(Server.fieldwork.enter(@nest_ids[Int(nest)], report_of(entry)))
+      @log.push(Entry { ..entry, id })
     }
-    :tell_ada(i) if i < entries.size and entries[i].letter_id is none => {
-      tell(sam, ada, [entries[i].id])
-      entries[i].letter_id = sam.send(Server.history.of_sponsor(ada))[0].id
+    :withdraw(pick) => {
+      i = position(pick, @log.size) else return
+      withdrawing = Server.fieldwork.withdraw(@log[i].id, reason_for(@log[i]))
+      _ = agrees(not @log[i].is_withdrawn, () => @fay.send(withdrawing))
+      @log[i].is_withdrawn = true
     }
-    :undo_letter(i) if i < entries.size => {
-      if entries[i].letter_id.take() is some(id) { sam.send(Server.letters.undo(ada, id)) }
+    :correct(pick, kind, age) => {
+      i = position(pick, @log.size) else return
+      var entry = @new_entry(@log[i].nest, kind, age)
+      correcting = Server.fieldwork.correct(@log[i].id, report_of(entry), reason_for(@log[i]))
+      if agrees(not @log[i].is_withdrawn, () => { entry.id = @fay.send(correcting) }) {
+        @log[i].is_withdrawn = true
+        @log.push(entry)
+      }
     }
-    :tell_bo_everything => {
-      ids = sam.send(Server.letters.story_for(bo)).untold.map(item => item.id)
-      if not ids.is_empty() { tell(sam, bo, ids) }
+    :tell_one(who, pick) => @write_to(who, [copy @log[position(pick, @log.size) else return]])
+    :tell_all(who) => @write_to(who, @sponsors[Int(who)].story(@log))
+    :undo(who, pick) => {
+      edit sponsor = @sponsors[Int(who)]
+      i = position(pick, sponsor.letters.size) else return
+      undoing = Server.letters.undo(sponsor.id, sponsor.letters[i].id)
+      _ = agrees(not sponsor.letters[i].is_undone, () => @sam.send(undoing))
+      sponsor.letters[i].is_undone = true
     }
-    else => {}
+    :sponsor(who, nest, age) => {
+      pledge = @new_pledge(age)
+      edit sponsor = @sponsors[Int(who)]
+      adding = Server.sponsorships.add(sponsor.id, @nest_ids[Int(nest)], term_of(pledge))
+      if agrees(not sponsor.pledges.has(nest), () => @sam.send(adding)) {
+        sponsor.pledges[nest] = pledge
+      }
+    }
+    :amend(who, nest, amendment) => @amend(who, nest, amendment)
+    :renew(who, nest, renewal) => @renew(who, nest, renewal)
+    :next_day => {
+      wait(24h)
+      @today += 1
+
+      // They sign in each morning, since a long run outlasts a session.
+      @fay = signed_in("fay")
+      @sam = signed_in("sam")
+      @admin = signed_in("admin")
+    }
   }
 }
 
-fn compare(people: Cast, entries: [Entry]) {
-  Cast { sam, ada, .. } = people
-  owed = entries.filter(it => it.is_owed())
-  story = sam.send(Server.letters.story_for(ada)).untold
-  expect story.map(it => (Int(it.report.date.day), Int(it.report.kind), it.correction is none))
-    == owed.map(it => (Int(it.day), Int(it.kind), not it.is_withdrawn)).sorted()
+// Ticks each entry, or its correction if that's owed.
+fn World.write_to(edit self, who: Who, entries: [Entry]) {
+  edit sponsor = @sponsors[Int(who)]
+  corrected = entries.filter(it => it.is_withdrawn and sponsor.is_owed(it))
+  told = entries.filter(it => not corrected.has(it)).map(it => it.id)
+  correction_ids = @sam.send(Server.letters.story_for(sponsor.id)).untold
+    .filter(item => corrected.any(it => report_of(it) == item.report))
+    .map(item => item.id)
 
-  has_loss = owed.any(it => not it.is_withdrawn and it.kind.name.ends_with("lost"))
-  at_the_top = sam.send(Server.overview.everyone()).filter(it => it.urgency is :loss)
-  expect at_the_top.any(it => it.id == ada) == has_loss
-  expect (ask(sam, ada) fails _) == has_loss
-  if not has_loss { sam.send(Server.renewals.cancel_request(seen_now(sam, ada))) }
+  shown = sponsor.story(@log) + sponsor.withdrawn(@log)
+  is_fair = not entries.is_empty() and entries.all(it => shown.has(it))
+  if agrees(is_fair, () => tell(@sam, sponsor.id, told + correction_ids)) {
+    id = @sam.send(Server.history.of_sponsor(sponsor.id))[0].id
+    sponsor.letters.push(Letter { id, told, corrected: corrected.map(it => it.id) })
+  }
 }
+
+fn World.amend(edit self, who: Who, nest: Nest, amendment: Amendment) {
+  was = copy (@sponsors[Int(who)].pledges.get(nest) else return)
+  seen = @seen(@sponsors[Int(who)], nest.name)
+  edit sponsor = @sponsors[Int(who)]
+  losses = sponsor.losses(@log).filter(it => it.nest == nest)
+  match amendment {
+    :end => if agrees(was.ended_on is none, () => @sam.send(Server.amendments.end(seen, ""))) {
+      sponsor.pledges[nest] = Pledge { ..was, is_asked: false, ended_on: @today }
+    }
+    :resume => if agrees(
+      was.ended_on is not none,
+      () => @sam.send(Server.amendments.resume(seen)),
+    ) {
+      sponsor.pledges[nest] = Pledge { ..was, ended_on: none }
+    }
+    :redate(age) => {
+      moved = Pledge { ..was, starts: @today - age.days }
+      change = Edit.of(term_of(was), term_of(moved))
+      redating = Server.amendments.correct_term(sponsor.id, seen.value.nest_id, change)
+      is_fair = moved.starts < moved.paid_until and losses.all(it => moved.takes_in(it))
+      if agrees(is_fair, () => { _ = @sam.send(redating) }) { sponsor.pledges[nest] = moved }
+    }
+    :remove(by_admin) => {
+      staff = if by_admin { @admin } else { @sam }
+      if agrees(by_admin or losses.is_empty(), () => staff.send(Server.amendments.remove(seen))) {
+        _ = sponsor.pledges.swap_remove(nest)
+      }
+    }
+  }
+}
+
+fn World.renew(edit self, who: Who, nest: Nest, renewal: Renewal) {
+  was = copy (@sponsors[Int(who)].pledges.get(nest) else return)
+  seen = @seen(@sponsors[Int(who)], nest.name)
+  edit sponsor = @sponsors[Int(who)]
+  match renewal {
+    :ask => if agrees(
+      sponsor.may_be_asked(was, @log),
+      () => @sam.send(Server.renewals.open_request(seen)),
+    ) {
+      sponsor.pledges[nest] = Pledge { ..was, is_asked: true }
+    }
+    :cancel => if agrees(was.is_asked, () => @sam.send(Server.renewals.cancel_request(seen))) {
+      sponsor.pledges[nest] = Pledge { ..was, is_asked: false }
+    }
+    :pay => {
+      paid = Pledge { ..was, is_asked: false, paid_until: was.paid_until + 31 }
+      paying = Server.renewals.record(seen, date_of(paid.paid_until), "")
+      if agrees(was.ended_on is none, () => @sam.send(paying)) { sponsor.pledges[nest] = paid }
+    }
+  }
+}
+
+// Makes a call, expects it to succeed just if the model allows it, and returns whether it did. A
+// refusal has to be the mutation's own, and not a broken rule or a panic.
+fn agrees(is_allowed: Bool, call: fn() fails calls.CallError) -> Bool {
+  if is_allowed {
+    expect call() succeeds
+  } else {
+    expect call() fails e and e.kind is :invalid | :forbidden
+  }
+
+  is_allowed
+}
+
+// ## Comparing them
+
+fn World.compare_story(self, sponsor: Sponsor) {
+  (shown, owed) = (@sam.send(Server.letters.story_for(sponsor.id)), sponsor.story(@log))
+  expect shown.untold.map(it => (it.report.date, it.report.kind, it.correction is not none))
+    == owed.map(it => (date_of(it.day), it.kind, it.is_withdrawn))
+
+  // Entries that tie may come in any order, so their words are looked up.
+  for entry in owed {
+    item = shown.untold.first_where(it => it.report == report_of(entry))
+    expect item?.nest_code == entry.nest.name
+    expect if entry.is_withdrawn {
+      item?.correction == reason_for(entry)
+    } else {
+      item?.id == entry.id
+    }
+  }
+
+  expect shown.withdrawn.map(it => it.id).sorted() == sponsor.withdrawn(@log).map(it => it.id)
+}
+
+fn World.compare_renewals(self, sponsor: Sponsor) {
+  shown = @sam.send(Server.sponsorships.of_sponsor(sponsor.id))
+  expect shown.size == sponsor.pledges.size
+  for card in shown {
+    pledge = sponsor.pledges.get(Nest.from_name(card.nest.code) else panic("no such nest"))
+      else panic("that nest isn't theirs")
+    expect card.standing.term == term_of(pledge)
+    expect card.stage == pledge.stage(@today, not sponsor.losses(@log).is_empty())
+    expect card.may_ask == sponsor.may_be_asked(pledge, @log)
+
+    // This tries the hold itself, and then puts things back.
+    if agrees(card.may_ask, () => @sam.send(Server.renewals.open_request(Seen.of(card.standing)))) {
+      @sam.send(Server.renewals.cancel_request(@seen(sponsor, card.nest.code)))
+    }
+  }
+}
+
+fn World.compare_list(self) {
+  in_order = @sponsors.sorted_by(it => (Int(it.place(@log).0), it.place(@log).1))
+  expect @sam.send(Server.overview.everyone()).map(it => (it.id, it.urgency, it.untold))
+    == in_order.map(it => (it.id, it.place(@log).0, Int(it.story(@log).size)))
+  expect @sam.send(Server.overview.count_with_losses())
+    == @sponsors.count(it => not it.losses(@log).is_empty())
+}
+
+// ## From the model's terms to the server's
+
+fn World.new_entry(self, nest: Nest, kind: Kind, age: Age) -> Entry {
+  Entry { id: "", nest, kind, day: @today - age.days, step: @step }
+}
+
+fn World.new_pledge(self, age: Age) -> Pledge {
+  Pledge { starts: @today - age.days, paid_until: @today + 30, step: @step }
+}
+
+fn World.seen(self, sponsor: Sponsor, code: Str) -> Seen<Standing> {
+  cards = @sam.send(Server.sponsorships.of_sponsor(sponsor.id))
+  Seen.of(
+    cards.first_where(it => it.nest.code == code)?.standing else panic("that nest isn't theirs")
+  )
+}
+
+fn position(pick: Pick, size: Int) -> Int? {
+  if size == 0 { none } else { size - 1 - pick % size }
+}
+
+fn date_of(day: Int) -> time.Date {
+  fieldwork.day("2027-03-01").plus_days(day) else panic("that isn't a date")
+}
+
+fn term_of(pledge: Pledge) -> Term {
+  Term { starts: date_of(pledge.starts), paid_until: date_of(pledge.paid_until) }
+}
+
+fn report_of(entry: Entry) -> Report {
+  Report { kind: entry.kind, date: date_of(entry.day), note: "Visit {entry.step}" }
+}
+
+fn reason_for(entry: Entry) -> Text { "Visit {entry.step} was wrong" }

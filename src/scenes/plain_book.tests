@@ -1,0 +1,78 @@
+// A plain model of the book, written from NOTES.md. It shares no code with the server, and keeps no
+// `told` table: what a sponsor has heard is read from their letters.
+import ../../share/events { Kind }
+import ../../share/news { Urgency }
+import ../../share/renewal_stage { RenewalStage }
+
+pub type Nest = a1 | b2
+
+// A day is counted from the scene's first, and `step` is how far into the run something was
+// entered.
+pub data Entry { id: Text, nest: Nest, kind: Kind, day: Int, step: Int, is_withdrawn: Bool = false }
+
+pub fn Entry.is_loss(self) -> Bool { not @is_withdrawn and @kind.name.ends_with("lost") }
+
+pub data Pledge {
+  starts: Int,
+  paid_until: Int,
+  step: Int,
+  is_asked: Bool = false,
+  ended_on: Int? = none,
+}
+
+pub fn Pledge.takes_in(self, entry: Entry) -> Bool {
+  if @ended_on is some(last_day) and entry.day > last_day { return false }
+  entry.day >= @starts or (entry.step > @step and entry.day >= @starts - 90)
+}
+
+// `told` and `corrected` both hold entries' ids.
+pub data Letter { id: Text, told: List<Text>, corrected: List<Text>, is_undone: Bool = false }
+
+pub data Sponsor { id: Text, pledges: Map<Nest, Pledge> = Map(), letters: List<Letter> = [] }
+
+fn Sponsor.has_heard(self, entry: Entry) -> Bool {
+  @letters.any(it => not it.is_undone and it.told.has(entry.id))
+}
+
+fn Sponsor.is_new(self, entry: Entry) -> Bool {
+  not @has_heard(entry) and @pledges.get(entry.nest) is some(pledge) and pledge.takes_in(entry)
+}
+
+// They're owed a true entry that they haven't heard, or a correction to a false one that they have.
+pub fn Sponsor.is_owed(self, entry: Entry) -> Bool {
+  if not entry.is_withdrawn { return @is_new(entry) }
+  @has_heard(entry) and not @letters.any(it => not it.is_undone and it.corrected.has(entry.id))
+}
+
+pub fn Sponsor.story(self, log: [Entry]) -> List<Entry> {
+  log.filter(it => @is_owed(it)).sorted_by(it => (it.day, Int(it.kind), not it.is_withdrawn))
+}
+
+// What someone may have written about just before it was withdrawn.
+pub fn Sponsor.withdrawn(self, log: [Entry]) -> List<Entry> {
+  log.filter(it => it.is_withdrawn and @is_new(it))
+}
+
+pub fn Sponsor.losses(self, log: [Entry]) -> List<Entry> { @story(log).filter(it => it.is_loss()) }
+
+// Their group in the list, and the day of their oldest news of that kind.
+pub fn Sponsor.place(self, log: [Entry]) -> (Urgency, Int) {
+  story = @story(log)
+  if story.first_where(it => it.is_loss()) is some(loss) { return (:loss, loss.day) }
+  if story.first_where(it => it.is_withdrawn) is some(wrong) { return (:correction, wrong.day) }
+  if story.first() is some(oldest) { (:news, oldest.day) } else { (:up_to_date, 0) }
+}
+
+pub fn Pledge.stage(self, today: Int, is_held: Bool) -> RenewalStage {
+  if @ended_on is not none { return :ended }
+  if @is_asked {
+    return if is_held { :asked_and_held } else { :asked }
+  }
+
+  if @paid_until - today > 60 { return :paid_up }
+  if is_held { :held } else { :ready }
+}
+
+pub fn Sponsor.may_be_asked(self, pledge: Pledge, log: [Entry]) -> Bool {
+  pledge.ended_on is none and not pledge.is_asked and @losses(log).is_empty()
+}
