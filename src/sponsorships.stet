@@ -34,6 +34,11 @@ export query of_sponsor(user: User, db: State, now: Now, sponsor_id: Text) -> Li
 }
 
 pub fn nests_of(db: State, user: User, now: Moment, sponsor_id: Text) -> List<SponsoredNest> {
+  // The asking happens outside the app, so a card that invited it would get around the hold.
+  claim if succeeds and untold.has_loss(db, sponsor_id) {
+    every card in result { not card.may_ask and card.stage is not :ready | :asked }
+  }
+
   theirs = access.sponsorships_of(db, user, sponsor_id)
   has_loss = untold.has_loss(db, sponsor_id)
   theirs.map(((nest_id, saved)) => SponsoredNest {
