@@ -1,7 +1,6 @@
-// What each rule in `State.invariants` tests. These are true of all the saved rows, so each looks
-// at a change from both sides: the row that refers to another, and the row that's referred to.
-import server/private_rows { Private, Reader }
-import ./book { office, Record, tells }
+// What's true of all the saved rows, and how `State.invariants` checks it.
+import server/private_rows { Reader }
+import ./book { tells }
 import ./state { State }
 
 // `told` is just an index of the letters that haven't been undone.
@@ -15,49 +14,37 @@ pub spec fn told_matches_letters(db: State) -> Bool {
 
 pub proof fn a_new_book_is_valid() { claim told_matches_letters(State {}) }
 
-pub fn told_rows_have_letters(before: State, after: State, reader: Reader) -> Bool {
-  new_rows_have_letters = after.told.all_changes(before.told, ((sponsor_id, id), _, now) => {
-    letter_id = now else return true
-    ids_told_by(after.history.get((sponsor_id, letter_id)), reader).has(id)
+// Checks that, for each sponsor whom a change touches. Looking up each told row's letter would
+// read a long letter once for each thing in it.
+pub fn told_follows_letters(before: State, after: State, reader: Reader) -> Bool {
+  var touched = Set<Text>()
+  _ = after.told.all_changes(before.told, ((sponsor_id, _), _, _) => {
+    _ = touched.add(sponsor_id)
+    true
   })
 
-  no_row_is_left = after.history.all_changes(
-    before.history,
-    ((sponsor_id, letter_id), was, now) => {
-      still_told = ids_told_by(now, reader)
-      ids_told_by(was, reader)
-        .all(id => after.told.get((sponsor_id, id)) != letter_id or still_told.has(id))
-    },
-  )
-
-  new_rows_have_letters and no_row_is_left
-}
-
-pub fn letters_have_told_rows(before: State, after: State, reader: Reader) -> Bool {
-  new_letters_have_rows = after.history.all_changes(
-    before.history,
-    ((sponsor_id, letter_id), _, now) => {
-      ids_told_by(now, reader).all(id => after.told.get((sponsor_id, id)) == letter_id)
-    },
-  )
-
-  no_letter_is_left = after.told.all_changes(before.told, ((sponsor_id, id), was, _) => {
-    letter_id = was else return true
-    not ids_told_by(after.history.get((sponsor_id, letter_id)), reader).has(id)
+  _ = after.history.all_changes(before.history, ((sponsor_id, _), _, _) => {
+    _ = touched.add(sponsor_id)
+    true
   })
 
-  new_letters_have_rows and no_letter_is_left
+  touched.all(sponsor_id => {
+    told = after.told.all().under(sponsor_id).map(row => (row.key().1, row.value()))
+    told.sorted() == told_by_letters(after, sponsor_id, reader).sorted()
+  })
 }
 
-fn ids_told_by(line: Private<Record>?, reader: Reader) -> List<Text> {
-  claim if reader.owner == office {
-    every id: Text { result.has(id) == tells(line, id) }
+// The id of each thing that a sponsor's letters have told them, with that letter's id.
+fn told_by_letters(db: State, sponsor_id: Str, reader: Reader) -> List<(Text, Text)> {
+  var told = List<(Text, Text)>()
+  for ((_, letter_id), line) in db.history.all().under(sponsor_id).to_list() {
+    record = line.read(reader) else continue
+    if record.act is :letter(letter) and letter.undone_by is none {
+      for item in letter.covered { told.push((item.id, letter_id)) }
+    }
   }
 
-  stored = line else return []
-  record = stored.read(reader) else return []
-  :letter(letter) = record.act else return []
-  if letter.undone_by is none { letter.covered.map(item => item.id) } else { [] }
+  told
 }
 
 // No withdrawal has the id of an event or of another withdrawal. If one did, telling a sponsor of

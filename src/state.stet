@@ -114,16 +114,9 @@ pub State is saved_state.Stored {
   // This runs after every change too, and on all the rows when a new release starts.
   fn invariants(before: State, after: State, edit checks: saved_state.Checks) {
     reader = private_rows.read_as(office)
-
-    kept_letters = checks.keeps_rule(
-      "nothing is told without a letter that covered it and wasn't undone",
-      invariants.told_rows_have_letters(before, after, reader),
-    )
-    proved require kept_letters
-
     checks.guard_rule(
-      "what a letter covered stays told until it's undone",
-      invariants.letters_have_told_rows(before, after, reader),
+      "what's told is what letters covered, unless they were undone",
+      invariants.told_follows_letters(before, after, reader),
     )
 
     // A proof doesn't know that `tx.new_id` never repeats itself.

@@ -162,7 +162,7 @@ test "only an admin erases a sponsor, or removes a sponsorship with an untold lo
 }
 
 test "nothing is told without a letter that covered it and wasn't undone" {
-  rule = "nothing is told without a letter that covered it and wasn't undone"
+  rule = "what's told is what letters covered, unless they were undone"
   expect broken_by(:admin, db => db.told.put(("ada", "loss"), each("first", "no such letter")))
     == rule
   expect broken_by(:admin, db => db.told.put(("bo", "egg"), "first")) == rule
@@ -174,7 +174,7 @@ fn strike_out_letter(edit db: State) {
 }
 
 test "what a letter covered stays told until it's undone" {
-  rule = "what a letter covered stays told until it's undone"
+  rule = "what's told is what letters covered, unless they were undone"
   expect broken_by(:admin, db => db.told.remove(("ada", "egg"))) == rule
   expect broken_by(
     :admin,

@@ -12,6 +12,7 @@ import uuid
 from concurrent.futures import ThreadPoolExecutor
 
 ADMIN = {"email": "admin@example.com", "password": "a-long-password"}
+TERM = {"starts": "2020-01-01", "paid_until": "2021-01-01"}
 
 
 class Client:
@@ -73,13 +74,12 @@ def add_nest(admin, number):
         admin.call("fieldwork/enter", nest_id=nest_id, report=report)
     for place in range(5):
         contact = {"name": f"Sponsor {number}.{place}", "email": f"s{number}.{place}@example.com"}
-        term = {"starts": "2020-01-01", "paid_until": "2021-01-01"}
-        admin.call("sponsors/add", contact=contact, nest_id=nest_id, term=term)
+        admin.call("sponsors/add", contact=contact, nest_id=nest_id, term=TERM)
 
 
-def timed(admin, export):
+def timed(admin, export, **arguments):
     start = time.monotonic()
-    result = admin.call(export)
+    result = admin.call(export, **arguments)
     print(f"{export}: {(time.monotonic() - start) * 1000:.0f} ms")
     return result
 
@@ -94,9 +94,30 @@ def check(admin):
     assert len(timed(admin, "nests/list")) == 300
 
 
+def write_longest_letter(admin):
+    """Tells a sponsor of every nest about every event at once, undoes that, and erases them."""
+    first, *rest = [nest["id"] for nest in admin.call("nests/list")]
+    patron = admin.call("sponsors/add", contact={"name": "Patron"}, nest_id=first, term=TERM)
+    for nest_id in rest:
+        admin.call("sponsorships/add", sponsor_id=patron, nest_id=nest_id, term=TERM)
+
+    def untold():
+        return [item["id"] for item in admin.call("letters/story_for", sponsor_id=patron)["untold"]]
+
+    letter = {"sponsor_id": patron, "ticked": untold(), "channel": "post", "note": ""}
+    assert len(letter["ticked"]) == 3000
+    timed(admin, "letters/mark_told", **letter)
+    assert untold() == []
+    letter_id = admin.call("history/of_sponsor", sponsor_id=patron)[0]["id"]
+    timed(admin, "letters/undo", sponsor_id=patron, letter_id=letter_id)
+    assert untold() == letter["ticked"]
+    timed(admin, "amendments/erase_sponsor", id=patron)
+
+
 with tempfile.TemporaryDirectory() as folder:
     with server(folder) as admin, ThreadPoolExecutor(8) as pool:
         list(pool.map(lambda number: add_nest(admin, number), range(300)))
+        write_longest_letter(admin)
         check(admin)
     with server(folder) as admin:
         check(admin)
