@@ -7,6 +7,7 @@ The brief leaves these open. Each says what the app does today.
 2. **Does a loss at one nest hold the renewal of another?** Yes. Someone who sponsors several nests isn't asked about any of them while they have a loss to hear about.
 3. **What if a loss is entered after a request was opened?** The request stays open, and is shown as on hold until they're told.
 4. **May a renewal be recorded while a loss is untold?** Yes, and with no request too. The sponsor has already paid, and only asking is held. The loss stays at the top of the list.
+5. **Is a correction owed a second time?** No. If the letter about a wrong entry is undone after its correction was told, and that entry is ticked again, the correction still stands.
 
 ## Rules that always hold
 | | Field staff | Supporter staff | Admins |
@@ -20,6 +21,7 @@ The brief leaves these open. Each says what the app does today.
 - Nobody gets in without an invitation. Sponsors have no accounts, and the app never writes to them.
 - Field staff never see sponsors' details, or even whether a nest is sponsored.
 - Marking a sponsor as told covers only the events that were shown and ticked, and only for that sponsor. A later entry stays untold, whatever its date.
+- Something counts as told just if a letter in that sponsor's history covered it and wasn't undone. Their history is never rewritten.
 - Nobody is asked to renew while a loss at their nest is untold.
 - A sponsor's story is in the order that things happened.
 - Everyone who has a loss to hear about is listed above everyone who hasn't.
@@ -41,6 +43,6 @@ The brief leaves these open. Each says what the app does today.
 - If someone else has just marked any of the same news as told, nothing is saved, and the second person is told why.
 - Someone whose sponsorship has ended is still owed its news up to that day, by the latest date on Earth. If it's resumed, they're owed what they missed too.
 - Below those with a loss, the list has those who are owed a correction, and then the rest. Each group starts with the oldest news of its kind. A correction doesn't hold a renewal.
-- Undoing a letter makes its news untold again. The letter stays in their history, struck out.
-- An entry that was withdrawn after someone wrote about it can still be ticked, and a correction is then owed.
+- Undoing a letter makes its news untold again, apart from events that their sponsorships no longer cover. The letter stays in their history, struck out.
+- An entry that was withdrawn after someone wrote about it can still be ticked, and a correction is then owed, unless they've already had it.
 - An entry that arrives while a story is open is marked as new, and the button that ticks all leaves it out.

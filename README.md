@@ -19,26 +19,50 @@ Open http://127.0.0.1:8081, sign in, and invite people from Team. Their invitati
     stet test --thorough --scripts    # The scripts use Python 3 and Chromium.
 
 ## What's proved
-These are proved of the server, and take Stet's store on trust.
-- No mutation opens a renewal request while a loss at any of that sponsor's nests is untold. The search for such a loss misses none, and finds none that isn't there.
-- Any event from the start of a sponsorship that hasn't ended counts, however late it's entered, unless it's withdrawn. What counts from before the start, or once it has ended, is only tested.
-- Marking a sponsor as told marks all that the page sent, nothing else, and for nobody else. That the page sends just what was shown and ticked is only tested.
-- A story has every untold event, in order of date. That it has nothing more, apart from the corrections that are owed, is only tested.
-- The list has every sponsor, and those with an untold loss come before the rest.
+These are proved of the server, for calls that don't panic, and take Stet's store on trust.
+
+**What's untold**
+- A sponsorship covers exactly the events that NOTES.md's first question says, including those from before its start, and once it has ended. That the right dates are saved on it is only tested.
+- A story has every untold event, and a correction for each withdrawn entry that they were told of, until they've been told that too. It has nothing else, and nothing that's already told. Each item has its event's own nest, date and words.
+- No item is in a story twice, provided that each withdrawal has an id of its own, which is checked on every save.
+- A story is in order of date. The order within a day is only tested.
+- The list has every sponsor, and those with an untold loss come before the rest. The rest of its order is only tested.
+
+**Letters**
+- Every mutation keeps it true that something counts as told just if a letter in that sponsor's history covered it and wasn't undone. Nothing can show that the letter was really sent.
+- Marking a sponsor as told marks all that the page sent, nothing else, and for nobody else. Its letter holds only their own news, or withdrawn entries that would have been, in the log's words. That the page sends just what was shown and ticked is only tested.
+- Supporter staff can always mark untold events as told. That they can tick a correction or a withdrawn entry is only tested.
+- They can undo any letter, once. That takes back just what it covered, and the letter is kept.
+- No line of history is otherwise changed, or removed unless its sponsor is erased.
+
+**The hold**
+- No mutation opens a renewal request while a loss at any of that sponsor's nests is untold. The search for such a loss misses none, and finds none that isn't there. That a request is accepted otherwise is only tested.
+- While a loss is untold, none of that sponsor's nests is described to the page as ready to ask, or as asked with no hold.
 - Changing a sponsorship's dates, or ending it, never hides an untold loss.
-- No event is rewritten, deleted or dated in the future. Working out the latest date on Earth is only tested.
-- Only one function can open a sponsor's saved details or history, and it refuses field staff. That they can't learn even whether a nest is sponsored is only tested, by comparing their replies with a sponsor and without one.
+
+**The log, and privacy**
+- No event is rewritten, deleted or dated in the future, and no nest is deleted.
+- Apart from the stored rules, only one function can open a sponsor's saved details or history, and it refuses field staff.
+- The four queries and five mutations that src/privacy.stet lists give field staff the same reply or refusal, and leave the same log, as they would with no book at all. That leaves out timing, the making of ids, and any export that isn't listed there. `sponsorships` and `told` aren't private rows, since those don't hide their keys, which are the secret here.
 - Erasing a sponsor leaves no row of theirs in the book's tables. The store's files and backups may still hold older copies.
 
+## What's checked as it runs
+A save that breaks one of these is refused, and src/state.tests breaks each on purpose.
+- Who may change what, including that only an admin can remove a sponsorship that has an untold loss.
+- Each withdrawal has an id of its own.
+
+A new release also checks the second, and that what's told matches the letters, on all the rows that an earlier one saved. It doesn't start if either is false.
+
 ## What's only tested
-- Who may change what. That's also checked on every save.
+- That every other export refuses field staff and gives nothing away. Their replies from every route are compared with and without sponsors who have been told, are owed a correction, have been asked to renew or have left.
 - Everything on the page, by scenes that read back its lists, figures and drawings.
-- Corrections, undoing a letter, when a renewal is due, and what's in a nest. Made-up runs of work compare the story and the hold with a plain model.
+- When a renewal is due, what each amendment or payment saves, and what's in a nest.
+- Whole runs of work, against a plain model with two sponsors and two nests. The runs enter, withdraw and correct events, tell and undo news and corrections, ask and pay, and add, end, resume, redate and remove sponsorships, over several days.
 - Stale screens, people acting at once, lost replies and restarts.
-- A book of 300 nests, 3,000 events and 1,500 sponsors, on the built server. Each list is worked out afresh, which took about 30 ms at that size.
+- A book of 300 nests, 3,000 events and 1,500 sponsors, on the built server. Each list is worked out afresh, which took up to 50 ms at that size, and a letter that covered every event took about 25 ms.
 
 ## Reading the code
-Start with src/untold.stet, which says what's untold, and src/state.stet, which has the tables and their rules. The rows are in src/log.stet and src/book.stet, and src/access.stet says who may see them. The page is in site/, what both sides use is in share/, and src/scenes/ has the tests that play whole jobs through.
+Start with src/untold.stet, which says what's untold, and src/state.stet, which has the tables and their rules. src/story.stet adds the corrections. The rows are in src/log.stet and src/book.stet, and src/access.stet says who may see them. The page is in site/, what both sides use is in share/, and src/scenes/ has the tests that play whole jobs through.
 
 The page uses Stet's look, data table, dialogs, menus, combobox, toasts, avatars and icons. The list of whom to tell isn't a data table, since nobody should be able to sort a loss off the top, and the team is a short list too. Renewals are lanes and not tabs, so that held ones stay in view. Tooltips are left out because the reason for a hold has to show on a phone, and shortcuts because a tick should be deliberate.
 

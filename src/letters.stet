@@ -56,7 +56,7 @@ export mutation mark_told(
       })
   }
 
-  // The letter holds only this sponsor's news, in the words that their page showed.
+  // The letter holds only this sponsor's news, in the log's own words.
   claim if succeeds {
     db.told.row((sponsor_id, ticked[0])) is some(new_id)
       and letter_in(db.history.row((sponsor_id, new_id))) is some(letter)
