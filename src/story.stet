@@ -4,7 +4,6 @@ import ../share/news { News }
 import ../share/roles { Role }
 import ./access
 import ./invariants
-import ./log { Event }
 import ./state { State }
 import ./untold
 
@@ -63,12 +62,13 @@ pub fn for_sponsor(db: State, user: User, sponsor_id: Text) -> List<News> {
 
   access.permit(user, :keep_book)
 
-  // The sort is stable, so a correction comes before the entry that replaces it on the same day.
   ids = ids_to_correct(db, sponsor_id) + untold.event_ids(db, sponsor_id)
   prove ids.all_distinct(id => id)
   var story = ids.map(id => latest_on(db, id))
   prove every i in 0..ids.size { owed_about(db, sponsor_id, ids[i]) == story[i] }
   prove if invariants.news_ids_are_unique(db) { story.all_distinct(item => item.id) }
+
+  // The sort is stable, so a correction comes before the entry that replaces it on the same day.
   story.sort_by(item => item.report.order())
   story
 }

@@ -1,5 +1,5 @@
-// A plain model of the book, written from NOTES.md. It shares no code with the server, and keeps no
-// `told` table: what a sponsor has heard is read from their letters.
+// A plain model of the book, written from NOTES.md. It calls none of the server's code, and keeps
+// no `told` table: what a sponsor has heard is read from their letters.
 import ../../share/events { Kind }
 import ../../share/news { Urgency }
 import ../../share/renewal_stage { RenewalStage }
