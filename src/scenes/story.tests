@@ -2,8 +2,9 @@ import test_tabs { css }
 import server/scenarios { becomes_true, wait }
 import ../fieldwork { new_event }
 import ../history
-import ../letters { to_hear }
+import ../letters { tell, to_hear }
 import ../main { play }
+import ../people { invited }
 import ../sponsors { cast, Cast }
 
 with scenarios, test_tabs
@@ -55,6 +56,25 @@ test "a loss that comes in while someone is writing isn't ticked with the rest" 
     tab = sam.open_tab("/sponsors/{ada}")
     _ = new_event(fay, a1, :eggs_lost, "2027-01-20")
     expect becomes_true(15s, () => tab.is_visible("New since you opened this page"))
+    tab.click("Tick the 2 from before")
+    tab.click("Mark 2 of 3 as told")
+    expect to_hear(sam, ada) == ["1 egg lost"]
+  })
+}
+
+test "a loss that comes back when a colleague's letter bounces isn't ticked with the rest" {
+  play(() => {
+    Cast { fay, sam, a1, ada } = cast_with_a_chick()
+    (sue, loss) = (invited("sue", :supporter), new_event(fay, a1, :eggs_lost, "2027-01-20"))
+    tab = sam.open_tab("/sponsors/{ada}")
+    tab.click("Tick all 3")
+
+    // Sam writes from a draft that no longer has the loss.
+    tell(sue, ada, [loss])
+    expect becomes_true(15s, () => tab.is_visible("Mark 2 of 2 as told"))
+    sue.send(Server.letters.undo(ada, sue.send(Server.history.of_sponsor(ada))[0].id))
+    wait(5s)
+    expect not tab.is_checked("Told: 1 egg lost at A1")
     tab.click("Tick the 2 from before")
     tab.click("Mark 2 of 3 as told")
     expect to_hear(sam, ada) == ["1 egg lost"]
