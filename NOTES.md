@@ -40,9 +40,9 @@ The brief leaves these open. Each says what the app does today.
 - A sponsor with the same name and email address as another is refused as a duplicate.
 - A sponsorship is due for renewal from 60 days before it runs out, by the date in UTC, but a request can be opened sooner. One that has run out goes on gathering news until someone ends it.
 - A renewal records the new date and a note. The app keeps no amounts.
-- If someone else has just marked any of the same news as told, nothing is saved, and the second person is told why.
+- News that someone else marks as told leaves an open story. If a second person saves before it has gone, nothing is saved, and they're told why.
 - Someone whose sponsorship has ended is still owed its news up to that day, by the latest date on Earth. If it's resumed, they're owed what they missed too.
 - Below those with a loss, the list has those who are owed a correction, and then the rest. Each group starts with the oldest news of its kind. A correction doesn't hold a renewal.
 - Undoing a letter makes its news untold again, apart from events that their sponsorships no longer cover. The letter stays in their history, struck out.
 - An entry that was withdrawn after someone wrote about it can still be ticked, and a correction is then owed, unless they've already had it.
-- An entry that arrives while a story is open is marked as new, and the button that ticks all leaves it out.
+- News that arrives while a story is open, or comes back because its letter was undone, is unticked and marked as new. The button that ticks all leaves it out.

@@ -10,15 +10,24 @@ import ./wording
 // The story follows the log while this is open, and someone may be away writing for an hour. So
 // whatever arrives meanwhile is marked as new, and can only be ticked by itself.
 pub view StoryPanel(sponsor_id: Str, name: Str, story: Story, writer: Str) {
-  var first_shown = Set.of(story.untold.map(item => item.id))
+  var shown_all_along = Set.of(story.untold.map(item => item.id))
   var ticks = Set<Text>()
   var shows_withdrawn = false
   live withdrawn = story.withdrawn.filter(
-    item => @shows_withdrawn or @first_shown.has(item.id) or @ticks.has(item.id)
+    item => @shows_withdrawn or @shown_all_along.has(item.id) or @ticks.has(item.id)
   )
   live shown = (story.untold + @withdrawn).sorted_by(item => item.report.order())
   live ticked = @shown.map(item => item.id).filter(id => @ticks.has(id))
-  live familiar = story.untold.map(item => item.id).filter(id => @first_shown.has(id))
+  live familiar = story.untold.map(item => item.id).filter(id => @shown_all_along.has(id))
+
+  // News that comes back, because its letter was undone, is as new as any other arrival.
+  task forget_what_has_left {
+    restart on @shown
+
+    ids = Set.of(@shown.map(item => item.id))
+    @shown_all_along.retain(id => ids.has(id))
+    @ticks.retain(id => ids.has(id))
+  }
 
   fn set_tick(id: Str, is_ticked: Bool) {
     if is_ticked { _ = @ticks.add(id) } else { _ = @ticks.swap_remove(id) }
@@ -55,7 +64,7 @@ pub view StoryPanel(sponsor_id: Str, name: Str, story: Story, writer: Str) {
             <NewsRow
               item={item}
               is_ticked={@ticks.has(item.id)}
-              is_new={not @first_shown.has(item.id)}
+              is_new={not @shown_all_along.has(item.id)}
               is_withdrawn={@withdrawn.has(item)}
               on.tick={set_tick(item.id, value)}
             />
