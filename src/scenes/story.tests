@@ -118,6 +118,30 @@ test "an entry that's withdrawn after the letter went can be ticked, and leads t
   })
 }
 
+test "no correction is promised for an entry whose correction they've already had" {
+  play(() => {
+    Cast { fay, sam, a1, ada } = cast()
+    wrong = new_event(fay, a1, :nest_lost, "2027-02-20")
+    tell(sam, ada, [wrong])
+    undoing = Server.letters.undo(ada, sam.send(Server.history.of_sponsor(ada))[0].id)
+    fay.send(Server.fieldwork.withdraw(wrong, "It was A2."))
+    tell(sam, ada, [sam.send(Server.letters.story_for(ada)).untold[0].id])
+    sam.send(undoing)
+
+    tab = sam.open_tab("/sponsors/{ada}")
+    tab.click("Wrote about something that has since been withdrawn?")
+    expect not tab.has_text(css(".story"), "a correction will follow")
+    expect tab.has_text(css(".story"), "undo that correction")
+
+    // The page's advice works.
+    tab.click("Undo")
+    tab.click("Make it untold")
+    tab.click("Told: Nest lost at A1")
+    tab.click("Mark 1 of 1 as told")
+    expect to_hear(sam, ada) == ["Correction to “Nest lost”"]
+  })
+}
+
 test "staff edit a sponsor's details" {
   play(() => {
     Cast { sam, ada, .. } = cast()
