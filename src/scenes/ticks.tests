@@ -37,6 +37,25 @@ data Desk {
 
 test "a letter covers just what was ticked, whatever colleagues do meanwhile" (run: [Step; 20]) {
   set_time_limit(5m)
+  play_at_desk(run)
+}
+
+// A made-up run seldom gets this far.
+test "the page keeps its word, whichever letters about a wrong entry were undone" {
+  next: [Step; 4] = [:sue_tells(0), :sue_undoes(0), :sue_undoes(1), :show_withdrawn]
+  play_at_desk([
+    :sue_tells(0),
+    :fay_withdraws(2),
+    next[each(0..4)],
+    next[each(0..4)],
+    next[each(0..4)],
+    :show_withdrawn,
+    :tick(0),
+    :save,
+  ])
+}
+
+fn play_at_desk(run: [Step]) {
   play(() => {
     // Each entry is of another kind, so that its box has a label of its own.
     var desk = Desk { people: cast(), sue: invited("sue", :supporter), kinds_left: copy Kind.all }
@@ -96,10 +115,17 @@ fn Desk.enter(edit self) {
 }
 
 fn Desk.save(self, tab: BrowserTab) {
+  promises = tab.texts(css(".story li")).filter(row => row.contains("a correction will follow"))
+  promised = @ticked.filter(item => promises.any(row => row.contains(item.headline())))
   tab.click("Mark {@ticked.size} of {@shown(tab).size} as told")
   newest = copy @sue.send(Server.history.of_sponsor(@people.ada))[0]
   expect newest.act is :letter(letter)
     and letter.covered.map(it => it.id).sorted() == @ticked.map(it => it.id).sorted()
+
+  for item in @ticked {
+    is_owed = @story().untold.any(it => it.report == item.report and it.correction is not none)
+    expect is_owed == promised.has(item)
+  }
 }
 
 fn Desk.compare(edit self, tab: BrowserTab) {
