@@ -7,7 +7,7 @@ The brief leaves these open. Each says what the app does today.
 2. **Does a loss at one nest hold the renewal of another?** Yes. Someone who sponsors several nests isn't asked about any of them while they have a loss to hear about.
 3. **What if a loss is entered after a request was opened?** The request stays open, and is shown as on hold until they're told.
 4. **May a renewal be recorded while a loss is untold?** Yes, and with no request too. The sponsor has already paid, and only asking is held. The loss stays at the top of the list.
-5. **Is a correction owed a second time?** No. If the letter about a wrong entry is undone after its correction was told, and that entry is ticked again, the correction still stands.
+5. **Is a correction owed a second time?** No. If the letter about a wrong entry is undone after its correction was told, and that entry is ticked again, the correction still stands. The page says to undo the correction if they've heard the entry since.
 
 ## Rules that always hold
 | | Field staff | Supporter staff | Admins |

@@ -119,6 +119,10 @@ fn ids_to_correct(db: State, sponsor_id: Text) -> List<Text> {
   )
 }
 
+pub fn has_had_correction(db: State, sponsor_id: Str, event_id: Str) -> Bool {
+  db.events.get(event_id)?.withdrawal is some(it) and db.told.has((sponsor_id, it.id))
+}
+
 // The event, or if it has been withdrawn, the correction to it.
 fn latest_on(db: State, id: Text) -> News {
   item = news_of(db, id)

@@ -66,6 +66,7 @@ pub view StoryPanel(sponsor_id: Str, name: Str, story: Story, writer: Str) {
               is_ticked={@ticks.has(item.id)}
               is_new={not @shown_all_along.has(item.id)}
               is_withdrawn={@withdrawn.has(item)}
+              is_corrected={story.corrected.has(item.id)}
               on.tick={set_tick(item.id, value)}
             />
           }
@@ -91,7 +92,7 @@ pub view StoryPanel(sponsor_id: Str, name: Str, story: Story, writer: Str) {
   </section>
 }
 
-view NewsRow(item: News, is_ticked: Bool, is_new: Bool, is_withdrawn: Bool, on.tick: Bool) {
+view NewsRow(item: News, is_ticked: Bool, is_new: Bool, is_withdrawn: Bool, is_corrected: Bool, on.tick: Bool) {
   <li class.withdrawn={is_withdrawn}>
     <NewsMark item={item}/>
     <label>
@@ -104,7 +105,11 @@ view NewsRow(item: News, is_ticked: Bool, is_new: Bool, is_withdrawn: Bool, on.t
         if item.correction is some(reason) {
           <span class="warning">"They were told this, but it was wrong: {reason}"</span>
         }
-        if is_withdrawn {
+        if is_corrected {
+          <span class="warning">
+            "Withdrawn, and they've had the correction. If you've told them this since, tick it and undo that correction."
+          </span>
+        } else if is_withdrawn {
           <span class="warning">
             "Withdrawn. Tick it only if you've already told them, and a correction will follow."
           </span>
