@@ -14,3 +14,9 @@ test "every kind of event is worded for a letter" {
     "nest A1 was lost",
   ]
 }
+
+test "a correction to a field note takes back what the note said" {
+  report = Report { kind: :field_note, date: time.date(Moment.epoch()), note: "He's badly hurt." }
+  expect paragraph(News { id: "1", nest_code: "A1", report, correction: "That was A2." })
+    == "We told you that on January 1, 1970, our team looked in on nest A1. We added, “He's badly hurt.” I'm sorry, but that wasn't right: That was A2."
+}

@@ -1,6 +1,6 @@
 import test_tabs { css }
 import server/scenarios { becomes_true, wait }
-import ../fieldwork { new_event }
+import ../fieldwork { found, new_event }
 import ../history
 import ../letters { tell, to_hear }
 import ../main { play }
@@ -115,6 +115,22 @@ test "an entry that's withdrawn after the letter went can be ticked, and leads t
     tab.click("A draft to start from")
     expect tab.has_text(css(".draft"), "We told you that on February 20, 2027, nest A1 was lost.")
     expect tab.count(css(".alert")) == 0
+  })
+}
+
+test "a draft doesn't end by taking back a loss whose date was only put right" {
+  play(() => {
+    Cast { fay, sam, a1, ada } = cast()
+    wrong = new_event(fay, a1, :nest_lost, "2027-02-20")
+    tell(sam, ada, [wrong])
+    _ = fay.send(Server.fieldwork.correct(wrong, found(:nest_lost, "2027-02-19"), "My slip."))
+    tab = sam.open_tab("/sponsors/{ada}")
+    tab.click("A draft to start from")
+    tab.click("Copy the draft")
+    expect (tab.copied() else "").split_text("\n\n").list()[2..4] == [
+      "We told you that on February 20, 2027, nest A1 was lost. I'm sorry, but that wasn't right: My slip.",
+      "On February 19, 2027, nest A1 was lost.",
+    ]
   })
 }
 
