@@ -20,3 +20,14 @@ test "a correction to a field note takes back what the note said" {
   expect paragraph(News { id: "1", nest_code: "A1", report, correction: "That was A2." })
     == "We told you that on January 1, 1970, our team looked in on nest A1. We added, “He's badly hurt.” I'm sorry, but that wasn't right: That was A2."
 }
+
+test "a draft takes back all that was wrong, and then tells the rest in order" (drawn: List<News>) {
+  var story = drawn.sorted_by(item => item.report.order())
+  for i in 0..story.size { story[i].report.note = "(visit {i})" }
+  letter = draft("Ada", story, "Sam")
+  expect story.all(item => letter.contains(item.report.note))
+
+  as_read = story.sorted_by(item => letter.cut_text(item.report.note).0.size)
+  expect as_read
+    == story.filter(it => it.correction is not none) + story.filter(it => it.correction is none)
+}
