@@ -43,6 +43,7 @@ The brief leaves these open. Each says what the app does today.
 - News that someone else marks as told leaves an open story. If a second person saves before it has gone, nothing is saved, and they're told why.
 - Someone whose sponsorship has ended is still owed its news up to that day, by the latest date on Earth. If it's resumed, they're owed what they missed too.
 - Below those with a loss, the list has those who are owed a correction, and then the rest. Each group starts with the oldest news of its kind. A correction doesn't hold a renewal.
+- A draft letter has its corrections first, each with the wrong entry's note, and then the news in order.
 - Undoing a letter makes its news untold again, apart from events that their sponsorships no longer cover. The letter stays in their history, struck out.
 - An entry that was withdrawn after someone wrote about it can still be ticked, and a correction is then owed, unless they've already had it.
 - News that arrives while a story is open, or comes back because its letter was undone, is unticked and marked as new. The button that ticks all leaves it out.

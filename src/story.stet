@@ -68,7 +68,7 @@ pub fn for_sponsor(db: State, user: User, sponsor_id: Text) -> List<News> {
   prove every i in 0..ids.size { owed_about(db, sponsor_id, ids[i]) == story[i] }
   prove if invariants.news_ids_are_unique(db) { story.all_distinct(item => item.id) }
 
-  // The sort is stable, so a correction comes before the entry that replaces it on the same day.
+  // The sort is stable, so a correction comes before any entry of the same day and kind.
   story.sort_by(item => item.report.order())
   story
 }

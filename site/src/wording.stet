@@ -12,14 +12,16 @@ pub fn draft(sponsor_name: Str, story: [News], writer_name: Str) -> Text {
     "Here is the latest news from the colony."
   }
 
-  body = story.map(paragraph).join("\n\n")
+  // A correction that followed the entry that replaced it would seem to take that back.
+  body = story.sorted_by(item => item.correction is none).map(paragraph).join("\n\n")
   "Dear {sponsor_name},\n\n{opening}\n\n{body}\n\nThank you for caring about these penguins.\n\n{writer_name}"
 }
 
 fn paragraph(item: News) -> Text {
   (date, what) = (long_date(item.report.date), clause(item.report, "nest {item.nest_code}"))
   if item.correction is some(reason) {
-    return "We told you that on {date}, {what}. I'm sorry, but that wasn't right: {reason}"
+    added = if item.report.note.is_blank() { "" } else { " We added, “{item.report.note.trim()}”" }
+    return "We told you that on {date}, {what}.{added} I'm sorry, but that wasn't right: {reason}"
   }
 
   "On {date}, {what}. {item.report.note}".trim()
