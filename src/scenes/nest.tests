@@ -40,6 +40,18 @@ test "a mistake in an entry is explained" {
   })
 }
 
+test "a lost nest can be entered after a number was cleared for another kind" {
+  play(() => {
+    fay = invited("fay", :field)
+    tab = fay.open_tab("/nests/{new_nest(fay, "A1")}")
+    tab.click("Eggs lost")
+    tab.type("How many", "")
+    tab.click("Nest lost")
+    tab.click("Add to the log")
+    expect tab.texts(css(".timeline strong")) == ["Nest lost"]
+  })
+}
+
 test "field staff correct one entry, withdraw another, and name the pair" {
   play(() => {
     fay = invited("fay", :field)
