@@ -1,7 +1,9 @@
 import test_tabs { css }
 import server/scenarios { wait }
-import ../fieldwork { new_event, new_nest }
+import ../../share/events { Kind }
+import ../fieldwork { found, new_event, new_nest }
 import ../main { play }
+import ../nests
 import ../people { invited }
 
 with scenarios, test_tabs
@@ -49,6 +51,36 @@ test "a lost nest can be entered after a number was cleared for another kind" {
     tab.click("Nest lost")
     tab.click("Add to the log")
     expect tab.texts(css(".timeline strong")) == ["Nest lost"]
+  })
+}
+
+test "an entry or a correction goes by just the fields that show, whatever was typed before" {
+  play(() => {
+    fay = invited("fay", :field)
+    a1 = new_nest(fay, "A1")
+    _ = new_event(fay, a1, :eggs_laid, "2027-03-01")
+    tab = fay.open_tab("/nests/{a1}")
+    submit = each("Add to the log", "Save correction")
+    if submit == "Save correction" {
+      tab.click("Change 1 egg laid")
+      tab.click("Correct it")
+      tab.type("What was wrong?", "I looked again.")
+    }
+
+    (typed, kind) = (each("", "7", "2"), Kind.all[each(0..Kind.all.size)])
+    tab.click("Eggs lost")
+    tab.type("How many", typed)
+    tab.type("Note", "At dawn.")
+    tab.click(kind.label)
+    tab.click(submit)
+
+    logged = fay.send(Server.nests.one(a1)).entries.map(it => it.report)
+    saved = logged.filter(it => it.note == "At dawn.")
+    if kind.is_counted and typed != "2" {
+      expect saved.is_empty() and tab.attribute("How many", "aria-invalid") == "true"
+    } else {
+      expect saved == [found(kind, "2027-03-01", if kind.is_counted { 2 } else { 1 }, "At dawn.")]
+    }
   })
 }
 
