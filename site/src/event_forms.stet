@@ -65,11 +65,16 @@ pub view WithdrawalDialog(entry: LogEntry, on.close) {
 const what_follows = "The wrong entry stays in the log, struck out. Any sponsor who was told of it will be owed a correction, with your reason."
 
 view ReportFields(edit report: Draft<Report>) {
+  // A number that doesn't fit would stop the form even once its field had gone.
+  fn drop_bad_count(kind: Kind) {
+    if not kind.is_counted and @report.count.value() is none { @report.count.set(1) }
+  }
+
   <fieldset class="kinds">
     <legend class="sr-only">"What happened"</legend>
     for kind in Kind.all {
       <label>
-        <input type="radio" class="sr-only" value={kind.name} checked={edit @report.kind}/>
+        <input type="radio" class="sr-only" value={kind.name} checked={edit @report.kind} on.change={drop_bad_count(kind)}/>
         <KindMark kind={kind}/>
         {kind.label}
       </label>
