@@ -28,6 +28,12 @@ test "a second clutch starts afresh" {
     == "Empty after a loss"
 }
 
+test "a nest whose chicks were all lost is empty, even if a visit was missed" {
+  expect summary_after([(:eggs_laid, 2), (:chicks_lost, 2)]) == "Empty after a loss"
+  expect summary_after([(:chicks_fledged, 2), (:chicks_hatched, 1), (:chicks_lost, 1)])
+    == "Empty after a loss"
+}
+
 test "no count is negative, whatever visits were missed" (reports: List<Report>) {
   brood = Brood.after(reports)
   expect brood.eggs >= 0 and brood.chicks >= 0 and brood.fledged >= 0
