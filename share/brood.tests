@@ -1,10 +1,12 @@
 import time
 import ./events { Count, Kind }
 
-fn summary_after(steps: [(Kind, Count)]) -> Text {
+fn brood_after(steps: [(Kind, Count)]) -> Brood {
   date = time.date(Moment.epoch())
-  Brood.after(steps.map(((kind, count)) => Report { kind, date, count })).summary()
+  Brood.after(steps.map(((kind, count)) => Report { kind, date, count }))
 }
+
+fn summary_after(steps: [(Kind, Count)]) -> Text { brood_after(steps).summary() }
 
 test "a nest is followed through its season" {
   expect summary_after([]) == "Nothing seen yet"
@@ -37,4 +39,26 @@ test "a nest whose chicks were all lost is empty, even if a visit was missed" {
 test "no count is negative, whatever visits were missed" (reports: List<Report>) {
   brood = Brood.after(reports)
   expect brood.eggs >= 0 and brood.chicks >= 0 and brood.fledged >= 0
+}
+
+test "missing the visit when eggs were laid makes no difference once they've hatched" (
+  past: List<(Kind, Count)>,
+  hatched: Count,
+) {
+  unseen = Count.of(hatched - brood_after(past).eggs) else return
+  expect brood_after(past + [(:chicks_hatched, hatched)])
+    == brood_after(past + [(:eggs_laid, unseen), (:chicks_hatched, hatched)])
+}
+
+test "missing the visit when chicks hatched makes no difference once they're lost" (
+  past: List<(Kind, Count)>,
+  lost: Count,
+) {
+  // A chick that's found dead after the rest have fledged may be from that clutch or a new one.
+  was = brood_after(past)
+  if was.fledged > 0 and was.eggs + was.chicks == 0 { return }
+
+  unseen = Count.of(lost - was.chicks) else return
+  expect brood_after(past + [(:chicks_lost, lost)])
+    == brood_after(past + [(:chicks_hatched, unseen), (:chicks_lost, lost)])
 }
