@@ -35,7 +35,7 @@ The brief leaves these open. Each says what the app does today.
 - A loss is eggs, chicks or an adult lost, or the whole nest. An entry counts from 1 to 4 eggs or chicks.
 - Events on the same day are put in a season's order, with losses last.
 - An entry that's identical to one in the nest's log is refused, and a field note needs some words.
-- Events needn't add up, since a visit can be missed. Chicks may hatch from eggs that nobody entered.
+- Events needn't add up, since a visit can be missed. Chicks may hatch from eggs that nobody entered, and a lost chick that nobody saw hatch counts against the eggs.
 - A nest can have several sponsors, and a sponsor several nests. A sponsorship can't start in the future.
 - A sponsor with the same name and email address as another is refused as a duplicate.
 - A sponsorship is due for renewal from 60 days before it runs out, by the date in UTC, but a request can be opened sooner. One that has run out goes on gathering news until someone ends it.

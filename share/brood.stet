@@ -32,6 +32,7 @@ fn Brood.apply(edit self, report: Report) {
       @settle()
     }
     :chicks_hatched => {
+      if @stage is :fledged | :lost { self = Brood {} }
       @eggs = max(0, @eggs - report.count)
       @chicks += report.count
       @settle()
@@ -47,6 +48,8 @@ fn Brood.apply(edit self, report: Report) {
       @settle()
     }
     :chicks_lost => {
+      hatched_unseen = max(0, report.count - @chicks)
+      @eggs = max(0, @eggs - hatched_unseen)
       @chicks = max(0, @chicks - report.count)
       @settle()
     }
