@@ -107,9 +107,13 @@ test "someone who moves to the field loses sight of sponsors at once" with scena
 }
 
 // Each lists what the role may use after `except`, so a route that's added later is refused too.
+// This one names each route, so add a new one to src/privacy.stet before you list it here.
 const not_for_field_staff = """
-  /_calls/* except /_calls/account/* /_calls/reset/* /_calls/sign_out /_calls/session
-  /_calls/nests/* /_calls/fieldwork/* /_calls/overview/count_with_losses
+  /_calls/* except /_calls/sign_out /_calls/session /_calls/account/sign_in
+  /_calls/account/change_password /_calls/reset/send_link /_calls/reset/set_password
+  /_calls/account/me /_calls/nests/list /_calls/nests/one /_calls/overview/count_with_losses
+  /_calls/fieldwork/add_nest /_calls/fieldwork/edit_nest /_calls/fieldwork/enter
+  /_calls/fieldwork/withdraw /_calls/fieldwork/correct
   """
 
 const not_for_supporter_staff = """
