@@ -26,13 +26,20 @@ test "each role is refused every route that isn't meant for it" with scenarios {
 test "only admins can tell what a colleague's email address is" with scenarios {
   set_time_limit(5m)
   two_worlds.run(play, worlds => {
-    admin = signed_in("admin")
+    (admin, bo) = (signed_in("admin"), invited("bo", :field))
+    laid = new_event(bo, new_nest(bo, "A1"), :eggs_laid, "2027-02-01")
     _ = worlds.secretly_either(
       owner: admin,
-      outsiders: [invited("bo", :field), anonymous()],
+      outsiders: [bo, anonymous()],
       () => admin.post_call(Server.people.invite("Ann", "ann@example.com", :field)),
       () => admin.post_call(Server.people.invite("Ann", "amy@example.com", :field)),
     )
+
+    for outsider in [copy bo, anonymous()] {
+      _ = outsider.post_call(Server.letters.mark_told("a guess", [laid], :email, ""))
+    }
+
+    _ = bo.send(Server.fieldwork.correct(laid, found(:eggs_laid, "2027-02-01", 2), "Both"))
   })
 }
 
@@ -123,6 +130,10 @@ const not_for_supporter_staff = """
   /_calls/amendments/correct_term /_calls/overview/*
   """
 
+const not_for_leavers = """
+  /_calls/* except /_calls/account/sign_in /_calls/reset/* /_calls/sign_out /_calls/session
+  """
+
 // This is called twice on one server, with two names.
 fn set_up_users(name: Str) -> Customer {
   admin = signed_in("admin")
@@ -138,16 +149,16 @@ fn set_up_users(name: Str) -> Customer {
   _ = new_sponsor(supporter, name, nest_id)
   renewing = seen_now(supporter, new_sponsor(supporter, "loyal-{name}", nest_id))
   supporter.send(Server.renewals.record(renewing, day("2028-03-31"), ""))
-  dismissal = admin.new_call(Server.people.set_disabled(id_of(admin, "left-{name}"), true))
+  admin.send(Server.people.set_disabled(id_of(admin, "left-{name}"), true))
   Customer {
     people: [copy supporter, copy field],
     staff: [admin],
     staff_only: ["/_calls/people/*"],
     refused: [
       (signed_out, "/_calls/account/me"),
+      (leaver, not_for_leavers),
       (field, not_for_field_staff),
       (supporter, not_for_supporter_staff),
     ],
-    leavers: [(leaver, dismissal)],
   }
 }
