@@ -20,7 +20,8 @@ export query story_for(user: User, db: State, sponsor_id: Text) -> Story {
   claim if succeeds { result.untold == story.for_sponsor(db, user, sponsor_id) }
 
   withdrawn = story.withdrawn(db, user, sponsor_id)
-  corrected = withdrawn.map(item => item.id).filter(id => story.has_had_correction(db, sponsor_id, id))
+  corrected =
+    withdrawn.map(item => item.id).filter(id => story.has_had_correction(db, sponsor_id, id))
   Story { untold: story.for_sponsor(db, user, sponsor_id), withdrawn, corrected }
 }
 

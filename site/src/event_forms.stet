@@ -74,7 +74,13 @@ view ReportFields(edit report: Draft<Report>) {
     <legend class="sr-only">"What happened"</legend>
     for kind in Kind.all {
       <label>
-        <input type="radio" class="sr-only" value={kind.name} checked={edit @report.kind} on.change={drop_bad_count(kind)}/>
+        <input
+          type="radio"
+          class="sr-only"
+          value={kind.name}
+          checked={edit @report.kind}
+          on.change={drop_bad_count(kind)}
+        />
         <KindMark kind={kind}/>
         {kind.label}
       </label>

@@ -92,7 +92,14 @@ pub view StoryPanel(sponsor_id: Str, name: Str, story: Story, writer: Str) {
   </section>
 }
 
-view NewsRow(item: News, is_ticked: Bool, is_new: Bool, is_withdrawn: Bool, is_corrected: Bool, on.tick: Bool) {
+view NewsRow(
+  item: News,
+  is_ticked: Bool,
+  is_new: Bool,
+  is_withdrawn: Bool,
+  is_corrected: Bool,
+  on.tick: Bool,
+) {
   <li class.withdrawn={is_withdrawn}>
     <NewsMark item={item}/>
     <label>
