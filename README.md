@@ -37,7 +37,7 @@ These are proved of the server, for calls that don't panic, and take Stet's stor
 
 **The hold**
 - No mutation opens a renewal request while a loss at any of that sponsor's nests is untold. The search for such a loss misses none, and finds none that isn't there. That a request is accepted otherwise is only tested.
-- While a loss is untold, none of that sponsor's nests is described to the page as ready to ask, or as asked with no hold.
+- While a loss is untold, none of that sponsor's nests is described to their page or to the board as ready to ask, or as asked with no hold. None is described as held otherwise. Their page gets all their nests, but which ones the board gets is only tested.
 - Changing a sponsorship's dates, or ending it, never hides an untold loss.
 
 **The log, and privacy**

@@ -85,8 +85,21 @@ pub fn sponsors(db: State, user: User) -> List<(Text, Contact)> {
 
 // A sponsor's sponsorships, each with its nest's id.
 pub fn sponsorships_of(db: State, user: User, sponsor_id: Str) -> List<(Text, Sponsorship)> {
+  claim if succeeds {
+    every nest_id: Text {
+      if db.sponsorships.row((sponsor_id, nest_id)) is some(saved) { result.has((nest_id, saved)) }
+    }
+  }
+
   permit(user, :keep_book)
-  db.sponsorships.all().under(sponsor_id).map(row => (row.key().1, row.value()))
+  rows = db.sponsorships.all().under(sponsor_id).to_list()
+  prove every nest_id: Text {
+    if db.sponsorships.row((sponsor_id, nest_id)) is some(saved) {
+      rows.has(((sponsor_id, nest_id), saved))
+    }
+  }
+
+  rows.map(((key, saved)) => (key.1, saved))
 }
 
 pub fn sponsorship(db: State, user: User, sponsor_id: Str, nest_id: Str) -> Sponsorship {

@@ -13,9 +13,17 @@ pub data DueRenewal { sponsor_name: Text, sponsored: SponsoredNest }
 
 // The sponsorships that are due, overdue or asked about, with the first to run out at the top.
 export query due(user: User, db: State, now: Now) -> List<DueRenewal> {
+  claim if succeeds {
+    every renewal in result { sponsorships.keeps_hold(db, renewal.sponsored) }
+  }
+
   var found = List<DueRenewal>()
   for (id, contact) in access.sponsors(db, user) {
+    invariant every renewal in found { sponsorships.keeps_hold(db, renewal.sponsored) }
+
     for sponsored in sponsorships.nests_of(db, user, now, id) {
+      invariant every renewal in found { sponsorships.keeps_hold(db, renewal.sponsored) }
+
       if sponsored.stage is :paid_up | :ended { continue }
       found.push(DueRenewal { sponsor_name: contact.name, sponsored })
     }

@@ -29,14 +29,36 @@ pub data SponsoredNest {
   may_ask: Bool,
 }
 
+// The asking happens outside the app, so a card that invited it would get around the hold.
+pub spec fn keeps_hold(db: State, card: SponsoredNest) -> Bool {
+  if untold.has_loss(db, card.standing.sponsor_id) {
+    not card.may_ask and card.stage is not :ready | :asked
+  } else {
+    card.may_ask == (card.standing.status is :running) and card.stage is not :held | :asked_and_held
+  }
+}
+
 export query of_sponsor(user: User, db: State, now: Now, sponsor_id: Text) -> List<SponsoredNest> {
+  claim if succeeds {
+    every card in result { keeps_hold(db, card) }
+  }
+
+  claim if succeeds {
+    every nest_id: Text {
+      if db.sponsorships.row((sponsor_id, nest_id)) is not none {
+        any card in result { card.standing.nest_id == nest_id }
+      }
+    }
+  }
+
   nests_of(db, user, now, sponsor_id)
 }
 
 pub fn nests_of(db: State, user: User, now: Moment, sponsor_id: Text) -> List<SponsoredNest> {
-  // The asking happens outside the app, so a card that invited it would get around the hold.
-  claim if succeeds and untold.has_loss(db, sponsor_id) {
-    every card in result { not card.may_ask and card.stage is not :ready | :asked }
+  claim if succeeds {
+    every card in result {
+      card.standing.sponsor_id == sponsor_id and keeps_hold(db, card)
+    }
   }
 
   theirs = access.sponsorships_of(db, user, sponsor_id)
