@@ -41,6 +41,7 @@ These are proved of the server, for calls that don't panic, and take Stet's stor
 - Changing a sponsorship's dates, or ending it, never hides an untold loss.
 
 **The log, and privacy**
+- An entry that's accepted is in its nest's log as it was typed. Withdrawing one touches no other, and correcting one always leaves its replacement at the same nest. That a fair entry is accepted is only tested.
 - No event is rewritten, deleted or dated in the future, and no nest is deleted.
 - Apart from the stored rules, only one function can open a sponsor's saved details or history, and it refuses field staff.
 - The four queries and five mutations that src/privacy.stet lists give field staff the same reply or refusal, and leave the same log, as they would with no book at all. That leaves out timing, the making of ids, and any export that isn't listed there. `sponsorships` and `told` aren't private rows, since those don't hide their keys, which are the secret here.

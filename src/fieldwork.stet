@@ -36,6 +36,15 @@ fn check_code_is_free(db: State, nest_id: Str, code: Str) {
   }
 }
 
+// The hold and the stories go by the log, so they're only right if it has what was typed.
+spec fn is_logged(db: State, id: Text, nest_id: Text, typed: Report) -> Bool {
+  db.events.row(id) is some(event)
+    and event.nest_id == nest_id
+    and event.withdrawal is none
+    and event.report == Report { ..typed, count: event.report.count }
+    and (if typed.kind.is_counted { event.report.count == typed.count })
+}
+
 // Returns the new event's id.
 export mutation enter(
   user: User,
@@ -44,10 +53,19 @@ export mutation enter(
   nest_id: Text,
   report: Report,
 ) -> Text {
+  claim if succeeds {
+    is_logged(db, result, nest_id, report) and db.events.differs_only_at((old db).events, result)
+  }
+
   add_event(user, edit db, edit tx, nest_id, report)
 }
 
 export mutation withdraw(user: User, edit db: State, edit tx: Tx, id: Text, reason: Reason) {
+  claim if succeeds {
+    db.events.row(id)?.withdrawal?.reason == reason
+      and db.events.differs_only_at((old db).events, id)
+  }
+
   _ = withdraw_event(user, edit db, edit tx, id, reason)
 }
 
@@ -61,6 +79,15 @@ export mutation correct(
   report: Report,
   reason: Reason,
 ) -> Text {
+  claim if succeeds {
+    db.events.row(id) is some(event)
+      and event.withdrawal?.reason == reason
+      and is_logged(db, result, event.nest_id, report)
+      and (every other: Text {
+        other == id or other == result or db.events.row(other) == (old db).events.row(other)
+      })
+  }
+
   wrong = withdraw_event(user, edit db, edit tx, id, reason)
   if tidied(report) == wrong.report { fail calls.invalid("That's what the entry already says.") }
   add_event(user, edit db, edit tx, wrong.nest_id, report)
