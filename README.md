@@ -45,7 +45,7 @@ These are proved of the server, for calls that don't panic, and take Stet's stor
 - No event is rewritten, deleted or dated in the future, and no nest is deleted.
 - Apart from the stored rules, only one function can open a sponsor's saved details or history, and it refuses field staff.
 - The four queries and five mutations that src/privacy.stet lists give field staff the same reply or refusal, and leave the same log, as they would with no book at all. That leaves out timing, the making of ids, and any export that isn't listed there. `sponsorships` and `told` aren't private rows, since those don't hide their keys, which are the secret here.
-- Erasing a sponsor leaves no row of theirs in the book's tables. The store's files and backups may still hold older copies.
+- Admins, and only they, can erase a sponsor. That leaves no row of theirs in the book's tables, and changes nobody else's. The store's files and backups may still hold older copies.
 
 ## What's checked as it runs
 A save that breaks one of these is refused, and src/state.tests breaks each on purpose.

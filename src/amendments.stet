@@ -3,6 +3,7 @@
 import calls { Edit, Seen }
 import server/backend { Tx, User }
 import ../share/events { Note }
+import ../share/roles { Role }
 import ./access
 import ./book { Sponsorship, Term }
 import ./history
@@ -63,6 +64,7 @@ export mutation remove(user: User, edit db: State, edit tx: Tx, seen: Seen<Stand
 
 // For someone who has asked to be forgotten.
 export mutation erase_sponsor(user: User, edit db: State, id: Text) {
+  claim succeeds == (user.role >= Role.admin.rank)
   claim if succeeds {
     db.sponsors.row(id) is none
       and (every other: Text {
@@ -70,6 +72,16 @@ export mutation erase_sponsor(user: User, edit db: State, id: Text) {
           and db.history.row((id, other)) is none
           and db.told.row((id, other)) is none
       })
+  }
+
+  // Nobody else loses anything.
+  claim db.sponsors.differs_only_at((old db).sponsors, id)
+  claim every key: (Text, Text) {
+    if key.0 != id {
+      db.sponsorships.row(key) == (old db).sponsorships.row(key)
+        and identical(db.history.row(key), (old db).history.row(key))
+        and db.told.row(key) == (old db).told.row(key)
+    }
   }
 
   access.permit(user, :erase)
