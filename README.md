@@ -26,7 +26,7 @@ These are proved of the server, for calls that don't panic, and take Stet's stor
 - A story has every untold event, and a correction for each withdrawn entry that they were told of, until they've been told that too. It has nothing else, and nothing that's already told. Each item has its event's own nest, date and words.
 - No item is in a story twice, provided that each withdrawal has an id of its own, which is checked on every save.
 - A story is in order of date. The order within a day is only tested.
-- The list has every sponsor, and those with an untold loss come before the rest. The rest of its order is only tested.
+- The list has every sponsor, and those with an untold loss come before the rest. The rest of its order is only tested, as is that it's never refused to supporter staff, and has nobody twice.
 
 **Letters**
 - Every mutation keeps it true that something counts as told just if a letter in that sponsor's history covered it and wasn't undone. Nothing can show that the letter was really sent.
@@ -36,9 +36,9 @@ These are proved of the server, for calls that don't panic, and take Stet's stor
 - No line of history is otherwise changed, or removed unless its sponsor is erased.
 
 **The hold**
-- No mutation opens a renewal request while a loss at any of that sponsor's nests is untold. The search for such a loss misses none, and finds none that isn't there. That a request is accepted otherwise is only tested.
+- No mutation opens a renewal request while a loss that any of that sponsor's sponsorships covers is untold. Someone who is in the book twice counts as two sponsors. The search for such a loss misses none, and finds none that isn't there. That a request is accepted otherwise is only tested.
 - While a loss is untold, none of that sponsor's nests is described to their page or to the board as ready to ask, or as asked with no hold. None is described as held otherwise. Their page gets all their nests, but which ones the board gets is only tested.
-- Changing a sponsorship's dates, or ending it, never hides an untold loss.
+- Changing a sponsorship's dates, or ending it, never hides a loss that's untold at the time. One whose letter is undone afterward may not come back, which is NOTES.md's sixth question.
 
 **The log, and privacy**
 - An entry that's accepted is in its nest's log as it was typed. Withdrawing one touches no other, and correcting one always leaves its replacement at the same nest. That a fair entry is accepted is only tested.
@@ -55,12 +55,12 @@ A save that breaks one of these is refused, and src/state.tests breaks each on p
 A new release also checks the second, and that what's told matches the letters, on all the rows that an earlier one saved. It doesn't start if either is false.
 
 ## What's only tested
-- That every other export refuses field staff and gives nothing away. Their replies from every route are compared with and without sponsors who have been told, are owed a correction, have been asked to renew or have left.
-- Everything on the page, by scenes that read back its lists, figures and drawings.
+- That every other export refuses field staff and gives nothing away. Their replies from every route are compared with and without sponsors who have been told, are owed a correction, have been asked to renew or have left. A new export that they can call fails the tests until it's listed.
+- Everything on the page, by scenes that read back its lists, figures and drawings. Made-up runs tick and save on an open story while colleagues change it, and made-up stories check the draft letter.
 - When a renewal is due, what each amendment or payment saves, and what's in a nest.
 - Whole runs of work, against a plain model with two sponsors and two nests. The runs enter, withdraw and correct events, tell and undo news and corrections, ask and pay, and add, end, resume, redate and remove sponsorships, over several days.
 - Stale screens, people acting at once, lost replies and restarts.
-- A book of 300 nests, 3,000 events and 1,500 sponsors, on the built server. Each list is worked out afresh, which took up to 50 ms at that size, and a letter that covered every event took about 25 ms.
+- A book of 300 nests, 3,000 events and 1,500 sponsors, on the built server. Each list is worked out afresh, which took up to 50 ms at that size, and a letter that covered every event took about 25 ms. By hand, with ten times the events and nearly all of them told, the slowest list took 300 ms.
 
 ## Reading the code
 Start with src/untold.stet, which says what's untold, and src/state.stet, which has the tables and their rules. src/story.stet adds the corrections. The rows are in src/log.stet and src/book.stet, and src/access.stet says who may see them. The page is in site/, what both sides use is in share/, and src/scenes/ has the tests that play whole jobs through.

@@ -32,7 +32,8 @@ pub fn covers(sponsorship: Sponsorship, event: Event) -> Bool {
     result
   }
 
-  // Nobody is sent old news that was already in the log when they chose the nest.
+  // Nobody is sent an old entry that was already in the log when they chose the nest. One that
+  // corrects it is a new entry, so they may be sent that.
   claim if event.report.date < sponsorship.term.starts
       and event.entered.at <= sponsorship.entered_at {
     not result
