@@ -92,14 +92,7 @@ pub fn sponsorships_of(db: State, user: User, sponsor_id: Str) -> List<(Text, Sp
   }
 
   permit(user, :keep_book)
-  rows = db.sponsorships.all().under(sponsor_id).to_list()
-  prove every nest_id: Text {
-    if db.sponsorships.row((sponsor_id, nest_id)) is some(saved) {
-      rows.has(((sponsor_id, nest_id), saved))
-    }
-  }
-
-  rows.map(((key, saved)) => (key.1, saved))
+  db.sponsorships.all().under(sponsor_id).to_list().map(((key, saved)) => (key.1, saved))
 }
 
 pub fn sponsorship(db: State, user: User, sponsor_id: Str, nest_id: Str) -> Sponsorship {

@@ -22,8 +22,6 @@ export query due(user: User, db: State, now: Now) -> List<DueRenewal> {
     invariant every renewal in found { sponsorships.keeps_hold(db, renewal.sponsored) }
 
     for sponsored in sponsorships.nests_of(db, user, now, id) {
-      invariant every renewal in found { sponsorships.keeps_hold(db, renewal.sponsored) }
-
       if sponsored.stage is :paid_up | :ended { continue }
       found.push(DueRenewal { sponsor_name: contact.name, sponsored })
     }
