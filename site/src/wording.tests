@@ -23,7 +23,13 @@ test "a correction to a field note takes back what the note said" {
 
 test "a draft takes back all that was wrong, and then tells the rest in order" (drawn: List<News>) {
   var story = drawn.sorted_by(item => item.report.order())
-  for i in 0..story.size { story[i].report.note = "(visit {i})" }
+
+  // Each item is found by its note, so that needs a tag that none of the drawn text has.
+  drawn_text = draft("Ada", story, "Sam")
+  var tag = 0
+  while drawn_text.contains("(season {tag},") { tag += 1 }
+  for i in 0..story.size { story[i].report.note = "(season {tag}, visit {i})" }
+
   letter = draft("Ada", story, "Sam")
   expect story.all(item => letter.contains(item.report.note))
 
