@@ -51,6 +51,26 @@ test "a request is held until every loss is told, even for an admin" {
   })
 }
 
+test "a loss from the 90 days before the start holds a request, though it was already in the log" {
+  play(() => {
+    (fay, sam) = (invited("fay", :field), invited("sam", :supporter))
+    a1 = new_nest(fay, "A1")
+    _ = new_event(fay, a1, :eggs_lost, "2026-10-06")  // This is 91 days before.
+    adult_lost = new_event(fay, a1, :adult_lost, "2026-10-07")
+    _ = new_event(fay, a1, :eggs_laid, "2026-11-10")
+    nest_lost = new_event(fay, a1, :nest_lost, "2027-01-02")
+    bo = new_sponsor(sam, "Bo", a1, starts: "2027-01-05", paid_until: "2027-02-01")
+    expect to_hear(sam, bo) == ["Adult lost", "Nest lost"]
+    for loss in [adult_lost, nest_lost] {
+      expect ask(sam, bo) fails e and e.message.starts_with("Bo hasn't been told of a loss.")
+      tell(sam, bo, [loss])
+    }
+
+    ask(sam, bo)
+    expect stage_of(sam, bo) is :asked
+  })
+}
+
 test "a loss at one of their nests holds the request for another, and nobody else's" {
   play(() => {
     Cast { fay, sam, a1, ada } = cast()
