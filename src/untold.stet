@@ -3,7 +3,7 @@
 import time
 import ./book { Sponsorship }
 import ./dates
-import ./log { Event }
+import ./log { Event, Stamp }
 import ./state { State }
 
 // An entry that's later than this is taken for old records being typed up.
@@ -14,7 +14,8 @@ const late_entry_days = 90
 pub spec fn is_within(sponsorship: Sponsorship, event: Event) -> Bool {
   (day, first_day) = (event.report.date.day_number(), sponsorship.term.starts.day_number())
   was_entered_after_signing_up = event.entered.at > sponsorship.entered_at
-  has_begun = day >= first_day - (if was_entered_after_signing_up { 90 } else { 0 })
+  counts_early = event.report.kind.is_loss or was_entered_after_signing_up
+  has_begun = day >= first_day - (if counts_early { 90 } else { 0 })
   match sponsorship.status {
     :running | :asked(_) => has_begun
     :ended(at) => has_begun and dates.has_come_somewhere(event.report.date, at)
@@ -32,9 +33,15 @@ pub fn covers(sponsorship: Sponsorship, event: Event) -> Bool {
     result
   }
 
-  // Nobody is sent an old entry that was already in the log when they chose the nest. One that
-  // corrects it is a new entry, so they may be sent that.
-  claim if event.report.date < sponsorship.term.starts
+  // Sponsors never see the log, so when a loss was typed in says nothing about whether they know.
+  claim if event.report.kind.is_loss {
+    every entered: Stamp { is_within(sponsorship, Event { ..event, entered }) == result }
+  }
+
+  // Nobody is sent other old news that was already in the log when they chose the nest. An entry
+  // that corrects it is a new one, so they may be sent that.
+  claim if not event.report.kind.is_loss
+      and event.report.date < sponsorship.term.starts
       and event.entered.at <= sponsorship.entered_at {
     not result
   }

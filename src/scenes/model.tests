@@ -21,7 +21,7 @@ with scenarios
 
 type Who = ada | bo
 
-// These are on both sides of a sponsorship's start and end, and of the 90 days for a late entry.
+// These are on both sides of a sponsorship's start and end, and of the 90 days before it starts.
 table Age      | days: Int {
   today        | 0
   yesterday    | 1

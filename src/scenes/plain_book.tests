@@ -10,7 +10,9 @@ pub type Nest = a1 | b2
 // entered.
 pub data Entry { id: Text, nest: Nest, kind: Kind, day: Int, step: Int, is_withdrawn: Bool = false }
 
-pub fn Entry.is_loss(self) -> Bool { not @is_withdrawn and @kind.name.ends_with("lost") }
+fn Entry.is_about_loss(self) -> Bool { @kind.name.ends_with("lost") }
+
+pub fn Entry.is_loss(self) -> Bool { not @is_withdrawn and @is_about_loss() }
 
 pub data Pledge {
   starts: Int,
@@ -22,7 +24,8 @@ pub data Pledge {
 
 pub fn Pledge.takes_in(self, entry: Entry) -> Bool {
   if @ended_on is some(last_day) and entry.day > last_day { return false }
-  entry.day >= @starts or (entry.step > @step and entry.day >= @starts - 90)
+  if entry.day >= @starts { return true }
+  entry.day >= @starts - 90 and (entry.is_about_loss() or entry.step > @step)
 }
 
 // `told` and `corrected` both hold entries' ids.
