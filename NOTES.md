@@ -3,14 +3,14 @@
 ## Open questions
 The brief leaves these open. Each says what the app does today.
 
-1. **Which events are a sponsor's news?** Those dated from the day their sponsorship starts until it's ended. So is one from the 90 days before the start, if it was entered after they were signed up, since they chose the nest without knowing of it.
+1. **Which events are a sponsor's news?** Those dated from the day their sponsorship starts until it's ended. So is a loss from the 90 days before the start, whenever it was entered. Any other event from those days counts if it was entered after they were signed up, since they chose the nest without knowing of it.
 2. **Does a loss at one nest hold the renewal of another?** Yes. Someone who sponsors several nests isn't asked about any of them while they have a loss to hear about.
 3. **What if a loss is entered after a request was opened?** The request stays open, and is shown as on hold until they're told.
 4. **May a renewal be recorded while a loss is untold?** Yes, and with no request too. The sponsor has already paid, and only asking is held. The loss stays at the top of the list.
 5. **Is a correction owed a second time?** No. If the letter about a wrong entry is undone after its correction was told, and that entry is ticked again, the correction still stands. The page says to undo the correction if they've heard the entry since.
 6. **Should a bounced letter bring back a loss that their sponsorship no longer covers?** It doesn't. If supporter staff mark a loss as told, move the start past it or remove the sponsorship, and then undo the letter, a request can be opened though the sponsor never heard. The alternative is that a loss that was once theirs stays owed until an admin waives it.
 7. **Is someone with no email address a duplicate if their name and postal address match?** No, so they can be entered twice, and asked to renew on one page while a loss is untold on the other. Refusing them would also refuse a parent and child of one name.
-8. **Does correcting an old entry make it news for a later sponsor?** Yes, if it's from the 90 days before their start, since its replacement is a late entry. So mending a typo in a loss holds the renewal of someone who chose the nest after it was logged. The alternative is for a replacement of the same kind to count as entered when the original was.
+8. **Does correcting an old entry make it news for a later sponsor?** Yes, if it's from the 90 days before their start, since its replacement is a late entry. The alternative is for a replacement of the same kind to count as entered when the original was.
 9. **Should any other bad news hold a renewal?** It doesn't. A death that's only in a field note holds nothing, and nor does taking back good news, such as that a chick fledged.
 
 ## Rules that always hold

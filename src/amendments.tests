@@ -37,12 +37,12 @@ test "a sponsorship's last day is the latest date on Earth when it's ended" {
   })
 }
 
-test "a start can't be moved past a loss that's untold" {
+test "a start can't be moved more than 90 days past a loss that's untold" {
   play(() => {
     (fay, sam) = (invited("fay", :field), invited("sam", :supporter))
     a1 = new_nest(fay, "A1")
     _ = new_event(fay, a1, :eggs_laid, "2027-01-05")
-    _ = new_event(fay, a1, :nest_lost, "2027-02-01")
+    _ = new_event(fay, a1, :nest_lost, "2026-11-03")
     ada = new_sponsor(sam, "Ada", a1)
     too_late = Server.amendments.correct_term(ada, a1, Edit.of(term(), term("2027-02-02")))
     expect sam.send(too_late) fails e and e.message.starts_with("That would leave out a loss")

@@ -29,20 +29,22 @@ test "a story weaves a sponsor's nests together by date, and leaves out the othe
   })
 }
 
-test "what happened before a sponsorship is only news if it was recent, and was entered late" {
+test "other news from before a sponsorship only counts if it was recent, and was entered late" {
   play(() => {
     Cast { fay, sam, a1, .. } = cast()
-    _ = new_event(fay, a1, :adult_lost, "2027-01-31")
+    _ = new_event(fay, a1, :pair_back, "2027-01-31")
     _ = new_event(fay, a1, :eggs_laid, "2027-02-01")
-    fay.send(Server.fieldwork.withdraw(new_event(fay, a1, :eggs_lost, "2027-01-30"), "Wrong nest"))
+    fay.send(Server.fieldwork.withdraw(new_event(fay, a1, :eggs_laid, "2027-01-30"), "Wrong nest"))
     bo = new_sponsor(sam, "Bo", a1, starts: "2027-02-01")
     expect sam.send(Server.letters.story_for(bo)).withdrawn.is_empty()
     expect to_hear(sam, bo) == ["1 egg laid"]
 
     // These are 91 and 90 days before the start.
     _ = new_event(fay, a1, :chicks_lost, "2026-11-02")
+    _ = new_event(fay, a1, :chicks_hatched, "2026-11-02")
+    _ = new_event(fay, a1, :chicks_fledged, "2026-11-03")
     _ = new_event(fay, a1, :nest_lost, "2026-11-03")
-    expect to_hear(sam, bo) == ["Nest lost", "1 egg laid"]
+    expect to_hear(sam, bo) == ["1 chick fledged", "Nest lost", "1 egg laid"]
   })
 }
 

@@ -6,8 +6,8 @@ import ./dates
 import ./log { Event, Stamp }
 import ./state { State }
 
-// An entry that's later than this is taken for old records being typed up.
-const late_entry_days = 90
+// Nothing from longer than this before a sponsorship's start is news.
+const look_back_days = 90
 
 // Which events at a sponsorship's nest are news for its sponsor, as NOTES.md words it. The claims
 // go by this, so it shares no function or constant with `covers`.
@@ -22,8 +22,8 @@ pub spec fn is_within(sponsorship: Sponsorship, event: Event) -> Bool {
   }
 }
 
-// An event from shortly before the start counts if it was entered after they signed up, since they
-// chose the nest not knowing of it.
+// A loss from shortly before the start counts. So does any other event from then that was entered
+// after they signed up, since they chose the nest not knowing of it.
 pub fn covers(sponsorship: Sponsorship, event: Event) -> Bool {
   claim result == is_within(sponsorship, event)
 
@@ -49,7 +49,8 @@ pub fn covers(sponsorship: Sponsorship, event: Event) -> Bool {
   (date, starts) = (event.report.date, sponsorship.term.starts)
   if sponsorship.status is :ended(at) and date > dates.latest_on_earth(at) { return false }
   if starts <= date { return true }
-  event.entered.at > sponsorship.entered_at and time.days_between(date, starts) <= late_entry_days
+  if time.days_between(date, starts) > look_back_days { return false }
+  event.report.kind.is_loss or event.entered.at > sponsorship.entered_at
 }
 
 pub spec fn is_untold(db: State, sponsor_id: Text, event_id: Text) -> Bool {
