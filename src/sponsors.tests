@@ -61,6 +61,46 @@ test "nobody is entered twice, but a family can share an address" {
   })
 }
 
+fn add_at(staff: TestClient, nest_id: Str, contact: Contact) -> Text {
+  staff.send(Server.sponsors.add(contact, nest_id, term(paid_until: "2027-02-01")))
+}
+
+const di_is_listed = "Di Marsh is already in the book at that address. Add the nest on their page, or tell the two apart by name, as with “Jr”."
+
+test "a postal sponsor isn't entered twice, by adding or by an edit" {
+  play(() => {
+    Cast { sam, a1, .. } = cast()
+    _ = add_at(sam, a1, Contact { name: "Di Marsh", address: "4 Quay St,\nOamaru" })
+    for email in [none, Email.read("di@example.com")] {
+      again = Contact { name: "di marsh", email, address: "4 quay st. oamaru" }
+      expect add_at(sam, a1, again) fails e and e.message == di_is_listed
+    }
+
+    next_door = Contact { name: "Di Marsh", address: "5 Quay St, Oamaru" }
+    moved = Contact { ..next_door, address: "4 Quay St, Oamaru" }
+    moving = Server.sponsors.edit_contact(add_at(sam, a1, next_door), Edit.of(next_door, moved))
+    expect sam.send(moving) fails e and e.message == di_is_listed
+    _ = add_at(sam, a1, Contact { ..moved, name: "Di Marsh Jr" })
+  })
+}
+
+test "two emails tell namesakes apart, but two blank addresses don't" {
+  play(() => {
+    Cast { sam, a1, .. } = cast()
+    for email in ["al@example.com", "reed@example.com"] {
+      _ = add_at(sam, a1, Contact {
+        name: "Al Reed",
+        email: Email.read(email),
+        address: "1 Tyne St",
+      })
+    }
+
+    _ = add_at(sam, a1, Contact { name: "Cy Lowe" })
+    expect add_at(sam, a1, Contact { name: "Cy Lowe" }) fails e
+      and e.message.starts_with("Cy Lowe is already in the book")
+  })
+}
+
 test "an edit of someone's details doesn't overwrite a newer one" {
   play(() => {
     Cast { sam, ada, .. } = cast()
