@@ -9,7 +9,7 @@ The brief leaves these open. Each says what the app does today.
 4. **May a renewal be recorded while a loss is untold?** Yes, and with no request too. The sponsor has already paid, and only asking is held. The loss stays at the top of the list.
 5. **Is a correction owed a second time?** No. If the letter about a wrong entry is undone after its correction was told, and that entry is ticked again, the correction still stands. The page says to undo the correction if they've heard the entry since.
 6. **Should a bounced letter bring back a loss that their sponsorship no longer covers?** It doesn't. If supporter staff mark a loss as told, move the start past it or remove the sponsorship, and then undo the letter, a request can be opened though the sponsor never heard. The alternative is that a loss that was once theirs stays owed until an admin waives it.
-7. **Is someone with no email address a duplicate if their name and postal address match?** No, so they can be entered twice, and asked to renew on one page while a loss is untold on the other. Refusing them would also refuse a parent and child of one name.
+7. **Is someone with no email address a duplicate if their name and postal address match?** Yes.
 8. **Does correcting an old entry make it news for a later sponsor?** Yes, if it's from the 90 days before their start, since its replacement is a late entry. The alternative is for a replacement of the same kind to count as entered when the original was.
 9. **Should any other bad news hold a renewal?** It doesn't. A death that's only in a field note holds nothing, and nor does taking back good news, such as that a chick fledged.
 
@@ -41,7 +41,8 @@ The brief leaves these open. Each says what the app does today.
 - An entry that's identical to one in the nest's log is refused, and a field note needs some words.
 - Events needn't add up, since a visit can be missed. Chicks may hatch from eggs that nobody entered, and a lost chick that nobody saw hatch counts against the eggs.
 - A nest can have several sponsors, and a sponsor several nests. A sponsorship can't start in the future.
-- A sponsor with the same name and email address as another is refused as a duplicate.
+- A sponsor with the same name and email address as another is refused as a duplicate. So is one with the same name and postal address, unless both have emails and those differ. Addresses are compared by their letters and digits alone, in any script, ignoring case. An accent or a vowel sign is part of its letter, and two blank addresses match.
+- An edit is refused if it makes a new match. A pair who already matched by address can still be edited, told and renewed, but can't be given the same email.
 - A sponsorship is due for renewal from 60 days before it runs out, by the date in UTC, but a request can be opened sooner. One that has run out goes on gathering news until someone ends it.
 - A renewal records the new date and a note. The app keeps no amounts.
 - News that someone else marks as told leaves an open story. If a second person saves before it has gone, nothing is saved, and they're told why.

@@ -6,6 +6,8 @@ A sponsorship book for a penguin colony. It works out what each sponsor hasn't b
 - **Supporter staff** work down a list that has losses at the top. Each sponsor's page has their untold story and a draft letter. They write outside the app, tick what they covered, and follow renewals on a board.
 - **Admins** do both, and invite the team. Any admin can demote or disable another.
 
+A sponsor is refused as a duplicate if their name and email match another's, or if their name and postal address do and they don't have two different emails. Only an address's letters and digits are compared, and nothing more is guessed, so "St" and "Street" count as different.
+
 NOTES.md has the rules, and the questions that the brief left open.
 
 ## Starting it
@@ -57,6 +59,7 @@ A new release also checks the second, and that what's told matches the letters, 
 ## What's only tested
 - That every other export refuses field staff and gives nothing away. Their replies from every route are compared with and without sponsors who have been told, are owed a correction, have been asked to renew or have left. A new export that they can call fails the tests until it's listed.
 - Everything on the page, by scenes that read back its lists, figures and drawings. Made-up runs tick and save on an open story while colleagues change it, and made-up stories check the draft letter.
+- That nobody is entered twice. Made-up runs add and edit look-alike sponsors, in books that already have some twice.
 - When a renewal is due, what each amendment or payment saves, and what's in a nest.
 - Whole runs of work, against a plain model with two sponsors and two nests. The runs enter, withdraw and correct events, tell and undo news and corrections, ask and pay, and add, end, resume, redate and remove sponsorships, over several days.
 - Stale screens, people acting at once, lost replies and restarts.

@@ -53,7 +53,11 @@ test "nothing that field staff read or do shows that a nest has a sponsor" with 
     added = worlds.secretly(owner: sam, outsiders: [fay, anonymous()], () => sam.post_call(adding))
 
     ada = adding.result_in(added.body) else panic("Ada was added")
-    for outsider in [copy fay, anonymous()] { guess_at_sponsorship(outsider, ada, a1) }
+    for outsider in [copy fay, anonymous()] {
+      guess_at_sponsorship(outsider, ada, a1)
+      _ = outsider.post_call(Server.letters.mark_told(ada, [loss], :email, ""))
+    }
+
     _ = fay.send(Server.fieldwork.correct(loss, found(:eggs_lost, "2027-02-01"), "One is left"))
   })
 }

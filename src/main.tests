@@ -10,23 +10,19 @@ pub fn play(scene: fn()) { scenarios.run(main, settings: scene_settings(), scene
 
 // The same, on rows that an earlier release saved. They go in with the first admin.
 pub fn play_with_saved(fill: concurrent fn(edit State), scene: fn()) {
-  scenarios.run(
-    () => {
-      with saved_state.Store = database.open(state.store_options) {
-        members.add_admin_from_env_with(
-          "ADMIN_EMAIL",
-          "ADMIN_PASSWORD",
-          database,
-          Role.admin.rank,
-          (draft, _) => fill(edit draft.state),
-        )
-      }
+  scenarios.run(() => {
+    with saved_state.Store = database.open(state.store_options) {
+      members.add_admin_from_env_with(
+        "ADMIN_EMAIL",
+        "ADMIN_PASSWORD",
+        database,
+        Role.admin.rank,
+        (draft, _) => fill(edit draft.state),
+      )
+    }
 
-      main()
-    },
-    settings: scene_settings(),
-    scene,
-  )
+    main()
+  }, settings: scene_settings(), scene)
 }
 
 fn scene_settings() -> List<Text> {

@@ -20,7 +20,7 @@ export mutation add(
   term: Term,
 ) -> Text {
   id = tx.new_id()
-  check_is_not_listed(db, user, id, contact)
+  check_is_not_listed(db, user, id, contact, was: none)
   db.sponsors.insert(id, Private(office, Sponsor { contact }))
   sponsorships.begin(user, edit db, edit tx, id, nest_id, term)
   id
@@ -32,24 +32,49 @@ export mutation edit_contact(
   id: Text,
   change: Edit<Contact>,
 ) -> Contact {
-  contact = change.over(access.sponsor(db, user, id))
-  check_is_not_listed(db, user, id, contact)
+  was = access.sponsor(db, user, id)
+  contact = change.over(was)
+  check_is_not_listed(db, user, id, contact, was)
   db.sponsors.put(id, Private(office, Sponsor { contact }))
   contact
 }
 
 // Someone who was in the book twice could be asked to renew on one page while a loss was untold on
-// the other. A family may share an address, so the name has to match too.
-fn check_is_not_listed(db: State, user: User, id: Str, contact: Contact) {
+// the other. `was` is their details before an edit, since a pair that already matched may stay.
+fn check_is_not_listed(db: State, user: User, id: Str, contact: Contact, was: Contact?) {
   for (other_id, other) in access.sponsors(db, user) {
-    if other_id != id and contact.email is not none and identity(other) == identity(contact) {
+    if other_id == id or not is_same_person(contact, other) { continue }
+    if contact.email is not none and other.email is not none {
       fail calls.invalid(
         "{other.name} is already in the book with that email. Add the nest on their page."
       )
     }
+
+    if was is some(earlier) and is_same_person(earlier, other) { continue }
+    place = if other.address.is_blank() { "with no address" } else { "at that address" }
+    fail calls.invalid(
+      "{other.name} is already in the book {place}. Add the nest on their page, or tell the two apart by name, as with “Jr”."
+    )
   }
 }
 
-fn identity(contact: Contact) -> (Text, Text?) {
-  (unicode.name_key(contact.name), contact.email.map(it => "{it}".lower_ascii()))
+// A family may share an email or a home, so the name has to match too.
+fn is_same_person(a: Contact, b: Contact) -> Bool {
+  if unicode.name_key(a.name) != unicode.name_key(b.name) { return false }
+  if a.email is some(one) and b.email is some(other) {
+    return "{one}".equals_no_case_ascii("{other}")
+  }
+
+  address_key(a.address) == address_key(b.address)
+}
+
+// Its letters and digits, in one case. A mark that shows is part of its letter, as a vowel is in
+// Hindi.
+fn address_key(address: Str) -> Text {
+  var key = ""
+  for c in unicode.name_key(address).chars {
+    if unicode.is_word_char(c) and not unicode.is_default_ignorable(c) { key.push_char(c) }
+  }
+
+  key
 }

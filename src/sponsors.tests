@@ -1,4 +1,5 @@
 import email { Email }
+import tasks
 import server/scenarios { TestClient }
 import ./fieldwork { day, new_nest }
 import ./main { play }
@@ -98,6 +99,16 @@ test "two emails tell namesakes apart, but two blank addresses don't" {
     _ = add_at(sam, a1, Contact { name: "Cy Lowe" })
     expect add_at(sam, a1, Contact { name: "Cy Lowe" }) fails e
       and e.message.starts_with("Cy Lowe is already in the book")
+  })
+}
+
+test "of two people who enter one postal sponsor at once, only one succeeds" {
+  play(() => {
+    Cast { sam, a1, .. } = cast()
+    adding = Server.sponsors.add(Contact { name: "Di Marsh", address: "4 Quay St" }, a1, term())
+    staff = [sam, invited("sue", :supporter)]
+    replies = tasks.map_index(2, i => staff[i].post_call(adding))
+    expect replies.count(reply => reply.contains("is already in the book")) == 1
   })
 }
 
