@@ -1,5 +1,5 @@
-// What each rule in `State.rules` tests. Each compares the state before a change with the state
-// after it.
+// What each rule in `State.rules` tests or has to prove. Each compares the state before a change
+// with the state after it.
 import server/private_rows { Reader }
 import ./book { Letter, Record }
 import ./dates
@@ -72,4 +72,18 @@ pub fn no_removal_hides_a_loss(before: State, after: State) -> Bool {
   after.sponsorships.all_changes(before.sponsorships, ((sponsor_id, nest_id), _, now) => {
     now is not none or not untold.would_hide_loss(before, sponsor_id, nest_id, none)
   })
+}
+
+// A loss that stops counting as told is owed again, unless it's withdrawn or its sponsor is erased.
+pub spec fn losses_come_back(before: State, after: State) -> Bool {
+  every key: (Text, Text) {
+    if before.told.row(key) is not none
+        and after.told.row(key) is none
+        and after.sponsors.row(key.0) is not none
+        and after.events.row(key.1) is some(event)
+        and event.report.kind.is_loss
+        and event.withdrawal is none {
+      untold.is_untold_loss(after, key.0, key.1)
+    }
+  }
 }

@@ -83,6 +83,7 @@ pub State is saved_state.Stored {
       proved require if invariants.told_matches_letters(before) {
         invariants.told_matches_letters(after)
       }
+      proved require rules.losses_come_back(before, after)
     }
 
     tx.guard_rule(

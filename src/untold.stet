@@ -98,7 +98,7 @@ fn event_ids_at(db: State, sponsor_id: Text, nest_id: Text) -> List<Text> {
   })
 }
 
-spec fn is_untold_loss(db: State, sponsor_id: Text, event_id: Text) -> Bool {
+pub spec fn is_untold_loss(db: State, sponsor_id: Text, event_id: Text) -> Bool {
   is_untold(db, sponsor_id, event_id)
     and db.events.row(event_id) is some(event)
     and event.report.kind.is_loss

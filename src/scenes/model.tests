@@ -101,6 +101,45 @@ test "they match when a sponsorship changes under a letter and a correction" {
   ])
 }
 
+// A made-up run seldom undoes a letter about a loss that's no longer covered.
+fn bounce(change: Amendment) -> List<Work> {
+  [
+    :sponsor(:ada, :b2, :today),
+    :enter(:a1, :eggs_laid, :last_quarter),
+    :enter(:a1, :nest_lost, :last_quarter),
+    :tell_all(:ada),
+    :amend(:ada, :a1, change),
+    :undo(:ada, 0),
+  ]
+}
+
+test "they match whatever comes before or after such a bounce" (
+  first: [Work; 2],
+  change: Amendment,
+  rest: [Work; 8],
+) {
+  set_time_limit(5m)
+  play_both(first[..] + bounce(change) + rest[..])
+}
+
+test "they match for any two things that are done about a bounced loss" {
+  set_time_limit(5m)
+  next: List<Work> = [
+    :tell_one(:ada, 0),
+    :undo(:ada, 0),
+    :withdraw(0),
+    :amend(:ada, :a1, :redate(:yesterday)),
+    :amend(:ada, :a1, :redate(:today)),
+    :amend(:ada, :a1, :remove(false)),
+    :amend(:ada, :a1, :remove(true)),
+  ]
+
+  play_both(
+    bounce(:redate(:today))
+      + [next[each(0..next.size)], next[each(0..next.size)], :tell_one(:ada, 0), :undo(:ada, 0)]
+  )
+}
+
 // Ada and Bo both begin with nest a1.
 fn play_both(run: [Work]) {
   play(() => {
@@ -160,8 +199,9 @@ fn World.perform(edit self, work: Work) {
       edit sponsor = @sponsors[Int(who)]
       i = position(pick, sponsor.letters.size) else return
       undoing = Server.letters.undo(sponsor.id, sponsor.letters[i].id)
-      _ = agrees(not sponsor.letters[i].is_undone, () => @sam.send(undoing))
-      sponsor.letters[i].is_undone = true
+      if agrees(not sponsor.letters[i].is_undone, () => @sam.send(undoing)) {
+        sponsor.letters[i].undo(@log)
+      }
     }
     :sponsor(who, nest, age) => {
       pledge = @new_pledge(age)
@@ -221,13 +261,15 @@ fn World.amend(edit self, who: Who, nest: Nest, amendment: Amendment) {
       moved = Pledge { ..was, starts: @today - age.days }
       change = Edit.of(term_of(was), term_of(moved))
       redating = Server.amendments.correct_term(sponsor.id, seen.value.nest_id, change)
-      is_fair = moved.starts < moved.paid_until and losses.all(it => moved.takes_in(it))
+      leaves_out_loss = losses.any(it => was.takes_in(it) and not moved.takes_in(it))
+      is_fair = moved.starts < moved.paid_until and not leaves_out_loss
       if agrees(is_fair, () => { _ = @sam.send(redating) }) { sponsor.pledges[nest] = moved }
     }
     :remove(by_admin) => {
       staff = if by_admin { @admin } else { @sam }
       if agrees(by_admin or losses.is_empty(), () => staff.send(Server.amendments.remove(seen))) {
         _ = sponsor.pledges.swap_remove(nest)
+        for loss in losses { sponsor.let_off(loss) }
       }
     }
   }

@@ -28,8 +28,19 @@ pub fn Pledge.takes_in(self, entry: Entry) -> Bool {
   entry.day >= @starts - 90 and (entry.is_about_loss() or entry.step > @step)
 }
 
-// `told` and `corrected` both hold entries' ids.
-pub data Letter { id: Text, told: List<Text>, corrected: List<Text>, is_undone: Bool = false }
+// Each list holds entries' ids. `still_owed` is the losses that it had when it was undone.
+pub data Letter {
+  id: Text,
+  told: List<Text>,
+  corrected: List<Text>,
+  is_undone: Bool = false,
+  still_owed: List<Text> = [],
+}
+
+pub fn Letter.undo(edit self, log: [Entry]) {
+  @is_undone = true
+  @still_owed = log.filter(it => it.is_loss() and @told.has(it.id)).map(it => it.id)
+}
 
 pub data Sponsor { id: Text, pledges: Map<Nest, Pledge> = Map(), letters: List<Letter> = [] }
 
@@ -37,8 +48,18 @@ fn Sponsor.has_heard(self, entry: Entry) -> Bool {
   @letters.any(it => not it.is_undone and it.told.has(entry.id))
 }
 
+pub fn Sponsor.is_covered_for(self, entry: Entry) -> Bool {
+  @pledges.get(entry.nest) is some(pledge) and pledge.takes_in(entry)
+}
+
 fn Sponsor.is_new(self, entry: Entry) -> Bool {
-  not @has_heard(entry) and @pledges.get(entry.nest) is some(pledge) and pledge.takes_in(entry)
+  not @has_heard(entry)
+    and (@is_covered_for(entry) or @letters.any(it => it.still_owed.has(entry.id)))
+}
+
+// No letter that has been undone so far makes this entry owed any longer.
+pub fn Sponsor.let_off(edit self, entry: Entry) {
+  for edit letter in @letters { letter.still_owed.retain(id => id != entry.id) }
 }
 
 // They're owed a true entry that they haven't heard, or a correction to a false one that they have.
