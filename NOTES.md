@@ -8,7 +8,7 @@ The brief leaves these open. Each says what the app does today.
 3. **What if a loss is entered after a request was opened?** The request stays open, and is shown as on hold until they're told.
 4. **May a renewal be recorded while a loss is untold?** Yes, and with no request too. The sponsor has already paid, and only asking is held. The loss stays at the top of the list.
 5. **Is a correction owed a second time?** No. If the letter about a wrong entry is undone after its correction was told, and that entry is ticked again, the correction still stands. The page says to undo the correction if they've heard the entry since.
-6. **Should a bounced letter bring back a loss that their sponsorship no longer covers?** It doesn't. If supporter staff mark a loss as told, move the start past it or remove the sponsorship, and then undo the letter, a request can be opened though the sponsor never heard. The alternative is that a loss that was once theirs stays owed until an admin waives it.
+6. **Should a bounced letter bring back a loss that their sponsorship no longer covers?** Yes.
 7. **Is someone with no email address a duplicate if their name and postal address match?** Yes.
 8. **Does correcting an old entry make it news for a later sponsor?** Yes, if it's from the 90 days before their start, since its replacement is a late entry. The alternative is for a replacement of the same kind to count as entered when the original was.
 9. **Should any other bad news hold a renewal?** It doesn't. A death that's only in a field note holds nothing, and nor does taking back good news, such as that a chick fledged.
@@ -30,7 +30,7 @@ The brief leaves these open. Each says what the app does today.
 - A sponsor's story is in the order that things happened.
 - Everyone who has a loss to hear about is listed above everyone who hasn't.
 - An event is never rewritten or deleted, so "told" always means the words that were shown. A wrong one is withdrawn, and whoever was told of it is owed a correction, even if their sponsorship has since been ended, redated or removed.
-- Changing a sponsorship's dates or ending it never hides an untold loss. Only an admin can remove one that has an untold loss, as when the wrong nest was entered.
+- Changing a sponsorship's dates or ending it never hides an untold loss. Only an admin can remove one that has an untold loss, as when the wrong nest was entered. That clears all their untold losses at that nest, including any from an undone letter.
 - No event is dated in the future, and no two nests have the same code.
 
 ## Other rules
@@ -49,6 +49,6 @@ The brief leaves these open. Each says what the app does today.
 - Someone whose sponsorship has ended is still owed its news up to that day, by the latest date on Earth. If it's resumed, they're owed what they missed too.
 - Below those with a loss, the list has those who are owed a correction, and then the rest. Each group starts with the oldest news of its kind. A correction doesn't hold a renewal.
 - A draft letter has its corrections first, each with the wrong entry's note, and then the news in order.
-- Undoing a letter makes its news untold again, apart from events that their sponsorships no longer cover. The letter stays in their history, struck out.
+- Undoing a letter makes each loss in it untold again, unless that's withdrawn, whatever has happened to the sponsorship. Its other news only comes back if a sponsorship covers it. The letter stays in their history, struck out.
 - An entry that was withdrawn after someone wrote about it can still be ticked, and a correction is then owed, unless they've already had it.
 - News that arrives while a story is open, or comes back because its letter was undone, is unticked and marked as new. The button that ticks all leaves it out.

@@ -40,7 +40,7 @@ These are proved of the server, for calls that don't panic, and take Stet's stor
 **The hold**
 - No mutation opens a renewal request while a loss that any of that sponsor's sponsorships covers is untold. Someone who is in the book twice counts as two sponsors. The search for such a loss misses none, and finds none that isn't there. That a request is accepted otherwise is only tested.
 - While a loss is untold, none of that sponsor's nests is described to their page or to the board as ready to ask, or as asked with no hold. None is described as held otherwise. Their page gets all their nests, but which ones the board gets is only tested.
-- Changing a sponsorship's dates, or ending it, never hides a loss that's untold at the time. One whose letter is undone afterward may not come back, which is NOTES.md's sixth question.
+- Changing a sponsorship's dates, or ending it, never hides a loss that's untold at the time.
 
 **The log, and privacy**
 - An entry that's accepted is in its nest's log as it was typed. Withdrawing one touches no other, and correcting one always leaves its replacement at the same nest. That a fair entry is accepted is only tested.

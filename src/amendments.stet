@@ -50,15 +50,27 @@ export mutation correct_term(
 
 // For a nest that was never theirs.
 export mutation remove(user: User, edit db: State, edit tx: Tx, seen: Seen<Standing>) {
+  // It clears what's untold at that nest for that sponsor, and nothing else.
+  claim if succeeds {
+    every key: (Text, Text) {
+      is_cleared =
+        key.0 == seen.value.sponsor_id and db.events.row(key.1)?.nest_id == seen.value.nest_id
+      untold.is_untold(db, key.0, key.1)
+        == (untold.is_untold(old db, key.0, key.1) and not is_cleared)
+    }
+  }
+
   Standing { sponsor_id, nest_id, .. } = seen.value
   _ = sponsorships.as_seen(db, user, seen)
-  if untold.would_hide_loss(db, sponsor_id, nest_id, none) and not access.may(tx.role, :erase) {
+  losses = untold.losses_at(db, sponsor_id, nest_id)
+  if not losses.is_empty() and not access.may(tx.role, :erase) {
     fail calls.forbidden(
       "They haven't been told of a loss at this nest, so only an admin can remove it."
     )
   }
 
   db.sponsorships.remove((sponsor_id, nest_id))
+  for id in losses { db.bounced.remove((sponsor_id, id)) }
   _ = history.add(edit db, edit tx, sponsor_id, :sponsorship(nest_id, :removed))
 }
 
@@ -71,6 +83,7 @@ export mutation erase_sponsor(user: User, edit db: State, id: Text) {
         db.sponsorships.row((id, other)) is none
           and db.history.row((id, other)) is none
           and db.told.row((id, other)) is none
+          and db.bounced.row((id, other)) is none
       })
   }
 
@@ -81,6 +94,7 @@ export mutation erase_sponsor(user: User, edit db: State, id: Text) {
       db.sponsorships.row(key) == (old db).sponsorships.row(key)
         and identical(db.history.row(key), (old db).history.row(key))
         and db.told.row(key) == (old db).told.row(key)
+        and db.bounced.row(key) == (old db).bounced.row(key)
     }
   }
 
@@ -89,4 +103,5 @@ export mutation erase_sponsor(user: User, edit db: State, id: Text) {
   _ = db.sponsorships.remove_range(:under(id))
   _ = db.history.remove_range(:under(id))
   _ = db.told.remove_range(:under(id))
+  _ = db.bounced.remove_range(:under(id))
 }

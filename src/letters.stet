@@ -113,7 +113,7 @@ fn news_to_cover(db: State, user: User, sponsor_id: Text, ticked: [Text]) -> Lis
 }
 
 // For a letter that bounced, or a tick that was a slip. Its news becomes untold again, and it stays
-// in the history.
+// in the history. Its losses are owed even if no sponsorship covers them now.
 export mutation undo(user: User, edit db: State, sponsor_id: Text, letter_id: Text) {
   spec line = (old db).history.row((sponsor_id, letter_id))
   claim succeeds
@@ -124,6 +124,18 @@ export mutation undo(user: User, edit db: State, sponsor_id: Text, letter_id: Te
     every key: (Text, Text) {
       db.told.row(key)
         == if key.0 == sponsor_id and tells(line, key.1) { none } else { (old db).told.row(key) }
+    }
+  }
+
+  // Just its losses are owed without a sponsorship, and not those that are withdrawn.
+  claim if succeeds {
+    every key: (Text, Text) {
+      db.bounced.row(key)
+        == if key.0 == sponsor_id and tells(line, key.1) and untold.is_standing_loss(db, key.1) {
+          letter_id
+        } else {
+          (old db).bounced.row(key)
+        }
     }
   }
 
@@ -154,6 +166,11 @@ export mutation undo(user: User, edit db: State, sponsor_id: Text, letter_id: Te
     }
 
     db.told.remove((sponsor_id, item.id))
+    if db.events.get(item.id) is some(event)
+        and event.report.kind.is_loss
+        and event.withdrawal is none {
+      db.bounced.put((sponsor_id, item.id), letter_id)
+    }
   }
 
   record.act = :letter(Letter { ..letter, undone_by: account.name_of(db, user.id) })

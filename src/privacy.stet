@@ -1,7 +1,7 @@
 // Proves that the sponsorship book makes no difference to field staff. Nothing calls this code.
 //
-// Private rows wouldn't do that for `sponsorships` or `told`, since their secret is in their keys
-// and their number, which any code can read.
+// Private rows wouldn't do that for `sponsorships`, `told` or `bounced`, since their secret is in
+// their keys and their number, which any code can read.
 import calls { CallError, Edit }
 import error
 import server/backend { Tx, User }

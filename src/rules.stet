@@ -17,6 +17,7 @@ pub fn book_is_unchanged(before: State, after: State) -> Bool {
     and after.sponsorships.all_changes(before.sponsorships, (_, _, _) => false)
     and after.history.all_changes(before.history, (_, _, _) => false)
     and after.told.all_changes(before.told, (_, _, _) => false)
+    and after.bounced.all_changes(before.bounced, (_, _, _) => false)
 }
 
 // All that can happen to an event is to be withdrawn, once.
@@ -64,14 +65,19 @@ pub fn losses_come_before_requests(before: State, after: State) -> Bool {
 
 pub fn no_change_hides_a_loss(before: State, after: State) -> Bool {
   after.sponsorships.all_changes(before.sponsorships, ((sponsor_id, nest_id), _, now) => {
-    now is none or not untold.would_hide_loss(before, sponsor_id, nest_id, now)
+    changed = now else return true
+    not untold.would_hide_loss(before, sponsor_id, nest_id, changed)
   })
 }
 
 pub fn no_removal_hides_a_loss(before: State, after: State) -> Bool {
   after.sponsorships.all_changes(before.sponsorships, ((sponsor_id, nest_id), _, now) => {
-    now is not none or not untold.would_hide_loss(before, sponsor_id, nest_id, none)
+    now is not none or untold.losses_at(before, sponsor_id, nest_id).is_empty()
   })
+}
+
+pub fn bounced_losses_are_kept(before: State, after: State) -> Bool {
+  after.bounced.all_changes(before.bounced, (_, _, now) => now is not none)
 }
 
 // A loss that stops counting as told is owed again, unless it's withdrawn or its sponsor is erased.
@@ -80,9 +86,7 @@ pub spec fn losses_come_back(before: State, after: State) -> Bool {
     if before.told.row(key) is not none
         and after.told.row(key) is none
         and after.sponsors.row(key.0) is not none
-        and after.events.row(key.1) is some(event)
-        and event.report.kind.is_loss
-        and event.withdrawal is none {
+        and untold.is_standing_loss(after, key.1) {
       untold.is_untold_loss(after, key.0, key.1)
     }
   }

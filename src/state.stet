@@ -21,6 +21,10 @@ pub type State {
 
   // The id of the letter that told a sponsor of an event or a withdrawal, by those two ids.
   pub told: store.Table<(Text, Text), Text> = store.Table(),
+
+  // The id of the last undone letter that had a loss, by sponsor and event. The loss is then their
+  // news even if no sponsorship covers it. The row stays once it's told or withdrawn.
+  pub bounced: store.Table<(Text, Text), Text> = store.Table(),
 }
 
 pub State is store.Tables
@@ -47,7 +51,16 @@ pub State is saved_state.Stored {
   // saved.
   fn rules(before: State, after: State, edit tx: saved_state.Tx) {
     // A new table won't compile until it's listed here, which is the time to give it a rule.
-    State { names, nests: _, events: _, sponsors, sponsorships: _, history: _, told: _ } = after
+    State {
+      names,
+      nests: _,
+      events: _,
+      sponsors,
+      sponsorships: _,
+      history: _,
+      told: _,
+      bounced: _,
+    } = after
 
     kept_hold = tx.keeps_rule(
       "nobody is asked to renew while a loss is untold",
@@ -83,6 +96,7 @@ pub State is saved_state.Stored {
       proved require if invariants.told_matches_letters(before) {
         invariants.told_matches_letters(after)
       }
+
       proved require rules.losses_come_back(before, after)
     }
 
@@ -104,6 +118,10 @@ pub State is saved_state.Stored {
     tx.guard_rule(
       "only an admin removes a sponsorship with an untold loss",
       access.may(tx.role, :erase) or rules.no_removal_hides_a_loss(before, after),
+    )
+    tx.guard_rule(
+      "only an admin clears a loss from an undone letter",
+      access.may(tx.role, :erase) or rules.bounced_losses_are_kept(before, after),
     )
     tx.guard_rule(
       "only an admin erases a sponsor",

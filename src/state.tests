@@ -51,6 +51,7 @@ fn sample_state() -> State {
   tell_ada(edit sample, "first", news_of(sample, "egg"))
   bounced = letter_about(news_of(sample, "loss"), undone_by: "Sam")
   sample.history.insert(("ada", "bounced"), bounced)
+  sample.bounced.insert(("ada", "loss"), "bounced")
   sample
 }
 
@@ -123,6 +124,7 @@ test "only supporter staff and admins change the book" {
   expect broken_by(:field, db => db.sponsors.put("ada", renamed)) == rule
   expect broken_by(:field, db => db.sponsorships.remove(("ada", "a1"))) == rule
   expect broken_by(:field, db => db.told.put(("ada", "loss"), "first")) == rule
+  expect broken_by(:field, db => db.bounced.put(("bo", "loss"), "first")) == rule
   expect broken_by(
     :field,
     db => db.history.put(("ada", "second"), letter_about(news_of(db, "loss"))),
@@ -159,6 +161,12 @@ test "only an admin erases a sponsor, or removes a sponsorship with an untold lo
   expect broken_by(:supporter, db => db.sponsorships.remove(("ada", "a1")))
     == "only an admin removes a sponsorship with an untold loss"
   expect broken_by(:supporter, db => db.sponsors.remove("ada")) == "only an admin erases a sponsor"
+}
+
+test "only an admin clears a loss from an undone letter" {
+  expect broken_by(:admin, db => db.bounced.remove(("ada", "loss"))) is none
+  expect broken_by(:supporter, db => db.bounced.remove(("ada", "loss")))
+    == "only an admin clears a loss from an undone letter"
 }
 
 test "nothing is told without a letter that covered it and wasn't undone" {

@@ -81,23 +81,21 @@ pub fn withdrawn(db: State, user: User, sponsor_id: Text) -> List<News> {
     every item in result { is_withdrawn_news(db, sponsor_id, item) }
   }
 
-  ids_at_their_nests(db, user, sponsor_id)
-    .filter(id => {
-      db.events.get(id) is some(event)
-        and event.withdrawal is not none
-        and not db.told.has((sponsor_id, id))
-        and db.sponsorships.get((sponsor_id, event.nest_id)) is some(sponsorship)
-        and untold.covers(sponsorship, event)
-    })
+  covered = ids_at_their_nests(db, user, sponsor_id).filter(id => {
+    db.events.get(id) is some(event)
+      and db.sponsorships.get((sponsor_id, event.nest_id)) is some(sponsorship)
+      and untold.covers(sponsorship, event)
+  })
+
+  (covered + untold.bounced_ids(db, sponsor_id))
+    .filter(id => db.events.get(id)?.withdrawal is not none and not db.told.has((sponsor_id, id)))
     .map(id => news_of(db, id))
 }
 
 spec fn is_withdrawn_news(db: State, sponsor_id: Text, item: News) -> Bool {
   as_logged(db, item.id) == item
-    and db.events.row(item.id) is some(event)
-    and event.withdrawal is not none
-    and db.sponsorships.row((sponsor_id, event.nest_id)) is some(sponsorship)
-    and untold.is_within(sponsorship, event)
+    and db.events.row(item.id)?.withdrawal is not none
+    and untold.is_theirs(db, sponsor_id, item.id)
 }
 
 pub spec fn can_be_ticked(db: State, sponsor_id: Text, item: News) -> Bool {

@@ -53,17 +53,40 @@ pub fn covers(sponsorship: Sponsorship, event: Event) -> Bool {
   event.report.kind.is_loss or event.entered.at > sponsorship.entered_at
 }
 
+pub spec fn is_covered(db: State, sponsor_id: Text, event_id: Text) -> Bool {
+  db.events.row(event_id) is some(event)
+    and db.sponsorships.row((sponsor_id, event.nest_id)) is some(sponsorship)
+    and is_within(sponsorship, event)
+}
+
+// A loss from a letter that was undone is their news, whatever has happened to the sponsorship.
+pub spec fn is_theirs(db: State, sponsor_id: Text, event_id: Text) -> Bool {
+  is_covered(db, sponsor_id, event_id)
+    or (db.bounced.row((sponsor_id, event_id)) is not none
+      and db.events.row(event_id) is some(event)
+      and event.report.kind.is_loss)
+}
+
 pub spec fn is_untold(db: State, sponsor_id: Text, event_id: Text) -> Bool {
   db.events.row(event_id) is some(event)
     and event.withdrawal is none
-    and db.sponsorships.row((sponsor_id, event.nest_id)) is some(sponsorship)
-    and is_within(sponsorship, event)
+    and is_theirs(db, sponsor_id, event_id)
     and db.told.row((sponsor_id, event_id)) is none
 }
 
-// The ids of the untold events at all of a sponsor's nests.
+// The ids of all a sponsor's untold events.
 pub fn event_ids(db: State, sponsor_id: Text) -> List<Text> {
   claim every id: Text { result.has(id) == is_untold(db, sponsor_id, id) }
+  claim result.all_distinct(id => id)
+
+  covered_ids(db, sponsor_id) + uncovered_ids(db, sponsor_id)
+}
+
+fn covered_ids(db: State, sponsor_id: Text) -> List<Text> {
+  claim every id: Text {
+    result.has(id) == (is_untold(db, sponsor_id, id) and is_covered(db, sponsor_id, id))
+  }
+
   claim result.all_distinct(id => id)
 
   keys = db.sponsorships.all().under(sponsor_id).keys()
@@ -73,20 +96,24 @@ pub fn event_ids(db: State, sponsor_id: Text) -> List<Text> {
     invariant every id: Text {
       ids.has(id)
         == (is_untold(db, sponsor_id, id)
+          and is_covered(db, sponsor_id, id)
           and db.events.row(id) is some(event)
           and keys[..done].has((sponsor_id, event.nest_id)))
     }
 
-    ids.append(event_ids_at(db, sponsor_id, key.1))
+    ids.append(covered_ids_at(db, sponsor_id, key.1))
   }
 
   ids
 }
 
-fn event_ids_at(db: State, sponsor_id: Text, nest_id: Text) -> List<Text> {
+fn covered_ids_at(db: State, sponsor_id: Text, nest_id: Text) -> List<Text> {
   claim result.all_distinct(id => id)
   claim every id: Text {
-    result.has(id) == (is_untold(db, sponsor_id, id) and db.events.row(id)?.nest_id == nest_id)
+    result.has(id)
+      == (is_untold(db, sponsor_id, id)
+        and is_covered(db, sponsor_id, id)
+        and db.events.row(id)?.nest_id == nest_id)
   }
 
   sponsorship = db.sponsorships.get((sponsor_id, nest_id)) else return []
@@ -98,10 +125,44 @@ fn event_ids_at(db: State, sponsor_id: Text, nest_id: Text) -> List<Text> {
   })
 }
 
+// The losses that are untold only because a letter was undone.
+fn uncovered_ids(db: State, sponsor_id: Text) -> List<Text> {
+  claim every id: Text {
+    result.has(id) == (is_untold(db, sponsor_id, id) and not is_covered(db, sponsor_id, id))
+  }
+
+  claim result.all_distinct(id => id)
+
+  bounced_ids(db, sponsor_id).filter(id => {
+    not db.told.has((sponsor_id, id)) and db.events.get(id)?.withdrawal is none
+  })
+}
+
+// The losses that are theirs only because a letter was undone, even if since told or withdrawn.
+pub fn bounced_ids(db: State, sponsor_id: Text) -> List<Text> {
+  claim every id: Text {
+    result.has(id) == (is_theirs(db, sponsor_id, id) and not is_covered(db, sponsor_id, id))
+  }
+
+  claim result.all_distinct(id => id)
+
+  keys = db.bounced.all().under(sponsor_id).keys()
+  ids = keys.map(key => key.1)
+  prove every id: Text { ids.has(id) == keys.has((sponsor_id, id)) }
+  prove ids.all_distinct(id => id)
+  ids.filter(id => {
+    db.events.get(id) is some(event)
+      and event.report.kind.is_loss
+      and not (db.sponsorships.get((sponsor_id, event.nest_id)) is some(it) and covers(it, event))
+  })
+}
+
+pub spec fn is_standing_loss(db: State, event_id: Text) -> Bool {
+  db.events.row(event_id) is some(event) and event.report.kind.is_loss and event.withdrawal is none
+}
+
 pub spec fn is_untold_loss(db: State, sponsor_id: Text, event_id: Text) -> Bool {
-  is_untold(db, sponsor_id, event_id)
-    and db.events.row(event_id) is some(event)
-    and event.report.kind.is_loss
+  is_untold(db, sponsor_id, event_id) and is_standing_loss(db, event_id)
 }
 
 pub fn has_loss(db: State, sponsor_id: Text) -> Bool {
@@ -111,21 +172,27 @@ pub fn has_loss(db: State, sponsor_id: Text) -> Bool {
     .any(id => db.events.get(id) is some(event) and event.report.kind.is_loss)
 }
 
-// Whether an untold loss would stop being news if this sponsorship were changed, or with none,
-// removed.
-pub fn would_hide_loss(db: State, sponsor_id: Text, nest_id: Text, changed: Sponsorship?) -> Bool {
-  claim result == (any id: Text {
-    is_untold_loss(db, sponsor_id, id)
-      and db.events.row(id) is some(event)
-      and event.nest_id == nest_id
-      and not (changed is some(kept) and is_within(kept, event))
-  })
+pub fn losses_at(db: State, sponsor_id: Text, nest_id: Text) -> List<Text> {
+  claim every id: Text {
+    result.has(id) == (is_untold_loss(db, sponsor_id, id) and db.events.row(id)?.nest_id == nest_id)
+  }
 
-  event_ids_at(db, sponsor_id, nest_id).any(id => {
-    db.events.get(id) is some(event) and event.report.kind.is_loss and leaves_out(changed, event)
+  (covered_ids_at(db, sponsor_id, nest_id) + uncovered_ids(db, sponsor_id)).filter(id => {
+    db.events.get(id) is some(event) and event.nest_id == nest_id and event.report.kind.is_loss
   })
 }
 
-fn leaves_out(sponsorship: Sponsorship?, event: Event) -> Bool {
-  not (sponsorship is some(kept) and covers(kept, event))
+// Whether this sponsorship covers an untold loss that it wouldn't if it were changed.
+pub fn would_hide_loss(db: State, sponsor_id: Text, nest_id: Text, changed: Sponsorship) -> Bool {
+  claim result == (any id: Text {
+    is_untold_loss(db, sponsor_id, id)
+      and is_covered(db, sponsor_id, id)
+      and db.events.row(id) is some(event)
+      and event.nest_id == nest_id
+      and not is_within(changed, event)
+  })
+
+  covered_ids_at(db, sponsor_id, nest_id).any(id => {
+    db.events.get(id) is some(event) and event.report.kind.is_loss and not covers(changed, event)
+  })
 }

@@ -1,8 +1,9 @@
 // A letter about a loss is undone after its sponsorship has changed.
 import calls { Edit, Seen }
 import server/scenarios { TestClient, kill, start }
+import ../account { signed_in }
 import ../amendments
-import ../fieldwork { new_event, new_nest }
+import ../fieldwork { day, new_event, new_nest }
 import ../history
 import ../letters { tell, to_hear }
 import ../main { play }
@@ -69,5 +70,34 @@ test "a bounced letter's loss comes back alone, and holds every renewal until it
     for nest_id in theirs { office.expect_held(nest_id) }
     tell(sam, flo, [loss])
     for nest_id in theirs { office.ask(nest_id) }
+  })
+}
+
+test "a bounced loss stays owed through other changes, and only an admin's removal clears it" {
+  play(() => {
+    office = after_a_bounce(:redate)
+    Office { sam, b1, b2, flo, .. } = office
+    sam.send(Server.renewals.record(office.seen(b1), day("2028-02-01"), ""))
+    sam.send(Server.amendments.end(office.seen(b1), ""))
+    removing = Server.amendments.remove(office.seen(b1))
+    expect sam.send(removing) fails e and e.message.contains("only an admin")
+    office.expect_held(b2)
+
+    signed_in("admin").send(removing)
+    expect to_hear(sam, flo).is_empty()
+    office.ask(b2)
+  })
+}
+
+test "a bounced loss that's withdrawn isn't owed, but can be ticked if someone had written again" {
+  play(() => {
+    office = after_a_bounce(:remove)
+    Office { fay, sam, b2, flo, loss, .. } = office
+    fay.send(Server.fieldwork.withdraw(loss, "It was B7"))
+    expect to_hear(sam, flo).is_empty()
+    office.ask(b2)
+
+    tell(sam, flo, [loss])
+    expect to_hear(sam, flo) == ["Correction to “Nest lost”"]
   })
 }
