@@ -19,7 +19,7 @@ The brief leaves these open. Each says what the app does today.
 | See nests and their events | yes | yes | yes |
 | Add and edit nests, and enter, correct and withdraw events | yes | no | yes |
 | See and change sponsors, what they've been told, and renewals | no | yes | yes |
-| Erase a sponsor | no | no | yes |
+| Waive a loss, and erase a sponsor | no | no | yes |
 | Invite people, give roles and disable accounts | no | no | yes |
 
 - Nobody gets in without an invitation. Sponsors have no accounts, and the app never writes to them.
@@ -50,5 +50,7 @@ The brief leaves these open. Each says what the app does today.
 - Below those with a loss, the list has those who are owed a correction, and then the rest. Each group starts with the oldest news of its kind. A correction doesn't hold a renewal.
 - A draft letter has its corrections first, each with the wrong entry's note, and then the news in order.
 - Undoing a letter makes each loss in it untold again, unless that's withdrawn, whatever has happened to the sponsorship. Its other news only comes back if a sponsorship covers it. The letter stays in their history, struck out.
+- An admin can waive a loss that came back in that way, for that sponsor, unless one of their sponsorships covers it. That takes a reason of up to 1,000 characters, and their history shows who waived what, and why.
+- Waived isn't told. No correction is owed if the loss is later withdrawn, and it's untold again if a sponsorship comes to cover it.
 - An entry that was withdrawn after someone wrote about it can still be ticked, and a correction is then owed, unless they've already had it.
 - News that arrives while a story is open, or comes back because its letter was undone, is unticked and marked as new. The button that ticks all leaves it out.

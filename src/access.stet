@@ -8,7 +8,7 @@ import ./book { Contact, office, Record, Sponsorship }
 import ./log { Event, NestDetails }
 import ./state { State }
 
-pub type Action = read_log | write_log | keep_book | erase | manage_team
+pub type Action = read_log | write_log | keep_book | waive | erase | manage_team
 
 // The first row that matches wins.
 table role_may(role: Role, action: Action) -> Bool {
@@ -23,6 +23,7 @@ table refusal(action: Action) -> Str {
   :read_log    => "Only the team can read the nest log."
   :write_log   => "Only field staff can change the nest log."
   :keep_book   => "Only supporter staff can see sponsors."
+  :waive       => "Only an admin can waive a loss."
   :erase       => "Only an admin can erase a sponsor."
   :manage_team => "Only an admin can manage the team."
 }

@@ -13,6 +13,7 @@ import ./people { id_of, invited }
 import ./renewals { ask, seen_now }
 import ./sponsors { cast, Cast, new_sponsor, term }
 import ./sponsorships { Standing }
+import ./history
 
 // The whole team works on one book, so every route is shared, and what matters is `refused`. The
 // test finds each export by itself.
@@ -37,6 +38,7 @@ test "only admins can tell what a colleague's email address is" with scenarios {
 
     for outsider in [copy bo, anonymous()] {
       _ = outsider.post_call(Server.letters.mark_told("a guess", [laid], :email, ""))
+      _ = outsider.post_call(Server.amendments.waive("a guess", laid, "A guess"))
     }
 
     _ = bo.send(Server.fieldwork.correct(laid, found(:eggs_laid, "2027-02-01", 2), "Both"))
@@ -56,6 +58,7 @@ test "nothing that field staff read or do shows that a nest has a sponsor" with 
     for outsider in [copy fay, anonymous()] {
       guess_at_sponsorship(outsider, ada, a1)
       _ = outsider.post_call(Server.letters.mark_told(ada, [loss], :email, ""))
+      _ = outsider.post_call(Server.amendments.waive(ada, loss, "A guess"))
     }
 
     _ = fay.send(Server.fieldwork.correct(loss, found(:eggs_lost, "2027-02-01"), "One is left"))
@@ -84,6 +87,7 @@ test "field staff can't tell who was told, is owed a correction or was asked to 
       expect to_hear(sam, ada) == ["Correction to “1 chick hatched”"]
       ask(sam, ada)
       sam.send(Server.amendments.end(seen_now(sam, new_sponsor(sam, "Bo", b2)), ""))
+      add_with_bounced_loss(sam, "Cy", a1)
       reply
     })
 
@@ -91,12 +95,22 @@ test "field staff can't tell who was told, is owed a correction or was asked to 
     guess_at_sponsorship(fay, ada, a1)
     for id in told {
       _ = fay.post_call(Server.letters.mark_told(ada, [id], :email, ""))
+      _ = fay.post_call(Server.amendments.waive(ada, id, "A guess"))
     }
 
     fay.send(Server.fieldwork.withdraw(told[2], "It was a stone"))
     _ = fay.send(Server.fieldwork.correct(told[3], found(:chicks_lost, "2027-02-01", 2), "Both"))
     for nest_id in [a1, b2] { _ = new_event(fay, nest_id, :nest_lost, "2027-02-02") }
   })
+}
+
+// Adds a sponsor who is owed this nest's losses only because their letter was undone.
+fn add_with_bounced_loss(staff: TestClient, name: Str, nest_id: Str) {
+  id = new_sponsor(staff, name, nest_id)
+  tell(staff, id, staff.send(Server.letters.story_for(id)).untold.map(item => item.id))
+  undoing = Server.letters.undo(id, staff.send(Server.history.of_sponsor(id))[0].id)
+  staff.send(Server.amendments.remove(seen_now(staff, id)))
+  staff.send(undoing)
 }
 
 // two_worlds tries every route by itself, but can't make up arguments that suit these.

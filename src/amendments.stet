@@ -1,14 +1,15 @@
-// Ending a sponsorship, and putting right one that was entered wrongly. None of these is a way
-// around the hold on renewals.
+// Ending a sponsorship, and putting right one that was entered wrongly. None of these gives
+// supporter staff a way around the hold on renewals.
 import calls { Edit, Seen }
 import server/backend { Tx, User }
 import ../share/events { Note }
 import ../share/roles { Role }
 import ./access
-import ./book { Sponsorship, Term }
+import ./book { Record, record_in, Sponsorship, Term }
 import ./history
 import ./sponsorships { Standing }
-import ./state { State }
+import ./state { stamp, State }
+import ./story
 import ./untold
 
 // What has already happened at the nest is still theirs to hear.
@@ -70,8 +71,71 @@ export mutation remove(user: User, edit db: State, edit tx: Tx, seen: Seen<Stand
   }
 
   db.sponsorships.remove((sponsor_id, nest_id))
-  for id in losses { db.bounced.remove((sponsor_id, id)) }
+  for done, id in losses {
+    invariant every key: (Text, Text) {
+      db.bounced.row(key)
+        == if key.0 == sponsor_id and losses[..done].has(key.1) {
+          none
+        } else {
+          (old db).bounced.row(key)
+        }
+    }
+
+    db.bounced.remove((sponsor_id, id))
+  }
+
   _ = history.add(edit db, edit tx, sponsor_id, :sponsorship(nest_id, :removed))
+}
+
+pub type WaiverReason = Text
+  where not it.is_blank() and it.char_count() <= 1_000, "Say why, in up to 1,000 characters."
+
+// For a loss that came back with an undone letter, though the nest may never have been theirs.
+export mutation waive(
+  user: User,
+  edit db: State,
+  edit tx: Tx,
+  sponsor_id: Text,
+  event_id: Text,
+  reason: WaiverReason,
+) {
+  claim succeeds
+    == (user.role >= Role.admin.rank
+      and (old db).sponsors.row(sponsor_id) is not none
+      and untold.is_untold_loss(old db, sponsor_id, event_id)
+      and not untold.is_covered(old db, sponsor_id, event_id))
+
+  // It lets just that sponsor off just that loss, and marks nothing as told.
+  claim if succeeds {
+    every key: (Text, Text) {
+      untold.is_untold(db, key.0, key.1)
+        == (untold.is_untold(old db, key.0, key.1) and key != (sponsor_id, event_id))
+    }
+  }
+
+  claim identical(db.told, (old db).told)
+
+  // Their history says who waived what, and why.
+  claim if succeeds {
+    story.as_logged(db, event_id) is some(loss)
+      and (any id: Text {
+        record_in(db.history.row((sponsor_id, id)))
+          == Record { act: :waiver(loss), note: reason, stamp: stamp(tx) }
+      })
+  }
+
+  access.permit(user, :waive)
+  name = access.sponsor(db, user, sponsor_id).name
+  if not untold.event_ids(db, sponsor_id).has(event_id) {
+    fail calls.invalid("{name} isn't owed that now, so there's nothing to waive.")
+  }
+
+  if not untold.uncovered_ids(db, sponsor_id).has(event_id) {
+    fail calls.invalid("One of {name}'s sponsorships covers that, so it can't be waived.")
+  }
+
+  db.bounced.remove((sponsor_id, event_id))
+  _ = history.add(edit db, edit tx, sponsor_id, :waiver(story.news_of(db, event_id)), reason)
 }
 
 // For someone who has asked to be forgotten.

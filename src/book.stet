@@ -37,7 +37,8 @@ pub type Step =
 // `covered` is the news as it was shown when it was ticked, and `undone_by` is a name.
 pub data Letter { channel: Channel, covered: List<News>, undone_by: Text? = none }
 
-pub type Act = letter(Letter) | sponsorship(nest_id: Text, step: Step)
+// A waiver's reason is its record's note.
+pub type Act = letter(Letter) | sponsorship(nest_id: Text, step: Step) | waiver(loss: News)
 
 // One line of a sponsor's history.
 pub data Record { act: Act, note: Note, stamp: Stamp }

@@ -14,7 +14,7 @@ pub fn add(edit db: State, edit tx: Tx, sponsor_id: Str, act: Act, note: Note = 
   id
 }
 
-// `nest_code` is empty for a letter, whose news has its own.
+// `nest_code` is empty for a letter or a waiver, whose news has its own.
 pub data Line { key id: Text, act: Act, nest_code: Text, note: Text, by: Text, at: Moment }
 
 // Gives the newest first.

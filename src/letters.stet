@@ -165,6 +165,17 @@ export mutation undo(user: User, edit db: State, sponsor_id: Text, letter_id: Te
         }
     }
 
+    invariant every key: (Text, Text) {
+      db.bounced.row(key)
+        == if key.0 == sponsor_id
+            and letter.covered[..done].any(it => it.id == key.1)
+            and untold.is_standing_loss(db, key.1) {
+              letter_id
+            } else {
+              (old db).bounced.row(key)
+            }
+    }
+
     db.told.remove((sponsor_id, item.id))
     if db.events.get(item.id) is some(event)
         and event.report.kind.is_loss

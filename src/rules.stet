@@ -91,3 +91,14 @@ pub spec fn losses_come_back(before: State, after: State) -> Bool {
     }
   }
 }
+
+// A loss that's owed stays owed until it's told or withdrawn.
+pub spec fn losses_stay_owed(before: State, after: State) -> Bool {
+  every key: (Text, Text) {
+    if untold.is_untold_loss(before, key.0, key.1) {
+      untold.is_untold_loss(after, key.0, key.1)
+        or after.told.row(key) is not none
+        or after.events.row(key.1)?.withdrawal is not none
+    }
+  }
+}

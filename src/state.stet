@@ -121,13 +121,20 @@ pub State is saved_state.Stored {
     )
     tx.guard_rule(
       "only an admin clears a loss from an undone letter",
-      access.may(tx.role, :erase) or rules.bounced_losses_are_kept(before, after),
+      access.may(tx.role, :waive) or rules.bounced_losses_are_kept(before, after),
     )
     tx.guard_rule(
       "only an admin erases a sponsor",
       access.may(tx.role, :erase)
         or sponsors.all_changes(before.sponsors, (_, _, now) => now is not none),
     )
+
+    // A proof doesn't know that the user's role is `tx.role`, so this leans on the guards above.
+    if not tx.skips_proof {
+      proved require if tx.broken_rule is none and tx.role < Role.admin.rank {
+        rules.losses_stay_owed(before, after)
+      }
+    }
   }
 
   // This runs after every change too, and on all the rows when a new release starts.

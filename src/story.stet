@@ -16,7 +16,7 @@ pub spec fn owed_about(db: State, sponsor_id: Text, event_id: Text) -> News? {
   News { ..item, id: withdrawal.id, correction: withdrawal.reason }
 }
 
-spec fn as_logged(db: State, id: Text) -> News? {
+pub spec fn as_logged(db: State, id: Text) -> News? {
   event = try db.events.row(id)
   nest = try db.nests.row(event.nest_id)
   News { id, nest_code: nest.details.code, report: event.report }
@@ -133,7 +133,7 @@ fn ids_at_their_nests(db: State, user: User, sponsor_id: Str) -> List<Text> {
     .flat_map(((nest_id, _)) => db.events.all_with_key(it => it.nest, nest_id).keys())
 }
 
-fn news_of(db: State, id: Text) -> News {
+pub fn news_of(db: State, id: Text) -> News {
   claim as_logged(db, id) == result
 
   event = db.events.get(id) else panic("an event is never deleted")

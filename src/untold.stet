@@ -125,8 +125,8 @@ fn covered_ids_at(db: State, sponsor_id: Text, nest_id: Text) -> List<Text> {
   })
 }
 
-// The losses that are untold only because a letter was undone.
-fn uncovered_ids(db: State, sponsor_id: Text) -> List<Text> {
+// The losses that are untold only because a letter was undone. An admin can waive these.
+pub fn uncovered_ids(db: State, sponsor_id: Text) -> List<Text> {
   claim every id: Text {
     result.has(id) == (is_untold(db, sponsor_id, id) and not is_covered(db, sponsor_id, id))
   }

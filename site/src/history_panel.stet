@@ -2,6 +2,7 @@
 import icons { Icon }
 import locale
 import widgets/dialog
+import ../../share/news { News }
 import ../../src/book { Letter, Step, Term }
 import ../../src/history { Line }
 import ../../src/letters
@@ -14,6 +15,7 @@ pub view HistoryPanel(sponsor_id: Str, lines: List<Line>) {
         match line.act {
           :letter(letter) => <LetterRow sponsor_id={sponsor_id} line={line} letter={letter}/>
           :sponsorship(_, step) => <StepRow line={line} step={step}/>
+          :waiver(loss) => <WaiverRow line={line} loss={loss}/>
         }
       }
     </ol>
@@ -36,11 +38,7 @@ view LetterRow(sponsor_id: Str, line: Line, letter: Letter) {
     <span class="mark"><Icon name={icons.mail_check}/></span>
     <div class="words">
       if letter.undone_by is none { <strong>{@title}</strong> } else { <del>{@title}</del> }
-      for item in letter.covered {
-        <span>
-          "{item.headline()} at {item.nest_code} " <time>{locale.date(item.report.date)}</time>
-        </span>
-      }
+      for item in letter.covered { <NewsLine item={item}/> }
       <Signature line={line}/>
       if letter.undone_by is some(name) { <small>"Undone by {name}"</small> }
     </div>
@@ -57,6 +55,19 @@ view StepRow(line: Line, step: Step) {
       <strong>{describe(step, line.nest_code)}</strong><Signature line={line}/>
     </div>
   </li>
+}
+
+view WaiverRow(line: Line, loss: News) {
+  <li>
+    <span class="mark"><Icon name={icons.mail_x}/></span>
+    <div class="words">
+      <strong>"Waived, and not told"</strong><NewsLine item={loss}/><Signature line={line}/>
+    </div>
+  </li>
+}
+
+view NewsLine(item: News) {
+  <span>"{item.headline()} at {item.nest_code} " <time>{locale.date(item.report.date)}</time></span>
 }
 
 view Signature(line: Line) {

@@ -1,5 +1,6 @@
 // A letter about a loss is undone after its sponsorship has changed.
 import calls { Edit, Seen }
+import tasks
 import server/scenarios { TestClient, kill, start }
 import ../account { signed_in }
 import ../amendments
@@ -99,5 +100,77 @@ test "a bounced loss that's withdrawn isn't owed, but can be ticked if someone h
 
     tell(sam, flo, [loss])
     expect to_hear(sam, flo) == ["Correction to “Nest lost”"]
+  })
+}
+
+fn Office.waive(self, staff: TestClient, sponsor_id: Str) {
+  staff.send(Server.amendments.waive(sponsor_id, @loss, "Wrong nest entered"))
+}
+
+test "only an admin waives a bounced loss, with a reason, and only where no sponsorship covers it" {
+  play(() => {
+    office = after_a_bounce(:remove)
+    Office { fay, sam, b1, b2, flo, loss } = office
+    (admin, gus) = (signed_in("admin"), new_sponsor(sam, "Gus", b1, "2026-02-01", "2027-02-01"))
+    for staff in [copy sam, copy fay] {
+      expect office.waive(staff, flo) fails e and e.message == "Only an admin can waive a loss."
+    }
+
+    for blank in ["", " ", "\u{3000}"] {
+      body = `{"sponsor_id": "` + flo + `", "event_id": "` + loss + `", "reason": "` + blank + `"}`
+      expect admin.post("/_calls/amendments/waive", body).contains("Say why")
+    }
+
+    office.expect_held(b2)
+    office.waive(admin, flo)
+    expect to_hear(sam, flo).is_empty()
+    line = copy sam.send(Server.history.of_sponsor(flo))[0]
+    expect line.act is :waiver(waived) and waived.id == loss
+    expect (line.by, line.note) == ("Admin", "Wrong nest entered")
+    office.ask(b2)
+
+    expect office.waive(admin, gus) fails e
+      and e.message == "One of Gus's sponsorships covers that, so it can't be waived."
+    expect to_hear(sam, gus) == ["1 egg laid", "Nest lost"]
+  })
+}
+
+test "a waived loss is untold again once a sponsorship covers it" {
+  play(() => {
+    office = after_a_bounce(:remove)
+    Office { sam, b1, b2, flo, .. } = office
+    office.waive(signed_in("admin"), flo)
+    sam.send(Server.sponsorships.add(flo, b1, term("2026-02-01", "2027-02-01")))
+    expect to_hear(sam, flo) == ["1 egg laid", "Nest lost"]
+    for nest_id in [b1, b2] { office.expect_held(nest_id) }
+  })
+}
+
+test "no correction is owed for a waived loss that's withdrawn" {
+  play(() => {
+    office = after_a_bounce(:remove)
+    office.waive(signed_in("admin"), office.flo)
+    office.fay.send(Server.fieldwork.withdraw(office.loss, "It was B7"))
+    story = office.sam.send(Server.letters.story_for(office.flo))
+    expect story.untold.is_empty() and story.withdrawn.is_empty()
+  })
+}
+
+test "a loss that's waived and told at once ends up as one or the other" {
+  play(() => {
+    Office { sam, flo, loss, .. } = after_a_bounce(:remove)
+    admin = signed_in("admin")
+    lines = sam.send(Server.history.of_sponsor(flo)).size
+    simulate(only: [], () => {
+      replies = tasks.map_index(2, i => if i == 0 {
+        admin.post_call(Server.amendments.waive(flo, loss, "Wrong nest entered"))
+      } else {
+        sam.post_call(Server.letters.mark_told(flo, [loss], :phone, ""))
+      })
+
+      expect replies.count(reply => reply.status() == 200) == 1
+      expect sam.send(Server.history.of_sponsor(flo)).size == lines + 1
+      expect to_hear(sam, flo).is_empty()
+    })
   })
 }

@@ -40,6 +40,7 @@ type Work =
   | tell_one(Who, Pick)
   | tell_all(Who)
   | undo(Who, Pick)
+  | waive(Who, Pick, by_admin: Bool)
   | sponsor(Who, Nest, Age)
   | amend(Who, Nest, Amendment)
   | renew(Who, Nest, Renewal)
@@ -127,6 +128,7 @@ test "they match for any two things that are done about a bounced loss" {
   next: List<Work> = [
     :tell_one(:ada, 0),
     :undo(:ada, 0),
+    :waive(:ada, 0, true),
     :withdraw(0),
     :amend(:ada, :a1, :redate(:yesterday)),
     :amend(:ada, :a1, :redate(:today)),
@@ -201,6 +203,15 @@ fn World.perform(edit self, work: Work) {
       undoing = Server.letters.undo(sponsor.id, sponsor.letters[i].id)
       if agrees(not sponsor.letters[i].is_undone, () => @sam.send(undoing)) {
         sponsor.letters[i].undo(@log)
+      }
+    }
+    :waive(who, pick, by_admin) => {
+      entry = @log[position(pick, @log.size) else return]
+      edit sponsor = @sponsors[Int(who)]
+      staff = if by_admin { @admin } else { @sam }
+      waiving = Server.amendments.waive(sponsor.id, entry.id, "Wrong nest")
+      if agrees(by_admin and sponsor.waivable(@log).has(entry), () => staff.send(waiving)) {
+        sponsor.let_off(entry)
       }
     }
     :sponsor(who, nest, age) => {

@@ -48,7 +48,7 @@ fn Sponsor.has_heard(self, entry: Entry) -> Bool {
   @letters.any(it => not it.is_undone and it.told.has(entry.id))
 }
 
-pub fn Sponsor.is_covered_for(self, entry: Entry) -> Bool {
+fn Sponsor.is_covered_for(self, entry: Entry) -> Bool {
   @pledges.get(entry.nest) is some(pledge) and pledge.takes_in(entry)
 }
 
@@ -78,6 +78,10 @@ pub fn Sponsor.withdrawn(self, log: [Entry]) -> List<Entry> {
 }
 
 pub fn Sponsor.losses(self, log: [Entry]) -> List<Entry> { @story(log).filter(it => it.is_loss()) }
+
+pub fn Sponsor.waivable(self, log: [Entry]) -> List<Entry> {
+  @losses(log).filter(it => not @is_covered_for(it))
+}
 
 // Their group in the list, and the day of their oldest news of that kind.
 pub fn Sponsor.place(self, log: [Entry]) -> (Urgency, Int) {
