@@ -91,13 +91,14 @@ pub State is saved_state.Stored {
       tx.keeps_rule("no event is dated in the future", rules.dates_have_come(before, after, tx.now))
     proved require kept_dates
 
-    // The hold trusts `told`. The invariants below check this of rows that another release saved.
     if not tx.skips_proof {
+      // The hold trusts `told`. The invariants below check this of rows that another release saved.
       proved require if invariants.told_matches_letters(before) {
         invariants.told_matches_letters(after)
       }
 
       proved require rules.losses_come_back(before, after)
+      proved require tx.role >= Role.admin.rank or rules.losses_stay_owed(before, after)
     }
 
     tx.guard_rule(
@@ -128,13 +129,6 @@ pub State is saved_state.Stored {
       access.may(tx.role, :erase)
         or sponsors.all_changes(before.sponsors, (_, _, now) => now is not none),
     )
-
-    // A proof doesn't know that the user's role is `tx.role`, so this leans on the guards above.
-    if not tx.skips_proof {
-      proved require if tx.broken_rule is none and tx.role < Role.admin.rank {
-        rules.losses_stay_owed(before, after)
-      }
-    }
   }
 
   // This runs after every change too, and on all the rows when a new release starts.
