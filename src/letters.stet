@@ -13,8 +13,14 @@ import ./state { State }
 import ./story
 import ./untold
 
-// `corrected` has the ids of the withdrawn entries whose corrections they've already had.
-pub data Story { untold: List<News>, withdrawn: List<News>, corrected: List<Text> }
+// `corrected` has the ids of the withdrawn entries whose corrections they've already had, and
+// `waivable` those of the untold losses that none of their sponsorships covers.
+pub data Story {
+  untold: List<News>,
+  withdrawn: List<News>,
+  corrected: List<Text>,
+  waivable: List<Text>,
+}
 
 export query story_for(user: User, db: State, sponsor_id: Text) -> Story {
   claim if succeeds { result.untold == story.for_sponsor(db, user, sponsor_id) }
@@ -22,7 +28,8 @@ export query story_for(user: User, db: State, sponsor_id: Text) -> Story {
   withdrawn = story.withdrawn(db, user, sponsor_id)
   corrected =
     withdrawn.map(item => item.id).filter(id => story.has_had_correction(db, sponsor_id, id))
-  Story { untold: story.for_sponsor(db, user, sponsor_id), withdrawn, corrected }
+  waivable = untold.uncovered_ids(db, sponsor_id)
+  Story { untold: story.for_sponsor(db, user, sponsor_id), withdrawn, corrected, waivable }
 }
 
 // The page names each thing that was ticked. There's no "all" and no "up to this date", since

@@ -41,7 +41,13 @@ view SponsorScreen(id: Text) at "/sponsors/{id}" in Shell {
   }
   <div class="with-aside">
     <div class="stack">
-      <StoryPanel sponsor_id={id} name={@contact.name} story={@story} writer={@me.name}/>
+      <StoryPanel
+        sponsor_id={id}
+        name={@contact.name}
+        story={@story}
+        writer={@me.name}
+        may_waive={@me.allowed.has(:waive)}
+      />
       <HistoryPanel sponsor_id={id} lines={@lines}/>
     </div>
     <div class="stack">

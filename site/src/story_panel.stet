@@ -1,15 +1,17 @@
 // A sponsor's untold story, with a tick for each thing that they've now been told.
 import icons { Icon }
+import locale
 import widgets/toasts
 import ../../share/news { Channel, News }
+import ../../src/amendments
 import ../../src/letters { Story }
-import ./parts { Field }
+import ./parts { Field, FormButtons, Modal }
 import ./reports { NewsMark, ReportText }
 import ./wording
 
 // The story follows the log while this is open, and someone may be away writing for an hour. So
 // whatever arrives meanwhile is marked as new, and can only be ticked by itself.
-pub view StoryPanel(sponsor_id: Str, name: Str, story: Story, writer: Str) {
+pub view StoryPanel(sponsor_id: Str, name: Str, story: Story, writer: Str, may_waive: Bool) {
   var shown_all_along = Set.of(story.untold.map(item => item.id))
   var ticks = Set<Text>()
   var shows_withdrawn = false
@@ -67,6 +69,7 @@ pub view StoryPanel(sponsor_id: Str, name: Str, story: Story, writer: Str) {
               is_new={not @shown_all_along.has(item.id)}
               is_withdrawn={@withdrawn.has(item)}
               is_corrected={story.corrected.has(item.id)}
+              is_waivable={story.waivable.has(item.id)}
               on.tick={set_tick(item.id, value)}
             />
           }
@@ -84,6 +87,9 @@ pub view StoryPanel(sponsor_id: Str, name: Str, story: Story, writer: Str) {
         </footer>
       </form>
     }
+    for item in story.untold if may_waive and story.waivable.has(item.id) {
+      <Waiver sponsor_id={sponsor_id} name={name} loss={item}/>
+    }
     if @withdrawn.size < story.withdrawn.size {
       <button class="link small" on.click={@shows_withdrawn = true}>
         "Wrote about something that has since been withdrawn?"
@@ -98,6 +104,7 @@ view NewsRow(
   is_new: Bool,
   is_withdrawn: Bool,
   is_corrected: Bool,
+  is_waivable: Bool,
   on.tick: Bool,
 ) {
   <li class.withdrawn={is_withdrawn}>
@@ -111,6 +118,11 @@ view NewsRow(
         />
         if item.correction is some(reason) {
           <span class="warning">"They were told this, but it was wrong: {reason}"</span>
+        }
+        if is_waivable {
+          <span class="warning">
+            "Still owed, since its letter was undone. If the nest was never theirs, an admin can waive it."
+          </span>
         }
         if is_corrected {
           <span class="warning">
@@ -132,6 +144,28 @@ view NewsRow(
       />
     </label>
   </li>
+}
+
+view Waiver(sponsor_id: Str, name: Str, loss: News) {
+  live what = "“{loss.headline()}” at {loss.nest_code}, {locale.date(loss.report.date)}"
+  var is_asking = false
+
+  <button class="link small" on.click={@is_asking = true}>"Waive {@what}"</button>
+  if @is_asking {
+    <Modal title="Waive this loss for {name}?" on.close={@is_asking = false}>
+      <form
+        data-never-store=""
+        on.submit={
+          await Server.amendments.waive(sponsor_id, loss.id, form)
+          @is_asking = false
+        }
+      >
+        <p>"{name} won't be owed {@what}, and it will no longer hold their renewals."</p>
+        <Field label="Why?" name="reason" autocomplete="off" required/>
+        <FormButtons submit="Waive the loss" on.cancel={@is_asking = false}/>
+      </form>
+    </Modal>
+  }
 }
 
 view DraftLetter(text: Str) {

@@ -1,6 +1,7 @@
 // A letter about a loss is undone after its sponsorship has changed.
 import calls { Edit, Seen }
 import tasks
+import test_tabs { css }
 import server/scenarios { TestClient, kill, start }
 import ../account { signed_in }
 import ../amendments
@@ -14,7 +15,7 @@ import ../renewals
 import ../sponsors { new_sponsor, term }
 import ../sponsorships { Standing }
 
-with scenarios
+with scenarios, test_tabs
 
 data Office { fay: TestClient, sam: TestClient, b1: Text, b2: Text, flo: Text, loss: Text }
 
@@ -172,5 +173,44 @@ test "a loss that's waived and told at once ends up as one or the other" {
       expect sam.send(Server.history.of_sponsor(flo)).size == lines + 1
       expect to_hear(sam, flo).is_empty()
     })
+  })
+}
+
+test "the page shows a bounced loss to everyone, and lets an admin waive just that" {
+  play(() => {
+    Office { fay, sam, b2, flo, .. } = after_a_bounce(:remove)
+    covered = new_event(fay, b2, :adult_lost, "2026-07-01")
+    tab = sam.open_tab("/to-tell")
+    expect tab.texts(css(".group-loss .what > span")) == ["Nest lost at B1"]
+    tab.visit("/sponsors/{flo}")
+    expect tab.texts(css(".story .headline"))
+      == ["B1 Nest lost Jun 2, 2026", "B2 Adult lost Jul 1, 2026"]
+    expect tab.texts(css(".story .warning")).size == 1
+      and tab.has_text(css(".story li:first-child"), "an admin can waive it")
+    tab.click("A draft to start from")
+    expect tab.has_text(css(".draft"), "On June 2, 2026, nest B1 was lost.")
+    expect tab.count(css("button.link")) == 0
+
+    admin_tab = signed_in("admin").open_tab("/sponsors/{flo}")
+    offer = "Waive “Nest lost” at B1, Jun 2, 2026"
+    expect admin_tab.texts(css("button.link")) == [offer]
+    tell(sam, flo, [covered])
+    admin_tab.click(offer)
+    admin_tab.type("Why?", " ")
+    admin_tab.click("Waive the loss")
+    expect admin_tab.is_visible("Say why, in up to 1,000 characters.")
+      and tab.is_disabled("Open request for Flo at B2")
+
+    admin_tab.type("Why?", "Wrong nest entered")
+    admin_tab.click("Waive the loss")
+    expect admin_tab.is_visible("Flo has heard everything so far.")
+    expect admin_tab.texts(css(".history li:first-child .words > *")) == [
+      "Waived, and not told",
+      "Nest lost at B1 Jun 2, 2026",
+      "Wrong nest entered",
+      "Admin · Mar 1, 2027",
+    ]
+    admin_tab.click("Open request for Flo at B2")
+    expect admin_tab.is_visible("Asked")
   })
 }

@@ -339,6 +339,7 @@ fn World.compare_story(self, sponsor: Sponsor) {
   }
 
   expect shown.withdrawn.map(it => it.id).sorted() == sponsor.withdrawn(@log).map(it => it.id)
+  expect shown.waivable.sorted() == sponsor.waivable(@log).map(it => it.id).sorted()
 }
 
 fn World.compare_renewals(self, sponsor: Sponsor) {
