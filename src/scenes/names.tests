@@ -2,7 +2,9 @@ import test_tabs { BrowserTab, css }
 import server/scenarios { TestClient, kill, start }
 import ../account { signed_in }
 import ../fieldwork { new_event }
+import ../history
 import ../main { play }
+import ../people { id_of, invited }
 import ../sponsors { cast, Cast }
 
 with scenarios, test_tabs
@@ -30,5 +32,42 @@ test "the first admin changes their own name, which signs their drafts, even aft
     kill()
     start([])
     expect signature(signed_in("admin"), ada) == "Ruth Hale"
+  })
+}
+
+// One of each kind of person on the team. Only Ann and the first admin can rename people.
+type Who = admin | ann | sam | fay | invitee | leaver
+
+type Step = rename(by_ann: Bool, who: Who) | restart
+
+test "everyone goes by the last name that an admin gave them" (run: [Step; 6]) {
+  set_time_limit(2m)
+  play(() => {
+    Cast { fay, sam, a1, ada } = cast()
+    (admin, ann, _) = (signed_in("admin"), invited("ann", :admin), invited("leaver", :field))
+    admin.send(Server.people.invite("invitee", "invitee@example.com", :supporter))
+    admin.send(Server.people.set_disabled(id_of(admin, "leaver"), true))
+    _ = new_event(fay, a1, :eggs_laid, "2027-01-05")
+    var names = Map.of(Who.all, who => (who, Text(if who is :admin { "Admin" } else { who.name })))
+    for number, step in run {
+      match step {
+        :rename(by_ann, who) => {
+          team = (if by_ann { ann } else { admin }).open_tab("/team")
+          rename(team, names[who], "Name {number}")
+          team.close()
+          names[who] = "Name {number}"
+        }
+        :restart => {
+          kill()
+          start([])
+        }
+      }
+    }
+
+    expect admin.send(Server.people.list()).map(it => (it.email, it.name)).sorted()
+      == names.map((who, name) => (Text("{who.name}@example.com"), name)).sorted()
+    expect [admin, ann, sam].map(writer => signature(writer, ada))
+      == [names[:admin], names[:ann], names[:sam]]
+    expect sam.send(Server.history.of_sponsor(ada)).map(line => line.by) == [names[:sam]]
   })
 }
