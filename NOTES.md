@@ -20,7 +20,7 @@ The brief leaves these open. Each says what the app does today.
 | Add and edit nests, and enter, correct and withdraw events | yes | no | yes |
 | See and change sponsors, what they've been told, and renewals | no | yes | yes |
 | Waive a loss, and erase a sponsor | no | no | yes |
-| Invite people, give roles and disable accounts | no | no | yes |
+| Invite and rename people, give roles and disable accounts | no | no | yes |
 
 - Nobody gets in without an invitation. Sponsors have no accounts, and the app never writes to them.
 - Field staff never see sponsors' details, or even whether a nest is sponsored.
@@ -54,3 +54,4 @@ The brief leaves these open. Each says what the app does today.
 - Waived isn't told. No correction is owed if the loss is later withdrawn, and it's untold again if a sponsorship comes to cover it.
 - An entry that was withdrawn after someone wrote about it can still be ticked, and a correction is then owed, unless they've already had it.
 - News that arrives while a story is open, or comes back because its letter was undone, is unticked and marked as new. The button that ticks all leaves it out.
+- An admin can change anyone's name on Team, their own included, to up to 100 characters that aren't blank. New drafts, and old entries and history, then show the new name, apart from "Undone by", which keeps the name of the time.

@@ -15,7 +15,7 @@ It's written in Stet, whose tests and `--watch` need Node 22.15 or later.
 
     ADMIN_EMAIL=you@example.com ADMIN_PASSWORD=a-long-password stet run --watch
 
-Open http://127.0.0.1:8081, sign in, and invite people from Team. Their invitations are printed in the terminal. The server also starts with no settings, but nobody can sign in until it has been given an admin.
+Open http://127.0.0.1:8081, sign in, and go to Team. You start out as "Admin", which would sign your drafts, so change your name there, and then invite people. Their invitations are printed in the terminal. The server also starts with no settings, but nobody can sign in until it has been given an admin.
 
     stet prove --thorough
     stet test --thorough --scripts    # The scripts use Python 3 and Chromium.

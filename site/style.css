@@ -33,7 +33,6 @@ main { overflow-wrap: anywhere }
 .picker { display: grid; gap: .35rem }
 .picker input { width: 100% }
 .team li { align-items: center; gap: .6rem }
-.team .you { width: 2.1rem; text-align: center }
 .short-form { max-width: 26rem }
 .modal { width: 30rem }
 .modal form { margin: 0 }

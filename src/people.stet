@@ -1,8 +1,9 @@
 // What admins do to the team's accounts. They can also demote or disable each other. Nobody can
-// change their own, so an admin is always left.
+// do that to themselves, so an admin is always left.
 //
 // Nothing here sets a password or an address, since whoever can do that can sign in as anyone, and
 // read what's private to them. People choose their own passwords, by a link that's mailed to them.
+import calls { Edit }
 import server/backend { After, Staff, Tx }
 import server/members
 import server/password_reset
@@ -24,6 +25,7 @@ pub fn add_first_admin() {
   )
 }
 
+// `may_change` is about their role and their access. Anyone can be renamed.
 pub data Person {
   key id: Text,
   name: Text,
@@ -68,6 +70,12 @@ Invitation is backend.Change {
 export mutation withdraw(staff: Staff, edit db: State, edit tx: Tx, id: Text) {
   members.withdraw_invitation(edit tx, id, members.as_staff(staff), database)
   db.names.remove(id)
+}
+
+export mutation rename(_: Staff, edit db: State, id: Text, change: Edit<Name>) -> Name {
+  name = change.over(db.names.get(id) else fail calls.not_found("They aren't on the team."))
+  db.names.put(id, name)
+  name
 }
 
 export mutation set_role(staff: Staff, edit _db: State, edit tx: Tx, id: Text, role: Role) {

@@ -1,3 +1,5 @@
+import calls { Edit }
+import tasks
 import test_tabs { BrowserTab, css }
 import server/scenarios { TestClient, kill, start }
 import ../account { signed_in }
@@ -32,6 +34,42 @@ test "the first admin changes their own name, which signs their drafts, even aft
     kill()
     start([])
     expect signature(signed_in("admin"), ada) == "Ruth Hale"
+  })
+}
+
+test "a name has an invitation's limits, and only an admin can change one" {
+  play(() => {
+    Cast { fay, sam, .. } = cast()
+    admin = signed_in("admin")
+    for unfit in [Text(" "), "x".repeat(101)] {
+      team = admin.open_tab("/team")
+      rename(team, "sam", unfit)
+      expect team.is_visible("Enter a name of up to 100 characters.")
+      team.click("Cancel")
+    }
+
+    for name in ["fay", "sam"] {
+      renaming = Server.people.rename(id_of(admin, name), Edit.of(name, "Ruth Hale"))
+      for staff in [copy fay, copy sam] {
+        expect staff.send(renaming) fails e and e.kind is :forbidden
+      }
+    }
+
+    expect admin.send(Server.people.rename("nobody", Edit.of("sam", "Ruth Hale"))) fails e
+      and e.kind is :not_found
+    expect admin.send(Server.people.list()).map(it => it.name) == ["Admin", "fay", "sam"]
+  })
+}
+
+test "of two admins who rename someone at once, the second hears of the first" {
+  play(() => {
+    (admins, names) = ([signed_in("admin"), invited("ann", :admin)], ["Anne", "Annie"])
+    ann = id_of(admins[0], "ann")
+    replies = tasks.map_index(
+      2,
+      i => admins[i].post_call(Server.people.rename(ann, Edit.of("ann", names[i]))),
+    )
+    expect replies.count(reply => reply.contains("changed_elsewhere")) == 1
   })
 }
 
