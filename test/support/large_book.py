@@ -95,7 +95,8 @@ def check(admin):
 
 
 def write_longest_letter(admin):
-    """Tells a sponsor of every nest about every event at once, undoes that, and erases them."""
+    """Tells a sponsor of every nest about every event at once, and undoes that. Then it does so
+    again, with the nests removed in between, and erases them."""
     first, *rest = [nest["id"] for nest in admin.call("nests/list")]
     patron = admin.call("sponsors/add", contact={"name": "Patron"}, nest_id=first, term=TERM)
     for nest_id in rest:
@@ -106,11 +107,23 @@ def write_longest_letter(admin):
 
     letter = {"sponsor_id": patron, "ticked": untold(), "channel": "post", "note": ""}
     assert len(letter["ticked"]) == 3000
-    timed(admin, "letters/mark_told", **letter)
-    assert untold() == []
-    letter_id = admin.call("history/of_sponsor", sponsor_id=patron)[0]["id"]
-    timed(admin, "letters/undo", sponsor_id=patron, letter_id=letter_id)
+
+    def tell_all():
+        timed(admin, "letters/mark_told", **letter)
+        assert untold() == []
+        return admin.call("history/of_sponsor", sponsor_id=patron)[0]["id"]
+
+    timed(admin, "letters/undo", sponsor_id=patron, letter_id=tell_all())
     assert untold() == letter["ticked"]
+
+    letter_id = tell_all()
+    for card in admin.call("sponsorships/of_sponsor", sponsor_id=patron):
+        admin.call("amendments/remove", seen=card["standing"])
+    timed(admin, "letters/undo", sponsor_id=patron, letter_id=letter_id)
+    first_loss, *other_losses = untold()
+    assert len(other_losses) == 29
+    timed(admin, "amendments/waive", sponsor_id=patron, event_id=first_loss, reason="Wrong nest")
+    assert untold() == other_losses
     timed(admin, "amendments/erase_sponsor", id=patron)
 
 
