@@ -1,7 +1,7 @@
 // What each rule in `State.rules` tests or has to prove. Each compares the state before a change
 // with the state after it.
 import server/private_rows { Reader }
-import ./book { Letter, Record }
+import ./book { Letter, Record, record_in }
 import ./dates
 import ./log { Event }
 import ./state { State }
@@ -92,13 +92,28 @@ pub spec fn losses_come_back(before: State, after: State) -> Bool {
   }
 }
 
-// A loss that's owed stays owed until it's told or withdrawn.
-pub spec fn losses_stay_owed(before: State, after: State) -> Bool {
+// A loss that's owed stays owed until it's told or withdrawn, or an admin clears it.
+pub spec fn losses_stay_owed(before: State, after: State, by_admin: Bool) -> Bool {
   every key: (Text, Text) {
     if untold.is_untold_loss(before, key.0, key.1) {
       untold.is_untold_loss(after, key.0, key.1)
         or after.told.row(key) is not none
         or after.events.row(key.1)?.withdrawal is not none
+        or (by_admin and clears(before, after, key.0, key.1))
     }
   }
+}
+
+// The change erases that sponsor, removes their sponsorship of that event's nest, or waives it.
+spec fn clears(before: State, after: State, sponsor_id: Text, event_id: Text) -> Bool {
+  after.sponsors.row(sponsor_id) is none
+    or (before.events.row(event_id) is some(event)
+      and before.sponsorships.row((sponsor_id, event.nest_id)) is not none
+      and after.sponsorships.row((sponsor_id, event.nest_id)) is none)
+    or (any id: Text {
+      before.history.row((sponsor_id, id)) is none
+        and record_in(after.history.row((sponsor_id, id))) is some(record)
+        and record.act is :waiver(loss)
+        and loss.id == event_id
+    })
 }

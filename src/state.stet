@@ -98,7 +98,7 @@ pub State is saved_state.Stored {
       }
 
       proved require rules.losses_come_back(before, after)
-      proved require tx.role >= Role.admin.rank or rules.losses_stay_owed(before, after)
+      proved require rules.losses_stay_owed(before, after, by_admin: tx.role >= Role.admin.rank)
     }
 
     tx.guard_rule(
