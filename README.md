@@ -4,11 +4,11 @@ A sponsorship book for a penguin colony. It works out what each sponsor hasn't b
 
 - **Field staff** keep each nest's log, and never see sponsors.
 - **Supporter staff** work down a list that has losses at the top. Each sponsor's page has their untold story and a draft letter. They write outside the app, tick what they covered, and follow renewals on a board.
-- **Admins** do both, and invite the team. Any admin can demote or disable another.
+- **Admins** do both, and invite and rename the team. Any admin can demote or disable another. They can also waive a loss that came back with an undone letter, if no sponsorship covers it.
 
 A sponsor is refused as a duplicate if their name and email match another's, or if their name and postal address do and they don't have two different emails. Only an address's letters and digits are compared, and nothing more is guessed, so "St" and "Street" count as different.
 
-NOTES.md has the rules, and the questions that the brief left open.
+NOTES.md has the rules, and one question that's still open.
 
 ## Starting it
 It's written in Stet, whose tests and `--watch` need Node 22.15 or later.
@@ -24,7 +24,8 @@ Open http://127.0.0.1:8081, sign in, and go to Team. You start out as "Admin", w
 These are proved of the server, for calls that don't panic, and take Stet's store on trust.
 
 **What's untold**
-- A sponsorship covers exactly the events that NOTES.md's first question says, including those from before its start, and once it has ended. That the right dates are saved on it is only tested.
+- A sponsorship covers exactly the events that NOTES.md says, including those from before its start, and once it has ended. When a loss was entered makes no difference. That the right dates are saved on it is only tested.
+- An event is untold if it's neither told nor withdrawn, and a sponsorship covers it or it's a loss that an undone letter brought back.
 - A story has every untold event, and a correction for each withdrawn entry that they were told of, until they've been told that too. It has nothing else, and nothing that's already told. Each item has its event's own nest, date and words.
 - No item is in a story twice, provided that each withdrawal has an id of its own, which is checked on every save.
 - A story is in order of date. The order within a day is only tested.
@@ -35,33 +36,36 @@ These are proved of the server, for calls that don't panic, and take Stet's stor
 - Marking a sponsor as told marks all that the page sent, nothing else, and for nobody else. Its letter holds only their own news, or withdrawn entries that would have been, in the log's words. That the page sends just what was shown and ticked is only tested.
 - Supporter staff can always mark untold events as told. That they can tick a correction or a withdrawn entry is only tested.
 - They can undo any letter, once. That takes back just what it covered, and the letter is kept.
+- Whichever mutation takes back the telling of a loss, it's untold again, unless it's withdrawn or the sponsor is erased. Undoing a letter makes nothing else owed that no sponsorship covers.
 - No line of history is otherwise changed, or removed unless its sponsor is erased.
 
 **The hold**
-- No mutation opens a renewal request while a loss that any of that sponsor's sponsorships covers is untold. Someone who is in the book twice counts as two sponsors. The search for such a loss misses none, and finds none that isn't there. That a request is accepted otherwise is only tested.
+- No mutation opens a renewal request while that sponsor has an untold loss. Someone who is in the book twice counts as two sponsors. The search for such a loss misses none, and finds none that isn't there. That a request is accepted otherwise is only tested.
 - While a loss is untold, none of that sponsor's nests is described to their page or to the board as ready to ask, or as asked with no hold. None is described as held otherwise. Their page gets all their nests, but which ones the board gets is only tested.
-- Changing a sponsorship's dates, or ending it, never hides a loss that's untold at the time.
+- Every mutation leaves an untold loss untold, unless it tells or withdraws it, or an admin waives it, removes that nest's sponsorship or erases the sponsor. So changing a sponsorship's dates, or ending it, never hides one. Correcting an entry withdraws it, which is NOTES.md's open question.
+- Admins, and only they, can waive an untold loss, just if none of that sponsor's sponsorships covers it. That clears no other loss, for them or anyone else, marks nothing as told, and puts who, what and why in their history. That the page offers the right ones is only tested.
+- Removing a sponsorship clears what's untold at that nest for that sponsor, and nothing else.
 
 **The log, and privacy**
 - An entry that's accepted is in its nest's log as it was typed. Withdrawing one touches no other, and correcting one always leaves its replacement at the same nest. That a fair entry is accepted is only tested.
 - No event is rewritten, deleted or dated in the future, and no nest is deleted.
 - Apart from the stored rules, only one function can open a sponsor's saved details or history, and it refuses field staff.
-- The four queries and five mutations that src/privacy.stet lists give field staff the same reply or refusal, and leave the same log, as they would with no book at all. That leaves out timing, the making of ids, and any export that isn't listed there. `sponsorships` and `told` aren't private rows, since those don't hide their keys, which are the secret here.
+- The four queries and five mutations that src/privacy.stet lists give field staff the same reply or refusal, and leave the same log, as they would with no book at all. That leaves out timing, the making of ids, and any export that isn't listed there. `sponsorships`, `told` and `bounced` aren't private rows, since those don't hide their keys, which are the secret here.
 - Admins, and only they, can erase a sponsor. That leaves no row of theirs in the book's tables, and changes nobody else's. The store's files and backups may still hold older copies.
 
 ## What's checked as it runs
 A save that breaks one of these is refused, and src/state.tests breaks each on purpose.
-- Who may change what, including that only an admin can remove a sponsorship that has an untold loss.
+- Who may change what, including that only an admin can remove a sponsorship that has an untold loss, or clear a loss from an undone letter.
 - Each withdrawal has an id of its own.
 
 A new release also checks the second, and that what's told matches the letters, on all the rows that an earlier one saved. It doesn't start if either is false.
 
 ## What's only tested
-- That every other export refuses field staff and gives nothing away. Their replies from every route are compared with and without sponsors who have been told, are owed a correction, have been asked to renew or have left. A new export that they can call fails the tests until it's listed.
+- That every other export refuses field staff and gives nothing away. Their replies from every route are compared with and without sponsors who have been told, are owed a correction or a bounced loss, have been asked to renew or have left. A new export that they can call fails the tests until it's listed.
 - Everything on the page, by scenes that read back its lists, figures and drawings. Made-up runs tick and save on an open story while colleagues change it, and made-up stories check the draft letter.
 - That nobody is entered twice. Made-up runs add and edit look-alike sponsors, in books that already have some twice.
-- When a renewal is due, what each amendment or payment saves, and what's in a nest.
-- Whole runs of work, against a plain model with two sponsors and two nests. The runs enter, withdraw and correct events, tell and undo news and corrections, ask and pay, and add, end, resume, redate and remove sponsorships, over several days.
+- When a renewal is due, what each change of dates or payment saves, what's in a nest, and renaming people.
+- Whole runs of work, against a plain model with two sponsors and two nests. The runs enter, withdraw and correct events, tell and undo news and corrections, waive losses, ask and pay, and add, end, resume, redate and remove sponsorships, over several days.
 - Stale screens, people acting at once, lost replies and restarts.
 - A book of 300 nests, 3,000 events and 1,500 sponsors, on the built server. Each list is worked out afresh, which took up to 50 ms at that size, and a letter that covered every event took about 25 ms. By hand, with ten times the events and nearly all of them told, the slowest list took 300 ms.
 
@@ -73,9 +77,9 @@ The page uses Stet's look, data table, dialogs, menus, combobox, toasts, avatars
 ## Putting it online
 Stet's pages are experimental.
 
-For a hosting service, run `stet release --verify --target x86_64-linux-gnu` and then `stet deploy docker`, which adds a Dockerfile and out/backup. Ship everything in out/, and give it these settings. `stet doc DEPLOY BACKUPS` has the rest.
+For a hosting service, run `stet release --verify --target x86_64-linux-gnu` and then `stet deploy docker`, which adds a Dockerfile and out/backup. Ship everything in out/, and give it these settings. `stet doc DEPLOY BACKUPS` has the rest. Back up before you upgrade, since an earlier release may refuse what a later one has saved.
 - HOST=0.0.0.0 serves other machines, and PORT is 8080 by default. HOSTS lists the names that people call it by, separated by commas, such as notes.example.com or a router's nas.lan or nas.fritz.box. The server refuses any other, apart from an address or a local name such as localhost.
 - STET_BEHIND_PROXY=https says that a proxy in front of it handles TLS. With no proxy, as on a local network, set it to `none`. Passwords and cookies then travel unencrypted.
 - DATA is the folder that it saves in, which has to be on a disk that lasts. After the first start, set DATA_THERE=1, so that it won't start empty if that disk is missing. Back it up with `out/backup --from FOLDER --to NEW_FOLDER`, and never with cp.
-- ADMIN_EMAIL and ADMIN_PASSWORD add an admin. Use an address that's yours, since its mail can reset the password. If no admin can sign in, a new address adds another.
+- ADMIN_EMAIL and ADMIN_PASSWORD add an admin, who is called "Admin" until that's changed on Team. Use an address that's yours, since its mail can reset the password. If no admin can sign in, a new address adds another.
 - SMTP is the mail relay's HOST:PORT, and SMTP_LOGIN is user:password@HOST if it needs a login. MAIL_FROM is the sender's address, and SITE_URL is where a mail's links lead.

@@ -5,7 +5,7 @@ import test_tabs { css }
 import server/scenarios { TestClient, kill, start }
 import ../account { signed_in }
 import ../amendments
-import ../fieldwork { day, new_event, new_nest }
+import ../fieldwork { day, found, new_event, new_nest }
 import ../history
 import ../letters { tell, to_hear }
 import ../main { play }
@@ -101,6 +101,15 @@ test "a bounced loss that's withdrawn isn't owed, but can be ticked if someone h
 
     tell(sam, flo, [loss])
     expect to_hear(sam, flo) == ["Correction to “Nest lost”"]
+  })
+}
+
+test "the entry that replaces a bounced loss is only owed if a sponsorship covers it" {
+  play(() => {
+    Office { fay, sam, flo, loss, .. } = after_a_bounce(:redate)
+    (date, owed) = each(("2026-06-03", 0), ("2026-11-03", 1))
+    _ = fay.send(Server.fieldwork.correct(loss, found(:nest_lost, date), "Wrong day"))
+    expect to_hear(sam, flo).size == owed
   })
 }
 
