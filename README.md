@@ -36,7 +36,7 @@ These are proved of the server, for calls that don't panic, and take Stet's stor
 - Marking a sponsor as told marks all that the page sent, nothing else, and for nobody else. Its letter holds only their own news, or withdrawn entries that would have been, in the log's words. That the page sends just what was shown and ticked is only tested.
 - Supporter staff can always mark untold events as told. That they can tick a correction or a withdrawn entry is only tested.
 - They can undo any letter, once. That takes back just what it covered, and the letter is kept.
-- Whichever mutation takes back the telling of a loss, it's untold again, unless it's withdrawn or the sponsor is erased. Undoing a letter makes nothing else owed that no sponsorship covers.
+- Whichever mutation takes back the telling of a loss, it's untold again, unless it's withdrawn or the sponsor is erased. Undoing a letter brings back no other event that their sponsorships don't cover.
 - No line of history is otherwise changed, or removed unless its sponsor is erased.
 
 **The hold**
