@@ -3,22 +3,25 @@
 ## Open questions
 Each says what the app does today.
 
-1. **If field staff correct a loss from an undone letter, is its replacement owed?** Only if a sponsorship covers it. Correcting withdraws the entry, and the new one was never in the letter. So mending a typo in such a loss lifts the hold, though the sponsor never heard. The alternative is for a replacement that's also a loss to be owed in its place.
+1. **If a loss from an undone letter has been told again, and is then corrected, is its replacement owed?** Yes, along with the correction, even if no sponsorship covers it. An admin can waive it. The alternative is to owe only the correction, as for a loss whose letter was never undone.
+2. **If such a loss is corrected to a field note, and that's corrected back to a loss, is it owed?** Only if a sponsorship covers it, since the note ended what was owed. The alternative is to follow it through the note.
 
 ## Rules that always hold
 | | Field staff | Supporter staff | Admins |
 |-|-|-|-|
 | See nests and their events | yes | yes | yes |
 | Add and edit nests, and enter, correct and withdraw events | yes | no | yes |
-| See and change sponsors, what they've been told, and renewals | no | yes | yes |
+| See and change sponsors, what they've been told, mailings and renewals | no | yes | yes |
 | Waive a loss, and erase a sponsor | no | no | yes |
 | Invite and rename people, give roles and disable accounts | no | no | yes |
 
 - Nobody gets in without an invitation. Sponsors have no accounts, and the app never writes to them.
-- Field staff never see sponsors' details, or even whether a nest is sponsored.
+- Field staff never see sponsors' details or mailings, or even whether a nest is sponsored.
 - Marking a sponsor as told covers only the events that were shown and ticked, and only for that sponsor. A later entry stays untold, whatever its date.
+- A mailing marks as told only what that sponsor's letter held when it was prepared, and only once someone marks it as sent. A letter's words and news never change.
+- A sponsor has at most one waiting letter. Erasing them erases their letters from every mailing.
 - Something counts as told just if a letter in that sponsor's history covered it and wasn't undone. Their history is never rewritten.
-- Nobody is asked to renew while they're owed a loss, including one from just before their start or from an undone letter. A loss at one of their nests holds the renewal of all of them.
+- Nobody is asked to renew while they're owed a loss, including one from just before their start, from an undone letter or in a waiting letter. A loss at one of their nests holds the renewal of all of them.
 - An owed loss stops being owed only when it's told or withdrawn, or by an admin's own act.
 - A sponsor's story is in the order that things happened.
 - Everyone who has a loss to hear about is listed above everyone who hasn't.
@@ -48,9 +51,22 @@ Each says what the app does today.
 - Below those with a loss, the list has those who are owed a correction, and then the rest. Each group starts with the oldest news of its kind. A correction doesn't hold a renewal.
 - A draft letter has its corrections first, each with the wrong entry's note, and then the news in order.
 - Undoing a letter makes each loss in it untold again, unless that's withdrawn, whatever has happened to the sponsorship. Its other news only comes back if a sponsorship covers it. The letter stays in their history, struck out. One that an earlier release undid only brings back what a sponsorship covers.
-- An admin can waive a loss that came back in that way, for that sponsor, unless one of their sponsorships covers it. That takes a reason of up to 1,000 characters, and their history shows who waived what, and why.
-- Waived isn't told. No correction is owed if the loss is later withdrawn, and it's untold again if a sponsorship comes to cover it.
+- If a loss from an undone letter is corrected, before or after the undo, a replacement that's also a loss is owed in its place, and so on if that's corrected. A correction that an earlier release saved isn't followed.
+- An admin can waive a loss that came back in either way, for that sponsor, unless one of their sponsorships covers it. That takes a reason of up to 1,000 characters, and their history shows who waived what, and why.
+- Waived isn't told. No correction is owed if the loss is later withdrawn, and it's untold again if a sponsorship comes to cover it. It stays waived if it's corrected, or if a letter from before the waiver is undone.
 - An entry that was withdrawn after someone wrote about it can still be ticked, and a correction is then owed, unless they've already had it.
 - A correction is never owed a second time. If the letter about a wrong entry is undone after its correction was told, and that entry is ticked again, the correction still stands. The page says to undo the correction if they've heard the entry since.
 - News that arrives while a story is open, or comes back because its letter was undone, is unticked and marked as new. The button that ticks all leaves it out.
 - An admin can change anyone's name on Team, their own included, to up to 100 characters that aren't blank. New drafts, and old entries and history, then show the new name, apart from "Undone by", which keeps the name of the time.
+
+### Mailings
+- A mailing is for everyone with something to hear, those with a loss, or those whose story has something from one nest, even if they no longer sponsor it. Staff can leave people out. Its name has up to 100 characters, and needn't be unique.
+- Each letter is the draft of that sponsor's whole story when the mailing is prepared, signed by whoever prepared it. Anyone who has a letter waiting by then, or nothing to hear, is left out. An empty mailing is refused.
+- A mailing's page and its download have the letters that hold a loss first, and each group is in order of name. Both use the sponsor's current name and details, though the letter keeps its greeting.
+- A waiting letter is out of date if the sponsor's story has gained or lost any news, and is flagged more strongly if it's missing a loss. Renaming a sponsor or a nest doesn't flag it. A flagged letter can still be downloaded and marked as sent.
+- The download has only the waiting letters. Text that a spreadsheet would run, or change as a number, has a ' put before it.
+- Marking as sent by email needs an email, and by post anything in "Address or phone". If a ticked letter lacks that, or is no longer waiting, nothing is saved, and the refusal names those sponsors: the first 20, and how many more.
+- Each button that ticks a group of letters replaces the ticks, on every page of the list. A tick stays if a colleague sends or drops that letter, so that the save is refused.
+- A sent letter goes in that sponsor's history, naming the mailing. It covers what it held, even what has since been withdrawn or stopped being theirs, less what they've been told meanwhile. If that leaves nothing, it counts as sent, with no line of history.
+- A letter that was sent or dropped never waits again, even if it's undone. A mailing is never renamed or deleted, even if all its sponsors are erased.
+- A nest's page lists its sponsors by name, including those who have ended, and anyone who is still owed its news after their sponsorship was removed.
