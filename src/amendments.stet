@@ -7,6 +7,7 @@ import ../share/roles { Role }
 import ./access
 import ./book { Record, record_in, Sponsorship, Term }
 import ./history
+import ./invariants
 import ./sponsorships { Standing }
 import ./state { stamp, State }
 import ./story
@@ -52,7 +53,7 @@ export mutation correct_term(
 // For a nest that was never theirs.
 export mutation remove(user: User, edit db: State, edit tx: Tx, seen: Seen<Standing>) {
   // It clears what's untold at that nest for that sponsor, and nothing else.
-  claim if succeeds {
+  claim if succeeds and invariants.losses_stand_once(old db) {
     every key: (Text, Text) {
       is_cleared =
         key.0 == seen.value.sponsor_id and db.events.row(key.1)?.nest_id == seen.value.nest_id
@@ -71,17 +72,18 @@ export mutation remove(user: User, edit db: State, edit tx: Tx, seen: Seen<Stand
   }
 
   db.sponsorships.remove((sponsor_id, nest_id))
-  for done, id in losses {
+  loss_ids = losses.filter_map(id => untold.loss_id_of(db, id))
+  for done, loss_id in loss_ids {
     invariant every key: (Text, Text) {
       db.bounced.row(key)
-        == if key.0 == sponsor_id and losses[..done].has(key.1) {
+        == if key.0 == sponsor_id and loss_ids[..done].has(key.1) {
           none
         } else {
           (old db).bounced.row(key)
         }
     }
 
-    db.bounced.remove((sponsor_id, id))
+    db.bounced.remove((sponsor_id, loss_id))
   }
 
   _ = history.add(edit db, edit tx, sponsor_id, :sponsorship(nest_id, :removed))
@@ -106,7 +108,7 @@ export mutation waive(
       and not untold.is_covered(old db, sponsor_id, event_id))
 
   // It lets just that sponsor off just that loss, and marks nothing as told.
-  claim if succeeds {
+  claim if succeeds and invariants.losses_stand_once(old db) {
     every key: (Text, Text) {
       untold.is_untold(db, key.0, key.1)
         == (untold.is_untold(old db, key.0, key.1) and key != (sponsor_id, event_id))
@@ -134,7 +136,8 @@ export mutation waive(
     fail calls.invalid("One of {name}'s sponsorships covers that, so it can't be waived.")
   }
 
-  db.bounced.remove((sponsor_id, event_id))
+  loss_id = untold.loss_id_of(db, event_id) else panic("only a loss is owed without a sponsorship")
+  db.bounced.remove((sponsor_id, loss_id))
   _ = history.add(edit db, edit tx, sponsor_id, :waiver(story.news_of(db, event_id)), reason)
 }
 

@@ -8,6 +8,7 @@ import ./dates
 import ./log { Event, Nest, NestDetails, Reason, Withdrawal }
 import ./nests
 import ./state { stamp, State }
+import ./untold
 
 export mutation add_nest(user: User, edit db: State, edit tx: Tx, nest: NestDetails) -> Text {
   access.permit(user, :write_log)
@@ -57,7 +58,7 @@ export mutation enter(
     is_logged(db, result, nest_id, report) and db.events.differs_only_at((old db).events, result)
   }
 
-  add_event(user, edit db, edit tx, nest_id, report)
+  add_event(user, edit db, edit tx, nest_id, report, first_id: none)
 }
 
 export mutation withdraw(user: User, edit db: State, edit tx: Tx, id: Text, reason: Reason) {
@@ -88,12 +89,25 @@ export mutation correct(
       })
   }
 
+  // A loss that's corrected to a loss is still the same one, so it's owed to the same people.
+  claim if succeeds and report.kind.is_loss and untold.loss_id_of(old db, id) is some(loss_id) {
+    untold.loss_id_of(db, result) == loss_id
+  }
+
   wrong = withdraw_event(user, edit db, edit tx, id, reason)
   if tidied(report) == wrong.report { fail calls.invalid("That's what the entry already says.") }
-  add_event(user, edit db, edit tx, wrong.nest_id, report)
+  first_id = if report.kind.is_loss { wrong.loss_id(id) } else { none }
+  add_event(user, edit db, edit tx, wrong.nest_id, report, first_id)
 }
 
-fn add_event(user: User, edit db: State, edit tx: Tx, nest_id: Str, typed: Report) -> Text {
+fn add_event(
+  user: User,
+  edit db: State,
+  edit tx: Tx,
+  nest_id: Str,
+  typed: Report,
+  first_id: Text?,
+) -> Text {
   _ = access.nest(db, user, nest_id, :write_log)
   report = tidied(typed)
   dates.check_has_come(report.date, tx.now, "date")
@@ -106,7 +120,7 @@ fn add_event(user: User, edit db: State, edit tx: Tx, nest_id: Str, typed: Repor
   }
 
   id = tx.new_id()
-  db.events.insert(id, Event { nest_id, report, entered: stamp(tx) })
+  db.events.insert(id, Event { nest_id, report, entered: stamp(tx), first_id })
   id
 }
 

@@ -2,6 +2,7 @@
 import server/private_rows { Reader }
 import ./book { tells }
 import ./state { State }
+import ./untold
 
 // `told` is just an index of the letters that haven't been undone.
 pub spec fn told_matches_letters(db: State) -> Bool {
@@ -66,5 +67,23 @@ pub fn withdrawals_have_own_ids(before: State, after: State) -> Bool {
     withdrawal = now?.withdrawal else return true
     not after.events.has(withdrawal.id)
       and after.events.count_by(it => it.withdrawal, withdrawal.id) == 1
+  })
+}
+
+// All but one of a loss's entries are withdrawn. Otherwise waiving one would waive another.
+pub spec fn losses_stand_once(db: State) -> Bool {
+  every id: Text {
+    every other: Text {
+      if untold.is_standing_loss(db, id) and untold.is_standing_entry_for(db, other, id) {
+        other == id
+      }
+    }
+  }
+}
+
+pub fn changed_losses_stand_once(before: State, after: State) -> Bool {
+  after.events.all_changes(before.events, (id, _, now) => {
+    loss_id = now?.loss_id(id) else return true
+    untold.standing_entries(after, loss_id).size <= 1
   })
 }

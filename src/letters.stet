@@ -120,7 +120,8 @@ fn news_to_cover(db: State, user: User, sponsor_id: Text, ticked: [Text]) -> Lis
 }
 
 // For a letter that bounced, or a tick that was a slip. Its news becomes untold again, and it stays
-// in the history. Its losses are owed even if no sponsorship covers them now.
+// in the history. Its losses, or those that have corrected them, are owed even if no sponsorship
+// covers them now.
 export mutation undo(user: User, edit db: State, sponsor_id: Text, letter_id: Text) {
   spec line = (old db).history.row((sponsor_id, letter_id))
   claim succeeds
@@ -134,15 +135,17 @@ export mutation undo(user: User, edit db: State, sponsor_id: Text, letter_id: Te
     }
   }
 
-  // Just its losses are owed without a sponsorship, and not those that are withdrawn.
+  // Just its losses are owed without a sponsorship.
   claim if succeeds {
     every key: (Text, Text) {
-      db.bounced.row(key)
-        == if key.0 == sponsor_id and tells(line, key.1) and untold.is_standing_loss(db, key.1) {
-          letter_id
-        } else {
-          (old db).bounced.row(key)
-        }
+      is_back = key.0 == sponsor_id
+        and (any id: Text {
+          tells(line, id)
+            and untold.loss_id_of(old db, id) == key.1
+            and comes_back(old db, sponsor_id, letter_id, id)
+        })
+
+      db.bounced.row(key) == if is_back { letter_id } else { (old db).bounced.row(key) }
     }
   }
 
@@ -162,6 +165,7 @@ export mutation undo(user: User, edit db: State, sponsor_id: Text, letter_id: Te
   if letter.undone_by is some(name) { fail calls.invalid("{name} has already undone that.") }
 
   prove letter_in(line) == letter
+  returning = losses_to_return(db, user, sponsor_id, letter_id, letter)
   for done, item in letter.covered {
     invariant every key: (Text, Text) {
       db.told.row(key)
@@ -172,25 +176,60 @@ export mutation undo(user: User, edit db: State, sponsor_id: Text, letter_id: Te
         }
     }
 
+    db.told.remove((sponsor_id, item.id))
+  }
+
+  for done, loss_id in returning {
     invariant every key: (Text, Text) {
       db.bounced.row(key)
-        == if key.0 == sponsor_id
-            and letter.covered[..done].any(it => it.id == key.1)
-            and untold.is_standing_loss(db, key.1) {
-              letter_id
-            } else {
-              (old db).bounced.row(key)
-            }
+        == if key.0 == sponsor_id and returning[..done].has(key.1) {
+          letter_id
+        } else {
+          (old db).bounced.row(key)
+        }
     }
 
-    db.told.remove((sponsor_id, item.id))
-    if db.events.get(item.id) is some(event)
-        and event.report.kind.is_loss
-        and event.withdrawal is none {
-      db.bounced.put((sponsor_id, item.id), letter_id)
-    }
+    db.bounced.put((sponsor_id, loss_id), letter_id)
   }
 
   record.act = :letter(Letter { ..letter, undone_by: account.name_of(db, user.id) })
   db.history.put((sponsor_id, letter_id), Private(office, record))
+}
+
+// A loss comes back with its letter if it stands. If it was corrected, its replacement does, unless
+// that has been waived since the letter. A later line of history has a later id.
+spec fn comes_back(db: State, sponsor_id: Text, letter_id: Text, event_id: Text) -> Bool {
+  is_replaced = any id: Text { untold.is_standing_entry_for(db, id, event_id) }
+  is_waived = any id: Text {
+    id > letter_id
+      and record_in(db.history.row((sponsor_id, id))) is some(record)
+      and record.act is :waiver(loss)
+      and untold.loss_id_of(db, loss.id) == untold.loss_id_of(db, event_id)
+  }
+
+  untold.is_standing_loss(db, event_id) or (is_replaced and not is_waived)
+}
+
+// The `loss_id` of each loss that's owed again if this letter is undone.
+fn losses_to_return(
+  db: State,
+  user: User,
+  sponsor_id: Text,
+  letter_id: Text,
+  letter: Letter,
+) -> List<Text> {
+  waived = access.history_of(db, user, sponsor_id).filter_map(((id, record)) => {
+    if id > letter_id and record.act is :waiver(loss) {
+      untold.loss_id_of(db, loss.id)
+    } else {
+      none
+    }
+  })
+
+  letter.covered.filter_map(item => {
+    loss_id = try untold.loss_id_of(db, item.id)
+    standing = untold.standing_entries(db, loss_id)
+    is_back = standing.has(item.id) or not (standing.is_empty() or waived.has(loss_id))
+    if is_back { loss_id } else { none }
+  })
 }

@@ -32,13 +32,30 @@ pub data Stamp { user_id: Text, at: Moment }
 // It has an id of its own, since it's news to any sponsor who was told of the event.
 pub data Withdrawal { id: Text, reason: Reason, stamp: Stamp }
 
-pub data Event { nest_id: Text, report: Report, entered: Stamp, withdrawal: Withdrawal? = none }
+// If a loss corrects another loss, `first_id` is the id that it was first entered under.
+pub data Event {
+  nest_id: Text,
+  report: Report,
+  entered: Stamp,
+  withdrawal: Withdrawal? = none,
+  first_id: Text? = none,
+}
 
-pub data EventIndexes { nest: store.Index<Text>, withdrawal: store.Index<Text> }
+// A loss keeps this id however often it's corrected. Other events have none.
+pub fn Event.loss_id(self, own_id: Text) -> Text? {
+  if @report.kind.is_loss { @first_id else own_id } else { none }
+}
+
+pub data EventIndexes {
+  nest: store.Index<Text>,
+  withdrawal: store.Index<Text>,
+  loss: store.Index<Text>,
+}
 
 pub EventIndexes is store.Indexes<Text, Event> {
-  fn add_keys(edit self, _id: Text, event: Event) {
+  fn add_keys(edit self, id: Text, event: Event) {
     @nest.add(event.nest_id)
     if event.withdrawal is some(withdrawn) { @withdrawal.add(withdrawn.id) }
+    if event.loss_id(id) is some(loss_id) { @loss.add(loss_id) }
   }
 }

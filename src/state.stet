@@ -22,8 +22,8 @@ pub type State {
   // The id of the letter that told a sponsor of an event or a withdrawal, by those two ids.
   pub told: store.Table<(Text, Text), Text> = store.Table(),
 
-  // The id of the last undone letter that had a loss, by sponsor and event. The loss is then their
-  // news even if no sponsorship covers it. The row stays once it's told or withdrawn.
+  // The id of the last undone letter that had a loss, by sponsor and `Event.loss_id`. The loss is
+  // then their news even if no sponsorship covers it. The row stays once it's told or withdrawn.
   pub bounced: store.Table<(Text, Text), Text> = store.Table(),
 }
 
@@ -98,7 +98,9 @@ pub State is saved_state.Stored {
       }
 
       proved require rules.losses_come_back(before, after)
-      proved require rules.losses_stay_owed(before, after, by_admin: tx.role >= Role.admin.rank)
+      proved require if invariants.losses_stand_once(before) {
+        rules.losses_stay_owed(before, after, by_admin: tx.role >= Role.admin.rank)
+      }
     }
 
     tx.guard_rule(
@@ -143,6 +145,10 @@ pub State is saved_state.Stored {
     checks.guard_rule(
       "a withdrawal has an id of its own",
       invariants.withdrawals_have_own_ids(before, after),
+    )
+    checks.guard_rule(
+      "a corrected loss has one entry that stands",
+      invariants.changed_losses_stand_once(before, after),
     )
   }
 }

@@ -203,3 +203,13 @@ test "a withdrawal has an id of its own" {
     db => db.events.put("not a chick", event_at("a1", :adult_lost, "2027-02-02")),
   ) == rule
 }
+
+test "a corrected loss has one entry that stands" {
+  again = Event { ..event_at("a1", :eggs_lost, "2027-02-01"), first_id: "loss" }
+  expect broken_by(:field, db => db.events.put("again", again))
+    == "a corrected loss has one entry that stands"
+  expect broken_by(:field, db => {
+    withdraw_loss(edit db)
+    db.events.put("again", again)
+  }) is none
+}

@@ -59,12 +59,31 @@ pub spec fn is_covered(db: State, sponsor_id: Text, event_id: Text) -> Bool {
     and is_within(sponsorship, event)
 }
 
-// A loss from a letter that was undone is their news, whatever has happened to the sponsorship.
+// A loss from a letter that was undone is their news, whatever has happened to the sponsorship. So
+// is a loss that corrects it.
 pub spec fn is_theirs(db: State, sponsor_id: Text, event_id: Text) -> Bool {
   is_covered(db, sponsor_id, event_id)
-    or (db.bounced.row((sponsor_id, event_id)) is not none
-      and db.events.row(event_id) is some(event)
-      and event.report.kind.is_loss)
+    or (loss_id_of(db, event_id) is some(loss_id)
+      and db.bounced.row((sponsor_id, loss_id)) is not none)
+}
+
+pub fn loss_id_of(db: State, event_id: Text) -> Text? { db.events.get(event_id)?.loss_id(event_id) }
+
+// Whether `id` isn't withdrawn, and is about the same loss as `event_id`.
+pub spec fn is_standing_entry_for(db: State, id: Text, event_id: Text) -> Bool {
+  is_standing_loss(db, id) and loss_id_of(db, id) == loss_id_of(db, event_id)
+}
+
+// The ids of a loss's entries that aren't withdrawn, of which there's at most one.
+pub fn standing_entries(db: State, loss_id: Text) -> List<Text> {
+  claim every id: Text {
+    result.has(id) == (is_standing_loss(db, id) and loss_id_of(db, id) == loss_id)
+  }
+
+  db.events
+    .all_with_key(it => it.loss, loss_id)
+    .keys()
+    .filter(id => db.events.get(id)?.withdrawal is none)
 }
 
 pub spec fn is_untold(db: State, sponsor_id: Text, event_id: Text) -> Bool {
@@ -147,12 +166,19 @@ pub fn bounced_ids(db: State, sponsor_id: Text) -> List<Text> {
   claim result.all_distinct(id => id)
 
   keys = db.bounced.all().under(sponsor_id).keys()
-  ids = keys.map(key => key.1)
-  prove every id: Text { ids.has(id) == keys.has((sponsor_id, id)) }
-  prove ids.all_distinct(id => id)
+  var ids = List<Text>()
+  for done, key in keys {
+    invariant ids.all_distinct(id => id)
+    invariant every id: Text {
+      ids.has(id)
+        == (loss_id_of(db, id) is some(loss_id) and keys[..done].has((sponsor_id, loss_id)))
+    }
+
+    ids.append(db.events.all_with_key(it => it.loss, key.1).keys())
+  }
+
   ids.filter(id => {
     db.events.get(id) is some(event)
-      and event.report.kind.is_loss
       and not (db.sponsorships.get((sponsor_id, event.nest_id)) is some(it) and covers(it, event))
   })
 }

@@ -3,6 +3,7 @@ import calls { Edit, Seen }
 import tasks
 import test_tabs { css }
 import server/scenarios { TestClient, kill, start }
+import ../../share/events { Report }
 import ../account { signed_in }
 import ../amendments
 import ../fieldwork { day, found, new_event, new_nest }
@@ -14,6 +15,7 @@ import ../people { invited }
 import ../renewals
 import ../sponsors { new_sponsor, term }
 import ../sponsorships { Standing }
+import ./sample_book { Book, new_book }
 
 with scenarios, test_tabs
 
@@ -104,12 +106,62 @@ test "a bounced loss that's withdrawn isn't owed, but can be ticked if someone h
   })
 }
 
-test "the entry that replaces a bounced loss is only owed if a sponsorship covers it" {
+test "a loss that corrects a bounced one is owed in its place, however often it's corrected" {
   play(() => {
-    Office { fay, sam, flo, loss, .. } = after_a_bounce(:redate)
-    (date, owed) = each(("2026-06-03", 0), ("2026-11-03", 1))
-    _ = fay.send(Server.fieldwork.correct(loss, found(:nest_lost, date), "Wrong day"))
-    expect to_hear(sam, flo).size == owed
+    office = after_a_bounce(each(Change.redate, Change.remove))
+    Office { fay, sam, b2, flo, loss, .. } = office
+    second = fay.send(Server.fieldwork.correct(loss, found(:nest_lost, "2026-06-03"), "Wrong day"))
+    expect to_hear(sam, flo) == ["Nest lost"]
+    third =
+      fay.send(Server.fieldwork.correct(second, found(:eggs_lost, "2026-06-03"), "One is left"))
+
+    // Nor does it help to say that she has heard the first version.
+    tell(sam, flo, [loss])
+    expect to_hear(sam, flo) == ["Correction to “Nest lost”", "1 egg lost"]
+    office.expect_held(b2)
+    tell(sam, flo, [third])
+    office.ask(b2)
+  })
+}
+
+// Ada is told everything and A1 is removed. Her letter is undone, and its loss is corrected before
+// or after that. Returns the new entry's id.
+fn bounce_and_correct(book: Book, report: Report) -> Text {
+  Book { fay, sam, ada, .. } = book
+  tell(sam, ada, [book.a1_eggs, book.b2_eggs, book.chick_lost])
+  undoing = Server.letters.undo(ada, sam.send(Server.history.of_sponsor(ada))[0].id)
+  sam.send(Server.amendments.remove(book.seen(ada, book.a1)))
+  is_undone_first = each(true, false)
+  if is_undone_first { sam.send(undoing) }
+  id = fay.send(Server.fieldwork.correct(book.chick_lost, report, "Looked again"))
+  if not is_undone_first { sam.send(undoing) }
+  id
+}
+
+test "a loss that's corrected before or after the undo holds renewals until it's told or waived" {
+  play(() => {
+    book = new_book()
+    Book { sam, ada, b2, .. } = book
+    both = bounce_and_correct(book, found(:chicks_lost, "2026-12-20", 2))
+    expect book.story(ada) == ["B2 2 eggs laid", "A1 2 chicks lost"]
+    book.expect_held(ada, b2)
+    if each(true, false) {
+      tell(sam, ada, [both])
+    } else {
+      signed_in("admin").send(Server.amendments.waive(ada, both, "Wrong nest entered"))
+    }
+
+    expect book.story(ada) == ["B2 2 eggs laid"]
+    book.ask(ada, b2)
+  })
+}
+
+test "a field note that corrects a bounced loss isn't owed" {
+  play(() => {
+    book = new_book()
+    _ = bounce_and_correct(book, found(:field_note, "2026-12-20", note: "It was hiding."))
+    expect book.story(book.ada) == ["B2 2 eggs laid"]
+    book.ask(book.ada, book.b2)
   })
 }
 
@@ -163,6 +215,18 @@ test "no correction is owed for a waived loss that's withdrawn" {
     office.fay.send(Server.fieldwork.withdraw(office.loss, "It was B7"))
     story = office.sam.send(Server.letters.story_for(office.flo))
     expect story.untold.is_empty() and story.withdrawn.is_empty()
+  })
+}
+
+test "a waived loss stays waived when it's corrected" {
+  play(() => {
+    office = after_a_bounce(:remove)
+    office.waive(signed_in("admin"), office.flo)
+    _ = office.fay.send(
+      Server.fieldwork.correct(office.loss, found(:eggs_lost, "2026-06-02"), "Typo")
+    )
+    expect to_hear(office.sam, office.flo).is_empty()
+    office.ask(office.b2)
   })
 }
 

@@ -130,6 +130,8 @@ test "they match for any two things that are done about a bounced loss" {
     :undo(:ada, 0),
     :waive(:ada, 0, true),
     :withdraw(0),
+    :correct(0, :eggs_lost, :last_quarter),
+    :correct(0, :field_note, :last_quarter),
     :amend(:ada, :a1, :redate(:yesterday)),
     :amend(:ada, :a1, :redate(:today)),
     :amend(:ada, :a1, :remove(false)),
@@ -140,6 +142,21 @@ test "they match for any two things that are done about a bounced loss" {
     bounce(:redate(:today))
       + [next[each(0..next.size)], next[each(0..next.size)], :tell_one(:ada, 0), :undo(:ada, 0)]
   )
+}
+
+test "they match when a loss and its replacement are in two letters, undone in either order" {
+  (first, second) = each((0, 1), (1, 0))
+  play_both([
+    :enter(:a1, :nest_lost, :today),
+    :tell_all(:ada),
+    :correct(0, :eggs_lost, :today),
+    :tell_one(:ada, 0),
+    :amend(:ada, :a1, :remove(false)),
+    :undo(:ada, first),
+    :waive(:ada, 0, each(true, false)),
+    :correct(0, :chicks_lost, :today),
+    :undo(:ada, second),
+  ])
 }
 
 // Ada and Bo both begin with nest a1.
@@ -188,10 +205,11 @@ fn World.perform(edit self, work: Work) {
     }
     :correct(pick, kind, age) => {
       i = position(pick, @log.size) else return
-      var entry = @new_entry(@log[i].nest, kind, age)
+      var entry = Entry { ..@new_entry(@log[i].nest, kind, age), corrects: @log[i].id }
       correcting = Server.fieldwork.correct(@log[i].id, report_of(entry), reason_for(@log[i]))
       if agrees(not @log[i].is_withdrawn, () => { entry.id = @fay.send(correcting) }) {
         @log[i].is_withdrawn = true
+        for edit sponsor in @sponsors { sponsor.see_correction(entry) }
         @log.push(entry)
       }
     }
@@ -211,7 +229,7 @@ fn World.perform(edit self, work: Work) {
       staff = if by_admin { @admin } else { @sam }
       waiving = Server.amendments.waive(sponsor.id, entry.id, "Wrong nest")
       if agrees(by_admin and sponsor.waivable(@log).has(entry), () => staff.send(waiving)) {
-        sponsor.let_off(entry)
+        sponsor.waive(entry, @log)
       }
     }
     :sponsor(who, nest, age) => {
@@ -280,7 +298,7 @@ fn World.amend(edit self, who: Who, nest: Nest, amendment: Amendment) {
       staff = if by_admin { @admin } else { @sam }
       if agrees(by_admin or losses.is_empty(), () => staff.send(Server.amendments.remove(seen))) {
         _ = sponsor.pledges.swap_remove(nest)
-        for loss in losses { sponsor.let_off(loss) }
+        for loss in losses { sponsor.let_off(loss, @log) }
       }
     }
   }

@@ -7,12 +7,27 @@ import ../../share/renewal_stage { RenewalStage }
 pub type Nest = a1 | b2
 
 // A day is counted from the scene's first, and `step` is how far into the run something was
-// entered.
-pub data Entry { id: Text, nest: Nest, kind: Kind, day: Int, step: Int, is_withdrawn: Bool = false }
+// entered. `corrects` is the id of the entry that it replaced.
+pub data Entry {
+  id: Text,
+  nest: Nest,
+  kind: Kind,
+  day: Int,
+  step: Int,
+  is_withdrawn: Bool = false,
+  corrects: Text? = none,
+}
 
 fn Entry.is_about_loss(self) -> Bool { @kind.name.ends_with("lost") }
 
 pub fn Entry.is_loss(self) -> Bool { not @is_withdrawn and @is_about_loss() }
+
+// The ids of this loss and of each loss that it has taken the place of.
+fn Entry.versions(self, log: [Entry]) -> List<Text> {
+  if not @is_about_loss() { return [] }
+  earlier = log.first_where(it => it.id == @corrects) else return [@id]
+  earlier.versions(log) + [@id]
+}
 
 pub data Pledge {
   starts: Int,
@@ -28,18 +43,24 @@ pub fn Pledge.takes_in(self, entry: Entry) -> Bool {
   entry.day >= @starts - 90 and (entry.is_about_loss() or entry.step > @step)
 }
 
-// Each list holds entries' ids. `still_owed` is the losses that it had when it was undone.
+// Each list holds entries' ids. `still_owed` has every version of the losses that it brought back
+// when it was undone, and `waived` those of the losses that were waived after it was sent.
 pub data Letter {
   id: Text,
   told: List<Text>,
   corrected: List<Text>,
   is_undone: Bool = false,
   still_owed: List<Text> = [],
+  waived: List<Text> = [],
 }
 
 pub fn Letter.undo(edit self, log: [Entry]) {
   @is_undone = true
-  @still_owed = log.filter(it => it.is_loss() and @told.has(it.id)).map(it => it.id)
+  @still_owed = log
+    .filter(
+      it => it.is_loss() and it.versions(log).any(id => @told.has(id) and not @waived.has(id))
+    )
+    .flat_map(it => it.versions(log))
 }
 
 pub data Sponsor { id: Text, pledges: Map<Nest, Pledge> = Map(), letters: List<Letter> = [] }
@@ -57,9 +78,25 @@ fn Sponsor.is_new(self, entry: Entry) -> Bool {
     and (@is_covered_for(entry) or @letters.any(it => it.still_owed.has(entry.id)))
 }
 
+// A loss that corrects one from an undone letter is owed in its place.
+pub fn Sponsor.see_correction(edit self, entry: Entry) {
+  for edit letter in @letters {
+    if entry.is_loss() and letter.still_owed.any(id => id == entry.corrects) {
+      letter.still_owed.push(entry.id)
+    }
+  }
+}
+
+pub fn Sponsor.waive(edit self, entry: Entry, log: [Entry]) {
+  @let_off(entry, log)
+  for edit letter in @letters { letter.waived.append(entry.versions(log)) }
+}
+
 // No letter that has been undone so far makes this entry owed any longer.
-pub fn Sponsor.let_off(edit self, entry: Entry) {
-  for edit letter in @letters { letter.still_owed.retain(id => id != entry.id) }
+pub fn Sponsor.let_off(edit self, entry: Entry, log: [Entry]) {
+  for edit letter in @letters {
+    letter.still_owed.retain(id => not entry.versions(log).has(id))
+  }
 }
 
 // They're owed a true entry that they haven't heard, or a correction to a false one that they have.

@@ -1,0 +1,66 @@
+// The book that the scenes about mailings start from.
+import calls { Seen }
+import email { Email }
+import server/scenarios { TestClient }
+import ../book { Contact }
+import ../fieldwork { new_event, new_nest }
+import ../letters { tell }
+import ../people { invited }
+import ../renewals
+import ../sponsors { term }
+import ../sponsorships { Standing }
+
+// Ada has an email and both nests, Bo an address and A1, Cy neither and B2, and Di an email and B2.
+// Di has heard everything, and the others nothing.
+pub data Book {
+  fay: TestClient,
+  sam: TestClient,
+  a1: Text,
+  b2: Text,
+  a1_eggs: Text,
+  b2_eggs: Text,
+  chick_lost: Text,
+  ada: Text,
+  bo: Text,
+  cy: Text,
+  di: Text,
+}
+
+pub fn new_book() -> Book {
+  (fay, sam) = (invited("fay", :field), invited("sam", :supporter))
+  (a1, b2, year) = (new_nest(fay, "A1"), new_nest(fay, "B2"), term("2026-02-01", "2027-02-01"))
+  a1_eggs = new_event(fay, a1, :eggs_laid, "2026-11-05", 2)
+  chick_lost = new_event(fay, a1, :chicks_lost, "2026-12-20")
+  b2_eggs = new_event(fay, b2, :eggs_laid, "2026-11-08", 2)
+
+  // They aren't added in order of name, so that a list has to sort them.
+  di = sam.send(Server.sponsors.add(with_email("Di"), b2, year))
+  cy = sam.send(Server.sponsors.add(Contact { name: "Cy" }, b2, year))
+  bo = sam.send(Server.sponsors.add(Contact { name: "Bo", address: "1 Tyne St" }, a1, year))
+  ada = sam.send(Server.sponsors.add(with_email("Ada"), a1, year))
+  sam.send(Server.sponsorships.add(ada, b2, year))
+  tell(sam, di, [b2_eggs])
+  Book { fay, sam, a1, b2, a1_eggs, b2_eggs, chick_lost, ada, bo, cy, di }
+}
+
+fn with_email(name: Str) -> Contact {
+  Contact { name, email: Email.read("{name.lower_ascii()}@example.com") }
+}
+
+pub fn Book.seen(self, sponsor_id: Str, nest_id: Str) -> Seen<Standing> {
+  theirs = @sam.send(Server.sponsorships.of_sponsor(sponsor_id)).map(it => it.standing)
+  Seen.of(copy (theirs.first_where(it => it.nest_id == nest_id) else panic("it isn't theirs")))
+}
+
+pub fn Book.ask(self, sponsor_id: Str, nest_id: Str) {
+  @sam.send(Server.renewals.open_request(@seen(sponsor_id, nest_id)))
+}
+
+pub fn Book.expect_held(self, sponsor_id: Str, nest_id: Str) {
+  expect @ask(sponsor_id, nest_id) fails e and e.message.contains("hasn't been told of a loss.")
+}
+
+// Each thing in their story, with its nest.
+pub fn Book.story(self, sponsor_id: Str) -> List<Text> {
+  @sam.send(Server.letters.story_for(sponsor_id)).untold.map(it => "{it.nest_code} {it.headline()}")
+}
