@@ -3,11 +3,11 @@ import icons { Icon }
 import locale
 import widgets/toasts
 import ../../share/news { Channel, News }
+import ../../share/wording
 import ../../src/amendments
 import ../../src/letters { Story }
 import ./parts { Field, FormButtons, Modal }
 import ./reports { NewsMark, ReportText }
-import ./wording
 
 // The story follows the log while this is open, and someone may be away writing for an hour. So
 // whatever arrives meanwhile is marked as new, and can only be ticked by itself.

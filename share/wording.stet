@@ -1,8 +1,8 @@
 // Turns news into a first draft, which staff put in their own words outside the app.
 import time
 import zone
-import ../../share/events { Report }
-import ../../share/news { News }
+import ./events { Report }
+import ./news { News }
 
 // This never mentions renewing, since it may be carrying bad news.
 pub fn draft(sponsor_name: Str, story: [News], writer_name: Str) -> Text {

@@ -1,4 +1,4 @@
-import ../../share/events { Kind }
+import ./events { Kind }
 
 test "every kind of event is worded for a letter" {
   date = time.date(Moment.epoch())
