@@ -24,3 +24,10 @@ pub table Urgency | label: Str             | tone: Literal {
   news            | "News to share"        | "primary"
   up_to_date      | "Up to date"           | "success"
 }
+
+// What has become of a letter in a mailing.
+pub table Delivery | label: Str | tone: Literal {
+  waiting          | "Waiting"  | "primary"
+  sent             | "Sent"     | "success"
+  dropped          | "Dropped"  | "muted"
+}

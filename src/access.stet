@@ -4,7 +4,7 @@ import calls
 import server/backend { User }
 import server/private_rows { Private }
 import ../share/roles { Role }
-import ./book { Contact, office, Record, Sponsorship }
+import ./book { Contact, Mailed, Mailing, office, Record, Sponsorship }
 import ./log { Event, NestDetails }
 import ./state { State }
 
@@ -114,4 +114,27 @@ pub fn record(db: State, user: User, sponsor_id: Str, id: Str) -> Record {
     user,
     db.history.get((sponsor_id, id)) else fail calls.not_found("That isn't in their history."),
   )
+}
+
+pub fn mailing(db: State, user: User, id: Str) -> Mailing {
+  permit(user, :keep_book)
+  unlock(user, db.mailings.get(id) else fail calls.not_found("There's no such mailing."))
+}
+
+// Every mailing, oldest first, with its id.
+pub fn mailings(db: State, user: User) -> List<(Text, Mailing)> {
+  permit(user, :keep_book)
+  db.mailings.all().to_list().map(((id, stored)) => (id, unlock(user, stored)))
+}
+
+// A sponsor's letter in a mailing, if they have one.
+pub fn mailed(db: State, user: User, sponsor_id: Str, mailing_id: Str) -> Mailed? {
+  permit(user, :keep_book)
+  unlock(user, try db.mailed.get((sponsor_id, mailing_id)))
+}
+
+// The id of the mailing in which a sponsor has a letter waiting.
+pub fn waiting_in(db: State, user: User, sponsor_id: Str) -> Text? {
+  permit(user, :keep_book)
+  db.mailed.all_with_key(it => it.waiting, sponsor_id).keys().first()?.1
 }

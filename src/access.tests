@@ -8,6 +8,7 @@ import ./amendments
 import ./book { Contact }
 import ./fieldwork { day, found, new_event, new_nest }
 import ./letters { tell, to_hear }
+import ./mailings { mail_everyone }
 import ./main { play }
 import ./people { id_of, invited }
 import ./renewals { ask, seen_now }
@@ -39,6 +40,7 @@ test "only admins can tell what a colleague's email address is" with scenarios {
     for outsider in [copy bo, anonymous()] {
       _ = outsider.post_call(Server.letters.mark_told("a guess", [laid], :email, ""))
       _ = outsider.post_call(Server.amendments.waive("a guess", laid, "A guess"))
+      guess_at_mailing(outsider, "a guess", "a guess")
     }
 
     _ = bo.send(Server.fieldwork.correct(laid, found(:eggs_laid, "2027-02-01", 2), "Both"))
@@ -59,6 +61,7 @@ test "nothing that field staff read or do shows that a nest has a sponsor" with 
       guess_at_sponsorship(outsider, ada, a1)
       _ = outsider.post_call(Server.letters.mark_told(ada, [loss], :email, ""))
       _ = outsider.post_call(Server.amendments.waive(ada, loss, "A guess"))
+      guess_at_mailing(outsider, ada, "a guess")
     }
 
     _ = fay.send(Server.fieldwork.correct(loss, found(:eggs_lost, "2027-02-01"), "One is left"))
@@ -88,11 +91,13 @@ test "field staff can't tell who was told, is owed a correction or was asked to 
       ask(sam, ada)
       sam.send(Server.amendments.end(seen_now(sam, new_sponsor(sam, "Bo", b2)), ""))
       add_with_bounced_loss(sam, "Cy", a1)
+      _ = mail_everyone(sam)
       reply
     })
 
     ada = adding.result_in(added.body) else panic("Ada was added")
     guess_at_sponsorship(fay, ada, a1)
+    guess_at_mailing(fay, ada, "a guess")
     for id in told {
       _ = fay.post_call(Server.letters.mark_told(ada, [id], :email, ""))
       _ = fay.post_call(Server.amendments.waive(ada, id, "A guess"))
@@ -121,6 +126,32 @@ fn guess_at_sponsorship(outsider: TestClient, sponsor_id: Str, nest_id: Str) {
   _ = outsider.post_call(Server.renewals.record(guess, day("2028-03-31"), ""))
 }
 
+fn guess_at_mailing(outsider: TestClient, sponsor_id: Str, id: Str) {
+  _ = outsider.post_call(Server.mailings.prepare([sponsor_id], "A guess"))
+  _ = outsider.post_call(Server.mailings.words_of(id, sponsor_id))
+}
+
+test "field staff can't tell that there's a mailing, even with its id" with scenarios {
+  set_time_limit(5m)
+  two_worlds.run(play, worlds => {
+    Cast { fay, sam, a1, ada } = cast()
+    loss = new_event(fay, a1, :nest_lost, "2027-02-01")
+    preparing = Server.mailings.prepare([ada], "Summer news")
+    reply =
+      worlds.secretly(owner: sam, outsiders: [fay, anonymous()], () => sam.post_call(preparing))
+
+    id = preparing.result_in(reply.body)?.id else panic("it was prepared")
+    for outsider in [copy fay, anonymous()] {
+      guess_at_mailing(outsider, ada, id)
+      guess_at_sponsorship(outsider, ada, a1)
+      _ = outsider.post_call(Server.letters.mark_told(ada, [loss], :email, ""))
+      _ = outsider.post_call(Server.amendments.waive(ada, loss, "A guess"))
+    }
+
+    _ = fay.send(Server.fieldwork.correct(loss, found(:eggs_lost, "2027-02-01"), "One is left"))
+  })
+}
+
 test "someone who moves to the field loses sight of sponsors at once" with scenarios {
   play(() => {
     Cast { sam, ada, .. } = cast()
@@ -145,7 +176,7 @@ const not_for_supporter_staff = """
   /_calls/* except /_calls/account/* /_calls/reset/* /_calls/sign_out /_calls/session
   /_calls/nests/* /_calls/sponsors/* /_calls/sponsorships/* /_calls/letters/* /_calls/renewals/*
   /_calls/history/* /_calls/amendments/end /_calls/amendments/resume /_calls/amendments/remove
-  /_calls/amendments/correct_term /_calls/overview/*
+  /_calls/amendments/correct_term /_calls/overview/* /_calls/mailings/*
   """
 
 const not_for_leavers = """

@@ -151,6 +151,7 @@ export mutation erase_sponsor(user: User, edit db: State, id: Text) {
           and db.history.row((id, other)) is none
           and db.told.row((id, other)) is none
           and db.bounced.row((id, other)) is none
+          and db.mailed.row((id, other)) is none
       })
   }
 
@@ -162,6 +163,7 @@ export mutation erase_sponsor(user: User, edit db: State, id: Text) {
         and identical(db.history.row(key), (old db).history.row(key))
         and db.told.row(key) == (old db).told.row(key)
         and db.bounced.row(key) == (old db).bounced.row(key)
+        and identical(db.mailed.row(key), (old db).mailed.row(key))
     }
   }
 
@@ -171,4 +173,5 @@ export mutation erase_sponsor(user: User, edit db: State, id: Text) {
   _ = db.history.remove_range(:under(id))
   _ = db.told.remove_range(:under(id))
   _ = db.bounced.remove_range(:under(id))
+  _ = db.mailed.remove_range(:under(id))
 }

@@ -2,8 +2,9 @@
 import email { Email }
 import time
 import server/private_rows { Private }
+import server/store
 import ../share/events { Note }
-import ../share/news { Channel, News }
+import ../share/news { Channel, Delivery, News }
 import ./log { Name, Stamp }
 
 pub data Contact { name: Name, email: Email? = none, address: Note = "", notes: Note = "" }
@@ -43,11 +44,38 @@ pub type Act = letter(Letter) | sponsorship(nest_id: Text, step: Step) | waiver(
 // One line of a sponsor's history.
 pub data Record { act: Act, note: Note, stamp: Stamp }
 
+pub data Mailing { name: Name, prepared: Stamp }
+
+// One sponsor's letter in a mailing. Only its `delivery` ever changes.
+pub data Mailed { words: Text, news: List<News>, delivery: Delivery = :waiting }
+
+// `tally` goes by a mailing's id and a delivery's name, and `waiting` by a sponsor's id.
+pub data MailedIndexes {
+  mailing: store.Index<Text>,
+  tally: store.Index<(Text, Text)>,
+  waiting: store.Index<Text>,
+}
+
+pub MailedIndexes is store.Indexes<(Text, Text), Private<Mailed>> {
+  fn add_keys(edit self, key: (Text, Text), letter: Private<Mailed>) {
+    (sponsor_id, mailing_id) = key
+    delivery = letter.read_for_index(@tally).delivery
+    @mailing.add(mailing_id)
+    @tally.add((mailing_id, delivery.name))
+    if delivery is :waiting { @waiting.add_unique(sponsor_id) }
+  }
+}
+
 // The owner of every private row.
 pub const office = "office"
 
 pub spec fn record_in(line: Private<Record>?) -> Record? {
   stored = try line
+  stored.read(private_rows.read_as(office))
+}
+
+pub spec fn mailed_in(row: Private<Mailed>?) -> Mailed? {
+  stored = try row
   stored.read(private_rows.read_as(office))
 }
 

@@ -19,6 +19,7 @@ pub data Summary {
   urgency: Urgency,
   untold: Int,
   lead: News?,
+  has_letter_waiting: Bool,
 }
 
 // Among those who are equally urgent, whoever has waited longest comes first.
@@ -72,6 +73,7 @@ fn summarize(db: State, user: User, id: Text, contact: Contact) -> Summary {
       :correction => correction
       :news | :up_to_date => items.first()
     },
+    has_letter_waiting: access.waiting_in(db, user, id) is not none,
   }
 }
 

@@ -7,6 +7,7 @@ import ./amendments
 import ./fieldwork
 import ./history
 import ./letters
+import ./mailings
 import ./nests
 import ./overview
 import ./people
@@ -29,6 +30,7 @@ pub fn add(edit router: backend.Router) {
   fieldwork.add_routes(edit router)
   history.add_routes(edit router)
   letters.add_routes(edit router)
+  mailings.add_routes(edit router)
   nests.add_routes(edit router)
   overview.add_routes(edit router)
   people.add_routes(edit router)

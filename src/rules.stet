@@ -1,7 +1,7 @@
 // What each rule in `State.rules` tests or has to prove. Each compares the state before a change
 // with the state after it.
 import server/private_rows { Reader }
-import ./book { Letter, Record, record_in }
+import ./book { Letter, Mailed, Record, record_in }
 import ./dates
 import ./log { Event }
 import ./state { State }
@@ -18,6 +18,8 @@ pub fn book_is_unchanged(before: State, after: State) -> Bool {
     and after.history.all_changes(before.history, (_, _, _) => false)
     and after.told.all_changes(before.told, (_, _, _) => false)
     and after.bounced.all_changes(before.bounced, (_, _, _) => false)
+    and after.mailings.all_changes(before.mailings, (_, _, _) => false)
+    and after.mailed.all_changes(before.mailed, (_, _, _) => false)
 }
 
 // All that can happen to an event is to be withdrawn, once.
@@ -46,6 +48,17 @@ pub fn history_is_kept(before: State, after: State, reader: Reader) -> Bool {
 fn is_undoing(was: Record, now: Record) -> Bool {
   :letter(letter) = now.act else return false
   was == Record { ..now, act: :letter(Letter { ..letter, undone_by: none }) }
+}
+
+// All that can happen to a mailing's letter is to stop waiting, or to be erased with its sponsor.
+pub fn prepared_letters_are_kept(before: State, after: State, reader: Reader) -> Bool {
+  after.mailed.all_changes(before.mailed, ((sponsor_id, _), old_row, new_row) => {
+    was = old_row else return true
+    now = new_row else return not after.sponsors.has(sponsor_id)
+    was.read(reader) is some(prepared)
+      and now.read(reader) is some(kept)
+      and prepared == Mailed { ..kept, delivery: :waiting }
+  })
 }
 
 pub fn dates_have_come(before: State, after: State, now: Moment) -> Bool {

@@ -6,7 +6,7 @@ import server/store
 import ../share/roles { Role }
 import ./access
 import ./invariants
-import ./book { office, Record, Sponsor, Sponsorship }
+import ./book { Mailed, MailedIndexes, Mailing, office, Record, Sponsor, Sponsorship }
 import ./log { Event, EventIndexes, Name, Nest, NestIndexes, Stamp }
 import ./rules
 
@@ -25,6 +25,12 @@ pub type State {
   // The id of the last undone letter that had a loss, by sponsor and `Event.loss_id`. The loss is
   // then their news even if no sponsorship covers it. The row stays once it's told or withdrawn.
   pub bounced: store.Table<(Text, Text), Text> = store.Table(),
+
+  pub mailings: store.Table<Text, Private<Mailing>> = store.Table(),  // by id
+
+  // The mailings' letters, by sponsor and mailing.
+  pub mailed: store.Table<(Text, Text), Private<Mailed>, store.InMemory, MailedIndexes> =
+    store.Table(),
 }
 
 pub State is store.Tables
@@ -60,6 +66,8 @@ pub State is saved_state.Stored {
       history: _,
       told: _,
       bounced: _,
+      mailings,
+      mailed: _,
     } = after
 
     kept_hold = tx.keeps_rule(
@@ -86,6 +94,18 @@ pub State is saved_state.Stored {
       rules.history_is_kept(before, after, private_rows.read_as(office)),
     )
     proved require kept_history
+
+    kept_mailings = tx.keeps_rule(
+      "a mailing is never renamed or deleted",
+      mailings.all_old_rows(before.mailings, _ => false),
+    )
+    proved require kept_mailings
+
+    kept_letters = tx.keeps_rule(
+      "a prepared letter never changes, and never waits again",
+      rules.prepared_letters_are_kept(before, after, private_rows.read_as(office)),
+    )
+    proved require kept_letters
 
     kept_dates =
       tx.keeps_rule("no event is dated in the future", rules.dates_have_come(before, after, tx.now))

@@ -1,7 +1,7 @@
 // These tests break each rule on purpose. The mutations never do, so nothing else would notice if
 // one were weakened or removed.
 import ../share/events { Kind }
-import ../share/news { News }
+import ../share/news { Delivery, News }
 import ./book { Contact, Letter }
 import ./fieldwork { day, found }
 import ./log { NestDetails, Withdrawal }
@@ -33,8 +33,20 @@ fn tell_ada(edit db: State, letter_id: Str, item: News) {
   db.told.put(("ada", item.id), letter_id)
 }
 
+fn mailing_called(name: Str) -> Private<Mailing> {
+  Private(office, Mailing { name, prepared: stamped("2027-03-01") })
+}
+
+fn mailed_about(
+  item: News,
+  delivery: Delivery = :waiting,
+  words: Str = "Dear Ada",
+) -> Private<Mailed> {
+  Private(office, Mailed { words, news: [item], delivery })
+}
+
 // Ada sponsors nest A1. She has been told of its egg, but not that it was lost. An entry about
-// a chick has been withdrawn.
+// a chick has been withdrawn. Of two mailings about the loss, one is waiting and one was dropped.
 fn sample_state() -> State {
   var sample = State {}
   sample.nests.insert("a1", nest_called("A1"))
@@ -52,6 +64,10 @@ fn sample_state() -> State {
   bounced = letter_about(news_of(sample, "loss"), undone_by: "Sam")
   sample.history.insert(("ada", "bounced"), bounced)
   sample.bounced.insert(("ada", "loss"), "bounced")
+  sample.mailings.insert("summer", mailing_called("Summer"))
+  sample.mailed.insert(("ada", "summer"), mailed_about(news_of(sample, "loss")))
+  sample.mailings.insert("spring", mailing_called("Spring"))
+  sample.mailed.insert(("ada", "spring"), mailed_about(news_of(sample, "loss"), :dropped))
   sample
 }
 
@@ -124,6 +140,9 @@ test "only supporter staff and admins change the book" {
   expect broken_by(:field, db => db.sponsors.put("ada", renamed)) == rule
   expect broken_by(:field, db => db.sponsorships.remove(("ada", "a1"))) == rule
   expect broken_by(:field, db => db.told.put(("ada", "loss"), "first")) == rule
+  expect broken_by(:field, db => db.mailings.put("fall", mailing_called("Fall"))) == rule
+  expect broken_by(:field, db => db.mailed.put(("bo", "summer"), mailed_about(news_of(db, "egg"))))
+    == rule
   expect broken_by(:field, db => db.bounced.put(("bo", "loss"), "first")) == rule
   expect broken_by(
     :field,
@@ -212,4 +231,32 @@ test "a corrected loss has one entry that stands" {
     withdraw_loss(edit db)
     db.events.put("again", again)
   }) is none
+}
+
+test "a mailing is never renamed or deleted" {
+  rule = "a mailing is never renamed or deleted"
+  expect broken_by(:admin, db => db.mailings.put("summer", mailing_called("Fall"))) == rule
+  expect broken_by(:admin, db => db.mailings.remove("summer")) == rule
+}
+
+fn put_letter(
+  edit db: State,
+  mailing_id: Str,
+  event_id: Str,
+  delivery: Delivery,
+  words: Str = "Dear Ada",
+) {
+  db.mailed.put(("ada", mailing_id), mailed_about(news_of(db, event_id), delivery, words))
+}
+
+test "a prepared letter never changes, and never waits again" {
+  rule = "a prepared letter never changes, and never waits again"
+  expect broken_by(:supporter, db => put_letter(edit db, "summer", "loss", :dropped)) is none
+  expect broken_by(:admin, db => put_letter(edit db, "summer", "egg", :waiting)) == rule
+  expect broken_by(:admin, db => put_letter(edit db, "summer", "loss", :sent, "Hello")) == rule
+  expect broken_by(:admin, db => db.mailed.remove(("ada", "summer"))) == rule
+  expect broken_by(:admin, db => {
+    put_letter(edit db, "summer", "loss", :dropped)
+    put_letter(edit db, "spring", "loss", each(Delivery.waiting, Delivery.sent))
+  }) == rule
 }
