@@ -133,6 +133,15 @@ pub fn mailed(db: State, user: User, sponsor_id: Str, mailing_id: Str) -> Mailed
   unlock(user, try db.mailed.get((sponsor_id, mailing_id)))
 }
 
+// A mailing's letters, each with its sponsor's id.
+pub fn letters_in(db: State, user: User, mailing_id: Str) -> List<(Text, Mailed)> {
+  _ = mailing(db, user, mailing_id)
+  db.mailed
+    .all_with_key(it => it.mailing, mailing_id)
+    .to_list()
+    .map(((key, stored)) => (key.0, unlock(user, stored)))
+}
+
 // The id of the mailing in which a sponsor has a letter waiting.
 pub fn waiting_in(db: State, user: User, sponsor_id: Str) -> Text? {
   permit(user, :keep_book)

@@ -15,6 +15,7 @@ import ./renewals { ask, seen_now }
 import ./sponsors { cast, Cast, new_sponsor, term }
 import ./sponsorships { Standing }
 import ./history
+import ./outbox
 
 // The whole team works on one book, so every route is shared, and what matters is `refused`. The
 // test finds each export by itself.
@@ -129,6 +130,8 @@ fn guess_at_sponsorship(outsider: TestClient, sponsor_id: Str, nest_id: Str) {
 fn guess_at_mailing(outsider: TestClient, sponsor_id: Str, id: Str) {
   _ = outsider.post_call(Server.mailings.prepare([sponsor_id], "A guess"))
   _ = outsider.post_call(Server.mailings.words_of(id, sponsor_id))
+  _ = outsider.post_call(Server.outbox.one(id))
+  _ = outsider.post_call(Server.outbox.download(id))
 }
 
 test "field staff can't tell that there's a mailing, even with its id" with scenarios {
@@ -176,7 +179,7 @@ const not_for_supporter_staff = """
   /_calls/* except /_calls/account/* /_calls/reset/* /_calls/sign_out /_calls/session
   /_calls/nests/* /_calls/sponsors/* /_calls/sponsorships/* /_calls/letters/* /_calls/renewals/*
   /_calls/history/* /_calls/amendments/end /_calls/amendments/resume /_calls/amendments/remove
-  /_calls/amendments/correct_term /_calls/overview/* /_calls/mailings/*
+  /_calls/amendments/correct_term /_calls/overview/* /_calls/mailings/* /_calls/outbox/*
   """
 
 const not_for_leavers = """

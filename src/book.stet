@@ -9,6 +9,14 @@ import ./log { Name, Stamp }
 
 pub data Contact { name: Name, email: Email? = none, address: Note = "", notes: Note = "" }
 
+pub fn Contact.can_be_reached(self, channel: Channel) -> Bool {
+  match channel {
+    :email => @email is not none
+    :post => not @address.is_blank()
+    :phone | :in_person => true
+  }
+}
+
 pub data Sponsor { contact: Contact }
 
 pub data Term { starts: time.Date, paid_until: time.Date }

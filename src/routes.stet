@@ -9,6 +9,7 @@ import ./history
 import ./letters
 import ./mailings
 import ./nests
+import ./outbox
 import ./overview
 import ./people
 import ./renewals
@@ -32,6 +33,7 @@ pub fn add(edit router: backend.Router) {
   letters.add_routes(edit router)
   mailings.add_routes(edit router)
   nests.add_routes(edit router)
+  outbox.add_routes(edit router)
   overview.add_routes(edit router)
   people.add_routes(edit router)
   renewals.add_routes(edit router)

@@ -1,0 +1,104 @@
+import calls { Edit }
+import server/scenarios { TestClient, anonymous, kill, start }
+import ./account { signed_in }
+import ./amendments
+import ./fieldwork { found, new_event }
+import ./letters { tell }
+import ./log { NestDetails }
+import ./mailings { mail_everyone }
+import ./main { play }
+import ./scenes/sample_book { Book, new_book }
+import ./sponsors
+
+with scenarios
+
+// Each letter's sponsor and flag, in the page's order.
+pub fn flags(staff: TestClient, id: Str) -> List<(Text, Freshness)> {
+  staff.send(Server.outbox.one(id)).letters.map(it => (it.name, it.freshness))
+}
+
+pub fn rows_of(sheet: Str) -> List<List<Text>> {
+  csv.rows(sheet.strip_prefix("\u{feff}") else panic("Excel needs that mark"), ',')
+}
+
+fn change_contact(staff: TestClient, id: Str, change: fn(edit Contact)) {
+  was = staff.send(Server.sponsors.contact_of(id))
+  var now = copy was
+  change(edit now)
+  _ = staff.send(Server.sponsors.edit_contact(id, Edit.of(was, now)))
+}
+
+test "letters read as before after a new loss and a restart, and are flagged as missing it" {
+  play(() => {
+    Book { fay, sam, a1, ada, bo, cy, .. } = new_book()
+    id = mail_everyone(sam)
+    prepared = [ada, bo, cy].map(it => sam.send(Server.mailings.words_of(id, it)))
+    expect flags(sam, id) == [("Ada", :fresh), ("Bo", :fresh), ("Cy", :fresh)]
+
+    _ = new_event(fay, a1, :adult_lost, "2026-12-01")
+    kill()
+    start([])
+    expect [ada, bo, cy].map(it => sam.send(Server.mailings.words_of(id, it))) == prepared
+    expect flags(sam, id) == [("Ada", :missing_loss), ("Bo", :missing_loss), ("Cy", :fresh)]
+    expect rows_of(sam.send(Server.outbox.download(id))).map(row => row[4])
+      == ["out_of_date", "yes", "yes", "no"]
+  })
+}
+
+test "a letter is out of date once its story gains or loses anything, but not for a new name" {
+  play(() => {
+    book = new_book()
+    Book { fay, sam, b2, bo, cy, .. } = book
+    id = mail_everyone(sam)
+    was = NestDetails { code: "B2", area: "Cove" }
+    _ = fay.send(Server.fieldwork.edit_nest(b2, Edit.of(was, NestDetails { ..was, code: "B3" })))
+    change_contact(sam, cy, it => { it.name = "Cyd" })
+    expect flags(sam, id) == [("Ada", :fresh), ("Bo", :fresh), ("Cyd", :fresh)]
+
+    tell(sam, bo, [book.a1_eggs])
+    expect flags(sam, id) == [("Ada", :fresh), ("Bo", :out_of_date), ("Cyd", :fresh)]
+    _ = if each(true, false) {
+      new_event(fay, b2, :chicks_hatched, "2026-12-18")
+    } else {
+      fay.send(Server.fieldwork.correct(book.b2_eggs, found(:eggs_laid, "2026-11-08"), "Just one"))
+    }
+
+    expect flags(sam, id) == [("Ada", :out_of_date), ("Bo", :out_of_date), ("Cyd", :out_of_date)]
+  })
+}
+
+test "the download has current details, losses first, no formula and nobody who was erased" {
+  play(() => {
+    Book { fay, sam, ada, bo, cy, .. } = new_book()
+    id = mail_everyone(sam)
+    words = [ada, bo, cy].map(it => sam.send(Server.mailings.words_of(id, it)))
+    address = "4 \"Quay\" St,\nŌamaru"
+    change_contact(sam, bo, it => { it.address = address })
+    change_contact(sam, cy, it => { it.name = "=1+1" })
+    expect rows_of(sam.send(Server.outbox.download(id))) == [
+      ["name", "email", "address", "letter", "out_of_date"],
+      ["Ada", "ada@example.com", "", words[0], "no"],
+      ["Bo", "", address, words[1], "no"],
+      ["'=1+1", "", "", words[2], "no"],
+    ]
+
+    signed_in("admin").send(Server.amendments.erase_sponsor(bo))
+    expect rows_of(sam.send(Server.outbox.download(id))).map(row => row[0])
+      == ["name", "Ada", "'=1+1"]
+    expect flags(sam, id) == [("Ada", :fresh), ("=1+1", :fresh)]
+    expect fay.send(Server.outbox.download(id)) fails e and e.kind is :forbidden
+    expect anonymous().send(Server.outbox.download(id)) fails e and e.kind is :signed_out
+  })
+}
+
+test "no cell starts as a formula does, whatever an address starts with" {
+  play(() => {
+    Book { sam, bo, .. } = new_book()
+    id = mail_everyone(sam)
+    for address in ["=A1", "+A1", "-A1", "@A1", "\t=A1", "\r=A1", "+64 3 555 0100", "007"] {
+      change_contact(sam, bo, it => { it.address = address })
+      cell = copy rows_of(sam.send(Server.outbox.download(id)))[2][2]
+      expect cell.starts_with("'") and cell.replace("'", "") == address
+    }
+  })
+}
