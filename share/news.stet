@@ -33,8 +33,8 @@ pub table Delivery | label: Str | tone: Literal {
 }
 
 // How a waiting letter compares with its sponsor's story now.
-pub table Freshness | label: Str | tone: Literal {
-  fresh | "" | "muted"
-  out_of_date | "Out of date" | "warning"
-  missing_loss | "Missing a loss" | "danger"
+pub table Freshness | label: Str       | tone: Literal {
+  fresh             | ""               | "muted"
+  out_of_date       | "Out of date"    | "warning"
+  missing_loss      | "Missing a loss" | "danger"
 }

@@ -1,4 +1,5 @@
-// Turns news into a first draft, which staff put in their own words outside the app.
+// Turns news into a first draft, which staff put in their own words outside the app, or send in a
+// mailing.
 import time
 import zone
 import ./events { Report }

@@ -12,6 +12,7 @@ import ./mailings { mail_everyone }
 import ./main { play }
 import ./people { id_of, invited }
 import ./renewals { ask, seen_now }
+import ./sending
 import ./sponsors { cast, Cast, new_sponsor, term }
 import ./sponsorships { Standing }
 import ./history
@@ -132,6 +133,8 @@ fn guess_at_mailing(outsider: TestClient, sponsor_id: Str, id: Str) {
   _ = outsider.post_call(Server.mailings.words_of(id, sponsor_id))
   _ = outsider.post_call(Server.outbox.one(id))
   _ = outsider.post_call(Server.outbox.download(id))
+  _ = outsider.post_call(Server.sending.mark_sent(id, [sponsor_id], :email, ""))
+  _ = outsider.post_call(Server.sending.drop(id, [sponsor_id]))
 }
 
 test "field staff can't tell that there's a mailing, even with its id" with scenarios {
@@ -180,6 +183,7 @@ const not_for_supporter_staff = """
   /_calls/nests/* /_calls/sponsors/* /_calls/sponsorships/* /_calls/letters/* /_calls/renewals/*
   /_calls/history/* /_calls/amendments/end /_calls/amendments/resume /_calls/amendments/remove
   /_calls/amendments/correct_term /_calls/overview/* /_calls/mailings/* /_calls/outbox/*
+  /_calls/sending/*
   """
 
 const not_for_leavers = """
@@ -198,8 +202,12 @@ fn set_up_users(name: Str) -> Customer {
   _ = field.send(
     Server.fieldwork.correct(note_id, found(:field_note, "2027-01-06", note: "Asleep"), "Typo")
   )
-  _ = new_sponsor(supporter, name, nest_id)
-  renewing = seen_now(supporter, new_sponsor(supporter, "loyal-{name}", nest_id))
+  (reader, loyal) =
+    (new_sponsor(supporter, name, nest_id), new_sponsor(supporter, "loyal-{name}", nest_id))
+  mailing_id = supporter.send(Server.mailings.prepare([reader, loyal], name)).id
+  supporter.send(Server.sending.drop(mailing_id, [reader]))
+  supporter.send(Server.sending.mark_sent(mailing_id, [loyal], :phone, ""))
+  renewing = seen_now(supporter, loyal)
   supporter.send(Server.renewals.record(renewing, day("2028-03-31"), ""))
   admin.send(Server.people.set_disabled(id_of(admin, "left-{name}"), true))
   Customer {

@@ -43,8 +43,14 @@ pub type Step =
   | corrected(term: Term)
   | removed
 
-// `covered` is the news as it was shown when it was ticked, and `undone_by` is a name.
-pub data Letter { channel: Channel, covered: List<News>, undone_by: Text? = none }
+// `covered` is the news as it was shown when it was ticked or its mailing was prepared, and
+// `undone_by` is a name.
+pub data Letter {
+  channel: Channel,
+  covered: List<News>,
+  undone_by: Text? = none,
+  mailing_id: Text? = none,
+}
 
 // A waiver's reason is its record's note.
 pub type Act = letter(Letter) | sponsorship(nest_id: Text, step: Step) | waiver(loss: News)

@@ -14,8 +14,17 @@ pub fn add(edit db: State, edit tx: Tx, sponsor_id: Str, act: Act, note: Note = 
   id
 }
 
-// `nest_code` is empty for a letter or a waiver, whose news has its own.
-pub data Line { key id: Text, act: Act, nest_code: Text, note: Text, by: Text, at: Moment }
+// `nest_code` is empty for a letter or a waiver, whose news has its own. `mailing_name` is empty
+// unless it's a letter from a mailing.
+pub data Line {
+  key id: Text,
+  act: Act,
+  nest_code: Text,
+  mailing_name: Text,
+  note: Text,
+  by: Text,
+  at: Moment,
+}
 
 // Gives the newest first.
 export query of_sponsor(user: User, db: State, sponsor_id: Text) -> List<Line> {
@@ -24,6 +33,11 @@ export query of_sponsor(user: User, db: State, sponsor_id: Text) -> List<Line> {
     act: record.act,
     nest_code: if record.act is :sponsorship(nest_id, _) {
       "{access.nest(db, user, nest_id, :read_log).code}"
+    } else {
+      ""
+    },
+    mailing_name: if record.act is :letter(letter) and letter.mailing_id is some(mailing_id) {
+      "{access.mailing(db, user, mailing_id).name}"
     } else {
       ""
     },

@@ -83,7 +83,7 @@ fn freshness_of(db: State, user: User, sponsor_id: Text, letter: Mailed) -> Fres
   now = story.for_sponsor(db, user, sponsor_id)
   (held, owed) = (ids_of(letter.news), ids_of(now))
   if now.any(item => item.is_loss() and not held.has(item.id)) { return :missing_loss }
-  if held.all(id => owed.has(id)) and owed.all(id => held.has(id)) { :fresh } else { :out_of_date }
+  if held == owed { :fresh } else { :out_of_date }
 }
 
 fn ids_of(news: [News]) -> Set<Text> { Set.of(news.map(item => item.id)) }

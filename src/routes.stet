@@ -14,6 +14,7 @@ import ./overview
 import ./people
 import ./renewals
 import ./reset
+import ./sending
 import ./sponsors
 import ./sponsorships
 import ./state { database }
@@ -38,6 +39,7 @@ pub fn add(edit router: backend.Router) {
   people.add_routes(edit router)
   renewals.add_routes(edit router)
   reset.add_routes(edit router)
+  sending.add_routes(edit router)
   sponsors.add_routes(edit router)
   sponsorships.add_routes(edit router)
   backend.add_sign_out(edit router, database)

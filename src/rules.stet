@@ -61,6 +61,18 @@ pub fn prepared_letters_are_kept(before: State, after: State, reader: Reader) ->
   })
 }
 
+pub fn mailings_tell_what_they_held(before: State, after: State, reader: Reader) -> Bool {
+  after.history.all_changes(before.history, ((sponsor_id, _), old_line, new_line) => {
+    (none, some(line)) = (old_line, new_line) else return true
+    some(:letter(letter)) = line.read(reader)?.act else return true
+    key = (sponsor_id, letter.mailing_id else return true)
+    before.mailed.get(key)?.read(reader) is some(prepared)
+      and prepared.delivery is :waiting
+      and after.mailed.get(key)?.read(reader)?.delivery == :sent
+      and letter.covered.all(item => prepared.news.has(item))
+  })
+}
+
 pub fn dates_have_come(before: State, after: State, now: Moment) -> Bool {
   after.events.all_new_values(
     before.events,

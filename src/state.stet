@@ -124,6 +124,10 @@ pub State is saved_state.Stored {
     }
 
     tx.guard_rule(
+      "a mailing tells only what its letter held, as it's marked as sent",
+      rules.mailings_tell_what_they_held(before, after, private_rows.read_as(office)),
+    )
+    tx.guard_rule(
       "only an admin names people",
       access.may(tx.role, :manage_team) or names.all_changes(before.names, (_, _, _) => false),
     )

@@ -260,3 +260,24 @@ test "a prepared letter never changes, and never waits again" {
     put_letter(edit db, "spring", "loss", each(Delivery.waiting, Delivery.sent))
   }) == rule
 }
+
+// Tells Ada of an event in a mailing's name, and leaves her letter there in that state.
+fn tell_by_mailing(edit db: State, mailing_id: Str, event_id: Str, delivery: Delivery) {
+  letter = Letter { channel: :post, covered: [news_of(db, event_id)], mailing_id }
+  record = Record { act: :letter(letter), note: "", stamp: stamped("2027-03-01") }
+  db.history.put(("ada", "second"), Private(office, record))
+  db.told.put(("ada", event_id), "second")
+  put_letter(edit db, mailing_id, "loss", delivery)
+}
+
+test "a mailing tells only what its letter held, as it's marked as sent" {
+  rule = "a mailing tells only what its letter held, as it's marked as sent"
+  expect broken_by(:supporter, db => tell_by_mailing(edit db, "summer", "loss", :sent)) is none
+  expect broken_by(:admin, db => tell_by_mailing(edit db, "summer", "chick", :sent)) == rule
+  expect broken_by(
+    :admin,
+    db => tell_by_mailing(edit db, "summer", "loss", each(Delivery.waiting, Delivery.dropped)),
+  ) == rule
+  expect broken_by(:admin, db => tell_by_mailing(edit db, "spring", "loss", :dropped)) == rule
+  expect broken_by(:admin, db => tell_by_mailing(edit db, "no such mailing", "loss", :sent)) == rule
+}
