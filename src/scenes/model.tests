@@ -9,13 +9,16 @@ import ../book { Contact, Term }
 import ../fieldwork { new_nest }
 import ../history
 import ../letters { tell }
+import ../mailings
 import ../main { play }
+import ../outbox
 import ../overview
 import ../people { invited }
 import ../renewals
+import ../sending
 import ../sponsors
 import ../sponsorships { Standing }
-import ./plain_book { Entry, Letter, Nest, Pledge, Sponsor }
+import ./plain_book { Entry, Envelope, Letter, Nest, Pledge, Sponsor }
 
 with scenarios
 
@@ -30,7 +33,7 @@ table Age      | days: Int {
   long_ago     | 92
 }
 
-// Which entry or letter, counting back from the newest, and around again.
+// Which entry, letter or mailing, counting back from the newest, and around again.
 type Pick = Int where 0 <= it <= 5
 
 type Work =
@@ -44,9 +47,12 @@ type Work =
   | sponsor(Who, Nest, Age)
   | amend(Who, Nest, Amendment)
   | renew(Who, Nest, Renewal)
+  | prepare(Ticks)
+  | settle(Pick, Ticks, is_sent: Bool)
   | next_day
 
 type Amendment = end | resume | redate(Age) | remove(by_admin: Bool)
+type Ticks = just(Who) | both
 type Renewal = ask | cancel | pay
 
 // The server's clients and ids, and the model of what it holds.
@@ -57,6 +63,7 @@ data World {
   nest_ids: List<Text>,
   sponsors: List<Sponsor> = [],
   log: List<Entry> = [],
+  mailing_ids: List<Text> = [],
   today: Int = 0,
   step: Int = 0,
 }
@@ -159,6 +166,43 @@ test "they match when a loss and its replacement are in two letters, undone in e
   ])
 }
 
+// A made-up run seldom has a letter waiting for long. These hold news, a loss and a correction.
+test "they match whatever happens while letters wait, and after they're sent" (
+  meanwhile: [Work; 5],
+  later: [Work; 5],
+) {
+  set_time_limit(5m)
+  first: List<Work> = [
+    :enter(:a1, :chicks_hatched, :today),
+    :tell_all(:ada),
+    :correct(0, :eggs_laid, :today),
+    :enter(:a1, :eggs_lost, :today),
+    :prepare(:both),
+  ]
+
+  sending: List<Work> = [:settle(0, :just(:ada), true), :settle(0, :just(:bo), true)]
+  play_both(first + meanwhile[..] + sending + later[..])
+}
+
+test "they match for any two things that are done while a bounced loss is in a waiting letter" {
+  set_time_limit(5m)
+  next: List<Work> = [
+    :tell_one(:ada, 0),
+    :undo(:ada, 0),
+    :waive(:ada, 0, true),
+    :withdraw(0),
+    :correct(0, :eggs_lost, :last_quarter),
+    :amend(:ada, :a1, :remove(true)),
+  ]
+
+  meanwhile: List<Work> = [
+    :prepare(:just(:ada)),
+    next[each(0..next.size)],
+    next[each(0..next.size)],
+  ]
+  play_both(bounce(:redate(:today)) + meanwhile + [:settle(0, :just(:ada), true), :undo(:ada, 0)])
+}
+
 // Ada and Bo both begin with nest a1.
 fn play_both(run: [Work]) {
   play(() => {
@@ -183,6 +227,7 @@ fn play_both(run: [Work]) {
       }
 
       world.compare_list()
+      world.compare_mailings()
     }
   })
 }
@@ -242,6 +287,9 @@ fn World.perform(edit self, work: Work) {
     }
     :amend(who, nest, amendment) => @amend(who, nest, amendment)
     :renew(who, nest, renewal) => @renew(who, nest, renewal)
+    :prepare(ticks) => @prepare(ticks)
+    :settle(pick, ticks, is_sent) =>
+      @settle(copy @mailing_ids[position(pick, @mailing_ids.size) else return], ticks, is_sent)
     :next_day => {
       wait(24h)
       @today += 1
@@ -268,6 +316,54 @@ fn World.write_to(edit self, who: Who, entries: [Entry]) {
   if agrees(is_fair, () => tell(@sam, sponsor.id, told + correction_ids)) {
     id = @sam.send(Server.history.of_sponsor(sponsor.id))[0].id
     sponsor.letters.push(Letter { id, told, corrected: corrected.map(it => it.id) })
+  }
+}
+
+fn World.ids_of(self, ticks: Ticks) -> List<Text> {
+  if ticks is :just(who) { [copy @sponsors[Int(who)].id] } else { @sponsors.map(it => it.id) }
+}
+
+fn World.prepare(edit self, ticks: Ticks) {
+  chosen = @ids_of(ticks)
+  written_to = @sponsors
+    .filter(it => chosen.has(it.id) and not it.is_waiting() and not it.story(@log).is_empty())
+    .map(it => it.id)
+
+  var mailing_id = ""
+  preparing = Server.mailings.prepare(chosen, "Step {@step}")
+  if not agrees(not written_to.is_empty(), () => { mailing_id = @sam.send(preparing).id }) {
+    return
+  }
+
+  @mailing_ids.push(mailing_id)
+  for edit sponsor in @sponsors {
+    if written_to.has(sponsor.id) {
+      sponsor.envelopes.push(Envelope { mailing_id, holds: sponsor.story(@log) })
+    }
+  }
+}
+
+fn World.settle(edit self, mailing_id: Text, ticks: Ticks, is_sent: Bool) {
+  ticked = @ids_of(ticks)
+  are_waiting = @sponsors.filter(it => ticked.has(it.id)).all(sponsor => {
+    sponsor.envelopes.any(it => it.mailing_id == mailing_id and it.delivery is :waiting)
+  })
+
+  settling = if is_sent {
+    Server.sending.mark_sent(mailing_id, ticked, :phone, "")
+  } else {
+    Server.sending.drop(mailing_id, ticked)
+  }
+
+  if not agrees(are_waiting, () => @sam.send(settling)) { return }
+  for edit sponsor in @sponsors {
+    if not ticked.has(sponsor.id) { continue }
+    last = sponsor.envelopes.size - 1
+    sponsor.envelopes[last].delivery = if is_sent { :sent } else { :dropped }
+    if is_sent and sponsor.letter_from(sponsor.envelopes[last]) is some(letter) {
+      id = @sam.send(Server.history.of_sponsor(sponsor.id))[0].id
+      sponsor.letters.push(Letter { ..letter, id })
+    }
   }
 }
 
@@ -358,6 +454,10 @@ fn World.compare_story(self, sponsor: Sponsor) {
 
   expect shown.withdrawn.map(it => it.id).sorted() == sponsor.withdrawn(@log).map(it => it.id)
   expect shown.waivable.sorted() == sponsor.waivable(@log).map(it => it.id).sorted()
+
+  lines = @sam.send(Server.history.of_sponsor(sponsor.id)).reversed()
+  expect lines.filter_map(it => if it.act is :letter(sent) { Int(sent.covered.size) } else { none })
+    == sponsor.letters.map(it => it.told.size + it.corrected.size)
 }
 
 fn World.compare_renewals(self, sponsor: Sponsor) {
@@ -383,6 +483,20 @@ fn World.compare_list(self) {
     == in_order.map(it => (it.id, it.place(@log).0, Int(it.story(@log).size)))
   expect @sam.send(Server.overview.count_with_losses())
     == @sponsors.count(it => not it.losses(@log).is_empty())
+}
+
+fn World.compare_mailings(self) {
+  for id in @mailing_ids {
+    expected = @sponsors.flat_map(sponsor => {
+      sponsor.envelopes.filter(it => it.mailing_id == id).map(it => {
+        (sponsor.id, it.holds.any(entry => entry.is_loss()), it.delivery, sponsor.flag_on(it, @log))
+      })
+    })
+
+    shown = @sam.send(Server.outbox.one(id)).letters
+    expect shown.map(it => (it.sponsor_id, it.holds_loss, it.delivery, it.freshness))
+      == expected.sorted_by(it => not it.1)
+  }
 }
 
 // ## From the model's terms to the server's

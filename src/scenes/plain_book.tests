@@ -1,7 +1,7 @@
 // A plain model of the book, written from NOTES.md. It calls none of the server's code, and keeps
 // no `told` table: what a sponsor has heard is read from their letters.
 import ../../share/events { Kind }
-import ../../share/news { Urgency }
+import ../../share/news { Delivery, Freshness, Urgency }
 import ../../share/renewal_stage { RenewalStage }
 
 pub type Nest = a1 | b2
@@ -63,7 +63,10 @@ pub fn Letter.undo(edit self, log: [Entry]) {
     .flat_map(it => it.versions(log))
 }
 
-pub data Sponsor { id: Text, pledges: Map<Nest, Pledge> = Map(), letters: List<Letter> = [] }
+// A letter in a mailing. It holds their story as it was, in which a withdrawn entry is a correction.
+pub data Envelope { mailing_id: Text, holds: List<Entry>, delivery: Delivery = :waiting }
+
+pub data Sponsor { id: Text, pledges: Map<Nest, Pledge> = Map(), letters: List<Letter> = [], envelopes: List<Envelope> = [] }
 
 fn Sponsor.has_heard(self, entry: Entry) -> Bool {
   @letters.any(it => not it.is_undone and it.told.has(entry.id))
@@ -102,7 +105,11 @@ pub fn Sponsor.let_off(edit self, entry: Entry, log: [Entry]) {
 // They're owed a true entry that they haven't heard, or a correction to a false one that they have.
 pub fn Sponsor.is_owed(self, entry: Entry) -> Bool {
   if not entry.is_withdrawn { return @is_new(entry) }
-  @has_heard(entry) and not @letters.any(it => not it.is_undone and it.corrected.has(entry.id))
+  @has_heard(entry) and not @has_had_correction(entry)
+}
+
+fn Sponsor.has_had_correction(self, entry: Entry) -> Bool {
+  @letters.any(it => not it.is_undone and it.corrected.has(entry.id))
 }
 
 pub fn Sponsor.story(self, log: [Entry]) -> List<Entry> {
@@ -140,4 +147,19 @@ pub fn Pledge.stage(self, today: Int, is_held: Bool) -> RenewalStage {
 
 pub fn Sponsor.may_be_asked(self, pledge: Pledge, log: [Entry]) -> Bool {
   pledge.ended_on is none and not pledge.is_asked and @losses(log).is_empty()
+}
+
+pub fn Sponsor.is_waiting(self) -> Bool { @envelopes.any(it => it.delivery is :waiting) }
+
+// The line of history that sending this would add, if it holds anything that they haven't heard.
+pub fn Sponsor.letter_from(self, envelope: Envelope) -> Letter? {
+  told = envelope.holds.filter(it => not it.is_withdrawn and not @has_heard(it))
+  corrected = envelope.holds.filter(it => it.is_withdrawn and not @has_had_correction(it))
+  if told.is_empty() and corrected.is_empty() { return none }
+  Letter { id: "", told: told.map(it => it.id), corrected: corrected.map(it => it.id) }
+}
+
+pub fn Sponsor.flag_on(self, envelope: Envelope, log: [Entry]) -> Freshness {
+  if envelope.delivery is not :waiting or @story(log) == envelope.holds { return :fresh }
+  if @losses(log).all(it => envelope.holds.has(it)) { :out_of_date } else { :missing_loss }
 }
