@@ -66,6 +66,7 @@ main { overflow-wrap: anywhere }
 .headline > :is(strong, del) { margin-inline-end: .3rem }
 .words time { font-size: .9em; white-space: nowrap }
 .note { white-space: pre-line }
+.draft { margin-block: .75rem; padding: 1.25rem 1.5rem; border-radius: var(--radius); background: var(--paper); font: 1rem/1.5 var(--font-heading); white-space: pre-line }
 
 /* Signing in */
 .welcome { display: grid; grid-template-columns: 1fr 1fr; min-height: 100dvh }

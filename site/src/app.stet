@@ -4,6 +4,8 @@ import site
 import ./layout { Layout, Welcome }
 import ./account_screen
 import ./colony_screen
+import ./mailing_screen
+import ./mailings_screen
 import ./nest_screen
 import ./people_screen
 import ./renewals_screen

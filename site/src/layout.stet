@@ -49,6 +49,7 @@ pub view Shell(children: view()) in Layout {
       <nav>
         if @me.allowed.has(:keep_book) {
           <NavLink section="to-tell" icon={icons.mail} label="To tell" tally={@losses}/>
+          <NavLink section="mailings" icon={icons.mails} label="Mailings"/>
           <NavLink section="renewals" icon={icons.calendar_sync} label="Renewals"/>
           <NavLink section="sponsors" icon={icons.book_heart} label="Sponsors"/>
         }

@@ -3,7 +3,6 @@
 .story label:has(:checked) { background: var(--selected) }
 .story input { flex: none; width: 1.3rem; height: 1.3rem; margin-top: .45rem }
 .story .badge { justify-self: start }
-.draft { margin-block: .75rem; padding: 1.25rem 1.5rem; border-radius: var(--radius); background: var(--paper); font: 1rem/1.5 var(--font-heading); white-space: pre-line }
 footer { align-items: center }
 header, form { margin: 0 }
 footer p { margin: 0; flex: 1 1 12rem; font-size: .9rem }
