@@ -33,6 +33,8 @@ main { overflow-wrap: anywhere }
 .picker { display: grid; gap: .35rem }
 .picker input { width: 100% }
 .team li { align-items: center; gap: .6rem }
+.ticked-row { display: flex; align-items: center; gap: .8rem }
+.ticked-row input { flex: none; width: 1.3rem; height: 1.3rem }
 .short-form { max-width: 26rem }
 .modal { width: 30rem }
 .modal form { margin: 0 }

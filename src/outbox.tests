@@ -21,7 +21,7 @@ pub fn rows_of(sheet: Str) -> List<List<Text>> {
   csv.rows(sheet.strip_prefix("\u{feff}") else panic("Excel needs that mark"), ',')
 }
 
-fn change_contact(staff: TestClient, id: Str, change: fn(edit Contact)) {
+pub fn change_contact(staff: TestClient, id: Str, change: fn(edit Contact)) {
   was = staff.send(Server.sponsors.contact_of(id))
   var now = copy was
   change(edit now)

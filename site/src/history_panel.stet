@@ -38,6 +38,9 @@ view LetterRow(sponsor_id: Str, line: Line, letter: Letter) {
     <span class="mark"><Icon name={icons.mail_check}/></span>
     <div class="words">
       if letter.undone_by is none { <strong>{@title}</strong> } else { <del>{@title}</del> }
+      if letter.mailing_id is some(id) {
+        <span>"In the mailing " <a href="/mailings/{id}">{line.mailing_name}</a></span>
+      }
       for item in letter.covered { <NewsLine item={item}/> }
       <Signature line={line}/>
       if letter.undone_by is some(name) { <small>"Undone by {name}"</small> }

@@ -11,6 +11,7 @@ import ../../src/mailings
 import ../../src/outbox { ListedLetter }
 import ./layout { Shell }
 import ./parts { Modal, Stat }
+import ./sending_bar { SendingBar }
 
 data LetterRow {
   id: Text,
@@ -47,6 +48,7 @@ view MailingScreen(id: Text) at "/mailings/{id}" in Shell {
     column("delivery", "Status", sortable: false, searchable: false),
   ]
   live table = data_table.table(@rows, row => row.id, @columns)
+  var ticks = Set<Text>()
   var reading: Text? = none
 
   action download() {
@@ -74,12 +76,18 @@ view MailingScreen(id: Text) at "/mailings/{id}" in Shell {
   </dl>
   <Flags letters={@page.letters}/>
   <div class="card stack">
+    <SendingBar mailing_id={id} letters={@page.letters} ticks={edit @ticks}/>
     <data_table.Search table={@table}/>
     <data_table.Table table={@table} label="Letters" empty="Its sponsors have all been erased.">
       view cell(row, field) {
         match field {
           "name" => {
-            <span><a href="/sponsors/{row.id}">{row.name}</a><small class="below">{row.reach}</small></span>
+            <span class="ticked-row">
+              if row.delivery is :waiting or @ticks.has(row.id) {
+                <input type="checkbox" aria-label="Tick {row.name}" checked={@ticks.has(row.id)} on.change={if checked { _ = @ticks.add(row.id) } else { _ = @ticks.swap_remove(row.id) }}/>
+              }
+              <span><a href="/sponsors/{row.id}">{row.name}</a><small class="below">{row.reach}</small></span>
+            </span>
           }
           "holds" => {
             <span class="row">

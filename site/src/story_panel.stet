@@ -191,11 +191,11 @@ view DraftLetter(text: Str) {
   </details>
 }
 
-view LetterFields() {
+pub view LetterFields(suggested: Channel = :email) {
   <div class="side-by-side">
     <label>
       "How you told them"
-      <select name="channel">
+      <select name="channel" value={suggested.name}>
         for channel in Channel.all { <option value={channel.name}>{channel.label}</option> }
       </select>
     </label>

@@ -1,11 +1,11 @@
-import test_tabs { css }
+import test_tabs { BrowserTab, css }
 import server/scenarios { becomes_true, wait }
 import ../account { signed_in }
 import ../amendments
 import ../fieldwork { new_event }
-import ../mailings { mail_everyone }
+import ../mailings { mail_everyone, tallies }
 import ../main { play }
-import ../outbox { rows_of }
+import ../outbox { change_contact, rows_of }
 import ../sending
 import ./sample_book { Book, new_book }
 
@@ -63,5 +63,73 @@ test "a mailing's page flags its letters, and lets staff read and download them"
     signed_in("admin").send(Server.amendments.erase_sponsor(bo))
     expect becomes_true(5s, () => not tab.screen().contains("Bo"))
     expect tab.texts(css("tbody a")) == ["Ada", "Cy"]
+  })
+}
+
+test "one button ticks those with an email, and another those with only an address" {
+  play(() => {
+    book = new_book()
+    Book { sam, ada, bo, .. } = book
+    change_contact(sam, ada, it => { it.address = "2 Wharf St" })
+    tab = sam.open_tab("/mailings/{mail_everyone(sam)}")
+    expect tab.is_disabled("Mark 0 as sent") and tab.is_disabled("Drop 0")
+    tab.click("Tick the 1 with an email")
+    expect ticks_on(tab) == [true, false, false]
+    tab.click("Tick the 1 with only an address")
+    expect ticks_on(tab) == [false, true, false]
+
+    tab.click("Mark 1 as sent")
+    tab.type("Note (optional)", "Second class")
+    tab.set_network(each(:ok, :lost_reply(1)))
+    tab.click("Mark as sent")
+    wait(45s)
+    expect tab.texts(css(".stats dd")) == ["2", "1", "0"] and not tab.is_visible("Tick Bo")
+
+    tab.click("Tick all")
+    tab.click("Tick Ada")
+    tab.click("Drop 1")
+    tab.click("Drop for good")
+    expect tab.texts(css("tbody .badge")) == ["Waiting", "Sent", "Dropped"]
+    expect book.story(book.cy) == ["B2 2 eggs laid"]
+
+    tab.visit("/sponsors/{bo}")
+    expect tab.texts(css(".history li:first-child .words > *")) == [
+      "Told by post",
+      "In the mailing Summer news",
+      "2 eggs laid at A1 Nov 5, 2026",
+      "1 chick lost at A1 Dec 20, 2026",
+      "Second class",
+      "sam · Mar 1, 2027",
+    ]
+  })
+}
+
+fn ticks_on(tab: BrowserTab) -> List<Bool> {
+  ["Ada", "Bo", "Cy"].map(name => tab.is_checked("Tick {name}"))
+}
+
+test "a refusal says whose letter it was, and keeps the ticks" {
+  play(() => {
+    Book { sam, bo, .. } = new_book()
+    id = mail_everyone(sam)
+    tab = sam.open_tab("/mailings/{id}")
+    tab.click("Tick Ada")
+    tab.click("Tick Bo")
+    tab.click("Mark 2 as sent")
+    tab.click("Mark as sent")
+    expect tab.is_visible("Nothing was saved. There's no email for Bo.")
+
+    signed_in("admin").send(Server.sending.mark_sent(id, [bo], :post, ""))
+    wait(5s)
+    tab.type("How you told them", "phone")
+    tab.click("Mark as sent")
+    expect tab.is_visible("Nothing was saved. There's no longer a letter waiting for Bo.")
+    expect tallies(sam) == (2, 1, 0)
+
+    tab.click("Cancel")
+    tab.click("Tick Bo")
+    tab.click("Mark 1 as sent")
+    tab.click("Mark as sent")
+    expect tallies(sam) == (1, 2, 0)
   })
 }
