@@ -7,6 +7,7 @@ import ./colony_screen
 import ./mailing_screen
 import ./mailings_screen
 import ./nest_screen
+import ./new_mailing_screens
 import ./people_screen
 import ./renewals_screen
 import ./reset_screens

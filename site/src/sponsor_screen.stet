@@ -7,6 +7,7 @@ import ../../src/amendments
 import ../../src/book { Contact }
 import ../../src/history
 import ../../src/letters
+import ../../src/mailings
 import ../../src/sponsors
 import ../../src/sponsorships
 import ./history_panel { HistoryPanel }
@@ -21,6 +22,7 @@ view SponsorScreen(id: Text) at "/sponsors/{id}" in Shell {
   live story = await Server.letters.story_for(id)
   live nests = await Server.sponsorships.of_sponsor(id)
   live lines = await Server.history.of_sponsor(id)
+  live waiting_in = await Server.mailings.waiting_for(id)
   live losses = @story.untold.count(item => item.is_loss())
   var is_editing = false
   var is_adding_nest = false
@@ -37,6 +39,14 @@ view SponsorScreen(id: Text) at "/sponsors/{id}" in Shell {
   if @losses > 0 {
     <p class="alert danger">
       "{@contact.name} has {@losses.with_noun("loss", "losses")} to hear about, and can't be asked to renew until they've been told."
+    </p>
+  }
+  if @waiting_in is some(mailing) {
+    <p class="alert primary">
+      <span>
+        "A letter is waiting in " <a href="/mailings/{mailing.id}">{mailing.name}</a>
+        ". Its news stays untold until it's marked as sent there."
+      </span>
     </p>
   }
   <div class="with-aside">
@@ -72,7 +82,7 @@ view SponsorScreen(id: Text) at "/sponsors/{id}" in Shell {
 action erase(id: Text, name: Text) {
   skip if running
 
-  detail = "Their details, sponsorships and history will be deleted. This can't be undone."
+  detail = "Their details, sponsorships, history and letters will be deleted. This can't be undone."
   if await dialog.confirm("Erase {name}?", detail, accept: "Erase for good", is_destructive: true) {
     await Server.amendments.erase_sponsor(id)
     router.replace("/sponsors")

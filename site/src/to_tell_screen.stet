@@ -17,6 +17,12 @@ view ToTellScreen() at "/to-tell" in Shell {
     <hgroup>
       <h1>"To tell"</h1><p>"Losses come first, and then whoever has waited longest."</p>
     </hgroup>
+    if @everyone.any(it => it.urgency is :loss) {
+      <a class="button" href="/to-tell/mail-losses">"Mail those with a loss"</a>
+    }
+    if @everyone.any(it => it.untold > 0) {
+      <a class="button primary" href="/to-tell/mail-everyone"><Icon name={icons.mails}/>"Mail everyone"</a>
+    }
   </header>
   <dl class="stats">
     for urgency in Urgency.all {
@@ -58,6 +64,7 @@ view WaitingRow(sponsor: Summary, lead: News) {
       <Avatar name={sponsor.name}/>
       <span class="who">
         <strong>{sponsor.name}</strong><small>"{sponsor.untold} untold"</small>
+        if sponsor.has_letter_waiting { <span class="badge primary">"Letter waiting"</span> }
       </span>
       <NewsMark item={lead}/>
       <span class="what">
