@@ -202,6 +202,14 @@ fn set_up_users(name: Str) -> Customer {
   _ = field.send(
     Server.fieldwork.correct(note_id, found(:field_note, "2027-01-06", note: "Asleep"), "Typo")
   )
+  postal = ["postal", "other postal"].map(kind => {
+    supporter.send(
+      Server.sponsors.add(Contact { name: "{kind}-{name}", address: "4 Quay St" }, nest_id, term())
+    )
+  })
+
+  posted_id = supporter.send(Server.mailings.prepare(postal, "By post")).id
+  supporter.send(Server.sending.mark_sent(posted_id, postal, :post, ""))
   (reader, loyal) =
     (new_sponsor(supporter, name, nest_id), new_sponsor(supporter, "loyal-{name}", nest_id))
   mailing_id = supporter.send(Server.mailings.prepare([reader, loyal], name)).id

@@ -22,8 +22,10 @@ export query audience(user: User, db: State, chosen: Audience) -> List<Summary> 
     :everyone => with_news
     :losses => with_news.filter(it => it.urgency is :loss)
     :nest(id) => {
-      code = access.nest(db, user, id, :read_log).code
-      with_news.filter(it => story.for_sponsor(db, user, it.id).any(item => item.nest_code == code))
+      owed = Set.of(
+        overview.at_nest(user, db, id).filter(it => not it.untold.is_empty()).map(it => it.id)
+      )
+      with_news.filter(it => owed.has(it.id))
     }
   }
 }

@@ -1,9 +1,10 @@
 // Every sponsor at a glance, in the order that they should be written to.
 import time
+import extra/text_order
 import server/backend { User }
 import ../share/news { News, Urgency }
 import ./access
-import ./book { Contact }
+import ./book { Contact, Status }
 import ./state { State }
 import ./story
 import ./untold
@@ -49,6 +50,25 @@ export query everyone(user: User, db: State) -> List<Summary> {
 export query count_with_losses(user: User, db: State) -> Int {
   if not access.may(user.role, :keep_book) { return 0 }
   db.sponsors.all().keys().count(id => untold.has_loss(db, id))
+}
+
+// `status` is none if their sponsorship was removed, and `untold` has only this nest's news.
+pub data NestSponsor { key id: Text, name: Text, status: Status?, untold: List<News> }
+
+// A nest's sponsors in order of name, with anyone else who is still owed its news.
+export query at_nest(user: User, db: State, nest_id: Text) -> List<NestSponsor> {
+  sponsors = access.sponsors(db, user)
+  code = access.nest(db, user, nest_id, :read_log).code
+  var found = sponsors.map(((id, contact)) => NestSponsor {
+    id,
+    name: contact.name,
+    status: db.sponsorships.get((id, nest_id))?.status,
+    untold: story.for_sponsor(db, user, id).filter(item => item.nest_code == code),
+  })
+
+  found.retain(it => it.status is not none or not it.untold.is_empty())
+  text_order.sort_by(edit found, it => it.name)
+  found
 }
 
 fn summarize(db: State, user: User, id: Text, contact: Contact) -> Summary {

@@ -32,9 +32,9 @@ fn LetterRow.new(letter: ListedLetter) -> LetterRow {
 }
 
 table reach_of(has_email: Bool, has_address: Bool) -> Str {
-  true | true => "Email and address"
-  true | false => "Email"
-  false | true => "Address"
+  true  | true  => "Email and address"
+  true  | false => "Email"
+  false | true  => "Address"
   false | false => "No email or address"
 }
 
@@ -58,7 +58,8 @@ view MailingScreen(id: Text) at "/mailings/{id}" in Shell {
     Files.download(File([sheet], "mailing-{time.date(@mailing.at)}.csv"))
   }
 
-  // Staff may have put a sponsor's name in the mailing's, and a title stays in the browser's history.
+  // Staff may have put a sponsor's name in the mailing's, and a title stays in the browser's
+  // history.
   <title>"Mailing"</title>
   <header>
     <hgroup>
@@ -84,14 +85,29 @@ view MailingScreen(id: Text) at "/mailings/{id}" in Shell {
           "name" => {
             <span class="ticked-row">
               if row.delivery is :waiting or @ticks.has(row.id) {
-                <input type="checkbox" aria-label="Tick {row.name}" checked={@ticks.has(row.id)} on.change={if checked { _ = @ticks.add(row.id) } else { _ = @ticks.swap_remove(row.id) }}/>
+                <input
+                  type="checkbox"
+                  aria-label="Tick {row.name}"
+                  checked={@ticks.has(row.id)}
+                  on.change={
+                    if checked { _ = @ticks.add(row.id) } else { _ = @ticks.swap_remove(row.id) }
+                  }
+                />
               }
-              <span><a href="/sponsors/{row.id}">{row.name}</a><small class="below">{row.reach}</small></span>
+              <span>
+                <a href="/sponsors/{row.id}">{row.name}</a><small class="below">{row.reach}</small>
+              </span>
             </span>
           }
           "holds" => {
             <span class="row">
-              <button class="small" aria-label="Read the letter to {row.name}" on.click={@reading = row.id}>"Read"</button>
+              <button
+                class="small"
+                aria-label="Read the letter to {row.name}"
+                on.click={@reading = row.id}
+              >
+                "Read"
+              </button>
               <span class="holds" class.danger={row.holds_loss}>
                 "{row.holds.with_noun("item", "items")}{if row.holds_loss { ", with a loss" } else { "" }}"
               </span>
@@ -119,7 +135,9 @@ view Flags(letters: List<ListedLetter>) {
     </p>
   }
   if not @dated.is_empty() {
-    <p class="alert warning">"Out of date, since their story has changed: {names.listed(@dated)}."</p>
+    <p class="alert warning">
+      "Out of date, since their story has changed: {names.listed(@dated)}."
+    </p>
   }
 }
 

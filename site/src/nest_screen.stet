@@ -1,4 +1,4 @@
-// One nest, with its log.
+// One nest, with its log, and its sponsors for those who may see them.
 import editing { Draft }
 import icons { Icon }
 import widgets/menus
@@ -10,6 +10,7 @@ import ./colony_screen { NestFields }
 import ./event_forms { CorrectionDialog, NewEventForm, WithdrawalDialog }
 import ./layout { Shell }
 import ./nest_drawing { NestDrawing }
+import ./nest_sponsors { NestSponsors }
 import ./parts { FormButtons, Modal }
 import ./reports { KindMark, ReportText }
 
@@ -32,8 +33,8 @@ view NestScreen(id: Text) at "/nests/{id}" in Shell {
       </button>
     }
   </header>
-  <div class="with-aside">
-    <div class="card stack">
+  <div class="with-aside nest-page">
+    <div class="card stack log">
       <h2>"Log"</h2>
       if @page.entries.is_empty() {
         <p class="empty">"Nothing has been entered for this nest yet."</p>
@@ -43,6 +44,7 @@ view NestScreen(id: Text) at "/nests/{id}" in Shell {
       </ol>
     </div>
     if @may_write { <NewEventForm nest_id={id}/> }
+    if @me.allowed.has(:keep_book) { <NestSponsors nest_id={id}/> }
   </div>
   if @is_editing {
     <NestEditor id={id} nest={@page.nest} on.close={@is_editing = false}/>

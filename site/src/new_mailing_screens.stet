@@ -69,6 +69,7 @@ view NewMailing(about: Str, topic: Str, offered: List<Summary>) {
       "Left out, since they already have a letter waiting: {names.listed(@waiting)}."
     </p>
   }
+
   // allow(unchecked-edit): This only adds a mailing.
   <form
     class="card"
@@ -76,13 +77,21 @@ view NewMailing(about: Str, topic: Str, offered: List<Summary>) {
     on.submit={
       prepared = await Server.mailings.prepare(@chosen, form)
       if prepared.left_out > 0 {
-        toasts.show("Left out {prepared.left_out.with_commas()} who now had a letter waiting, or nothing to hear.")
+        toasts.show(
+          "Left out {prepared.left_out.with_commas()} who now had a letter waiting, or nothing to hear."
+        )
       }
 
       router.replace("/mailings/{prepared.id}")
     }
   >
-    <Field label="Name of the mailing" name="name" value="{topic}, {locale.date(parts.today)}" autocomplete="off" required/>
+    <Field
+      label="Name of the mailing"
+      name="name"
+      value="{topic}, {locale.date(parts.today)}"
+      autocomplete="off"
+      required
+    />
     <footer>
       <p class="muted">"Nothing counts as told until you mark it as sent."</p>
       <button class="primary">"Prepare {@chosen.size.with_noun("letter", "letters")}"</button>
@@ -100,7 +109,13 @@ view NewMailing(about: Str, topic: Str, offered: List<Summary>) {
                 type="checkbox"
                 aria-label="Write to {row.name}"
                 checked={not @left_out.has(row.id)}
-                on.change={if checked { _ = @left_out.swap_remove(row.id) } else { _ = @left_out.add(row.id) }}
+                on.change={
+                  if checked {
+                    _ = @left_out.swap_remove(row.id)
+                  } else {
+                    _ = @left_out.add(row.id)
+                  }
+                }
               />
               <span><strong>{row.name}</strong><small class="below">{row.email}</small></span>
             </label>

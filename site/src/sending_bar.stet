@@ -25,7 +25,12 @@ pub view SendingBar(mailing_id: Text, letters: List<ListedLetter>, edit ticks: S
     skip if running
 
     (ids, detail) = (copy @ticked_ids, "Their news stays untold, and can go in a new mailing.")
-    if await dialog.confirm("Drop {@count}?", detail, accept: "Drop for good", is_destructive: true) {
+    if await dialog.confirm(
+      "Drop {@count}?",
+      detail,
+      accept: "Drop for good",
+      is_destructive: true,
+    ) {
       await Server.sending.drop(mailing_id, ids)
       @ticks = Set()
     }
@@ -49,7 +54,9 @@ pub view SendingBar(mailing_id: Text, letters: List<ListedLetter>, edit ticks: S
     <button class="primary" disabled={@ticked.is_empty()} on.click={@is_marking = true}>
       "Mark {@ticked.size.with_commas()} as sent"
     </button>
-    <button disabled={@ticked.is_empty()} on.click={drop()}>"Drop {@ticked.size.with_commas()}"</button>
+    <button disabled={@ticked.is_empty()} on.click={drop()}>
+      "Drop {@ticked.size.with_commas()}"
+    </button>
   </div>
   if @is_marking {
     <Modal title="Mark {@count} as sent" on.close={@is_marking = false}>
@@ -72,5 +79,9 @@ pub view SendingBar(mailing_id: Text, letters: List<ListedLetter>, edit ticks: S
 }
 
 fn likely_channel(ticked: [ListedLetter]) -> Channel {
-  if ticked.all(it => it.has_address) and not ticked.all(it => it.has_email) { :post } else { :email }
+  if ticked.all(it => it.has_address) and not ticked.all(it => it.has_email) {
+    :post
+  } else {
+    :email
+  }
 }

@@ -21,7 +21,9 @@ view ToTellScreen() at "/to-tell" in Shell {
       <a class="button" href="/to-tell/mail-losses">"Mail those with a loss"</a>
     }
     if @everyone.any(it => it.untold > 0) {
-      <a class="button primary" href="/to-tell/mail-everyone"><Icon name={icons.mails}/>"Mail everyone"</a>
+      <a class="button primary" href="/to-tell/mail-everyone">
+        <Icon name={icons.mails}/>"Mail everyone"
+      </a>
     }
   </header>
   <dl class="stats">

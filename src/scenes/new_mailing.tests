@@ -34,7 +34,9 @@ test "To tell offers everyone or those with a loss, and staff leave people out a
 test "a letter from a nest's mailing is the draft on their own page, and they're still held" {
   play(() => {
     Book { sam, b2, ada, .. } = new_book()
-    tab = sam.open_tab("/nests/{b2}/mail")
+    tab = sam.open_tab("/nests/{b2}")
+    expect tab.texts(css(".nest-sponsors a")) == ["Ada", "Cy", "Di"]
+    tab.click("Mail those with news")
     expect tab.texts(css("tbody strong")) == ["Ada", "Cy"]
     tab.click("Prepare 2 letters")
     tab.click("Read the letter to Ada")

@@ -63,10 +63,16 @@ pub fn Letter.undo(edit self, log: [Entry]) {
     .flat_map(it => it.versions(log))
 }
 
-// A letter in a mailing. It holds their story as it was, in which a withdrawn entry is a correction.
+// A letter in a mailing. It holds their story as it was, in which a withdrawn entry is a
+// correction.
 pub data Envelope { mailing_id: Text, holds: List<Entry>, delivery: Delivery = :waiting }
 
-pub data Sponsor { id: Text, pledges: Map<Nest, Pledge> = Map(), letters: List<Letter> = [], envelopes: List<Envelope> = [] }
+pub data Sponsor {
+  id: Text,
+  pledges: Map<Nest, Pledge> = Map(),
+  letters: List<Letter> = [],
+  envelopes: List<Envelope> = [],
+}
 
 fn Sponsor.has_heard(self, entry: Entry) -> Bool {
   @letters.any(it => not it.is_undone and it.told.has(entry.id))

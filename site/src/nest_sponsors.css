@@ -1,0 +1,2 @@
+header { margin: 0 }
+.words { padding-top: 0 }
