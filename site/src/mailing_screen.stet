@@ -17,7 +17,7 @@ data LetterRow {
   id: Text,
   name: Text,
   reach: Text,
-  holds: Int,
+  holds: Text,
   holds_loss: Bool,
   delivery: Delivery,
   freshness: Freshness,
@@ -26,8 +26,9 @@ data LetterRow {
 LetterRow is fields.Fields
 
 fn LetterRow.new(letter: ListedLetter) -> LetterRow {
-  ListedLetter { sponsor_id, name, holds, holds_loss, delivery, freshness, .. } = letter
+  ListedLetter { sponsor_id, name, holds_loss, delivery, freshness, .. } = letter
   reach = reach_of(letter.has_email, letter.has_address)
+  holds = "{letter.holds.with_noun("item", "items")}{if holds_loss { ", with a loss" } else { "" }}"
   LetterRow { id: sponsor_id, name, reach, holds, holds_loss, delivery, freshness }
 }
 
@@ -108,9 +109,7 @@ view MailingScreen(id: Text) at "/mailings/{id}" in Shell {
               >
                 "Read"
               </button>
-              <span class="holds" class.danger={row.holds_loss}>
-                "{row.holds.with_noun("item", "items")}{if row.holds_loss { ", with a loss" } else { "" }}"
-              </span>
+              <span class="holds" class.danger={row.holds_loss}>{row.holds}</span>
             </span>
           }
           else => <Badges row={row}/>

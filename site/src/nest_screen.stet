@@ -18,6 +18,7 @@ view NestScreen(id: Text) at "/nests/{id}" in Shell {
   live me = await Server.account.me()
   live page = await Server.nests.one(id)
   live may_write = @me.allowed.has(:write_log)
+  live sees_sponsors = @me.allowed.has(:keep_book)
   var is_editing = false
 
   <title>"Nest {@page.nest.code}"</title>
@@ -33,7 +34,7 @@ view NestScreen(id: Text) at "/nests/{id}" in Shell {
       </button>
     }
   </header>
-  <div class="with-aside nest-page">
+  <div class="with-aside" class.two-beside={@may_write and @sees_sponsors}>
     <div class="card stack log">
       <h2>"Log"</h2>
       if @page.entries.is_empty() {
@@ -44,7 +45,7 @@ view NestScreen(id: Text) at "/nests/{id}" in Shell {
       </ol>
     </div>
     if @may_write { <NewEventForm nest_id={id}/> }
-    if @me.allowed.has(:keep_book) { <NestSponsors nest_id={id}/> }
+    if @sees_sponsors { <NestSponsors nest_id={id}/> }
   </div>
   if @is_editing {
     <NestEditor id={id} nest={@page.nest} on.close={@is_editing = false}/>
