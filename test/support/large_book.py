@@ -1,6 +1,9 @@
-"""Fills a real server with 300 nests, 3,000 events and 1,500 sponsors, and reads the lists back."""
+"""Fills a real server with 300 nests, 3,000 events and 1,500 sponsors, reads the lists back, and
+sends them all a mailing."""
 import contextlib
+import csv
 import http.client
+import io
 import json
 import os
 import socket
@@ -127,10 +130,38 @@ def write_longest_letter(admin):
     timed(admin, "amendments/erase_sponsor", id=patron)
 
 
+def prepare_mailing(admin):
+    """Prepares a mailing to everyone, drops it, and returns the id of another."""
+    everyone = [sponsor["id"] for sponsor in timed(admin, "mailings/audience", chosen="everyone")]
+    first = timed(admin, "mailings/prepare", sponsor_ids=everyone, name="A slip")["id"]
+    timed(admin, "sending/drop", mailing_id=first, ticked=everyone)
+    return admin.call("mailings/prepare", sponsor_ids=everyone, name="Summer news")["id"]
+
+
+def send_mailing(admin, mailing_id):
+    letters = timed(admin, "outbox/one", id=mailing_id)["letters"]
+    assert [letter["holds_loss"] for letter in letters] == [True] * 150 + [False] * 1350
+    sheet = timed(admin, "outbox/download", id=mailing_id).removeprefix("\ufeff")
+    rows = list(csv.DictReader(io.StringIO(sheet, newline="")))
+    assert [row["name"] for row in rows] == [letter["name"] for letter in letters]
+    for row in rows:
+        assert row["letter"].startswith(f"Dear {row['name']},") and row["out_of_date"] == "no"
+        assert row["letter"].count("Seen on the morning round.") == 10
+
+    assert len(timed(admin, "overview/at_nest", nest_id=admin.call("nests/list")[0]["id"])) == 5
+    ticked = [letter["sponsor_id"] for letter in letters]
+    timed(admin, "sending/mark_sent", mailing_id=mailing_id, ticked=ticked, channel="email", note="")
+    assert all(sponsor["untold"] == 0 for sponsor in admin.call("overview/everyone"))
+    tallies = [(it["waiting"], it["sent"], it["dropped"]) for it in timed(admin, "mailings/list")]
+    assert tallies == [(0, 1500, 0), (0, 0, 1500)]
+
+
 with tempfile.TemporaryDirectory() as folder:
     with server(folder) as admin, ThreadPoolExecutor(8) as pool:
         list(pool.map(lambda number: add_nest(admin, number), range(300)))
         write_longest_letter(admin)
         check(admin)
+        mailing_id = prepare_mailing(admin)
     with server(folder) as admin:
         check(admin)
+        send_mailing(admin, mailing_id)
