@@ -32,16 +32,21 @@ pub fn add(edit router: backend.Router) {
   fieldwork.add_routes(edit router)
   history.add_routes(edit router)
   letters.add_routes(edit router)
-  mailings.add_routes(edit router)
   nests.add_routes(edit router)
-  outbox.add_routes(edit router)
   overview.add_routes(edit router)
   people.add_routes(edit router)
   renewals.add_routes(edit router)
   reset.add_routes(edit router)
-  sending.add_routes(edit router)
   sponsors.add_routes(edit router)
   sponsorships.add_routes(edit router)
+
+  // Each of these may handle 1,500 whole stories at once.
+  router.with(http.Options { memory: 1 << 30 }, group => {
+    mailings.add_routes(edit group)
+    outbox.add_routes(edit group)
+    sending.add_routes(edit group)
+  })
+
   backend.add_sign_out(edit router, database)
   router.background(() => account_mail.send_links(database))
 }

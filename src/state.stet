@@ -44,6 +44,7 @@ pub const store_options: saved_state.Options = saved_state.Options {
     names: :confirmed_emails,
     top_role: Role.admin.rank,  // This lets one admin remove another who has left.
   },
+  max_change_bytes: 256 << 20,  // A mailing's letters are all saved in one change.
 }
 
 pub fn stamp(tx: saved_state.Tx) -> Stamp { Stamp { user_id: tx.user_id, at: tx.now } }

@@ -156,6 +156,23 @@ def send_mailing(admin, mailing_id):
     assert tallies == [(0, 1500, 0), (0, 0, 1500)]
 
 
+def mail_long_stories(admin, pool):
+    """Sends 1,500 sponsors 40 of the longest notes each, which the server's usual limits refuse."""
+    nest_id = admin.call("fieldwork/add_nest", nest={"code": "A1", "area": "Cove"})
+    for number in range(40):
+        report = {"kind": "field_note", "date": "2020-02-01", "note": f"{number:.>1000}"}
+        admin.call("fieldwork/enter", nest_id=nest_id, report=report)
+
+    def add_sponsor(number):
+        return admin.call("sponsors/add", contact={"name": f"S{number}"}, nest_id=nest_id, term=TERM)
+
+    everyone = list(pool.map(add_sponsor, range(1500)))
+    mailing_id = timed(admin, "mailings/prepare", sponsor_ids=everyone, name="A long year")["id"]
+    assert timed(admin, "outbox/download", id=mailing_id).count("Dear S") == 1500
+    timed(admin, "sending/mark_sent", mailing_id=mailing_id, ticked=everyone, channel="phone", note="")
+    assert admin.call("mailings/audience", chosen="everyone") == []
+
+
 with tempfile.TemporaryDirectory() as folder:
     with server(folder) as admin, ThreadPoolExecutor(8) as pool:
         list(pool.map(lambda number: add_nest(admin, number), range(300)))
@@ -165,3 +182,6 @@ with tempfile.TemporaryDirectory() as folder:
     with server(folder) as admin:
         check(admin)
         send_mailing(admin, mailing_id)
+
+with tempfile.TemporaryDirectory() as folder, server(folder) as admin, ThreadPoolExecutor(8) as pool:
+    mail_long_stories(admin, pool)
