@@ -4,7 +4,7 @@ import calls
 import server/backend { User }
 import server/private_rows { Private }
 import ../share/roles { Role }
-import ./book { Contact, Mailed, Mailing, office, Record, Sponsorship }
+import ./book { Contact, Mailed, Mailing, office, Record, record_in, Sponsorship }
 import ./log { Event, NestDetails }
 import ./state { State }
 
@@ -104,6 +104,14 @@ pub fn sponsorship(db: State, user: User, sponsor_id: Str, nest_id: Str) -> Spon
 
 // A sponsor's history, oldest first, with each record's id.
 pub fn history_of(db: State, user: User, sponsor_id: Str) -> List<(Text, Record)> {
+  claim succeeds == (user.role > Role.field.rank)
+  claim if succeeds {
+    (every line in result { record_in(db.history.row((sponsor_id, line.0))) == line.1 })
+      and (every id: Text {
+        if record_in(db.history.row((sponsor_id, id))) is some(kept) { result.has((id, kept)) }
+      })
+  }
+
   permit(user, :keep_book)
   db.history.all().under(sponsor_id).to_list().map(((key, stored)) => (key.1, unlock(user, stored)))
 }

@@ -8,6 +8,7 @@ import ./access
 import ./book { Record, record_in, Sponsorship, Term }
 import ./history
 import ./invariants
+import ./rules
 import ./sponsorships { Standing }
 import ./state { stamp, State }
 import ./story
@@ -73,6 +74,14 @@ export mutation remove(user: User, edit db: State, edit tx: Tx, seen: Seen<Stand
 
   db.sponsorships.remove((sponsor_id, nest_id))
   loss_ids = losses.filter_map(id => untold.loss_id_of(db, id))
+  prove if invariants.losses_stand_once(old db) {
+    every id: Text {
+      if untold.is_standing_loss(old db, id) and untold.loss_id_of(old db, id) is some(loss_id) {
+        loss_ids.has(loss_id) == losses.has(id)
+      }
+    }
+  }
+
   for done, loss_id in loss_ids {
     invariant every key: (Text, Text) {
       db.bounced.row(key)
@@ -121,9 +130,14 @@ export mutation waive(
   claim if succeeds {
     story.as_logged(db, event_id) is some(loss)
       and (any id: Text {
-        record_in(db.history.row((sponsor_id, id)))
-          == Record { act: :waiver(loss), note: reason, stamp: stamp(tx) }
+        (old db).history.row((sponsor_id, id)) is none
+          and record_in(db.history.row((sponsor_id, id)))
+            == Record { act: :waiver(loss), note: reason, stamp: stamp(tx) }
       })
+  }
+
+  claim if succeeds and invariants.losses_stand_once(old db) {
+    rules.losses_stay_owed(old db, db, by_admin: true)
   }
 
   access.permit(user, :waive)

@@ -94,6 +94,16 @@ export mutation correct(
     untold.loss_id_of(db, result) == loss_id
   }
 
+  // So mending a typo doesn't let anyone off a loss that only an undone letter makes theirs.
+  claim if succeeds and report.kind.is_loss {
+    every sponsor_id: Text {
+      if untold.is_theirs(old db, sponsor_id, id)
+          and not untold.is_covered(old db, sponsor_id, id) {
+        untold.is_theirs(db, sponsor_id, result)
+      }
+    }
+  }
+
   wrong = withdraw_event(user, edit db, edit tx, id, reason)
   if tidied(report) == wrong.report { fail calls.invalid("That's what the entry already says.") }
   first_id = if report.kind.is_loss { wrong.loss_id(id) } else { none }

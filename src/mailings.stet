@@ -47,7 +47,8 @@ export mutation prepare(
   claim if succeeds {
     every key: (Text, Text) {
       identical(db.mailed.row(key), (old db).mailed.row(key))
-        or (key.1 == result.id
+        or ((old db).mailed.row(key) is none
+          and key.1 == result.id
           and sponsor_ids.has(key.0)
           and mailed_in(db.mailed.row(key)) is some(letter)
           and letter.delivery is :waiting
@@ -69,9 +70,19 @@ export mutation prepare(
     fail calls.invalid("There's nobody to write to, so no mailing was made.")
   }
 
+  prove every id in free { sponsor_ids.has(id) }
+  prove every letter in letters { free.has(letter.0) }
   id = tx.new_id()
   db.mailings.insert(id, Private(office, Mailing { name, prepared: stamp(tx) }))
   for (sponsor_id, letter) in letters {
+    invariant every key: (Text, Text) {
+      identical(db.mailed.row(key), (old db).mailed.row(key))
+        or ((old db).mailed.row(key) is none
+          and key.1 == id
+          and mailed_in(db.mailed.row(key)) is some(added)
+          and letters.has((key.0, added)))
+    }
+
     db.mailed.insert((sponsor_id, id), Private(office, letter))
   }
 
@@ -79,6 +90,10 @@ export mutation prepare(
 }
 
 fn letter_to(db: State, user: User, sponsor_id: Text) -> Mailed {
+  claim if succeeds {
+    result.delivery is :waiting and result.news == story.for_sponsor(db, user, sponsor_id)
+  }
+
   news = story.for_sponsor(db, user, sponsor_id)
   (name, writer) = (access.sponsor(db, user, sponsor_id).name, account.name_of(db, user.id))
   Mailed { words: wording.draft(name, news, writer), news }

@@ -4,10 +4,11 @@ import server/backend { Tx, User }
 import server/private_rows { Private }
 import ../share/events { Note }
 import ../share/names
-import ../share/news { Channel }
+import ../share/news { Channel, Delivery }
 import ./access
 import ./book { Letter, Mailed, mailed_in, office }
 import ./history
+import ./invariants
 import ./state { State }
 
 // `ticked` has sponsors' ids. Each letter covers what it held, whatever their story is by now.
@@ -20,50 +21,123 @@ export mutation mark_sent(
   channel: Channel,
   note: Note,
 ) {
-  // All that a ticked letter held is told, and nothing else is, for them or for anyone.
-  claim if succeeds {
-    every key: (Text, Text) {
-      if (old db).told.row(key) is none {
-        (db.told.row(key) is not none)
-          == (ticked.has(key.0) and holds(old db, key.0, mailing_id, key.1))
-      } else {
-        db.told.row(key) == (old db).told.row(key)
-      }
-    }
+  claim if succeeds { tells_what_was_held(old db, db, mailing_id, ticked) }
+  claim if succeeds { settles(old db, db, mailing_id, ticked, :sent) }
+  claim only_adds_history(old db, db)
+  claim if invariants.told_matches_letters(old db) { invariants.told_matches_letters(db) }
+
+  sponsor_ids = checked(db, user, mailing_id, ticked, channel)
+  for done, sponsor_id in sponsor_ids {
+    invariant only_adds_history(old db, db)
+    invariant if invariants.told_matches_letters(old db) { invariants.told_matches_letters(db) }
+    invariant tells_what_was_held(old db, db, mailing_id, sponsor_ids[..done])
+
+    news = waiting_letter(db, user, sponsor_id, mailing_id).news
+    covered = news.filter(item => not db.told.has((sponsor_id, item.id)))
+    if covered.is_empty() { continue }
+    record(edit db, edit tx, sponsor_id, Letter { channel, covered, mailing_id }, note)
   }
 
-  for sponsor_id in checked(db, user, mailing_id, ticked, channel) {
-    letter = access.mailed(db, user, sponsor_id, mailing_id) else panic("it was just checked")
-    db.mailed.put((sponsor_id, mailing_id), Private(office, Mailed { ..letter, delivery: :sent }))
-    covered = letter.news.filter(item => not db.told.has((sponsor_id, item.id)))
-    if covered.is_empty() { continue }
-    letter_id = history.add(
-      edit db,
-      edit tx,
-      sponsor_id,
-      :letter(Letter { channel, covered, mailing_id }),
-      note,
-    )
-    for item in covered { db.told.put((sponsor_id, item.id), letter_id) }
+  settle(edit db, user, mailing_id, sponsor_ids, :sent)
+}
+
+// All that these sponsors' letters held is told, and nothing else is, for them or for anyone. What
+// was already told is left as it was.
+spec fn tells_what_was_held(
+  before: State,
+  after: State,
+  mailing_id: Text,
+  sponsor_ids: [Text],
+) -> Bool {
+  every key: (Text, Text) {
+    was_held = sponsor_ids.has(key.0)
+      and mailed_in(before.mailed.row((key.0, mailing_id))) is some(letter)
+      and letter.news.any(item => item.id == key.1)
+    if before.told.row(key) is none {
+      (after.told.row(key) is not none) == was_held
+    } else {
+      after.told.row(key) == before.told.row(key)
+    }
   }
 }
 
-spec fn holds(db: State, sponsor_id: Text, mailing_id: Text, news_id: Text) -> Bool {
-  mailed_in(db.mailed.row((sponsor_id, mailing_id))) is some(letter)
-    and letter.news.any(item => item.id == news_id)
+spec fn only_adds_history(before: State, after: State) -> Bool {
+  every key: (Text, Text) {
+    before.history.row(key) is none or identical(after.history.row(key), before.history.row(key))
+  }
+}
+
+fn record(edit db: State, edit tx: Tx, sponsor_id: Text, letter: Letter, note: Note) {
+  proved require letter.undone_by is none
+  proved require every item in letter.covered { db.told.row((sponsor_id, item.id)) is none }
+  claim only_adds_history(old db, db)
+  claim if invariants.told_matches_letters(old db) { invariants.told_matches_letters(db) }
+  claim every key: (Text, Text) {
+    if key.0 == sponsor_id and letter.covered.any(item => item.id == key.1) {
+      db.told.row(key) is not none
+    } else {
+      db.told.row(key) == (old db).told.row(key)
+    }
+  }
+
+  letter_id = history.add(edit db, edit tx, sponsor_id, :letter(letter), note)
+  for done, item in letter.covered {
+    invariant every key: (Text, Text) {
+      db.told.row(key)
+        == if key.0 == sponsor_id and letter.covered[..done].any(it => it.id == key.1) {
+          letter_id
+        } else {
+          (old db).told.row(key)
+        }
+    }
+
+    db.told.put((sponsor_id, item.id), letter_id)
+  }
 }
 
 export mutation drop(user: User, edit db: State, mailing_id: Text, ticked: List<Text>) {
   // It changes no story.
   claim identical(db, State { ..old db, mailed: db.mailed })
+  claim if succeeds { settles(old db, db, mailing_id, ticked, :dropped) }
 
-  for sponsor_id in checked(db, user, mailing_id, ticked, channel: none) {
-    letter = access.mailed(db, user, sponsor_id, mailing_id) else panic("it was just checked")
-    db.mailed.put((sponsor_id, mailing_id), Private(office, Mailed {
-      ..letter,
-      delivery: :dropped,
-    }))
+  settle(edit db, user, mailing_id, checked(db, user, mailing_id, ticked, channel: none), :dropped)
+}
+
+// These sponsors' letters were waiting, and now have that delivery. No other letter has changed.
+spec fn settles(
+  before: State,
+  after: State,
+  mailing_id: Text,
+  sponsor_ids: [Text],
+  delivery: Delivery,
+) -> Bool {
+  every key: (Text, Text) {
+    if key.1 == mailing_id and sponsor_ids.has(key.0) {
+      mailed_in(before.mailed.row(key)) is some(letter)
+        and letter.delivery is :waiting
+        and mailed_in(after.mailed.row(key)) == Mailed { ..letter, delivery }
+    } else {
+      identical(after.mailed.row(key), before.mailed.row(key))
+    }
   }
+}
+
+fn settle(edit db: State, user: User, mailing_id: Text, sponsor_ids: [Text], delivery: Delivery) {
+  proved require delivery is not :waiting
+  claim if succeeds { settles(old db, db, mailing_id, sponsor_ids, delivery) }
+
+  for done, sponsor_id in sponsor_ids {
+    invariant settles(old db, db, mailing_id, sponsor_ids[..done], delivery)
+
+    letter = waiting_letter(db, user, sponsor_id, mailing_id)
+    db.mailed.put((sponsor_id, mailing_id), Private(office, Mailed { ..letter, delivery }))
+  }
+}
+
+fn waiting_letter(db: State, user: User, sponsor_id: Text, mailing_id: Text) -> Mailed {
+  letter = access.mailed(db, user, sponsor_id, mailing_id) else panic("each tick was checked")
+  if letter.delivery is not :waiting { panic("each tick was checked, and comes once") }
+  letter
 }
 
 // Gives each ticked sponsor once, if all have a letter waiting and can be reached by that channel.
@@ -75,6 +149,10 @@ fn checked(
   ticked: [Text],
   channel: Channel?,
 ) -> List<Text> {
+  claim if succeeds {
+    every id: Text { result.has(id) == ticked.has(id) }
+  }
+
   _ = access.mailing(db, user, mailing_id)
   if ticked.is_empty() { fail calls.invalid("Tick at least one letter.") }
 
