@@ -3,12 +3,14 @@
 A sponsorship book for a penguin colony. It works out what each sponsor hasn't been told, and holds renewal requests until bad news has been delivered.
 
 - **Field staff** keep each nest's log, and never see sponsors.
-- **Supporter staff** work down a list that has losses at the top. Each sponsor's page has their untold story and a draft letter. They write outside the app, tick what they covered, and follow renewals on a board.
-- **Admins** do both, and invite and rename the team. Any admin can demote or disable another. They can also waive a loss that came back with an undone letter, if no sponsorship covers it.
+- **Supporter staff** work down a list that has losses at the top. Each sponsor's page has their untold story and a draft letter. They write outside the app, tick what they covered, and follow renewals on a board. A nest's page shows them its sponsors, and what each has yet to hear from it.
+- **Admins** do both, and invite and rename the team. Any admin can demote or disable another. They can also waive a loss that came back with an undone letter, or the loss that corrects it, if no sponsorship covers it.
+
+To write to many sponsors at once, supporter staff and admins prepare a **mailing**, from To tell or from a nest's page. It keeps one letter for each sponsor, with their whole story as it was then. They read the letters, download them as CSV for a mail merge, and mark them as sent once they've gone out, or drop them. A waiting letter is flagged if the story has changed since. In the CSV, text that a spreadsheet would run, or change as a number, has a ' before it, which Excel shows. Excel can't hold a letter of over 32,767 characters in one cell.
 
 A sponsor is refused as a duplicate if their name and email match another's, or if their name and postal address do and they don't have two different emails. Only an address's letters and digits are compared, and nothing more is guessed, so "St" and "Street" count as different.
 
-NOTES.md has the rules, and one question that's still open.
+NOTES.md has the rules, and two questions that are still open.
 
 ## Starting it
 It's written in Stet, whose tests and `--watch` need Node 22.15 or later.
@@ -25,7 +27,7 @@ These are proved of the server, for calls that don't panic, and take Stet's stor
 
 **What's untold**
 - A sponsorship covers exactly the events that NOTES.md says, including those from before its start, and once it has ended. When a loss was entered makes no difference. That the right dates are saved on it is only tested.
-- An event is untold if it's neither told nor withdrawn, and a sponsorship covers it or it's a loss that an undone letter brought back.
+- An event is untold if it's neither told nor withdrawn, and a sponsorship covers it or it's a loss that an undone letter brought back, or a loss that corrects one.
 - A story has every untold event, and a correction for each withdrawn entry that they were told of, until they've been told that too. It has nothing else, and nothing that's already told. Each item has its event's own nest, date and words.
 - No item is in a story twice, provided that each withdrawal has an id of its own, which is checked on every save.
 - A story is in order of date. The order within a day is only tested.
@@ -36,43 +38,55 @@ These are proved of the server, for calls that don't panic, and take Stet's stor
 - Marking a sponsor as told marks all that the page sent, nothing else, and for nobody else. Its letter holds only their own news, or withdrawn entries that would have been, in the log's words. That the page sends just what was shown and ticked is only tested.
 - Supporter staff can always mark untold events as told. That they can tick a correction or a withdrawn entry is only tested.
 - They can undo any letter, once. That takes back just what it covered, and the letter is kept.
-- Whichever mutation takes back the telling of a loss, it's untold again, unless it's withdrawn or the sponsor is erased. Undoing a letter brings back no other event that their sponsorships don't cover.
+- Whichever mutation takes back the telling of a loss, it's untold again, unless it's withdrawn or the sponsor is erased. If that loss has been corrected to another, undoing its letter makes the replacement their news, unless it has been waived since the letter. It brings back no other event that their sponsorships don't cover. That a later line of history has a later id is taken on trust.
 - No line of history is otherwise changed, or removed unless its sponsor is erased.
 
+**Mailings**
+- Preparing a mailing, or dropping letters, changes nothing but the mailings. So it tells nobody anything, and lifts no hold.
+- Each letter that's prepared is waiting, is for a sponsor who was chosen, and holds their whole story at that time. That its words are the draft of that story, and that everyone chosen gets one or is counted as left out, is only tested.
+- No mutation changes a letter's words or news, makes it wait again, or removes it unless its sponsor is erased. None renames or deletes a mailing.
+- Marking letters as sent marks as told all that each ticked letter held, for its own sponsor, and nothing else for anyone. What was already told keeps its earlier letter. Marking or dropping changes just the ticked letters, and only if all were waiting. That fair ticks are accepted, and that an email or an address is needed, is only tested.
+- A waiting letter's flag says that it's missing a loss just if the sponsor has an untold loss that it doesn't hold. The weaker flag, and that the page and the download show the right one, are only tested.
+
 **The hold**
-- No mutation opens a renewal request while that sponsor has an untold loss. Someone who is in the book twice counts as two sponsors. The search for such a loss misses none, and finds none that isn't there. That a request is accepted otherwise is only tested.
+- No mutation opens a renewal request while that sponsor has an untold loss, even one in a waiting letter. Someone who is in the book twice counts as two sponsors. The search for such a loss misses none, and finds none that isn't there. That a request is accepted otherwise is only tested.
 - While a loss is untold, none of that sponsor's nests is described to their page or to the board as ready to ask, or as asked with no hold. None is described as held otherwise. Their page gets all their nests, but which ones the board gets is only tested.
-- Every mutation leaves an untold loss untold, unless it tells or withdraws it, or an admin waives it, removes that nest's sponsorship or erases the sponsor. So changing a sponsorship's dates, or ending it, never hides one. Correcting an entry withdraws it, which is NOTES.md's open question.
+- Every mutation leaves an untold loss untold, unless it tells or withdraws it, or an admin waives it, removes that nest's sponsorship or erases the sponsor. So changing a sponsorship's dates, or ending it, never hides one. Correcting an entry withdraws it. If only an undone letter made that loss theirs, a loss that replaces it is theirs too.
 - Admins, and only they, can waive an untold loss, just if none of that sponsor's sponsorships covers it. That clears no other loss, for them or anyone else, marks nothing as told, and puts who, what and why in their history. That the page offers the right ones is only tested.
 - Removing a sponsorship clears what's untold at that nest for that sponsor, and nothing else.
+
+The last three take it that a corrected loss has only one entry that isn't withdrawn, which is checked on every save.
 
 **The log, and privacy**
 - An entry that's accepted is in its nest's log as it was typed. Withdrawing one touches no other, and correcting one always leaves its replacement at the same nest. That a fair entry is accepted is only tested.
 - No event is rewritten, deleted or dated in the future, and no nest is deleted.
-- Apart from the stored rules, only one function can open a sponsor's saved details or history, and it refuses field staff.
-- The four queries and five mutations that src/privacy.stet lists give field staff the same reply or refusal, and leave the same log, as they would with no book at all. That leaves out timing, the making of ids, and any export that isn't listed there. `sponsorships`, `told` and `bounced` aren't private rows, since those don't hide their keys, which are the secret here.
-- Admins, and only they, can erase a sponsor. That leaves no row of theirs in the book's tables, and changes nobody else's. The store's files and backups may still hold older copies.
+- Apart from the stored rules, only one function can open a sponsor's saved details, their history or a mailing, and it refuses field staff.
+- The four queries and five mutations that src/privacy.stet lists give field staff the same reply or refusal, and leave the same log, as they would with no book at all. That leaves out timing, the making of ids, and any export that isn't listed there. `sponsorships`, `told` and `bounced` aren't private rows, since those don't hide their keys, which are the secret here. Nor are the keys and indexes of the mailings' letters private, which say who has one and whether it's waiting.
+- Admins, and only they, can erase a sponsor. That leaves no row of theirs in the book's tables, including their letters in every mailing, and changes nobody else's. The store's files and backups may still hold older copies.
 
 ## What's checked as it runs
 A save that breaks one of these is refused, and src/state.tests breaks each on purpose.
 - Who may change what, including that only an admin can remove a sponsorship that has an untold loss, or clear a loss from an undone letter.
-- Each withdrawal has an id of its own.
+- A line of history that names a mailing covers only what that sponsor's letter held, and is added only as that letter is marked as sent.
+- Each withdrawal has an id of its own, and a corrected loss has only one entry that isn't withdrawn.
 
-A new release also checks the second, and that what's told matches the letters, on all the rows that an earlier one saved. It doesn't start if either is false.
+The store also refuses a second waiting letter for a sponsor. A new release checks the last item above, and that what's told matches the letters, on all the rows that an earlier one saved. It doesn't start if either is false.
 
 ## What's only tested
-- That every other export refuses field staff and gives nothing away. Their replies from every route are compared with and without sponsors who have been told, are owed a correction or a bounced loss, have been asked to renew or have left. A new export that they can call fails the tests until it's listed.
+- That every other export refuses field staff and gives nothing away. Their replies from every route are compared with and without sponsors who have been told, are owed a correction or a bounced loss, have been asked to renew, have a letter waiting or have left. A new export that they can call fails the tests until it's listed.
 - Everything on the page, by scenes that read back its lists, figures and drawings. Made-up runs tick and save on an open story while colleagues change it, and made-up stories check the draft letter.
 - That nobody is entered twice. Made-up runs add and edit look-alike sponsors, in books that already have some twice.
+- Whom a mailing is offered for, the order of its letters, its download, and the list of a nest's sponsors.
 - When a renewal is due, what each change of dates or payment saves, what's in a nest, and renaming people.
-- Whole runs of work, against a plain model with two sponsors and two nests. The runs enter, withdraw and correct events, tell and undo news and corrections, waive losses, ask and pay, and add, end, resume, redate and remove sponsorships, over several days.
+- Whole runs of work, against a plain model with two sponsors and two nests. The runs enter, withdraw and correct events, tell and undo news and corrections, prepare, send and drop mailings, waive losses, ask and pay, and add, end, resume, redate and remove sponsorships, over several days.
 - Stale screens, people acting at once, lost replies and restarts.
 - A book of 300 nests, 3,000 events and 1,500 sponsors, on the built server. Each list is worked out afresh, which took up to 50 ms at that size, and a letter that covered every event took about 25 ms. By hand, with ten times the events and nearly all of them told, the slowest list took 300 ms.
+- A mailing to those 1,500 sponsors, on the built server, where each step took up to 100 ms, and one in Chromium at a phone's size. With 40 of the longest notes in every letter, each step took about a second, and the server 800 MB. With 55, it refuses to mark them all as sent at once.
 
 ## Reading the code
-Start with src/untold.stet, which says what's untold, and src/state.stet, which has the tables and their rules. src/story.stet adds the corrections. The rows are in src/log.stet and src/book.stet, and src/access.stet says who may see them. The page is in site/, what both sides use is in share/, and src/scenes/ has the tests that play whole jobs through.
+Start with src/untold.stet, which says what's untold, and src/state.stet, which has the tables and their rules. src/story.stet adds the corrections. Mailings are prepared in src/mailings.stet, read in src/outbox.stet and marked as sent in src/sending.stet. The rows are in src/log.stet and src/book.stet, and src/access.stet says who may see them. The page is in site/, what both sides use is in share/, and src/scenes/ has the tests that play whole jobs through.
 
-The page uses Stet's look, data table, dialogs, menus, combobox, toasts, avatars and icons. The list of whom to tell isn't a data table, since nobody should be able to sort a loss off the top, and the team is a short list too. Renewals are lanes and not tabs, so that held ones stay in view. Tooltips are left out because the reason for a hold has to show on a phone, and shortcuts because a tick should be deliberate.
+The page uses Stet's look, data table, dialogs, menus, combobox, toasts, avatars and icons. The list of whom to tell isn't a data table, since nobody should be able to sort a loss off the top, and the team is a short list too. Nor are a nest's sponsors, who each have a list of news in a narrow column. A mailing's tables have their own checkboxes, since the table's selection can't leave out letters that aren't waiting, or take in a sponsor who arrives while it's open. Renewals are lanes and not tabs, so that held ones stay in view. Tooltips are left out because the reason for a hold has to show on a phone, and shortcuts because a tick should be deliberate.
 
 ## Putting it online
 Stet's pages are experimental.
