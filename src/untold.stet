@@ -67,7 +67,16 @@ pub spec fn is_theirs(db: State, sponsor_id: Text, event_id: Text) -> Bool {
       and db.bounced.row((sponsor_id, loss_id)) is not none)
 }
 
-pub fn loss_id_of(db: State, event_id: Text) -> Text? { db.events.get(event_id)?.loss_id(event_id) }
+pub fn loss_id_of(db: State, event_id: Text) -> Text? {
+  // Both the code and its claims go by this, so nothing else would notice a slip in it.
+  claim if db.events.row(event_id) is some(event) and event.report.kind.is_loss {
+    result == (event.first_id else event_id)
+  } else {
+    result is none
+  }
+
+  db.events.get(event_id)?.loss_id(event_id)
+}
 
 // Whether `id` isn't withdrawn, and is about the same loss as `event_id`.
 pub spec fn is_standing_entry_for(db: State, id: Text, event_id: Text) -> Bool {
