@@ -3,14 +3,13 @@
 ## Open questions
 Each says what the app does today.
 
-1. **If a loss from an undone letter has been told again, and is then corrected, is its replacement owed?** Yes, along with the correction, even if no sponsorship covers it. An admin can waive it. The alternative is to owe only the correction, as for a loss whose letter was never undone.
-2. **If such a loss is corrected to a field note, and that's corrected back to a loss, is it owed?** Only if a sponsorship covers it, since the note ended what was owed. The alternative is to follow it through the note.
+1. **Should a waiting letter be flagged when a note in it is fixed?** It isn't, since the story has neither gained nor lost any news. So it goes out with the typo, unless staff drop it and prepare another. The alternative is to flag it as out of date, but never as missing a loss.
 
 ## Rules that always hold
 | | Field staff | Supporter staff | Admins |
 |-|-|-|-|
 | See nests and their events | yes | yes | yes |
-| Add and edit nests, and enter, correct and withdraw events | yes | no | yes |
+| Add and edit nests, and enter, fix, correct and withdraw events | yes | no | yes |
 | See and change sponsors, what they've been told, mailings and renewals | no | yes | yes |
 | Waive a loss, and erase a sponsor | no | no | yes |
 | Invite and rename people, give roles and disable accounts | no | no | yes |
@@ -25,7 +24,9 @@ Each says what the app does today.
 - An owed loss stops being owed only when it's told or withdrawn, or by an admin's own act.
 - A sponsor's story is in the order that things happened.
 - Everyone who has a loss to hear about is listed above everyone who hasn't.
-- An event is never rewritten or deleted, so "told" always means the words that were shown. A wrong one is withdrawn, and whoever was told of it is owed a correction, even if their sponsorship has since been ended, redated or removed.
+- A fix changes only an entry's note, and never its kind, date, count or nest. It never changes which news anyone is owed, so it neither starts nor lifts a hold.
+- "Told" always means the words that were shown, even if the note has since been fixed.
+- An event is never deleted or otherwise rewritten, and a fix keeps the words that it replaces. A wrong one is withdrawn, and whoever was told of it is owed a correction, even if their sponsorship has since been ended, redated or removed.
 - Changing a sponsorship's dates or ending it never hides an untold loss. Only an admin can remove one that has an untold loss, as when the wrong nest was entered. That clears all their untold losses at that nest, including any from an undone letter.
 - No event is dated in the future, and no two nests have the same code.
 
@@ -49,9 +50,11 @@ Each says what the app does today.
 - News that someone else marks as told leaves an open story. If a second person saves before it has gone, nothing is saved, and they're told why.
 - Someone whose sponsorship has ended is still owed its news up to that day, by the latest date on Earth. If it's resumed, they're owed what they missed too.
 - Below those with a loss, the list has those who are owed a correction, and then the rest. Each group starts with the oldest news of its kind. A correction doesn't hold a renewal.
-- A draft letter has its corrections first, each with the wrong entry's note, and then the news in order.
+- A draft letter has its corrections first, each with the wrong entry's note as that sponsor was told it, and then the news in order.
 - Undoing a letter makes each loss in it untold again, unless that's withdrawn, whatever has happened to the sponsorship. Its other news only comes back if a sponsorship covers it. The letter stays in their history, struck out. One that an earlier release undid only brings back what a sponsorship covers.
 - If a loss from an undone letter is corrected, before or after the undo, a replacement that's also a loss is owed in its place, and so on if that's corrected. A correction that an earlier release saved isn't followed.
+- That replacement is owed even if the loss had been told again, along with the correction, and even if no sponsorship covers it.
+- If such a loss is corrected to a field note, that ends what was owed. A loss that then corrects the note is owed only if a sponsorship covers it.
 - An admin can waive a loss that came back in either way, for that sponsor, unless one of their sponsorships covers it. That takes a reason of up to 1,000 characters, and their history shows who waived what, and why.
 - Waived isn't told. No correction is owed if the loss is later withdrawn, and it's untold again if a sponsorship comes to cover it. It stays waived if it's corrected, or if a letter from before the waiver is undone.
 - An entry that was withdrawn after someone wrote about it can still be ticked, and a correction is then owed, unless they've already had it.
@@ -59,11 +62,18 @@ Each says what the app does today.
 - News that arrives while a story is open, or comes back because its letter was undone, is unticked and marked as new. The button that ticks all leaves it out.
 - An admin can change anyone's name on Team, their own included, to up to 100 characters that aren't blank. New drafts, and old entries and history, then show the new name, apart from "Undone by", which keeps the name of the time.
 
+### Fixing a typo
+- A fix needs no reason, and a note can be fixed any number of times. The log shows the entry once, in its place, with the new words, who entered it and who last fixed it. A fixed entry doesn't count as newly entered.
+- Whoever has yet to hear of it gets the new words in their story, their draft and any mailing that's prepared afterwards. So does someone whose letter about it is undone. A letter that's already waiting keeps the old words.
+- A fix is refused if the note is unchanged or over 1,000 characters, if it leaves a field note blank, if it makes the entry identical to another that stands in that nest's log, or if the entry has been withdrawn or corrected. An entry's earlier words don't count when looking for an identical one.
+- It's also refused if the note has been fixed since the form was opened, even back to the same words, or by the same person in another tab. The form keeps what was typed and shows how the note now reads. Saving is refused until they choose to go on from there.
+- If a note is fixed while a story is open, the story shows the new words. It isn't marked as new, and a tick on it stays. It's recorded as told in the words that it had when it was ticked.
+
 ### Mailings
 - A mailing is for everyone with something to hear, those with a loss, or those whose story has something from one nest, even if they no longer sponsor it. Staff can leave people out. Its name has up to 100 characters, and needn't be unique.
 - Each letter is the draft of that sponsor's whole story when the mailing is prepared, signed by whoever prepared it. Anyone who has a letter waiting by then, or nothing to hear, is left out. An empty mailing is refused.
 - A mailing's page and its download have the letters that hold a loss first, and each group is in order of name. Both use the sponsor's current name and details, though the letter keeps its greeting.
-- A waiting letter is out of date if the sponsor's story has gained or lost any news, and is flagged more strongly if it's missing a loss. Renaming a sponsor or a nest doesn't flag it. A flagged letter can still be downloaded and marked as sent.
+- A waiting letter is out of date if the sponsor's story has gained or lost any news, and is flagged more strongly if it's missing a loss. Renaming a sponsor or a nest doesn't flag it, and nor does fixing a note. A flagged letter can still be downloaded and marked as sent.
 - The download has only the waiting letters. Text that a spreadsheet would run, or change as a number, has a ' put before it.
 - Marking as sent by email needs an email, and by post anything in "Address or phone". If a ticked letter lacks that, or is no longer waiting, nothing is saved, and the refusal names those sponsors: the first 20, and how many more.
 - Each button that ticks a group of letters replaces the ticks, on every page of the list. A tick stays if a colleague sends or drops that letter, so that the save is refused.
