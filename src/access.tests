@@ -105,6 +105,7 @@ test "field staff can't tell who was told, is owed a correction or was asked to 
       _ = fay.post_call(Server.amendments.waive(ada, id, "A guess"))
     }
 
+    for id in told[2..] { fay.send(Server.fieldwork.fix_note(id, 0, "At dawn")) }
     fay.send(Server.fieldwork.withdraw(told[2], "It was a stone"))
     _ = fay.send(Server.fieldwork.correct(told[3], found(:chicks_lost, "2027-02-01", 2), "Both"))
     for nest_id in [a1, b2] { _ = new_event(fay, nest_id, :nest_lost, "2027-02-02") }
@@ -175,7 +176,7 @@ const not_for_field_staff = """
   /_calls/account/change_password /_calls/reset/send_link /_calls/reset/set_password
   /_calls/account/me /_calls/nests/list /_calls/nests/one /_calls/overview/count_with_losses
   /_calls/fieldwork/add_nest /_calls/fieldwork/edit_nest /_calls/fieldwork/enter
-  /_calls/fieldwork/withdraw /_calls/fieldwork/correct
+  /_calls/fieldwork/withdraw /_calls/fieldwork/correct /_calls/fieldwork/fix_note
   """
 
 const not_for_supporter_staff = """
@@ -198,7 +199,8 @@ fn set_up_users(name: Str) -> Customer {
   expect signed_out.post("/_calls/sign_out", "").status() == 204
   nest_id = new_nest(field, name)
   _ = new_event(field, nest_id, :eggs_laid, "2027-01-05")
-  note_id = new_event(field, nest_id, :field_note, "2027-01-06", note: "Preening")
+  note_id = new_event(field, nest_id, :field_note, "2027-01-06", note: "Preenig")
+  field.send(Server.fieldwork.fix_note(note_id, 0, "Preening"))
   _ = field.send(
     Server.fieldwork.correct(note_id, found(:field_note, "2027-01-06", note: "Asleep"), "Typo")
   )

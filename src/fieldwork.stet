@@ -2,10 +2,10 @@
 import calls { Edit }
 import unicode
 import server/backend { Tx, User }
-import ../share/events { Report }
+import ../share/events { Note, Report }
 import ./access
 import ./dates
-import ./log { Event, Nest, NestDetails, Reason, Withdrawal }
+import ./log { Event, Fix, Nest, NestDetails, Reason, Withdrawal }
 import ./nests
 import ./state { stamp, State }
 import ./untold
@@ -110,6 +110,28 @@ export mutation correct(
   add_event(user, edit db, edit tx, wrong.nest_id, report, first_id)
 }
 
+// `fixes_seen` is how often the note had been fixed when the form was opened. Its words wouldn't
+// show a colleague's fix that another had put back.
+export mutation fix_note(
+  user: User,
+  edit db: State,
+  edit tx: Tx,
+  id: Text,
+  fixes_seen: Int,
+  note: Note,
+) {
+  var event = standing_event(db, user, id)
+  if event.fixes.size != fixes_seen {
+    fail calls.invalid("A colleague has just fixed this note, so yours wasn't saved.")
+  }
+
+  if note == event.report.note { fail calls.invalid("That's what the note already says.") }
+  event.fixes.push(Fix { was: event.report.note, stamp: stamp(tx) })
+  event.report.note = note
+  check_fits_log(db, user, event.nest_id, event.report)
+  db.events.put(id, event)
+}
+
 fn add_event(
   user: User,
   edit db: State,
@@ -121,6 +143,14 @@ fn add_event(
   _ = access.nest(db, user, nest_id, :write_log)
   report = tidied(typed)
   dates.check_has_come(report.date, tx.now, "date")
+  check_fits_log(db, user, nest_id, report)
+
+  id = tx.new_id()
+  db.events.insert(id, Event { nest_id, report, entered: stamp(tx), first_id })
+  id
+}
+
+fn check_fits_log(db: State, user: User, nest_id: Str, report: Report) {
   if report.kind is :field_note and report.note.is_blank() {
     fail calls.invalid("Say what you saw.", field: "note")
   }
@@ -128,20 +158,21 @@ fn add_event(
   if nests.standing_reports(access.events_at(db, user, nest_id)).has(report) {
     fail calls.invalid("That's already in this nest's log.")
   }
-
-  id = tx.new_id()
-  db.events.insert(id, Event { nest_id, report, entered: stamp(tx), first_id })
-  id
 }
 
 fn withdraw_event(user: User, edit db: State, edit tx: Tx, id: Str, reason: Reason) -> Event {
-  var event = access.event_to_change(db, user, id)
+  var event = standing_event(db, user, id)
+  event.withdrawal = Withdrawal { id: tx.new_id(), reason, stamp: stamp(tx) }
+  db.events.put(id, event)
+  event
+}
+
+fn standing_event(db: State, user: User, id: Str) -> Event {
+  event = access.event_to_change(db, user, id)
   if event.withdrawal is not none {
     fail calls.invalid("Someone has already corrected or withdrawn that entry.")
   }
 
-  event.withdrawal = Withdrawal { id: tx.new_id(), reason, stamp: stamp(tx) }
-  db.events.put(id, event)
   event
 }
 

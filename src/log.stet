@@ -1,7 +1,7 @@
 // The saved rows of the nest log, which the whole team can read.
 import unicode
 import server/store
-import ../share/events { Report }
+import ../share/events { Note, Report }
 
 // A form shows the message that follows each `where`.
 pub type Name = Text
@@ -32,13 +32,18 @@ pub data Stamp { user_id: Text, at: Moment }
 // It has an id of its own, since it's news to any sponsor who was told of the event.
 pub data Withdrawal { id: Text, reason: Reason, stamp: Stamp }
 
-// If a loss corrects another loss, `first_id` is the id that it was first entered under.
+// A typo that was put right. `was` is the note that it replaced.
+pub data Fix { was: Note, stamp: Stamp }
+
+// If a loss corrects another loss, `first_id` is the id that it was first entered under. `report`
+// has the note as it reads now, and `fixes` has the oldest first.
 pub data Event {
   nest_id: Text,
   report: Report,
   entered: Stamp,
   withdrawal: Withdrawal? = none,
   first_id: Text? = none,
+  fixes: List<Fix> = [],
 }
 
 // A loss keeps this id however often it's corrected. Other events have none.

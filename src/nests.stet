@@ -11,7 +11,16 @@ import ./state { State }
 pub data ListedNest { key id: Text, nest: NestDetails, brood: Brood, latest: Report? }
 
 pub data Withdrawn { reason: Text, by: Text }
-pub data LogEntry { key id: Text, report: Report, entered_by: Text, withdrawn: Withdrawn? }
+
+// `fixes` is how often its note has been fixed, and `fixed_by` is who did so last.
+pub data LogEntry {
+  key id: Text,
+  report: Report,
+  entered_by: Text,
+  fixes: Int,
+  fixed_by: Text?,
+  withdrawn: Withdrawn?,
+}
 
 // `entries` has the newest first.
 pub data NestPage { nest: NestDetails, brood: Brood, entries: List<LogEntry> }
@@ -47,6 +56,8 @@ fn log_entry(db: State, id: Str, event: Event) -> LogEntry {
     id,
     report: event.report,
     entered_by: account.name_of(db, event.entered.user_id),
+    fixes: event.fixes.size,
+    fixed_by: event.fixes.last().map(it => account.name_of(db, it.stamp.user_id)),
     withdrawn: event.withdrawal.map(it => Withdrawn {
       reason: it.reason,
       by: account.name_of(db, it.stamp.user_id),

@@ -5,7 +5,7 @@
 import calls { CallError, Edit }
 import error
 import server/backend { Tx, User }
-import ../share/events { Report }
+import ../share/events { Note, Report }
 import ../share/roles { Role }
 import ./account
 import ./fieldwork
@@ -23,6 +23,7 @@ pub type Write =
   | enter(nest_id: Text, report: Report)
   | withdraw(id: Text, reason: Reason)
   | correct(id: Text, report: Report, reason: Reason)
+  | fix_note(id: Text, fixes_seen: Int, note: Note)
 
 type Reply =
   | me(account.Me)
@@ -99,5 +100,9 @@ fn perform(edit db: State, edit tx: Tx, user: User, write: Write) -> Reply {
     }
     :correct(id, report, reason) =>
       :id(fieldwork.correct(user, edit db, edit tx, id, report, reason))
+    :fix_note(id, fixes_seen, note) => {
+      fieldwork.fix_note(user, edit db, edit tx, id, fixes_seen, note)
+      :done
+    }
   }
 }

@@ -1,6 +1,7 @@
 // What each rule in `State.rules` tests or has to prove. Each compares the state before a change
 // with the state after it.
 import server/private_rows { Reader }
+import ../share/events { Report }
 import ./book { Letter, Mailed, Record, record_in }
 import ./dates
 import ./log { Event }
@@ -22,12 +23,21 @@ pub fn book_is_unchanged(before: State, after: State) -> Bool {
     and after.mailed.all_changes(before.mailed, (_, _, _) => false)
 }
 
-// All that can happen to an event is to be withdrawn, once.
+// All that can happen to an event is to have its note fixed, and then to be withdrawn, once.
 pub fn events_are_kept(before: State, after: State) -> Bool {
   after.events.all_changes(before.events, (_, old_event, new_event) => {
     was = old_event else return true
-    was.withdrawal is none and new_event == Event { ..was, withdrawal: new_event?.withdrawal }
+    now = new_event else return false
+    was.withdrawal is none
+      and (now == Event { ..was, withdrawal: now.withdrawal } or is_fixing(was, now))
   })
+}
+
+// Only the note changes, and its earlier words are all kept.
+fn is_fixing(was: Event, now: Event) -> Bool {
+  fix = now.fixes.last() else return false
+  report = Report { ..was.report, note: now.report.note }
+  fix.was == was.report.note and now == Event { ..was, report, fixes: was.fixes + [fix] }
 }
 
 // A story names each event's nest.

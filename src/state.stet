@@ -83,8 +83,10 @@ pub State is saved_state.Stored {
     )
     proved require kept_losses
 
-    kept_events =
-      tx.keeps_rule("an event is never rewritten or deleted", rules.events_are_kept(before, after))
+    kept_events = tx.keeps_rule(
+      "an event is never deleted, and only a fix rewrites its note",
+      rules.events_are_kept(before, after),
+    )
     proved require kept_events
 
     kept_nests = tx.keeps_rule("a nest is never deleted", rules.nests_are_kept(before, after))

@@ -4,7 +4,7 @@ import ../share/events { Kind }
 import ../share/news { Delivery, News }
 import ./book { Contact, Letter }
 import ./fieldwork { day, found }
-import ./log { NestDetails, Withdrawal }
+import ./log { Fix, NestDetails, Withdrawal }
 import ./sponsors { term }
 
 fn stamped(date: Str) -> Stamp { Stamp { user_id: "someone", at: day(date).start_of_day() } }
@@ -102,13 +102,40 @@ fn withdraw(edit db: State, event_id: Str, id: Str) {
 fn withdraw_loss(edit db: State) { withdraw(edit db, "loss", "oops") }
 
 test "an event can be withdrawn by field staff, but is never rewritten or deleted" {
-  rule = "an event is never rewritten or deleted"
+  rule = "an event is never deleted, and only a fix rewrites its note"
   expect broken_by(:field, withdraw_loss) is none
   expect broken_by(:supporter, withdraw_loss) == "only field staff and admins change the nest log"
   expect broken_by(:admin, db => db.events.remove("loss")) == rule
   expect broken_by(:admin, db => withdraw(edit db, "chick", "again")) == rule
   expect broken_by(:admin, db => db.events.put("loss", event_at("a1", :eggs_laid, "2027-02-01")))
     == rule
+}
+
+fn fix_note(edit db: State, event_id: Str, also: fn(edit Event)) {
+  _ = db.events.update(event_id, event => {
+    event.fixes.push(Fix { was: event.report.note, stamp: stamped("2027-03-01") })
+    event.report.note = "Flooded"
+    also(edit event)
+  })
+}
+
+test "a fix changes only the note of an entry that stands, and keeps its earlier words" {
+  rule = "an event is never deleted, and only a fix rewrites its note"
+  expect broken_by(:field, db => fix_note(edit db, "egg", _ => {})) is none
+  expect broken_by(:supporter, db => fix_note(edit db, "egg", _ => {}))
+    == "only field staff and admins change the nest log"
+  expect broken_by(:admin, db => fix_note(edit db, "chick", _ => {})) == rule
+  expect broken_by(:admin, db => fix_note(edit db, "egg", event => match each(0..=8) {
+    0 => event.report.kind = :eggs_lost
+    1 => event.report.date = day("2027-01-06")
+    2 => event.report.count = 2
+    3 => event.nest_id = "b2"
+    4 => event.entered = stamped("2027-03-01")
+    5 => event.first_id = "loss"
+    6 => event.fixes.clear()
+    7 => event.fixes[0].was = "Not what it said"
+    else => event.fixes.push(copy event.fixes[0])
+  })) == rule
 }
 
 test "a nest is never deleted" {
