@@ -1,8 +1,10 @@
 // Prepares what a sponsor has yet to hear.
 import server/backend { User }
+import ../share/events { Note, Report }
 import ../share/news { News }
 import ../share/roles { Role }
 import ./access
+import ./book { letter_in }
 import ./invariants
 import ./state { State }
 import ./untold
@@ -13,7 +15,17 @@ pub spec fn owed_about(db: State, sponsor_id: Text, event_id: Text) -> News? {
   if untold.is_untold(db, sponsor_id, event_id) { return item }
   withdrawal = try db.events.row(event_id)?.withdrawal
   if not is_misinformed(db, sponsor_id, event_id) { return none }
-  News { ..item, id: withdrawal.id, correction: withdrawal.reason }
+  report = Report { ..item.report, note: try note_as_told(db, sponsor_id, event_id) }
+  News { ..item, id: withdrawal.id, report, correction: withdrawal.reason }
+}
+
+// A note that has been fixed may have had other words in the letter that told them of it.
+spec fn note_as_told(db: State, sponsor_id: Text, event_id: Text) -> Note? {
+  event = try db.events.row(event_id)
+  if event.fixes.is_empty() { return event.report.note }
+  letter_id = try db.told.row((sponsor_id, event_id))
+  letter = try letter_in(db.history.row((sponsor_id, letter_id)))
+  letter.covered.first_where(item => item.id == event_id)?.report.note
 }
 
 pub spec fn as_logged(db: State, id: Text) -> News? {
@@ -46,7 +58,8 @@ pub fn for_sponsor(db: State, user: User, sponsor_id: Text) -> List<News> {
     }
   }
 
-  // Each item is one that they're owed, with that event's own nest, date and words.
+  // Each item is one that they're owed, with that event's own nest, date and words. A correction
+  // has the words that they were told.
   claim if succeeds {
     every item in result {
       any id: Text { owed_about(db, sponsor_id, id) == item }
@@ -64,7 +77,7 @@ pub fn for_sponsor(db: State, user: User, sponsor_id: Text) -> List<News> {
 
   ids = ids_to_correct(db, sponsor_id) + untold.event_ids(db, sponsor_id)
   prove ids.all_distinct(id => id)
-  var story = ids.map(id => latest_on(db, id))
+  var story = ids.map(id => latest_on(db, user, sponsor_id, id))
   prove every i in 0..ids.size { owed_about(db, sponsor_id, ids[i]) == story[i] }
   prove if invariants.news_ids_are_unique(db) { story.all_distinct(item => item.id) }
 
@@ -122,10 +135,21 @@ pub fn has_had_correction(db: State, sponsor_id: Str, event_id: Str) -> Bool {
 }
 
 // The event, or if it has been withdrawn, the correction to it.
-fn latest_on(db: State, id: Text) -> News {
+fn latest_on(db: State, user: User, sponsor_id: Text, id: Text) -> News {
   item = news_of(db, id)
   withdrawal = db.events.get(id)?.withdrawal else return item
-  News { ..item, id: withdrawal.id, correction: withdrawal.reason }
+  report = Report { ..item.report, note: note_told(db, user, sponsor_id, id) }
+  News { ..item, id: withdrawal.id, report, correction: withdrawal.reason }
+}
+
+// A letter can be long, so it's only read for a note that has been fixed.
+fn note_told(db: State, user: User, sponsor_id: Text, id: Text) -> Note {
+  event = db.events.get(id) else panic("an event is never deleted")
+  if event.fixes.is_empty() { return event.report.note }
+  letter_id = db.told.get((sponsor_id, id)) else panic("only what was told is corrected")
+  line = db.history.get((sponsor_id, letter_id)) else panic("what's told has a letter")
+  :letter(letter) = access.unlock(user, line).act else panic("what's told has a letter")
+  letter.covered.first_where(item => item.id == id)?.report.note else panic("that letter covered it")
 }
 
 fn ids_at_their_nests(db: State, user: User, sponsor_id: Str) -> List<Text> {

@@ -4,6 +4,7 @@ import server/scenarios { TestClient, kill, start }
 import ../account { signed_in }
 import ../book { Contact }
 import ../fieldwork { found, new_event, new_nest }
+import ../history
 import ../letters { tell, to_hear }
 import ../mailings { mail_everyone }
 import ../main { play }
@@ -182,4 +183,41 @@ test "of two people who fix a note at once, the second hears of the first" {
       expect book.log()[1].report.note == notes[if refused[0] { 1 } else { 0 }]
     })
   })
+}
+
+test "a correction quotes the words that each sponsor was told" {
+  play(() => {
+    book = book_with_typos()
+    Typos { fay, sam, a1, loss, ada, bo, .. } = book
+    cy = new_sponsor(sam, "Cy", a1, starts: "2027-01-05")
+    book.fix(fay, loss, "A skua tok it")
+    waiting = sam.send(Server.mailings.prepare([bo], "Summer news")).id
+    book.fix(fay, loss, "A skua took it")
+    sam.send(Server.sending.mark_sent(waiting, [bo], :in_person, ""))
+    tell(sam, cy, [loss])
+
+    fay.send(Server.fieldwork.withdraw(loss, "It was hiding."))
+    expect [ada, bo, cy].map(id => book.notes_for(id))
+      == [["A skau took it"], ["A skua tok it"], ["A skua took it"]]
+    expect sam.send(Server.mailings.words_of(mail_everyone(sam), ada))
+      .contains("We added, “A skau took it” I'm sorry")
+  })
+}
+
+test "an undone letter keeps its words, and its news comes back with the new ones" {
+  play(() => {
+    book = book_with_typos()
+    Typos { fay, sam, loss, ada, .. } = book
+    book.fix(fay, loss, "A skua took it")
+    sam.send(Server.letters.undo(ada, sam.send(Server.history.of_sponsor(ada))[0].id))
+    expect book.notes_for(ada) == ["Both look helthy", "A skua took it"]
+    expect book.last_told(ada) == ["Both look helthy", "A skau took it"]
+  })
+}
+
+// The notes in the newest line of their history.
+pub fn Typos.last_told(self, sponsor_id: Str) -> List<Text> {
+  newest = copy @sam.send(Server.history.of_sponsor(sponsor_id))[0]
+  :letter(letter) = newest.act else panic("that isn't a letter")
+  letter.covered.map(it => it.report.note)
 }
