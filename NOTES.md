@@ -66,7 +66,7 @@ Each says what the app does today.
 - A fix needs no reason, and a note can be fixed any number of times. The log shows the entry once, in its place, with the new words, who entered it and who last fixed it. A fixed entry doesn't count as newly entered.
 - Whoever has yet to hear of it gets the new words in their story, their draft and any mailing that's prepared afterwards. So does someone whose letter about it is undone. A letter that's already waiting keeps the old words.
 - A fix is refused if the note is unchanged or over 1,000 characters, if it leaves a field note blank, if it makes the entry identical to another that stands in that nest's log, or if the entry has been withdrawn or corrected. An entry's earlier words don't count when looking for an identical one.
-- It's also refused if the note has been fixed since the form was opened, even back to the same words, or by the same person in another tab. The form keeps what was typed and shows how the note now reads. Saving is refused until they choose to go on from there.
+- It's also refused if the note has been fixed since the form was opened, even back to the same words, or by the same person in another tab. The form keeps what was typed and shows how the note now reads. Only a button beside those words can then save over them.
 - If a note is fixed while a story is open, the story shows the new words. It isn't marked as new, and a tick on it stays. It's recorded as told in the words that it had when it was ticked.
 
 ### Mailings

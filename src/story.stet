@@ -149,7 +149,8 @@ fn note_told(db: State, user: User, sponsor_id: Text, id: Text) -> Note {
   letter_id = db.told.get((sponsor_id, id)) else panic("only what was told is corrected")
   line = db.history.get((sponsor_id, letter_id)) else panic("what's told has a letter")
   :letter(letter) = access.unlock(user, line).act else panic("what's told has a letter")
-  letter.covered.first_where(item => item.id == id)?.report.note else panic("that letter covered it")
+  letter.covered.first_where(item => item.id == id)?.report.note
+    else panic("that letter covered it")
 }
 
 fn ids_at_their_nests(db: State, user: User, sponsor_id: Str) -> List<Text> {

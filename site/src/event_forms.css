@@ -4,3 +4,6 @@
 .kinds label:hover { background: var(--muted) }
 .kinds label:has(:checked) { border-color: var(--primary-text); background: var(--selected); box-shadow: 0 0 0 1px var(--primary-text) }
 .kinds label:has(:focus-visible) { outline: 2px solid var(--ring); outline-offset: 2px }
+.newer-fix { display: grid; justify-items: start; gap: .5rem; overflow-wrap: anywhere }
+/* The log may show someone their own fix just before its reply comes. */
+form[aria-busy] .newer-fix { display: none }

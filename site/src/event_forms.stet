@@ -1,4 +1,4 @@
-// The forms that enter, correct and withdraw an event.
+// The forms that enter, fix, correct and withdraw an event.
 import editing { Draft }
 import widgets/toasts
 import ../../share/events { Kind, Report }
@@ -26,8 +26,48 @@ pub view NewEventForm(nest_id: Str) {
   </form>
 }
 
+// This isn't a draft, which would quietly take in a colleague's fix until the person began to type.
+pub view TypoDialog(entry: LogEntry, on.close) {
+  var first_words: Text = entry.report.note
+  var fixes_seen = entry.fixes
+
+  <Modal title="Fix a typo in “{entry.report.headline()}”" on.close={on.close()}>
+    // Typing that came back in a later form could undo a fix that was made in between.
+    // allow(unchecked-edit): The server checks `fixes_seen`.
+    <form
+      data-never-store=""
+      on.submit={
+        await Server.fieldwork.fix_note(entry.id, @fixes_seen, form)
+        on.close()
+      }
+    >
+      <div><label>"Note" <textarea name="note" value={@first_words}></textarea></label></div>
+      if entry.fixes != @fixes_seen and entry.fixed_by is some(name) {
+        <div class="alert warning newer-fix" role="status">
+          <p>"Since you opened this, {name} has fixed the note to:"</p>
+          <p class="note">"“{entry.report.note}”"</p>
+          <button
+            type="button"
+            class="small"
+            on.click={
+              @fixes_seen = entry.fixes
+              form.submit()
+            }
+          >
+            "Save mine instead"
+          </button>
+        </div>
+      }
+      <p class="muted">
+        "Nobody who has already been told will hear of this. If the note was untrue, use “Correct it” instead."
+      </p>
+      <FormButtons submit="Save fix" on.cancel={on.close()}/>
+    </form>
+  </Modal>
+}
+
 pub view CorrectionDialog(entry: LogEntry, on.close) {
-  // allow(unchecked-edit): An entry never changes, and the server refuses one that's been withdrawn.
+  // allow(unchecked-edit): The draft follows a fix, and the server refuses a withdrawn entry.
   var draft = Draft.of(entry.report)
 
   <Modal title="Correct this entry" on.close={on.close()}>

@@ -7,7 +7,7 @@ import ../../src/fieldwork
 import ../../src/log { NestDetails }
 import ../../src/nests { LogEntry }
 import ./colony_screen { NestFields }
-import ./event_forms { CorrectionDialog, NewEventForm, WithdrawalDialog }
+import ./event_forms { CorrectionDialog, NewEventForm, TypoDialog, WithdrawalDialog }
 import ./layout { Shell }
 import ./nest_drawing { NestDrawing }
 import ./nest_sponsors { NestSponsors }
@@ -53,6 +53,7 @@ view NestScreen(id: Text) at "/nests/{id}" in Shell {
 }
 
 view EntryRow(entry: LogEntry, may_write: Bool) {
+  var is_fixing = false
   var is_correcting = false
   var is_withdrawing = false
 
@@ -61,6 +62,7 @@ view EntryRow(entry: LogEntry, may_write: Bool) {
     <div class="words">
       <ReportText report={entry.report} is_withdrawn={entry.withdrawn is not none}/>
       <small>"Entered by {entry.entered_by}"</small>
+      if entry.fixed_by is some(name) { <small>"Fixed by {name}"</small> }
       if entry.withdrawn is some(withdrawn) {
         <small>"Withdrawn by {withdrawn.by}: {withdrawn.reason}"</small>
       }
@@ -68,9 +70,13 @@ view EntryRow(entry: LogEntry, may_write: Bool) {
     if may_write and entry.withdrawn is none {
       <menus.Menu class="ghost icon" aria-label="Change {entry.report.headline()}">
         view label() { <Icon name={icons.ellipsis}/> }
+        <menus.MenuItem on.click={@is_fixing = true}>"Fix a typo"</menus.MenuItem>
         <menus.MenuItem on.click={@is_correcting = true}>"Correct it"</menus.MenuItem>
         <menus.MenuItem on.click={@is_withdrawing = true}>"Withdraw it"</menus.MenuItem>
       </menus.Menu>
+    }
+    if @is_fixing {
+      <TypoDialog entry={entry} on.close={@is_fixing = false}/>
     }
     if @is_correcting {
       <CorrectionDialog entry={entry} on.close={@is_correcting = false}/>

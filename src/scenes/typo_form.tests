@@ -1,0 +1,151 @@
+import test_tabs { BrowserTab, css }
+import server/scenarios { TestClient, kill, start, wait }
+import ../fieldwork
+import ../letters { to_hear }
+import ../main { play }
+import ../renewals { ask }
+import ./typos { book_with_typos, Typos }
+
+with scenarios, test_tabs
+
+const colleague = "A colleague has just fixed this note, so yours wasn't saved."
+
+fn open_form(
+  staff: TestClient,
+  book: Typos,
+  headline: Str,
+  item: Str = "Fix a typo",
+) -> BrowserTab {
+  tab = staff.open_tab("/nests/{book.a1}")
+  tab.click("Change {headline}")
+  tab.click(item)
+  tab
+}
+
+fn save(tab: BrowserTab, note: Str) {
+  tab.type("Note", note)
+  tab.click("Save fix")
+}
+
+test "a fixed entry is in the log once, and its new words are in an untold story and its draft" {
+  play(() => {
+    book = book_with_typos()
+    Typos { sam, ada, bo, .. } = book
+    tab = open_form(book.gus, book, "1 chick lost")
+    expect tab.value("Note") == "A skau took it" and tab.count(css("dialog input")) == 0
+    expect tab.has_text(css("dialog"), "If the note was untrue, use “Correct it” instead.")
+    tab.set_network(each(:ok, :lost_request(1), :lost_reply(1)))
+    save(tab, "A skua took it")
+    wait(45s)
+    expect tab.count(css("dialog[open]")) == 0
+
+    kill()
+    start([])
+    tab.reload()
+    expect tab.count(css("del")) == 0
+    expect tab.texts(css(".words > *")) == [
+      "1 chick lost Dec 20, 2026", "A skua took it", "Entered by fay", "Fixed by gus",
+      "2 eggs laid Nov 5, 2026", "Both look helthy", "Entered by fay",
+    ]
+
+    expect sam.open_tab("/sponsors/{ada}").is_visible("Ada has heard everything so far.")
+    ask(sam, ada)
+    office = sam.open_tab("/sponsors/{bo}")
+    expect office.texts(css(".story .note")) == ["Both look helthy", "A skua took it"]
+    office.click("A draft to start from")
+    expect office.has_text(css(".draft"), "one chick was lost at nest A1. A skua took it")
+    book.expect_held(bo)
+  })
+}
+
+test "the form explains a refusal, takes a blank note, and is only offered where it can work" {
+  play(() => {
+    book = book_with_typos()
+    expect not book.sam.open_tab("/nests/{book.a1}").is_visible("Change 2 eggs laid")
+    tab = open_form(book.fay, book, "2 eggs laid")
+    tab.click("Save fix")
+    expect tab.is_visible("That's what the note already says.")
+    save(tab, "x".repeat(1_001))
+    expect tab.is_visible("Keep this to 1,000 characters.") and book.log()[1].fixes == 0
+    save(tab, "")
+    expect book.log()[1].report.note == ""
+
+    tab.click("Change 2 eggs laid")
+    tab.click("Fix a typo")
+    expect tab.value("Note") == ""
+    book.gus.send(Server.fieldwork.withdraw(book.eggs, "Wrong nest"))
+    wait(5s)
+    save(tab, "Both look healthy")
+    expect tab.is_visible("Someone has already corrected or withdrawn that entry.")
+    tab.click("Cancel")
+    expect not tab.is_visible("Change 2 eggs laid")
+  })
+}
+
+test "a colleague's fix stops a form that was open, which keeps what was typed" {
+  play(() => {
+    book = book_with_typos()
+    (fay, gus) =
+      (open_form(book.fay, book, "2 eggs laid"), open_form(book.gus, book, "2 eggs laid"))
+    (types_first, hears_of_it) = (each(true, false), each(true, false))
+    if types_first { gus.type("Note", "Both look well") }
+    if not hears_of_it { gus.set_network(:offline) }
+    save(fay, "Both look healthy")
+    wait(5s)
+    if not types_first { gus.type("Note", "Both look well") }
+    for _ in 0..2 {
+      gus.click("Save fix")
+      gus.set_network(:ok)
+      wait(45s)
+      expect gus.is_visible(colleague) and gus.value("Note") == "Both look well"
+      expect fay.texts(css(".log .note")) == ["A skau took it", "Both look healthy"]
+    }
+
+    expect gus.texts(css(".newer-fix p"))
+      == ["Since you opened this, fay has fixed the note to:", "“Both look healthy”"]
+    gus.click("Save mine instead")
+    expect (book.log()[1].report.note, book.log()[1].fixed_by) == ("Both look well", some("gus"))
+  })
+}
+
+test "a form that's opened again has the note as it reads now" {
+  play(() => {
+    book = book_with_typos()
+    tab = open_form(book.gus, book, "2 eggs laid")
+    tab.type("Note", "Both look well")
+    if each(true, false) { tab.click("Cancel") } else { tab.reload() }
+    book.fix(book.fay, book.eggs, "Both look healthy")
+    wait(5s)
+    tab.click("Change 2 eggs laid")
+    tab.click("Fix a typo")
+    expect tab.value("Note") == "Both look healthy"
+  })
+}
+
+test "correcting only a note still strikes the entry out, and holds the renewal" {
+  play(() => {
+    book = book_with_typos()
+    tab = open_form(book.fay, book, "1 chick lost", "Correct it")
+    tab.type("Note", "A gull took it")
+    tab.type("What was wrong?", "It was a gull.")
+    tab.click("Save correction")
+    expect tab.texts(css(".withdrawn .note")) == ["A skau took it"] and tab.count(css("del")) == 1
+    expect to_hear(book.sam, book.ada) == ["Correction to “1 chick lost”", "1 chick lost"]
+    expect book.notes_for(book.ada) == ["A skau took it", "A gull took it"]
+    book.expect_held(book.ada)
+  })
+}
+
+test "a correction that's being typed doesn't bring back a typo that's fixed meanwhile" {
+  play(() => {
+    book = book_with_typos()
+    tab = open_form(book.fay, book, "1 chick lost", "Correct it")
+    tab.type("How many", "2")
+    tab.type("What was wrong?", "It was both.")
+    book.fix(book.gus, book.loss, "A skua took it")
+    wait(5s)
+    tab.click("Save correction")
+    expect book.log().filter(it => it.report.count == 2).map(it => it.report.note)
+      == ["A skua took it", "Both look helthy"]
+  })
+}
