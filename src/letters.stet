@@ -2,7 +2,7 @@
 import calls
 import server/backend { Tx, User }
 import server/private_rows { Private }
-import ../share/events { Note }
+import ../share/events { Note, Report }
 import ../share/news { Channel, News }
 import ../share/roles { Role }
 import ./access
@@ -14,12 +14,14 @@ import ./story
 import ./untold
 
 // `corrected` has the ids of the withdrawn entries whose corrections they've already had, and
-// `waivable` those of the untold losses that none of their sponsorships covers.
+// `waivable` those of the untold losses that none of their sponsorships covers. `fixes` says
+// how often each entry's note has been fixed, if it has.
 pub data Story {
   untold: List<News>,
   withdrawn: List<News>,
   corrected: List<Text>,
   waivable: List<Text>,
+  fixes: Map<Text, Int>,
 }
 
 export query story_for(user: User, db: State, sponsor_id: Text) -> Story {
@@ -29,11 +31,19 @@ export query story_for(user: User, db: State, sponsor_id: Text) -> Story {
   corrected =
     withdrawn.map(item => item.id).filter(id => story.has_had_correction(db, sponsor_id, id))
   waivable = untold.uncovered_ids(db, sponsor_id)
-  Story { untold: story.for_sponsor(db, user, sponsor_id), withdrawn, corrected, waivable }
+  news = story.for_sponsor(db, user, sponsor_id)
+  var fixes = Map<Text, Int>()
+  for item in news + withdrawn {
+    event = db.events.get(item.id) else continue
+    if not event.fixes.is_empty() { fixes[item.id] = event.fixes.size }
+  }
+
+  Story { untold: news, withdrawn, corrected, waivable, fixes }
 }
 
 // The page names each thing that was ticked. There's no "all" and no "up to this date", since
-// either would take in an entry that the writer never saw.
+// either would take in an entry that the writer never saw. `fixes_seen` says how often each note
+// had been fixed when it was ticked, and one that it leaves out is taken as it reads now.
 export mutation mark_told(
   user: User,
   edit db: State,
@@ -42,6 +52,7 @@ export mutation mark_told(
   ticked: List<Text>,
   channel: Channel,
   note: Note,
+  fixes_seen: Map<Text, Int> = Map(),
 ) {
   claim every key: (Text, Text) {
     if db.told.row(key) != (old db).told.row(key) { key.0 == sponsor_id and ticked.has(key.1) }
@@ -64,19 +75,33 @@ export mutation mark_told(
       })
   }
 
-  // The letter holds only this sponsor's news, in the log's own words.
+  // The letter holds only this sponsor's news, in the words that the log had when it was ticked.
   claim if succeeds {
     db.told.row((sponsor_id, ticked[0])) is some(new_id)
       and letter_in(db.history.row((sponsor_id, new_id))) is some(letter)
-      and (every item in letter.covered { story.can_be_ticked(old db, sponsor_id, item) })
+      and (every item in letter.covered { is_as_ticked(old db, sponsor_id, item, fixes_seen) })
   }
 
   // Untold events are never refused, so a hold can always be lifted.
   claim if is_fair_letter(old db, user, sponsor_id, ticked) { succeeds }
 
-  covered = news_to_cover(db, user, sponsor_id, ticked)
+  covered = news_to_cover(db, user, sponsor_id, ticked).map(item => as_seen(db, item, fixes_seen))
   letter_id = history.add(edit db, edit tx, sponsor_id, :letter(Letter { channel, covered }), note)
   for id in ticked { db.told.put((sponsor_id, id), letter_id) }
+}
+
+spec fn is_as_ticked(db: State, sponsor_id: Text, item: News, fixes_seen: Map<Text, Int>) -> Bool {
+  any now: News {
+    story.can_be_ticked(db, sponsor_id, now) and item == as_seen(db, now, fixes_seen)
+  }
+}
+
+// Takes back the fixes that were made after an item was ticked. The first of them has its words.
+fn as_seen(db: State, item: News, fixes_seen: Map<Text, Int>) -> News {
+  seen = fixes_seen.get(item.id) else return item
+  event = db.events.get(item.id) else return item
+  first_unseen = event.fixes.get(seen) else return item
+  News { ..item, report: Report { ..item.report, note: first_unseen.was } }
 }
 
 spec fn is_fair_letter(db: State, user: User, sponsor_id: Text, ticked: [Text]) -> Bool {

@@ -13,7 +13,7 @@ import ./reports { NewsMark, ReportText }
 // whatever arrives meanwhile is marked as new, and can only be ticked by itself.
 pub view StoryPanel(sponsor_id: Str, name: Str, story: Story, writer: Str, may_waive: Bool) {
   var shown_all_along = Set.of(story.untold.map(item => item.id))
-  var ticks = Set<Text>()
+  var ticks = Map<Text, Int>()  // Each has how often its note had been fixed when it was ticked.
   var shows_withdrawn = false
   live withdrawn = story.withdrawn.filter(
     item => @shows_withdrawn or @shown_all_along.has(item.id) or @ticks.has(item.id)
@@ -28,11 +28,11 @@ pub view StoryPanel(sponsor_id: Str, name: Str, story: Story, writer: Str, may_w
 
     ids = Set.of(@shown.map(item => item.id))
     @shown_all_along.retain(id => ids.has(id))
-    @ticks.retain(id => ids.has(id))
+    @ticks.retain((id, _) => ids.has(id))
   }
 
   fn set_tick(id: Str, is_ticked: Bool) {
-    if is_ticked { _ = @ticks.add(id) } else { _ = @ticks.swap_remove(id) }
+    if is_ticked { @ticks[id] = story.fixes.get(id) else 0 } else { _ = @ticks.swap_remove(id) }
   }
 
   <section class="card stack" aria-label="Untold story">
@@ -55,8 +55,8 @@ pub view StoryPanel(sponsor_id: Str, name: Str, story: Story, writer: Str, may_w
       <form
         data-never-store=""
         on.submit={
-          await Server.letters.mark_told(sponsor_id, @ticked, form)
-          @ticks = Set()
+          await Server.letters.mark_told(sponsor_id, @ticked, form, fixes_seen: @ticks)
+          @ticks = Map()
           form.reset()
           toasts.show("Marked as told.", kind: :success)
         }

@@ -149,3 +149,28 @@ test "a correction that's being typed doesn't bring back a typo that's fixed mea
       == ["A skua took it", "Both look helthy"]
   })
 }
+
+test "a fix leaves a tick in place, and what's told has the words that were ticked" {
+  play(() => {
+    book = book_with_typos()
+    Typos { fay, sam, eggs, loss, bo, .. } = book
+    book.fix(fay, loss, "A skua tok it")
+    tab = sam.open_tab("/sponsors/{bo}")
+    tab.click("Told: 1 chick lost at A1")
+    book.fix(fay, eggs, "Both look healthy")
+    book.fix(fay, loss, "A skua took it")
+    wait(5s)
+    expect tab.texts(css(".story .note")) == ["Both look healthy", "A skua took it"]
+    expect tab.count(css(".story .badge")) == 0
+    tab.click("Told: 2 eggs laid at A1")
+
+    // This one lands while the save is on its way.
+    tab.set_network(:late_request(5s))
+    tab.click("Mark 2 of 2 as told")
+    book.fix(fay, eggs, "Both look well")
+    wait(45s)
+    expect book.last_told(bo) == ["Both look healthy", "A skua tok it"]
+    expect to_hear(sam, bo).is_empty()
+    ask(sam, bo)
+  })
+}
