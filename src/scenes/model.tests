@@ -11,6 +11,7 @@ import ../history
 import ../letters { tell }
 import ../mailings
 import ../main { play }
+import ../nests
 import ../outbox
 import ../overview
 import ../people { invited }
@@ -18,7 +19,7 @@ import ../renewals
 import ../sending
 import ../sponsors
 import ../sponsorships { Standing }
-import ./plain_book { Entry, Envelope, Letter, Nest, Pledge, Sponsor }
+import ./plain_book { Entry, Envelope, Letter, Nest, Notes, Pledge, Sponsor }
 
 with scenarios
 
@@ -38,6 +39,7 @@ type Pick = Int where 0 <= it <= 5
 
 type Work =
   | enter(Nest, Kind, Age)
+  | fix(Pick)
   | withdraw(Pick)
   | correct(Pick, Kind, Age)
   | tell_one(Who, Pick)
@@ -63,6 +65,7 @@ data World {
   nest_ids: List<Text>,
   sponsors: List<Sponsor> = [],
   log: List<Entry> = [],
+  notes: Notes = Notes {},
   mailing_ids: List<Text> = [],
   today: Int = 0,
   step: Int = 0,
@@ -203,6 +206,21 @@ test "they match for any two things that are done while a bounced loss is in a w
   play_both(bounce(:redate(:today)) + meanwhile + [:settle(0, :just(:ada), true), :undo(:ada, 0)])
 }
 
+test "they match whenever a loss is fixed, on its way to being told and taken back" {
+  set_time_limit(5m)
+  var run = bounce(:redate(:today)) + [
+    :prepare(:both),
+    :tell_one(:ada, 0),
+    :settle(0, :both, true),
+    :withdraw(0),
+    :tell_all(:bo),
+  ]
+
+  run.insert(each(3..=run.size), :fix(0))
+  run.insert(each(3..=run.size), :fix(0))
+  play_both(run)
+}
+
 // Ada and Bo both begin with nest a1.
 fn play_both(run: [Work]) {
   play(() => {
@@ -241,6 +259,14 @@ fn World.perform(edit self, work: Work) {
       entry = @new_entry(nest, kind, age)
       id = @fay.send(Server.fieldwork.enter(@nest_ids[Int(nest)], report_of(entry)))
       @log.push(Entry { ..entry, id })
+    }
+    :fix(pick) => {
+      entry = @log[position(pick, @log.size) else return]
+      shown = @fay.send(Server.nests.one(@nest_ids[Int(entry.nest)])).entries
+      fixes = shown.first_where(it => it.id == entry.id)?.fixes else panic("it isn't in the log")
+      note = "Visit {entry.step}, fixed at step {@step}"
+      fixing = Server.fieldwork.fix_note(entry.id, fixes, note)
+      if agrees(not entry.is_withdrawn, () => @fay.send(fixing)) { @notes.fixed[entry.id] = note }
     }
     :withdraw(pick) => {
       i = position(pick, @log.size) else return
@@ -308,14 +334,14 @@ fn World.write_to(edit self, who: Who, entries: [Entry]) {
   corrected = entries.filter(it => it.is_withdrawn and sponsor.is_owed(it))
   told = entries.filter(it => not corrected.has(it)).map(it => it.id)
   correction_ids = @sam.send(Server.letters.story_for(sponsor.id)).untold
-    .filter(item => corrected.any(it => report_of(it) == item.report))
+    .filter(item => corrected.any(it => report_for(sponsor, it, @notes) == item.report))
     .map(item => item.id)
 
   shown = sponsor.story(@log) + sponsor.withdrawn(@log)
   is_fair = not entries.is_empty() and entries.all(it => shown.has(it))
   if agrees(is_fair, () => tell(@sam, sponsor.id, told + correction_ids)) {
     id = @sam.send(Server.history.of_sponsor(sponsor.id))[0].id
-    sponsor.letters.push(Letter { id, told, corrected: corrected.map(it => it.id) })
+    sponsor.letters.push(Letter { id, told, corrected: corrected.map(it => it.id), notes: @notes })
   }
 }
 
@@ -338,7 +364,7 @@ fn World.prepare(edit self, ticks: Ticks) {
   @mailing_ids.push(mailing_id)
   for edit sponsor in @sponsors {
     if written_to.has(sponsor.id) {
-      sponsor.envelopes.push(Envelope { mailing_id, holds: sponsor.story(@log) })
+      sponsor.envelopes.push(Envelope { mailing_id, holds: sponsor.story(@log), notes: @notes })
     }
   }
 }
@@ -443,7 +469,7 @@ fn World.compare_story(self, sponsor: Sponsor) {
 
   // Entries that tie may come in any order, so their words are looked up.
   for entry in owed {
-    item = shown.untold.first_where(it => it.report == report_of(entry))
+    item = shown.untold.first_where(it => it.report == report_for(sponsor, entry, @notes))
     expect item?.nest_code == entry.nest.name
     expect if entry.is_withdrawn {
       item?.correction == reason_for(entry)
@@ -530,6 +556,10 @@ fn term_of(pledge: Pledge) -> Term {
 
 fn report_of(entry: Entry) -> Report {
   Report { kind: entry.kind, date: date_of(entry.day), note: "Visit {entry.step}" }
+}
+
+fn report_for(sponsor: Sponsor, entry: Entry, notes: Notes) -> Report {
+  Report { ..report_of(entry), note: sponsor.note_on(entry, notes) }
 }
 
 fn reason_for(entry: Entry) -> Text { "Visit {entry.step} was wrong" }

@@ -43,12 +43,18 @@ pub fn Pledge.takes_in(self, entry: Entry) -> Bool {
   entry.day >= @starts - 90 and (entry.is_about_loss() or entry.step > @step)
 }
 
+// How the notes read at some time. They're apart from the entries, since a fix makes no new news.
+pub data Notes { fixed: Map<Text, Text> = Map() }
+
+pub fn Notes.on(self, entry: Entry) -> Text { @fixed.get(entry.id) else "Visit {entry.step}" }
+
 // Each list holds entries' ids. `still_owed` has every version of the losses that it brought back
 // when it was undone, and `waived` those of the losses that were waived after it was sent.
 pub data Letter {
   id: Text,
   told: List<Text>,
   corrected: List<Text>,
+  notes: Notes,
   is_undone: Bool = false,
   still_owed: List<Text> = [],
   waived: List<Text> = [],
@@ -65,7 +71,12 @@ pub fn Letter.undo(edit self, log: [Entry]) {
 
 // A letter in a mailing. It holds their story as it was, in which a withdrawn entry is a
 // correction.
-pub data Envelope { mailing_id: Text, holds: List<Entry>, delivery: Delivery = :waiting }
+pub data Envelope {
+  mailing_id: Text,
+  holds: List<Entry>,
+  notes: Notes,
+  delivery: Delivery = :waiting,
+}
 
 pub data Sponsor {
   id: Text,
@@ -122,6 +133,12 @@ pub fn Sponsor.story(self, log: [Entry]) -> List<Entry> {
   log.filter(it => @is_owed(it)).sorted_by(it => (it.day, Int(it.kind), not it.is_withdrawn))
 }
 
+// News has its note as it reads now, and a correction has what they were told.
+pub fn Sponsor.note_on(self, entry: Entry, now: Notes) -> Text {
+  heard = @letters.first_where(it => not it.is_undone and it.told.has(entry.id))
+  if heard is some(letter) { letter.notes.on(entry) } else { now.on(entry) }
+}
+
 // What someone may have written about just before it was withdrawn.
 pub fn Sponsor.withdrawn(self, log: [Entry]) -> List<Entry> {
   log.filter(it => it.is_withdrawn and @is_new(it))
@@ -162,7 +179,12 @@ pub fn Sponsor.letter_from(self, envelope: Envelope) -> Letter? {
   told = envelope.holds.filter(it => not it.is_withdrawn and not @has_heard(it))
   corrected = envelope.holds.filter(it => it.is_withdrawn and not @has_had_correction(it))
   if told.is_empty() and corrected.is_empty() { return none }
-  Letter { id: "", told: told.map(it => it.id), corrected: corrected.map(it => it.id) }
+  Letter {
+    id: "",
+    told: told.map(it => it.id),
+    corrected: corrected.map(it => it.id),
+    notes: envelope.notes,
+  }
 }
 
 pub fn Sponsor.flag_on(self, envelope: Envelope, log: [Entry]) -> Freshness {
