@@ -165,6 +165,31 @@ test "a field note that corrects a bounced loss isn't owed" {
   })
 }
 
+test "nor is a loss that corrects that field note" {
+  play(() => {
+    book = new_book()
+    note = bounce_and_correct(book, found(:field_note, "2026-12-20", note: "It was hiding."))
+    _ = book.fay.send(
+      Server.fieldwork.correct(note, found(:chicks_lost, "2026-12-20"), "It's gone")
+    )
+    expect book.story(book.ada) == ["B2 2 eggs laid"]
+    book.ask(book.ada, book.b2)
+  })
+}
+
+test "a bounced loss that's told again and then corrected has its replacement owed too" {
+  play(() => {
+    office = after_a_bounce(each(Change.redate, Change.remove))
+    Office { fay, sam, b2, flo, loss, .. } = office
+    tell(sam, flo, [loss])
+    second = fay.send(Server.fieldwork.correct(loss, found(:nest_lost, "2026-06-03"), "Wrong day"))
+    expect to_hear(sam, flo).sorted() == ["Correction to “Nest lost”", "Nest lost"]
+    office.expect_held(b2)
+    signed_in("admin").send(Server.amendments.waive(flo, second, "Wrong nest entered"))
+    office.ask(b2)
+  })
+}
+
 fn Office.waive(self, staff: TestClient, sponsor_id: Str) {
   staff.send(Server.amendments.waive(sponsor_id, @loss, "Wrong nest entered"))
 }
