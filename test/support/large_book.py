@@ -1,5 +1,5 @@
-"""Fills a real server with 300 nests, 3,000 events and 1,500 sponsors, reads the lists back, and
-sends them all a mailing."""
+"""Fills a real server with 300 nests, 3,000 events and 1,500 sponsors, fixes every note,
+reads the lists back, and sends them all a mailing."""
 import contextlib
 import csv
 import http.client
@@ -73,8 +73,9 @@ def add_nest(admin, number):
     nest_id = admin.call("fieldwork/add_nest", nest={"code": f"N{number}", "area": "Cove"})
     for day in range(10, 20):
         kind = "nest_lost" if day == 19 and number % 10 == 0 else "field_note"
-        report = {"kind": kind, "date": f"2020-01-{day}", "note": "Seen on the morning round."}
-        admin.call("fieldwork/enter", nest_id=nest_id, report=report)
+        report = {"kind": kind, "date": f"2020-01-{day}", "note": "Seen on the mornig round."}
+        event_id = admin.call("fieldwork/enter", nest_id=nest_id, report=report)
+        admin.call("fieldwork/fix_note", id=event_id, fixes_seen=0, note="Seen on the morning round.")
     for place in range(5):
         contact = {"name": f"Sponsor {number}.{place}", "email": f"s{number}.{place}@example.com"}
         admin.call("sponsors/add", contact=contact, nest_id=nest_id, term=TERM)
@@ -109,7 +110,8 @@ def write_longest_letter(admin):
         return [item["id"] for item in admin.call("letters/story_for", sponsor_id=patron)["untold"]]
 
     letter = {"sponsor_id": patron, "ticked": untold(), "channel": "post", "note": ""}
-    assert len(letter["ticked"]) == 3000
+    letter["fixes_seen"] = admin.call("letters/story_for", sponsor_id=patron)["fixes"]
+    assert len(letter["ticked"]) == len(letter["fixes_seen"]) == 3000
 
     def tell_all():
         timed(admin, "letters/mark_told", **letter)
@@ -173,6 +175,17 @@ def mail_long_stories(admin, pool):
     assert admin.call("mailings/audience", chosen="everyone") == []
 
 
+def fix_what_was_told(admin):
+    """Fixes one of those notes 20 times, and withdraws it. Everyone is then owed its first words."""
+    entry = admin.call("nests/one", id=admin.call("nests/list")[0]["id"])["entries"][0]
+    for number in range(20):
+        admin.call("fieldwork/fix_note", id=entry["id"], fixes_seen=number, note=f"{number:é>1000}")
+    assert timed(admin, "mailings/audience", chosen="everyone") == []
+    admin.call("fieldwork/withdraw", id=entry["id"], reason="Wrong nest")
+    quoted = [sponsor["lead"]["report"]["note"] for sponsor in timed(admin, "overview/everyone")]
+    assert quoted == [entry["report"]["note"]] * 1500
+
+
 with tempfile.TemporaryDirectory() as folder:
     with server(folder) as admin, ThreadPoolExecutor(8) as pool:
         list(pool.map(lambda number: add_nest(admin, number), range(300)))
@@ -185,3 +198,4 @@ with tempfile.TemporaryDirectory() as folder:
 
 with tempfile.TemporaryDirectory() as folder, server(folder) as admin, ThreadPoolExecutor(8) as pool:
     mail_long_stories(admin, pool)
+    fix_what_was_told(admin)
