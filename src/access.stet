@@ -49,6 +49,13 @@ pub fn nests(db: State, user: User) -> List<(Text, NestDetails)> {
 
 // A nest's events, with their ids, in the order that they happened.
 pub fn events_at(db: State, user: User, nest_id: Str) -> List<(Text, Event)> {
+  claim if succeeds {
+    (every row in result { db.events.row(row.0) == row.1 and row.1.nest_id == nest_id })
+      and (every id: Text {
+        if db.events.row(id) is some(event) and event.nest_id == nest_id { result.has((id, event)) }
+      })
+  }
+
   permit(user, :read_log)
   db.events
     .all_with_key(it => it.nest, nest_id)

@@ -8,6 +8,7 @@ import ./dates
 import ./log { Event, Fix, Nest, NestDetails, Reason, Withdrawal }
 import ./nests
 import ./state { stamp, State }
+import ./story
 import ./untold
 
 export mutation add_nest(user: User, edit db: State, edit tx: Tx, nest: NestDetails) -> Text {
@@ -120,6 +121,27 @@ export mutation fix_note(
   fixes_seen: Int,
   note: Note,
 ) {
+  // Just that entry's note changes, and nothing in the book.
+  claim identical(db, State { ..old db, events: db.events })
+  claim db.events.differs_only_at((old db).events, id)
+  claim if succeeds {
+    (old db).events.row(id) is some(was)
+      and db.events.row(id) is some(now)
+      and now == Event { ..was, report: Report { ..was.report, note }, fixes: now.fixes }
+      and now.fixes.size == was.fixes.size + 1
+      and now.fixes.last()?.stamp.user_id == tx.user_id
+  }
+
+  claim succeeds
+    == (access.may(user.role, :write_log) and is_fair_fix(old db, id, fixes_seen, note))
+
+  // Nobody gains or loses any news, or a correction, so no hold starts or is lifted.
+  claim every key: (Text, Text) {
+    untold.is_untold(db, key.0, key.1) == untold.is_untold(old db, key.0, key.1)
+      and untold.is_untold_loss(db, key.0, key.1) == untold.is_untold_loss(old db, key.0, key.1)
+      and story.is_misinformed(db, key.0, key.1) == story.is_misinformed(old db, key.0, key.1)
+  }
+
   var event = standing_event(db, user, id)
   if event.fixes.size != fixes_seen {
     fail calls.invalid("A colleague has just fixed this note, so yours wasn't saved.")
@@ -130,6 +152,24 @@ export mutation fix_note(
   event.report.note = note
   check_fits_log(db, user, event.nest_id, event.report)
   db.events.put(id, event)
+}
+
+spec fn is_fair_fix(db: State, id: Text, fixes_seen: Int, note: Note) -> Bool {
+  db.events.row(id) is some(event)
+    and event.withdrawal is none
+    and event.fixes.size == fixes_seen
+    and note != event.report.note
+    and not (event.report.kind is :field_note and note.is_blank())
+    and not stands_in_log(db, event.nest_id, Report { ..event.report, note })
+}
+
+spec fn stands_in_log(db: State, nest_id: Text, report: Report) -> Bool {
+  any id: Text {
+    db.events.row(id) is some(event)
+      and event.withdrawal is none
+      and event.nest_id == nest_id
+      and event.report == report
+  }
 }
 
 fn add_event(
@@ -150,7 +190,11 @@ fn add_event(
   id
 }
 
-fn check_fits_log(db: State, user: User, nest_id: Str, report: Report) {
+fn check_fits_log(db: State, user: User, nest_id: Text, report: Report) {
+  claim fails
+    == ((report.kind is :field_note and report.note.is_blank())
+      or stands_in_log(db, nest_id, report))
+
   if report.kind is :field_note and report.note.is_blank() {
     fail calls.invalid("Say what you saw.", field: "note")
   }

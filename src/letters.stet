@@ -85,7 +85,7 @@ export mutation mark_told(
   // Untold events are never refused, so a hold can always be lifted.
   claim if is_fair_letter(old db, user, sponsor_id, ticked) { succeeds }
 
-  covered = news_to_cover(db, user, sponsor_id, ticked).map(item => as_seen(db, item, fixes_seen))
+  covered = news_to_cover(db, user, sponsor_id, ticked, fixes_seen)
   letter_id = history.add(edit db, edit tx, sponsor_id, :letter(Letter { channel, covered }), note)
   for id in ticked { db.told.put((sponsor_id, id), letter_id) }
 }
@@ -98,6 +98,14 @@ spec fn is_as_ticked(db: State, sponsor_id: Text, item: News, fixes_seen: Map<Te
 
 // Takes back the fixes that were made after an item was ticked. The first of them has its words.
 fn as_seen(db: State, item: News, fixes_seen: Map<Text, Int>) -> News {
+  // Both the code and its claim go by this, so nothing else would notice a slip in it.
+  claim result == News { ..item, report: Report { ..item.report, note: result.report.note } }
+  claim result == item
+    or (fixes_seen.get(item.id) is some(count)
+      and db.events.row(item.id) is some(fixed)
+      and count < fixed.fixes.size
+      and result.report.note == fixed.fixes[count].was)
+
   seen = fixes_seen.get(item.id) else return item
   event = db.events.get(item.id) else return item
   first_unseen = event.fixes.get(seen) else return item
@@ -111,7 +119,13 @@ spec fn is_fair_letter(db: State, user: User, sponsor_id: Text, ticked: [Text]) 
     and (every id in ticked { untold.is_untold(db, sponsor_id, id) })
 }
 
-fn news_to_cover(db: State, user: User, sponsor_id: Text, ticked: [Text]) -> List<News> {
+fn news_to_cover(
+  db: State,
+  user: User,
+  sponsor_id: Text,
+  ticked: [Text],
+  fixes_seen: Map<Text, Int>,
+) -> List<News> {
   claim if succeeds {
     (every item in result { ticked.has(item.id) })
       and (every id in ticked {
@@ -120,7 +134,7 @@ fn news_to_cover(db: State, user: User, sponsor_id: Text, ticked: [Text]) -> Lis
   }
 
   claim if succeeds {
-    every item in result { story.can_be_ticked(db, sponsor_id, item) }
+    every item in result { is_as_ticked(db, sponsor_id, item, fixes_seen) }
   }
 
   claim if is_fair_letter(db, user, sponsor_id, ticked) { succeeds }
@@ -141,7 +155,7 @@ fn news_to_cover(db: State, user: User, sponsor_id: Text, ticked: [Text]) -> Lis
     fail calls.invalid("Some of that isn't news for {name}.")
   }
 
-  covered
+  covered.map(item => as_seen(db, item, fixes_seen))
 }
 
 // For a letter that bounced, or a tick that was a slip. Its news becomes untold again, and it stays

@@ -48,6 +48,10 @@ export query one(user: User, db: State, id: Text) -> NestPage {
 }
 
 pub fn standing_reports(logged: [(Text, Event)]) -> List<Report> {
+  claim every report: Report {
+    result.has(report) == logged.any(row => row.1.withdrawal is none and row.1.report == report)
+  }
+
   logged.filter(((_, event)) => event.withdrawal is none).map(((_, event)) => event.report)
 }
 

@@ -35,7 +35,7 @@ pub spec fn as_logged(db: State, id: Text) -> News? {
 }
 
 // They were told of an event, and haven't been told that it was withdrawn.
-spec fn is_misinformed(db: State, sponsor_id: Text, event_id: Text) -> Bool {
+pub spec fn is_misinformed(db: State, sponsor_id: Text, event_id: Text) -> Bool {
   db.events.row(event_id)?.withdrawal is some(withdrawal)
     and db.told.row((sponsor_id, event_id)) is not none
     and db.told.row((sponsor_id, withdrawal.id)) is none
@@ -136,6 +136,13 @@ pub fn has_had_correction(db: State, sponsor_id: Str, event_id: Str) -> Bool {
 
 // The event, or if it has been withdrawn, the correction to it.
 fn latest_on(db: State, user: User, sponsor_id: Text, id: Text) -> News {
+  claim succeeds or user.role <= Role.field.rank
+  claim if succeeds { result.id == (db.events.row(id)?.withdrawal?.id else id) }
+  claim if succeeds
+      and (untold.is_untold(db, sponsor_id, id) or is_misinformed(db, sponsor_id, id)) {
+    owed_about(db, sponsor_id, id) == result
+  }
+
   item = news_of(db, id)
   withdrawal = db.events.get(id)?.withdrawal else return item
   report = Report { ..item.report, note: note_told(db, user, sponsor_id, id) }
@@ -144,6 +151,9 @@ fn latest_on(db: State, user: User, sponsor_id: Text, id: Text) -> News {
 
 // A letter can be long, so it's only read for a note that has been fixed.
 fn note_told(db: State, user: User, sponsor_id: Text, id: Text) -> Note {
+  claim succeeds or user.role <= Role.field.rank
+  claim if succeeds { note_as_told(db, sponsor_id, id) == result }
+
   event = db.events.get(id) else panic("an event is never deleted")
   if event.fixes.is_empty() { return event.report.note }
   letter_id = db.told.get((sponsor_id, id)) else panic("only what was told is corrected")
