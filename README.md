@@ -6,11 +6,13 @@ A sponsorship book for a penguin colony. It works out what each sponsor hasn't b
 - **Supporter staff** work down a list that has losses at the top. Each sponsor's page has their untold story and a draft letter. They write outside the app, tick what they covered, and follow renewals on a board. A nest's page shows them its sponsors, and what each has yet to hear from it.
 - **Admins** do both, and invite and rename the team. Any admin can demote or disable another. They can also waive a loss that came back with an undone letter, or the loss that corrects it, if no sponsorship covers it.
 
-To write to many sponsors at once, supporter staff and admins prepare a **mailing**, from To tell or from a nest's page. It keeps one letter for each sponsor, with their whole story as it was then. They read the letters, download them as CSV for a mail merge, and mark them as sent once they've gone out, or drop them. A waiting letter is flagged if the story has changed since. In the CSV, text that a spreadsheet would run, or change as a number, has a ' before it, which Excel shows. Excel can't hold a letter of over 32,767 characters in one cell.
+Field staff and admins can **fix a typo** in an entry's note. Whoever has yet to hear of the entry gets the new words, and whoever has been told is owed nothing more. **The app can't tell a typo from a change of meaning,** so if the note was untrue, use "Correct it", or those who were told will never hear so. A letter that's already waiting in a mailing keeps the old words.
+
+To write to many sponsors at once, supporter staff and admins prepare a **mailing**, from To tell or from a nest's page. It keeps one letter for each sponsor, with their whole story as it was then. They read the letters, download them as CSV for a mail merge, and mark them as sent once they've gone out, or drop them. A waiting letter is flagged if the story has since gained or lost any news. In the CSV, text that a spreadsheet would run, or change as a number, has a ' before it, which Excel shows. Excel can't hold a letter of over 32,767 characters in one cell.
 
 A sponsor is refused as a duplicate if their name and email match another's, or if their name and postal address do and they don't have two different emails. Only an address's letters and digits are compared, and nothing more is guessed, so "St" and "Street" count as different.
 
-NOTES.md has the rules, and two questions that are still open.
+NOTES.md has the rules, and one question that's still open.
 
 ## Starting it
 It's written in Stet, whose tests and `--watch` need Node 22.15 or later.
@@ -28,14 +30,14 @@ These are proved of the server, for calls that don't panic, and take Stet's stor
 **What's untold**
 - A sponsorship covers exactly the events that NOTES.md says, including those from before its start, and once it has ended. When a loss was entered makes no difference. That the right dates are saved on it is only tested.
 - An event is untold if it's neither told nor withdrawn, and a sponsorship covers it or it's a loss that an undone letter brought back, or a loss that corrects one.
-- A story has every untold event, and a correction for each withdrawn entry that they were told of, until they've been told that too. It has nothing else, and nothing that's already told. Each item has its event's own nest, date and words.
+- A story has every untold event, and a correction for each withdrawn entry that they were told of, until they've been told that too. It has nothing else, and nothing that's already told. Each item has its event's own nest, date and words. If a note has been fixed, its correction has the words that were in that sponsor's letter.
 - No item is in a story twice, provided that each withdrawal has an id of its own, which is checked on every save.
 - A story is in order of date. The order within a day is only tested.
 - The list has every sponsor, and those with an untold loss come before the rest. The rest of its order is only tested, as is that it's never refused to supporter staff, and has nobody twice.
 
 **Letters**
 - Every mutation keeps it true that something counts as told just if a letter in that sponsor's history covered it and wasn't undone. Nothing can show that the letter was really sent.
-- Marking a sponsor as told marks all that the page sent, nothing else, and for nobody else. Its letter holds only their own news, or withdrawn entries that would have been, in the log's words. That the page sends just what was shown and ticked is only tested.
+- Marking a sponsor as told marks all that the page sent, nothing else, and for nobody else. Its letter holds only their own news, or withdrawn entries that would have been, in the log's words. A note has its earlier words only if the page says that it was ticked before they were fixed. That the page sends just what was shown and ticked, and that such a tick gets the earlier words, is only tested.
 - Supporter staff can always mark untold events as told. That they can tick a correction or a withdrawn entry is only tested.
 - They can undo any letter, once. That takes back just what it covered, and the letter is kept.
 - Whichever mutation takes back the telling of a loss, it's untold again, unless it's withdrawn or the sponsor is erased. If that loss has been corrected to another, undoing its letter makes the replacement their news, unless it has been waived since the letter. It brings back no other event that their sponsorships don't cover. That a later line of history has a later id is taken on trust.
@@ -59,9 +61,11 @@ The last three take it that a corrected loss has only one entry that isn't withd
 
 **The log, and privacy**
 - An entry that's accepted is in its nest's log as it was typed. Withdrawing one touches no other, and correcting one always leaves its replacement at the same nest. That a fair entry is accepted is only tested.
-- No event is rewritten, deleted or dated in the future, and no nest is deleted.
+- No event is deleted or dated in the future, and no nest is deleted. No mutation changes an entry's kind, date, count or nest, or who entered it and when. Its note only changes while it stands, and the earlier words are kept.
+- A fix saves the note as it was typed, with who fixed it, and changes nothing else. Everyone is owed the same news and corrections after it as before, so it neither starts nor lifts a hold.
+- A fix is accepted just if that role may change the log, the entry stands and hasn't been fixed since the form was opened, and the note is different, doesn't leave a field note blank, and doesn't make a twin of another entry that stands. That the form says truly when it was opened, and that the log names the last fixer, is only tested.
 - Apart from the stored rules, only one function can open a sponsor's saved details, their history or a mailing, and it refuses field staff.
-- The four queries and five mutations that src/privacy.stet lists give field staff the same reply or refusal, and leave the same log, as they would with no book at all. That leaves out timing, the making of ids, and any export that isn't listed there. `sponsorships`, `told` and `bounced` aren't private rows, since those don't hide their keys, which are the secret here. Nor are the keys and indexes of the mailings' letters private, which say who has one and whether it's waiting.
+- The four queries and six mutations that src/privacy.stet lists give field staff the same reply or refusal, and leave the same log, as they would with no book at all. That leaves out timing, the making of ids, and any export that isn't listed there. `sponsorships`, `told` and `bounced` aren't private rows, since those don't hide their keys, which are the secret here. Nor are the keys and indexes of the mailings' letters private, which say who has one and whether it's waiting.
 - Admins, and only they, can erase a sponsor. That leaves no row of theirs in the book's tables, including their letters in every mailing, and changes nobody else's. The store's files and backups may still hold older copies.
 
 ## What's checked as it runs
@@ -78,9 +82,9 @@ The store also refuses a second waiting letter for a sponsor. A new release chec
 - That nobody is entered twice. Made-up runs add and edit look-alike sponsors, in books that already have some twice.
 - Whom a mailing is offered for, the order of its letters, its download, and the list of a nest's sponsors.
 - When a renewal is due, what each change of dates or payment saves, what's in a nest, and renaming people.
-- Whole runs of work, against a plain model with two sponsors and two nests. The runs enter, withdraw and correct events, tell and undo news and corrections, prepare, send and drop mailings, waive losses, ask and pay, and add, end, resume, redate and remove sponsorships, over several days.
+- Whole runs of work, against a plain model with two sponsors and two nests. The runs enter, fix, withdraw and correct events, tell and undo news and corrections, prepare, send and drop mailings, waive losses, ask and pay, and add, end, resume, redate and remove sponsorships, over several days.
 - Stale screens, people acting at once, lost replies and restarts.
-- A book of 300 nests, 3,000 events and 1,500 sponsors, on the built server. Each list is worked out afresh, which took up to 50 ms at that size, and a letter that covered every event took about 25 ms. By hand, with ten times the events and nearly all of them told, the slowest list took 300 ms.
+- A book of 300 nests, 3,000 events and 1,500 sponsors, on the built server. Every note in it has been fixed. Each list is worked out afresh, which took up to 75 ms at that size, and a letter that covered every event took about 40 ms. By hand, with ten times the events and nearly all of them told, the slowest list took 300 ms.
 - A mailing to those 1,500 sponsors, on the built server, where each step took up to 100 ms, and one in Chromium at a phone's size. With 40 of the longest notes in every letter, each step took about a second, and the server 800 MB. With 55, it refuses to mark them all as sent at once.
 
 ## Reading the code
