@@ -12,7 +12,7 @@ To write to many sponsors at once, supporter staff and admins prepare a **mailin
 
 A sponsor is refused as a duplicate if their name and email match another's, or if their name and postal address do and they don't have two different emails. Only an address's letters and digits are compared, and nothing more is guessed, so "St" and "Street" count as different.
 
-NOTES.md has the rules, and one question that's still open.
+NOTES.md has the rules, and one question that's still open. REVIEWS.md has the bugs that reviews have found.
 
 ## Starting it
 It's written in Stet, whose tests and `--watch` need Node 22.15 or later.
@@ -25,52 +25,60 @@ Open http://127.0.0.1:8081, sign in, and go to Team. You start out as "Admin", w
     stet test --thorough --scripts    # The scripts use Python 3 and Chromium.
 
 ## What's proved
-These are proved of the server, for calls that don't panic, and take Stet's store on trust.
+These are proved of the server, for calls that don't panic, and take Stet's store on trust. Three limits apply to all of them:
+- They're about what's saved, and what the server answers. What the page shows and sends, and the wording of a draft or a download, is only tested.
+- Where something is said to be accepted, its save still has to pass the checks in the next section, and fit the server's limits on size.
+- A loss means an entry for eggs, chicks or an adult lost, or the whole nest. A death that's only in a note or a reason holds no renewal.
 
 **What's untold**
 - A sponsorship covers exactly the events that NOTES.md says, including those from before its start, and once it has ended. When a loss was entered makes no difference. That the right dates are saved on it is only tested.
-- An event is untold if it's neither told nor withdrawn, and a sponsorship covers it or it's a loss that an undone letter brought back, or a loss that corrects one.
-- A story has every untold event, and a correction for each withdrawn entry that they were told of, until they've been told that too. It has nothing else, and nothing that's already told. Each item has its event's own nest, date and words. If a note has been fixed, its correction has the words that were in that sponsor's letter.
+- An event is a sponsor's news if one of their sponsorships covers it. So is a loss that an undone letter brought back, and a loss that corrects that one. Their news is untold until it's told or withdrawn.
+- A story has every untold event, and a correction for each withdrawn entry that they were told of, until they've been told that too. It has nothing else, and nothing that's already told. Each item has its event's own nest, date and words.
+- A correction has the note as it was recorded in that sponsor's history, even if it has since been fixed. It gives the reason that was typed for withdrawing that entry, and nothing checks that the reason is still true.
 - No item is in a story twice, provided that each withdrawal has an id of its own, which is checked on every save.
 - A story is in order of date. The order within a day is only tested.
-- The list has every sponsor, and those with an untold loss come before the rest. The rest of its order is only tested, as is that it's never refused to supporter staff, and has nobody twice.
+- The server's list has every sponsor, and those with an untold loss come before the rest. Only tests check the rest of its order, the news beside each name, that it has nobody twice, and that supporter staff always get it.
 
 **Letters**
 - Every mutation keeps it true that something counts as told just if a letter in that sponsor's history covered it and wasn't undone. Nothing can show that the letter was really sent.
-- Marking a sponsor as told marks all that the page sent, nothing else, and for nobody else. Its letter holds only their own news, or withdrawn entries that would have been, in the log's words. A note has its earlier words only if the page says that it was ticked before they were fixed. That the page sends just what was shown and ticked, and that such a tick gets the earlier words, is only tested.
+- Marking a sponsor as told marks all that the page sent, nothing else, and for nobody else. The letter that's recorded holds only their own news, including any that was withdrawn before it was ticked.
+- That letter has each note as it reads now, or as it read when it was ticked. That a tick from before a fix gets the earlier words is only tested.
 - Supporter staff can always mark untold events as told. That they can tick a correction or a withdrawn entry is only tested.
 - They can undo any letter, once. That takes back just what it covered, and the letter is kept.
-- Whichever mutation takes back the telling of a loss, it's untold again, unless it's withdrawn or the sponsor is erased. If that loss has been corrected to another, undoing its letter makes the replacement their news, unless it has been waived since the letter. It brings back no other event that their sponsorships don't cover. That a later line of history has a later id is taken on trust.
+- A loss that stops counting as told is untold again, unless it's withdrawn or the sponsor is erased.
+- If that loss has been corrected to another, undoing its letter makes the replacement their news, unless it has been waived since the letter. An undo brings back no other event that their sponsorships don't cover. This trusts ids to say which line of history came first, and doesn't follow a correction that was saved before the app had mailings.
 - No line of history is otherwise changed, or removed unless its sponsor is erased.
 
 **Mailings**
 - Preparing a mailing, or dropping letters, changes nothing but the mailings. So it tells nobody anything, and lifts no hold.
 - Each letter that's prepared is waiting, is for a sponsor who was chosen, and holds their whole story at that time. That its words are the draft of that story, and that everyone chosen gets one or is counted as left out, is only tested.
-- No mutation changes a letter's words or news, makes it wait again, or removes it unless its sponsor is erased. None renames or deletes a mailing.
+- No mutation changes a saved letter's words or news, makes it wait again, or removes it unless its sponsor is erased. None renames or deletes a mailing.
 - Marking letters as sent marks as told all that each ticked letter held, for its own sponsor, and nothing else for anyone. What was already told keeps its earlier letter. Marking or dropping changes just the ticked letters, and only if all were waiting. That fair ticks are accepted, and that an email or an address is needed, is only tested.
-- A waiting letter's flag says that it's missing a loss just if the sponsor has an untold loss that it doesn't hold. The weaker flag, and that the page and the download show the right one, are only tested.
+- A waiting letter's flag says that it's missing a loss just if the sponsor has an untold loss that it doesn't hold. The weaker flag, "Out of date", is only tested.
 
 **The hold**
-- No mutation opens a renewal request while that sponsor has an untold loss, even one in a waiting letter. Someone who is in the book twice counts as two sponsors. The search for such a loss misses none, and finds none that isn't there. That a request is accepted otherwise is only tested.
-- While a loss is untold, none of that sponsor's nests is described to their page or to the board as ready to ask, or as asked with no hold. None is described as held otherwise. Their page gets all their nests, but which ones the board gets is only tested.
-- Every mutation leaves an untold loss untold, unless it tells or withdraws it, or an admin waives it, removes that nest's sponsorship or erases the sponsor. So changing a sponsorship's dates, or ending it, never hides one. Correcting an entry withdraws it. If only an undone letter made that loss theirs, a loss that replaces it is theirs too.
-- Admins, and only they, can waive an untold loss, just if none of that sponsor's sponsorships covers it. That clears no other loss, for them or anyone else, marks nothing as told, and puts who, what and why in their history. That the page offers the right ones is only tested.
+- No mutation opens a renewal request while that sponsor has an untold loss, even one in a waiting letter. The search for such a loss misses none, and finds none that isn't there. That a request is accepted otherwise is only tested. Someone who is in the book twice counts as two sponsors, so a loss on one page doesn't hold the other.
+- While a sponsor has an untold loss, the server never says that one of their nests is ready to ask, or is asked with no hold. It never says that one is held at any other time. Their page gets all their nests, but which ones the board gets is only tested.
+- Every mutation leaves an untold loss untold, unless it tells or withdraws it, or an admin waives it, removes that nest's sponsorship or erases the sponsor. So changing a sponsorship's dates, or ending it, never hides one.
+- Correcting a loss withdraws it, and so can lift a hold. If it was a sponsor's news only because of an undone letter, a loss that replaces it is theirs too. If it was theirs only by a sponsorship, they hear of the replacement just if that's covered too, even if they were told of the first.
+- Admins, and only they, can waive an untold loss, just if none of that sponsor's sponsorships covers it. That clears no other loss, for them or anyone else, marks nothing as told, and puts who, what and why in their history.
 - Removing a sponsorship clears what's untold at that nest for that sponsor, and nothing else.
 
-The last three take it that a corrected loss has only one entry that isn't withdrawn, which is checked on every save.
+The last four take it that a corrected loss has only one entry that isn't withdrawn, which is checked on every save.
 
 **The log, and privacy**
-- An entry that's accepted is in its nest's log as it was typed. Withdrawing one touches no other, and correcting one always leaves its replacement at the same nest. That a fair entry is accepted is only tested.
+- An entry that's accepted is saved at its nest as it was typed. Withdrawing one touches no other, and correcting one always leaves its replacement at the same nest. That a fair entry is accepted, and that the nest's log then lists it with the right names, is only tested.
 - No event is deleted or dated in the future, and no nest is deleted. No mutation changes an entry's kind, date, count or nest, or who entered it and when. Its note only changes while it stands, and the earlier words are kept.
 - A fix saves the note as it was typed, with who fixed it, and changes nothing else. Everyone is owed the same news and corrections after it as before, so it neither starts nor lifts a hold.
-- A fix is accepted just if that role may change the log, the entry stands and hasn't been fixed since the form was opened, and the note is different, doesn't leave a field note blank, and doesn't make a twin of another entry that stands. That the form says truly when it was opened, and that the log names the last fixer, is only tested.
+- A fix of up to 1,000 characters is refused just if the note is unchanged, it leaves a field note blank, it duplicates another entry that stands, the entry was withdrawn or has been fixed since the form was opened, or that person may not change the log. Which roles may change the log is only tested.
 - Apart from the stored rules, only one function can open a sponsor's saved details, their history or a mailing, and it refuses field staff.
-- The four queries and six mutations that src/privacy.stet lists give field staff the same reply or refusal, and leave the same log, as they would with no book at all. That leaves out timing, the making of ids, and any export that isn't listed there. `sponsorships`, `told` and `bounced` aren't private rows, since those don't hide their keys, which are the secret here. Nor are the keys and indexes of the mailings' letters private, which say who has one and whether it's waiting.
-- Admins, and only they, can erase a sponsor. That leaves no row of theirs in the book's tables, including their letters in every mailing, and changes nobody else's. The store's files and backups may still hold older copies.
+- Reading and changing the nest log tells field staff nothing about sponsors. They get the same reply or refusal, and leave the same log, as they would with no sponsors at all. That's proved of the four queries and six mutations that src/privacy.stet lists, apart from timing and the making of ids.
+- For any other call, only tests keep field staff from learning which nests are sponsored, for what dates, which events have been told, and whether letters are waiting.
+- Admins, and only they, can erase a sponsor. That leaves no row of theirs in the book's tables, including their letters in every mailing, and changes nobody else's. A mailing's name stays, even if it names them, and the store's files and backups may still hold older copies.
 
 ## What's checked as it runs
 A save that breaks one of these is refused, and src/state.tests breaks each on purpose.
-- Who may change what, including that only an admin can remove a sponsorship that has an untold loss, or clear a loss from an undone letter.
+- Who may change what, going by the table of roles in src/access.stet. That includes that only an admin can remove a sponsorship that has an untold loss, or clear a loss from an undone letter.
 - A line of history that names a mailing covers only what that sponsor's letter held, and is added only as that letter is marked as sent.
 - Each withdrawal has an id of its own, and a corrected loss has only one entry that isn't withdrawn.
 
