@@ -30,3 +30,35 @@ Each of these was seen. Each follows a rule in NOTES.md, or is left open by them
 - **An open "Correct it" form can undo a colleague's fix, with no warning,** if that phone was offline. The replacement then has the typo again. If its note was edited too, it's saved without showing the fix.
 - **A correction can quote words that weren't in the letter.** If a note is fixed after it's ticked, the draft has the new words but the old ones are recorded. Pressing "Tick all" then records the new ones, even if the old draft had been sent. After a nest's code changes from A3 to Z3, a correction says "We told you that … at nest Z3".
 - **Erasing a sponsor leaves their name in a mailing's name,** as in "Di Marsh's loss", and a mailing can't be renamed or deleted.
+
+## 2027-01-08, at edd368b
+A second review of the same code, which looked where the first hadn't. Three more bugs, all seen in Chromium on the built server. None loses data or gets around the hold.
+
+**Tried, with nothing wrong:** inviting, withdrawing and disabling, and used or stale links; a session that ends under an open form, Back after signing out, and field staff signing in on that tab; two people renewing, redating or editing one sponsor; 100 races each of two admins demoting each other, adding one sponsor twice, renewing against ending, and sending against erasing; double clicks; browsers in Auckland and Los Angeles; the main screens at 360 pixels with very long text; a board of 1,500 renewals; books saved by 8a2a1aa and 378ddd5, with 1,200 random steps before and after each upgrade; and a store that's cut short, missing, reached through a link or opened twice. I didn't try `out/backup` or a real mail relay.
+
+### Bugs
+1. **A nest that has failed can be shown as "2 chicks fledged".**
+   - *Input:* enter 2 chicks fledged on 2026-02-10, which is last season. Enter "Nest lost" on 2026-11-20, and then 2 eggs lost on 2026-11-21.
+   - *Right answer:* "Empty after a loss", as it says before the last entry. A further loss can't turn a lost nest into a success. NOTES.md allows for the missed visit when the eggs were laid.
+   - *What it did:* the nest's heading, its card and the drawing on its sponsor's page all go back to "2 chicks fledged", and the filter "Empty after a loss" no longer finds it. It says the same with no "Nest lost", whenever a season's first entry is eggs or chicks lost and last season's chicks fledged.
+
+2. **A nest is shown as "Pair at the nest" after both adults are lost.**
+   - *Input:* enter "Pair back for the season" on 2026-10-01, and "Adult lost" on 2026-10-10 and 2026-10-12.
+   - *Right answer:* anything but a pair. Nests says that it shows "the colony, as the field team last found it", and supporter staff write with that picture beside the story.
+   - *What it did:* its card says "Pair at the nest", just above "Adult lost", and its sponsor's page draws two living adults.
+
+3. **A very popular nest's page loses its list of sponsors.**
+   - *Input:* one nest has 1,500 sponsors, as in the project's own large test, and 150 daily field notes of 200 characters that they haven't been told of. Supporter staff open the nest's page. It also happens with 55 notes of 1,000 characters.
+   - *Right answer:* the page lists its sponsors and offers "Mail those with news". README.md gives no limit for it, and the list only shows headlines and dates.
+   - *What it did:* the server answers 507, for want of memory. The list and the button are missing, and the page only says that it "couldn't be brought up to date. It will keep trying." With 120 notes it works, but the list is 60 MB of JSON.
+
+### For the owner to decide
+Each of these was seen. Each follows a rule in NOTES.md, or is left open by them, but could hurt someone.
+- **A mailing's buttons can tick letters that never went.** Search for "Bo", so that only his letter shows, and "Tick all" also ticks Ada's. Or download the letters, and then give a postal sponsor an email: "Tick the 2 with an email" takes them in, though the CSV had no email for them, and marking it as sent lifts their hold. The form that confirms it names nobody, and a slip can only be undone one sponsor at a time.
+- **A correction can go out alone, after its replacement.** A lost nest's date is corrected, and only the new entry is ticked, which lifts the hold. The next mailing's whole news is then "We told you that on December 20, 2026, nest L1 was lost. I'm sorry, but that wasn't right: My mistake." The nest is still lost.
+- **An admin can clear a loss without knowing of it.** The question under "Remove it as a mistake" never mentions an untold loss. One that's entered while the question is open is cleared too, and the history doesn't name it.
+- **A reload forgets which news is new.** A loss arrives after the draft was read, and is marked as new. After a reload it isn't, and "Tick the 2 from before" has become "Tick all 3". A phone may reload a tab while someone is in their mail.
+- **Back puts people who were left out into a new mailing again.** Untick Ada, look at Sponsors, and go Back. She's ticked, and the notice only mentions the mailing's name.
+- **The nest picker doesn't put an exact code first.** With nests "1 · Beach 2" and "2 · Beach 1", typing 2 and pressing Enter picks nest 1.
+- **A nest's code can be entered again with other spacing.** "A 1" and "A-1" are accepted beside A1, and so is A1 with an invisible space. A loss entered there wouldn't reach A1's sponsors, and a nest can't be deleted or merged.
+- **Last season's chicks are still counted if their fledging was missed,** until "Pair back for the season" is entered. A year on, new eggs make it "2 chicks and 2 eggs".
