@@ -1,0 +1,84 @@
+// What a correction says once the entry that replaced the wrong one has changed, or been told.
+import test_tabs { css }
+import server/scenarios { TestClient, kill, start }
+import ../../share/events { Report }
+import ../fieldwork { found, new_nest }
+import ../letters { tell, to_hear }
+import ../mailings { mail_everyone }
+import ../main { play }
+import ../outbox { flags }
+import ../people { invited }
+import ../renewals { ask }
+import ../sending
+import ../sponsors { new_sponsor }
+
+with scenarios, test_tabs
+
+// Ada sponsors A1, and has been told of its only entry, which is `wrong`.
+data Slip { fay: TestClient, sam: TestClient, ada: Text, wrong: Text }
+
+fn told_of(report: Report) -> Slip {
+  (fay, sam) = (invited("fay", :field), invited("sam", :supporter))
+  a1 = new_nest(fay, "A1")
+  ada = new_sponsor(sam, "Ada", a1, starts: "2026-02-01", paid_until: "2027-02-01")
+  wrong = fay.send(Server.fieldwork.enter(a1, report))
+  tell(sam, ada, [wrong])
+  Slip { fay, sam, ada, wrong }
+}
+
+fn Slip.correct(self, id: Str, report: Report, reason: Str) -> Text {
+  @fay.send(Server.fieldwork.correct(id, report, reason))
+}
+
+// The paragraphs between a letter's opening and its thanks.
+fn news_in(letter: Str) -> List<Text> {
+  paragraphs = letter.split_text("\n\n").list()
+  paragraphs[2..paragraphs.size - 2].map(it => "{it}")
+}
+
+fn Slip.letter_in(self, mailing_id: Str) -> List<Text> {
+  news_in(@sam.send(Server.mailings.words_of(mailing_id, @ada)))
+}
+
+fn Slip.draft(self) -> List<Text> {
+  tab = @sam.open_tab("/sponsors/{@ada}")
+  tab.click("A draft to start from")
+  tab.click("Copy the draft")
+  news_in(tab.copied() else panic("nothing was copied"))
+}
+
+test "a letter doesn't report deaths that the log has taken back" {
+  play(() => {
+    slip = told_of(found(:chicks_lost, "2026-12-20"))
+    Slip { fay, sam, ada, wrong } = slip
+    both = slip.correct(wrong, found(:chicks_lost, "2026-12-20", 2), "Both chicks died.")
+    first = mail_everyone(sam)
+    fay.send(Server.fieldwork.withdraw(both, "Wrong nest. Both chicks are alive."))
+    expect slip.letter_in(first) == [
+      "We told you that on December 20, 2026, one chick was lost at nest A1. I'm sorry, but that wasn't right: Both chicks died.",
+      "On December 20, 2026, two chicks were lost at nest A1.",
+    ]
+    expect flags(sam, first) == [("Ada", :out_of_date)]
+
+    sam.send(Server.sending.drop(first, [ada]))
+    kill()
+    start([])
+    expect slip.letter_in(mail_everyone(sam)) == [
+      "We told you that on December 20, 2026, one chick was lost at nest A1. I'm sorry, but that wasn't right: Wrong nest. Both chicks are alive.",
+    ]
+    ask(sam, ada)
+  })
+}
+
+test "a correction gives the latest reason, whatever kinds of entry came between" {
+  play(() => {
+    slip = told_of(found(:chicks_fledged, "2026-12-28", 2))
+    lost = slip.correct(slip.wrong, found(:chicks_lost, "2026-12-28", 2), "They died.")
+    _ = slip.correct(lost, found(:chicks_fledged, "2026-12-28"), "One was found at sea.")
+    expect to_hear(slip.sam, slip.ada) == ["Correction to “2 chicks fledged”", "1 chick fledged"]
+    expect slip.draft() == [
+      "We told you that on December 28, 2026, two chicks fledged from nest A1. I'm sorry, but that wasn't right: One was found at sea.",
+      "On December 28, 2026, one chick fledged from nest A1.",
+    ]
+  })
+}
