@@ -221,6 +221,19 @@ test "they match whenever a loss is fixed, on its way to being told and taken ba
   play_both(run)
 }
 
+// A made-up run seldom corrects one entry over and over while its first correction is untold.
+test "they match along a chain of corrections of any kinds, whatever is done between them" (
+  first: Kind,
+  links: [(Kind, Age, Work); 4],
+  ends_withdrawn: Bool,
+) {
+  set_time_limit(5m)
+  var run: List<Work> = [:enter(:a1, first, :today), :tell_all(:ada), :tell_all(:bo)]
+  for (kind, age, work) in links { run.append([:correct(0, kind, age), work]) }
+  if ends_withdrawn { run.push(:withdraw(0)) }
+  play_both(run)
+}
+
 // Ada and Bo both begin with nest a1.
 fn play_both(run: [Work]) {
   play(() => {
@@ -270,14 +283,14 @@ fn World.perform(edit self, work: Work) {
     }
     :withdraw(pick) => {
       i = position(pick, @log.size) else return
-      withdrawing = Server.fieldwork.withdraw(@log[i].id, reason_for(@log[i]))
+      withdrawing = Server.fieldwork.withdraw(@log[i].id, @log[i].reason())
       _ = agrees(not @log[i].is_withdrawn, () => @fay.send(withdrawing))
       @log[i].is_withdrawn = true
     }
     :correct(pick, kind, age) => {
       i = position(pick, @log.size) else return
       var entry = Entry { ..@new_entry(@log[i].nest, kind, age), corrects: @log[i].id }
-      correcting = Server.fieldwork.correct(@log[i].id, report_of(entry), reason_for(@log[i]))
+      correcting = Server.fieldwork.correct(@log[i].id, report_of(entry), @log[i].reason())
       if agrees(not @log[i].is_withdrawn, () => { entry.id = @fay.send(correcting) }) {
         @log[i].is_withdrawn = true
         for edit sponsor in @sponsors { sponsor.see_correction(entry) }
@@ -472,7 +485,7 @@ fn World.compare_story(self, sponsor: Sponsor) {
     item = shown.untold.first_where(it => it.report == report_for(sponsor, entry, @notes))
     expect item?.nest_code == entry.nest.name
     expect if entry.is_withdrawn {
-      item?.correction == reason_for(entry)
+      item?.correction == entry.latest_reason(@log)
     } else {
       item?.id == entry.id
     }
@@ -561,5 +574,3 @@ fn report_of(entry: Entry) -> Report {
 fn report_for(sponsor: Sponsor, entry: Entry, notes: Notes) -> Report {
   Report { ..report_of(entry), note: sponsor.note_on(entry, notes) }
 }
-
-fn reason_for(entry: Entry) -> Text { "Visit {entry.step} was wrong" }

@@ -29,6 +29,23 @@ fn Entry.versions(self, log: [Entry]) -> List<Text> {
   earlier.versions(log) + [@id]
 }
 
+// This entry, the one that replaced it, the one that replaced that, and so on.
+fn Entry.chain(self, log: [Entry]) -> List<Entry> {
+  var chain: List<Entry> = [self]
+  for entry in log {
+    if entry.corrects == chain.last()?.id { chain.push(entry) }
+  }
+
+  chain
+}
+
+// The reason for the last thing in this entry's chain to be found wrong.
+pub fn Entry.latest_reason(self, log: [Entry]) -> Text? {
+  @chain(log).last_where(it => it.is_withdrawn).map(it => it.reason())
+}
+
+pub fn Entry.reason(self) -> Text { "Visit {@step} was wrong" }
+
 pub data Pledge {
   starts: Int,
   paid_until: Int,
