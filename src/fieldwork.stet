@@ -59,16 +59,20 @@ export mutation enter(
     is_logged(db, result, nest_id, report) and db.events.differs_only_at((old db).events, result)
   }
 
-  add_event(user, edit db, edit tx, nest_id, report, first_id: none)
+  id = tx.new_id()
+  add_event(user, edit db, edit tx, id, nest_id, report, first_id: none)
+  id
 }
 
 export mutation withdraw(user: User, edit db: State, edit tx: Tx, id: Text, reason: Reason) {
   claim if succeeds {
-    db.events.row(id)?.withdrawal?.reason == reason
+    db.events.row(id)?.withdrawal is some(withdrawal)
+      and withdrawal.reason == reason
+      and withdrawal.replacement_id is none
       and db.events.differs_only_at((old db).events, id)
   }
 
-  _ = withdraw_event(user, edit db, edit tx, id, reason)
+  _ = withdraw_event(user, edit db, edit tx, id, reason, replacement_id: none)
 }
 
 // This is one change, so there's no moment at which a corrected loss is missing from the log, and a
@@ -84,6 +88,8 @@ export mutation correct(
   claim if succeeds {
     db.events.row(id) is some(event)
       and event.withdrawal?.reason == reason
+      and event.withdrawal?.replacement_id == result
+      and (old db).events.row(result) is none
       and is_logged(db, result, event.nest_id, report)
       and (every other: Text {
         other == id or other == result or db.events.row(other) == (old db).events.row(other)
@@ -105,10 +111,12 @@ export mutation correct(
     }
   }
 
-  wrong = withdraw_event(user, edit db, edit tx, id, reason)
+  replacement_id = tx.new_id()
+  wrong = withdraw_event(user, edit db, edit tx, id, reason, replacement_id)
   if tidied(report) == wrong.report { fail calls.invalid("That's what the entry already says.") }
   first_id = if report.kind.is_loss { wrong.loss_id(id) } else { none }
-  add_event(user, edit db, edit tx, wrong.nest_id, report, first_id)
+  add_event(user, edit db, edit tx, replacement_id, wrong.nest_id, report, first_id)
+  replacement_id
 }
 
 // `fixes_seen` is how often the note had been fixed when the form was opened. Its words wouldn't
@@ -176,18 +184,16 @@ fn add_event(
   user: User,
   edit db: State,
   edit tx: Tx,
+  id: Str,
   nest_id: Str,
   typed: Report,
   first_id: Text?,
-) -> Text {
+) {
   _ = access.nest(db, user, nest_id, :write_log)
   report = tidied(typed)
   dates.check_has_come(report.date, tx.now, "date")
   check_fits_log(db, user, nest_id, report)
-
-  id = tx.new_id()
   db.events.insert(id, Event { nest_id, report, entered: stamp(tx), first_id })
-  id
 }
 
 fn check_fits_log(db: State, user: User, nest_id: Text, report: Report) {
@@ -204,9 +210,16 @@ fn check_fits_log(db: State, user: User, nest_id: Text, report: Report) {
   }
 }
 
-fn withdraw_event(user: User, edit db: State, edit tx: Tx, id: Str, reason: Reason) -> Event {
+fn withdraw_event(
+  user: User,
+  edit db: State,
+  edit tx: Tx,
+  id: Str,
+  reason: Reason,
+  replacement_id: Text?,
+) -> Event {
   var event = standing_event(db, user, id)
-  event.withdrawal = Withdrawal { id: tx.new_id(), reason, stamp: stamp(tx) }
+  event.withdrawal = Withdrawal { id: tx.new_id(), reason, stamp: stamp(tx), replacement_id }
   db.events.put(id, event)
   event
 }

@@ -30,7 +30,8 @@ pub NestIndexes is store.Indexes<Text, Nest> {
 pub data Stamp { user_id: Text, at: Moment }
 
 // It has an id of its own, since it's news to any sponsor who was told of the event.
-pub data Withdrawal { id: Text, reason: Reason, stamp: Stamp }
+// `replacement_id` is the entry that corrected the event. An earlier release didn't save that.
+pub data Withdrawal { id: Text, reason: Reason, stamp: Stamp, replacement_id: Text? = none }
 
 // A typo that was put right. `was` is the note that it replaced.
 pub data Fix { was: Note, stamp: Stamp }

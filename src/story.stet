@@ -5,6 +5,7 @@ import ../share/news { News }
 import ../share/roles { Role }
 import ./access
 import ./book { letter_in }
+import ./corrections
 import ./invariants
 import ./state { State }
 import ./untold
@@ -16,7 +17,7 @@ pub spec fn owed_about(db: State, sponsor_id: Text, event_id: Text) -> News? {
   withdrawal = try db.events.row(event_id)?.withdrawal
   if not is_misinformed(db, sponsor_id, event_id) { return none }
   report = Report { ..item.report, note: try note_as_told(db, sponsor_id, event_id) }
-  News { ..item, id: withdrawal.id, report, correction: withdrawal.reason }
+  News { ..item, id: withdrawal.id, report, correction: corrections.latest(db, withdrawal).reason }
 }
 
 // A note that has been fixed may have had other words in the letter that told them of it.
@@ -146,7 +147,7 @@ fn latest_on(db: State, user: User, sponsor_id: Text, id: Text) -> News {
   item = news_of(db, id)
   withdrawal = db.events.get(id)?.withdrawal else return item
   report = Report { ..item.report, note: note_told(db, user, sponsor_id, id) }
-  News { ..item, id: withdrawal.id, report, correction: withdrawal.reason }
+  News { ..item, id: withdrawal.id, report, correction: corrections.latest(db, withdrawal).reason }
 }
 
 // A letter can be long, so it's only read for a note that has been fixed.
