@@ -82,3 +82,40 @@ test "a correction gives the latest reason, whatever kinds of entry came between
     ]
   })
 }
+
+const taken_back = "We told you that on December 20, 2026, nest A1 was lost. I'm sorry, but that wasn't right: My mistake."
+const still_lost = "Our log now says that on December 19, 2026, nest A1 was lost."
+
+test "a correction that goes out after its replacement says that the nest is still lost" {
+  play(() => {
+    slip = told_of(found(:nest_lost, "2026-12-20"))
+    Slip { sam, ada, wrong, .. } = slip
+    right = slip.correct(wrong, found(:nest_lost, "2026-12-19"), "My mistake.")
+    expect slip.draft() == [taken_back, "On December 19, 2026, nest A1 was lost."]
+
+    tell(sam, ada, [right])
+    ask(sam, ada)
+    expect slip.draft() == ["{taken_back} {still_lost}"]
+    expect slip.letter_in(mail_everyone(sam)) == ["{taken_back} {still_lost}"]
+    expect sam.open_tab("/sponsors/{ada}").has_text(css(".story"), still_lost)
+  })
+}
+
+test "a correction names a loss that isn't their news, and that marks nothing as told" {
+  play(() => {
+    slip = told_of(found(:nest_lost, "2025-11-03"))
+    Slip { fay, sam, ada, wrong } = slip
+
+    // This is 91 days before her start.
+    right = slip.correct(wrong, found(:eggs_lost, "2025-11-02", 2, "A storm."), "Just the eggs")
+    ask(sam, ada)
+    id = mail_everyone(sam)
+    expect slip.letter_in(id) == [
+      "We told you that on November 3, 2025, nest A1 was lost. I'm sorry, but that wasn't right: Just the eggs. Our log now says that on November 2, 2025, two eggs were lost at nest A1.",
+    ]
+
+    sam.send(Server.sending.mark_sent(id, [ada], :phone, ""))
+    fay.send(Server.fieldwork.withdraw(right, "Wrong nest."))
+    expect to_hear(sam, ada).is_empty()
+  })
+}
