@@ -3,6 +3,8 @@ import calls { Edit, Seen }
 import time
 import server/scenarios { TestClient, wait }
 import ../../share/events { Kind, Report }
+import ../../share/news { News }
+import ../../share/wording
 import ../account { signed_in }
 import ../amendments
 import ../book { Contact, Term }
@@ -232,6 +234,26 @@ test "they match along a chain of corrections of any kinds, whatever is done bet
   for (kind, age, work) in links { run.append([:correct(0, kind, age), work]) }
   if ends_withdrawn { run.push(:withdraw(0)) }
   play_both(run)
+}
+
+test "they match however a corrected loss's replacement leaves the story, or comes back" {
+  set_time_limit(5m)
+  next: List<Work> = [
+    :tell_one(:ada, 0),
+    :undo(:ada, 0),
+    :prepare(:just(:ada)),
+    :fix(0),
+    :correct(0, :adult_lost, :long_ago),
+    :amend(:ada, :a1, :remove(true)),
+  ]
+
+  play_both([
+    :enter(:a1, :nest_lost, :today),
+    :tell_all(:ada),
+    :correct(0, :eggs_lost, each(Age.today, Age.long_ago)),
+    next[each(0..next.size)],
+    next[each(0..next.size)],
+  ])
 }
 
 // Ada and Bo both begin with nest a1.
@@ -489,6 +511,10 @@ fn World.compare_story(self, sponsor: Sponsor) {
     } else {
       item?.id == entry.id
     }
+
+    // No letter takes a loss back and stops there, while the log has another in its place.
+    ending = paragraph_on(item else panic("it's missing")).cut_text("Our log now says that on ").1
+    expect ending.map(it => "On {it}") == sponsor.ending_for(entry, @log).map(sentence_on)
   }
 
   expect shown.withdrawn.map(it => it.id).sorted() == sponsor.withdrawn(@log).map(it => it.id)
@@ -573,4 +599,12 @@ fn report_of(entry: Entry) -> Report {
 
 fn report_for(sponsor: Sponsor, entry: Entry, notes: Notes) -> Report {
   Report { ..report_of(entry), note: sponsor.note_on(entry, notes) }
+}
+
+fn paragraph_on(item: News) -> Text { wording.draft("Ada", [item], "Sam").lines()[4] }
+
+// How a letter would tell of this entry, if it had no note.
+fn sentence_on(entry: Entry) -> Text {
+  report = Report { kind: entry.kind, date: date_of(entry.day) }
+  paragraph_on(News { id: entry.id, nest_code: entry.nest.name, report })
 }

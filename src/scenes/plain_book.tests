@@ -156,6 +156,12 @@ pub fn Sponsor.note_on(self, entry: Entry, now: Notes) -> Text {
   if heard is some(letter) { letter.notes.on(entry) } else { now.on(entry) }
 }
 
+// The loss that stands at the end of this entry's chain, if their story won't tell them of it.
+pub fn Sponsor.ending_for(self, entry: Entry, log: [Entry]) -> Entry? {
+  last = try entry.chain(log).last()
+  if last.is_loss() and not @story(log).has(last) { last } else { none }
+}
+
 // What someone may have written about just before it was withdrawn.
 pub fn Sponsor.withdrawn(self, log: [Entry]) -> List<Entry> {
   log.filter(it => it.is_withdrawn and @is_new(it))
