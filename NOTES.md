@@ -52,6 +52,7 @@ Each says what the app does today.
 - Below those with a loss, the list has those who are owed a correction, and then the rest. Each group starts with the oldest news of its kind. A correction doesn't hold a renewal.
 - A draft letter has its corrections first, each with the wrong entry's note as that sponsor was told it, and then the news in order.
 - If a replacement is itself corrected or withdrawn, a correction that's still untold gives only the latest reason, however long the chain and whatever its kinds. A chain is only followed as far as a correction that an earlier release saved.
+- If a loss stands at the end of that chain, and isn't in that sponsor's untold story, the correction ends as in "Our log now says that on December 19, 2026, nest A1 was lost." That's so whether the loss was told, was waived or was never their news. The sentence leaves out the loss's note, and marks nothing as told. A reason that ends in a letter or a digit gets a period before it.
 - Undoing a letter makes each loss in it untold again, unless that's withdrawn, whatever has happened to the sponsorship. Its other news only comes back if a sponsorship covers it. The letter stays in their history, struck out. One that an earlier release undid only brings back what a sponsorship covers.
 - If a loss from an undone letter is corrected, before or after the undo, a replacement that's also a loss is owed in its place, and so on if that's corrected. A correction that an earlier release saved isn't followed.
 - That replacement is owed even if the loss had been told again, along with the correction, and even if no sponsorship covers it.

@@ -8,7 +8,7 @@ A sponsorship book for a penguin colony. It works out what each sponsor hasn't b
 
 Field staff and admins can **fix a typo** in an entry's note. Whoever has yet to hear of the entry gets the new words, and whoever has been told is owed nothing more. **The app can't tell a typo from a change of meaning,** so if the note was untrue, use "Correct it", or those who were told will never hear so. A letter that's already waiting in a mailing keeps the old words.
 
-Whoever was told of an entry that's then corrected or withdrawn is owed a **correction**. If its replacement is corrected or withdrawn in turn, the correction gives only the latest reason, so write each reason to be read alone. **A correction that's been told isn't owed again,** even if the log later takes its reason back. A sponsor then only hears of that if they were told of the replacement too.
+Whoever was told of an entry that's then corrected or withdrawn is owed a **correction**. If its replacement is corrected or withdrawn in turn, the correction gives only the latest reason, so write each reason to be read alone. If a loss stands in the wrong entry's place, and the rest of their story leaves it out, the correction ends by naming it. **A correction that's been told isn't owed again,** even if the log later takes its reason back. A sponsor then only hears of that if they were told of the replacement too.
 
 To write to many sponsors at once, supporter staff and admins prepare a **mailing**, from To tell or from a nest's page. It keeps one letter for each sponsor, with their whole story as it was then. They read the letters, download them as CSV for a mail merge, and mark them as sent once they've gone out, or drop them. A waiting letter is flagged if the story has since gained or lost any news. In the CSV, text that a spreadsheet would run, or change as a number, has a ' before it, which Excel shows. Excel can't hold a letter of over 32,767 characters in one cell.
 
@@ -37,6 +37,7 @@ These are proved of the server, for calls that don't panic, and take Stet's stor
 - An event is a sponsor's news if one of their sponsorships covers it. So is a loss that an undone letter brought back, and a loss that corrects that one. Their news is untold until it's told or withdrawn.
 - A story has every untold event, and a correction for each withdrawn entry that they were told of, until they've been told that too. It has nothing else, and nothing that's already told. Each item has its event's own nest, date and words.
 - A correction has the note as it was recorded in that sponsor's history, even if it has since been fixed. It gives the reason of the last withdrawal in its chain of replacements, which is followed as far as a correction that an earlier release saved. Nothing can show that the reason is true.
+- A correction carries the kind, date and count of the entry at the end of that chain, just if that's a loss that stands and isn't in their story.
 - No item is in a story twice, provided that each withdrawal has an id of its own, which is checked on every save.
 - A story is in order of date. The order within a day is only tested.
 - The server's list has every sponsor, and those with an untold loss come before the rest. Only tests check the rest of its order, the news beside each name, that it has nobody twice, and that supporter staff always get it.

@@ -1,8 +1,19 @@
 // What there is to tell a sponsor, and the ways of telling them.
-import ./events { Report }
+import time
+import ./events { Count, Kind, Report }
 
 // With a `correction`, the news is that `report` was wrong, for that reason.
-pub data News { key id: Text, nest_code: Text, report: Report, correction: Text? = none }
+pub data News {
+  key id: Text,
+  nest_code: Text,
+  report: Report,
+  correction: Text? = none,
+  ending: Ending? = none,
+}
+
+// The loss that the log has in a wrong entry's place. A correction names it, without its note, if
+// the rest of the story won't.
+pub data Ending { kind: Kind, date: time.Date, count: Count }
 
 pub fn News.is_loss(self) -> Bool { @report.kind.is_loss and @correction is none }
 

@@ -1,9 +1,10 @@
 // Turns news into a first draft, which staff put in their own words outside the app, or send in a
 // mailing.
 import time
+import unicode
 import zone
 import ./events { Report }
-import ./news { News }
+import ./news { Ending, News }
 
 // This never mentions renewing, since it may be carrying bad news.
 pub fn draft(sponsor_name: Str, story: [News], writer_name: Str) -> Text {
@@ -22,10 +23,23 @@ fn paragraph(item: News) -> Text {
   (date, what) = (long_date(item.report.date), clause(item.report, "nest {item.nest_code}"))
   if item.correction is some(reason) {
     added = if item.report.note.is_blank() { "" } else { " We added, “{item.report.note.trim()}”" }
-    return "We told you that on {date}, {what}.{added} I'm sorry, but that wasn't right: {reason}"
+    apology = "We told you that on {date}, {what}.{added} I'm sorry, but that wasn't right:"
+    loss = item.ending else return "{apology} {reason}"
+    return "{apology} {as_sentence(reason)} {ending(loss, item.nest_code)}"
   }
 
   "On {date}, {what}. {item.report.note}".trim()
+}
+
+pub fn ending(loss: Ending, nest_code: Str) -> Text {
+  what = clause(Report { kind: loss.kind, date: loss.date, count: loss.count }, "nest {nest_code}")
+  "Our log now says that on {long_date(loss.date)}, {what}."
+}
+
+// A reason such as "Wrong day" would run into the sentence that follows it.
+fn as_sentence(reason: Str) -> Text {
+  words = unicode.trim(reason)
+  if words.chars.last() is some(c) and unicode.is_word_char(c) { "{words}." } else { words }
 }
 
 fn clause(report: Report, nest: Str) -> Text {

@@ -37,3 +37,15 @@ test "a draft takes back all that was wrong, and then tells the rest in order" (
   expect as_read
     == story.filter(it => it.correction is not none) + story.filter(it => it.correction is none)
 }
+
+test "a reason is closed off before a correction's ending, and is otherwise left as it was typed" {
+  date = time.date(Moment.epoch())
+  item = News { id: "1", nest_code: "A1", report: Report { kind: :nest_lost, date } }
+  expect paragraph(News { ..item, correction: "Wrong day" }).ends_with("right: Wrong day")
+  loss = Ending { kind: :chicks_lost, date, count: 2 }
+  for (typed, shown) in [("Not A2 ", "Not A2."), ("Sorry!", "Sorry!"), ("“No.”", "“No.”")] {
+    expect paragraph(News { ..item, correction: typed, ending: loss }).ends_with(
+      "right: {shown} Our log now says that on January 1, 1970, two chicks were lost at nest A1."
+    )
+  }
+}

@@ -1,4 +1,6 @@
 // What a correction says, given all that has become of the entry that was wrong.
+import ../share/events { Report }
+import ../share/news { Ending }
 import ./log { Withdrawal }
 import ./state { State }
 
@@ -26,4 +28,19 @@ pub fn chain(db: State, first: Withdrawal) -> List<Withdrawal> {
 
 pub fn latest(db: State, first: Withdrawal) -> Withdrawal {
   chain(db, first).last() else panic("a chain has its first")
+}
+
+// The entry that replaced the withdrawn one, if that's a loss.
+pub fn loss_in_place(db: State, withdrawal: Withdrawal) -> Ending? {
+  // Both the code and its claims go by this, so nothing else would notice a slip in it.
+  claim if withdrawal.replacement_id is some(id)
+      and db.events.row(id)?.report is some(loss)
+      and loss.kind.is_loss {
+    result == Ending { kind: loss.kind, date: loss.date, count: loss.count }
+  } else {
+    result is none
+  }
+
+  Report { kind, date, count, .. } = try db.events.get(try withdrawal.replacement_id)?.report
+  if kind.is_loss { Ending { kind, date, count } } else { none }
 }

@@ -17,7 +17,10 @@ pub spec fn owed_about(db: State, sponsor_id: Text, event_id: Text) -> News? {
   withdrawal = try db.events.row(event_id)?.withdrawal
   if not is_misinformed(db, sponsor_id, event_id) { return none }
   report = Report { ..item.report, note: try note_as_told(db, sponsor_id, event_id) }
-  News { ..item, id: withdrawal.id, report, correction: corrections.latest(db, withdrawal).reason }
+  last = corrections.latest(db, withdrawal)
+  is_in_story = last.replacement_id is some(id) and untold.is_untold(db, sponsor_id, id)
+  ending = if is_in_story { none } else { corrections.loss_in_place(db, last) }
+  News { ..item, id: withdrawal.id, report, correction: last.reason, ending }
 }
 
 // A note that has been fixed may have had other words in the letter that told them of it.
@@ -147,7 +150,10 @@ fn latest_on(db: State, user: User, sponsor_id: Text, id: Text) -> News {
   item = news_of(db, id)
   withdrawal = db.events.get(id)?.withdrawal else return item
   report = Report { ..item.report, note: note_told(db, user, sponsor_id, id) }
-  News { ..item, id: withdrawal.id, report, correction: corrections.latest(db, withdrawal).reason }
+  last = corrections.latest(db, withdrawal)
+  is_in_story = last.replacement_id is some(it) and untold.includes(db, sponsor_id, it)
+  ending = if is_in_story { none } else { corrections.loss_in_place(db, last) }
+  News { ..item, id: withdrawal.id, report, correction: last.reason, ending }
 }
 
 // A letter can be long, so it's only read for a note that has been fixed.

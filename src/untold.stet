@@ -102,6 +102,16 @@ pub spec fn is_untold(db: State, sponsor_id: Text, event_id: Text) -> Bool {
     and db.told.row((sponsor_id, event_id)) is none
 }
 
+// Whether one event is untold, without listing the rest.
+pub fn includes(db: State, sponsor_id: Text, event_id: Text) -> Bool {
+  claim result == is_untold(db, sponsor_id, event_id)
+
+  event = db.events.get(event_id) else return false
+  if event.withdrawal is not none or db.told.has((sponsor_id, event_id)) { return false }
+  (db.sponsorships.get((sponsor_id, event.nest_id)) is some(it) and covers(it, event))
+    or (event.loss_id(event_id) is some(loss_id) and db.bounced.has((sponsor_id, loss_id)))
+}
+
 // The ids of all a sponsor's untold events.
 pub fn event_ids(db: State, sponsor_id: Text) -> List<Text> {
   claim every id: Text { result.has(id) == is_untold(db, sponsor_id, id) }

@@ -119,6 +119,9 @@ view NewsRow(
         if item.correction is some(reason) {
           <span class="warning">"They were told this, but it was wrong: {reason}"</span>
         }
+        if item.ending is some(loss) {
+          <span class="warning">{wording.ending(loss, item.nest_code)}</span>
+        }
         if is_waivable {
           <span class="warning">
             "Still owed, since its letter was undone. If the nest was never theirs, an admin can waive it."
