@@ -25,7 +25,7 @@ Each says what the app does today.
 - A sponsor's story is in the order that things happened.
 - Everyone who has a loss to hear about is listed above everyone who hasn't.
 - A fix changes only an entry's note, and never its kind, date, count or nest. It never changes which news anyone is owed, so it neither starts nor lifts a hold.
-- "Told" always means the words that were shown, even if the note has since been fixed.
+- "Told" always means the words that were shown, even if the note has since been fixed, or a correction's reason or ending has changed.
 - An event is never deleted or otherwise rewritten, and a fix keeps the words that it replaces. A wrong one is withdrawn, and whoever was told of it is owed a correction, even if their sponsorship has since been ended, redated or removed.
 - Changing a sponsorship's dates or ending it never hides an untold loss. Only an admin can remove one that has an untold loss, as when the wrong nest was entered. That clears all their untold losses at that nest, including any from an undone letter.
 - No event is dated in the future, and no two nests have the same code.
@@ -53,6 +53,7 @@ Each says what the app does today.
 - A draft letter has its corrections first, each with the wrong entry's note as that sponsor was told it, and then the news in order.
 - If a replacement is itself corrected or withdrawn, a correction that's still untold gives only the latest reason, however long the chain and whatever its kinds. A chain is only followed as far as a correction that an earlier release saved.
 - If a loss stands at the end of that chain, and isn't in that sponsor's untold story, the correction ends as in "Our log now says that on December 19, 2026, nest A1 was lost." That's so whether the loss was told, was waived or was never their news. The sentence leaves out the loss's note, and marks nothing as told. A reason that ends in a letter or a digit gets a period before it.
+- If a correction's reason or ending changes while a story is open, the story shows the new words. It isn't marked as new, and a tick on it stays. It's recorded as told in the words that it had when it was ticked.
 - Undoing a letter makes each loss in it untold again, unless that's withdrawn, whatever has happened to the sponsorship. Its other news only comes back if a sponsorship covers it. The letter stays in their history, struck out. One that an earlier release undid only brings back what a sponsorship covers.
 - If a loss from an undone letter is corrected, before or after the undo, a replacement that's also a loss is owed in its place, and so on if that's corrected. A correction that an earlier release saved isn't followed.
 - That replacement is owed even if the loss had been told again, along with the correction, and even if no sponsorship covers it.

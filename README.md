@@ -45,7 +45,7 @@ These are proved of the server, for calls that don't panic, and take Stet's stor
 **Letters**
 - Every mutation keeps it true that something counts as told just if a letter in that sponsor's history covered it and wasn't undone. Nothing can show that the letter was really sent.
 - Marking a sponsor as told marks all that the page sent, nothing else, and for nobody else. The letter that's recorded holds only their own news, including any that was withdrawn before it was ticked.
-- That letter has each note as it reads now, or as it read when it was ticked. That a tick from before a fix gets the earlier words is only tested.
+- That letter has each note as it reads now, or as it read when it was ticked. A correction's reason and ending are as they read now, or from an earlier point in its chain. That a tick from before a change gets the words that were shown is only tested.
 - Supporter staff can always mark untold events as told. That they can tick a correction or a withdrawn entry is only tested.
 - They can undo any letter, once. That takes back just what it covered, and the letter is kept.
 - A loss that stops counting as told is untold again, unless it's withdrawn or the sponsor is erased.

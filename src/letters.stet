@@ -8,6 +8,7 @@ import ../share/roles { Role }
 import ./access
 import ./account
 import ./book { Letter, letter_in, office, Record, record_in, tells }
+import ./corrections { Version }
 import ./history
 import ./state { State }
 import ./story
@@ -15,13 +16,14 @@ import ./untold
 
 // `corrected` has the ids of the withdrawn entries whose corrections they've already had, and
 // `waivable` those of the untold losses that none of their sponsorships covers. `fixes` says
-// how often each entry's note has been fixed, if it has.
+// how often each entry's note has been fixed, if it has, and `versions` how each correction reads.
 pub data Story {
   untold: List<News>,
   withdrawn: List<News>,
   corrected: List<Text>,
   waivable: List<Text>,
   fixes: Map<Text, Int>,
+  versions: Map<Text, Version>,
 }
 
 export query story_for(user: User, db: State, sponsor_id: Text) -> Story {
@@ -38,12 +40,15 @@ export query story_for(user: User, db: State, sponsor_id: Text) -> Story {
     if not event.fixes.is_empty() { fixes[item.id] = event.fixes.size }
   }
 
-  Story { untold: news, withdrawn, corrected, waivable, fixes }
+  owed = news.filter(item => item.correction is not none)
+  versions = Map.of(owed, item => (item.id, corrections.version_of(db, item)))
+  Story { untold: news, withdrawn, corrected, waivable, fixes, versions }
 }
 
 // The page names each thing that was ticked. There's no "all" and no "up to this date", since
 // either would take in an entry that the writer never saw. `fixes_seen` says how often each note
-// had been fixed when it was ticked, and one that it leaves out is taken as it reads now.
+// had been fixed when it was ticked, and `versions_seen` how each correction read. One that they
+// leave out is taken as it reads now.
 export mutation mark_told(
   user: User,
   edit db: State,
@@ -53,6 +58,7 @@ export mutation mark_told(
   channel: Channel,
   note: Note,
   fixes_seen: Map<Text, Int> = Map(),
+  versions_seen: Map<Text, Version> = Map(),
 ) {
   claim every key: (Text, Text) {
     if db.told.row(key) != (old db).told.row(key) { key.0 == sponsor_id and ticked.has(key.1) }
@@ -79,20 +85,29 @@ export mutation mark_told(
   claim if succeeds {
     db.told.row((sponsor_id, ticked[0])) is some(new_id)
       and letter_in(db.history.row((sponsor_id, new_id))) is some(letter)
-      and (every item in letter.covered { is_as_ticked(old db, sponsor_id, item, fixes_seen) })
+      and (every item in letter.covered {
+        is_as_ticked(old db, sponsor_id, item, fixes_seen, versions_seen)
+      })
   }
 
   // Untold events are never refused, so a hold can always be lifted.
   claim if is_fair_letter(old db, user, sponsor_id, ticked) { succeeds }
 
-  covered = news_to_cover(db, user, sponsor_id, ticked, fixes_seen)
+  covered = news_to_cover(db, user, sponsor_id, ticked, fixes_seen, versions_seen)
   letter_id = history.add(edit db, edit tx, sponsor_id, :letter(Letter { channel, covered }), note)
   for id in ticked { db.told.put((sponsor_id, id), letter_id) }
 }
 
-spec fn is_as_ticked(db: State, sponsor_id: Text, item: News, fixes_seen: Map<Text, Int>) -> Bool {
+spec fn is_as_ticked(
+  db: State,
+  sponsor_id: Text,
+  item: News,
+  fixes_seen: Map<Text, Int>,
+  versions_seen: Map<Text, Version>,
+) -> Bool {
   any now: News {
-    story.can_be_ticked(db, sponsor_id, now) and item == as_seen(db, now, fixes_seen)
+    story.can_be_ticked(db, sponsor_id, now)
+      and item == corrections.as_seen(db, as_seen(db, now, fixes_seen), versions_seen)
   }
 }
 
@@ -125,6 +140,7 @@ fn news_to_cover(
   sponsor_id: Text,
   ticked: [Text],
   fixes_seen: Map<Text, Int>,
+  versions_seen: Map<Text, Version>,
 ) -> List<News> {
   claim if succeeds {
     (every item in result { ticked.has(item.id) })
@@ -134,7 +150,9 @@ fn news_to_cover(
   }
 
   claim if succeeds {
-    every item in result { is_as_ticked(db, sponsor_id, item, fixes_seen) }
+    every item in result {
+      is_as_ticked(db, sponsor_id, item, fixes_seen, versions_seen)
+    }
   }
 
   claim if is_fair_letter(db, user, sponsor_id, ticked) { succeeds }
@@ -155,7 +173,7 @@ fn news_to_cover(
     fail calls.invalid("Some of that isn't news for {name}.")
   }
 
-  covered.map(item => as_seen(db, item, fixes_seen))
+  covered.map(item => corrections.as_seen(db, as_seen(db, item, fixes_seen), versions_seen))
 }
 
 // For a letter that bounced, or a tick that was a slip. Its news becomes untold again, and it stays

@@ -1,8 +1,10 @@
 // What a correction says once the entry that replaced the wrong one has changed, or been told.
 import test_tabs { css }
-import server/scenarios { TestClient, kill, start }
+import server/scenarios { TestClient, becomes_true, kill, start }
 import ../../share/events { Report }
+import ../../share/wording
 import ../fieldwork { found, new_nest }
+import ../history
 import ../letters { tell, to_hear }
 import ../mailings { mail_everyone }
 import ../main { play }
@@ -117,5 +119,57 @@ test "a correction names a loss that isn't their news, and that marks nothing as
     sam.send(Server.sending.mark_sent(id, [ada], :phone, ""))
     fay.send(Server.fieldwork.withdraw(right, "Wrong nest."))
     expect to_hear(sam, ada).is_empty()
+  })
+}
+
+// The newest letter in her history, as a draft would word it.
+fn Slip.last_told(self) -> List<Text> {
+  newest = copy @sam.send(Server.history.of_sponsor(@ada))[0]
+  :letter(letter) = newest.act else panic("that isn't a letter")
+  news_in(wording.draft("Ada", letter.covered, "Sam"))
+}
+
+test "a correction is recorded as it read when it was ticked, and isn't owed again" {
+  play(() => {
+    slip = told_of(found(:nest_lost, "2026-12-20"))
+    Slip { fay, sam, ada, wrong } = slip
+    second = slip.correct(wrong, found(:field_note, "2026-12-20", note: "Flooded"), "Not sure.")
+
+    // This one isn't her news, so the correction ends with it.
+    third = slip.correct(second, found(:nest_lost, "2025-01-19"), "My mistake.")
+    shown = "{taken_back} Our log now says that on January 19, 2025, nest A1 was lost."
+    tab = sam.open_tab("/sponsors/{ada}")
+    tab.click("Told: Correction to “Nest lost” at A1")
+    if each(true, false) {
+      fay.send(Server.fieldwork.withdraw(third, "Wrong nest."))
+    } else {
+      _ = slip.correct(third, found(:adult_lost, "2025-01-18"), "Wrong nest.")
+    }
+
+    expect becomes_true(15s, () => tab.has_text(css(".story"), "it was wrong: Wrong nest."))
+    tab.click("Mark 1 of 1 as told")
+    expect slip.last_told() == [shown]
+    expect to_hear(sam, ada).is_empty()
+  })
+}
+
+test "a correction that gains its ending is recorded with it only if it's ticked since" {
+  play(() => {
+    slip = told_of(found(:nest_lost, "2026-12-20"))
+    Slip { sam, ada, wrong, .. } = slip
+    right = slip.correct(wrong, found(:nest_lost, "2026-12-19"), "My mistake.")
+    (tab, box) = (sam.open_tab("/sponsors/{ada}"), "Told: Correction to “Nest lost” at A1")
+    tab.click(box)
+    tell(invited("sue", :supporter), ada, [right])
+    expect becomes_true(15s, () => tab.has_text(css(".story"), still_lost))
+
+    is_ticked_again = each(false, true)
+    if is_ticked_again {
+      for _ in 0..2 { tab.click(box) }
+    }
+
+    tab.click("Mark 1 of 1 as told")
+    expect slip.last_told()
+      == [if is_ticked_again { "{taken_back} {still_lost}" } else { taken_back }]
   })
 }
