@@ -3,7 +3,7 @@
 ## Open questions
 Each says what the app does today.
 
-1. **Should a waiting letter be flagged when a note in it is fixed?** It isn't, since the story has neither gained nor lost any news. So it goes out with the typo, unless staff drop it and prepare another. The alternative is to flag it as out of date, but never as missing a loss.
+1. **Should a draft that has only the correction ticked name the loss that replaced it?** It doesn't while that loss is in their untold story, so the letter takes the first loss back and says no more. The replacement stays at the top of the list, and holds their renewal, until it's told. The alternative is to add "Our log now says…" whenever the draft leaves the replacement out.
 
 ## Rules that always hold
 | | Field staff | Supporter staff | Admins |
@@ -76,7 +76,7 @@ Each says what the app does today.
 - A mailing is for everyone with something to hear, those with a loss, or those whose story has something from one nest, even if they no longer sponsor it. Staff can leave people out. Its name has up to 100 characters, and needn't be unique.
 - Each letter is the draft of that sponsor's whole story when the mailing is prepared, signed by whoever prepared it. Anyone who has a letter waiting by then, or nothing to hear, is left out. An empty mailing is refused.
 - A mailing's page and its download have the letters that hold a loss first, and each group is in order of name. Both use the sponsor's current name and details, though the letter keeps its greeting.
-- A waiting letter is out of date if the sponsor's story has gained or lost any news, and is flagged more strongly if it's missing a loss. Renaming a sponsor or a nest doesn't flag it, and nor does fixing a note. A flagged letter can still be downloaded and marked as sent.
+- A waiting letter is out of date if the sponsor's story has gained or lost any news, or while a note in it, or a correction's reason or ending, differs from that story. It's flagged more strongly if it's missing a loss, which different words alone never cause. Renaming a sponsor or a nest doesn't flag it. A flagged letter can still be downloaded and marked as sent.
 - The download has only the waiting letters. Text that a spreadsheet would run, or change as a number, has a ' put before it.
 - Marking as sent by email needs an email, and by post anything in "Address or phone". If a ticked letter lacks that, or is no longer waiting, nothing is saved, and the refusal names those sponsors: the first 20, and how many more.
 - Each button that ticks a group of letters replaces the ticks, on every page of the list. A tick stays if a colleague sends or drops that letter, so that the save is refused.

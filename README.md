@@ -6,11 +6,11 @@ A sponsorship book for a penguin colony. It works out what each sponsor hasn't b
 - **Supporter staff** work down a list that has losses at the top. Each sponsor's page has their untold story and a draft letter. They write outside the app, tick what they covered, and follow renewals on a board. A nest's page shows them its sponsors, and what each has yet to hear from it.
 - **Admins** do both, and invite and rename the team. Any admin can demote or disable another. They can also waive a loss that came back with an undone letter, or the loss that corrects it, if no sponsorship covers it.
 
-Field staff and admins can **fix a typo** in an entry's note. Whoever has yet to hear of the entry gets the new words, and whoever has been told is owed nothing more. **The app can't tell a typo from a change of meaning,** so if the note was untrue, use "Correct it", or those who were told will never hear so. A letter that's already waiting in a mailing keeps the old words.
+Field staff and admins can **fix a typo** in an entry's note. Whoever has yet to hear of the entry gets the new words, and whoever has been told is owed nothing more. **The app can't tell a typo from a change of meaning,** so if the note was untrue, use "Correct it", or those who were told will never hear so. A letter that's already waiting in a mailing keeps the old words, and is flagged as out of date.
 
 Whoever was told of an entry that's then corrected or withdrawn is owed a **correction**. If its replacement is corrected or withdrawn in turn, the correction gives only the latest reason, so write each reason to be read alone. If a loss stands in the wrong entry's place, and the rest of their story leaves it out, the correction ends by naming it. **A correction that's been told isn't owed again,** even if the log later takes its reason back. A sponsor then only hears of that if they were told of the replacement too.
 
-To write to many sponsors at once, supporter staff and admins prepare a **mailing**, from To tell or from a nest's page. It keeps one letter for each sponsor, with their whole story as it was then. They read the letters, download them as CSV for a mail merge, and mark them as sent once they've gone out, or drop them. A waiting letter is flagged if the story has since gained or lost any news. In the CSV, text that a spreadsheet would run, or change as a number, has a ' before it, which Excel shows. Excel can't hold a letter of over 32,767 characters in one cell.
+To write to many sponsors at once, supporter staff and admins prepare a **mailing**, from To tell or from a nest's page. It keeps one letter for each sponsor, with their whole story as it was then. They read the letters, download them as CSV for a mail merge, and mark them as sent once they've gone out, or drop them. A waiting letter is flagged if the story has since gained or lost any news, or has other words for a note or a correction. In the CSV, text that a spreadsheet would run, or change as a number, has a ' before it, which Excel shows. Excel can't hold a letter of over 32,767 characters in one cell.
 
 A sponsor is refused as a duplicate if their name and email match another's, or if their name and postal address do and they don't have two different emails. Only an address's letters and digits are compared, and nothing more is guessed, so "St" and "Street" count as different.
 
@@ -57,7 +57,7 @@ These are proved of the server, for calls that don't panic, and take Stet's stor
 - Each letter that's prepared is waiting, is for a sponsor who was chosen, and holds their whole story at that time. That its words are the draft of that story, and that everyone chosen gets one or is counted as left out, is only tested.
 - No mutation changes a saved letter's words or news, makes it wait again, or removes it unless its sponsor is erased. None renames or deletes a mailing.
 - Marking letters as sent marks as told all that each ticked letter held, for its own sponsor, and nothing else for anyone. What was already told keeps its earlier letter. Marking or dropping changes just the ticked letters, and only if all were waiting. That fair ticks are accepted, and that an email or an address is needed, is only tested.
-- A waiting letter's flag says that it's missing a loss just if the sponsor has an untold loss that it doesn't hold. The weaker flag, "Out of date", is only tested.
+- A waiting letter's flag says that it's missing a loss just if the sponsor has an untold loss that it doesn't hold. It has no flag at all just if it holds the same news as their story, with the same notes, reasons and endings.
 
 **The hold**
 - No mutation opens a renewal request while that sponsor has an untold loss, even one in a waiting letter. The search for such a loss misses none, and finds none that isn't there. That a request is accepted otherwise is only tested. Someone who is in the book twice counts as two sponsors, so a loss on one page doesn't hold the other.

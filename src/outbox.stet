@@ -79,11 +79,24 @@ fn freshness_of(db: State, user: User, sponsor_id: Text, letter: Mailed) -> Fres
     })
   }
 
+  // Nor that it says what their story does, when it doesn't.
+  claim if succeeds and letter.delivery is :waiting {
+    current = story.for_sponsor(db, user, sponsor_id)
+    (result is :fresh) == (says_all(letter.news, current) and says_all(current, letter.news))
+  }
+
   if letter.delivery is not :waiting { return :fresh }
   now = story.for_sponsor(db, user, sponsor_id)
-  (held, owed) = (ids_of(letter.news), ids_of(now))
+  held = Set.of(letter.news.map(item => item.id))
   if now.any(item => item.is_loss() and not held.has(item.id)) { return :missing_loss }
-  if held == owed { :fresh } else { :out_of_date }
+  if words_in(letter.news) == words_in(now) { :fresh } else { :out_of_date }
 }
 
-fn ids_of(news: [News]) -> Set<Text> { Set.of(news.map(item => item.id)) }
+spec fn says_all(news: [News], wanted: [News]) -> Bool {
+  every item in wanted {
+    any said in news { News { ..said, nest_code: item.nest_code } == item }
+  }
+}
+
+// This leaves out the nests' codes, since renaming a nest doesn't flag a letter.
+fn words_in(news: [News]) -> Set<News> { Set.of(news.map(item => News { ..item, nest_code: "" })) }

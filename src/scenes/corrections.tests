@@ -173,3 +173,31 @@ test "a correction that gains its ending is recorded with it only if it's ticked
       == [if is_ticked_again { "{taken_back} {still_lost}" } else { taken_back }]
   })
 }
+
+test "a waiting letter is out of date once just its correction's reason differs" {
+  play(() => {
+    slip = told_of(found(:nest_lost, "2026-12-20"))
+
+    // None of these replacements is her news, so her story is always the one correction.
+    second = slip.correct(slip.wrong, found(:nest_lost, "2025-01-19"), "My mistake.")
+    id = mail_everyone(slip.sam)
+    slip.fay.send(Server.fieldwork.fix_note(second, 0, "Flooded"))
+    third = slip.correct(second, found(:nest_lost, "2025-01-19", note: "A storm"), "My mistake.")
+    expect flags(slip.sam, id) == [("Ada", :fresh)]
+    _ = slip.correct(third, found(:nest_lost, "2025-01-19", note: "A dog"), "Wrong year.")
+    expect flags(slip.sam, id) == [("Ada", :out_of_date)]
+  })
+}
+
+test "a waiting letter is out of date while just its correction's ending differs" {
+  play(() => {
+    slip = told_of(found(:nest_lost, "2026-12-20"))
+    second = slip.correct(slip.wrong, found(:nest_lost, "2025-01-19"), "My mistake.")
+    id = mail_everyone(slip.sam)
+    prepared = slip.letter_in(id)
+    third = slip.correct(second, found(:nest_lost, "2025-01-18"), "My mistake.")
+    expect flags(slip.sam, id) == [("Ada", :out_of_date)] and slip.letter_in(id) == prepared
+    _ = slip.correct(third, found(:nest_lost, "2025-01-19"), "My mistake.")
+    expect flags(slip.sam, id) == [("Ada", :fresh)]
+  })
+}

@@ -399,7 +399,8 @@ fn World.prepare(edit self, ticks: Ticks) {
   @mailing_ids.push(mailing_id)
   for edit sponsor in @sponsors {
     if written_to.has(sponsor.id) {
-      sponsor.envelopes.push(Envelope { mailing_id, holds: sponsor.story(@log), notes: @notes })
+      (holds, words) = (sponsor.story(@log), sponsor.words(@log, @notes))
+      sponsor.envelopes.push(Envelope { mailing_id, holds, notes: @notes, words })
     }
   }
 }
@@ -554,7 +555,8 @@ fn World.compare_mailings(self) {
   for id in @mailing_ids {
     expected = @sponsors.flat_map(sponsor => {
       sponsor.envelopes.filter(it => it.mailing_id == id).map(it => {
-        (sponsor.id, it.holds.any(entry => entry.is_loss()), it.delivery, sponsor.flag_on(it, @log))
+        flag = sponsor.flag_on(it, @log, @notes)
+        (sponsor.id, it.holds.any(entry => entry.is_loss()), it.delivery, flag)
       })
     })
 

@@ -92,8 +92,12 @@ pub data Envelope {
   mailing_id: Text,
   holds: List<Entry>,
   notes: Notes,
+  words: List<Words>,
   delivery: Delivery = :waiting,
 }
+
+// What can change about one thing in a story. `ending` is a loss's kind and day.
+pub data Words { note: Text, reason: Text?, ending: (Kind, Int)? }
 
 pub data Sponsor {
   id: Text,
@@ -162,6 +166,14 @@ pub fn Sponsor.ending_for(self, entry: Entry, log: [Entry]) -> Entry? {
   if last.is_loss() and not @story(log).has(last) { last } else { none }
 }
 
+pub fn Sponsor.words(self, log: [Entry], now: Notes) -> List<Words> {
+  @story(log).map(entry => Words {
+    note: @note_on(entry, now),
+    reason: entry.latest_reason(log),
+    ending: @ending_for(entry, log).map(it => (it.kind, it.day)),
+  })
+}
+
 // What someone may have written about just before it was withdrawn.
 pub fn Sponsor.withdrawn(self, log: [Entry]) -> List<Entry> {
   log.filter(it => it.is_withdrawn and @is_new(it))
@@ -210,7 +222,8 @@ pub fn Sponsor.letter_from(self, envelope: Envelope) -> Letter? {
   }
 }
 
-pub fn Sponsor.flag_on(self, envelope: Envelope, log: [Entry]) -> Freshness {
-  if envelope.delivery is not :waiting or @story(log) == envelope.holds { return :fresh }
+pub fn Sponsor.flag_on(self, envelope: Envelope, log: [Entry], now: Notes) -> Freshness {
+  if envelope.delivery is not :waiting { return :fresh }
+  if @story(log) == envelope.holds and @words(log, now) == envelope.words { return :fresh }
   if @losses(log).all(it => envelope.holds.has(it)) { :out_of_date } else { :missing_loss }
 }

@@ -1,5 +1,6 @@
 // Fixing a typo in a note, and what that means for sponsors.
 import tasks
+import test_tabs { css }
 import server/scenarios { TestClient, kill, start }
 import ../account { signed_in }
 import ../book { Contact }
@@ -9,7 +10,7 @@ import ../letters { tell, to_hear }
 import ../mailings { mail_everyone }
 import ../main { play }
 import ../nests { LogEntry }
-import ../outbox
+import ../outbox { rows_of }
 import ../people { invited }
 import ../renewals { ask }
 import ../sending
@@ -88,14 +89,23 @@ test "a note can be fixed twice, and a later mailing has its last words" {
   })
 }
 
-test "a letter that's waiting keeps its words through a fix, and still tells the loss" {
+test "a waiting letter keeps its words, is out of date while a fix differs, and tells the loss"
+    with test_tabs {
   play(() => {
     book = book_with_typos()
     Typos { fay, sam, loss, bo, .. } = book
     id = mail_everyone(sam)
-    book.fix(fay, loss, "A skua took it")
-    expect sam.send(Server.outbox.one(id)).letters.map(it => it.freshness) == [:fresh]
-    expect sam.send(Server.mailings.words_of(id, bo)).contains("A skau took it")
+    for (note, is_flagged) in [
+      ("A skua took it", true), ("A skau took it", false), ("A skua took it", true),
+    ] {
+      book.fix(fay, loss, note)
+      expect sam.send(Server.mailings.words_of(id, bo)).contains("A skau took it")
+      expect sam.open_tab("/mailings/{id}").texts(css("tbody .badge")).join(", ")
+        == if is_flagged { "Waiting, Out of date" } else { "Waiting" }
+      expect rows_of(sam.send(Server.outbox.download(id)))[1][4]
+        == if is_flagged { "yes" } else { "no" }
+    }
+
     sam.send(Server.sending.mark_sent(id, [bo], :in_person, ""))
     expect to_hear(sam, bo).is_empty()
     ask(sam, bo)
