@@ -85,6 +85,32 @@ test "a postal sponsor isn't entered twice, by adding or by an edit" {
   })
 }
 
+test "a name's apostrophes and spaces don't make a second sponsor" {
+  play(() => {
+    Cast { sam, a1, .. } = cast()
+    ada = Contact { name: "Ada O'Neil", email: Email.read("ada@example.com") }
+    _ = add_at(sam, a1, ada)
+    listed = "Ada O'Neil is already in the book with that email. Add the nest on their page."
+    for again in [
+      Contact { ..ada, name: "Ada O’Neil" },
+      Contact { ..ada, name: "ada  oneil" },
+      Contact { ..ada, name: "Ada\u{a0}O'Neil" },
+    ] {
+      expect add_at(sam, a1, again) fails e and e.message == listed
+    }
+
+    junior = Contact { ..ada, name: "Ada O'Neil Jr" }
+    renaming = Edit.of(junior, Contact { ..ada, name: "Ada O’Neil" })
+    expect sam.send(Server.sponsors.edit_contact(add_at(sam, a1, junior), renaming)) fails e
+      and e.message == listed
+
+    bo = Contact { name: "Bo Lind", address: "4 Quay St" }
+    _ = add_at(sam, a1, bo)
+    expect add_at(sam, a1, Contact { ..bo, name: "Bo  Lind" }) fails e
+      and e.message.starts_with("Bo Lind is already in the book at that address.")
+  })
+}
+
 test "two emails tell namesakes apart, but two blank addresses don't" {
   play(() => {
     Cast { sam, a1, .. } = cast()
