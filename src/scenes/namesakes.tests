@@ -14,11 +14,17 @@ import ../state { State }
 
 with scenarios
 
-// Each table says by hand which ways of typing mean the same.
-table Name | typed: Str    | person: Int {
-  di       | "Di Marsh"    | 0
-  di_small | " di marsh"   | 0
-  junior   | "Di Marsh Jr" | 1
+// Each table says by hand which ways of typing mean the same. An earlier release told apart the
+// names whose `spelling` differs.
+table Name  | typed: Str                | person: Int | spelling: Int {
+  di        | "Di O'Marsh"              | 0           | 0
+  di_small  | " di o'marsh"             | 0           | 0
+  di_curly  | "Di O’Marsh"              | 0           | 1
+  di_spaced | "Di  O Marsh"             | 0           | 2
+  di_hidden | "DI\u{a0}O\u{200b}MARSH." | 0           | 3
+  junior    | "Di O'Marsh Jr"           | 1           | 4
+  second    | "Di O'Marsh 2"            | 2           | 5
+  accented  | "Dí O'Marsh"              | 3           | 6
 }
 
 table Address    | typed: Str                  | place: Int {
@@ -73,6 +79,25 @@ test "addresses match by their letters and digits alone, in any script and any c
   play_both([Person { address: first }], Address.all.map(address => :add(Person { address })))
 }
 
+test "names match by their letters and digits alone too" {
+  (first, mail) = (Name.all[each(0..Name.all.size)], each(Mail.missing, Mail.di))
+  play_both([Person { name: first, mail }], Name.all.map(name => :add(Person { name, mail })))
+}
+
+test "a saved pair who share an email can be edited, until an edit tells them apart" {
+  (di, curly) = (Person { mail: :di }, Person { name: :di_curly, address: :next_door, mail: :di })
+  play_both(
+    [di, curly],
+    [
+      :move(0, :greek),
+      :move(1, :greek),
+      :add(curly),
+      :change(1, Person { ..curly, address: :greek, mail: each(Mail.missing, Mail.other) }),
+      :change(1, curly),
+    ],
+  )
+}
+
 test "a pair that's already in the book can be edited, but not joined by a third" {
   di = Person {}
   play_both(
@@ -103,11 +128,14 @@ fn Page.contact(self) -> Contact {
 
 data Book { admin: TestClient, nest_id: Text, pages: List<Page> }
 
-// An earlier release let in any of `saved` but a namesake with the same email.
+// An earlier release let in any of `saved` but one with the same spelling and email as another.
 fn play_both(saved: [Person], run: [Step]) {
   var pages = List<Page>()
   for i, person in saved {
-    if pages.any(it => share_email(it.person, person)) { continue }
+    is_twin = pages.any(
+      it => it.person.name.spelling == person.name.spelling and share_email(it.person, person)
+    )
+    if is_twin { continue }
     pages.push(Page { id: "saved {i}", person })
   }
 
@@ -154,8 +182,9 @@ fn Book.change(edit self, pick: Pick, changed: fn(Person) -> Person) {
   now = Page { ..was, person: changed(was.person), notes: "{was.notes}More. " }
   editing = Server.sponsors.edit_contact(was.id, Edit.of(was.contact(), now.contact()))
   is_new_match = @pages.filter(it => it.id != was.id).any(it => {
-    share_email(it.person, now.person)
-      or (share_address(it.person, now.person) and not share_address(it.person, was.person))
+    not share_email(it.person, was.person)
+      and (share_email(it.person, now.person)
+        or (share_address(it.person, now.person) and not share_address(it.person, was.person)))
   })
 
   if is_new_match {
