@@ -41,8 +41,8 @@ Each says what the app does today.
 - An entry that's identical to one in the nest's log is refused, and a field note needs some words.
 - Events needn't add up, since a visit can be missed. Chicks may hatch from eggs that nobody entered, and a lost chick that nobody saw hatch counts against the eggs.
 - A nest can have several sponsors, and a sponsor several nests. A sponsorship can't start in the future.
-- A sponsor with the same name and email address as another is refused as a duplicate. So is one with the same name and postal address, unless both have emails and those differ. Addresses are compared by their letters and digits alone, in any script, ignoring case. An accent or a vowel sign is part of its letter, and two blank addresses match.
-- An edit is refused if it makes a new match. A pair who already matched by address can still be edited, told and renewed, but can't be given the same email.
+- A sponsor with the same name and email address as another is refused as a duplicate. So is one with the same name and postal address, unless both have emails and those differ. Names and addresses are compared by their letters and digits alone, in any script, ignoring case. An accent or a vowel sign is part of its letter, and two that have no letters or digits match, as blank addresses do.
+- An edit is refused if it makes a new match. A saved pair who already match can still be edited, told and renewed, but a pair who only match by address can't be given the same email.
 - A sponsorship is due for renewal from 60 days before it runs out, by the date in UTC, but a request can be opened sooner. One that has run out goes on gathering news until someone ends it.
 - If a loss becomes owed after a request was opened, the request stays open, and is shown as on hold until they're told.
 - A renewal can be recorded while a loss is untold, and with no request, since only asking is held. The loss stays at the top of the list.

@@ -12,7 +12,7 @@ Whoever was told of an entry that's then corrected or withdrawn is owed a **corr
 
 To write to many sponsors at once, supporter staff and admins prepare a **mailing**, from To tell or from a nest's page. It keeps one letter for each sponsor, with their whole story as it was then. They read the letters, download them as CSV for a mail merge, and mark them as sent once they've gone out, or drop them. A waiting letter is flagged if the story has since gained or lost any news, or has other words for a note or a correction. In the CSV, text that a spreadsheet would run, or change as a number, has a ' before it, which Excel shows. Excel can't hold a letter of over 32,767 characters in one cell.
 
-A sponsor is refused as a duplicate if their name and email match another's, or if their name and postal address do and they don't have two different emails. Only an address's letters and digits are compared, and nothing more is guessed, so "St" and "Street" count as different.
+A sponsor is refused as a duplicate if their name and email match another's, or if their name and postal address do and they don't have two different emails. Only the letters and digits of a name or an address are compared, and nothing more is guessed, so "O'Neil" matches "oneil", but "St" and "Street" count as different.
 
 NOTES.md has the rules, and one question that's still open. REVIEWS.md has the bugs that reviews have found.
 

@@ -44,13 +44,17 @@ export mutation edit_contact(
 fn check_is_not_listed(db: State, user: User, id: Str, contact: Contact, was: Contact?) {
   for (other_id, other) in access.sponsors(db, user) {
     if other_id == id or not is_same_person(contact, other) { continue }
-    if contact.email is not none and other.email is not none {
+    if was is some(earlier) and is_same_person(earlier, other) {
+      // A pair who only matched by address can't be given the same email.
+      if have_emails(earlier, other) or not have_emails(contact, other) { continue }
+    }
+
+    if have_emails(contact, other) {
       fail calls.invalid(
         "{other.name} is already in the book with that email. Add the nest on their page."
       )
     }
 
-    if was is some(earlier) and is_same_person(earlier, other) { continue }
     place = if other.address.is_blank() { "with no address" } else { "at that address" }
     fail calls.invalid(
       "{other.name} is already in the book {place}. Add the nest on their page, or tell the two apart by name, as with “Jr”."
@@ -58,21 +62,23 @@ fn check_is_not_listed(db: State, user: User, id: Str, contact: Contact, was: Co
   }
 }
 
+fn have_emails(a: Contact, b: Contact) -> Bool { a.email is not none and b.email is not none }
+
 // A family may share an email or a home, so the name has to match too.
 fn is_same_person(a: Contact, b: Contact) -> Bool {
-  if unicode.name_key(a.name) != unicode.name_key(b.name) { return false }
+  if key_of(a.name) != key_of(b.name) { return false }
   if a.email is some(one) and b.email is some(other) {
     return "{one}".equals_no_case_ascii("{other}")
   }
 
-  address_key(a.address) == address_key(b.address)
+  key_of(a.address) == key_of(b.address)
 }
 
-// Its letters and digits, in one case. A mark that shows is part of its letter, as a vowel is in
-// Hindi.
-fn address_key(address: Str) -> Text {
+// The letters and digits of a name or an address, in one case. A mark that shows is part of its
+// letter, as a vowel is in Hindi.
+fn key_of(typed: Str) -> Text {
   var key = ""
-  for c in unicode.name_key(address).chars {
+  for c in unicode.name_key(typed).chars {
     if unicode.is_word_char(c) and not unicode.is_default_ignorable(c) { key.push_char(c) }
   }
 

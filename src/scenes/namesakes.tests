@@ -6,10 +6,13 @@ import server/private_rows { Private }
 import server/scenarios { TestClient }
 import ../account { signed_in }
 import ../book { Contact, office, Sponsor }
-import ../fieldwork { new_nest }
+import ../fieldwork { day, new_event, new_nest }
+import ../letters { tell }
 import ../main { play_with_saved }
 import ../overview
+import ../renewals { ask, seen_now, stage_of }
 import ../sponsors { term }
+import ../sponsorships
 import ../state { State }
 
 with scenarios
@@ -112,6 +115,29 @@ test "a pair that's already in the book can be edited, but not joined by a third
       :move(1, :next_door),
       :move(1, :quay),
     ],
+  )
+}
+
+test "a saved pair who only now match can each be told and renewed" {
+  pages: List<Page> = [
+    Page { id: "straight", person: Person { mail: :di } },
+    Page { id: "curly", person: Person { name: :di_curly, mail: :di } },
+  ]
+
+  play_with_saved(
+    db => fill(edit db, pages),
+    () => {
+      admin = signed_in("admin")
+      a1 = new_nest(admin, "A1")
+      loss = new_event(admin, a1, :nest_lost, "2027-02-01")
+      for page in pages {
+        admin.send(Server.sponsorships.add(page.id, a1, term()))
+        tell(admin, page.id, [loss])
+        ask(admin, page.id)
+        admin.send(Server.renewals.record(seen_now(admin, page.id), day("2028-03-31"), ""))
+        expect stage_of(admin, page.id) is :paid_up
+      }
+    },
   )
 }
 
