@@ -8,7 +8,7 @@ import ./log { NestDetails }
 import ./mailings { mail_everyone }
 import ./main { play }
 import ./scenes/sample_book { Book, new_book }
-import ./sponsors
+import ./sponsors { cast, Cast, new_sponsor }
 
 with scenarios
 
@@ -19,6 +19,13 @@ pub fn flags(staff: TestClient, id: Str) -> List<(Text, Freshness)> {
 
 pub fn rows_of(sheet: Str) -> List<List<Text>> {
   csv.rows(sheet.strip_prefix("\u{feff}") else panic("Excel needs that mark"), ',')
+}
+
+// The cells below a heading.
+pub fn column_of(sheet: Str, heading: Str) -> List<Text> {
+  rows = rows_of(sheet)
+  at = rows[0].find(heading) else panic("there's no such column")
+  rows[1..].map(row => row[at])
 }
 
 pub fn change_contact(staff: TestClient, id: Str, change: fn(edit Contact)) {
@@ -100,5 +107,21 @@ test "no cell starts as a formula does, whatever an address starts with" {
       cell = copy rows_of(sam.send(Server.outbox.download(id)))[2][2]
       expect cell.starts_with("'") and cell.replace("'", "") == address
     }
+  })
+}
+
+test "the download has each letter as it's read, though a note's lines look like formulas" {
+  play(() => {
+    Cast { fay, sam, a1, ada } = cast()
+    note = "Seen today:\n- both adults\n- two eggs\n@fay;+200 g\n=1+1"
+    _ = new_event(fay, a1, :field_note, "2026-12-01", note: note)
+    sum = new_sponsor(sam, "=1+1", a1)
+    id = mail_everyone(sam)
+    words = [sum, ada].map(it => sam.send(Server.mailings.words_of(id, it)))
+    expect words.all(it => it.starts_with("Dear") and it.contains(note))
+
+    sheet = sam.send(Server.outbox.download(id))
+    expect column_of(sheet, "name") == ["'=1+1", "Ada"]
+    expect column_of(sheet, "letter") == words
   })
 }
