@@ -77,7 +77,7 @@ Each says what the app does today.
 - Each letter is the draft of that sponsor's whole story when the mailing is prepared, signed by whoever prepared it. Anyone who has a letter waiting by then, or nothing to hear, is left out. An empty mailing is refused.
 - A mailing's page and its download have the letters that hold a loss first, and each group is in order of name. Both use the sponsor's current name and details, though the letter keeps its greeting.
 - A waiting letter is out of date if the sponsor's story has gained or lost any news, or while a note in it, or a correction's reason or ending, differs from that story. It's flagged more strongly if it's missing a loss, which different words alone never cause. Renaming a sponsor or a nest doesn't flag it. A flagged letter can still be downloaded and marked as sent.
-- The download has only the waiting letters. Text that a spreadsheet would run, or change as a number, has a ' put before it.
+- The download has only the waiting letters. Its first column has each letter exactly as "Read" shows it, and a note never runs as a formula. In the other columns, text that a spreadsheet would run, or change as a number, has a ' put before it.
 - Marking as sent by email needs an email, and by post anything in "Address or phone". If a ticked letter lacks that, or is no longer waiting, nothing is saved, and the refusal names those sponsors: the first 20, and how many more.
 - Each button that ticks a group of letters replaces the ticks, on every page of the list. A tick stays if a colleague sends or drops that letter, so that the save is refused.
 - A sent letter goes in that sponsor's history, naming the mailing. It covers what it held, even what has since been withdrawn or stopped being theirs, less what they've been told meanwhile. If that leaves nothing, it counts as sent, with no line of history.

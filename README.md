@@ -10,7 +10,7 @@ Field staff and admins can **fix a typo** in an entry's note. Whoever has yet to
 
 Whoever was told of an entry that's then corrected or withdrawn is owed a **correction**. If its replacement is corrected or withdrawn in turn, the correction gives only the latest reason, so write each reason to be read alone. If a loss stands in the wrong entry's place, and the rest of their story leaves it out, the correction ends by naming it. **A correction that's been told isn't owed again,** even if the log later takes its reason back. A sponsor then only hears of that if they were told of the replacement too.
 
-To write to many sponsors at once, supporter staff and admins prepare a **mailing**, from To tell or from a nest's page. It keeps one letter for each sponsor, with their whole story as it was then. They read the letters, download them as CSV for a mail merge, and mark them as sent once they've gone out, or drop them. A waiting letter is flagged if the story has since gained or lost any news, or has other words for a note or a correction. In the CSV, text that a spreadsheet would run, or change as a number, has a ' before it, which Excel shows. Excel can't hold a letter of over 32,767 characters in one cell.
+To write to many sponsors at once, supporter staff and admins prepare a **mailing**, from To tell or from a nest's page. It keeps one letter for each sponsor, with their whole story as it was then. They read the letters, download them as CSV for a mail merge, and mark them as sent once they've gone out, or drop them. A waiting letter is flagged if the story has since gained or lost any news, or has other words for a note or a correction. The CSV's first column has each letter exactly as it's read. In its other columns, text that a spreadsheet would run, or change as a number, has a ' before it, which Excel shows. Excel can't hold a letter of over 32,767 characters in one cell.
 
 A sponsor is refused as a duplicate if their name and email match another's, or if their name and postal address do and they don't have two different emails. Only the letters and digits of a name or an address are compared, and nothing more is guessed, so "O'Neil" matches "oneil", but "St" and "Street" count as different.
 
@@ -91,7 +91,8 @@ The store also refuses a second waiting letter for a sponsor. A new release chec
 - That every other export refuses field staff and gives nothing away. Their replies from every route are compared with and without sponsors who have been told, are owed a correction or a bounced loss, have been asked to renew, have a letter waiting or have left. A new export that they can call fails the tests until it's listed.
 - Everything on the page, by scenes that read back its lists, figures and drawings. Made-up runs tick and save on an open story while colleagues change it, and made-up stories check the draft letter.
 - That nobody is entered twice. Made-up runs add and edit look-alike sponsors, in books that already have some twice.
-- Whom a mailing is offered for, the order of its letters, its download, and the list of a nest's sponsors.
+- Whom a mailing is offered for, the order of its letters, and the list of a nest's sponsors.
+- The download. Made-up notes, names and addresses are read back as CSV, and by a model of a spreadsheet that's set to commas, semicolons or tabs, in which no cell may start a formula. No real spreadsheet was tried.
 - When a renewal is due, what each change of dates or payment saves, what's in a nest, and renaming people.
 - Whole runs of work, against a plain model with two sponsors and two nests. The runs enter, fix, withdraw and correct events, tell and undo news and corrections, prepare, send and drop mailings, waive losses, ask and pay, and add, end, resume, redate and remove sponsorships, over several days.
 - Stale screens, people acting at once, lost replies and restarts.

@@ -42,16 +42,21 @@ export query one(user: User, db: State, id: Text) -> MailingPage {
 
 // The waiting letters as CSV, for a mail merge. Excel needs the mark at its start to read accents.
 export query download(user: User, db: State, id: Text) -> Text {
-  var sheet = csv.Writer.for_people(',', List.filled(5, csv.ColumnFormat.words))
-  sheet.write_row(["name", "email", "address", "letter", "out_of_date"])
+  var sheet = "\u{feff}letter,name,email,address,out_of_date\r\n"
+  var details = csv.Writer.for_people(',', List.filled(4, csv.ColumnFormat.words))
   for Addressed { sponsor_id, contact, letter } in addressed(db, user, id) {
     if letter.delivery is not :waiting { continue }
     out_of_date = if freshness_of(db, user, sponsor_id, letter) is :fresh { "no" } else { "yes" }
     email = contact.email.map(it => "{it}") else ""
-    sheet.write_row([contact.name, email, contact.address, letter.words, out_of_date])
+    details.write_row([contact.name, email, contact.address, out_of_date])
+
+    // The writer would put a ' inside a letter, which needs none, since it starts with "Dear". It
+    // has to come first: a spreadsheet that's set to another separator only heeds the quote that
+    // starts a row, and would otherwise take each line of a note for a cell.
+    sheet.add("\"{letter.words.replace("\"", "\"\"")}\",{details.take_text()}")
   }
 
-  "\u{feff}{sheet.take_text()}"
+  sheet
 }
 
 data Addressed { sponsor_id: Text, contact: Contact, letter: Mailed }

@@ -83,14 +83,14 @@ test "the download has current details, losses first, no formula and nobody who 
     change_contact(sam, bo, it => { it.address = address })
     change_contact(sam, cy, it => { it.name = "=1+1" })
     expect rows_of(sam.send(Server.outbox.download(id))) == [
-      ["name", "email", "address", "letter", "out_of_date"],
-      ["Ada", "ada@example.com", "", words[0], "no"],
-      ["Bo", "", address, words[1], "no"],
-      ["'=1+1", "", "", words[2], "no"],
+      ["letter", "name", "email", "address", "out_of_date"],
+      [words[0], "Ada", "ada@example.com", "", "no"],
+      [words[1], "Bo", "", address, "no"],
+      [words[2], "'=1+1", "", "", "no"],
     ]
 
     signed_in("admin").send(Server.amendments.erase_sponsor(bo))
-    expect rows_of(sam.send(Server.outbox.download(id))).map(row => row[0])
+    expect rows_of(sam.send(Server.outbox.download(id))).map(row => row[1])
       == ["name", "Ada", "'=1+1"]
     expect flags(sam, id) == [("Ada", :fresh), ("=1+1", :fresh)]
     expect fay.send(Server.outbox.download(id)) fails e and e.kind is :forbidden
@@ -104,7 +104,7 @@ test "no cell starts as a formula does, whatever an address starts with" {
     id = mail_everyone(sam)
     for address in ["=A1", "+A1", "-A1", "@A1", "\t=A1", "\r=A1", "+64 3 555 0100", "007"] {
       change_contact(sam, bo, it => { it.address = address })
-      cell = copy rows_of(sam.send(Server.outbox.download(id)))[2][2]
+      cell = copy rows_of(sam.send(Server.outbox.download(id)))[2][3]
       expect cell.starts_with("'") and cell.replace("'", "") == address
     }
   })

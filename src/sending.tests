@@ -59,7 +59,7 @@ test "a withdrawn entry that was sent is corrected, and one that was dropped isn
     expect book.story(ada) == ["A1 2 eggs laid", "B2 2 eggs laid"]
     expect tallies(sam) == (1, 1, 1)
     expect flags(sam, id).all(it => it.1 is :fresh)
-    expect rows_of(sam.send(Server.outbox.download(id))).map(row => row[0]) == ["name", "Cy"]
+    expect rows_of(sam.send(Server.outbox.download(id))).map(row => row[1]) == ["name", "Cy"]
   })
 }
 

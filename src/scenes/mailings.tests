@@ -55,7 +55,7 @@ test "a mailing's page flags its letters, and lets staff read and download them"
     wait(1s)
     tab.click("Download waiting letters")
     expect tab.downloads().map(it => it.name) == ["mailing-2027-03-01.csv"]
-    expect rows_of(tab.downloads()[0].text()).map(row => row[0]) == ["name", "Ada", "Bo", "Cy"]
+    expect rows_of(tab.downloads()[0].text()).map(row => row[1]) == ["name", "Ada", "Bo", "Cy"]
 
     tab.click("Read the letter to Bo")
     expect tab.has_text(css(".draft"), "Dear Bo,")
