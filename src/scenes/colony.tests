@@ -1,9 +1,11 @@
 import test_tabs { css }
 import server/scenarios
+import ../../share/events { Kind }
 import ../fieldwork { new_event, new_nest }
 import ../main { play }
 import ../nests
 import ../people { invited }
+import ../sponsors { cast, Cast }
 
 with scenarios, test_tabs
 
@@ -33,6 +35,61 @@ test "the colony is counted, drawn and filtered as its logs say" {
     expect tab.texts(css(".nests .code")) == ["A2", "A10"]
     tab.type("Stage", "Empty after a loss")
     expect tab.texts(css(".nests .code")) == ["A10"]
+  })
+}
+
+test "a nest isn't shown as doing well on the strength of last season's chicks" {
+  play(() => {
+    fay = invited("fay", :field)
+    (a, b, c) = (new_nest(fay, "A"), new_nest(fay, "B"), new_nest(fay, "C"))
+    (d, e) = (new_nest(fay, "D"), new_nest(fay, "E"))
+    for nest in [a, b, c, d] { _ = new_event(fay, nest, :chicks_fledged, "2026-02-10", 2) }
+    _ = new_event(fay, a, :nest_lost, "2026-11-20")
+    _ = new_event(fay, a, :eggs_lost, "2026-11-21", 2)
+
+    // These are 180 and 181 days after the chicks fledged.
+    _ = new_event(fay, b, :eggs_lost, "2026-08-09")
+    _ = new_event(fay, c, :eggs_lost, "2026-08-10")
+    _ = new_event(fay, d, :nest_lost, "2026-02-11")
+    _ = new_event(fay, d, :chicks_lost, "2026-02-12")
+    _ = new_event(fay, e, :chicks_hatched, "2025-12-12", 2)
+    _ = new_event(fay, e, :eggs_laid, "2026-11-05", 2)
+
+    (tab, empty) = (fay.open_tab("/nests"), "Empty after a loss")
+    expect tab.texts(css(".nests p")) == [empty, "2 chicks fledged", empty, empty, "2 eggs"]
+    expect tab.texts(css(".stats dd")) == ["5", "2", "0", "4"]
+    tab.type("Stage", empty)
+    expect tab.texts(css(".nests .code")) == ["A", "C", "D"]
+  })
+}
+
+test "a nest that has lost an adult says so wherever it's shown, until it has eggs" {
+  play(() => {
+    Cast { fay, sam, a1, ada } = cast()
+    _ = new_event(fay, a1, :pair_back, "2026-10-01")
+    for (kind, date, count, state) in [
+      (Kind.adult_lost, "2026-10-10", 1, "An adult was lost"),
+      (Kind.adult_lost, "2026-10-12", 1, "An adult was lost"),
+      (Kind.eggs_laid, "2026-11-05", 2, "2 eggs"),
+      (Kind.adult_lost, "2026-11-10", 1, "2 eggs"),
+    ] {
+      _ = new_event(fay, a1, kind, date, count)
+      for (address, part) in [
+        ("/nests", ".nests"),
+        ("/nests/{a1}", ".nest-heading"),
+        ("/sponsors/{ada}", ".sponsorship"),
+      ] {
+        tab = sam.open_tab(address)
+        expect tab.has_text(css(part), state) and tab.count(css(".adult")) == 0
+        tab.close()
+      }
+    }
+
+    _ = new_event(fay, new_nest(fay, "B2"), :adult_lost, "2026-10-10")
+    tab = sam.open_tab("/nests")
+    expect tab.texts(css(".nests p")) == ["2 eggs", "An adult was lost"]
+    tab.type("Stage", "An adult was lost")
+    expect tab.texts(css(".nests .code")) == ["B2"]
   })
 }
 
