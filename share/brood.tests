@@ -62,3 +62,73 @@ test "missing the visit when chicks hatched makes no difference once they're los
   expect brood_after(past + [(:chicks_lost, lost)])
     == brood_after(past + [(:chicks_hatched, unseen), (:chicks_lost, lost)])
 }
+
+// Alone or added up, these fall on both sides of 180 days.
+table Gap   | days: Int {
+  same_day  | 0
+  next_day  | 1
+  quarter   | 90
+  half_year | 180
+  year      | 365
+}
+
+data Visit { gap: Gap, kind: Kind, count: Count }
+
+fn log_of(visits: [Visit]) -> List<Report> {
+  var log = List<Report>(), date = time.date(Moment.epoch())
+  for Visit { gap, kind, count } in visits {
+    date = date.plus_days(gap.days) else panic("that isn't a date")
+    log.push(Report { kind, date, count })
+  }
+
+  log
+}
+
+test "no loss leaves a nest looking better, or as though nothing had happened" (
+  visits: [Visit; 12],
+) {
+  log = log_of(visits)
+  for i, report in log {
+    if not report.kind.is_loss { continue }
+    (was, now) = (Brood.after(log[..i]), Brood.after(log[..i + 1]))
+    expect now.eggs <= was.eggs and now.chicks <= was.chicks and now.fledged <= was.fledged
+    expect now.stage is not :paired | :quiet
+    if was.stage is :lost { expect now.stage is :lost }
+  }
+}
+
+test "a nest is as this season's entries alone would leave it, whatever their dates" (
+  visits: [Visit; 12],
+) {
+  log = log_of(visits)
+  var season = List<(Kind, Count)>(), last_day: Int? = none
+  for i, report in log {
+    if report.kind.name.starts_with("eggs") or report.kind.name.starts_with("chicks") {
+      if last_day is some(day) and report.date.day_number() > day + 180 { season.clear() }
+      last_day = report.date.day_number()
+    }
+
+    season.push((report.kind, report.count))
+    expect Brood.after(log[..i + 1]) == brood_after(season)
+  }
+}
+
+test "losing an adult only shows at a nest that has had nothing else to show" (
+  visits: [Visit; 12],
+) {
+  log = log_of(visits)
+  for i, report in log {
+    was = Brood.after(log[..i])
+    bereaved = log[..i] + [Report { ..report, kind: :adult_lost }]
+    if was.stage is not :paired | :quiet {
+      expect Brood.after(bereaved) == was
+      continue
+    }
+
+    expect Brood.after(bereaved).summary() == "An adult was lost"
+    as_pair = Brood.after(log[..i] + [Report { ..report, kind: :pair_back }, report])
+    is_unchanged = report.kind is :field_note | :adult_lost
+    expect Brood.after(bereaved + [report])
+      == if is_unchanged { Brood.after(bereaved) } else { as_pair }
+  }
+}
