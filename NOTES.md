@@ -40,6 +40,10 @@ Each says what the app does today.
 - Events on the same day are put in a season's order, with losses last.
 - An entry that's identical to one in the nest's log is refused, and a field note needs some words.
 - Events needn't add up, since a visit can be missed. Chicks may hatch from eggs that nobody entered, and a lost chick that nobody saw hatch counts against the eggs.
+- No loss changes "Empty after a loss" to anything else.
+- An entry about eggs or chicks starts a new season if the last such entry is more than 180 days older. Earlier eggs, chicks and fledglings then no longer count, wherever the nest's state shows.
+- Losing an adult turns "Pair at the nest" or "Nothing seen yet" into "An adult was lost", with no adults drawn. Later entries follow on as they would from a pair. It changes no other state.
+- A nest's state is in words beside its drawing, on its card, its page and its sponsors' pages.
 - A nest can have several sponsors, and a sponsor several nests. A sponsorship can't start in the future.
 - A sponsor with the same name and email address as another is refused as a duplicate. So is one with the same name and postal address, unless both have emails and those differ. Names and addresses are compared by their letters and digits alone, in any script, ignoring case. An accent or a vowel sign is part of its letter, and two that have no letters or digits match, as blank addresses do.
 - An edit is refused if it makes a new match. A saved pair who already match can still be edited, told and renewed, but a pair who only match by address can't be given the same email.

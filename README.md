@@ -6,6 +6,8 @@ A sponsorship book for a penguin colony. It works out what each sponsor hasn't b
 - **Supporter staff** work down a list that has losses at the top. Each sponsor's page has their untold story and a draft letter. They write outside the app, tick what they covered, and follow renewals on a board. A nest's page shows them its sponsors, and what each has yet to hear from it.
 - **Admins** do both, and invite and rename the team. Any admin can demote or disable another. They can also waive a loss that came back with an undone letter, or the loss that corrects it, if no sponsorship covers it.
 
+A nest's **state**, such as "2 eggs", is worked out from its log. An entry about eggs or chicks starts a new season if the last such entry is more than 180 days older. **The app goes by that gap, and not by the calendar,** so after a shorter one, last season's chicks may still be counted, unless "Pair back for the season" is entered.
+
 Field staff and admins can **fix a typo** in an entry's note. Whoever has yet to hear of the entry gets the new words, and whoever has been told is owed nothing more. **The app can't tell a typo from a change of meaning,** so if the note was untrue, use "Correct it", or those who were told will never hear so. A letter that's already waiting in a mailing keeps the old words, and is flagged as out of date.
 
 Whoever was told of an entry that's then corrected or withdrawn is owed a **correction**. If its replacement is corrected or withdrawn in turn, the correction gives only the latest reason, so write each reason to be read alone. If a loss stands in the wrong entry's place, and the rest of their story leaves it out, the correction ends by naming it. **A correction that's been told isn't owed again,** even if the log later takes its reason back. A sponsor then only hears of that if they were told of the replacement too.
@@ -93,7 +95,8 @@ The store also refuses a second waiting letter for a sponsor. A new release chec
 - That nobody is entered twice. Made-up runs add and edit look-alike sponsors, in books that already have some twice.
 - Whom a mailing is offered for, the order of its letters, and the list of a nest's sponsors.
 - The download. Made-up notes, names and addresses are read back as CSV, and by a model of a spreadsheet that's set to commas, semicolons or tabs, in which no cell may start a formula. No real spreadsheet was tried.
-- When a renewal is due, what each change of dates or payment saves, what's in a nest, and renaming people.
+- When a renewal is due, what each change of dates or payment saves, and renaming people.
+- A nest's state. Made-up logs that span seasons check that no loss leaves it looking better.
 - Whole runs of work, against a plain model with two sponsors and two nests. The runs enter, fix, withdraw and correct events, tell and undo news and corrections, prepare, send and drop mailings, waive losses, ask and pay, and add, end, resume, redate and remove sponsorships, over several days.
 - Stale screens, people acting at once, lost replies and restarts.
 - A book of 300 nests, 3,000 events and 1,500 sponsors, on the built server. Every note in it has been fixed. Each list is worked out afresh, which took up to 75 ms at that size, and a letter that covered every event took about 40 ms. By hand, with ten times the events and nearly all of them told, the slowest list took 300 ms.

@@ -1,9 +1,11 @@
 // Works out what's in a nest now from its log.
+import time
 import ./events { Report }
 
 pub table Stage | label: Str {
   quiet         | "Nothing seen yet"
   paired        | "Pair at the nest"
+  adult_lost    | "An adult was lost"
   eggs          | "On eggs"
   chicks        | "Raising chicks"
   fledged       | "Fledged"
@@ -12,10 +14,24 @@ pub table Stage | label: Str {
 
 pub data Brood { stage: Stage = :quiet, eggs: Int = 0, chicks: Int = 0, fledged: Int = 0 }
 
+// An entry about eggs or chicks starts a new season if the last one is more than this much older.
+const season_gap_days = 180
+
 // `reports` has the oldest first.
 pub fn Brood.after(reports: [Report]) -> Brood {
-  var brood = Brood {}
-  for report in reports { brood.apply(report) }
+  var brood = Brood {}, last_counted: time.Date? = none
+  for report in reports {
+    if report.kind.is_counted {
+      if last_counted is some(date) and time.days_between(date, report.date) > season_gap_days {
+        brood = Brood {}
+      }
+
+      last_counted = report.date
+    }
+
+    brood.apply(report)
+  }
+
   brood
 }
 
@@ -23,7 +39,9 @@ pub fn Brood.after(reports: [Report]) -> Brood {
 // stops at zero.
 fn Brood.apply(edit self, report: Report) {
   match report.kind {
-    :field_note | :adult_lost => {}
+    :field_note => {}
+    :adult_lost => if @stage is :quiet | :paired { @stage = :adult_lost }
+    :eggs_lost | :chicks_lost if @stage is :lost => {}  // Even if some chicks fledged first.
     :pair_back => self = Brood { stage: :paired }
     :nest_lost => self = Brood { stage: :lost, fledged: @fledged }
     :eggs_laid => {
@@ -71,6 +89,6 @@ pub fn Brood.summary(self) -> Text {
     :eggs => eggs
     :chicks => if @eggs > 0 { "{chicks} and {eggs}" } else { chicks }
     :fledged => "{@fledged.with_noun("chick", "chicks")} fledged"
-    :quiet | :paired | :lost => @stage.label
+    :quiet | :paired | :adult_lost | :lost => @stage.label
   }
 }

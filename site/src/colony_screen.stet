@@ -89,7 +89,7 @@ view NestCard(listed: ListedNest) {
     <a class="card" href="/nests/{listed.id}">
       <NestDrawing brood={listed.brood}/>
       <h3><span class="code">{listed.nest.code}</span>" {listed.nest.pair else ""}"</h3>
-      <p class.danger={listed.brood.stage is :lost}>{listed.brood.summary()}</p>
+      <p class.danger={listed.brood.stage is :adult_lost | :lost}>{listed.brood.summary()}</p>
       if listed.latest is some(report) {
         <small class="muted">"{locale.date(report.date)} · {report.headline()}"</small>
       }

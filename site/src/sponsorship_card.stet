@@ -26,6 +26,7 @@ pub view SponsorshipCard(name: Str, sponsored: SponsoredNest) {
       <Amendments name={name} code={sponsored.nest.code} standing={@standing}/>
     </div>
     <div>
+      <p class="state">{sponsored.brood.summary()}</p>
       <p><span class="badge {sponsored.stage.tone}">{sponsored.stage.label}</span></p>
       <p class="timing">"Since {locale.date(@standing.term.starts)}"</p>
       <Timing standing={@standing}/>
