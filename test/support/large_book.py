@@ -186,6 +186,24 @@ def fix_what_was_told(admin):
     assert quoted == [entry["report"]["note"]] * 1500
 
 
+def correct_over_and_over(admin):
+    """Corrects another of those notes 200 times, last to a loss from before anyone's start."""
+    nest_id = admin.call("nests/list")[0]["id"]
+    event_id = admin.call("nests/one", id=nest_id)["entries"][1]["id"]
+    for number in range(200):
+        kind = "nest_lost" if number % 2 else "field_note"
+        report = {"kind": kind, "date": "2019-02-01", "note": f"{number:.>1000}"}
+        event_id = admin.call("fieldwork/correct", id=event_id, report=report, reason=f"{number:.>300}")
+
+    everyone = [sponsor["id"] for sponsor in timed(admin, "overview/everyone")]
+    mailing_id = timed(admin, "mailings/prepare", sponsor_ids=everyone, name="Sorry")["id"]
+    ending = "..199. Our log now says that on February 1, 2019, nest A1 was lost."
+    assert timed(admin, "outbox/download", id=mailing_id).count(ending) == 1500
+    admin.call("fieldwork/withdraw", id=event_id, reason="Wrong nest")
+    flags = [letter["freshness"] for letter in timed(admin, "outbox/one", id=mailing_id)["letters"]]
+    assert flags == ["out_of_date"] * 1500
+
+
 with tempfile.TemporaryDirectory() as folder:
     with server(folder) as admin, ThreadPoolExecutor(8) as pool:
         list(pool.map(lambda number: add_nest(admin, number), range(300)))
@@ -199,3 +217,4 @@ with tempfile.TemporaryDirectory() as folder:
 with tempfile.TemporaryDirectory() as folder, server(folder) as admin, ThreadPoolExecutor(8) as pool:
     mail_long_stories(admin, pool)
     fix_what_was_told(admin)
+    correct_over_and_over(admin)
