@@ -27,6 +27,9 @@ pub fn chain(db: State, first: Withdrawal) -> List<Withdrawal> {
 }
 
 pub fn latest(db: State, first: Withdrawal) -> Withdrawal {
+  // Both the code and its claims go by this, so nothing else would notice a slip in it.
+  claim chain(db, first).has(result) and follower_of(db, result) is none
+
   chain(db, first).last() else panic("a chain has its first")
 }
 

@@ -94,7 +94,7 @@ fn freshness_of(db: State, user: User, sponsor_id: Text, letter: Mailed) -> Fres
   now = story.for_sponsor(db, user, sponsor_id)
   held = Set.of(letter.news.map(item => item.id))
   if now.any(item => item.is_loss() and not held.has(item.id)) { return :missing_loss }
-  if words_in(letter.news) == words_in(now) { :fresh } else { :out_of_date }
+  if has_all(letter.news, now) and has_all(now, letter.news) { :fresh } else { :out_of_date }
 }
 
 spec fn says_all(news: [News], wanted: [News]) -> Bool {
@@ -103,5 +103,12 @@ spec fn says_all(news: [News], wanted: [News]) -> Bool {
   }
 }
 
-// This leaves out the nests' codes, since renaming a nest doesn't flag a letter.
-fn words_in(news: [News]) -> Set<News> { Set.of(news.map(item => News { ..item, nest_code: "" })) }
+fn has_all(news: [News], wanted: [News]) -> Bool {
+  claim result == says_all(news, wanted)
+
+  said = Set.of(news.map(without_code))
+  wanted.all(item => said.has(without_code(item)))
+}
+
+// Renaming a nest doesn't flag a letter.
+fn without_code(item: News) -> News { News { ..item, nest_code: "" } }

@@ -58,7 +58,13 @@ pub view StoryPanel(sponsor_id: Str, name: Str, story: Story, writer: Str, may_w
       <form
         data-never-store=""
         on.submit={
-          await Server.letters.mark_told(sponsor_id, @ticked, form, fixes_seen: @ticks, versions_seen: @versions_seen)
+          await Server.letters.mark_told(
+            sponsor_id,
+            @ticked,
+            form,
+            fixes_seen: @ticks,
+            versions_seen: @versions_seen,
+          )
           @ticks = Map()
           form.reset()
           toasts.show("Marked as told.", kind: :success)
