@@ -10,7 +10,7 @@ A nest's **state**, such as "2 eggs", is worked out from its log. An entry about
 
 Field staff and admins can **fix a typo** in an entry's note. Whoever has yet to hear of the entry gets the new words, and whoever has been told is owed nothing more. **The app can't tell a typo from a change of meaning,** so if the note was untrue, use "Correct it", or those who were told will never hear so. A letter that's already waiting in a mailing keeps the old words, and is flagged as out of date.
 
-Whoever was told of an entry that's then corrected or withdrawn is owed a **correction**. If its replacement is corrected or withdrawn in turn, the correction gives only the latest reason, so write each reason to be read alone. If a loss stands in the wrong entry's place, and the rest of their story leaves it out, the correction ends by naming it. **A correction that's been told isn't owed again,** even if the log later takes its reason back. A sponsor then only hears of that if they were told of the replacement too.
+Whoever was told of an entry that's then corrected or withdrawn is owed a **correction**. If its replacement is corrected or withdrawn in turn, the correction gives only the latest reason, so write each reason to be read alone. If a loss stands in the wrong entry's place, and the rest of their story leaves it out, the correction ends by naming it. **A correction that's been told isn't owed again,** even if the log later takes back its reason, or the loss that it ended with. They're only owed another if they were told of the replacement too. A chain of corrections that an earlier release saved isn't followed.
 
 To write to many sponsors at once, supporter staff and admins prepare a **mailing**, from To tell or from a nest's page. It keeps one letter for each sponsor, with their whole story as it was then. They read the letters, download them as CSV for a mail merge, and mark them as sent once they've gone out, or drop them. A waiting letter is flagged if the story has since gained or lost any news, or has other words for a note or a correction. The CSV's first column has each letter exactly as it's read. In its other columns, text that a spreadsheet would run, or change as a number, has a ' before it, which Excel shows. Excel can't hold a letter of over 32,767 characters in one cell.
 
@@ -47,7 +47,7 @@ These are proved of the server, for calls that don't panic, and take Stet's stor
 **Letters**
 - Every mutation keeps it true that something counts as told just if a letter in that sponsor's history covered it and wasn't undone. Nothing can show that the letter was really sent.
 - Marking a sponsor as told marks all that the page sent, nothing else, and for nobody else. The letter that's recorded holds only their own news, including any that was withdrawn before it was ticked.
-- That letter has each note as it reads now, or as it read when it was ticked. A correction's reason and ending are as they read now, or from an earlier point in its chain. That a tick from before a change gets the words that were shown is only tested.
+- That letter has each note as it reads now, or as it read when it was ticked. A correction's reason and ending are as they read now, unless the page says how they read when it was ticked. That a tick then gets the earlier words, of a note or a correction, is only tested.
 - Supporter staff can always mark untold events as told. That they can tick a correction or a withdrawn entry is only tested.
 - They can undo any letter, once. That takes back just what it covered, and the letter is kept.
 - A loss that stops counting as told is untold again, unless it's withdrawn or the sponsor is erased.
@@ -72,7 +72,7 @@ These are proved of the server, for calls that don't panic, and take Stet's stor
 The last four take it that a corrected loss has only one entry that isn't withdrawn, which is checked on every save.
 
 **The log, and privacy**
-- An entry that's accepted is saved at its nest as it was typed. Withdrawing one touches no other, and correcting one always leaves its replacement at the same nest. That a fair entry is accepted, and that the nest's log then lists it with the right names, is only tested.
+- An entry that's accepted is saved at its nest as it was typed. Withdrawing one touches no other, and correcting one always leaves its replacement at the same nest, as the next link in its chain. That a fair entry is accepted, and that the nest's log then lists it with the right names, is only tested.
 - No event is deleted or dated in the future, and no nest is deleted. No mutation changes an entry's kind, date, count or nest, or who entered it and when. Its note only changes while it stands, and the earlier words are kept.
 - A fix saves the note as it was typed, with who fixed it, and changes nothing else. Everyone is owed the same news and corrections after it as before, so it neither starts nor lifts a hold.
 - A fix of up to 1,000 characters is refused just if the note is unchanged, it leaves a field note blank, it duplicates another entry that stands, the entry was withdrawn or has been fixed since the form was opened, or that person may not change the log. Which roles may change the log is only tested.
@@ -101,9 +101,10 @@ The store also refuses a second waiting letter for a sponsor. A new release chec
 - Stale screens, people acting at once, lost replies and restarts.
 - A book of 300 nests, 3,000 events and 1,500 sponsors, on the built server. Every note in it has been fixed. Each list is worked out afresh, which took up to 75 ms at that size, and a letter that covered every event took about 40 ms. By hand, with ten times the events and nearly all of them told, the slowest list took 300 ms.
 - A mailing to those 1,500 sponsors, on the built server, where each step took up to 100 ms, and one in Chromium at a phone's size. With 40 of the longest notes in every letter, each step took about a second, and the server 800 MB. With 55, it refuses to mark them all as sent at once.
+- An entry that those sponsors were told of, and that's then corrected 200 times. Each story follows the whole chain, so their list took about 350 ms.
 
 ## Reading the code
-Start with src/untold.stet, which says what's untold, and src/state.stet, which has the tables and their rules. src/story.stet adds the corrections. Mailings are prepared in src/mailings.stet, read in src/outbox.stet and marked as sent in src/sending.stet. The rows are in src/log.stet and src/book.stet, and src/access.stet says who may see them. The page is in site/, what both sides use is in share/, and src/scenes/ has the tests that play whole jobs through.
+Start with src/untold.stet, which says what's untold, and src/state.stet, which has the tables and their rules. src/story.stet adds the corrections, and src/corrections.stet follows their chains. Mailings are prepared in src/mailings.stet, read in src/outbox.stet and marked as sent in src/sending.stet. The rows are in src/log.stet and src/book.stet, and src/access.stet says who may see them. The page is in site/, what both sides use is in share/, and src/scenes/ has the tests that play whole jobs through.
 
 The page uses Stet's look, data table, dialogs, menus, combobox, toasts, avatars and icons. The list of whom to tell isn't a data table, since nobody should be able to sort a loss off the top, and the team is a short list too. Nor are a nest's sponsors, who each have a list of news in a narrow column. A mailing's tables have their own checkboxes, since the table's selection can't leave out letters that aren't waiting, or take in a sponsor who arrives while it's open. Renewals are lanes and not tabs, so that held ones stay in view. Tooltips are left out because the reason for a hold has to show on a phone, and shortcuts because a tick should be deliberate.
 

@@ -1,4 +1,5 @@
 # Reviews
+Of the six bugs below, only "A very popular nest's page loses its list of sponsors" is still open. NOTES.md says what the app does today about the cases that were left for the owner.
 
 ## 2027-01-08, at f6d42e0
 Three bugs, all seen on the built server. The second and third were also seen in Chromium.
