@@ -101,7 +101,7 @@ The store also refuses a second waiting letter for a sponsor. A new release chec
 - Stale screens, people acting at once, lost replies and restarts.
 - A book of 300 nests, 3,000 events and 1,500 sponsors, on the built server. Every note in it has been fixed. Each list is worked out afresh, which took up to 75 ms at that size, and a letter that covered every event took about 40 ms. By hand, with ten times the events and nearly all of them told, the slowest list took 300 ms.
 - A mailing to those 1,500 sponsors, on the built server, where each step took up to 100 ms, and one in Chromium at a phone's size. With 40 of the longest notes in every letter, each step took about a second, and the server 800 MB. With 55, it refuses to mark them all as sent at once.
-- An entry that those sponsors were told of, and that's then corrected 200 times. Each story follows the whole chain, so their list took about 350 ms.
+- An entry that those sponsors were told of, and that's then corrected 200 times. Each story follows the whole chain, so their list took 350 to 700 ms.
 
 ## Reading the code
 Start with src/untold.stet, which says what's untold, and src/state.stet, which has the tables and their rules. src/story.stet adds the corrections, and src/corrections.stet follows their chains. Mailings are prepared in src/mailings.stet, read in src/outbox.stet and marked as sent in src/sending.stet. The rows are in src/log.stet and src/book.stet, and src/access.stet says who may see them. The page is in site/, what both sides use is in share/, and src/scenes/ has the tests that play whole jobs through.
