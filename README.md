@@ -16,7 +16,7 @@ To write to many sponsors at once, supporter staff and admins prepare a **mailin
 
 A sponsor is refused as a duplicate if their name and email match another's, or if their name and postal address do and they don't have two different emails. Only the letters and digits of a name or an address are compared, and nothing more is guessed, so "O'Neil" matches "oneil", but "St" and "Street" count as different.
 
-NOTES.md has the rules, and one question that's still open. REVIEWS.md has the bugs that reviews have found.
+NOTES.md has the rules. REVIEWS.md has the bugs that reviews have found.
 
 ## Starting it
 It's written in Stet, whose tests and `--watch` need Node 22.15 or later.
