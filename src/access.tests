@@ -6,14 +6,18 @@ import ../share/events { Kind }
 import ./account { signed_in }
 import ./amendments
 import ./book { Contact }
-import ./fieldwork { day, found, new_event, new_nest }
-import ./letters { tell, to_hear }
-import ./mailings { mail_everyone }
+import ./fieldwork
+import ./helpers/casts { cast, Cast }
+import ./helpers/field_work { day, found, new_event, new_nest }
+import ./helpers/mailing_work { mail_everyone }
+import ./helpers/office_work { ask, new_sponsor, seen_now, tell, term, to_hear }
+import ./letters
+import ./mailings
 import ./main { play }
 import ./people { id_of, invited }
-import ./renewals { ask, seen_now }
+import ./renewals
 import ./sending
-import ./sponsors { cast, Cast, new_sponsor, term }
+import ./sponsors
 import ./sponsorships { Standing }
 import ./history
 import ./outbox

@@ -1,11 +1,13 @@
 import server/scenarios { wait }
 import ./account { signed_in }
-import ./fieldwork { new_event, new_nest }
-import ./letters { tell, to_hear }
+import ./fieldwork
+import ./helpers/casts { cast, Cast }
+import ./helpers/field_work { new_event, new_nest }
+import ./helpers/office_work { ask, new_sponsor, seen_now, stage_of, tell, term, to_hear }
+import ./letters
 import ./main { play }
 import ./people { invited }
-import ./renewals { ask, seen_now, stage_of }
-import ./sponsors { cast, Cast, new_sponsor, term }
+import ./sponsors
 import ./overview
 
 with scenarios

@@ -1,20 +1,14 @@
 import tasks
 import server/scenarios { TestClient, kill, start }
-import ./fieldwork { found, new_event, new_nest }
+import ./fieldwork
+import ./helpers/casts { cast, Cast }
+import ./helpers/field_work { found, new_event, new_nest }
+import ./helpers/office_work { new_sponsor, tell, term, to_hear }
 import ./main { play }
 import ./people { invited }
-import ./sponsors { cast, Cast, new_sponsor, term }
 import ./sponsorships
 
 with scenarios
-
-pub fn tell(staff: TestClient, sponsor_id: Str, ids: List<Text>) {
-  staff.send(Server.letters.mark_told(sponsor_id, ids, :email, ""))
-}
-
-pub fn to_hear(staff: TestClient, sponsor_id: Str) -> List<Text> {
-  staff.send(Server.letters.story_for(sponsor_id)).untold.map(item => item.headline())
-}
 
 test "a story weaves a sponsor's nests together by date, and leaves out the others" {
   play(() => {

@@ -2,25 +2,14 @@ import tasks
 import server/scenarios { TestClient }
 import ./account { signed_in }
 import ./amendments
-import ./fieldwork { new_event }
-import ./letters { tell }
+import ./fieldwork
+import ./helpers/mailing_work { mail_everyone, tallies }
+import ./helpers/office_work { tell }
+import ./helpers/sample_book { Book, new_book }
 import ./main { play }
 import ./people { invited }
-import ./scenes/sample_book { Book, new_book }
 
 with scenarios
-
-// Prepares a mailing to everyone who has something to hear, and returns its id.
-pub fn mail_everyone(staff: TestClient, name: Str = "Summer news") -> Text {
-  everyone = staff.send(Server.mailings.audience(:everyone)).map(it => it.id)
-  staff.send(Server.mailings.prepare(everyone, name)).id
-}
-
-// How many of the newest mailing's letters are waiting, sent and dropped.
-pub fn tallies(staff: TestClient) -> (Int, Int, Int) {
-  newest = copy staff.send(Server.mailings.list())[0]
-  (newest.waiting, newest.sent, newest.dropped)
-}
 
 fn offered(staff: TestClient, chosen: Audience) -> List<Text> {
   staff.send(Server.mailings.audience(chosen)).map(it => it.name).sorted()

@@ -2,38 +2,17 @@ import calls { Edit }
 import server/scenarios { TestClient, anonymous, kill, start }
 import ./account { signed_in }
 import ./amendments
-import ./fieldwork { found, new_event }
-import ./letters { tell }
+import ./fieldwork
+import ./helpers/casts { cast, Cast }
+import ./helpers/field_work { found, new_event }
+import ./helpers/mailing_work { column_of, flags, mail_everyone, rows_of }
+import ./helpers/office_work { change_contact, new_sponsor, tell }
+import ./helpers/sample_book { Book, new_book }
 import ./log { NestDetails }
-import ./mailings { mail_everyone }
+import ./mailings
 import ./main { play }
-import ./scenes/sample_book { Book, new_book }
-import ./sponsors { cast, Cast, new_sponsor }
 
 with scenarios
-
-// Each letter's sponsor and flag, in the page's order.
-pub fn flags(staff: TestClient, id: Str) -> List<(Text, Freshness)> {
-  staff.send(Server.outbox.one(id)).letters.map(it => (it.name, it.freshness))
-}
-
-pub fn rows_of(sheet: Str) -> List<List<Text>> {
-  csv.rows(sheet.strip_prefix("\u{feff}") else panic("Excel needs that mark"), ',')
-}
-
-// The cells below a heading.
-pub fn column_of(sheet: Str, heading: Str) -> List<Text> {
-  rows = rows_of(sheet)
-  at = rows[0].find(heading) else panic("there's no such column")
-  rows[1..].map(row => row[at])
-}
-
-pub fn change_contact(staff: TestClient, id: Str, change: fn(edit Contact)) {
-  was = staff.send(Server.sponsors.contact_of(id))
-  var now = copy was
-  change(edit now)
-  _ = staff.send(Server.sponsors.edit_contact(id, Edit.of(was, now)))
-}
 
 test "letters read as before after a new loss and a restart, and are flagged as missing it" {
   play(() => {

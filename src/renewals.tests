@@ -2,30 +2,14 @@ import tasks
 import server/scenarios { TestClient }
 import ../share/renewal_stage { RenewalStage }
 import ./account { signed_in }
-import ./fieldwork { day, found, new_event, new_nest }
-import ./letters { tell, to_hear }
+import ./fieldwork
+import ./helpers/casts { cast, Cast }
+import ./helpers/field_work { day, found, new_event, new_nest }
+import ./helpers/office_work { ask, new_sponsor, seen_now, stage_of, tell, term, to_hear }
 import ./main { play }
 import ./people { invited }
-import ./sponsors { cast, Cast, new_sponsor, term }
 
 with scenarios
-
-fn first_nest(staff: TestClient, sponsor_id: Str) -> SponsoredNest {
-  copy staff.send(Server.sponsorships.of_sponsor(sponsor_id))[0]
-}
-
-// Their first sponsorship, as a fresh screen would show it.
-pub fn seen_now(staff: TestClient, sponsor_id: Str) -> Seen<Standing> {
-  Seen.of(first_nest(staff, sponsor_id).standing)
-}
-
-pub fn stage_of(staff: TestClient, sponsor_id: Str) -> RenewalStage {
-  first_nest(staff, sponsor_id).stage
-}
-
-pub fn ask(staff: TestClient, sponsor_id: Str) {
-  staff.send(Server.renewals.open_request(seen_now(staff, sponsor_id)))
-}
 
 const ada_is_held = "Ada hasn't been told of a loss. Tell them before you ask them to renew."
 

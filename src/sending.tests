@@ -3,14 +3,15 @@ import server/scenarios { TestClient }
 import ../share/renewal_stage { RenewalStage }
 import ./account { signed_in }
 import ./amendments
-import ./fieldwork { found, new_event }
+import ./fieldwork
+import ./helpers/field_work { found, new_event }
+import ./helpers/mailing_work { flags, mail_everyone, rows_of, tallies }
+import ./helpers/office_work { stage_of }
+import ./helpers/sample_book { Book, new_book }
 import ./letters
-import ./mailings { mail_everyone, tallies }
 import ./main { play }
-import ./outbox { flags, rows_of }
+import ./outbox
 import ./people { invited }
-import ./renewals { stage_of }
-import ./scenes/sample_book { Book, new_book }
 
 with scenarios
 

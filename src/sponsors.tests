@@ -1,35 +1,13 @@
 import email { Email }
 import tasks
 import server/scenarios { TestClient }
-import ./fieldwork { day, new_nest }
+import ./helpers/casts { cast, Cast }
+import ./helpers/field_work { new_nest }
+import ./helpers/office_work { new_sponsor, term }
 import ./main { play }
 import ./people { invited }
 
 with scenarios
-
-pub fn term(starts: Str = "2026-10-01", paid_until: Str = "2027-03-31") -> Term {
-  Term { starts: day(starts), paid_until: day(paid_until) }
-}
-
-pub fn new_sponsor(
-  staff: TestClient,
-  name: Str,
-  nest_id: Str,
-  starts: Str = "2026-10-01",
-  paid_until: Str = "2027-03-31",
-) -> Text {
-  staff.send(Server.sponsors.add(Contact { name }, nest_id, term(starts, paid_until)))
-}
-
-// Most scenes begin with Fay in the field, Sam in the office, and Ada sponsoring nest A1.
-pub data Cast { fay: TestClient, sam: TestClient, a1: Text, ada: Text }
-
-pub fn cast() -> Cast {
-  (fay, sam) = (invited("fay", :field), invited("sam", :supporter))
-  a1 = new_nest(fay, "A1")
-  ada = new_sponsor(sam, "Ada", a1)
-  Cast { fay, sam, a1, ada }
-}
 
 test "a sponsor can have several nests, but each only once" {
   play(() => {

@@ -3,9 +3,9 @@
 import ../share/events { Kind }
 import ../share/news { Delivery, News }
 import ./book { Contact, Letter }
-import ./fieldwork { day, found }
+import ./helpers/field_work { day, found }
+import ./helpers/office_work { term }
 import ./log { Fix, NestDetails, Withdrawal }
-import ./sponsors { term }
 
 fn stamped(date: Str) -> Stamp { Stamp { user_id: "someone", at: day(date).start_of_day() } }
 

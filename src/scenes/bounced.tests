@@ -6,16 +6,17 @@ import server/scenarios { TestClient, kill, start }
 import ../../share/events { Report }
 import ../account { signed_in }
 import ../amendments
-import ../fieldwork { day, found, new_event, new_nest }
+import ../fieldwork
+import ../helpers/field_work { day, found, new_event, new_nest }
+import ../helpers/office_work { ask, new_sponsor, tell, term, to_hear }
+import ../helpers/sample_book { Book, new_book }
 import ../history
-import ../letters { tell, to_hear }
+import ../letters
 import ../main { play }
 import ../overview
 import ../people { invited }
 import ../renewals
-import ../sponsors { new_sponsor, term }
 import ../sponsorships { Standing }
-import ./sample_book { Book, new_book }
 
 with scenarios, test_tabs
 

@@ -1,11 +1,12 @@
 import test_tabs { css }
 import server/scenarios
 import ../../share/events { Kind }
-import ../fieldwork { new_event, new_nest }
+import ../fieldwork
+import ../helpers/casts { cast, Cast }
+import ../helpers/field_work { new_event, new_nest }
 import ../main { play }
 import ../nests
 import ../people { invited }
-import ../sponsors { cast, Cast }
 
 with scenarios, test_tabs
 

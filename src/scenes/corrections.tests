@@ -3,16 +3,15 @@ import test_tabs { css }
 import server/scenarios { TestClient, becomes_true, kill, start }
 import ../../share/events { Report }
 import ../../share/wording
-import ../fieldwork { found, new_nest }
+import ../fieldwork
+import ../helpers/field_work { found, new_nest }
+import ../helpers/mailing_work { flags, mail_everyone }
+import ../helpers/office_work { ask, new_sponsor, tell, to_hear }
 import ../history
-import ../letters { tell, to_hear }
-import ../mailings { mail_everyone }
+import ../mailings
 import ../main { play }
-import ../outbox { flags }
 import ../people { invited }
-import ../renewals { ask }
 import ../sending
-import ../sponsors { new_sponsor }
 
 with scenarios, test_tabs
 

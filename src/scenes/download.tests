@@ -1,11 +1,13 @@
 // Downloads letters whose notes, names and addresses are made of whatever troubles a spreadsheet.
 import csv
 import server/scenarios
-import ../fieldwork { new_event }
-import ../mailings { mail_everyone }
+import ../helpers/casts { cast, Cast }
+import ../helpers/field_work { new_event }
+import ../helpers/mailing_work { column_of, mail_everyone }
+import ../helpers/office_work { change_contact, new_sponsor }
+import ../mailings
 import ../main { play }
-import ../outbox { change_contact, column_of }
-import ../sponsors { cast, Cast, new_sponsor }
+import ../outbox
 
 with scenarios
 

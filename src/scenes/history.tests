@@ -1,9 +1,9 @@
 import test_tabs { BrowserTab, css }
 import server/scenarios
 import ../account { signed_in }
-import ../fieldwork { new_event, new_nest }
+import ../helpers/casts { cast, Cast }
+import ../helpers/field_work { new_event, new_nest }
 import ../main { play }
-import ../sponsors { cast, Cast }
 
 with scenarios, test_tabs
 

@@ -4,12 +4,13 @@ import server/private_rows { Private }
 import server/scenarios
 import ../account { signed_in }
 import ../book { Contact, office, Sponsor, Sponsorship }
-import ../fieldwork { day, new_event }
+import ../helpers/field_work { day, new_event }
+import ../helpers/mailing_work { rows_of }
+import ../helpers/office_work { term }
 import ../log { Nest, NestDetails }
 import ../main { play_with_saved }
-import ../outbox { rows_of }
 import ../overview
-import ../sponsors { term }
+import ../sponsors
 import ../state { State }
 
 with scenarios, test_tabs

@@ -2,12 +2,12 @@ import test_tabs { BrowserTab, css }
 import server/scenarios { becomes_true, wait }
 import ../account { signed_in }
 import ../amendments
-import ../fieldwork { new_event }
-import ../mailings { mail_everyone, tallies }
+import ../helpers/field_work { new_event }
+import ../helpers/mailing_work { mail_everyone, rows_of, tallies }
+import ../helpers/office_work { change_contact }
+import ../helpers/sample_book { Book, new_book }
 import ../main { play }
-import ../outbox { change_contact, rows_of }
 import ../sending
-import ./sample_book { Book, new_book }
 
 with scenarios, test_tabs
 

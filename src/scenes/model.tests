@@ -8,9 +8,11 @@ import ../../share/wording
 import ../account { signed_in }
 import ../amendments
 import ../book { Contact, Term }
-import ../fieldwork { new_nest }
+import ../fieldwork
+import ../helpers/field_work { new_nest }
+import ../helpers/office_work { tell }
 import ../history
-import ../letters { tell }
+import ../letters
 import ../mailings
 import ../main { play }
 import ../nests
@@ -588,7 +590,7 @@ fn position(pick: Pick, size: Int) -> Int? {
 }
 
 fn date_of(day: Int) -> time.Date {
-  fieldwork.day("2027-03-01").plus_days(day) else panic("that isn't a date")
+  field_work.day("2027-03-01").plus_days(day) else panic("that isn't a date")
 }
 
 fn term_of(pledge: Pledge) -> Term {

@@ -3,11 +3,11 @@ import tasks
 import test_tabs { BrowserTab, css }
 import server/scenarios { TestClient, kill, start }
 import ../account { signed_in }
-import ../fieldwork { new_event }
+import ../helpers/casts { cast, Cast }
+import ../helpers/field_work { new_event }
 import ../history
 import ../main { play }
 import ../people { id_of, invited }
-import ../sponsors { cast, Cast }
 
 with scenarios, test_tabs
 

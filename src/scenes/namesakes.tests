@@ -6,12 +6,12 @@ import server/private_rows { Private }
 import server/scenarios { TestClient }
 import ../account { signed_in }
 import ../book { Contact, office, Sponsor }
-import ../fieldwork { day, new_event, new_nest }
-import ../letters { tell }
+import ../helpers/field_work { day, new_event, new_nest }
+import ../helpers/office_work { ask, seen_now, stage_of, tell, term }
 import ../main { play_with_saved }
 import ../overview
-import ../renewals { ask, seen_now, stage_of }
-import ../sponsors { term }
+import ../renewals
+import ../sponsors
 import ../sponsorships
 import ../state { State }
 

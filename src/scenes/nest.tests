@@ -1,7 +1,7 @@
 import test_tabs { css }
 import server/scenarios { wait }
 import ../../share/events { Kind }
-import ../fieldwork { found, new_event, new_nest }
+import ../helpers/field_work { found, new_event, new_nest }
 import ../main { play }
 import ../nests
 import ../people { invited }

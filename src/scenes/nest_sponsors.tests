@@ -2,13 +2,14 @@ import test_tabs { css }
 import server/scenarios
 import ../account { signed_in }
 import ../amendments
-import ../fieldwork { new_nest }
-import ../letters { tell }
-import ../mailings { mail_everyone }
+import ../fieldwork
+import ../helpers/casts { cast, Cast }
+import ../helpers/field_work { new_nest }
+import ../helpers/mailing_work { mail_everyone }
+import ../helpers/office_work { new_sponsor, tell }
+import ../helpers/sample_book { Book, new_book }
 import ../main { play }
 import ../overview
-import ../sponsors { cast, Cast, new_sponsor }
-import ./sample_book { Book, new_book }
 
 with scenarios, test_tabs
 

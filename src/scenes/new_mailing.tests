@@ -1,9 +1,10 @@
 import test_tabs { css }
 import server/scenarios { wait }
 import ../account { signed_in }
-import ../mailings { mail_everyone, tallies }
+import ../helpers/mailing_work { mail_everyone, tallies }
+import ../helpers/sample_book { Book, new_book }
+import ../mailings
 import ../main { play }
-import ./sample_book { Book, new_book }
 
 with scenarios, test_tabs
 

@@ -1,9 +1,9 @@
 import test_tabs { BrowserTab, css }
 import server/scenarios { becomes_true }
-import ../fieldwork { new_event, new_nest }
+import ../helpers/casts { cast, Cast }
+import ../helpers/field_work { new_event, new_nest }
+import ../helpers/office_work { ask, new_sponsor, stage_of }
 import ../main { play }
-import ../renewals { ask, stage_of }
-import ../sponsors { cast, Cast, new_sponsor }
 
 with scenarios, test_tabs
 

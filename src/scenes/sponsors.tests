@@ -1,10 +1,10 @@
 import test_tabs { css }
 import server/scenarios
 import ../amendments
-import ../fieldwork { new_event, new_nest }
+import ../helpers/casts { cast, Cast }
+import ../helpers/field_work { new_event, new_nest }
+import ../helpers/office_work { seen_now, term }
 import ../main { play }
-import ../renewals { seen_now }
-import ../sponsors { cast, Cast, term }
 import ../sponsorships
 
 with scenarios, test_tabs

@@ -1,11 +1,13 @@
 import test_tabs { css }
 import server/scenarios { becomes_true, wait }
-import ../fieldwork { found, new_event }
+import ../fieldwork
+import ../helpers/casts { cast, Cast }
+import ../helpers/field_work { found, new_event }
+import ../helpers/office_work { tell, to_hear }
 import ../history
-import ../letters { tell, to_hear }
+import ../letters
 import ../main { play }
 import ../people { invited }
-import ../sponsors { cast, Cast }
 
 with scenarios, test_tabs
 

@@ -4,13 +4,15 @@ import test_tabs { BrowserTab, css }
 import server/scenarios { TestClient, wait }
 import ../../share/events { Kind }
 import ../../share/news { News }
-import ../fieldwork { new_event }
+import ../fieldwork
+import ../helpers/casts { cast, Cast }
+import ../helpers/field_work { new_event }
+import ../helpers/office_work { tell }
 import ../history
-import ../letters { Story, tell }
+import ../letters { Story }
 import ../main { play }
 import ../nests
 import ../people { invited }
-import ../sponsors { cast, Cast }
 
 with scenarios, test_tabs
 

@@ -1,9 +1,10 @@
 import test_tabs { css }
 import server/scenarios { becomes_true }
-import ../fieldwork { new_event, new_nest }
-import ../letters { tell }
+import ../fieldwork
+import ../helpers/casts { cast, Cast }
+import ../helpers/field_work { new_event, new_nest }
+import ../helpers/office_work { new_sponsor, tell }
 import ../main { play }
-import ../sponsors { cast, Cast, new_sponsor }
 
 with scenarios, test_tabs
 

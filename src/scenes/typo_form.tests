@@ -1,9 +1,8 @@
 import test_tabs { BrowserTab, css }
 import server/scenarios { TestClient, kill, start, wait }
 import ../fieldwork
-import ../letters { to_hear }
+import ../helpers/office_work { ask, to_hear }
 import ../main { play }
-import ../renewals { ask }
 import ./typos { book_with_typos, Typos }
 
 with scenarios, test_tabs

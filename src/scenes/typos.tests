@@ -4,17 +4,19 @@ import test_tabs { css }
 import server/scenarios { TestClient, kill, start }
 import ../account { signed_in }
 import ../book { Contact }
-import ../fieldwork { found, new_event, new_nest }
+import ../fieldwork
+import ../helpers/field_work { found, new_event, new_nest }
+import ../helpers/mailing_work { mail_everyone, rows_of }
+import ../helpers/office_work { ask, new_sponsor, tell, term, to_hear }
 import ../history
-import ../letters { tell, to_hear }
-import ../mailings { mail_everyone }
+import ../letters
+import ../mailings
 import ../main { play }
 import ../nests { LogEntry }
-import ../outbox { rows_of }
+import ../outbox
 import ../people { invited }
-import ../renewals { ask }
 import ../sending
-import ../sponsors { new_sponsor, term }
+import ../sponsors
 
 with scenarios
 

@@ -3,12 +3,13 @@ import calls { Seen }
 import email { Email }
 import server/scenarios { TestClient }
 import ../book { Contact }
-import ../fieldwork { new_event, new_nest }
-import ../letters { tell }
+import ../letters
 import ../people { invited }
 import ../renewals
-import ../sponsors { term }
+import ../sponsors
 import ../sponsorships { Standing }
+import ./field_work { new_event, new_nest }
+import ./office_work { ask, tell, term }
 
 // Ada has an email and both nests, Bo an address and A1, Cy neither and B2, and Di an email and B2.
 // Di has heard everything, and the others nothing.
