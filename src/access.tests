@@ -10,7 +10,9 @@ import ./fieldwork
 import ./helpers/casts { cast, Cast }
 import ./helpers/field_work { day, found, new_event, new_nest }
 import ./helpers/mailing_work { mail_everyone }
-import ./helpers/office_work { ask, new_sponsor, seen_now, tell, term, to_hear }
+import ./helpers/office_work {
+  ask, new_sponsor, seen_now, story_of, tell, term, to_hear, undoing_newest,
+}
 import ./letters
 import ./mailings
 import ./main { play }
@@ -19,7 +21,6 @@ import ./renewals
 import ./sending
 import ./sponsors
 import ./sponsorships { Standing }
-import ./history
 import ./outbox
 
 // The whole team works on one book, so every route is shared, and what matters is `refused`. The
@@ -92,7 +93,7 @@ test "field staff can't tell who was told, is owed a correction or was asked to 
       reply = sam.post_call(adding)
       ada = adding.result_in(reply.body) else panic("Ada was added")
       tell(sam, ada, told)
-      tell(sam, ada, [sam.send(Server.letters.story_for(ada)).untold[0].id])
+      tell(sam, ada, [story_of(sam, ada).untold[0].id])
       expect to_hear(sam, ada) == ["Correction to “1 chick hatched”"]
       ask(sam, ada)
       sam.send(Server.amendments.end(seen_now(sam, new_sponsor(sam, "Bo", b2)), ""))
@@ -119,8 +120,8 @@ test "field staff can't tell who was told, is owed a correction or was asked to 
 // Adds a sponsor who is owed this nest's losses only because their letter was undone.
 fn add_with_bounced_loss(staff: TestClient, name: Str, nest_id: Str) {
   id = new_sponsor(staff, name, nest_id)
-  tell(staff, id, staff.send(Server.letters.story_for(id)).untold.map(item => item.id))
-  undoing = Server.letters.undo(id, staff.send(Server.history.of_sponsor(id))[0].id)
+  tell(staff, id, story_of(staff, id).untold.map(item => item.id))
+  undoing = undoing_newest(staff, id)
   staff.send(Server.amendments.remove(seen_now(staff, id)))
   staff.send(undoing)
 }

@@ -3,8 +3,7 @@ import ./account { signed_in }
 import ./fieldwork
 import ./helpers/casts { cast, Cast }
 import ./helpers/field_work { new_event, new_nest }
-import ./helpers/office_work { ask, new_sponsor, seen_now, stage_of, tell, term, to_hear }
-import ./letters
+import ./helpers/office_work { ask, new_sponsor, seen_now, stage_of, story_of, tell, term, to_hear }
 import ./main { play }
 import ./people { invited }
 import ./sponsors
@@ -78,7 +77,7 @@ test "a correction is still owed once the sponsorship has been removed" {
     expect to_hear(sam, ada) == ["Correction to “1 egg laid”", "Correction to “Nest lost”"]
     expect sam.send(Server.overview.everyone())[0].urgency is :correction
 
-    tell(sam, ada, sam.send(Server.letters.story_for(ada)).untold.map(item => item.id))
+    tell(sam, ada, story_of(sam, ada).untold.map(item => item.id))
     expect to_hear(sam, ada).is_empty()
   })
 }

@@ -3,7 +3,7 @@ import server/scenarios { TestClient, kill, start }
 import ./fieldwork
 import ./helpers/casts { cast, Cast }
 import ./helpers/field_work { found, new_event, new_nest }
-import ./helpers/office_work { new_sponsor, tell, term, to_hear }
+import ./helpers/office_work { new_sponsor, story_of, tell, term, to_hear, undoing_newest }
 import ./main { play }
 import ./people { invited }
 import ./sponsorships
@@ -30,7 +30,7 @@ test "other news from before a sponsorship only counts if it was recent, and was
     _ = new_event(fay, a1, :eggs_laid, "2027-02-01")
     fay.send(Server.fieldwork.withdraw(new_event(fay, a1, :eggs_laid, "2027-01-30"), "Wrong nest"))
     bo = new_sponsor(sam, "Bo", a1, starts: "2027-02-01")
-    expect sam.send(Server.letters.story_for(bo)).withdrawn.is_empty()
+    expect story_of(sam, bo).withdrawn.is_empty()
     expect to_hear(sam, bo) == ["1 egg laid"]
 
     // These are 91 and 90 days before the start.
@@ -93,7 +93,7 @@ test "only those who were told of a wrong entry are owed a correction" {
     expect to_hear(sam, ada) == ["Correction to “1 chick fledged”", "1 chick lost"]
     expect to_hear(sam, bo) == ["1 chick lost"]
 
-    tell(sam, ada, [sam.send(Server.letters.story_for(ada)).untold[0].id])
+    tell(sam, ada, [story_of(sam, ada).untold[0].id])
     expect to_hear(sam, ada) == ["1 chick lost"]
   })
 }
@@ -104,7 +104,7 @@ test "undoing a letter makes its news untold again, and can't undo a later one" 
     tell(sam, ada, [new_event(fay, a1, :eggs_laid, "2027-01-05")])
     loss = new_event(fay, a1, :nest_lost, "2027-02-01")
     tell(sam, ada, [loss])
-    undoing = Server.letters.undo(ada, sam.send(Server.history.of_sponsor(ada))[0].id)
+    undoing = undoing_newest(sam, ada)
     sam.send(undoing)
     expect to_hear(sam, ada) == ["Nest lost"]
 

@@ -4,7 +4,7 @@ import ./account { signed_in }
 import ./amendments
 import ./fieldwork
 import ./helpers/mailing_work { mail_everyone, tallies }
-import ./helpers/office_work { tell }
+import ./helpers/office_work { expect_held, seen_now, tell, to_hear_with_nests }
 import ./helpers/sample_book { Book, new_book }
 import ./main { play }
 import ./people { invited }
@@ -25,7 +25,7 @@ test "a mailing is for everyone with news, those with a loss, or those with news
 
     // It goes by their story, and not by what they sponsor now.
     tell(sam, bo, [book.chick_lost])
-    sam.send(Server.amendments.remove(book.seen(bo, a1)))
+    sam.send(Server.amendments.remove(seen_now(sam, bo, a1)))
     expect offered(sam, :nest(a1)) == ["Ada"]
     fay.send(Server.fieldwork.withdraw(book.chick_lost, "It was hiding"))
     expect offered(sam, :nest(a1)) == ["Ada", "Bo"]
@@ -54,13 +54,13 @@ test "a letter is the draft of a whole story, and preparing it tells nobody anyt
       sam
       """
 
-    expect book.story(ada) == ["A1 2 eggs laid", "B2 2 eggs laid", "A1 1 chick lost"]
+    expect to_hear_with_nests(sam, ada) == ["A1 2 eggs laid", "B2 2 eggs laid", "A1 1 chick lost"]
     expect sam.send(Server.overview.everyone())
         .map(it => (it.name, it.urgency, it.has_letter_waiting))
       == [
         ("Bo", :loss, false), ("Ada", :loss, true), ("Cy", :news, true), ("Di", :up_to_date, false),
       ]
-    book.expect_held(ada, b2)
+    expect_held(sam, ada, b2)
   })
 }
 

@@ -26,8 +26,7 @@ test "letters read as before after a new loss and a restart, and are flagged as 
     start([])
     expect [ada, bo, cy].map(it => sam.send(Server.mailings.words_of(id, it))) == prepared
     expect flags(sam, id) == [("Ada", :missing_loss), ("Bo", :missing_loss), ("Cy", :fresh)]
-    expect rows_of(sam.send(Server.outbox.download(id))).map(row => row[4])
-      == ["out_of_date", "yes", "yes", "no"]
+    expect column_of(sam.send(Server.outbox.download(id)), "out_of_date") == ["yes", "yes", "no"]
   })
 }
 
@@ -69,8 +68,7 @@ test "the download has current details, losses first, no formula and nobody who 
     ]
 
     signed_in("admin").send(Server.amendments.erase_sponsor(bo))
-    expect rows_of(sam.send(Server.outbox.download(id))).map(row => row[1])
-      == ["name", "Ada", "'=1+1"]
+    expect column_of(sam.send(Server.outbox.download(id)), "name") == ["Ada", "'=1+1"]
     expect flags(sam, id) == [("Ada", :fresh), ("=1+1", :fresh)]
     expect fay.send(Server.outbox.download(id)) fails e and e.kind is :forbidden
     expect anonymous().send(Server.outbox.download(id)) fails e and e.kind is :signed_out
@@ -83,7 +81,9 @@ test "no cell starts as a formula does, whatever an address starts with" {
     id = mail_everyone(sam)
     for address in ["=A1", "+A1", "-A1", "@A1", "\t=A1", "\r=A1", "+64 3 555 0100", "007"] {
       change_contact(sam, bo, it => { it.address = address })
-      cell = copy rows_of(sam.send(Server.outbox.download(id)))[2][3]
+      sheet = sam.send(Server.outbox.download(id))
+      bos_row = column_of(sheet, "name").find("Bo") else panic("Bo has a letter")
+      cell = copy column_of(sheet, "address")[bos_row]
       expect cell.starts_with("'") and cell.replace("'", "") == address
     }
   })

@@ -5,7 +5,9 @@ import ./account { signed_in }
 import ./fieldwork
 import ./helpers/casts { cast, Cast }
 import ./helpers/field_work { day, found, new_event, new_nest }
-import ./helpers/office_work { ask, new_sponsor, seen_now, stage_of, tell, term, to_hear }
+import ./helpers/office_work {
+  ask, expect_held, new_sponsor, seen_now, stage_of, tell, term, to_hear,
+}
 import ./main { play }
 import ./people { invited }
 
@@ -23,8 +25,8 @@ test "a request is held until every loss is told, even for an admin" {
     ]
     for loss in losses {
       expect stage_of(sam, ada) is :held
-      expect ask(sam, ada) fails e and e.message == ada_is_held
-      expect ask(signed_in("admin"), ada) fails e and e.message == ada_is_held
+      expect_held(sam, ada)
+      expect_held(signed_in("admin"), ada)
       tell(sam, ada, [loss])
     }
 
@@ -46,7 +48,7 @@ test "a loss from the 90 days before the start holds a request, though it was al
     bo = new_sponsor(sam, "Bo", a1, starts: "2027-01-05", paid_until: "2027-02-01")
     expect to_hear(sam, bo) == ["Adult lost", "Nest lost"]
     for loss in [adult_lost, nest_lost] {
-      expect ask(sam, bo) fails e and e.message.starts_with("Bo hasn't been told of a loss.")
+      expect_held(sam, bo)
       tell(sam, bo, [loss])
     }
 
@@ -61,7 +63,7 @@ test "a loss at one of their nests holds the request for another, and nobody els
     b2 = new_nest(fay, "B2")
     sam.send(Server.sponsorships.add(ada, b2, term(paid_until: "2026-12-31")))
     _ = new_event(fay, b2, :adult_lost, "2027-02-01")
-    expect ask(sam, ada) fails e and e.message == ada_is_held
+    expect_held(sam, ada)
     ask(sam, new_sponsor(sam, "Bo", a1))
   })
 }

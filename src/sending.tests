@@ -5,8 +5,10 @@ import ./account { signed_in }
 import ./amendments
 import ./fieldwork
 import ./helpers/field_work { found, new_event }
-import ./helpers/mailing_work { flags, mail_everyone, rows_of, tallies }
-import ./helpers/office_work { stage_of }
+import ./helpers/mailing_work { column_of, flags, mail_everyone, tallies }
+import ./helpers/office_work {
+  ask, expect_held, newest_line, seen_now, stage_of, to_hear_with_nests, undoing_newest,
+}
 import ./helpers/sample_book { Book, new_book }
 import ./letters
 import ./main { play }
@@ -35,12 +37,12 @@ test "a sent letter covers what it held, and a later loss goes on holding renewa
     signed_in("admin").send(Server.sending.mark_sent(id, [ada, ada], :email, "First round"))
 
     expect covered(sam, ada) == [[book.a1_eggs, book.b2_eggs, book.chick_lost]]
-    line = copy sam.send(Server.history.of_sponsor(ada))[0]
+    line = newest_line(sam, ada)
     expect (line.mailing_name, line.note, line.by) == ("Summer news", "First round", "Admin")
     expect line.act is :letter(letter) and letter.channel is :email
-    expect book.story(ada) == ["A1 Adult lost"]
-    book.expect_held(ada, a1)
-    expect book.story(bo) == ["A1 2 eggs laid", "A1 Adult lost", "A1 1 chick lost"]
+    expect to_hear_with_nests(sam, ada) == ["A1 Adult lost"]
+    expect_held(sam, ada, a1)
+    expect to_hear_with_nests(sam, bo) == ["A1 2 eggs laid", "A1 Adult lost", "A1 1 chick lost"]
   })
 }
 
@@ -53,14 +55,14 @@ test "a withdrawn entry that was sent is corrected, and one that was dropped isn
     expect flags(sam, id).has(("Bo", :out_of_date))
     send(sam, id, [bo], :post)
     expect covered(sam, bo) == [[book.a1_eggs, book.chick_lost]]
-    expect book.story(bo) == ["A1 Correction to “1 chick lost”"]
-    book.ask(bo, a1)
+    expect to_hear_with_nests(sam, bo) == ["A1 Correction to “1 chick lost”"]
+    ask(sam, bo, a1)
 
     sam.send(Server.sending.drop(id, [ada]))
-    expect book.story(ada) == ["A1 2 eggs laid", "B2 2 eggs laid"]
+    expect to_hear_with_nests(sam, ada) == ["A1 2 eggs laid", "B2 2 eggs laid"]
     expect tallies(sam) == (1, 1, 1)
     expect flags(sam, id).all(it => it.1 is :fresh)
-    expect rows_of(sam.send(Server.outbox.download(id))).map(row => row[1]) == ["name", "Cy"]
+    expect column_of(sam.send(Server.outbox.download(id)), "name") == ["Cy"]
   })
 }
 
@@ -97,10 +99,10 @@ test "an email needs an email, and a letter that's undone doesn't wait again" {
     expect mail_everyone(sam) fails e and e.message.contains("already has a letter waiting")
 
     send(sam, id, [ada], :email)
-    undoing = Server.letters.undo(ada, sam.send(Server.history.of_sponsor(ada))[0].id)
-    book.ask(ada, a1)
+    undoing = undoing_newest(sam, ada)
+    ask(sam, ada, a1)
     sam.send(undoing)
-    expect book.story(ada) == ["A1 2 eggs laid", "B2 2 eggs laid", "A1 1 chick lost"]
+    expect to_hear_with_nests(sam, ada) == ["A1 2 eggs laid", "B2 2 eggs laid", "A1 1 chick lost"]
     expect stage_of(sam, ada) == RenewalStage.asked_and_held
     expect tallies(sam) == (2, 1, 0)
     expect flags(sam, mail_everyone(sam)) == [("Ada", :fresh)]
@@ -112,12 +114,12 @@ test "news that has stopped being theirs still counts as told, since it went out
     book = new_book()
     Book { fay, sam, a1, bo, .. } = book
     id = mail_everyone(sam)
-    signed_in("admin").send(Server.amendments.remove(book.seen(bo, a1)))
+    signed_in("admin").send(Server.amendments.remove(seen_now(sam, bo, a1)))
     expect flags(sam, id).has(("Bo", :out_of_date))
     send(sam, id, [bo], :post)
     expect covered(sam, bo) == [[book.a1_eggs, book.chick_lost]]
     fay.send(Server.fieldwork.withdraw(book.chick_lost, "It was hiding"))
-    expect book.story(bo) == ["A1 Correction to “1 chick lost”"]
+    expect to_hear_with_nests(sam, bo) == ["A1 Correction to “1 chick lost”"]
   })
 }
 
@@ -131,8 +133,8 @@ test "a letter about a loss that has since been corrected doesn't tell the new o
     )
     expect flags(sam, id).has(("Bo", :missing_loss))
     send(sam, id, [bo], :post)
-    expect book.story(bo) == ["A1 Correction to “1 chick lost”", "A1 2 chicks lost"]
-    book.expect_held(bo, a1)
+    expect to_hear_with_nests(sam, bo) == ["A1 Correction to “1 chick lost”", "A1 2 chicks lost"]
+    expect_held(sam, bo, a1)
   })
 }
 

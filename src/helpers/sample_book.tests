@@ -3,13 +3,11 @@ import calls { Seen }
 import email { Email }
 import server/scenarios { TestClient }
 import ../book { Contact }
-import ../letters
 import ../people { invited }
-import ../renewals
 import ../sponsors
 import ../sponsorships { Standing }
 import ./field_work { new_event, new_nest }
-import ./office_work { ask, tell, term }
+import ./office_work { tell, term }
 
 // Ada has an email and both nests, Bo an address and A1, Cy neither and B2, and Di an email and B2.
 // Di has heard everything, and the others nothing.
@@ -46,22 +44,4 @@ pub fn new_book() -> Book {
 
 fn with_email(name: Str) -> Contact {
   Contact { name, email: Email.read("{name.lower_ascii()}@example.com") }
-}
-
-pub fn Book.seen(self, sponsor_id: Str, nest_id: Str) -> Seen<Standing> {
-  theirs = @sam.send(Server.sponsorships.of_sponsor(sponsor_id)).map(it => it.standing)
-  Seen.of(copy (theirs.first_where(it => it.nest_id == nest_id) else panic("it isn't theirs")))
-}
-
-pub fn Book.ask(self, sponsor_id: Str, nest_id: Str) {
-  @sam.send(Server.renewals.open_request(@seen(sponsor_id, nest_id)))
-}
-
-pub fn Book.expect_held(self, sponsor_id: Str, nest_id: Str) {
-  expect @ask(sponsor_id, nest_id) fails e and e.message.contains("hasn't been told of a loss.")
-}
-
-// Each thing in their story, with its nest.
-pub fn Book.story(self, sponsor_id: Str) -> List<Text> {
-  @sam.send(Server.letters.story_for(sponsor_id)).untold.map(it => "{it.nest_code} {it.headline()}")
 }

@@ -8,7 +8,10 @@ import ../account { signed_in }
 import ../amendments
 import ../fieldwork
 import ../helpers/field_work { day, found, new_event, new_nest }
-import ../helpers/office_work { ask, new_sponsor, tell, term, to_hear }
+import ../helpers/office_work {
+  ask, expect_held, new_sponsor, newest_line, seen_now, story_of, tell, term, to_hear,
+  to_hear_with_nests, undoing_newest,
+}
 import ../helpers/sample_book { Book, new_book }
 import ../history
 import ../letters
@@ -35,29 +38,18 @@ fn after_a_bounce(change: Change) -> Office {
   laid = new_event(fay, b1, :eggs_laid, "2026-05-20")
   loss = new_event(fay, b1, :nest_lost, "2026-06-02")
   tell(sam, flo, [laid, loss])
-  undoing = Server.letters.undo(flo, sam.send(Server.history.of_sponsor(flo))[0].id)
+  undoing = undoing_newest(sam, flo)
   office = Office { fay, sam, b1, b2, flo, loss }
   match change {
     :redate => {
       moved = Edit.of(first_term, term("2026-12-01", "2027-02-01"))
       _ = sam.send(Server.amendments.correct_term(flo, b1, moved))
     }
-    :remove => sam.send(Server.amendments.remove(office.seen(b1)))
+    :remove => sam.send(Server.amendments.remove(seen_now(sam, flo, b1)))
   }
 
   sam.send(undoing)
   office
-}
-
-fn Office.seen(self, nest_id: Str) -> Seen<Standing> {
-  theirs = @sam.send(Server.sponsorships.of_sponsor(@flo)).map(it => it.standing)
-  Seen.of(copy (theirs.first_where(it => it.nest_id == nest_id) else panic("that nest isn't hers")))
-}
-
-fn Office.ask(self, nest_id: Str) { @sam.send(Server.renewals.open_request(@seen(nest_id))) }
-
-fn Office.expect_held(self, nest_id: Str) {
-  expect @ask(nest_id) fails e and e.message.starts_with("Flo hasn't been told of a loss.")
 }
 
 test "a bounced letter's loss comes back alone, and holds every renewal until it's told" {
@@ -72,9 +64,9 @@ test "a bounced letter's loss comes back alone, and holds every renewal until it
       == [(:loss, some(loss))]
 
     theirs: List<Text> = if change is :redate { [b1, b2] } else { [b2] }
-    for nest_id in theirs { office.expect_held(nest_id) }
+    for nest_id in theirs { expect_held(sam, flo, nest_id) }
     tell(sam, flo, [loss])
-    for nest_id in theirs { office.ask(nest_id) }
+    for nest_id in theirs { ask(sam, flo, nest_id) }
   })
 }
 
@@ -82,15 +74,15 @@ test "a bounced loss stays owed through other changes, and only an admin's remov
   play(() => {
     office = after_a_bounce(:redate)
     Office { sam, b1, b2, flo, .. } = office
-    sam.send(Server.renewals.record(office.seen(b1), day("2028-02-01"), ""))
-    sam.send(Server.amendments.end(office.seen(b1), ""))
-    removing = Server.amendments.remove(office.seen(b1))
+    sam.send(Server.renewals.record(seen_now(sam, flo, b1), day("2028-02-01"), ""))
+    sam.send(Server.amendments.end(seen_now(sam, flo, b1), ""))
+    removing = Server.amendments.remove(seen_now(sam, flo, b1))
     expect sam.send(removing) fails e and e.message.contains("only an admin")
-    office.expect_held(b2)
+    expect_held(sam, flo, b2)
 
     signed_in("admin").send(removing)
     expect to_hear(sam, flo).is_empty()
-    office.ask(b2)
+    ask(sam, flo, b2)
   })
 }
 
@@ -100,7 +92,7 @@ test "a bounced loss that's withdrawn isn't owed, but can be ticked if someone h
     Office { fay, sam, b2, flo, loss, .. } = office
     fay.send(Server.fieldwork.withdraw(loss, "It was B7"))
     expect to_hear(sam, flo).is_empty()
-    office.ask(b2)
+    ask(sam, flo, b2)
 
     tell(sam, flo, [loss])
     expect to_hear(sam, flo) == ["Correction to “Nest lost”"]
@@ -119,9 +111,9 @@ test "a loss that corrects a bounced one is owed in its place, however often it'
     // Nor does it help to say that she has heard the first version.
     tell(sam, flo, [loss])
     expect to_hear(sam, flo) == ["Correction to “Nest lost”", "1 egg lost"]
-    office.expect_held(b2)
+    expect_held(sam, flo, b2)
     tell(sam, flo, [third])
-    office.ask(b2)
+    ask(sam, flo, b2)
   })
 }
 
@@ -130,8 +122,8 @@ test "a loss that corrects a bounced one is owed in its place, however often it'
 fn bounce_and_correct(book: Book, report: Report) -> Text {
   Book { fay, sam, ada, .. } = book
   tell(sam, ada, [book.a1_eggs, book.b2_eggs, book.chick_lost])
-  undoing = Server.letters.undo(ada, sam.send(Server.history.of_sponsor(ada))[0].id)
-  sam.send(Server.amendments.remove(book.seen(ada, book.a1)))
+  undoing = undoing_newest(sam, ada)
+  sam.send(Server.amendments.remove(seen_now(sam, ada, book.a1)))
   is_undone_first = each(true, false)
   if is_undone_first { sam.send(undoing) }
   id = fay.send(Server.fieldwork.correct(book.chick_lost, report, "Looked again"))
@@ -144,16 +136,16 @@ test "a loss that's corrected before or after the undo holds renewals until it's
     book = new_book()
     Book { sam, ada, b2, .. } = book
     both = bounce_and_correct(book, found(:chicks_lost, "2026-12-20", 2))
-    expect book.story(ada) == ["B2 2 eggs laid", "A1 2 chicks lost"]
-    book.expect_held(ada, b2)
+    expect to_hear_with_nests(sam, ada) == ["B2 2 eggs laid", "A1 2 chicks lost"]
+    expect_held(sam, ada, b2)
     if each(true, false) {
       tell(sam, ada, [both])
     } else {
       signed_in("admin").send(Server.amendments.waive(ada, both, "Wrong nest entered"))
     }
 
-    expect book.story(ada) == ["B2 2 eggs laid"]
-    book.ask(ada, b2)
+    expect to_hear_with_nests(sam, ada) == ["B2 2 eggs laid"]
+    ask(sam, ada, b2)
   })
 }
 
@@ -161,8 +153,8 @@ test "a field note that corrects a bounced loss isn't owed" {
   play(() => {
     book = new_book()
     _ = bounce_and_correct(book, found(:field_note, "2026-12-20", note: "It was hiding."))
-    expect book.story(book.ada) == ["B2 2 eggs laid"]
-    book.ask(book.ada, book.b2)
+    expect to_hear_with_nests(book.sam, book.ada) == ["B2 2 eggs laid"]
+    ask(book.sam, book.ada, book.b2)
   })
 }
 
@@ -173,8 +165,8 @@ test "nor is a loss that corrects that field note" {
     _ = book.fay.send(
       Server.fieldwork.correct(note, found(:chicks_lost, "2026-12-20"), "It's gone")
     )
-    expect book.story(book.ada) == ["B2 2 eggs laid"]
-    book.ask(book.ada, book.b2)
+    expect to_hear_with_nests(book.sam, book.ada) == ["B2 2 eggs laid"]
+    ask(book.sam, book.ada, book.b2)
   })
 }
 
@@ -185,9 +177,9 @@ test "a bounced loss that's told again and then corrected has its replacement ow
     tell(sam, flo, [loss])
     second = fay.send(Server.fieldwork.correct(loss, found(:nest_lost, "2026-06-03"), "Wrong day"))
     expect to_hear(sam, flo).sorted() == ["Correction to “Nest lost”", "Nest lost"]
-    office.expect_held(b2)
+    expect_held(sam, flo, b2)
     signed_in("admin").send(Server.amendments.waive(flo, second, "Wrong nest entered"))
-    office.ask(b2)
+    ask(sam, flo, b2)
   })
 }
 
@@ -209,13 +201,13 @@ test "only an admin waives a bounced loss, with a reason, and only where no spon
       expect admin.post("/_calls/amendments/waive", body).contains("Say why")
     }
 
-    office.expect_held(b2)
+    expect_held(sam, flo, b2)
     office.waive(admin, flo)
     expect to_hear(sam, flo).is_empty()
-    line = copy sam.send(Server.history.of_sponsor(flo))[0]
+    line = newest_line(sam, flo)
     expect line.act is :waiver(waived) and waived.id == loss
     expect (line.by, line.note) == ("Admin", "Wrong nest entered")
-    office.ask(b2)
+    ask(sam, flo, b2)
 
     expect office.waive(admin, gus) fails e
       and e.message == "One of Gus's sponsorships covers that, so it can't be waived."
@@ -230,7 +222,7 @@ test "a waived loss is untold again once a sponsorship covers it" {
     office.waive(signed_in("admin"), flo)
     sam.send(Server.sponsorships.add(flo, b1, term("2026-02-01", "2027-02-01")))
     expect to_hear(sam, flo) == ["1 egg laid", "Nest lost"]
-    for nest_id in [b1, b2] { office.expect_held(nest_id) }
+    for nest_id in [b1, b2] { expect_held(sam, flo, nest_id) }
   })
 }
 
@@ -239,7 +231,7 @@ test "no correction is owed for a waived loss that's withdrawn" {
     office = after_a_bounce(:remove)
     office.waive(signed_in("admin"), office.flo)
     office.fay.send(Server.fieldwork.withdraw(office.loss, "It was B7"))
-    story = office.sam.send(Server.letters.story_for(office.flo))
+    story = story_of(office.sam, office.flo)
     expect story.untold.is_empty() and story.withdrawn.is_empty()
   })
 }
@@ -252,7 +244,7 @@ test "a waived loss stays waived when it's corrected" {
       Server.fieldwork.correct(office.loss, found(:eggs_lost, "2026-06-02"), "Typo")
     )
     expect to_hear(office.sam, office.flo).is_empty()
-    office.ask(office.b2)
+    ask(office.sam, office.flo, office.b2)
   })
 }
 

@@ -6,8 +6,7 @@ import ../../share/wording
 import ../fieldwork
 import ../helpers/field_work { found, new_nest }
 import ../helpers/mailing_work { flags, mail_everyone }
-import ../helpers/office_work { ask, new_sponsor, tell, to_hear }
-import ../history
+import ../helpers/office_work { ask, last_told, new_sponsor, tell, to_hear }
 import ../mailings
 import ../main { play }
 import ../people { invited }
@@ -122,10 +121,8 @@ test "a correction names a loss that isn't their news, and that marks nothing as
 }
 
 // The newest letter in her history, as a draft would word it.
-fn Slip.last_told(self) -> List<Text> {
-  newest = copy @sam.send(Server.history.of_sponsor(@ada))[0]
-  :letter(letter) = newest.act else panic("that isn't a letter")
-  news_in(wording.draft("Ada", letter.covered, "Sam"))
+fn Slip.last_letter(self) -> List<Text> {
+  news_in(wording.draft("Ada", last_told(@sam, @ada), "Sam"))
 }
 
 test "a correction is recorded as it read when it was ticked, and isn't owed again" {
@@ -147,7 +144,7 @@ test "a correction is recorded as it read when it was ticked, and isn't owed aga
 
     expect becomes_true(15s, () => tab.has_text(css(".story"), "it was wrong: Wrong nest."))
     tab.click("Mark 1 of 1 as told")
-    expect slip.last_told() == [shown]
+    expect slip.last_letter() == [shown]
     expect to_hear(sam, ada).is_empty()
   })
 }
@@ -168,7 +165,7 @@ test "a correction that gains its ending is recorded with it only if it's ticked
     }
 
     tab.click("Mark 1 of 1 as told")
-    expect slip.last_told()
+    expect slip.last_letter()
       == [if is_ticked_again { "{taken_back} {still_lost}" } else { taken_back }]
   })
 }

@@ -3,8 +3,8 @@ import server/scenarios { becomes_true, wait }
 import ../account { signed_in }
 import ../amendments
 import ../helpers/field_work { new_event }
-import ../helpers/mailing_work { mail_everyone, rows_of, tallies }
-import ../helpers/office_work { change_contact }
+import ../helpers/mailing_work { column_of, mail_everyone, tallies }
+import ../helpers/office_work { change_contact, to_hear_with_nests }
 import ../helpers/sample_book { Book, new_book }
 import ../main { play }
 import ../sending
@@ -55,7 +55,7 @@ test "a mailing's page flags its letters, and lets staff read and download them"
     wait(1s)
     tab.click("Download waiting letters")
     expect tab.downloads().map(it => it.name) == ["mailing-2027-03-01.csv"]
-    expect rows_of(tab.downloads()[0].text()).map(row => row[1]) == ["name", "Ada", "Bo", "Cy"]
+    expect column_of(tab.downloads()[0].text(), "name") == ["Ada", "Bo", "Cy"]
 
     tab.click("Read the letter to Bo")
     expect tab.has_text(css(".draft"), "Dear Bo,")
@@ -90,7 +90,7 @@ test "one button ticks those with an email, and another those with only an addre
     tab.click("Drop 1")
     tab.click("Drop for good")
     expect tab.texts(css("tbody .badge")) == ["Waiting", "Sent", "Dropped"]
-    expect book.story(book.cy) == ["B2 2 eggs laid"]
+    expect to_hear_with_nests(sam, book.cy) == ["B2 2 eggs laid"]
 
     tab.visit("/sponsors/{bo}")
     expect tab.texts(css(".history li:first-child .words > *")) == [

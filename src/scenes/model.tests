@@ -10,7 +10,7 @@ import ../amendments
 import ../book { Contact, Term }
 import ../fieldwork
 import ../helpers/field_work { new_nest }
-import ../helpers/office_work { tell }
+import ../helpers/office_work { newest_line, seen_now, story_of, tell }
 import ../history
 import ../letters
 import ../mailings
@@ -370,14 +370,14 @@ fn World.write_to(edit self, who: Who, entries: [Entry]) {
   edit sponsor = @sponsors[Int(who)]
   corrected = entries.filter(it => it.is_withdrawn and sponsor.is_owed(it))
   told = entries.filter(it => not corrected.has(it)).map(it => it.id)
-  correction_ids = @sam.send(Server.letters.story_for(sponsor.id)).untold
+  correction_ids = story_of(@sam, sponsor.id).untold
     .filter(item => corrected.any(it => report_for(sponsor, it, @notes) == item.report))
     .map(item => item.id)
 
   shown = sponsor.story(@log) + sponsor.withdrawn(@log)
   is_fair = not entries.is_empty() and entries.all(it => shown.has(it))
   if agrees(is_fair, () => tell(@sam, sponsor.id, told + correction_ids)) {
-    id = @sam.send(Server.history.of_sponsor(sponsor.id))[0].id
+    id = newest_line(@sam, sponsor.id).id
     sponsor.letters.push(Letter { id, told, corrected: corrected.map(it => it.id), notes: @notes })
   }
 }
@@ -425,7 +425,7 @@ fn World.settle(edit self, mailing_id: Text, ticks: Ticks, is_sent: Bool) {
     last = sponsor.envelopes.size - 1
     sponsor.envelopes[last].delivery = if is_sent { :sent } else { :dropped }
     if is_sent and sponsor.letter_from(sponsor.envelopes[last]) is some(letter) {
-      id = @sam.send(Server.history.of_sponsor(sponsor.id))[0].id
+      id = newest_line(@sam, sponsor.id).id
       sponsor.letters.push(Letter { ..letter, id })
     }
   }
@@ -433,7 +433,7 @@ fn World.settle(edit self, mailing_id: Text, ticks: Ticks, is_sent: Bool) {
 
 fn World.amend(edit self, who: Who, nest: Nest, amendment: Amendment) {
   was = copy (@sponsors[Int(who)].pledges.get(nest) else return)
-  seen = @seen(@sponsors[Int(who)], nest.name)
+  seen = seen_now(@sam, @sponsors[Int(who)].id, @nest_ids[Int(nest)])
   edit sponsor = @sponsors[Int(who)]
   losses = sponsor.losses(@log).filter(it => it.nest == nest)
   match amendment {
@@ -466,7 +466,7 @@ fn World.amend(edit self, who: Who, nest: Nest, amendment: Amendment) {
 
 fn World.renew(edit self, who: Who, nest: Nest, renewal: Renewal) {
   was = copy (@sponsors[Int(who)].pledges.get(nest) else return)
-  seen = @seen(@sponsors[Int(who)], nest.name)
+  seen = seen_now(@sam, @sponsors[Int(who)].id, @nest_ids[Int(nest)])
   edit sponsor = @sponsors[Int(who)]
   match renewal {
     :ask => if agrees(
@@ -501,7 +501,7 @@ fn agrees(is_allowed: Bool, call: fn() fails calls.CallError) -> Bool {
 // ## Comparing them
 
 fn World.compare_story(self, sponsor: Sponsor) {
-  (shown, owed) = (@sam.send(Server.letters.story_for(sponsor.id)), sponsor.story(@log))
+  (shown, owed) = (story_of(@sam, sponsor.id), sponsor.story(@log))
   expect shown.untold.map(it => (it.report.date, it.report.kind, it.correction is not none))
     == owed.map(it => (date_of(it.day), it.kind, it.is_withdrawn))
 
@@ -540,7 +540,7 @@ fn World.compare_renewals(self, sponsor: Sponsor) {
 
     // This tries the hold itself, and then puts things back.
     if agrees(card.may_ask, () => @sam.send(Server.renewals.open_request(Seen.of(card.standing)))) {
-      @sam.send(Server.renewals.cancel_request(@seen(sponsor, card.nest.code)))
+      @sam.send(Server.renewals.cancel_request(seen_now(@sam, sponsor.id, card.standing.nest_id)))
     }
   }
 }
@@ -576,13 +576,6 @@ fn World.new_entry(self, nest: Nest, kind: Kind, age: Age) -> Entry {
 
 fn World.new_pledge(self, age: Age) -> Pledge {
   Pledge { starts: @today - age.days, paid_until: @today + 30, step: @step }
-}
-
-fn World.seen(self, sponsor: Sponsor, code: Str) -> Seen<Standing> {
-  cards = @sam.send(Server.sponsorships.of_sponsor(sponsor.id))
-  Seen.of(
-    cards.first_where(it => it.nest.code == code)?.standing else panic("that nest isn't theirs")
-  )
 }
 
 fn position(pick: Pick, size: Int) -> Int? {

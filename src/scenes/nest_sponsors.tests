@@ -6,7 +6,7 @@ import ../fieldwork
 import ../helpers/casts { cast, Cast }
 import ../helpers/field_work { new_nest }
 import ../helpers/mailing_work { mail_everyone }
-import ../helpers/office_work { new_sponsor, tell }
+import ../helpers/office_work { new_sponsor, seen_now, tell }
 import ../helpers/sample_book { Book, new_book }
 import ../main { play }
 import ../overview
@@ -17,7 +17,7 @@ test "a nest's page lists its sponsors, with what each has yet to hear from that
   play(() => {
     book = new_book()
     Book { fay, sam, a1, b2, bo, di, .. } = book
-    sam.send(Server.amendments.end(book.seen(di, b2), ""))
+    sam.send(Server.amendments.end(seen_now(sam, di, b2), ""))
     staff = if each(true, false) { copy sam } else { signed_in("admin") }
     tab = staff.open_tab("/nests/{b2}")
     expect tab.texts(css(".nest-sponsors .row > *, .nest-sponsors .words > :not(.row)")) == [
@@ -27,7 +27,7 @@ test "a nest's page lists its sponsors, with what each has yet to hear from that
     ]
 
     tell(sam, bo, [book.a1_eggs, book.chick_lost])
-    sam.send(Server.amendments.remove(book.seen(bo, a1)))
+    sam.send(Server.amendments.remove(seen_now(sam, bo, a1)))
     fay.send(Server.fieldwork.withdraw(book.a1_eggs, "They were stones"))
     tab.visit("/nests/{a1}")
     expect tab.texts(css(".nest-sponsors .row > *, .nest-sponsors .words > :not(.row)")) == [

@@ -3,9 +3,8 @@ import server/scenarios { becomes_true, wait }
 import ../fieldwork
 import ../helpers/casts { cast, Cast }
 import ../helpers/field_work { found, new_event }
-import ../helpers/office_work { tell, to_hear }
+import ../helpers/office_work { story_of, tell, to_hear, undoing_newest }
 import ../history
-import ../letters
 import ../main { play }
 import ../people { invited }
 
@@ -74,7 +73,7 @@ test "a loss that comes back when a colleague's letter bounces isn't ticked with
     // Sam writes from a draft that no longer has the loss.
     tell(sue, ada, [loss])
     expect becomes_true(15s, () => tab.is_visible("Mark 2 of 2 as told"))
-    sue.send(Server.letters.undo(ada, sue.send(Server.history.of_sponsor(ada))[0].id))
+    sue.send(undoing_newest(sue, ada))
     wait(5s)
     expect not tab.is_checked("Told: 1 egg lost at A1")
     tab.click("Tick the 2 from before")
@@ -141,9 +140,9 @@ test "no correction is promised for an entry whose correction they've already ha
     Cast { fay, sam, a1, ada } = cast()
     wrong = new_event(fay, a1, :nest_lost, "2027-02-20")
     tell(sam, ada, [wrong])
-    undoing = Server.letters.undo(ada, sam.send(Server.history.of_sponsor(ada))[0].id)
+    undoing = undoing_newest(sam, ada)
     fay.send(Server.fieldwork.withdraw(wrong, "It was A2."))
-    tell(sam, ada, [sam.send(Server.letters.story_for(ada)).untold[0].id])
+    tell(sam, ada, [story_of(sam, ada).untold[0].id])
     sam.send(undoing)
 
     tab = sam.open_tab("/sponsors/{ada}")

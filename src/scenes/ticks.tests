@@ -7,7 +7,7 @@ import ../../share/news { News }
 import ../fieldwork
 import ../helpers/casts { cast, Cast }
 import ../helpers/field_work { new_event }
-import ../helpers/office_work { tell }
+import ../helpers/office_work { last_told, story_of, tell }
 import ../history
 import ../letters { Story }
 import ../main { play }
@@ -120,9 +120,7 @@ fn Desk.save(self, tab: BrowserTab) {
   promises = tab.texts(css(".story li")).filter(row => row.contains("a correction will follow"))
   promised = @ticked.filter(item => promises.any(row => row.contains(item.headline())))
   tab.click("Mark {@ticked.size} of {@shown(tab).size} as told")
-  newest = copy @sue.send(Server.history.of_sponsor(@people.ada))[0]
-  expect newest.act is :letter(letter)
-    and letter.covered.map(it => it.id).sorted() == @ticked.map(it => it.id).sorted()
+  expect last_told(@sue, @people.ada).map(it => it.id).sorted() == @ticked.map(it => it.id).sorted()
 
   for item in @ticked {
     is_owed = @story().untold.any(it => it.report == item.report and it.correction is not none)
@@ -141,7 +139,7 @@ fn Desk.compare(edit self, tab: BrowserTab) {
   expect tab.count(css(".story .badge")) == untold.count(it => not @familiar.has(it))
 }
 
-fn Desk.story(self) -> Story { @sue.send(Server.letters.story_for(@people.ada)) }
+fn Desk.story(self) -> Story { story_of(@sue, @people.ada) }
 
 fn Desk.shown(self, tab: BrowserTab) -> List<News> {
   story = @story()

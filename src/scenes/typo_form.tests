@@ -1,7 +1,7 @@
 import test_tabs { BrowserTab, css }
 import server/scenarios { TestClient, kill, start, wait }
 import ../fieldwork
-import ../helpers/office_work { ask, to_hear }
+import ../helpers/office_work { ask, expect_held, last_told, notes_to_hear, to_hear }
 import ../main { play }
 import ./typos { book_with_typos, Typos }
 
@@ -53,7 +53,7 @@ test "a fixed entry is in the log once, and its new words are in an untold story
     expect office.texts(css(".story .note")) == ["Both look helthy", "A skua took it"]
     office.click("A draft to start from")
     expect office.has_text(css(".draft"), "one chick was lost at nest A1. A skua took it")
-    book.expect_held(bo)
+    expect_held(sam, bo)
   })
 }
 
@@ -130,8 +130,8 @@ test "correcting only a note still strikes the entry out, and holds the renewal"
     tab.click("Save correction")
     expect tab.texts(css(".withdrawn .note")) == ["A skau took it"] and tab.count(css("del")) == 1
     expect to_hear(book.sam, book.ada) == ["Correction to “1 chick lost”", "1 chick lost"]
-    expect book.notes_for(book.ada) == ["A skau took it", "A gull took it"]
-    book.expect_held(book.ada)
+    expect notes_to_hear(book.sam, book.ada) == ["A skau took it", "A gull took it"]
+    expect_held(book.sam, book.ada)
   })
 }
 
@@ -168,7 +168,7 @@ test "a fix leaves a tick in place, and what's told has the words that were tick
     tab.click("Mark 2 of 2 as told")
     book.fix(fay, eggs, "Both look well")
     wait(45s)
-    expect book.last_told(bo) == ["Both look healthy", "A skua tok it"]
+    expect last_told(sam, bo).map(it => it.report.note) == ["Both look healthy", "A skua tok it"]
     expect to_hear(sam, bo).is_empty()
     ask(sam, bo)
   })

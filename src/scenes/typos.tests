@@ -6,9 +6,10 @@ import ../account { signed_in }
 import ../book { Contact }
 import ../fieldwork
 import ../helpers/field_work { found, new_event, new_nest }
-import ../helpers/mailing_work { mail_everyone, rows_of }
-import ../helpers/office_work { ask, new_sponsor, tell, term, to_hear }
-import ../history
+import ../helpers/mailing_work { column_of, mail_everyone }
+import ../helpers/office_work {
+  ask, expect_held, last_told, new_sponsor, notes_to_hear, tell, term, to_hear, undoing_newest,
+}
 import ../letters
 import ../mailings
 import ../main { play }
@@ -51,14 +52,6 @@ pub fn Typos.fix(self, staff: TestClient, id: Str, note: Str) {
   staff.send(Server.fieldwork.fix_note(id, entry.fixes, note))
 }
 
-pub fn Typos.notes_for(self, sponsor_id: Str) -> List<Text> {
-  @sam.send(Server.letters.story_for(sponsor_id)).untold.map(it => it.report.note)
-}
-
-pub fn Typos.expect_held(self, sponsor_id: Str) {
-  expect ask(@sam, sponsor_id) fails e and e.message.contains("hasn't been told of a loss.")
-}
-
 test "a fix lasts through a restart, and neither starts nor lifts a hold" {
   play(() => {
     book = book_with_typos()
@@ -69,8 +62,8 @@ test "a fix lasts through a restart, and neither starts nor lifts a hold" {
       == [("A skua took it", "fay", some("gus"), none), ("Both look helthy", "fay", none, none)]
     expect to_hear(book.sam, book.ada).is_empty()
     ask(book.sam, book.ada)
-    expect book.notes_for(book.bo) == ["Both look helthy", "A skua took it"]
-    book.expect_held(book.bo)
+    expect notes_to_hear(book.sam, book.bo) == ["Both look helthy", "A skua took it"]
+    expect_held(book.sam, book.bo)
   })
 }
 
@@ -104,8 +97,8 @@ test "a waiting letter keeps its words, is out of date while a fix differs, and 
       expect sam.send(Server.mailings.words_of(id, bo)).contains("A skau took it")
       expect sam.open_tab("/mailings/{id}").texts(css("tbody .badge")).join(", ")
         == if is_flagged { "Waiting, Out of date" } else { "Waiting" }
-      expect rows_of(sam.send(Server.outbox.download(id)))[1][4]
-        == if is_flagged { "yes" } else { "no" }
+      expect column_of(sam.send(Server.outbox.download(id)), "out_of_date")
+        == [if is_flagged { "yes" } else { "no" }]
     }
 
     sam.send(Server.sending.mark_sent(id, [bo], :in_person, ""))
@@ -209,7 +202,7 @@ test "a correction quotes the words that each sponsor was told" {
     tell(sam, cy, [loss])
 
     fay.send(Server.fieldwork.withdraw(loss, "It was hiding."))
-    expect [ada, bo, cy].map(id => book.notes_for(id))
+    expect [ada, bo, cy].map(id => notes_to_hear(sam, id))
       == [["A skau took it"], ["A skua tok it"], ["A skua took it"]]
     expect sam.send(Server.mailings.words_of(mail_everyone(sam), ada))
       .contains("We added, “A skau took it” I'm sorry")
@@ -221,15 +214,8 @@ test "an undone letter keeps its words, and its news comes back with the new one
     book = book_with_typos()
     Typos { fay, sam, loss, ada, .. } = book
     book.fix(fay, loss, "A skua took it")
-    sam.send(Server.letters.undo(ada, sam.send(Server.history.of_sponsor(ada))[0].id))
-    expect book.notes_for(ada) == ["Both look helthy", "A skua took it"]
-    expect book.last_told(ada) == ["Both look helthy", "A skau took it"]
+    sam.send(undoing_newest(sam, ada))
+    expect notes_to_hear(sam, ada) == ["Both look helthy", "A skua took it"]
+    expect last_told(sam, ada).map(it => it.report.note) == ["Both look helthy", "A skau took it"]
   })
-}
-
-// The notes in the newest line of their history.
-pub fn Typos.last_told(self, sponsor_id: Str) -> List<Text> {
-  newest = copy @sam.send(Server.history.of_sponsor(sponsor_id))[0]
-  :letter(letter) = newest.act else panic("that isn't a letter")
-  letter.covered.map(it => it.report.note)
 }
