@@ -7,7 +7,7 @@ import ./account { signed_in }
 import ./amendments
 import ./book { Contact }
 import ./fieldwork
-import ./helpers/casts { cast, Cast }
+import ./helpers/casts { cast, Cast, fay_and_sam }
 import ./helpers/field_work { day, found, new_event, new_nest }
 import ./helpers/mailing_work { mail_everyone }
 import ./helpers/office_work {
@@ -57,7 +57,7 @@ test "only admins can tell what a colleague's email address is" with scenarios {
 test "nothing that field staff read or do shows that a nest has a sponsor" with scenarios {
   set_time_limit(5m)
   two_worlds.run(play, worlds => {
-    (fay, sam) = (invited("fay", :field), invited("sam", :supporter))
+    (fay, sam) = fay_and_sam()
     a1 = new_nest(fay, "A1")
     loss = new_event(fay, a1, :nest_lost, "2027-02-01")
     adding = Server.sponsors.add(Contact { name: "Ada" }, a1, term())
@@ -81,7 +81,7 @@ test "field staff can't tell who was told, is owed a correction or was asked to 
     with scenarios {
   set_time_limit(5m)
   two_worlds.run(play, worlds => {
-    (fay, sam) = (invited("fay", :field), invited("sam", :supporter))
+    (fay, sam) = fay_and_sam()
     (a1, b2) = (new_nest(fay, "A1"), new_nest(fay, "B2"))
     told = [Kind.eggs_laid, :chicks_hatched, :eggs_lost, :chicks_lost, :adult_lost].map(
       kind => new_event(fay, a1, kind, "2027-02-01")

@@ -1,11 +1,10 @@
 import server/scenarios { wait }
 import ./account { signed_in }
 import ./fieldwork
-import ./helpers/casts { cast, Cast }
+import ./helpers/casts { cast, Cast, fay_and_sam }
 import ./helpers/field_work { new_event, new_nest }
 import ./helpers/office_work { ask, new_sponsor, seen_now, stage_of, story_of, tell, term, to_hear }
 import ./main { play }
-import ./people { invited }
 import ./sponsors
 import ./overview
 
@@ -40,7 +39,7 @@ test "a sponsorship's last day is the latest date on Earth when it's ended" {
 
 test "a start can't be moved more than 90 days past a loss that's untold" {
   play(() => {
-    (fay, sam) = (invited("fay", :field), invited("sam", :supporter))
+    (fay, sam) = fay_and_sam()
     a1 = new_nest(fay, "A1")
     _ = new_event(fay, a1, :eggs_laid, "2027-01-05")
     _ = new_event(fay, a1, :nest_lost, "2026-11-03")

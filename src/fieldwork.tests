@@ -1,13 +1,14 @@
 import tasks
 import server/scenarios { TestClient, anonymous, kill, start, wait }
-import ./helpers/field_work { found, new_event, new_nest }
+import ./helpers/casts { fay_and_sam }
+import ./helpers/field_work { found, log_of, new_event, new_nest }
 import ./main { play }
 import ./people { invited }
 
 with scenarios
 
 fn headlines(reader: TestClient, nest_id: Str) -> List<Text> {
-  reader.send(Server.nests.one(nest_id)).entries.map(entry => entry.report.headline())
+  log_of(reader, nest_id).map(entry => entry.report.headline())
 }
 
 test "the log goes by when things happened, and not by when they were entered" {
@@ -93,7 +94,7 @@ test "when three people enter the same thing at once, it's logged once" {
 
 test "supporter staff can only read the log, and a stranger can't even do that" {
   play(() => {
-    (fay, sam) = (invited("fay", :field), invited("sam", :supporter))
+    (fay, sam) = fay_and_sam()
     a1 = new_nest(fay, "A1")
     lost = new_event(fay, a1, :nest_lost, "2027-02-01")
     expect headlines(sam, a1) == ["Nest lost"]

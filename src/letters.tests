@@ -1,5 +1,5 @@
 import tasks
-import server/scenarios { TestClient, kill, start }
+import server/scenarios { kill, start }
 import ./fieldwork
 import ./helpers/casts { cast, Cast }
 import ./helpers/field_work { found, new_event, new_nest }

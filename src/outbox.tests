@@ -1,5 +1,5 @@
 import calls { Edit }
-import server/scenarios { TestClient, anonymous, kill, start }
+import server/scenarios { anonymous, kill, start }
 import ./account { signed_in }
 import ./amendments
 import ./fieldwork

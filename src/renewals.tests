@@ -1,9 +1,9 @@
 import tasks
-import server/scenarios { TestClient }
+import server/scenarios
 import ../share/renewal_stage { RenewalStage }
 import ./account { signed_in }
 import ./fieldwork
-import ./helpers/casts { cast, Cast }
+import ./helpers/casts { cast, Cast, fay_and_sam }
 import ./helpers/field_work { day, found, new_event, new_nest }
 import ./helpers/office_work {
   ask, expect_held, new_sponsor, seen_now, stage_of, tell, term, to_hear,
@@ -39,7 +39,7 @@ test "a request is held until every loss is told, even for an admin" {
 
 test "a loss from the 90 days before the start holds a request, though it was already in the log" {
   play(() => {
-    (fay, sam) = (invited("fay", :field), invited("sam", :supporter))
+    (fay, sam) = fay_and_sam()
     a1 = new_nest(fay, "A1")
     _ = new_event(fay, a1, :eggs_lost, "2026-10-06")  // This is 91 days before.
     adult_lost = new_event(fay, a1, :adult_lost, "2026-10-07")

@@ -4,6 +4,7 @@ import server/scenarios { TestClient }
 import ../../share/events { Count, Kind, Report }
 import ../fieldwork
 import ../log { NestDetails }
+import ../nests { LogEntry }
 
 // A scene starts on 2027-03-01, just after 09:00 UTC.
 pub fn day(text: Str) -> time.Date { time.Date.parse(text) else panic("that isn't a date") }
@@ -25,4 +26,15 @@ pub fn new_event(
   note: Str = "",
 ) -> Text {
   field.send(Server.fieldwork.enter(nest_id, found(kind, date, count, note)))
+}
+
+// Gives the newest first.
+pub fn log_of(reader: TestClient, nest_id: Str) -> List<LogEntry> {
+  reader.send(Server.nests.one(nest_id)).entries
+}
+
+// Fixes a note from a form that has just been opened.
+pub fn fix_typo(field: TestClient, nest_id: Str, id: Str, note: Str) {
+  entry = log_of(field, nest_id).first_where(it => it.id == id) else panic("it isn't in the log")
+  field.send(Server.fieldwork.fix_note(id, entry.fixes, note))
 }

@@ -15,6 +15,9 @@ pub fn term(starts: Str = "2026-10-01", paid_until: Str = "2027-03-31") -> Term 
   Term { starts: day(starts), paid_until: day(paid_until) }
 }
 
+// This ran out a month before a scene starts.
+pub fn past_year() -> Term { term("2026-02-01", "2027-02-01") }
+
 pub fn new_sponsor(
   staff: TestClient,
   name: Str,

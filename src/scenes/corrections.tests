@@ -4,9 +4,10 @@ import server/scenarios { TestClient, becomes_true, kill, start }
 import ../../share/events { Report }
 import ../../share/wording
 import ../fieldwork
-import ../helpers/field_work { found, new_nest }
+import ../helpers/casts { Cast, cast_told_of }
+import ../helpers/field_work { found }
 import ../helpers/mailing_work { flags, mail_everyone }
-import ../helpers/office_work { ask, last_told, new_sponsor, tell, to_hear }
+import ../helpers/office_work { ask, last_told, tell, to_hear }
 import ../mailings
 import ../main { play }
 import ../people { invited }
@@ -14,20 +15,8 @@ import ../sending
 
 with scenarios, test_tabs
 
-// Ada sponsors A1, and has been told of its only entry, which is `wrong`.
-data Slip { fay: TestClient, sam: TestClient, ada: Text, wrong: Text }
-
-fn told_of(report: Report) -> Slip {
-  (fay, sam) = (invited("fay", :field), invited("sam", :supporter))
-  a1 = new_nest(fay, "A1")
-  ada = new_sponsor(sam, "Ada", a1, starts: "2026-02-01", paid_until: "2027-02-01")
-  wrong = fay.send(Server.fieldwork.enter(a1, report))
-  tell(sam, ada, [wrong])
-  Slip { fay, sam, ada, wrong }
-}
-
-fn Slip.correct(self, id: Str, report: Report, reason: Str) -> Text {
-  @fay.send(Server.fieldwork.correct(id, report, reason))
+fn correct(field: TestClient, id: Str, report: Report, reason: Str) -> Text {
+  field.send(Server.fieldwork.correct(id, report, reason))
 }
 
 // The paragraphs between a letter's opening and its thanks.
@@ -36,12 +25,12 @@ fn news_in(letter: Str) -> List<Text> {
   paragraphs[2..paragraphs.size - 2].map(it => "{it}")
 }
 
-fn Slip.letter_in(self, mailing_id: Str) -> List<Text> {
-  news_in(@sam.send(Server.mailings.words_of(mailing_id, @ada)))
+fn mailed_news(staff: TestClient, sponsor_id: Str, mailing_id: Str) -> List<Text> {
+  news_in(staff.send(Server.mailings.words_of(mailing_id, sponsor_id)))
 }
 
-fn Slip.draft(self) -> List<Text> {
-  tab = @sam.open_tab("/sponsors/{@ada}")
+fn drafted_news(staff: TestClient, sponsor_id: Str) -> List<Text> {
+  tab = staff.open_tab("/sponsors/{sponsor_id}")
   tab.click("A draft to start from")
   tab.click("Copy the draft")
   news_in(tab.copied() else panic("nothing was copied"))
@@ -49,12 +38,11 @@ fn Slip.draft(self) -> List<Text> {
 
 test "a letter doesn't report deaths that the log has taken back" {
   play(() => {
-    slip = told_of(found(:chicks_lost, "2026-12-20"))
-    Slip { fay, sam, ada, wrong } = slip
-    both = slip.correct(wrong, found(:chicks_lost, "2026-12-20", 2), "Both chicks died.")
+    (Cast { fay, sam, ada, .. }, wrong) = cast_told_of(found(:chicks_lost, "2026-12-20"))
+    both = correct(fay, wrong, found(:chicks_lost, "2026-12-20", 2), "Both chicks died.")
     first = mail_everyone(sam)
     fay.send(Server.fieldwork.withdraw(both, "Wrong nest. Both chicks are alive."))
-    expect slip.letter_in(first) == [
+    expect mailed_news(sam, ada, first) == [
       "We told you that on December 20, 2026, one chick was lost at nest A1. I'm sorry, but that wasn't right: Both chicks died.",
       "On December 20, 2026, two chicks were lost at nest A1.",
     ]
@@ -63,7 +51,7 @@ test "a letter doesn't report deaths that the log has taken back" {
     sam.send(Server.sending.drop(first, [ada]))
     kill()
     start([])
-    expect slip.letter_in(mail_everyone(sam)) == [
+    expect mailed_news(sam, ada, mail_everyone(sam)) == [
       "We told you that on December 20, 2026, one chick was lost at nest A1. I'm sorry, but that wasn't right: Wrong nest. Both chicks are alive.",
     ]
     ask(sam, ada)
@@ -72,11 +60,11 @@ test "a letter doesn't report deaths that the log has taken back" {
 
 test "a correction gives the latest reason, whatever kinds of entry came between" {
   play(() => {
-    slip = told_of(found(:chicks_fledged, "2026-12-28", 2))
-    lost = slip.correct(slip.wrong, found(:chicks_lost, "2026-12-28", 2), "They died.")
-    _ = slip.correct(lost, found(:chicks_fledged, "2026-12-28"), "One was found at sea.")
-    expect to_hear(slip.sam, slip.ada) == ["Correction to “2 chicks fledged”", "1 chick fledged"]
-    expect slip.draft() == [
+    (Cast { fay, sam, ada, .. }, wrong) = cast_told_of(found(:chicks_fledged, "2026-12-28", 2))
+    lost = correct(fay, wrong, found(:chicks_lost, "2026-12-28", 2), "They died.")
+    _ = correct(fay, lost, found(:chicks_fledged, "2026-12-28"), "One was found at sea.")
+    expect to_hear(sam, ada) == ["Correction to “2 chicks fledged”", "1 chick fledged"]
+    expect drafted_news(sam, ada) == [
       "We told you that on December 28, 2026, two chicks fledged from nest A1. I'm sorry, but that wasn't right: One was found at sea.",
       "On December 28, 2026, one chick fledged from nest A1.",
     ]
@@ -88,29 +76,27 @@ const still_lost = "Our log now says that on December 19, 2026, nest A1 was lost
 
 test "a correction that goes out after its replacement says that the nest is still lost" {
   play(() => {
-    slip = told_of(found(:nest_lost, "2026-12-20"))
-    Slip { sam, ada, wrong, .. } = slip
-    right = slip.correct(wrong, found(:nest_lost, "2026-12-19"), "My mistake.")
-    expect slip.draft() == [taken_back, "On December 19, 2026, nest A1 was lost."]
+    (Cast { fay, sam, ada, .. }, wrong) = cast_told_of(found(:nest_lost, "2026-12-20"))
+    right = correct(fay, wrong, found(:nest_lost, "2026-12-19"), "My mistake.")
+    expect drafted_news(sam, ada) == [taken_back, "On December 19, 2026, nest A1 was lost."]
 
     tell(sam, ada, [right])
     ask(sam, ada)
-    expect slip.draft() == ["{taken_back} {still_lost}"]
-    expect slip.letter_in(mail_everyone(sam)) == ["{taken_back} {still_lost}"]
+    expect drafted_news(sam, ada) == ["{taken_back} {still_lost}"]
+    expect mailed_news(sam, ada, mail_everyone(sam)) == ["{taken_back} {still_lost}"]
     expect sam.open_tab("/sponsors/{ada}").has_text(css(".story"), still_lost)
   })
 }
 
 test "a correction names a loss that isn't their news, and that marks nothing as told" {
   play(() => {
-    slip = told_of(found(:nest_lost, "2025-11-03"))
-    Slip { fay, sam, ada, wrong } = slip
+    (Cast { fay, sam, ada, .. }, wrong) = cast_told_of(found(:nest_lost, "2025-11-03"))
 
     // This is 91 days before her start.
-    right = slip.correct(wrong, found(:eggs_lost, "2025-11-02", 2, "A storm."), "Just the eggs")
+    right = correct(fay, wrong, found(:eggs_lost, "2025-11-02", 2, "A storm."), "Just the eggs")
     ask(sam, ada)
     id = mail_everyone(sam)
-    expect slip.letter_in(id) == [
+    expect mailed_news(sam, ada, id) == [
       "We told you that on November 3, 2025, nest A1 was lost. I'm sorry, but that wasn't right: Just the eggs. Our log now says that on November 2, 2025, two eggs were lost at nest A1.",
     ]
 
@@ -120,40 +106,38 @@ test "a correction names a loss that isn't their news, and that marks nothing as
   })
 }
 
-// The newest letter in her history, as a draft would word it.
-fn Slip.last_letter(self) -> List<Text> {
-  news_in(wording.draft("Ada", last_told(@sam, @ada), "Sam"))
+// The newest letter in their history, as a draft would word it.
+fn recorded_news(staff: TestClient, sponsor_id: Str) -> List<Text> {
+  news_in(wording.draft("Ada", last_told(staff, sponsor_id), "Sam"))
 }
 
 test "a correction is recorded as it read when it was ticked, and isn't owed again" {
   play(() => {
-    slip = told_of(found(:nest_lost, "2026-12-20"))
-    Slip { fay, sam, ada, wrong } = slip
-    second = slip.correct(wrong, found(:field_note, "2026-12-20", note: "Flooded"), "Not sure.")
+    (Cast { fay, sam, ada, .. }, wrong) = cast_told_of(found(:nest_lost, "2026-12-20"))
+    second = correct(fay, wrong, found(:field_note, "2026-12-20", note: "Flooded"), "Not sure.")
 
     // This one isn't her news, so the correction ends with it.
-    third = slip.correct(second, found(:nest_lost, "2025-01-19"), "My mistake.")
+    third = correct(fay, second, found(:nest_lost, "2025-01-19"), "My mistake.")
     shown = "{taken_back} Our log now says that on January 19, 2025, nest A1 was lost."
     tab = sam.open_tab("/sponsors/{ada}")
     tab.click("Told: Correction to “Nest lost” at A1")
     if each(true, false) {
       fay.send(Server.fieldwork.withdraw(third, "Wrong nest."))
     } else {
-      _ = slip.correct(third, found(:adult_lost, "2025-01-18"), "Wrong nest.")
+      _ = correct(fay, third, found(:adult_lost, "2025-01-18"), "Wrong nest.")
     }
 
     expect becomes_true(15s, () => tab.has_text(css(".story"), "it was wrong: Wrong nest."))
     tab.click("Mark 1 of 1 as told")
-    expect slip.last_letter() == [shown]
+    expect recorded_news(sam, ada) == [shown]
     expect to_hear(sam, ada).is_empty()
   })
 }
 
 test "a correction that gains its ending is recorded with it only if it's ticked since" {
   play(() => {
-    slip = told_of(found(:nest_lost, "2026-12-20"))
-    Slip { sam, ada, wrong, .. } = slip
-    right = slip.correct(wrong, found(:nest_lost, "2026-12-19"), "My mistake.")
+    (Cast { fay, sam, ada, .. }, wrong) = cast_told_of(found(:nest_lost, "2026-12-20"))
+    right = correct(fay, wrong, found(:nest_lost, "2026-12-19"), "My mistake.")
     (tab, box) = (sam.open_tab("/sponsors/{ada}"), "Told: Correction to “Nest lost” at A1")
     tab.click(box)
     tell(invited("sue", :supporter), ada, [right])
@@ -165,35 +149,35 @@ test "a correction that gains its ending is recorded with it only if it's ticked
     }
 
     tab.click("Mark 1 of 1 as told")
-    expect slip.last_letter()
+    expect recorded_news(sam, ada)
       == [if is_ticked_again { "{taken_back} {still_lost}" } else { taken_back }]
   })
 }
 
 test "a waiting letter is out of date once just its correction's reason differs" {
   play(() => {
-    slip = told_of(found(:nest_lost, "2026-12-20"))
+    (Cast { fay, sam, .. }, wrong) = cast_told_of(found(:nest_lost, "2026-12-20"))
 
     // None of these replacements is her news, so her story is always the one correction.
-    second = slip.correct(slip.wrong, found(:nest_lost, "2025-01-19"), "My mistake.")
-    id = mail_everyone(slip.sam)
-    slip.fay.send(Server.fieldwork.fix_note(second, 0, "Flooded"))
-    third = slip.correct(second, found(:nest_lost, "2025-01-19", note: "A storm"), "My mistake.")
-    expect flags(slip.sam, id) == [("Ada", :fresh)]
-    _ = slip.correct(third, found(:nest_lost, "2025-01-19", note: "A dog"), "Wrong year.")
-    expect flags(slip.sam, id) == [("Ada", :out_of_date)]
+    second = correct(fay, wrong, found(:nest_lost, "2025-01-19"), "My mistake.")
+    id = mail_everyone(sam)
+    fay.send(Server.fieldwork.fix_note(second, 0, "Flooded"))
+    third = correct(fay, second, found(:nest_lost, "2025-01-19", note: "A storm"), "My mistake.")
+    expect flags(sam, id) == [("Ada", :fresh)]
+    _ = correct(fay, third, found(:nest_lost, "2025-01-19", note: "A dog"), "Wrong year.")
+    expect flags(sam, id) == [("Ada", :out_of_date)]
   })
 }
 
 test "a waiting letter is out of date while just its correction's ending differs" {
   play(() => {
-    slip = told_of(found(:nest_lost, "2026-12-20"))
-    second = slip.correct(slip.wrong, found(:nest_lost, "2025-01-19"), "My mistake.")
-    id = mail_everyone(slip.sam)
-    prepared = slip.letter_in(id)
-    third = slip.correct(second, found(:nest_lost, "2025-01-18"), "My mistake.")
-    expect flags(slip.sam, id) == [("Ada", :out_of_date)] and slip.letter_in(id) == prepared
-    _ = slip.correct(third, found(:nest_lost, "2025-01-19"), "My mistake.")
-    expect flags(slip.sam, id) == [("Ada", :fresh)]
+    (Cast { fay, sam, ada, .. }, wrong) = cast_told_of(found(:nest_lost, "2026-12-20"))
+    second = correct(fay, wrong, found(:nest_lost, "2025-01-19"), "My mistake.")
+    id = mail_everyone(sam)
+    prepared = mailed_news(sam, ada, id)
+    third = correct(fay, second, found(:nest_lost, "2025-01-18"), "My mistake.")
+    expect flags(sam, id) == [("Ada", :out_of_date)] and mailed_news(sam, ada, id) == prepared
+    _ = correct(fay, third, found(:nest_lost, "2025-01-19"), "My mistake.")
+    expect flags(sam, id) == [("Ada", :fresh)]
   })
 }

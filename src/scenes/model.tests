@@ -9,20 +9,19 @@ import ../account { signed_in }
 import ../amendments
 import ../book { Contact, Term }
 import ../fieldwork
-import ../helpers/field_work { new_nest }
+import ../helpers/casts { fay_and_sam }
+import ../helpers/field_work { fix_typo, new_nest }
 import ../helpers/office_work { newest_line, seen_now, story_of, tell }
 import ../history
 import ../letters
 import ../mailings
 import ../main { play }
-import ../nests
 import ../outbox
 import ../overview
-import ../people { invited }
 import ../renewals
 import ../sending
 import ../sponsors
-import ../sponsorships { Standing }
+import ../sponsorships
 import ./plain_book { Entry, Envelope, Letter, Nest, Notes, Pledge, Sponsor }
 
 with scenarios
@@ -261,7 +260,7 @@ test "they match however a corrected loss's replacement leaves the story, or com
 // Ada and Bo both begin with nest a1.
 fn play_both(run: [Work]) {
   play(() => {
-    (fay, sam) = (invited("fay", :field), invited("sam", :supporter))
+    (fay, sam) = fay_and_sam()
     nest_ids = Nest.all.map(nest => new_nest(fay, nest.name))
     var world = World { fay, sam, admin: signed_in("admin"), nest_ids }
     for who in Who.all {
@@ -299,11 +298,10 @@ fn World.perform(edit self, work: Work) {
     }
     :fix(pick) => {
       entry = @log[position(pick, @log.size) else return]
-      shown = @fay.send(Server.nests.one(@nest_ids[Int(entry.nest)])).entries
-      fixes = shown.first_where(it => it.id == entry.id)?.fixes else panic("it isn't in the log")
-      note = "Visit {entry.step}, fixed at step {@step}"
-      fixing = Server.fieldwork.fix_note(entry.id, fixes, note)
-      if agrees(not entry.is_withdrawn, () => @fay.send(fixing)) { @notes.fixed[entry.id] = note }
+      (nest_id, note) = (@nest_ids[Int(entry.nest)], "Visit {entry.step}, fixed at step {@step}")
+      if agrees(not entry.is_withdrawn, () => fix_typo(@fay, nest_id, entry.id, note)) {
+        @notes.fixed[entry.id] = note
+      }
     }
     :withdraw(pick) => {
       i = position(pick, @log.size) else return

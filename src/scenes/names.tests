@@ -1,6 +1,6 @@
 import calls { Edit }
 import tasks
-import test_tabs { BrowserTab, css }
+import test_tabs { BrowserTab }
 import server/scenarios { TestClient, kill, start }
 import ../account { signed_in }
 import ../helpers/casts { cast, Cast }

@@ -1,9 +1,8 @@
 import test_tabs { css }
 import server/scenarios { wait }
 import ../../share/events { Kind }
-import ../helpers/field_work { found, new_event, new_nest }
+import ../helpers/field_work { found, log_of, new_event, new_nest }
 import ../main { play }
-import ../nests
 import ../people { invited }
 
 with scenarios, test_tabs
@@ -74,7 +73,7 @@ test "an entry or a correction goes by just the fields that show, whatever was t
     tab.click(kind.label)
     tab.click(submit)
 
-    logged = fay.send(Server.nests.one(a1)).entries.map(it => it.report)
+    logged = log_of(fay, a1).map(it => it.report)
     saved = logged.filter(it => it.note == "At dawn.")
     if kind.is_counted and typed != "2" {
       expect saved.is_empty() and tab.attribute("How many", "aria-invalid") == "true"

@@ -6,12 +6,11 @@ import ../../share/events { Kind }
 import ../../share/news { News }
 import ../fieldwork
 import ../helpers/casts { cast, Cast }
-import ../helpers/field_work { new_event }
+import ../helpers/field_work { log_of, new_event }
 import ../helpers/office_work { last_told, story_of, tell }
 import ../history
 import ../letters { Story }
 import ../main { play }
-import ../nests
 import ../people { invited }
 
 with scenarios, test_tabs
@@ -93,8 +92,7 @@ fn Desk.perform(edit self, tab: BrowserTab, step: Step) {
     :save => if not @ticked.is_empty() { @save(tab) }
     :fay_enters => @enter()
     :fay_withdraws(pick) => {
-      standing =
-        @people.fay.send(Server.nests.one(@people.a1)).entries.filter(it => it.withdrawn is none)
+      standing = log_of(@people.fay, @people.a1).filter(it => it.withdrawn is none)
       entry = picked(standing, pick) else return
       @people.fay.send(Server.fieldwork.withdraw(entry.id, "Wrong nest"))
     }
