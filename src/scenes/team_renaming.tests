@@ -1,3 +1,4 @@
+// Admins renaming people on the team, and where a new name shows.
 import calls { Edit }
 import tasks
 import test_tabs { BrowserTab }
