@@ -1,6 +1,6 @@
 import tasks
 import server/scenarios { TestClient, anonymous, kill, start, wait }
-import ./helpers/casts { fay_and_sam }
+import ./helpers/casts { cast, Cast, fay_and_sam }
 import ./helpers/field_work { found, log_of, new_event, new_nest }
 import ./main { play }
 import ./people { invited }
@@ -51,6 +51,15 @@ test "a date is refused until it has come somewhere on Earth" {
       and e.message == "That date hasn't come yet."
     wait(1h)
     _ = new_event(fay, a1, :eggs_laid, "2027-03-02")
+  })
+}
+
+test "a date before 1950 is refused as a slip" {
+  play(() => {
+    Cast { fay, a1, .. } = cast()
+    expect new_event(fay, a1, :nest_lost, "1949-12-31") fails e
+      and e.message == "Check the year of that date."
+    _ = new_event(fay, a1, :nest_lost, "1950-01-01")
   })
 }
 

@@ -1,14 +1,12 @@
-import calls { Edit }
 import server/scenarios { anonymous, kill, start }
 import ./account { signed_in }
 import ./amendments
 import ./fieldwork
 import ./helpers/casts { cast, Cast }
-import ./helpers/field_work { found, new_event }
+import ./helpers/field_work { change_code, found, new_event }
 import ./helpers/mailing_work { column_of, flags, mail_everyone, rows_of }
 import ./helpers/office_work { change_contact, new_sponsor, tell }
 import ./helpers/sample_book { Book, new_book }
-import ./log { NestDetails }
 import ./mailings
 import ./main { play }
 
@@ -35,8 +33,7 @@ test "a letter is out of date once its story gains or loses anything, but not fo
     book = new_book()
     Book { fay, sam, b2, bo, cy, .. } = book
     id = mail_everyone(sam)
-    was = NestDetails { code: "B2", area: "Cove" }
-    _ = fay.send(Server.fieldwork.edit_nest(b2, Edit.of(was, NestDetails { ..was, code: "B3" })))
+    change_code(fay, b2, "B3")
     change_contact(sam, cy, it => { it.name = "Cyd" })
     expect flags(sam, id) == [("Ada", :fresh), ("Bo", :fresh), ("Cyd", :fresh)]
 

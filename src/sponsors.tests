@@ -3,7 +3,7 @@ import tasks
 import server/scenarios { TestClient }
 import ./helpers/casts { cast, Cast }
 import ./helpers/field_work { new_nest }
-import ./helpers/office_work { new_sponsor, term }
+import ./helpers/office_work { change_contact, new_sponsor, term }
 import ./main { play }
 import ./people { invited }
 
@@ -103,6 +103,17 @@ test "two emails tell namesakes apart, but two blank addresses don't" {
     _ = add_at(sam, a1, Contact { name: "Cy Lowe" })
     expect add_at(sam, a1, Contact { name: "Cy Lowe" }) fails e
       and e.message.starts_with("Cy Lowe is already in the book")
+  })
+}
+
+test "namesakes at one address can't lose the email that tells them apart" {
+  play(() => {
+    Cast { sam, a1, .. } = cast()
+    al = Contact { name: "Al Reed", email: Email.read("al@example.com"), address: "1 Tyne St" }
+    _ = add_at(sam, a1, al)
+    second = add_at(sam, a1, Contact { ..al, email: Email.read("reed@example.com") })
+    expect change_contact(sam, second, it => { it.email = none }) fails e
+      and e.message.starts_with("Al Reed is already in the book at that address.")
   })
 }
 

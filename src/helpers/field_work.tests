@@ -1,4 +1,5 @@
 // What field staff do, for any test to use.
+import calls { Edit }
 import time
 import server/scenarios { TestClient }
 import ../../share/events { Count, Kind, Report }
@@ -15,6 +16,11 @@ pub fn found(kind: Kind, date: Str, count: Count = 1, note: Str = "") -> Report 
 
 pub fn new_nest(field: TestClient, code: Str, area: Str = "Cove") -> Text {
   field.send(Server.fieldwork.add_nest(NestDetails { code, area }))
+}
+
+pub fn change_code(field: TestClient, nest_id: Str, code: Str) {
+  was = field.send(Server.nests.one(nest_id)).nest
+  _ = field.send(Server.fieldwork.edit_nest(nest_id, Edit.of(was, NestDetails { ..was, code })))
 }
 
 pub fn new_event(

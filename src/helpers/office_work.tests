@@ -1,5 +1,6 @@
 // What supporter staff do for one sponsor, and what they see, for any test to use.
 import calls { Edit, ExportCall, Seen }
+import test_tabs { BrowserTab }
 import server/scenarios { TestClient }
 import ../../share/news { News }
 import ../../share/renewal_stage { RenewalStage }
@@ -55,6 +56,13 @@ pub fn to_hear_with_nests(staff: TestClient, sponsor_id: Str) -> List<Text> {
 
 pub fn notes_to_hear(staff: TestClient, sponsor_id: Str) -> List<Text> {
   story_of(staff, sponsor_id).untold.map(item => item.report.note)
+}
+
+// Copies the draft from a sponsor's page.
+pub fn draft_on(tab: BrowserTab) -> Text {
+  tab.click("A draft to start from")
+  tab.click("Copy the draft")
+  tab.copied() else panic("nothing was copied")
 }
 
 // ## Their history

@@ -94,6 +94,17 @@ test "a nest that has lost an adult says so wherever it's shown, until it has eg
   })
 }
 
+test "an adult that's lost only shows over last season's chicks once the pair is back" {
+  play(() => {
+    Cast { fay, a1, .. } = cast()
+    _ = new_event(fay, a1, :chicks_fledged, "2026-02-10", 2)
+    _ = new_event(fay, a1, :adult_lost, "2026-11-10")
+    expect fay.open_tab("/nests").texts(css(".nests p")) == ["2 chicks fledged"]
+    _ = new_event(fay, a1, :pair_back, "2026-10-01")
+    expect fay.open_tab("/nests").texts(css(".nests p")) == ["An adult was lost"]
+  })
+}
+
 test "field staff add a nest, and are told if its code is taken" {
   play(() => {
     fay = invited("fay", :field)

@@ -4,12 +4,15 @@ import server/scenarios { TestClient, becomes_true, kill, start }
 import ../../share/events { Report }
 import ../../share/wording
 import ../fieldwork
-import ../helpers/casts { Cast, cast_told_of }
-import ../helpers/field_work { found }
+import ../helpers/casts { cast, Cast, cast_told_of }
+import ../helpers/field_work { change_code, fix_typo, found, new_event }
 import ../helpers/mailing_work { flags, mail_everyone }
-import ../helpers/office_work { ask, last_told, tell, to_hear }
+import ../helpers/office_work {
+  ask, draft_on, expect_held, last_told, past_year, story_of, tell, to_hear, undoing_newest,
+}
 import ../mailings
 import ../main { play }
+import ../overview
 import ../people { invited }
 import ../sending
 
@@ -30,10 +33,7 @@ fn mailed_news(staff: TestClient, sponsor_id: Str, mailing_id: Str) -> List<Text
 }
 
 fn drafted_news(staff: TestClient, sponsor_id: Str) -> List<Text> {
-  tab = staff.open_tab("/sponsors/{sponsor_id}")
-  tab.click("A draft to start from")
-  tab.click("Copy the draft")
-  news_in(tab.copied() else panic("nothing was copied"))
+  news_in(draft_on(staff.open_tab("/sponsors/{sponsor_id}")))
 }
 
 test "a letter doesn't report deaths that the log has taken back" {
@@ -179,5 +179,81 @@ test "a waiting letter is out of date while just its correction's ending differs
     expect flags(sam, id) == [("Ada", :out_of_date)] and mailed_news(sam, ada, id) == prepared
     _ = correct(fay, third, found(:nest_lost, "2025-01-19"), "My mistake.")
     expect flags(sam, id) == [("Ada", :fresh)]
+  })
+}
+
+// Their story is just that loss, and it holds their renewal.
+fn expect_owed_loss(staff: TestClient, sponsor_id: Str, date: Str) {
+  expect story_of(staff, sponsor_id).untold.map(it => (it.report, it.is_loss()))
+    == [(found(:nest_lost, date), true)]
+  expect_held(staff, sponsor_id)
+}
+
+test "a draft has only the correction if only that's ticked, and the loss goes on holding" {
+  play(() => {
+    (Cast { fay, sam, ada, .. }, wrong) = cast_told_of(found(:nest_lost, "2026-12-20"))
+    _ = correct(fay, wrong, found(:nest_lost, "2026-12-19"), "My mistake.")
+    tab = sam.open_tab("/sponsors/{ada}")
+    tab.click("Told: Correction to “Nest lost” at A1")
+    expect news_in(draft_on(tab)) == [taken_back]
+    tab.click("Mark 1 of 2 as told")
+    expect_owed_loss(sam, ada, "2026-12-19")
+  })
+}
+
+test "a letter that only ends with a loss doesn't tell it, once the loss's own letter is undone" {
+  play(() => {
+    (Cast { fay, sam, ada, .. }, wrong) = cast_told_of(found(:nest_lost, "2026-12-20"))
+    tell(sam, ada, [correct(fay, wrong, found(:nest_lost, "2026-12-19"), "Wrong day")])
+    id = mail_everyone(sam)
+    expect mailed_news(sam, ada, id)[0].ends_with("Wrong day. {still_lost}")
+
+    sam.send(undoing_newest(sam, ada))
+    expect flags(sam, id) == [("Ada", :missing_loss)]
+    sam.send(Server.sending.mark_sent(id, [ada], :phone, ""))
+    expect_owed_loss(sam, ada, "2026-12-19")
+  })
+}
+
+test "one letter has both a note and a correction in the words that were ticked" {
+  play(() => {
+    (Cast { fay, sam, a1, ada }, wrong) = cast_told_of(found(:nest_lost, "2026-12-20"))
+    second = correct(fay, wrong, found(:nest_lost, "2025-01-19"), "My mistake.")
+    eggs = new_event(fay, a1, :eggs_laid, "2026-11-05", 2, "Both look helthy")
+    tab = sam.open_tab("/sponsors/{ada}")
+    tab.click("Tick all 2")
+    fix_typo(fay, a1, eggs, "Both look healthy")
+    fay.send(Server.fieldwork.withdraw(second, "Wrong nest."))
+    expect becomes_true(15s, () => tab.has_text(css(".story"), "it was wrong: Wrong nest."))
+
+    tab.click("Mark 2 of 2 as told")
+    expect recorded_news(sam, ada) == [
+      "{taken_back} Our log now says that on January 19, 2025, nest A1 was lost.",
+      "On November 5, 2026, two eggs were laid at nest A1. Both look helthy",
+    ]
+    expect sam.send(Server.overview.everyone())[0].urgency is :up_to_date
+  })
+}
+
+test "a correction goes by a nest's new code, and the letter in history keeps the old one" {
+  play(() => {
+    (Cast { fay, sam, a1, ada }, wrong) = cast_told_of(found(:nest_lost, "2026-12-20"))
+    change_code(fay, a1, "Z3")
+    fay.send(Server.fieldwork.withdraw(wrong, "Wrong nest."))
+    expect drafted_news(sam, ada) == [
+      "We told you that on December 20, 2026, nest Z3 was lost. I'm sorry, but that wasn't right: Wrong nest.",
+    ]
+    expect last_told(sam, ada).map(it => it.nest_code) == ["A1"]
+    expect sam.send(Server.overview.at_nest(a1)).map(it => it.untold.size) == [1]
+  })
+}
+
+test "an untold loss that's redated to before a sponsor's 90 days is no longer theirs to hear" {
+  play(() => {
+    Cast { fay, sam, a1, ada } = cast(past_year())
+    wrong = new_event(fay, a1, :nest_lost, "2026-12-20")
+    _ = correct(fay, wrong, found(:nest_lost, "2025-10-01"), "Wrong year.")
+    expect to_hear(sam, ada).is_empty()
+    ask(sam, ada)
   })
 }

@@ -3,7 +3,7 @@ import server/scenarios { becomes_true, wait }
 import ../fieldwork
 import ../helpers/casts { cast, Cast }
 import ../helpers/field_work { found, new_event }
-import ../helpers/office_work { story_of, tell, to_hear, undoing_newest }
+import ../helpers/office_work { draft_on, story_of, tell, to_hear, undoing_newest }
 import ../history
 import ../main { play }
 import ../people { invited }
@@ -31,9 +31,7 @@ test "the story and its draft are in order, and only what's ticked is marked" {
     expect tab.has_text(css(".alert"), "Ada has 1 loss to hear about")
       and tab.is_disabled("Mark 0 of 3 as told")
 
-    tab.click("A draft to start from")
-    tab.click("Copy the draft")
-    expect (tab.copied() else "").split_text("\n\n").list() == [
+    expect draft_on(tab).split_text("\n\n").list() == [
       "Dear Ada,",
       "I'm writing with news from the colony, and I'm sorry to say that it includes a loss.",
       "On January 5, 2027, two eggs were laid at nest A1.",
@@ -126,9 +124,7 @@ test "a draft doesn't end by taking back a loss whose date was only put right" {
     tell(sam, ada, [wrong])
     _ = fay.send(Server.fieldwork.correct(wrong, found(:nest_lost, "2027-02-19"), "My slip."))
     tab = sam.open_tab("/sponsors/{ada}")
-    tab.click("A draft to start from")
-    tab.click("Copy the draft")
-    expect (tab.copied() else "").split_text("\n\n").list()[2..4] == [
+    expect draft_on(tab).split_text("\n\n").list()[2..4] == [
       "We told you that on February 20, 2027, nest A1 was lost. I'm sorry, but that wasn't right: My slip.",
       "On February 19, 2027, nest A1 was lost.",
     ]

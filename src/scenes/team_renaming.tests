@@ -1,11 +1,12 @@
 // Admins renaming people on the team, and where a new name shows.
 import calls { Edit }
 import tasks
-import test_tabs { BrowserTab }
+import test_tabs { BrowserTab, css }
 import server/scenarios { TestClient, kill, start }
 import ../account { signed_in }
-import ../helpers/casts { cast, Cast }
-import ../helpers/field_work { new_event }
+import ../helpers/casts { cast, Cast, cast_told_of }
+import ../helpers/field_work { found, new_event }
+import ../helpers/office_work { draft_on, undoing_newest }
 import ../history
 import ../main { play }
 import ../people { id_of, invited }
@@ -20,10 +21,7 @@ fn rename(team: BrowserTab, was: Str, name: Str) {
 }
 
 fn signature(writer: TestClient, sponsor_id: Str) -> Text {
-  tab = writer.open_tab("/sponsors/{sponsor_id}")
-  tab.click("A draft to start from")
-  tab.click("Copy the draft")
-  (tab.copied() else "").lines().last() else ""
+  draft_on(writer.open_tab("/sponsors/{sponsor_id}")).lines().last() else ""
 }
 
 test "the first admin changes their own name, which signs their drafts, even after a restart" {
@@ -35,6 +33,16 @@ test "the first admin changes their own name, which signs their drafts, even aft
     kill()
     start([])
     expect signature(signed_in("admin"), ada) == "Ruth Hale"
+  })
+}
+
+test "an old letter shows its writer's new name, but “Undone by” keeps the name of the time" {
+  play(() => {
+    (Cast { sam, ada, .. }, _) = cast_told_of(found(:nest_lost, "2026-12-20"))
+    sam.send(undoing_newest(sam, ada))
+    rename(signed_in("admin").open_tab("/team"), "sam", "Sam Roy")
+    expect sam.open_tab("/sponsors/{ada}").texts(css(".history li:first-child small"))
+      == ["Sam Roy · Mar 1, 2027", "Undone by sam"]
   })
 }
 
