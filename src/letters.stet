@@ -2,27 +2,26 @@
 import calls
 import server/backend { Tx, User }
 import server/private_rows { Private }
-import ../share/events { Note, Report }
+import ../share/events { Note }
 import ../share/news { Channel, News }
 import ../share/roles { Role }
 import ./access
 import ./account
 import ./book { Letter, letter_in, office, Record, record_in, tells }
-import ./corrections { Version }
 import ./history
 import ./state { State }
 import ./story
 import ./untold
+import ./versions { Version }
 
 // `corrected` has the ids of the withdrawn entries whose corrections they've already had, and
-// `waivable` those of the untold losses that none of their sponsorships covers. `fixes` says
-// how often each entry's note has been fixed, if it has, and `versions` how each correction reads.
+// `waivable` those of the untold losses that none of their sponsorships covers. `versions` says
+// how each item reads, unless it's an entry that has never been fixed.
 pub data Story {
   untold: List<News>,
   withdrawn: List<News>,
   corrected: List<Text>,
   waivable: List<Text>,
-  fixes: Map<Text, Int>,
   versions: Map<Text, Version>,
 }
 
@@ -34,21 +33,13 @@ export query story_for(user: User, db: State, sponsor_id: Text) -> Story {
     withdrawn.map(item => item.id).filter(id => story.has_had_correction(db, sponsor_id, id))
   waivable = untold.uncovered_ids(db, sponsor_id)
   news = story.for_sponsor(db, user, sponsor_id)
-  var fixes = Map<Text, Int>()
-  for item in news + withdrawn {
-    event = db.events.get(item.id) else continue
-    if not event.fixes.is_empty() { fixes[item.id] = event.fixes.size }
-  }
-
-  owed = news.filter(item => item.correction is not none)
-  versions = Map.of(owed, item => (item.id, corrections.version_of(db, item)))
-  Story { untold: news, withdrawn, corrected, waivable, fixes, versions }
+  current = versions.current(db, news + withdrawn)
+  Story { untold: news, withdrawn, corrected, waivable, versions: current }
 }
 
 // The page names each thing that was ticked. There's no "all" and no "up to this date", since
-// either would take in an entry that the writer never saw. `fixes_seen` says how often each note
-// had been fixed when it was ticked, and `versions_seen` how each correction read. One that they
-// leave out is taken as it reads now.
+// either would take in an entry that the writer never saw. `ticked_versions` says how each read
+// when it was ticked, and one that it leaves out is taken as it reads now.
 export mutation mark_told(
   user: User,
   edit db: State,
@@ -57,8 +48,7 @@ export mutation mark_told(
   ticked: List<Text>,
   channel: Channel,
   note: Note,
-  fixes_seen: Map<Text, Int> = Map(),
-  versions_seen: Map<Text, Version> = Map(),
+  ticked_versions: Map<Text, Version> = Map(),
 ) {
   claim every key: (Text, Text) {
     if db.told.row(key) != (old db).told.row(key) { key.0 == sponsor_id and ticked.has(key.1) }
@@ -85,15 +75,13 @@ export mutation mark_told(
   claim if succeeds {
     db.told.row((sponsor_id, ticked[0])) is some(new_id)
       and letter_in(db.history.row((sponsor_id, new_id))) is some(letter)
-      and (every item in letter.covered {
-        is_as_ticked(old db, sponsor_id, item, fixes_seen, versions_seen)
-      })
+      and (every item in letter.covered { is_as_ticked(old db, sponsor_id, item, ticked_versions) })
   }
 
   // Untold events are never refused, so a hold can always be lifted.
   claim if is_fair_letter(old db, user, sponsor_id, ticked) { succeeds }
 
-  covered = news_to_cover(db, user, sponsor_id, ticked, fixes_seen, versions_seen)
+  covered = news_to_cover(db, user, sponsor_id, ticked, ticked_versions)
   letter_id = history.add(edit db, edit tx, sponsor_id, :letter(Letter { channel, covered }), note)
   for id in ticked { db.told.put((sponsor_id, id), letter_id) }
 }
@@ -102,29 +90,12 @@ spec fn is_as_ticked(
   db: State,
   sponsor_id: Text,
   item: News,
-  fixes_seen: Map<Text, Int>,
-  versions_seen: Map<Text, Version>,
+  ticked_versions: Map<Text, Version>,
 ) -> Bool {
   any now: News {
     story.can_be_ticked(db, sponsor_id, now)
-      and item == corrections.as_seen(db, as_seen(db, now, fixes_seen), versions_seen)
+      and item == versions.as_ticked(db, now, ticked_versions.get(now.id))
   }
-}
-
-// Takes back the fixes that were made after an item was ticked. The first of them has its words.
-fn as_seen(db: State, item: News, fixes_seen: Map<Text, Int>) -> News {
-  // Both the code and its claim go by this, so nothing else would notice a slip in it.
-  claim result == News { ..item, report: Report { ..item.report, note: result.report.note } }
-  claim result == item
-    or (fixes_seen.get(item.id) is some(count)
-      and db.events.row(item.id) is some(fixed)
-      and count < fixed.fixes.size
-      and result.report.note == fixed.fixes[count].was)
-
-  seen = fixes_seen.get(item.id) else return item
-  event = db.events.get(item.id) else return item
-  first_unseen = event.fixes.get(seen) else return item
-  News { ..item, report: Report { ..item.report, note: first_unseen.was } }
 }
 
 spec fn is_fair_letter(db: State, user: User, sponsor_id: Text, ticked: [Text]) -> Bool {
@@ -139,8 +110,7 @@ fn news_to_cover(
   user: User,
   sponsor_id: Text,
   ticked: [Text],
-  fixes_seen: Map<Text, Int>,
-  versions_seen: Map<Text, Version>,
+  ticked_versions: Map<Text, Version>,
 ) -> List<News> {
   claim if succeeds {
     (every item in result { ticked.has(item.id) })
@@ -150,9 +120,7 @@ fn news_to_cover(
   }
 
   claim if succeeds {
-    every item in result {
-      is_as_ticked(db, sponsor_id, item, fixes_seen, versions_seen)
-    }
+    every item in result { is_as_ticked(db, sponsor_id, item, ticked_versions) }
   }
 
   claim if is_fair_letter(db, user, sponsor_id, ticked) { succeeds }
@@ -173,7 +141,7 @@ fn news_to_cover(
     fail calls.invalid("Some of that isn't news for {name}.")
   }
 
-  covered.map(item => corrections.as_seen(db, as_seen(db, item, fixes_seen), versions_seen))
+  covered.map(item => versions.as_ticked(db, item, ticked_versions.get(item.id)))
 }
 
 // For a letter that bounced, or a tick that was a slip. Its news becomes untold again, and it stays

@@ -5,8 +5,8 @@ import widgets/toasts
 import ../../share/news { Channel, News }
 import ../../share/wording
 import ../../src/amendments
-import ../../src/corrections { Version }
 import ../../src/letters { Story }
+import ../../src/versions { Version }
 import ./parts { Field, FormButtons, Modal }
 import ./reports { NewsMark, ReportText }
 
@@ -14,8 +14,7 @@ import ./reports { NewsMark, ReportText }
 // whatever arrives meanwhile is marked as new, and can only be ticked by itself.
 pub view StoryPanel(sponsor_id: Str, name: Str, story: Story, writer: Str, may_waive: Bool) {
   var shown_all_along = Set.of(story.untold.map(item => item.id))
-  var ticks = Map<Text, Int>()  // Each has how often its note had been fixed when it was ticked.
-  var versions_seen = Map<Text, Version>()  // How each correction read when it was last ticked.
+  var ticks = Map<Text, Version>()  // How each thing read when it was ticked.
   var shows_withdrawn = false
   live withdrawn = story.withdrawn.filter(
     item => @shows_withdrawn or @shown_all_along.has(item.id) or @ticks.has(item.id)
@@ -34,8 +33,11 @@ pub view StoryPanel(sponsor_id: Str, name: Str, story: Story, writer: Str, may_w
   }
 
   fn set_tick(id: Str, is_ticked: Bool) {
-    if is_ticked { @ticks[id] = story.fixes.get(id) else 0 } else { _ = @ticks.swap_remove(id) }
-    if is_ticked and story.versions.get(id) is some(version) { @versions_seen[id] = version }
+    if is_ticked {
+      @ticks[id] = story.versions.get(id) else :entry(fixes: 0)
+    } else {
+      _ = @ticks.swap_remove(id)
+    }
   }
 
   <section class="card stack" aria-label="Untold story">
@@ -58,13 +60,7 @@ pub view StoryPanel(sponsor_id: Str, name: Str, story: Story, writer: Str, may_w
       <form
         data-never-store=""
         on.submit={
-          await Server.letters.mark_told(
-            sponsor_id,
-            @ticked,
-            form,
-            fixes_seen: @ticks,
-            versions_seen: @versions_seen,
-          )
+          await Server.letters.mark_told(sponsor_id, @ticked, form, ticked_versions: @ticks)
           @ticks = Map()
           form.reset()
           toasts.show("Marked as told.", kind: :success)

@@ -110,8 +110,8 @@ def write_longest_letter(admin):
         return [item["id"] for item in admin.call("letters/story_for", sponsor_id=patron)["untold"]]
 
     letter = {"sponsor_id": patron, "ticked": untold(), "channel": "post", "note": ""}
-    letter["fixes_seen"] = admin.call("letters/story_for", sponsor_id=patron)["fixes"]
-    assert len(letter["ticked"]) == len(letter["fixes_seen"]) == 3000
+    letter["ticked_versions"] = admin.call("letters/story_for", sponsor_id=patron)["versions"]
+    assert len(letter["ticked"]) == len(letter["ticked_versions"]) == 3000
 
     def tell_all():
         timed(admin, "letters/mark_told", **letter)
