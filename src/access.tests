@@ -189,7 +189,7 @@ const not_for_supporter_staff = """
   /_calls/nests/* /_calls/sponsors/* /_calls/sponsorships/* /_calls/letters/* /_calls/renewals/*
   /_calls/history/* /_calls/amendments/end /_calls/amendments/resume /_calls/amendments/remove
   /_calls/amendments/correct_term /_calls/overview/* /_calls/mailings/* /_calls/outbox/*
-  /_calls/sending/*
+  /_calls/sending/* /_calls/story/*
   """
 
 const not_for_leavers = """

@@ -14,29 +14,6 @@ import ./story
 import ./untold
 import ./versions { Version }
 
-// `corrected` has the ids of the withdrawn entries whose corrections they've already had, and
-// `waivable` those of the untold losses that none of their sponsorships covers. `versions` says
-// how each item reads, unless it's an entry that has never been fixed.
-pub data Story {
-  untold: List<News>,
-  withdrawn: List<News>,
-  corrected: List<Text>,
-  waivable: List<Text>,
-  versions: Map<Text, Version>,
-}
-
-export query story_for(user: User, db: State, sponsor_id: Text) -> Story {
-  claim if succeeds { result.untold == story.for_sponsor(db, user, sponsor_id) }
-
-  withdrawn = story.withdrawn(db, user, sponsor_id)
-  corrected =
-    withdrawn.map(item => item.id).filter(id => story.has_had_correction(db, sponsor_id, id))
-  waivable = untold.uncovered_ids(db, sponsor_id)
-  news = story.for_sponsor(db, user, sponsor_id)
-  current = versions.current(db, news + withdrawn)
-  Story { untold: news, withdrawn, corrected, waivable, versions: current }
-}
-
 // The page names each thing that was ticked. There's no "all" and no "up to this date", since
 // either would take in an entry that the writer never saw. `ticked_versions` says how each read
 // when it was ticked, and one that it leaves out is taken as it reads now.

@@ -18,6 +18,7 @@ import ./sending
 import ./sponsors
 import ./sponsorships
 import ./state { database }
+import ./story
 
 pub fn config() -> http.Config {
   http.Config {
@@ -39,6 +40,7 @@ pub fn add(edit router: backend.Router) {
   reset.add_routes(edit router)
   sponsors.add_routes(edit router)
   sponsorships.add_routes(edit router)
+  story.add_routes(edit router)
 
   // Each of these may handle 1,500 whole stories at once.
   router.with(http.Options { memory: 1 << 30 }, group => {

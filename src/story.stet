@@ -9,6 +9,26 @@ import ./corrections
 import ./invariants
 import ./state { State }
 import ./untold
+import ./versions { Version }
+
+// What a sponsor's page offers to tick.
+pub data Story {
+  untold: List<News>,
+  withdrawn: List<News>,
+  corrected: List<Text>,  // The ids of the withdrawn entries whose corrections they've already had.
+  waivable: List<Text>,  // The ids of the untold losses that none of their sponsorships covers.
+  versions: Map<Text, Version>,  // How each item reads, unless it's an entry that was never fixed.
+}
+
+export query to_tick(user: User, db: State, sponsor_id: Text) -> Story {
+  claim if succeeds { result.untold == for_sponsor(db, user, sponsor_id) }
+
+  (taken_back, news) = (withdrawn(db, user, sponsor_id), for_sponsor(db, user, sponsor_id))
+  corrected = taken_back.map(item => item.id).filter(id => has_had_correction(db, sponsor_id, id))
+  waivable = untold.uncovered_ids(db, sponsor_id)
+  current = versions.current(db, news + taken_back)
+  Story { untold: news, withdrawn: taken_back, corrected, waivable, versions: current }
+}
 
 // What a sponsor has to hear about one event: the event itself, a correction to it, or nothing.
 pub spec fn owed_about(db: State, sponsor_id: Text, event_id: Text) -> News? {
@@ -134,7 +154,7 @@ fn ids_to_correct(db: State, sponsor_id: Text) -> List<Text> {
   )
 }
 
-pub fn has_had_correction(db: State, sponsor_id: Str, event_id: Str) -> Bool {
+fn has_had_correction(db: State, sponsor_id: Str, event_id: Str) -> Bool {
   db.events.get(event_id)?.withdrawal is some(it) and db.told.has((sponsor_id, it.id))
 }
 

@@ -6,10 +6,10 @@ import ../../src/account
 import ../../src/amendments
 import ../../src/book { Contact }
 import ../../src/history
-import ../../src/letters
 import ../../src/mailings
 import ../../src/sponsors
 import ../../src/sponsorships
+import ../../src/story
 import ./history_panel { HistoryPanel }
 import ./layout { Shell }
 import ./sponsor_forms { AnotherNestDialog, ContactDialog }
@@ -19,7 +19,7 @@ import ./story_panel { StoryPanel }
 view SponsorScreen(id: Text) at "/sponsors/{id}" in Shell {
   live me = await Server.account.me()
   live contact = await Server.sponsors.contact_of(id)
-  live story = await Server.letters.story_for(id)
+  live story = await Server.story.to_tick(id)
   live nests = await Server.sponsorships.of_sponsor(id)
   live lines = await Server.history.of_sponsor(id)
   live waiting_in = await Server.mailings.waiting_for(id)

@@ -5,7 +5,8 @@ import widgets/toasts
 import ../../share/news { Channel, News }
 import ../../share/wording
 import ../../src/amendments
-import ../../src/letters { Story }
+import ../../src/letters
+import ../../src/story { Story }
 import ../../src/versions { Version }
 import ./parts { Field, FormButtons, Modal }
 import ./reports { NewsMark, ReportText }

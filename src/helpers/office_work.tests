@@ -6,10 +6,11 @@ import ../../share/news { News }
 import ../../share/renewal_stage { RenewalStage }
 import ../book { Contact, Term }
 import ../history { Line }
-import ../letters { Story }
+import ../letters
 import ../renewals
 import ../sponsors
 import ../sponsorships { SponsoredNest, Standing }
+import ../story { Story }
 import ./field_work { day }
 
 pub fn term(starts: Str = "2026-10-01", paid_until: Str = "2027-03-31") -> Term {
@@ -43,7 +44,7 @@ pub fn tell(staff: TestClient, sponsor_id: Str, ids: List<Text>) {
 }
 
 pub fn story_of(staff: TestClient, sponsor_id: Str) -> Story {
-  staff.send(Server.letters.story_for(sponsor_id))
+  staff.send(Server.story.to_tick(sponsor_id))
 }
 
 pub fn to_hear(staff: TestClient, sponsor_id: Str) -> List<Text> {

@@ -9,9 +9,10 @@ import ../helpers/casts { cast, Cast }
 import ../helpers/field_work { log_of, new_event }
 import ../helpers/office_work { last_told, story_of, tell }
 import ../history
-import ../letters { Story }
+import ../letters
 import ../main { play }
 import ../people { invited }
+import ../story { Story }
 
 with scenarios, test_tabs
 
@@ -140,8 +141,8 @@ fn Desk.compare(edit self, tab: BrowserTab) {
 fn Desk.story(self) -> Story { story_of(@sue, @people.ada) }
 
 fn Desk.shown(self, tab: BrowserTab) -> List<News> {
-  story = @story()
-  (story.withdrawn + story.untold).filter(it => tab.is_visible(box_for(it)))
+  now = @story()
+  (now.withdrawn + now.untold).filter(it => tab.is_visible(box_for(it)))
 }
 
 fn box_for(item: News) -> Text { "Told: {item.headline()} at A1" }

@@ -107,10 +107,10 @@ def write_longest_letter(admin):
         admin.call("sponsorships/add", sponsor_id=patron, nest_id=nest_id, term=TERM)
 
     def untold():
-        return [item["id"] for item in admin.call("letters/story_for", sponsor_id=patron)["untold"]]
+        return [item["id"] for item in admin.call("story/to_tick", sponsor_id=patron)["untold"]]
 
     letter = {"sponsor_id": patron, "ticked": untold(), "channel": "post", "note": ""}
-    letter["ticked_versions"] = admin.call("letters/story_for", sponsor_id=patron)["versions"]
+    letter["ticked_versions"] = admin.call("story/to_tick", sponsor_id=patron)["versions"]
     assert len(letter["ticked"]) == len(letter["ticked_versions"]) == 3000
 
     def tell_all():
