@@ -1,4 +1,5 @@
-// Recording what a sponsor has been told. The telling itself happens outside the app.
+// Recording what a sponsor has been told, and undoing that. The telling itself happens outside the
+// app.
 import calls
 import server/backend { Tx, User }
 import server/private_rows { Private }
@@ -10,6 +11,7 @@ import ./account
 import ./book { Letter, letter_in, office, Record, record_in, tells }
 import ./bounces
 import ./history
+import ./invariants
 import ./state { State }
 import ./story
 import ./untold
@@ -60,8 +62,7 @@ export mutation mark_told(
   claim if is_fair_letter(old db, user, sponsor_id, ticked) { succeeds }
 
   covered = news_to_cover(db, user, sponsor_id, ticked, ticked_versions)
-  letter_id = history.add(edit db, edit tx, sponsor_id, :letter(Letter { channel, covered }), note)
-  for id in ticked { db.told.put((sponsor_id, id), letter_id) }
+  _ = record(edit db, edit tx, sponsor_id, Letter { channel, covered }, note)
 }
 
 spec fn is_as_ticked(
@@ -120,6 +121,41 @@ fn news_to_cover(
   }
 
   covered.map(item => versions.as_ticked(db, item, ticked_versions.get(item.id)))
+}
+
+// Adds a letter to a sponsor's history, marks what it covered as told, and returns its id.
+pub fn record(edit db: State, edit tx: Tx, sponsor_id: Text, letter: Letter, note: Note) -> Text {
+  proved require letter.undone_by is none
+  proved require every item in letter.covered { db.told.row((sponsor_id, item.id)) is none }
+  claim (old db).history.row((sponsor_id, result)) is none
+    and db.history.differs_only_at((old db).history, (sponsor_id, result))
+    and letter_in(db.history.row((sponsor_id, result))) == letter
+
+  claim if invariants.told_matches_letters(old db) { invariants.told_matches_letters(db) }
+  claim every key: (Text, Text) {
+    db.told.row(key)
+      == if key.0 == sponsor_id and letter.covered.any(item => item.id == key.1) {
+        result
+      } else {
+        (old db).told.row(key)
+      }
+  }
+
+  letter_id = history.add(edit db, edit tx, sponsor_id, :letter(letter), note)
+  for done, item in letter.covered {
+    invariant every key: (Text, Text) {
+      db.told.row(key)
+        == if key.0 == sponsor_id and letter.covered[..done].any(it => it.id == key.1) {
+          letter_id
+        } else {
+          (old db).told.row(key)
+        }
+    }
+
+    db.told.put((sponsor_id, item.id), letter_id)
+  }
+
+  letter_id
 }
 
 // For a letter that bounced, or a tick that was a slip. Its news becomes untold again, and it stays

@@ -7,8 +7,8 @@ import ../share/names
 import ../share/news { Channel, Delivery }
 import ./access
 import ./book { Letter, Mailed, mailed_in, office }
-import ./history
 import ./invariants
+import ./letters
 import ./state { State }
 
 // `ticked` has sponsors' ids. Each letter covers what it held, whatever their story is by now.
@@ -35,7 +35,7 @@ export mutation mark_sent(
     news = waiting_letter(db, user, sponsor_id, mailing_id).news
     covered = news.filter(item => not db.told.has((sponsor_id, item.id)))
     if covered.is_empty() { continue }
-    record(edit db, edit tx, sponsor_id, Letter { channel, covered, mailing_id }, note)
+    _ = letters.record(edit db, edit tx, sponsor_id, Letter { channel, covered, mailing_id }, note)
   }
 
   settle(edit db, user, mailing_id, sponsor_ids, :sent)
@@ -64,34 +64,6 @@ spec fn tells_what_was_held(
 spec fn only_adds_history(before: State, after: State) -> Bool {
   every key: (Text, Text) {
     before.history.row(key) is none or identical(after.history.row(key), before.history.row(key))
-  }
-}
-
-fn record(edit db: State, edit tx: Tx, sponsor_id: Text, letter: Letter, note: Note) {
-  proved require letter.undone_by is none
-  proved require every item in letter.covered { db.told.row((sponsor_id, item.id)) is none }
-  claim only_adds_history(old db, db)
-  claim if invariants.told_matches_letters(old db) { invariants.told_matches_letters(db) }
-  claim every key: (Text, Text) {
-    if key.0 == sponsor_id and letter.covered.any(item => item.id == key.1) {
-      db.told.row(key) is not none
-    } else {
-      db.told.row(key) == (old db).told.row(key)
-    }
-  }
-
-  letter_id = history.add(edit db, edit tx, sponsor_id, :letter(letter), note)
-  for done, item in letter.covered {
-    invariant every key: (Text, Text) {
-      db.told.row(key)
-        == if key.0 == sponsor_id and letter.covered[..done].any(it => it.id == key.1) {
-          letter_id
-        } else {
-          (old db).told.row(key)
-        }
-    }
-
-    db.told.put((sponsor_id, item.id), letter_id)
   }
 }
 

@@ -14,6 +14,7 @@ import ./letters
 import ./main { play }
 import ./outbox
 import ./people { invited }
+import ./history
 
 with scenarios
 
