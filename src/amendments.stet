@@ -146,7 +146,7 @@ export mutation waive(
     fail calls.invalid("{name} isn't owed that now, so there's nothing to waive.")
   }
 
-  if not untold.uncovered_ids(db, sponsor_id).has(event_id) {
+  if not untold.waivable_ids(db, sponsor_id).has(event_id) {
     fail calls.invalid("One of {name}'s sponsorships covers that, so it can't be waived.")
   }
 

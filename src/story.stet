@@ -25,7 +25,7 @@ export query to_tick(user: User, db: State, sponsor_id: Text) -> Story {
 
   (taken_back, news) = (withdrawn(db, user, sponsor_id), for_sponsor(db, user, sponsor_id))
   corrected = taken_back.map(item => item.id).filter(id => has_had_correction(db, sponsor_id, id))
-  waivable = untold.uncovered_ids(db, sponsor_id)
+  waivable = untold.waivable_ids(db, sponsor_id)
   current = versions.current(db, news + taken_back)
   Story { untold: news, withdrawn: taken_back, corrected, waivable, versions: current }
 }
@@ -118,13 +118,10 @@ pub fn withdrawn(db: State, user: User, sponsor_id: Text) -> List<News> {
     every item in result { is_withdrawn_news(db, sponsor_id, item) }
   }
 
-  covered = ids_at_their_nests(db, user, sponsor_id).filter(id => {
-    db.events.get(id) is some(event)
-      and db.sponsorships.get((sponsor_id, event.nest_id)) is some(sponsorship)
-      and untold.covers(sponsorship, event)
-  })
+  covered = ids_at_their_nests(db, user, sponsor_id)
+    .filter(id => db.events.get(id) is some(event) and untold.has_cover(db, sponsor_id, event))
 
-  (covered + untold.bounced_ids(db, sponsor_id))
+  (covered + untold.bounced_only_ids(db, sponsor_id))
     .filter(id => db.events.get(id)?.withdrawal is not none and not db.told.has((sponsor_id, id)))
     .map(id => news_of(db, id))
 }

@@ -1,5 +1,9 @@
 // Works out which events a sponsor hasn't been told of. The story, the list and the hold on
 // renewals all go by this.
+//
+// An event is a sponsor's news in one of two ways. Usually a sponsorship *covers* it. Otherwise
+// it's a loss that came back when a letter was undone, as bounces.stet decides, and is theirs *only
+// by a bounce*. One of those that's still untold is *waivable*, since an admin can let them off it.
 import time
 import ./book { Sponsorship }
 import ./dates
@@ -24,7 +28,7 @@ pub spec fn is_within(sponsorship: Sponsorship, event: Event) -> Bool {
 
 // A loss from shortly before the start counts. So does any other event from then that was entered
 // after they signed up, since they chose the nest not knowing of it.
-pub fn covers(sponsorship: Sponsorship, event: Event) -> Bool {
+fn covers(sponsorship: Sponsorship, event: Event) -> Bool {
   claim result == is_within(sponsorship, event)
 
   // What happens while they're a sponsor always counts, however late it's entered, and even if
@@ -57,6 +61,11 @@ pub spec fn is_covered(db: State, sponsor_id: Text, event_id: Text) -> Bool {
   db.events.row(event_id) is some(event)
     and db.sponsorships.row((sponsor_id, event.nest_id)) is some(sponsorship)
     and is_within(sponsorship, event)
+}
+
+// Whether this sponsor has a sponsorship that covers the event.
+pub fn has_cover(db: State, sponsor_id: Text, event: Event) -> Bool {
+  db.sponsorships.get((sponsor_id, event.nest_id)) is some(it) and covers(it, event)
 }
 
 // A loss from a letter that was undone is their news, whatever has happened to the sponsorship. So
@@ -108,7 +117,7 @@ pub fn includes(db: State, sponsor_id: Text, event_id: Text) -> Bool {
 
   event = db.events.get(event_id) else return false
   if event.withdrawal is not none or db.told.has((sponsor_id, event_id)) { return false }
-  (db.sponsorships.get((sponsor_id, event.nest_id)) is some(it) and covers(it, event))
+  has_cover(db, sponsor_id, event)
     or (event.loss_id(event_id) is some(loss_id) and db.bounced.has((sponsor_id, loss_id)))
 }
 
@@ -117,7 +126,7 @@ pub fn event_ids(db: State, sponsor_id: Text) -> List<Text> {
   claim every id: Text { result.has(id) == is_untold(db, sponsor_id, id) }
   claim result.all_distinct(id => id)
 
-  covered_ids(db, sponsor_id) + uncovered_ids(db, sponsor_id)
+  covered_ids(db, sponsor_id) + waivable_ids(db, sponsor_id)
 }
 
 fn covered_ids(db: State, sponsor_id: Text) -> List<Text> {
@@ -163,21 +172,21 @@ fn covered_ids_at(db: State, sponsor_id: Text, nest_id: Text) -> List<Text> {
   })
 }
 
-// The losses that are untold only because a letter was undone. An admin can waive these.
-pub fn uncovered_ids(db: State, sponsor_id: Text) -> List<Text> {
+// Those of `bounced_only_ids` that are still untold.
+pub fn waivable_ids(db: State, sponsor_id: Text) -> List<Text> {
   claim every id: Text {
     result.has(id) == (is_untold(db, sponsor_id, id) and not is_covered(db, sponsor_id, id))
   }
 
   claim result.all_distinct(id => id)
 
-  bounced_ids(db, sponsor_id).filter(id => {
+  bounced_only_ids(db, sponsor_id).filter(id => {
     not db.told.has((sponsor_id, id)) and db.events.get(id)?.withdrawal is none
   })
 }
 
-// The losses that are theirs only because a letter was undone, even if since told or withdrawn.
-pub fn bounced_ids(db: State, sponsor_id: Text) -> List<Text> {
+// The losses that are theirs only by a bounce, even if they've since been told or withdrawn.
+pub fn bounced_only_ids(db: State, sponsor_id: Text) -> List<Text> {
   claim every id: Text {
     result.has(id) == (is_theirs(db, sponsor_id, id) and not is_covered(db, sponsor_id, id))
   }
@@ -196,10 +205,7 @@ pub fn bounced_ids(db: State, sponsor_id: Text) -> List<Text> {
     ids.append(db.events.all_with_key(it => it.loss, key.1).keys())
   }
 
-  ids.filter(id => {
-    db.events.get(id) is some(event)
-      and not (db.sponsorships.get((sponsor_id, event.nest_id)) is some(it) and covers(it, event))
-  })
+  ids.filter(id => db.events.get(id) is some(event) and not has_cover(db, sponsor_id, event))
 }
 
 pub spec fn is_standing_loss(db: State, event_id: Text) -> Bool {
@@ -222,7 +228,7 @@ pub fn losses_at(db: State, sponsor_id: Text, nest_id: Text) -> List<Text> {
     result.has(id) == (is_untold_loss(db, sponsor_id, id) and db.events.row(id)?.nest_id == nest_id)
   }
 
-  (covered_ids_at(db, sponsor_id, nest_id) + uncovered_ids(db, sponsor_id)).filter(id => {
+  (covered_ids_at(db, sponsor_id, nest_id) + waivable_ids(db, sponsor_id)).filter(id => {
     db.events.get(id) is some(event) and event.nest_id == nest_id and event.report.kind.is_loss
   })
 }
