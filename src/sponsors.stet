@@ -40,38 +40,46 @@ export mutation edit_contact(
 }
 
 // Someone who was in the book twice could be asked to renew on one page while a loss was untold on
-// the other. `was` is their details before an edit, since a pair that already matched may stay.
+// the other. `was` is their details before an edit.
 fn check_is_not_listed(db: State, user: User, id: Str, contact: Contact, was: Contact?) {
   for (other_id, other) in access.sponsors(db, user) {
-    if other_id == id or not is_same_person(contact, other) { continue }
-    if was is some(earlier) and is_same_person(earlier, other) {
-      // A pair who only matched by address can't be given the same email.
-      if have_emails(earlier, other) or not have_emails(contact, other) { continue }
-    }
-
-    if have_emails(contact, other) {
-      fail calls.invalid(
-        "{other.name} is already in the book with that email. Add the nest on their page."
-      )
-    }
-
-    place = if other.address.is_blank() { "with no address" } else { "at that address" }
-    fail calls.invalid(
-      "{other.name} is already in the book {place}. Add the nest on their page, or tell the two apart by name, as with “Jr”."
-    )
+    if other_id == id { continue }
+    now = match_of(contact, other) else continue
+    before = if was is some(earlier) { match_of(earlier, other) } else { none }
+    if is_new_match(before, now) { fail calls.invalid(refusal(other, now)) }
   }
 }
 
-fn have_emails(a: Contact, b: Contact) -> Bool { a.email is not none and b.email is not none }
+// What makes two sponsors look like one person.
+type Match = by_email | by_address
 
-// A family may share an email or a home, so the name has to match too.
-fn is_same_person(a: Contact, b: Contact) -> Bool {
-  if key_of(a.name) != key_of(b.name) { return false }
+// A family may share an email or a home, so the name has to match too. Two emails settle it either
+// way, whatever the addresses are.
+fn match_of(a: Contact, b: Contact) -> Match? {
+  if key_of(a.name) != key_of(b.name) { return none }
   if a.email is some(one) and b.email is some(other) {
-    return "{one}".equals_no_case_ascii("{other}")
+    return if "{one}".equals_no_case_ascii("{other}") { :by_email } else { none }
   }
 
-  key_of(a.address) == key_of(b.address)
+  if key_of(a.address) == key_of(b.address) { :by_address } else { none }
+}
+
+// A saved pair who already match can be edited, but if they only match by address, they can't be
+// given the same email.
+table is_new_match(before: Match?, now: Match) -> Bool {
+  none              | _           => true
+  some(:by_address) | :by_email   => true
+  some(:by_address) | :by_address => false
+  some(:by_email)   | _           => false
+}
+
+fn refusal(listed: Contact, how: Match) -> Text {
+  if how is :by_email {
+    return "{listed.name} is already in the book with that email. Add the nest on their page."
+  }
+
+  place = if listed.address.is_blank() { "with no address" } else { "at that address" }
+  "{listed.name} is already in the book {place}. Add the nest on their page, or tell the two apart by name, as with “Jr”."
 }
 
 // The letters and digits of a name or an address, in one case. A mark that shows is part of its
