@@ -1,5 +1,4 @@
 // Choosing who is in a new mailing, and naming it.
-import fields
 import locale
 import router
 import extra/data_table { column }
@@ -11,6 +10,7 @@ import ../../src/nests
 import ../../src/overview { Summary }
 import ./layout { Shell }
 import ./parts { Field }
+import ./sponsor_rows { SponsorCell, SponsorRow }
 
 view MailEveryoneScreen() at "/to-tell/mail-everyone" in Shell {
   live offered = await Server.mailings.audience(:everyone)
@@ -35,19 +35,10 @@ view MailNestScreen(id: Text) at "/nests/{id}/mail" in Shell {
   />
 }
 
-data OfferedRow { id: Text, name: Text, email: Text, nests: Text, urgency: Urgency, untold: Int }
-
-OfferedRow is fields.Fields
-
-fn OfferedRow.new(summary: Summary) -> OfferedRow {
-  Summary { id, name, email, nest_codes, urgency, untold, .. } = summary
-  OfferedRow { id, name, email, nests: nest_codes.join(", "), urgency, untold }
-}
-
 view NewMailing(about: Str, topic: Str, offered: List<Summary>) {
   var left_out = Set<Text>()
   live waiting = offered.filter(it => it.has_letter_waiting).map(it => it.name)
-  live rows = offered.filter(it => not it.has_letter_waiting).map(it => OfferedRow(it))
+  live rows = offered.filter(it => not it.has_letter_waiting).map(it => SponsorRow(it))
   live chosen = @rows.map(row => row.id).filter(id => not @left_out.has(id))
   live columns = [
     column("name", "Sponsor", also_shows: ["email"]),
@@ -102,27 +93,19 @@ view NewMailing(about: Str, topic: Str, offered: List<Summary>) {
     <data_table.Search table={@table}/>
     <data_table.Table table={@table} label="Sponsors" empty="There's nobody to write to.">
       view cell(row, field) {
-        match field {
-          "name" => {
-            <label class="ticked-row">
-              <input
-                type="checkbox"
-                aria-label="Write to {row.name}"
-                checked={not @left_out.has(row.id)}
-                on.change={
-                  if checked {
-                    _ = @left_out.swap_remove(row.id)
-                  } else {
-                    _ = @left_out.add(row.id)
-                  }
-                }
-              />
-              <span><strong>{row.name}</strong><small class="below">{row.email}</small></span>
-            </label>
-          }
-          "urgency" => <span class="badge {row.urgency.tone}">{row.urgency.label}</span>
-          else => "{@table.cell_text(row, field)}"
-        }
+        <SponsorCell table={@table} row={row} field={field}>
+          <label class="ticked-row">
+            <input
+              type="checkbox"
+              aria-label="Write to {row.name}"
+              checked={not @left_out.has(row.id)}
+              on.change={
+                if checked { _ = @left_out.swap_remove(row.id) } else { _ = @left_out.add(row.id) }
+              }
+            />
+            <span><strong>{row.name}</strong><small class="below">{row.email}</small></span>
+          </label>
+        </SponsorCell>
       }
     </data_table.Table>
     <data_table.Footer table={@table}/>

@@ -1,30 +1,11 @@
 // The whole book as a table, to search and sort.
-import fields
 import icons { Icon }
-import locale
-import time
 import extra/data_table { column, DataTable, FilterOption }
 import ../../share/news { Urgency }
-import ../../src/overview { Summary }
+import ../../src/overview
 import ./layout { Shell }
 import ./sponsor_forms { NewSponsorDialog }
-
-data SponsorRow {
-  id: Text,
-  name: Text,
-  email: Text,
-  nests: Text,
-  urgency: Urgency,
-  untold: Int,
-  paid_until: time.Date?,
-}
-
-SponsorRow is fields.Fields
-
-fn SponsorRow.new(summary: Summary) -> SponsorRow {
-  Summary { id, name, email, nest_codes, urgency, untold, paid_until, .. } = summary
-  SponsorRow { id, name, email, nests: nest_codes.join(", "), urgency, untold, paid_until }
-}
+import ./sponsor_rows { SponsorCell, SponsorRow }
 
 // The search isn't kept in the address, where it would leave a name in the browser's history.
 view SponsorsScreen() at "/sponsors" in Shell {
@@ -55,15 +36,10 @@ view SponsorsScreen() at "/sponsors" in Shell {
   <div class="card stack">
     <DataTable table={@table} label="Sponsors" empty="There are no sponsors yet.">
       view cell(row, field) {
-        match field {
-          "name" => {
-            <a class="row-link" href="/sponsors/{row.id}">{row.name}</a>
-            <small class="below">{row.email}</small>
-          }
-          "urgency" => <span class="badge {row.urgency.tone}">{row.urgency.label}</span>
-          "paid_until" => "{row.paid_until.map(date => locale.date(date)) else "Ended"}"
-          else => "{@table.cell_text(row, field)}"
-        }
+        <SponsorCell table={@table} row={row} field={field}>
+          <a class="row-link" href="/sponsors/{row.id}">{row.name}</a>
+          <small class="below">{row.email}</small>
+        </SponsorCell>
       }
     </DataTable>
   </div>
