@@ -2,8 +2,7 @@
 import icons { Icon }
 import locale
 import ../../src/overview { NestSponsor }
-
-const rows_at_first = 50
+import ./parts { is_shown, ShowAll }
 
 // The screen can't await this, since the server refuses it to field staff.
 pub view NestSponsors(nest_id: Text) {
@@ -23,17 +22,15 @@ pub view NestSponsors(nest_id: Text) {
     </header>
     if sponsors.is_empty() { <p class="empty">"Nobody sponsors this nest."</p> }
     <ul class="list nest-sponsors">
-      for i, sponsor in sponsors if @shows_all or i < rows_at_first {
-        <SponsorRow sponsor={sponsor}/>
+      for i, sponsor in sponsors if is_shown(i, @shows_all) {
+        <NestSponsorRow sponsor={sponsor}/>
       }
     </ul>
-    if sponsors.size > rows_at_first and not @shows_all {
-      <button on.click={@shows_all = true}>"Show all {sponsors.size.with_commas()}"</button>
-    }
+    <ShowAll size={sponsors.size} shows_all={edit @shows_all}/>
   </section>
 }
 
-view SponsorRow(sponsor: NestSponsor) {
+view NestSponsorRow(sponsor: NestSponsor) {
   <li>
     <div class="words">
       <span class="row">

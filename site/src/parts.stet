@@ -26,6 +26,17 @@ pub view Stat(label: Str, value: Int) {
   <div><dt>{label}</dt><dd>{value.with_commas()}</dd></div>
 }
 
+// A long list has only its first rows, until its ShowAll button is pressed.
+const rows_at_first = 50
+
+pub fn is_shown(position: Int, shows_all: Bool) -> Bool { shows_all or position < rows_at_first }
+
+pub view ShowAll(size: Int, edit shows_all: Bool) {
+  if size > rows_at_first and not @shows_all {
+    <button on.click={@shows_all = true}>"Show all {size.with_commas()}"</button>
+  }
+}
+
 // The reader's own date, which moves on in a tab that's left open overnight.
 pub var today = local_date()
 

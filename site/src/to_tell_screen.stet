@@ -6,7 +6,7 @@ import time
 import ../../share/news { News, Urgency }
 import ../../src/overview { Summary }
 import ./layout { Shell }
-import ./parts { Stat }
+import ./parts { is_shown, ShowAll, Stat }
 import ./reports { NewsMark }
 
 view ToTellScreen() at "/to-tell" in Shell {
@@ -41,8 +41,6 @@ view ToTellScreen() at "/to-tell" in Shell {
   }
 }
 
-const rows_at_first = 50
-
 view Group(urgency: Urgency, sponsors: List<Summary>) {
   var shows_all = false
 
@@ -50,13 +48,11 @@ view Group(urgency: Urgency, sponsors: List<Summary>) {
   <section class="group-{urgency.name}">
     <h2>{urgency.label}</h2>
     <ul class="waiting">
-      for i, sponsor in sponsors if @shows_all or i < rows_at_first {
+      for i, sponsor in sponsors if is_shown(i, @shows_all) {
         if sponsor.lead is some(lead) { <WaitingRow sponsor={sponsor} lead={lead}/> }
       }
     </ul>
-    if sponsors.size > rows_at_first and not @shows_all {
-      <button on.click={@shows_all = true}>"Show all {sponsors.size.with_commas()}"</button>
-    }
+    <ShowAll size={sponsors.size} shows_all={edit @shows_all}/>
   </section>
 }
 
