@@ -1,19 +1,17 @@
 // Every nest in the colony, by area.
-import editing { Draft }
 import icons { Icon }
 import locale
-import router
 import text_search
 import unicode
 import extra/text_order
 import ../../share/brood { Stage }
 import ../../src/account
-import ../../src/fieldwork
 import ../../src/log { NestDetails }
 import ../../src/nests { ListedNest }
 import ./layout { Shell }
 import ./nest_drawing { NestDrawing }
-import ./parts { Field, FormButtons, Modal, Stat }
+import ./nest_forms { NewNestDialog }
+import ./parts { Stat }
 
 view ColonyScreen(edit search: Text = "", edit stage: Stage? = none) at "/nests" in Shell {
   live me = await Server.account.me()
@@ -95,31 +93,4 @@ view NestCard(listed: ListedNest) {
       }
     </a>
   </li>
-}
-
-view NewNestDialog(areas: List<Text>, on.close) {
-  var draft = Draft<NestDetails>.blank()
-
-  <Modal title="Add a nest" on.close={on.close()}>
-    <form
-      edits={edit @draft}
-      key={1}
-      on.submit={
-        id = await Server.fieldwork.add_nest(form)
-        router.push("/nests/{id}")
-      }
-    >
-      <NestFields nest={edit @draft}/>
-      <datalist id="areas">
-        for area in areas { <option value={area}></option> }
-      </datalist>
-      <FormButtons submit="Add nest" on.cancel={on.close()}/>
-    </form>
-  </Modal>
-}
-
-pub view NestFields(edit nest: Draft<NestDetails>) {
-  <Field label="Code" value={edit @nest.code} placeholder="As on its marker, such as A12" required/>
-  <Field label="Area" value={edit @nest.area} list="areas" autocomplete="off" required/>
-  <Field label="The pair's names (optional)" value={edit @nest.pair}/>
 }

@@ -1,17 +1,13 @@
 // One nest, with its log, and its sponsors for those who may see them.
-import editing { Draft }
 import icons { Icon }
 import widgets/menus
 import ../../src/account
-import ../../src/fieldwork
-import ../../src/log { NestDetails }
 import ../../src/nests { LogEntry }
-import ./colony_screen { NestFields }
 import ./event_forms { CorrectionDialog, NewEventForm, TypoDialog, WithdrawalDialog }
 import ./layout { Shell }
 import ./nest_drawing { NestDrawing }
+import ./nest_forms { NestEditor }
 import ./nest_sponsors { NestSponsors }
-import ./parts { FormButtons, Modal }
 import ./reports { KindMark, ReportText }
 
 view NestScreen(id: Text) at "/nests/{id}" in Shell {
@@ -85,22 +81,4 @@ view EntryRow(entry: LogEntry, may_write: Bool) {
       <WithdrawalDialog entry={entry} on.close={@is_withdrawing = false}/>
     }
   </li>
-}
-
-view NestEditor(id: Str, nest: NestDetails, on.close) {
-  var draft = Draft.of(nest)
-
-  <Modal title="Edit nest {nest.code}" on.close={on.close()}>
-    <form
-      edits={edit @draft}
-      key={id}
-      on.submit={
-        await Server.fieldwork.edit_nest(id, form)
-        on.close()
-      }
-    >
-      <NestFields nest={edit @draft}/>
-      <FormButtons submit="Save" on.cancel={on.close()}/>
-    </form>
-  </Modal>
 }

@@ -4,8 +4,8 @@ import widgets/toasts
 import ../../share/news { Channel }
 import ../../src/outbox { ListedLetter }
 import ../../src/sending
+import ./letter_fields { LetterFields }
 import ./parts { FormButtons, Modal }
-import ./story_panel { LetterFields }
 
 // `ticks` has sponsors' ids. One stays if a colleague sends or drops that letter, so that the
 // server refuses the save and says whose it was.

@@ -2,12 +2,13 @@
 import icons { Icon }
 import locale
 import widgets/toasts
-import ../../share/news { Channel, News }
+import ../../share/news { News }
 import ../../share/wording
 import ../../src/amendments
 import ../../src/letters
 import ../../src/story { Story }
 import ../../src/versions { Version }
+import ./letter_fields { LetterFields }
 import ./parts { Field, FormButtons, Modal }
 import ./reports { NewsMark, ReportText }
 
@@ -198,16 +199,4 @@ view DraftLetter(text: Str) {
       <small class="muted">"It has what's ticked, or the whole story if nothing is."</small>
     </div>
   </details>
-}
-
-pub view LetterFields(suggested: Channel = :email) {
-  <div class="side-by-side">
-    <label>
-      "How you told them"
-      <select name="channel" value={suggested.name}>
-        for channel in Channel.all { <option value={channel.name}>{channel.label}</option> }
-      </select>
-    </label>
-    <Field label="Note (optional)" name="note" autocomplete="off"/>
-  </div>
 }
