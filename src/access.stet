@@ -30,6 +30,10 @@ table refusal(action: Action) -> Str {
 
 pub fn may(rank: Int, action: Action) -> Bool { role_may(roles.with_rank(rank), action) }
 
+// Removing a sponsorship with an untold loss means that its sponsor will never hear of it. Erasing
+// them would do the same, so it takes the same trust.
+pub fn may_remove_with_loss(rank: Int) -> Bool { may(rank, :erase) }
+
 pub fn permit(user: User, action: Action) {
   if not may(user.role, action) { fail calls.forbidden(refusal(action)) }
 }
@@ -149,7 +153,7 @@ pub fn mailed(db: State, user: User, sponsor_id: Str, mailing_id: Str) -> Mailed
 }
 
 // A mailing's letters, each with its sponsor's id.
-pub fn letters_in(db: State, user: User, mailing_id: Str) -> List<(Text, Mailed)> {
+pub fn letters_of_mailing(db: State, user: User, mailing_id: Str) -> List<(Text, Mailed)> {
   _ = mailing(db, user, mailing_id)
   db.mailed
     .all_with_key(it => it.mailing, mailing_id)

@@ -17,7 +17,7 @@ import ./untold
 // What has already happened at the nest is still theirs to hear.
 export mutation end(user: User, edit db: State, edit tx: Tx, seen: Seen<Standing>, note: Note) {
   Standing { sponsor_id, nest_id, .. } = seen.value
-  saved = sponsorships.as_seen(db, user, seen)
+  saved = sponsorships.unless_changed(db, user, seen)
   if saved.status is :ended(_) { fail calls.invalid("That sponsorship has already ended.") }
 
   ended = Sponsorship { ..saved, status: :ended(tx.now) }
@@ -26,7 +26,7 @@ export mutation end(user: User, edit db: State, edit tx: Tx, seen: Seen<Standing
 
 export mutation resume(user: User, edit db: State, edit tx: Tx, seen: Seen<Standing>) {
   Standing { sponsor_id, nest_id, .. } = seen.value
-  saved = sponsorships.as_seen(db, user, seen)
+  saved = sponsorships.unless_changed(db, user, seen)
   if saved.status is not :ended(_) { fail calls.invalid("That sponsorship hasn't ended.") }
 
   running = Sponsorship { ..saved, status: :running }
@@ -64,9 +64,9 @@ export mutation remove(user: User, edit db: State, edit tx: Tx, seen: Seen<Stand
   }
 
   Standing { sponsor_id, nest_id, .. } = seen.value
-  _ = sponsorships.as_seen(db, user, seen)
+  _ = sponsorships.unless_changed(db, user, seen)
   losses = untold.losses_at(db, sponsor_id, nest_id)
-  if not losses.is_empty() and not access.may(tx.role, :erase) {
+  if not losses.is_empty() and not access.may_remove_with_loss(tx.role) {
     fail calls.forbidden(
       "They haven't been told of a loss at this nest, so only an admin can remove it."
     )

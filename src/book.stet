@@ -93,14 +93,14 @@ pub spec fn mailed_in(row: Private<Mailed>?) -> Mailed? {
   stored.read(private_rows.read_as(office))
 }
 
-pub spec fn letter_in(line: Private<Record>?) -> Letter? {
+pub spec fn history_letter_in(line: Private<Record>?) -> Letter? {
   record = try record_in(line)
   if record.act is :letter(letter) { letter } else { none }
 }
 
 // Whether a line of history is a letter that covered this news, and hasn't been undone.
 pub spec fn tells(line: Private<Record>?, id: Text) -> Bool {
-  letter_in(line) is some(letter)
+  history_letter_in(line) is some(letter)
     and letter.undone_by is none
     and letter.covered.any(item => item.id == id)
 }

@@ -101,7 +101,7 @@ export mutation correct(
     untold.loss_id_of(db, result) == loss_id
   }
 
-  // So mending a typo doesn't let anyone off a loss that only an undone letter makes theirs.
+  // So correcting its date doesn't let anyone off a loss that only an undone letter makes theirs.
   claim if succeeds and report.kind.is_loss {
     every sponsor_id: Text {
       if untold.is_theirs(old db, sponsor_id, id)

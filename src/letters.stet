@@ -8,7 +8,7 @@ import ../share/news { Channel, News }
 import ../share/roles { Role }
 import ./access
 import ./account
-import ./book { Letter, letter_in, office, Record, record_in, tells }
+import ./book { history_letter_in, Letter, office, Record, record_in, tells }
 import ./bounces
 import ./history
 import ./invariants
@@ -54,7 +54,7 @@ export mutation mark_told(
   // The letter holds only this sponsor's news, in the words that the log had when it was ticked.
   claim if succeeds {
     db.told.row((sponsor_id, ticked[0])) is some(new_id)
-      and letter_in(db.history.row((sponsor_id, new_id))) is some(letter)
+      and history_letter_in(db.history.row((sponsor_id, new_id))) is some(letter)
       and (every item in letter.covered { is_as_ticked(old db, sponsor_id, item, ticked_versions) })
   }
 
@@ -129,7 +129,7 @@ pub fn record(edit db: State, edit tx: Tx, sponsor_id: Text, letter: Letter, not
   proved require every item in letter.covered { db.told.row((sponsor_id, item.id)) is none }
   claim (old db).history.row((sponsor_id, result)) is none
     and db.history.differs_only_at((old db).history, (sponsor_id, result))
-    and letter_in(db.history.row((sponsor_id, result))) == letter
+    and history_letter_in(db.history.row((sponsor_id, result))) == letter
 
   claim if invariants.told_matches_letters(old db) { invariants.told_matches_letters(db) }
   claim every key: (Text, Text) {
@@ -164,7 +164,9 @@ pub fn record(edit db: State, edit tx: Tx, sponsor_id: Text, letter: Letter, not
 export mutation undo(user: User, edit db: State, sponsor_id: Text, letter_id: Text) {
   spec line = (old db).history.row((sponsor_id, letter_id))
   claim succeeds
-    == (user.role > Role.field.rank and letter_in(line) is some(sent) and sent.undone_by is none)
+    == (user.role > Role.field.rank
+      and history_letter_in(line) is some(sent)
+      and sent.undone_by is none)
 
   // Just what that letter covered becomes untold, and just for that sponsor.
   claim if succeeds {
@@ -203,7 +205,7 @@ export mutation undo(user: User, edit db: State, sponsor_id: Text, letter_id: Te
   :letter(letter) = record.act else fail calls.invalid("Only a letter can be undone.")
   if letter.undone_by is some(name) { fail calls.invalid("{name} has already undone that.") }
 
-  prove letter_in(line) == letter
+  prove history_letter_in(line) == letter
   returning = bounces.losses_to_return(db, user, sponsor_id, letter_id, letter)
   for done, item in letter.covered {
     invariant every key: (Text, Text) {

@@ -66,7 +66,7 @@ fn Addressed.holds_loss(self) -> Bool { @letter.news.any(item => item.is_loss())
 // A mailing's letters with their sponsors' current details. Those that hold a loss come first, and
 // each group is in order of name.
 fn addressed(db: State, user: User, id: Text) -> List<Addressed> {
-  var all = access.letters_in(db, user, id).map(((sponsor_id, letter)) => Addressed {
+  var all = access.letters_of_mailing(db, user, id).map(((sponsor_id, letter)) => Addressed {
     sponsor_id,
     contact: access.sponsor(db, user, sponsor_id),
     letter,

@@ -58,6 +58,10 @@ pub data NestSponsor { key id: Text, name: Text, status: Status?, untold: List<N
 // A nest's sponsors in order of name, with anyone else who is still owed its news.
 export query at_nest(user: User, db: State, nest_id: Text) -> List<NestSponsor> {
   sponsors = access.sponsors(db, user)
+
+  // News has its nest's code, and not its id. That's safe to go by, since no two nests share a
+  // code, and a story always has the current one, even in a correction. A saved letter's may be
+  // older.
   code = access.nest(db, user, nest_id, :read_log).code
   var found = sponsors.map(((id, contact)) => NestSponsor {
     id,

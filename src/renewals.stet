@@ -32,7 +32,7 @@ export query due(user: User, db: State, now: Now) -> List<DueRenewal> {
 
 export mutation open_request(user: User, edit db: State, edit tx: Tx, seen: Seen<Standing>) {
   Standing { sponsor_id, nest_id, .. } = seen.value
-  saved = sponsorships.as_seen(db, user, seen)
+  saved = sponsorships.unless_changed(db, user, seen)
   if saved.status is :asked(_) { fail calls.invalid("A renewal request is already open.") }
   check_not_ended(saved)
   if untold.has_loss(db, sponsor_id) {
@@ -46,7 +46,7 @@ export mutation open_request(user: User, edit db: State, edit tx: Tx, seen: Seen
 
 export mutation cancel_request(user: User, edit db: State, edit tx: Tx, seen: Seen<Standing>) {
   Standing { sponsor_id, nest_id, .. } = seen.value
-  saved = sponsorships.as_seen(db, user, seen)
+  saved = sponsorships.unless_changed(db, user, seen)
   if saved.status is not :asked(_) { fail calls.invalid("No renewal request is open.") }
 
   running = Sponsorship { ..saved, status: :running }
@@ -63,7 +63,7 @@ export mutation record(
   note: Note,
 ) {
   Standing { sponsor_id, nest_id, .. } = seen.value
-  var renewed = sponsorships.as_seen(db, user, seen)
+  var renewed = sponsorships.unless_changed(db, user, seen)
   check_not_ended(renewed)
   if paid_until <= renewed.term.paid_until {
     fail calls.invalid("They've already paid until then. Choose a later date.", field: "paid_until")

@@ -116,7 +116,7 @@ pub fn check_term(term: Term, now: Moment) {
 }
 
 // Returns the saved sponsorship, unless it has changed since the user saw it.
-pub fn as_seen(db: State, user: User, seen: Seen<Standing>) -> Sponsorship {
+pub fn unless_changed(db: State, user: User, seen: Seen<Standing>) -> Sponsorship {
   Standing { sponsor_id, nest_id, .. } = seen.value
   saved = access.sponsorship(db, user, sponsor_id, nest_id)
   seen.check_unchanged(Standing(sponsor_id, nest_id, saved))

@@ -147,7 +147,7 @@ pub State is saved_state.Stored {
     )
     tx.guard_rule(
       "only an admin removes a sponsorship with an untold loss",
-      access.may(tx.role, :erase) or rules.no_removal_hides_a_loss(before, after),
+      access.may_remove_with_loss(tx.role) or rules.no_removal_hides_a_loss(before, after),
     )
     tx.guard_rule(
       "only an admin clears a loss from an undone letter",

@@ -4,7 +4,7 @@ import ../share/events { Note, Report }
 import ../share/news { News }
 import ../share/roles { Role }
 import ./access
-import ./book { letter_in }
+import ./book { history_letter_in }
 import ./corrections
 import ./invariants
 import ./state { State }
@@ -48,7 +48,7 @@ spec fn note_as_told(db: State, sponsor_id: Text, event_id: Text) -> Note? {
   event = try db.events.row(event_id)
   if event.fixes.is_empty() { return event.report.note }
   letter_id = try db.told.row((sponsor_id, event_id))
-  letter = try letter_in(db.history.row((sponsor_id, letter_id)))
+  letter = try history_letter_in(db.history.row((sponsor_id, letter_id)))
   letter.covered.first_where(item => item.id == event_id)?.report.note
 }
 

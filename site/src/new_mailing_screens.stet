@@ -4,7 +4,6 @@ import router
 import extra/data_table { column }
 import widgets/toasts
 import ../../share/names
-import ../../share/news { Urgency }
 import ../../src/mailings
 import ../../src/nests
 import ../../src/overview { Summary }
