@@ -35,7 +35,7 @@ No question about the spec is open.
 ### A nest's state
 - It's worked out from the log, and shown in words and a drawing on the nest's card, its page and its sponsors' pages.
 - Events needn't add up, since a visit can be missed. Chicks may hatch from eggs that nobody entered, and a lost chick that nobody saw hatch counts against the eggs.
-- A new season starts when the pair is back, or with an entry about eggs or chicks if the last such entry is more than 180 days older. Until then, earlier eggs, chicks and fledglings still count.
+- A new season starts when the pair is back, or with an entry about eggs or chicks if the last such entry is more than 180 days older. Earlier eggs, chicks and fledglings then no longer count.
 - No loss changes "Empty after a loss" to anything else.
 - Losing an adult changes only "Pair at the nest" and "Nothing seen yet". They become "An adult was lost", with no adults drawn, and later entries follow on as they would from a pair.
 
